@@ -1,0 +1,144 @@
+// Reads requirements.md, in which each requirement is a heading such as "## SW-1: Dose limit".
+import graph
+import system
+
+pub data Requirement {
+  id: Text,
+  title: Text,
+  // The title and every line below it, as written, apart from spaces at the ends of lines.
+  wording: Text,
+  parents: List<Text> = [],
+  children: List<Text> = [],
+}
+
+// The requirements by their ids, in the document's order.
+pub type Catalog = Map<Text, Requirement>
+
+pub type Mistake =
+  | bad_heading(line: Int)
+  | unclosed_fence(line: Int)
+  | duplicate(id: Text)
+  | unknown_parent(id: Text, parent: Text)
+  | cycle(ids: List<Text>)
+  | no_requirements
+
+pub Mistake is Shown {
+  fn text(self) -> LogLine {
+    match self {
+      :bad_heading(line) => "line {line}: write a requirement's heading as \"## SW-1: Title\""
+      :unclosed_fence(line) => "line {line}: this code block is never closed"
+      :duplicate(id) => "{id} is defined twice"
+      :unknown_parent(id, parent) => "{id} has an unknown parent, {parent}"
+      :cycle(ids) => "these are their own ancestors: {system.unquoted_line(ids.join(", "))}"
+      :no_requirements => "there are no requirements"
+    }
+  }
+}
+
+pub fn parse(document: Str) -> Catalog {
+  var catalog = Map<Text, Requirement>()
+  for section in sections(document.trim_prefix("\u{feff}")) {
+    if catalog.has(section.id) { fail Mistake.duplicate(section.id) }
+    catalog[section.id] = section.requirement()
+  }
+
+  if catalog.is_empty() { fail Mistake.no_requirements }
+  add_children(edit catalog)
+  catalog
+}
+
+data Section { id: Str, title: Str, lines: List<Str> = [], parents: List<Text> = [] }
+
+fn Section.requirement(self) -> Requirement {
+  body = @lines.join("\n").trim_chars("\n")
+  Requirement { id: @id, title: @title, wording: "{@title}\n{body}", parents: @parents }
+}
+
+// The opening of a code block, inside which no line is a heading.
+data Fence { marker: Str, line: Int }
+
+fn sections(document: Str) -> List<Section> {
+  var found = List<Section>(), is_in_requirement = false, fence: Fence? = none
+  for index, untrimmed in document.lines() {
+    line = untrimmed.trim_end()
+    if fence is some(open) {
+      if line.trim().starts_with(open.marker) { fence = none }
+    } else if fence_marker(line) is some(marker) {
+      fence = Fence { marker, line: index + 1 }
+    } else if heading(line) is some((level, text)) {
+      // A mistyped heading is refused, since its requirement would otherwise vanish unnoticed.
+      section = start_section(text)
+      if (level == 2) != (section is not none) { fail Mistake.bad_heading(index + 1) }
+      if section is some(started) { found.push(started) }
+      if level <= 2 {
+        is_in_requirement = level == 2
+        continue
+      }
+    }
+
+    if is_in_requirement {
+      edit current = found[found.size - 1]
+      current.lines.push(line)
+      if fence is none {
+        for parent in parents_in(line) { current.parents.push_unique(parent) }
+      }
+    }
+  }
+
+  if fence is some(open) { fail Mistake.unclosed_fence(open.line) }
+  found
+}
+
+const fence_marks = ascii_set("`~")
+
+fn fence_marker(line: Str) -> Str? {
+  text = line.trim_start()
+  size = text.skip(0, fence_marks)
+  if size >= 3 { text[..size] } else { none }
+}
+
+// Returns a Markdown heading's level and text.
+fn heading(line: Str) -> (Int, Str)? {
+  if line.starts_with("    ") or line.starts_with("\t") { return none }
+  text = line.trim_start()
+  level = text.skip(0, "#")
+
+  // A line such as "#3 of the alarms" is prose.
+  if level == 0 or (level == 1 and not text.starts_with("# ")) { return none }
+  (level, text[level..].trim())
+}
+
+fn start_section(heading_text: Str) -> Section? {
+  (id, title) = heading_text.cut(':')
+  if is_id(id) { Section { id, title: (try title).trim() } } else { none }
+}
+
+fn is_id(word: Str) -> Bool {
+  word.bytes is [first, ..]
+    and first.is_letter()
+    and word.bytes.any(byte => byte.is_digit())
+    and word.bytes.all(byte => byte.is_letter() or byte.is_digit() or byte is '-' | '_' | '.')
+}
+
+const decoration = ascii_set(" \t*_-")
+
+// Reads a line such as "Parent: SYS-1" or "- **Parents:** SYS-1, SYS-2".
+fn parents_in(line: Str) -> List<Str> {
+  (label, some(ids)) = line.cut(':') else return []
+  if label.trim_chars(decoration).lower_ascii() is not "parent" | "parents" { return [] }
+  ids.split(',').map(id => id.trim_chars(decoration))
+}
+
+fn add_children(edit catalog: Catalog) {
+  var edges = List<(Text, Text)>()
+  for id, requirement in catalog {
+    for parent in requirement.parents { edges.push((id, parent)) }
+  }
+
+  for (child, parent) in edges {
+    edit requirement = catalog.get(parent) else fail Mistake.unknown_parent(child, parent)
+    requirement.children.push(child)
+  }
+
+  if graph.dependency_order(catalog.keys(), edges) is :cycle(ids) { fail Mistake.cycle(ids) }
+}

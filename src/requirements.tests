@@ -1,0 +1,66 @@
+const document = """
+  # Infusion pump
+  An introduction.
+
+  ## SYS-1: Safe dosing
+
+  No patient is overdosed.
+
+  # Software
+  Another introduction.
+
+  ## SW-1: Dose limit
+  Parent: SYS-1
+  ### Rationale
+  #3 of the hazards.
+  """
+
+test "each requirement has its own lines, parents and children" {
+  expect parse(document).values() == [
+    Requirement {
+      id: "SYS-1",
+      title: "Safe dosing",
+      wording: "Safe dosing\nNo patient is overdosed.",
+      children: ["SW-1"],
+    },
+    Requirement {
+      id: "SW-1",
+      title: "Dose limit",
+      wording: "Dose limit\nParent: SYS-1\n### Rationale\n#3 of the hazards.",
+      parents: ["SYS-1"],
+    },
+  ]
+}
+
+test "line endings, trailing spaces and a byte-order mark aren't wording" {
+  expect parse("\u{feff}" + document.replace("\n", " \r\n")) == parse(document)
+}
+
+test "a code block is wording, whatever is in it" {
+  block = "````\n```\n# note\n## B-1: b\nParent: C-1\n````\nafter"
+  expect parse("## A-1: a\n{block}").values()
+    == [Requirement { id: "A-1", title: "a", wording: "a\n{block}" }]
+}
+
+test "a requirement can have several parents" {
+  line = each("Parent: A-1, B-1", "- **Parents:** A-1,B-1", "parent: A-1\nParent: B-1, A-1")
+  expect parse("## C-1: c\n{line}\n## A-1: a\n## B-1: b").get("C-1")?.parents == ["A-1", "B-1"]
+}
+
+test "a mistyped heading is refused" {
+  line = each("## B-1 b", "## B 1: b", "## Notes: b", "### B-1: b", "# B-1: b", "##")
+  expect parse("## A-1: a\n{line}") fails :bad_heading(2)
+}
+
+expect parse("# Nothing yet") fails :no_requirements
+expect parse("## A-1: a\n```\n## B-1: b") fails :unclosed_fence(2)
+expect parse("## A-1: a\n## A-1: b") fails :duplicate("A-1")
+expect parse("## A-1: a\nParent: Z-9") fails :unknown_parent("A-1", "Z-9")
+expect parse("## A-1: a\nParent: A-1") fails :cycle(["A-1"])
+expect parse("## A-1: a\nParent: B-1\n## B-1: b\nParent: A-1") fails :cycle(["A-1", "B-1"])
+
+test "a damaged document is read or refused, and never panics" (position: u16, inserted: Text) {
+  var damaged = copy document
+  damaged.insert(Int(position) % document.size, inserted)
+  _ = parse(damaged) catch _ {}
+}
