@@ -1,0 +1,156 @@
+"""The Python side of python.stet. The source is only parsed, and never run."""
+import ast
+import warnings
+
+from stet import Definition, Kind, Outline
+
+FUNCTIONS = (ast.FunctionDef, ast.AsyncFunctionDef)
+DEFINITIONS = (*FUNCTIONS, ast.ClassDef)
+IMPORTS = (ast.Import, ast.ImportFrom)
+
+# The parser warns of things such as unknown escapes, which are no concern of a review's.
+warnings.simplefilter("ignore")
+
+
+def outline(source):
+    try:
+        tree = ast.parse(source)
+        remove_formatting(tree)
+        return Outline(list(definitions_in(tree)), None)
+    # The parser raises MemoryError for code that's nested too deeply.
+    except (SyntaxError, ValueError, RecursionError, MemoryError) as error:
+        return Outline([], describe(error))
+
+
+def describe(error):
+    if isinstance(error, SyntaxError):
+        return f"line {error.lineno}: {error.msg}" if error.lineno else error.msg
+    if isinstance(error, (RecursionError, MemoryError)):
+        return "the code is nested too deeply"
+    return str(error)
+
+
+# Logic
+
+
+def remove_formatting(tree):
+    """Removes the few traces of layout that a syntax tree keeps, and that formatters change."""
+    for node in ast.walk(tree):
+        if isinstance(node, ast.Constant):
+            node.kind = None  # The u of u"text".
+        elif isinstance(node, ast.Delete):
+            node.targets = list(unpacked(node.targets))  # The brackets of del (a, b).
+        elif not isinstance(node, ast.expr):
+            for field in ("body", "orelse", "finalbody"):
+                if block := getattr(node, field, None):
+                    block[:] = [each for each in block if not is_docstring(each)] or [ast.Pass()]
+
+
+def unpacked(targets):
+    for target in targets:
+        if isinstance(target, (ast.Tuple, ast.List)) and target.elts:
+            yield from unpacked(target.elts)
+        else:
+            yield target
+
+
+def is_docstring(statement):
+    match statement:
+        case ast.Expr(value=ast.Constant(value=str())):
+            return True
+    return False
+
+
+def logic_of(statement):
+    """Returns text that no other syntax tree has: readable code if that parses back, or a dump."""
+    exact = ast.dump(statement)
+    try:
+        code = ast.unparse(statement)
+        if [ast.dump(each) for each in ast.parse(code).body] == [exact]:
+            return code
+    except (SyntaxError, ValueError):
+        pass  # There are f-strings that unparse can't write.
+    return exact
+
+
+# Definitions
+
+
+def definitions_in(tree):
+    """Yields the definitions of a module, and of the classes in it."""
+    for name, bindings in bindings_in(tree, "").items():
+        statements = dict.fromkeys(statement for statement, _ in bindings)
+        nodes = [node for _, node in bindings]
+        texts = [logic_of(statement) for statement in statements]
+        if all(isinstance(statement, ast.Import) for statement in statements):
+            texts = texts[-1:]  # Both `import a.b` and `import a.c` just bind a.
+        yield Definition(name, kind_of(nodes), "\n".join(texts))
+
+
+def kind_of(nodes):
+    for types, kind in (ast.ClassDef, Kind.class_), (FUNCTIONS, Kind.function):
+        if any(isinstance(node, types) for node in nodes):
+            return kind
+    return Kind.imported if all(isinstance(node, IMPORTS) for node in nodes) else Kind.variable
+
+
+def bindings_in(scope, prefix):
+    """Maps each dotted name to the statements that bind it, each with the node in it that does so.
+
+    A statement is taken whole, so a definition under an `if` includes that condition.
+    """
+    bindings = {}
+    for statement in scope.body:
+        for node in nodes_in_scope(statement):
+            changed = [(name, node) for name in names_changed_by(node)]
+            for name, binder in [*names_bound_by(node), *changed]:
+                whole = binder if isinstance(statement, IMPORTS) else statement
+                bindings.setdefault(prefix + name, []).append((whole, binder))
+            if isinstance(node, ast.ClassDef):
+                for name, members in bindings_in(node, f"{prefix}{node.name}.").items():
+                    bindings.setdefault(name, []).extend(members)
+    return bindings
+
+
+def nodes_in_scope(statement):
+    """Like ast.walk, but leaves out the parts that bind names in a scope of their own."""
+    pending = [statement]
+    while pending:
+        node = pending.pop()
+        yield node
+        if isinstance(node, ast.comprehension):
+            pending += [node.iter, *node.ifs]
+        elif not isinstance(node, (*DEFINITIONS, ast.Lambda)):
+            pending += reversed(list(ast.iter_child_nodes(node)))
+
+
+def names_bound_by(node):
+    """Yields each name with its node. An import is split up, so that its names are independent."""
+    match node:
+        case ast.FunctionDef() | ast.AsyncFunctionDef() | ast.ClassDef():
+            yield node.name, node
+        case ast.Name(ctx=ast.Store() | ast.Del()):
+            yield node.id, node
+        case ast.MatchAs(name=str(name)) | ast.MatchStar(name=str(name)):
+            yield name, node
+        case ast.ImportFrom():
+            for alias in node.names:
+                yield alias.asname or alias.name, ast.ImportFrom(node.module, [alias], node.level)
+        case ast.Import():
+            for alias in node.names:
+                module = alias.name if alias.asname else alias.name.partition(".")[0]
+                yield alias.asname or module, ast.Import([ast.alias(module, alias.asname)])
+
+
+def names_changed_by(node):
+    """Yields the x of `x.a = 1`, `x[0] = 1` or the statement `x.update(...)`."""
+    match node:
+        case (
+            ast.Attribute(value=target, ctx=ast.Store() | ast.Del())
+            | ast.Subscript(value=target, ctx=ast.Store() | ast.Del())
+            | ast.Expr(value=ast.Call(func=ast.Attribute(value=target)))
+        ):
+            while isinstance(target, (ast.Attribute, ast.Subscript)):
+                target = target.value
+            if isinstance(target, ast.Name):
+                yield target.id

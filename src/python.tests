@@ -1,0 +1,79 @@
+// These tests call the real Python.
+
+fn logic(source: Str) -> List<(Text, Text)> {
+  outline = Python.outline(source)
+  expect outline.error is none
+  outline.definitions.map(definition => (definition.name, definition.logic)).sorted()
+}
+
+test "modules and classes have definitions, and functions don't" {
+  source = """
+    from math import floor as down
+    LIMIT = 5
+    async def run():
+        def inner(): pass
+    class Pump:
+        rate: int = 1
+        class Motor:
+            def spin(self): pass
+    """
+  expect Python.outline(source).definitions.map(each => "{each.kind} {each.name}") == [
+    "imported down",
+    "variable LIMIT",
+    "function run",
+    "class Pump",
+    "variable Pump.rate",
+    "class Pump.Motor",
+    "function Pump.Motor.spin",
+  ]
+}
+
+table Reformat | before: Str                           | after: Str {
+  spacing      | "def f(a,b):return a+b"               | "def f(\n\ta,\n\tb,\n):\n\n\treturn (a\n + b)\n"
+  comments     | "x = 1"                               | "# Note\nx = 1  # type: int"
+  quotes       | `x = u'a' "b"`                        | `x = """ab"""`
+  f_string     | `x = f'{a+1}' 'b'`                    | `x = F"{ a + 1 }b"`
+  numbers      | "x = 0XFF, 1000, 1."                  | "x = (0xff, 1_000, 1.0)"
+  semicolons   | "def f(): a(); b()"                   | "def f():\r\n  a()\r\n  b()\r\n"
+  docstring    | "def f():\n  ''' Go.\n  '''"          | "def f():\n    '''Go.'''"
+  del_brackets | "def f(a, b): del (a, b)"             | "def f(a, b): del a, b"
+  import_order | "from m import a, b\nimport p.q, p.r" | "import p.r\nimport p.q\nfrom m import b, a"
+}
+
+test "reformatting leaves the logic alone" {
+  case = each(Reformat.all)
+  expect logic(case.before) == logic(case.after)
+}
+
+table Rewrite  | before: Str                      | after: Str {
+  operator     | "def f(a): return a < 5"         | "def f(a): return a <= 5"
+  indentation  | "def f(a):\n if a:\n  g()\n h()" | "def f(a):\n if a:\n  g()\n  h()"
+  brackets     | "x = (a + b) * c"                | "x = a + b * c"
+  number_type  | "x = 1"                          | "x = 1.0"
+  string_space | "x = 'a b'"                      | "x = 'a  b'"
+  argument     | "def f(a=1): pass"               | "def f(a=2): pass"
+  decorator    | "def f(): pass"                  | "@skip\ndef f(): pass"
+  condition    | "if a:\n def f(): pass"          | "if not a:\n def f(): pass"
+  rebinding    | "def f(): pass"                  | "def f(): pass\nf = g"
+  item         | "x = \{}\nx['a'] = 1"            | "x = \{}\nx['a'] = 2"
+  repetition   | "x = []\nx.append(1)"            | "x = []\nx.append(1)\nx.append(1)"
+  imported     | "from math import floor as r"    | "from math import ceil as r"
+  unwritable   | "x = f'\{\"\u{1}\"}'"            | "x = f'\{\"\u{2}\"}'"
+}
+
+test "any other change shows in the logic" {
+  case = each(Rewrite.all)
+  expect logic(case.before) != logic(case.after)
+}
+
+test "a file is read in the encoding that it declares" {
+  source = concat(["# coding: latin-1\nunit = '", [0xb5], "g'"])
+  expect Python.outline(source).definitions[0].logic == "unit = 'µg'"
+}
+
+test "a file that can't be parsed says why" {
+  expect Python.outline("x = 1\ndef f(:").error == "line 2: invalid syntax"
+  expect Python.outline("x = " + "-".repeat(100_000) + "1").error == "the code is nested too deeply"
+  expect Python.outline([0xff]).error is not none
+  expect Python.outline(each("\0", "# coding: runes", "# coding: hex")).error is not none
+}
