@@ -1,12 +1,19 @@
 """The Python side of python.stet. The source is only parsed, and never run."""
 import ast
+import importlib.util
+import io
+import tokenize
 import warnings
+from typing import NamedTuple
 
-from stet import Definition, Kind, Outline
+from stet import Comment, Definition, Kind, Outline
 
 FUNCTIONS = (ast.FunctionDef, ast.AsyncFunctionDef)
 DEFINITIONS = (*FUNCTIONS, ast.ClassDef)
 IMPORTS = (ast.Import, ast.ImportFrom)
+
+UNREADABLE = (SyntaxError, ValueError, LookupError, tokenize.TokenError)
+TOO_DEEP = (RecursionError, MemoryError)  # The parser raises MemoryError when its stack is full.
 
 # The parser warns of things such as unknown escapes, which are no concern of a review's.
 warnings.simplefilter("ignore")
@@ -14,20 +21,90 @@ warnings.simplefilter("ignore")
 
 def outline(source):
     try:
-        tree = ast.parse(source)
+        text = importlib.util.decode_source(source)
+        tree = ast.parse(text)
+        comments = list(comments_in(text, tree)) if any(possible_comments(source)) else []
         remove_formatting(tree)
-        return Outline(list(definitions_in(tree)), None)
-    # The parser raises MemoryError for code that's nested too deeply.
-    except (SyntaxError, ValueError, RecursionError, MemoryError) as error:
-        return Outline([], describe(error))
+        return Outline(comments, list(definitions_in(tree)), None)
+    except (*UNREADABLE, *TOO_DEEP) as error:
+        return Outline(list(possible_comments(source)), [], describe(error))
 
 
 def describe(error):
     if isinstance(error, SyntaxError):
         return f"line {error.lineno}: {error.msg}" if error.lineno else error.msg
-    if isinstance(error, (RecursionError, MemoryError)):
+    if isinstance(error, TOO_DEEP):
         return "the code is nested too deeply"
     return str(error)
+
+
+# Comments
+
+
+class Span(NamedTuple):
+    """Where a function or a class is, including its decorators."""
+
+    name: str
+    lines: range
+    body_column: int
+
+
+def spans_in(scope, prefix):
+    """Yields each class before what's in it."""
+    for statement in scope.body:
+        for node in nodes_in_scope(statement):
+            if isinstance(node, DEFINITIONS):
+                first = min(part.lineno for part in [node, *node.decorator_list])
+                lines = range(first, node.end_lineno + 1)
+                yield Span(prefix + node.name, lines, node.body[0].col_offset)
+            if isinstance(node, ast.ClassDef):
+                yield from spans_in(node, f"{prefix}{node.name}.")
+
+
+def comments_in(text, tree):
+    spans_at = {}
+    for span in spans_in(tree, ""):
+        for line in span.lines:
+            spans_at.setdefault(line, []).append(span)
+
+    for token, before, after in comment_tokens(text):
+        line, column = token.start
+        following = spans_at.get(after, [])
+        # A comment below a body's last statement still belongs to it, if it's indented as far.
+        ended = [
+            span
+            for span in spans_at.get(before, [])
+            if span not in following and column >= span.body_column
+        ]
+        owners = ended or following
+        yield Comment(line, token.string, owners[-1].name if owners else None)
+
+
+def comment_tokens(text):
+    """Yields each comment that has an @, with the lines where the statements around it end.
+
+    For a comment in or beside a statement, the line before is None, and the line after is that
+    statement's. So rewrapping a statement can't give its comment to another definition.
+    """
+    layout = (tokenize.NL, tokenize.INDENT, tokenize.DEDENT)
+    waiting, before = [], None
+    for token in tokenize.generate_tokens(io.StringIO(text + "\n").readline):
+        if token.type == tokenize.COMMENT:
+            if "@" in token.string:
+                waiting.append((token, before))
+        elif token.type in (tokenize.NEWLINE, tokenize.ENDMARKER):
+            yield from ((comment, line, token.start[0]) for comment, line in waiting)
+            waiting, before = [], token.start[0]
+        elif token.type not in layout:
+            before = None
+
+
+def possible_comments(source):
+    """Finds what may be comments without parsing, so that even a broken file's tags are checked."""
+    for number, line in enumerate(source.splitlines(), 1):
+        _, mark, rest = line.partition(b"#")
+        if b"@" in rest:
+            yield Comment(number, (mark + rest).decode(errors="replace"), None)
 
 
 # Logic

@@ -1,4 +1,5 @@
-// Describes one Python source file, using Python's own ast. python.py answers the port.
+// Describes one Python source file, using Python's own tokenize and ast. python.py answers the
+// port.
 
 pub type Kind = function | class | variable | imported
 
@@ -10,7 +11,14 @@ pub data Definition {
   logic: Text,
 }
 
+pub data Comment {
+  line: Int,
+  text: Text,
+  owner: Text?,  // The function or class that it's in, or just above.
+}
+
 pub data Outline {
+  comments: List<Comment>,  // Only those with an @ in them.
   definitions: List<Definition>,
   error: Text?,  // Why the file couldn't be parsed. It then has no definitions.
 }

@@ -77,3 +77,37 @@ test "a file that can't be parsed says why" {
   expect Python.outline([0xff]).error is not none
   expect Python.outline(each("\0", "# coding: runes", "# coding: hex")).error is not none
 }
+
+table Placement    | source: Str                               | owner: Str? {
+  above            | "x = 1\n# @\n# More.\n\ndef f(): pass"    | "f"
+  above_decorator  | "# @\n@(\n d\n)\ndef f(): pass"           | "f"
+  below_decorator  | "@d\n# @\ndef f(): pass"                  | "f"
+  beside           | "def f():\n pass\ndef g():  # @\n pass"   | "g"
+  in_brackets      | "def f():\n pass\ndef g(\n  # @\n): pass" | "g"
+  beside_class     | "class C:  # @\n def f(self): pass"       | "C"
+  above_method     | "class C:\n def f(self):\n  pass\n # @\n def g(self): pass" | "C.g"
+  above_attribute  | "class C:\n # @\n x = 1"                  | "C"
+  above_inner      | "def f():\n # @\n def g(): pass"          | "f"
+  end_of_body      | "def f():\n pass\n # @\ndef g(): pass"    | "f"
+  end_of_file      | "class C:\n def f(self):\n  pass\n  # @"  | "C.f"
+  under_if         | "if x:\n # @\n def f(): pass"             | "f"
+  old_line_ends    | "x = 1\r# @\rdef f(): pass"               | "f"
+  above_statement  | "# @\nx = 1\ndef f(): pass"               | none
+  beside_statement | "x = 1  # @\ndef f(): pass"               | none
+  after_all        | "def f():\n pass\n# @"                    | none
+}
+
+test "a comment belongs to the definition that it's in, or just above" {
+  case = each(Placement.all)
+  [comment] = Python.outline(case.source).comments else panic("expected one comment")
+  expect comment.owner == case.owner
+}
+
+test "a string isn't a comment" {
+  expect Python.outline("def f():\n '''\n # @\n '''\n return '# @'").comments == []
+}
+
+test "a file that can't be parsed still has comments" {
+  expect Python.outline("def f(:\n pass # @req A-1").comments
+    == [Comment { line: 2, text: "# @req A-1", owner: none }]
+}
