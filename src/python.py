@@ -6,11 +6,12 @@ import tokenize
 import warnings
 from typing import NamedTuple
 
-from stet import Comment, Definition, Kind, Outline
+from stet import Comment, Definition, Import, Kind, Origin, Outline, Reference
 
 FUNCTIONS = (ast.FunctionDef, ast.AsyncFunctionDef)
 DEFINITIONS = (*FUNCTIONS, ast.ClassDef)
 IMPORTS = (ast.Import, ast.ImportFrom)
+COMPREHENSIONS = (ast.ListComp, ast.SetComp, ast.DictComp, ast.GeneratorExp)
 
 UNREADABLE = (SyntaxError, ValueError, LookupError, tokenize.TokenError)
 TOO_DEEP = (RecursionError, MemoryError)  # The parser raises MemoryError when its stack is full.
@@ -161,7 +162,15 @@ def definitions_in(tree):
         texts = [logic_of(statement) for statement in statements]
         if all(isinstance(statement, ast.Import) for statement in statements):
             texts = texts[-1:]  # Both `import a.b` and `import a.c` just bind a.
-        yield Definition(name, kind_of(nodes), "\n".join(texts))
+        bases = [base for node in nodes if isinstance(node, ast.ClassDef) for base in node.bases]
+        yield Definition(
+            name,
+            kind_of(nodes),
+            logic="\n".join(texts),
+            references=references_in(statements, in_class="." in name),
+            bases=references_in(bases, in_class=False),
+            imports=[import_of(node) for node in nodes if isinstance(node, IMPORTS)],
+        )
 
 
 def kind_of(nodes):
@@ -231,3 +240,94 @@ def names_changed_by(node):
                 target = target.value
             if isinstance(target, ast.Name):
                 yield target.id
+
+
+# References
+
+
+class Scope(NamedTuple):
+    locals: dict  # What each name of the surrounding functions may be, as a list of Origins.
+    in_class: bool
+
+    def origins(self, name):
+        return self.locals.get(name) or [Origin.top_level(name)]
+
+    def maybe_hiding(self, names):
+        """For a lambda or a comprehension, whose names hide the outer ones in only part of it."""
+        hidden = {name: [Origin.unknown, *self.origins(name)] for name in names}
+        return Scope(self.locals | hidden, self.in_class)
+
+    def inside(self, function):
+        parameters = parameter_names(function)
+        own = {name: [Origin.parameter(name)] for name in parameters}
+        decorators = [getattr(decorator, "id", None) for decorator in function.decorator_list]
+        if self.in_class and parameters and "staticmethod" not in decorators:
+            own[parameters[0]] = [Origin.own_class]
+
+        nodes = [node for statement in function.body for node in nodes_in_scope(statement)]
+        for node in nodes:
+            for name, binder in names_bound_by(node):
+                is_import = isinstance(binder, IMPORTS)
+                origin = Origin.imported(import_of(binder)) if is_import else Origin.unknown
+                if origin not in own.setdefault(name, []):
+                    own[name].append(origin)
+        for node in nodes:
+            if isinstance(node, ast.Global):
+                own |= {name: [Origin.top_level(name)] for name in node.names}
+        return Scope(self.locals | own, in_class=False)
+
+
+def parameter_names(function):
+    args = function.args
+    parameters = [*args.posonlyargs, *args.args, args.vararg, *args.kwonlyargs, args.kwarg]
+    return [parameter.arg for parameter in parameters if parameter]
+
+
+def import_of(node):
+    [alias] = node.names
+    if isinstance(node, ast.Import):
+        return Import(0, tuple(alias.name.split(".")), None)
+    path = tuple(node.module.split(".")) if node.module else ()
+    return Import(node.level, path, None if alias.name == "*" else alias.name)
+
+
+def references_in(nodes, in_class):
+    found = {}
+    pending = [(node, Scope({}, in_class)) for node in nodes]
+    while pending:
+        node, scope = pending.pop()
+        attributes = ()
+        while isinstance(node, ast.Attribute):
+            node, attributes = node.value, (node.attr, *attributes)
+        found |= dict.fromkeys(references_at(node, attributes, scope))
+        pending += children_with_scopes(node, scope)
+    return [each for each in found if each.attributes or each.origin != Origin.unknown]
+
+
+def references_at(node, attributes, scope):
+    match node:
+        case ast.Name(id=name):
+            yield from (Reference(origin, attributes) for origin in scope.origins(name))
+            if scope.in_class:
+                yield Reference(Origin.own_class, (name, *attributes))
+        case ast.Call(func=ast.Name(id="super")):
+            yield Reference(Origin.base_class, attributes)
+        case _ if attributes:
+            yield Reference(Origin.unknown, attributes)
+
+
+def children_with_scopes(node, scope):
+    inner = scope
+    if isinstance(node, FUNCTIONS):
+        inner = scope.inside(node)
+    elif isinstance(node, ast.ClassDef):
+        inner = Scope(scope.locals, in_class=True)
+    elif isinstance(node, ast.Lambda):
+        scope = scope.maybe_hiding(parameter_names(node))
+    elif isinstance(node, COMPREHENSIONS):
+        targets = [part for each in node.generators for part in ast.walk(each.target)]
+        scope = scope.maybe_hiding(part.id for part in targets if isinstance(part, ast.Name))
+
+    # Only a definition's body is in its scope. Its decorators, defaults and bases are outside.
+    for child in ast.iter_child_nodes(node):
+        yield child, inner if isinstance(child, ast.stmt) else scope

@@ -9,7 +9,24 @@ pub data Definition {
   kind: Kind,
   // Every statement that binds or changes the name, in a form that doesn't depend on layout.
   logic: Text,
+  references: List<Reference>,
+  bases: List<Reference>,
+  imports: List<Import>,  // Where the name comes from. Every `import *` is under the name "*".
 }
+
+// For `from ..a.b import c`, the level is 2, the path is ["a", "b"] and the name is "c".
+pub data Import { level: Size, path: List<Text>, name: Text? }
+
+// A use of something, with the attributes that follow it, such as the b and c of `a.b.c`.
+pub data Reference { origin: Origin, attributes: List<Text> }
+
+pub type Origin =
+  | top_level(Text)   // A name of the module's, or a built-in one.
+  | imported(Import)  // A name that the function imports for itself.
+  | parameter(Text)
+  | own_class   // A method's self or cls.
+  | base_class  // super()
+  | unknown     // A local variable, or the value of an expression.
 
 pub data Comment {
   line: Int,

@@ -111,3 +111,42 @@ test "a file that can't be parsed still has comments" {
   expect Python.outline("def f(:\n pass # @req A-1").comments
     == [Comment { line: 2, text: "# @req A-1", owner: none }]
 }
+
+// Lists what the source's last definition refers to.
+fn references(source: Str) -> List<Text> {
+  outline = Python.outline(source)
+  last = outline.definitions.last() else panic("expected a definition")
+  last.references
+    .map(reference => {
+      start: Text = match reference.origin {
+        :top_level(name) => name
+        :imported(from) => "<{from.level} {from.path.join(".")} {from.name else "-"}>"
+        :parameter(name) => "({name})"
+        :own_class => "self"
+        :base_class => "super()"
+        :unknown => "?"
+      }
+
+      start + reference.attributes.map(name => ".{name}").join("")
+    })
+    .sorted()
+}
+
+test "a local name hides the module's, but only where Python says so" {
+  expect references("def f(a):\n b = g(a)\n return b.run(m.x.y)") == ["(a)", "?.run", "g", "m.x.y"]
+  expect references("@d\ndef f(a: T = a): return a") == ["(a)", "T", "a", "d"]
+  expect references("def f():\n global n\n n += 1") == ["n"]
+  expect references("def f():\n def g(): n = 1\n return n") == ["n"]
+  expect references("def f(): return [n.run() for n in n]") == ["?.run", "n", "n.run"]
+}
+
+test "a function's own imports are followed" {
+  expect references("def f():\n from ..a.b import c as d\n d.e()") == ["<2 a.b c>.e"]
+  expect references("def f():\n import a.b\n a.b.c()") == ["<0 a ->.b.c"]
+}
+
+test "a method refers to its class by its first parameter" {
+  expect references("class C:\n def f(me): me.g(super().f)") == ["self.g", "super", "super().f"]
+  expect references("class C:\n def f(me, n=MAX): pass") == ["MAX", "self.MAX"]
+  expect references("class C:\n @staticmethod\n def f(pump): pump.g()").has("(pump).g")
+}
