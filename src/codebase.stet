@@ -1,0 +1,134 @@
+// All of a project's definitions, and which of them a name leads to through the imports.
+import graph
+import ./python { Definition, Import, Outline, Reference }
+
+// Where a definition is, such as "Pump.start" in "src/pump.py".
+pub data Site { file: Text, name: Text }
+
+pub Site is Shown {
+  fn text(self) -> Text { "{@file}::{@name}" }
+}
+
+// A module is known by its path, such as "src/pump" for src/pump.py or the folder src/pump/.
+pub type Codebase {
+  pub readonly files: Map<Text, Map<Text, Definition>> = Map(),
+  // Python's search path isn't known, so a module is listed under every ending of its path.
+  modules_by_ending: Map<Text, List<Text>> = Map(),
+}
+
+pub fn Codebase.new(outlines: Map<Text, Outline>) -> Codebase {
+  var codebase = Codebase {}
+  for file, outline in outlines {
+    codebase.files[file] = Map.of(outline.definitions, definition => (definition.name, definition))
+    parts = module_of(file).split('/').list()
+    for end in 1..=parts.size {
+      for start in 0..end {
+        edit modules = codebase.modules_by_ending.get_or_insert(parts[start..end].join("/"), [])
+        modules.push_unique(parts[..end].join("/"))
+      }
+    }
+  }
+
+  codebase
+}
+
+pub fn Codebase.has(self, site: Site) -> Bool { @files.get(site.file)?.has(site.name) else false }
+
+pub fn Codebase.at(self, site: Site) -> read Definition {
+  @files.get(site.file)?.get(site.name) else panic("every site comes from this codebase")
+}
+
+// A definition that a reference leads to, and the attributes that it then takes from it.
+pub data Target { site: Site, attributes: List<Text> }
+
+// Attributes that are still to be looked up, starting in a module.
+data Lookup { module: Text, attributes: List<Text> }
+
+// Finds what a reference that begins with a name in `file` may mean, including each import on the
+// way. A module that's used as a value stands for all that's in it.
+pub fn Codebase.resolve(self, file: Str, reference: Reference) -> List<Target> {
+  starts: List<Lookup> = match reference.origin {
+    :top_level(name) => [
+      Lookup { module: module_of(file), attributes: [name] + reference.attributes },
+    ]
+    :imported(source) => @follow(file, source, reference.attributes)
+    :parameter(_) | :own_class | :base_class | :unknown => []
+  }
+
+  graph
+    .reachable(starts, lookup => @next_lookups(lookup))
+    .keys()
+    .flat_map(lookup => @targets(lookup))
+}
+
+fn Codebase.targets(self, lookup: Lookup) -> List<Target> {
+  var targets = List<Target>()
+  for file in ["{lookup.module}.py", inside(lookup.module, "__init__.py")] {
+    definitions = @files.get(file) else continue
+    if lookup.attributes.first() is some(name) {
+      if definitions.has(name) {
+        targets.push(Target { site: Site { file, name }, attributes: lookup.attributes[1..] })
+      }
+
+      // An `import *` may bind any name, even one that the file defines.
+      if definitions.has("*") {
+        targets.push(Target { site: Site { file, name: "*" }, attributes: lookup.attributes })
+      }
+    } else {
+      for name, _ in definitions {
+        if not name.has('.') {
+          targets.push(Target { site: Site { file, name }, attributes: [] })
+        }
+      }
+    }
+  }
+
+  targets
+}
+
+fn Codebase.next_lookups(self, lookup: Lookup) -> List<Lookup> {
+  var next = List<Lookup>()
+  for target in @targets(lookup) {
+    for source in @at(target.site).imports {
+      next.append(@follow(target.site.file, source, target.attributes))
+    }
+  }
+
+  if lookup.attributes.first() is some(name) {
+    submodule = inside(lookup.module, name)
+    next.push(Lookup { module: submodule, attributes: lookup.attributes[1..] })
+  }
+
+  next
+}
+
+fn Codebase.follow(self, file: Str, source: Import, attributes: [Text]) -> List<Lookup> {
+  name: List<Text> = if source.name is some(imported) { [imported] } else { [] }
+  @modules_named(file, source).map(module => Lookup { module, attributes: name + attributes })
+}
+
+fn Codebase.modules_named(self, file: Str, source: Import) -> List<Text> {
+  if source.level > 0 {
+    parts: List<Text> = file.split('/').map(part => part)
+    depth = Size.of(parts.size - source.level) else return []  // It's above the project.
+    return [(parts[..depth] + source.path).join("/")]
+  }
+
+  var modules: List<Text> = @modules_by_ending.get(source.path.join("/")) else []
+
+  // The project's folder may itself be the package that the import begins with.
+  if @files.has("__init__.py") { modules.push(source.path[1..].join("/")) }
+  modules
+}
+
+fn module_of(file: Str) -> Str {
+  if file == "__init__.py" {
+    ""
+  } else {
+    file.strip_suffix("/__init__.py") else file.trim_suffix(".py")
+  }
+}
+
+fn inside(folder: Str, name: Str) -> Text {
+  if folder.is_empty() { name } else { "{folder}/{name}" }
+}
