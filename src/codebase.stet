@@ -9,6 +9,14 @@ pub Site is Shown {
   fn text(self) -> Text { "{@file}::{@name}" }
 }
 
+// Returns the class that this is a member of.
+pub fn Site.owner(self) -> Site? {
+  (name, some(_)) = @name.cut_last('.') else return none
+  Site { file: @file, name }
+}
+
+pub fn Site.member(self, name: Str) -> Site { Site { file: @file, name: "{@name}.{name}" } }
+
 // A module is known by its path, such as "src/pump" for src/pump.py or the folder src/pump/.
 pub type Codebase {
   pub readonly files: Map<Text, Map<Text, Definition>> = Map(),

@@ -1,5 +1,6 @@
 """The Python side of python.stet. The source is only parsed, and never run."""
 import ast
+import copy
 import importlib.util
 import io
 import tokenize
@@ -12,6 +13,7 @@ FUNCTIONS = (ast.FunctionDef, ast.AsyncFunctionDef)
 DEFINITIONS = (*FUNCTIONS, ast.ClassDef)
 IMPORTS = (ast.Import, ast.ImportFrom)
 COMPREHENSIONS = (ast.ListComp, ast.SetComp, ast.DictComp, ast.GeneratorExp)
+HEADER = ".<class>"
 
 UNREADABLE = (SyntaxError, ValueError, LookupError, tokenize.TokenError)
 TOO_DEEP = (RecursionError, MemoryError)  # The parser raises MemoryError when its stack is full.
@@ -165,7 +167,7 @@ def definitions_in(tree):
         bases = [base for node in nodes if isinstance(node, ast.ClassDef) for base in node.bases]
         yield Definition(
             name,
-            kind_of(nodes),
+            Kind.header if name.endswith(HEADER) else kind_of(nodes),
             logic="\n".join(texts),
             references=references_in(statements, in_class="." in name),
             bases=references_in(bases, in_class=False),
@@ -193,6 +195,9 @@ def bindings_in(scope, prefix):
                 whole = binder if isinstance(statement, IMPORTS) else statement
                 bindings.setdefault(prefix + name, []).append((whole, binder))
             if isinstance(node, ast.ClassDef):
+                header = copy.copy(node)
+                header.body = [ast.Pass()]
+                bindings.setdefault(prefix + node.name + HEADER, []).append((header, header))
                 for name, members in bindings_in(node, f"{prefix}{node.name}.").items():
                     bindings.setdefault(name, []).extend(members)
     return bindings
@@ -310,6 +315,8 @@ def references_at(node, attributes, scope):
             yield from (Reference(origin, attributes) for origin in scope.origins(name))
             if scope.in_class:
                 yield Reference(Origin.own_class, (name, *attributes))
+        case ast.arg(arg=name):  # A fixture runs even if the test's body never uses it.
+            yield Reference(Origin.parameter(name), ())
         case ast.Call(func=ast.Name(id="super")):
             yield Reference(Origin.base_class, attributes)
         case _ if attributes:

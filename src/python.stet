@@ -1,7 +1,8 @@
 // Describes one Python source file, using Python's own tokenize and ast. python.py answers the
 // port.
 
-pub type Kind = function | class | variable | imported
+// A class's header is its decorators and bases without its body, and is named as in "Pump.<class>".
+pub type Kind = function | class | header | variable | imported
 
 // A name that a module or a class binds. What's nested in a function is part of that function.
 pub data Definition {

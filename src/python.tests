@@ -22,8 +22,10 @@ test "modules and classes have definitions, and functions don't" {
     "variable LIMIT",
     "function run",
     "class Pump",
+    "header Pump.<class>",
     "variable Pump.rate",
     "class Pump.Motor",
+    "header Pump.Motor.<class>",
     "function Pump.Motor.spin",
   ]
 }
@@ -146,7 +148,8 @@ test "a function's own imports are followed" {
 }
 
 test "a method refers to its class by its first parameter" {
-  expect references("class C:\n def f(me): me.g(super().f)") == ["self.g", "super", "super().f"]
-  expect references("class C:\n def f(me, n=MAX): pass") == ["MAX", "self.MAX"]
+  expect references("class C:\n def f(me): me.g(super().f)")
+    == ["(me)", "self.g", "super", "super().f"]
+  expect references("class C:\n def f(me, n=MAX): pass") == ["(me)", "(n)", "MAX", "self.MAX"]
   expect references("class C:\n @staticmethod\n def f(pump): pump.g()").has("(pump).g")
 }

@@ -1,0 +1,141 @@
+// Finds a definition's direct helpers. Where Python leaves one in doubt, every candidate counts.
+import graph
+import ./codebase { Codebase, Site, Target }
+import ./python { Reference }
+import ./testing
+
+// What a method depends on in its class without naming it.
+const implicit_members: List<Text> = [
+  "<class>", "__new__", "__init__", "__post_init__", "setUp", "setUpClass", "asyncSetUp",
+  "setup_method", "setup_class",
+]
+
+pub type Finder {
+  pub readonly code: Codebase,
+  pub readonly test_files: Set<Text> = Set(),
+  members_by_name: Map<Text, List<Site>> = Map(),
+  // Each class counts among its own ancestors and descendants.
+  ancestors: Map<Site, List<Site>> = Map(),
+  descendants: Map<Site, List<Site>> = Map(),
+}
+
+pub fn Finder.new(take code: Codebase) -> Finder {
+  var finder = Finder { code }
+  for file, definitions in finder.code.files {
+    if testing.is_test_file(file, definitions) { finder.test_files.add(file) }
+    for name, definition in definitions {
+      site = Site { file, name }
+      if name.cut_last('.').1 is some(member) {
+        finder.members_by_name.get_or_insert(member, []).push(site)
+      }
+
+      if definition.kind == :class {
+        ancestors = ancestors_of(finder.code, site)
+        for ancestor in ancestors { finder.descendants.get_or_insert(ancestor, []).push(site) }
+        finder.ancestors[site] = ancestors
+      }
+    }
+  }
+
+  finder
+}
+
+fn ancestors_of(code: Codebase, class: Site) -> List<Site> {
+  reached = graph.reachable([class], site => {
+    definition = code.at(site)
+
+    // A base may be named through a variable.
+    references = if definition.kind == :variable { definition.references } else { definition.bases }
+    references.flat_map(base => code.resolve(site.file, base)).map(target => target.site)
+  })
+
+  reached.keys().filter(site => code.at(site).kind == :class)
+}
+
+// Returns the definitions that `user` refers to, itself among them. A variable only names a value,
+// so it brings along whatever that value is made from.
+pub fn Finder.helpers_of(self, user: Site) -> Set<Site> {
+  graph.reachable([user] + @named_by(user) + @implied_for(user), site => {
+    if @code.at(site).kind == :variable { @named_by(site) } else { [] }
+  })
+}
+
+fn Finder.implied_for(self, user: Site) -> List<Site> {
+  var sites: List<Site> = [Site { file: user.file, name: "pytestmark" }]
+  if user.owner() is some(class) {
+    for name in implicit_members {
+      sites.append(@ancestors[class].map(each => each.member(name)))
+    }
+  }
+
+  sites.filter(site => @code.has(site))
+}
+
+fn Finder.named_by(self, user: Site) -> List<Site> {
+  @code.at(user).references.flat_map(reference => @meanings(user, reference))
+}
+
+fn Finder.meanings(self, user: Site, reference: Reference) -> List<Site> {
+  attributes = reference.attributes
+  match reference.origin {
+    :top_level(_) | :imported(_) => {
+      @code.resolve(user.file, reference).flat_map(target => @expand(user, target))
+    }
+    :own_class | :base_class => {
+      // A class that's inside a function has no definition of its own.
+      class = @class_around(user) else return @any_members(user, attributes)
+      heirs: List<Site> = if reference.origin is :own_class { @descendants[class] } else { [class] }
+      family = heirs.filter(heir => @can_see(user, heir)).flat_map(heir => @ancestors[heir])
+      @members(user, family, attributes)
+    }
+    :parameter(name) => @fixtures(user, name) + @any_members(user, attributes)
+    :unknown => @any_members(user, attributes)
+  }
+}
+
+fn Finder.class_around(self, site: Site) -> Site? {
+  if @code.at(site).kind == :class { site } else { site.owner() }
+}
+
+fn Finder.expand(self, user: Site, target: Target) -> List<Site> {
+  match @code.at(target.site).kind {
+    :imported => [target.site]
+    :function | :header | :variable => [target.site] + @any_members(user, target.attributes)
+    :class => @ancestors[target.site] + @members(user, @ancestors[target.site], target.attributes)
+  }
+}
+
+// Looks up the first attribute in these classes. The type of what it holds isn't known.
+fn Finder.members(self, user: Site, classes: [Site], attributes: [Text]) -> List<Site> {
+  name = attributes.first() else return []
+  members = classes.map(class => class.member(name)).filter(site => @code.has(site))
+  members + @any_members(user, attributes[1..])
+}
+
+// An attribute of a value whose type isn't known may be any class's member of that name.
+fn Finder.any_members(self, user: Site, attributes: [Text]) -> List<Site> {
+  attributes.flat_map(name => {
+    candidates = @members_by_name.get(name) else return []
+    candidates.filter(site => @can_see(user, site))
+  })
+}
+
+// Product code doesn't depend on the tests' fakes.
+fn Finder.can_see(self, user: Site, other: Site) -> Bool {
+  @test_files.has(user.file) or not @test_files.has(other.file)
+}
+
+// A test's parameter names a pytest fixture, in its class, its file or a conftest.py above it.
+fn Finder.fixtures(self, user: Site, name: Str) -> List<Site> {
+  if not @test_files.has(user.file) { return [] }
+  var files: List<Text> = [user.file], folder = ""
+  for part in user.file.split('/') {
+    files.push("{folder}conftest.py")
+    folder += "{part}/"
+  }
+
+  reference = Reference { origin: :top_level(name), attributes: [] }
+  in_files = files.flat_map(file => @code.resolve(file, reference)).map(target => target.site)
+  class = @class_around(user) else return in_files
+  in_files + @members(user, @ancestors[class], [name])
+}

@@ -1,0 +1,70 @@
+import ./samples
+
+// Lists the names of the helpers of a definition in the first file.
+fn helpers(name: Str, files: [(Str, Str)]) -> Text {
+  user = Site { file: files[0].0, name }
+  sites = Finder(Codebase(samples.outlines(files))).helpers_of(user).keys()
+  sites.filter(site => site != user).map(site => site.name).sorted().join(" ")
+}
+
+test "a helper's own helpers don't count, but a constant's ingredients do" {
+  source = """
+    BASE = 5
+    LIMIT = BASE * 2
+    def far(): pass
+    def near(): far()
+    def f(): near(LIMIT); f()
+    """
+  expect helpers("f", [("a.py", source)]) == "BASE LIMIT near"
+}
+
+const classes = """
+  class Device:
+      def __init__(self): self.limit = 5
+      def check(self): pass
+      def stop(self): pass
+  class Pump(Device):
+      def run(self): self.check()
+      def stop(self): super().stop()
+  class Syringe(Pump):
+      def check(self): pass
+      def stop(self): pass
+  class Door:
+      def check(self): pass
+  def make(): return Pump()
+  def inspect(thing): thing.part.check()
+  """
+
+const fakes = "from a import Pump\nclass Fake(Pump):\n def check(self): pass"
+
+fn class_helpers(name: Str) -> Text { helpers(name, [("a.py", classes), ("tests/b.py", fakes)]) }
+
+test "a method has its class's setup, and the methods that its calls may reach" {
+  expect class_helpers("Pump.run")
+    == "Device.<class> Device.__init__ Device.check Pump.<class> Syringe.check"
+  expect class_helpers("Pump.stop") == "Device.<class> Device.__init__ Device.stop Pump.<class>"
+}
+
+test "a class counts whole, with its bases" { expect class_helpers("make") == "Device Pump" }
+
+test "a method of an unknown object may be any in the product with that name" {
+  expect class_helpers("inspect") == "Device.check Door.check Syringe.check"
+}
+
+test "a library's function isn't taken for a method" {
+  source = "import os\nclass Line:\n def join(self): pass\ndef f(): os.path.join()"
+  expect helpers("f", [("a.py", source)]) == "os"
+}
+
+test "a test has its fixtures and marks" {
+  expect helpers("test_a", [
+    ("tests/unit/a.py", "pytestmark = 1\ndef dose(): pass\ndef test_a(dose, pump, door): pass"),
+    ("tests/conftest.py", "def pump(): pass"),
+    ("tests/other/conftest.py", "def door(): pass"),
+  ]) == "dose pump pytestmark"
+}
+
+test "circular definitions end" {
+  source = "class A(B): pass\nclass B(A): pass\nx = y\ny = x, A\ndef f(): x"
+  expect helpers("f", [("a.py", source)]) == "A B x y"
+}
