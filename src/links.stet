@@ -1,0 +1,61 @@
+// Sorts a project's tags into links from requirements to definitions, and problems to report.
+import ./codebase { Site }
+import ./python { Outline }
+import ./requirements { Catalog }
+import ./tags
+
+pub data Tag { id: Text, file: Text, line: Int, owner: Text? }
+
+pub type Problem = unknown(Tag) | unattached(Tag) | unreadable(file: Text, reason: Text)
+
+pub Problem is Shown {
+  fn text(self) -> Text {
+    match self {
+      :unknown(tag) if tag.id.is_empty() => "{tag.file}:{tag.line}: the tag is missing a name"
+      :unknown(tag) => "{tag.file}:{tag.line}: unknown requirement {tag.id}"
+      :unattached(tag) => "{tag.file}:{tag.line}: the tag for {tag.id} isn't on a function or class"
+      :unreadable(file, reason) => "{file} can't be read: {reason}"
+    }
+  }
+}
+
+pub fn tags_in(outlines: Map<Text, Outline>) -> List<Tag> {
+  var found = List<Tag>()
+  for file, outline in outlines {
+    for comment in outline.comments {
+      for id in tags.names_in(comment.text) {
+        found.push(Tag { id, file, line: comment.line, owner: comment.owner })
+      }
+    }
+  }
+
+  found
+}
+
+pub fn problems(catalog: Catalog, found: [Tag]) -> List<Problem> {
+  // A tag that names an unknown requirement is always reported, wherever it is.
+  claim every tag in found { result.has(:unknown(tag)) == not catalog.has(tag.id) }
+
+  // So is one that can't count as evidence.
+  claim every tag in found {
+    result.has(:unattached(tag)) == (catalog.has(tag.id) and tag.owner is none)
+  }
+
+  found.filter_map(tag => problem_with(catalog, tag))
+}
+
+fn problem_with(catalog: Catalog, tag: Tag) -> Problem? {
+  if not catalog.has(tag.id) { return :unknown(tag) }
+  if tag.owner is none { :unattached(tag) } else { none }
+}
+
+// Returns the tagged definitions by their requirements' ids.
+pub fn tagged_sites(found: [Tag]) -> Map<Text, List<Site>> {
+  var sites = Map<Text, List<Site>>()
+  for tag in found {
+    name = tag.owner else continue
+    sites.get_or_insert(tag.id, []).push(Site { file: tag.file, name })
+  }
+
+  sites
+}
