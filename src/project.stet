@@ -1,0 +1,77 @@
+// Reads a project's requirements and Python files from its folder.
+import error
+import io
+import ./codebase { Codebase, Site }
+import ./helpers { Finder }
+import ./links { Problem, Tag }
+import ./python { Outline, Python }
+import ./requirements { Catalog, Requirement }
+import ./snapshots { Snapshot }
+
+pub type Project {
+  pub readonly catalog: Catalog,
+  pub readonly tags: List<Tag>,
+  pub readonly unreadable: List<Problem>,
+  tagged: Map<Text, List<Site>>,
+  finder: Finder,
+}
+
+pub fn Project.new(take catalog: Catalog, outlines: Map<Text, Outline>) -> Project {
+  tags = links.tags_in(outlines)
+  Project {
+    catalog,
+    tagged: links.tagged_sites(tags),
+    tags,
+    unreadable: outlines.filter_map((file, outline) => Problem.unreadable(file, try outline.error)),
+    finder: Finder(Codebase(outlines)),
+  }
+}
+
+pub fn Project.snapshot(self, requirement: Requirement) -> Snapshot {
+  Snapshot.of(requirement, @tagged.get(requirement.id) else [], @finder)
+}
+
+// `skipped` has the files and folders to leave out, by their paths below `root`.
+pub fn Project.load(root: Path, skipped: [Text]) -> Project {
+  document = io.read_text("{root}/requirements.md")
+  catalog = requirements.parse(document) catch e { fail error.other("requirements.md: {e}") }
+  Project(catalog, read_sources(root, skipped))
+}
+
+fn read_sources(root: Path, skipped: [Text]) -> Map<Text, Outline> {
+  var outlines = Map<Text, Outline>()
+  for entry in io.walk(
+    root,
+    folder => is_wanted(folder, skipped) and not is_virtual_environment(root, folder),
+  ) {
+    if not is_wanted(entry.name, skipped) or entry.stat.kind == :folder { continue }
+    is_source = entry.name.ends_with(".py")
+    if is_source and entry.stat.kind == :file {
+      outlines[entry.name] = Python.outline(io.read(entry.path))
+    } else if is_source or (entry.stat.kind == :link and may_be_folder(entry.path)) {
+      // It's reported, since it may hide tags or helpers.
+      outlines[entry.name] = Outline {
+        comments: [],
+        definitions: [],
+        error: "it's a link or a special file",
+      }
+    }
+  }
+
+  outlines
+}
+
+fn is_wanted(name: Str, skipped: [Text]) -> Bool {
+  is_hidden = name.split('/').any(part => part.starts_with("."))
+  not is_hidden and not skipped.any(path => path.trim_prefix("./").trim_suffix("/") == name)
+}
+
+fn is_virtual_environment(root: Path, folder: Str) -> Bool {
+  root.inside("{folder}/pyvenv.cfg") is some(marker) and io.exists(marker)
+}
+
+fn may_be_folder(link: Path) -> Bool {
+  // The program's limits keep it from looking at what's outside the project.
+  target = io.stat(link) catch io.Error { reason: :denied, .. } { return true }
+  target?.kind == :folder
+}
