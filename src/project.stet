@@ -1,7 +1,7 @@
 // Reads a project's requirements and Python files from its folder.
 import error
 import io
-import ./codebase { Codebase, Site }
+import ./codebase { Codebase }
 import ./helpers { Finder }
 import ./links { Problem, Tag }
 import ./python { Outline, Python }
@@ -10,25 +10,23 @@ import ./snapshots { Snapshot }
 
 pub type Project {
   pub readonly catalog: Catalog,
+  pub readonly snapshots: Map<Text, Snapshot>,
   pub readonly tags: List<Tag>,
   pub readonly unreadable: List<Problem>,
-  tagged: Map<Text, List<Site>>,
-  finder: Finder,
 }
+  claim every id, requirement in @catalog { @snapshots.get(id)?.wording == requirement.wording }
 
 pub fn Project.new(take catalog: Catalog, outlines: Map<Text, Outline>) -> Project {
   tags = links.tags_in(outlines)
-  Project {
-    catalog,
-    tagged: links.tagged_sites(tags),
-    tags,
-    unreadable: outlines.filter_map((file, outline) => Problem.unreadable(file, try outline.error)),
-    finder: Finder(Codebase(outlines)),
+  tagged = links.tagged_sites(tags)
+  finder = Finder(Codebase(outlines))
+  var copies = Map<Text, Snapshot>()
+  for id, requirement in catalog {
+    copies[id] = Snapshot.of(requirement, tagged.get(id) else [], finder)
   }
-}
 
-pub fn Project.snapshot(self, requirement: Requirement) -> Snapshot {
-  Snapshot.of(requirement, @tagged.get(requirement.id) else [], @finder)
+  unreadable = outlines.filter_map((file, outline) => Problem.unreadable(file, try outline.error))
+  Project { catalog, snapshots: copies, tags, unreadable }
 }
 
 // `skipped` has the files and folders to leave out, by their paths below `root`.

@@ -23,7 +23,7 @@ pub spec fn has_evidence(now: Snapshot) -> Bool {
   now.children.size > 0 or (now.code.tagged.size > 0 and now.tests.tagged.size > 0)
 }
 
-pub fn assess(now: Snapshot, last: Review?) -> Assessment {
+pub fn assess(now: Snapshot, last: read Review?) -> Assessment {
   // A review stays closed for just as long as nothing that it covers has changed.
   claim result.is_settled()
     == (last is some(review) and review.snapshot == now and has_evidence(now))

@@ -1,0 +1,77 @@
+// Puts together where every requirement stands.
+import graph
+import ./links { Problem }
+import ./project { Project }
+import ./requirements { Requirement }
+import ./reviews { Assessment, Review }
+import ./roll_up
+import ./snapshots { Snapshot }
+
+pub data Row { requirement: Requirement, now: Snapshot, last: Review?, assessment: Assessment }
+
+pub type Report {
+  pub readonly rows: Map<Text, Row>,
+  pub readonly incomplete: Set<Text>,
+  pub readonly problems: List<Problem>,
+}
+
+pub spec fn is_approved(project: Project, saved: Map<Text, Review>, id: Text) -> Bool {
+  saved.get(id) is some(review)
+    and project.snapshots.get(id) is some(now)
+    and review.snapshot == now
+    and reviews.has_evidence(now)
+}
+
+pub fn Report.new(project: Project, saved: Map<Text, Review>) -> Report {
+  // A complete requirement was approved with just the wording and the evidence that it has now.
+  claim every id, requirement in project.catalog {
+    if result.is_complete(id) {
+      is_approved(project, saved, id) and saved.get(id)?.snapshot.wording == requirement.wording
+    }
+  }
+
+  // A parent is complete only when all its children are.
+  claim every id, child in project.catalog {
+    every parent in child.parents {
+      if result.is_complete(parent) { result.is_complete(id) }
+    }
+  }
+
+  // A tag that names an unknown requirement is always reported, and fails the report.
+  claim every tag in project.tags {
+    project.catalog.has(tag.id) or (result.problems.has(:unknown(tag)) and not result.passes())
+  }
+
+  var rows = Map<Text, Row>(), unsettled = List<Text>()
+  for id, requirement in project.catalog {
+    invariant every done, _ in project.catalog {
+      _rest.has(done) or unsettled.has(done) or is_approved(project, saved, done)
+    }
+
+    now = project.snapshots[id]
+    assessment = reviews.assess(now, saved.get(id))
+    if not assessment.is_settled() { unsettled.push(id) }
+    rows[id] = Row { requirement, now, last: saved.get(id), assessment }
+  }
+
+  Report {
+    rows,
+    incomplete: roll_up.incomplete(project.catalog, unsettled),
+    problems: project.unreadable + links.problems(project.catalog, project.tags),
+  }
+}
+
+pub fn Report.is_complete(self, id: Str) -> Bool { not @incomplete.has(id) }
+
+pub fn Report.passes(self) -> Bool { @incomplete.is_empty() and @problems.is_empty() }
+
+// Returns the ids of the requirements that need work themselves, with children before parents.
+pub fn Report.queue(self) -> List<Text> {
+  var edges = List<(Text, Text)>()
+  for id, row in @rows {
+    for child in row.requirement.children { edges.push((id, child)) }
+  }
+
+  :sorted(ids) = graph.dependency_order(@rows.keys(), edges) else panic("cycles were refused")
+  ids.filter(id => not @rows[id].assessment.is_settled())
+}
