@@ -19,10 +19,10 @@ expect_text() {
 }
 
 echo '## SW-1: Dose limit' > requirements.md
-expect_exit 0 "$PROGRAM" .
+expect_exit 1 "$PROGRAM" . status
 expect_text out 'Dose limit'
 
-expect_exit 2 "$PROGRAM" missing
+expect_exit 2 "$PROGRAM" missing status
 expect_text err 'no such file or folder'
 
 expect_exit 0 "$PROGRAM" --help

@@ -1,0 +1,83 @@
+// Writes reports as text.
+import printf
+import unicode
+import ./links { Problem }
+import ./report { Report, Row }
+import ./snapshots
+
+pub fn status(report: Report) -> Text {
+  complete = report.rows.size - report.incomplete.size
+  summary = "{complete} of {report.rows.size} complete, "
+    + "{report.problems.size.with_noun("problem", "problems")}.\n"
+
+  sections: List<Text> = [evidence_table(report), queue(report), problems(report.problems), summary]
+  sections.filter(text => not text.is_empty()).join("\n")
+}
+
+fn evidence_table(report: Report) -> Text {
+  var lines: List<List<Text>> = [
+    ["ID", "Parent", "Wording", "Code", "Tests", "Children", "Result", "Title"],
+  ]
+  for id, row in report.rows {
+    parents = row.requirement.parents
+    lines.push([
+      id,
+      if parents.is_empty() { "-" } else { parents.join(",") },
+      row.assessment.wording.label,
+      row.assessment.code.label,
+      row.assessment.tests.label,
+      children_cell(report, row),
+      result_label(report, id),
+      row.requirement.title,
+    ])
+  }
+
+  unicode.format_table(lines, [])
+}
+
+fn children_cell(report: Report, row: Row) -> Text {
+  children = row.requirement.children
+  if row.assessment.children == :outdated { return "outdated" }
+  if children.is_empty() { return "-" }
+  "{children.count(child => report.is_complete(child))}/{children.size}"
+}
+
+fn result_label(report: Report, id: Str) -> Str {
+  if report.is_complete(id) { "complete" } else { "incomplete" }
+}
+
+fn queue(report: Report) -> Text {
+  var lines = List<Text>()
+  for index, id in report.queue() {
+    row = report.rows[id]
+    lines.push("{index + 1}. {id}: {row.requirement.title}")
+    for reason in reasons(row) { lines.push("   {reason}") }
+  }
+
+  section("Review queue", lines)
+}
+
+fn reasons(row: Row) -> List<Text> {
+  var found: List<Text> = match row.last {
+    some(review) =>
+      snapshots.changes(review.snapshot, row.now).map(change => "{change.kind}: {change.label}")
+    none => ["never reviewed"]
+  }
+
+  if row.assessment.code == :missing { found.push("missing: tagged code") }
+  if row.assessment.tests == :missing { found.push("missing: a tagged test") }
+  found
+}
+
+pub fn problems(found: [Problem]) -> Text { section("Problems", found.map(problem => "{problem}")) }
+
+// A section with no lines is left out.
+fn section(heading: Str, lines: [Text]) -> Text {
+  if lines.is_empty() { return "" }
+  safe_line("{heading}:") + lines.map(line => safe_line("  {line}")).join("")
+}
+
+// Nothing from the project may move the cursor, or it could hide something from the reviewer.
+fn safe_line(text: Str) -> Text {
+  printf.replace_control_chars(text.replace("\t", "    ").trim_end()) + "\n"
+}
