@@ -2,7 +2,10 @@
 //
 // Exits with 1 if `status` finds anything left to do, and with 2 if a command can't be carried out.
 import cli
+import error
 import io
+import unicode
+import ./ledger
 import ./project { Project }
 import ./render
 import ./report { Report }
@@ -15,23 +18,60 @@ data Options {
 }
 
 type Command =
-  | status  // print the evidence table, the review queue and any problems
+  | status                       // print the evidence table, the review queue and any problems
+  | approve(ids: Ids, Approval)  // record that you have reviewed these requirements
+
+type Ids = List<Text> where it.size > 0
+type Reviewer = Text where not unicode.trim(it).is_empty(), "can't be blank"
+
+data Approval {
+  reviewer: Reviewer,  // who did the review
+}
+
+Approval is cli.Cli { reviewer as "--by NAME" }
 
 Options is cli.Cli {
   project as "PROJECT", skipped as "--skip PATH", command as "COMMAND"
 }
 
-fn status(project: Project) -> u8 {
-  report = Report(project, Map())
+// Nothing is ever written but approvals.
+claim never uses files except [files.read, ledger.save_approvals]
+
+fn current_report(root: Path, project: Project) -> Report {
+  Report(project, ledger.load(root).reviews)
+}
+
+fn status(report: Report) -> u8 {
+  claim if succeeds { (result == 0) == report.passes() }
+
   io.write_stdout(render.status(report))
   if report.passes() { 0 } else { 1 }
 }
 
+fn approve(root: Path, project: Project, ids: [Text], reviewer: Str) -> u8 {
+  for id in ids { check_known(project, id) }
+  if not project.unreadable.is_empty() {
+    io.print_error(render.problems(project.unreadable).trim_end())
+    fail error.other("nothing was approved, as these files may hold evidence. Mend or --skip them")
+  }
+
+  ledger.save_approvals(root, project, ids, reviewer, Clock.now())
+  io.write_stdout(render.approvals(current_report(root, project), ids))
+  0
+}
+
+fn check_known(project: Project, id: Str) {
+  if not project.catalog.has(id) { fail error.other("unknown requirement {id}") }
+}
+
 fn run(options: Options) -> u8 {
+  claim if options.command is not :approve(_, _) { ledger.save_approvals never called }
+
   root = options.project.path()
   project = Project.load(root, options.skipped)
   match options.command {
-    :status => status(project)
+    :status => status(current_report(root, project))
+    :approve(ids, approval) => approve(root, project, ids, approval.reviewer)
   }
 }
 

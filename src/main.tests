@@ -1,5 +1,7 @@
 // These tests run the real main and the real Python on a simulated machine.
-import server/scenarios { CommandResult, read_file, run_command, write_file }
+import server/scenarios {
+  CommandResult, check_all_or_nothing, check_concurrent, read_file, run_command, write_file,
+}
 
 const document: [u8] = embed "../example/requirements.md"
 const code: [u8] = embed "../example/pump/safety.py"
@@ -69,5 +71,100 @@ test "requirements that are missing or wrong stop the run" with scenarios {
       exit_code: 2,
       stderr: "reqlink: requirements.md: \"SW-1\" is defined twice\n",
     }
+  })
+}
+
+// Gives the example its missing test, and approves all of it.
+fn complete_example() {
+  write_file("p/tests/test_alarm.py", "# @req SW-2\ndef test_alarm(): pass\n")
+  expect run_command("p approve SW-1 SW-2 SYS-1 --by Ann").exit_code == 0
+  expect run_command("p status").exit_code == 0
+}
+
+test "an approval can't make up for missing evidence" with scenarios {
+  with_example(() => {
+    expect run_command("p approve SW-1 SW-2 SYS-1 --by Ann").stdout == """
+      Approved SW-1, which is complete.
+      Approved SW-2, which is incomplete.
+        missing: a tagged test
+      Approved SYS-1, which is incomplete.
+        waiting for: SW-2
+
+      """
+    expect run_command("p status").exit_code == 1
+  })
+}
+
+table Edit       | file: Str              | before: Str     | after: Str                      | reopened: Str? {
+  wording        | "requirements.md"      | "2 mg"          | "3 mg"                          | "SW-1"
+  title          | "requirements.md"      | "Occlusion"     | "Blockage"                      | "SW-2"
+  parent_wording | "requirements.md"      | "shall protect" | "should protect"                | "SYS-1"
+  document_title | "requirements.md"      | "# Infusion"    | "# Syringe"                     | none
+  function       | "pump/safety.py"       | ">="            | ">"                             | "SW-2"
+  helper         | "pump/safety.py"       | "2 *"           | "20 *"                          | "SW-1"
+  constant       | "pump/safety.py"       | "300"           | "900"                           | "SW-2"
+  assertion      | "tests/test_safety.py" | "141"           | "999"                           | "SW-1"
+  lost_tag       | "pump/safety.py"       | "@req SW-2"     | ""                              | "SW-2"
+  indentation    | "pump/safety.py"       | "    "          | "\t"                            | none
+  wrapping       | "pump/safety.py"       | "(weight_kg)"   | "(  # In kg.\n weight_kg,\n)"   | none
+  line_ends      | "tests/test_safety.py" | "\n"            | "\r\n"                          | none
+  other_code     | "pump/safety.py"       | "def max_dose"  | "def log(): pass\ndef max_dose" | none
+}
+
+test "any mix of edits reopens just the reviews that it touches" (edits: Set<Edit>) with scenarios {
+  with_example(() => {
+    complete_example()
+    for made in edits { change(made.file, made.before, made.after) }
+    reopened: List<Text> = edits.filter_map(made => "{try made.reopened}")
+    result = run_command("p status")
+    for id in ["SYS-1", "SW-1", "SW-2"] {
+      expect result.stdout.contains(". {id}: ") == reopened.has(id)
+    }
+
+    expect result.stdout.contains("incomplete  Safe infusion") == not reopened.is_empty()
+    expect result.exit_code == if reopened.is_empty() { 0 } else { 1 }
+  })
+}
+
+test "an unknown tag fails a project that's otherwise complete" with scenarios {
+  with_example(() => {
+    complete_example()
+    write_file("p/extra.py", "# @req SW-9")
+    result = run_command("p status")
+    expect result.exit_code == 1 and result.stdout.ends_with("3 of 3 complete, 1 problem.\n")
+    expect run_command("p approve SW-1 --by Ann").stdout.contains("unknown requirement SW-9")
+  })
+}
+
+test "a refused approval saves nothing" with scenarios {
+  with_example(() => {
+    expect run_command("p approve SW-1 SW-9 --by Ann").exit_code == 2
+    expect run_command("p approve SW-1 --by=").exit_code == 2
+    write_file("p/broken.py", "def f(:")
+    result = run_command("p approve SW-1 --by Ann")
+    expect result.exit_code == 2 and result.stderr.contains("broken.py can't be read")
+    expect read_file("p/reviews.json") is none
+    expect run_command("p --skip broken.py approve SW-1 --by Ann").exit_code == 0
+  })
+}
+
+test "damaged reviews are neither trusted nor overwritten" with scenarios {
+  with_example(() => {
+    write_file("p/reviews.json", "<<<<<<< HEAD")
+    expect run_command("p status").exit_code == 2
+    expect run_command("p approve SW-1 --by Ann").stderr.contains("reviews.json is damaged")
+    expect read_file("p/reviews.json") == "<<<<<<< HEAD"
+  })
+}
+
+test "two commands at once act as if one ran after the other" with scenarios {
+  other = each("p approve SW-2 --by Bob", "p status")
+  with_example(() => check_concurrent("p approve SW-1 --by Ann", other, reads: ["p status"]))
+}
+
+test "whatever fails, approvals are saved whole or not at all" with scenarios {
+  with_example(() => {
+    expect run_command("p approve SW-1 --by Ann").exit_code == 0
+    check_all_or_nothing("p approve SW-2 SYS-1 --by Bob", reads: ["p status"])
   })
 }

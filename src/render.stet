@@ -10,8 +10,7 @@ pub fn status(report: Report) -> Text {
   summary = "{complete} of {report.rows.size} complete, "
     + "{report.problems.size.with_noun("problem", "problems")}.\n"
 
-  sections: List<Text> = [evidence_table(report), queue(report), problems(report.problems), summary]
-  sections.filter(text => not text.is_empty()).join("\n")
+  paragraphs([evidence_table(report), queue(report), problems(report.problems), summary])
 }
 
 fn evidence_table(report: Report) -> Text {
@@ -69,7 +68,24 @@ fn reasons(row: Row) -> List<Text> {
   found
 }
 
+// Confirms each approval, and says what its requirement still lacks.
+pub fn approvals(report: Report, ids: [Text]) -> Text {
+  var text = ""
+  for id in ids {
+    row = report.rows[id]
+    text += "Approved {id}, which is {result_label(report, id)}.\n"
+    for reason in reasons(row) { text += safe_line("  {reason}") }
+    for child in row.requirement.children {
+      if not report.is_complete(child) { text += "  waiting for: {child}\n" }
+    }
+  }
+
+  paragraphs([text, problems(report.problems)])
+}
+
 pub fn problems(found: [Problem]) -> Text { section("Problems", found.map(problem => "{problem}")) }
+
+fn paragraphs(texts: [Text]) -> Text { texts.filter(text => not text.is_empty()).join("\n") }
 
 // A section with no lines is left out.
 fn section(heading: Str, lines: [Text]) -> Text {

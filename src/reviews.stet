@@ -1,7 +1,10 @@
 // Compares a requirement with its last review.
+import json { Json }
 import ./snapshots { Evidence, Snapshot }
 
 pub data Review { reviewer: Text, time: Moment, snapshot: Snapshot }
+
+pub Review is Json
 
 pub table State | label: Str {
   current       | "current"
