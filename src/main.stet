@@ -18,7 +18,8 @@ data Options {
 }
 
 type Command =
-  | status                       // print the evidence table, the review queue and any problems
+  | status  // print the evidence table, the review queue and any problems
+  | show(id: Text)  // print what a review covers, and what has changed since the last one
   | approve(ids: Ids, Approval)  // record that you have reviewed these requirements
 
 type Ids = List<Text> where it.size > 0
@@ -48,6 +49,12 @@ fn status(report: Report) -> u8 {
   if report.passes() { 0 } else { 1 }
 }
 
+fn show(root: Path, project: Project, id: Str) -> u8 {
+  check_known(project, id)
+  io.write_stdout(render.details(current_report(root, project), id))
+  0
+}
+
 fn approve(root: Path, project: Project, ids: [Text], reviewer: Str) -> u8 {
   for id in ids { check_known(project, id) }
   if not project.unreadable.is_empty() {
@@ -71,6 +78,7 @@ fn run(options: Options) -> u8 {
   project = Project.load(root, options.skipped)
   match options.command {
     :status => status(current_report(root, project))
+    :show(id) => show(root, project, id)
     :approve(ids, approval) => approve(root, project, ids, approval.reviewer)
   }
 }

@@ -168,3 +168,42 @@ test "whatever fails, approvals are saved whole or not at all" with scenarios {
     check_all_or_nothing("p approve SW-2 SYS-1 --by Bob", reads: ["p status"])
   })
 }
+
+test "show prints the changes, and then all that the review covers" with scenarios {
+  with_example(() => {
+    expect run_command("p show SW-9").exit_code == 2
+    expect run_command("p approve SW-2 --by Ann").exit_code == 0
+    change("pump/safety.py", ">=", ">")
+    (heading, some(rest)) = run_command("p show SW-2").stdout.cut_text("Last approved by Ann at ")
+      else panic("the review wasn't shown")
+    expect heading == """
+      SW-2: Occlusion alarm (incomplete)
+
+      To do:
+        changed: code pump/safety.py::should_alarm
+        missing: a tagged test
+
+
+      """
+    expect rest.cut_text("\n\n").1 == """
+      Since then, changed code pump/safety.py::should_alarm:
+          def should_alarm(pressure_mmhg):
+        -     return pressure_mmhg >= ALARM_MMHG
+        +     return pressure_mmhg > ALARM_MMHG
+
+      Now, wording:
+        Occlusion alarm
+        Parent: SYS-1
+
+        The pump shall raise an alarm when line pressure reaches 300 mmHg.
+
+      Now, code pump/safety.py::should_alarm:
+        def should_alarm(pressure_mmhg):
+            return pressure_mmhg > ALARM_MMHG
+
+      Now, code helper pump/safety.py::ALARM_MMHG:
+        ALARM_MMHG = 300
+
+      """
+  })
+}

@@ -1,9 +1,10 @@
 // Writes reports as text.
+import diff
 import printf
 import unicode
 import ./links { Problem }
 import ./report { Report, Row }
-import ./snapshots
+import ./snapshots { Change }
 
 pub fn status(report: Report) -> Text {
   complete = report.rows.size - report.incomplete.size
@@ -68,16 +69,50 @@ fn reasons(row: Row) -> List<Text> {
   found
 }
 
+fn open_work(report: Report, row: Row) -> List<Text> {
+  incomplete = row.requirement.children.filter(child => not report.is_complete(child))
+  reasons(row) + incomplete.map(child => "waiting for: {child}")
+}
+
+pub fn details(report: Report, id: Str) -> Text {
+  row = report.rows[id]
+  var texts: List<Text> = [safe_line("{id}: {row.requirement.title} ({result_label(report, id)})")]
+  texts.push(section("To do", open_work(report, row)))
+  if row.last is some(review) {
+    texts.push(safe_line("Last approved by {review.reviewer} at {review.time}."))
+    for change in snapshots.changes(review.snapshot, row.now) {
+      texts.push(section("Since then, {change.kind} {change.label}", marked_lines(change)))
+    }
+  }
+
+  for label, text in row.now.parts() {
+    texts.push(section("Now, {label}", text.lines().map(line => line)))
+  }
+
+  texts.push(problems(report.problems))
+  paragraphs(texts)
+}
+
+const context_lines = 3
+
+fn marked_lines(change: Change) -> List<Text> {
+  before = with_last_newline(change.before)
+  after = with_last_newline(change.after)
+  diff.lines(before, after, context_lines).map(line => {
+    if line.kind == :collapsed { "  ..." } else { "{line.kind.mark()} {line.text.utf8_lossy()}" }
+  })
+}
+
+fn with_last_newline(text: Str) -> Text {
+  if text.is_empty() { "" } else { "{text}\n" }
+}
+
 // Confirms each approval, and says what its requirement still lacks.
 pub fn approvals(report: Report, ids: [Text]) -> Text {
   var text = ""
   for id in ids {
-    row = report.rows[id]
     text += "Approved {id}, which is {result_label(report, id)}.\n"
-    for reason in reasons(row) { text += safe_line("  {reason}") }
-    for child in row.requirement.children {
-      if not report.is_complete(child) { text += "  waiting for: {child}\n" }
-    }
+    for reason in open_work(report, report.rows[id]) { text += safe_line("  {reason}") }
   }
 
   paragraphs([text, problems(report.problems)])
