@@ -3,6 +3,7 @@ import ast
 import copy
 import importlib.util
 import io
+import sys
 import tokenize
 import warnings
 from typing import NamedTuple
@@ -20,6 +21,9 @@ TOO_DEEP = (RecursionError, MemoryError)  # The parser raises MemoryError when i
 
 # The parser warns of things such as unknown escapes, which are no concern of a review's.
 warnings.simplefilter("ignore")
+
+# Each elif is a level of the tree, and the usual limit is reached after a few hundred.
+sys.setrecursionlimit(5000)
 
 
 def outline(source):

@@ -153,3 +153,9 @@ test "a method refers to its class by its first parameter" {
   expect references("class C:\n def f(me, n=MAX): pass") == ["(me)", "(n)", "MAX", "self.MAX"]
   expect references("class C:\n @staticmethod\n def f(pump): pump.g()").has("(pump).g")
 }
+
+test "a long chain of branches is read, and an endless sum doesn't crash Python" {
+  expect Python.outline("def f(x):\n if x: pass\n" + " elif x: pass\n".repeat(900)).error is none
+  sum = "x = 1" + " + 1".repeat(each(14_000, 100_000))
+  expect Python.outline(sum).error == "the code is nested too deeply"
+}
