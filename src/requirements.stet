@@ -62,7 +62,7 @@ fn sections(document: Str) -> List<Section> {
   for index, untrimmed in document.lines() {
     line = untrimmed.trim_end()
     if fence is some(open) {
-      if line.trim().starts_with(open.marker) { fence = none }
+      if open.is_closed_by(line) { fence = none }
     } else if fence_marker(line) is some(marker) {
       fence = Fence { marker, line: index + 1 }
     } else if heading(line) is some((level, text)) {
@@ -94,7 +94,13 @@ const fence_marks = ascii_set("`~")
 fn fence_marker(line: Str) -> Str? {
   text = line.trim_start()
   size = text.skip(0, fence_marks)
-  if size >= 3 { text[..size] } else { none }
+  is_inline_code = text[size..].has('`')
+  if size >= 3 and not is_inline_code { text[..size] } else { none }
+}
+
+fn Fence.is_closed_by(self, line: Str) -> Bool {
+  text = line.trim()
+  text.starts_with(@marker) and text.skip(0, fence_marks) == text.size
 }
 
 // Returns a Markdown heading's level and text.

@@ -42,6 +42,10 @@ test "a code block is wording, whatever is in it" {
     == [Requirement { id: "A-1", title: "a", wording: "a\n{block}" }]
 }
 
+test "inline code at the start of a line doesn't hide the next requirement" {
+  expect parse("## A-1: a\n```x``` is set.\n## B-1: b\n```y``` is set.").keys() == ["A-1", "B-1"]
+}
+
 test "a requirement can have several parents" {
   line = each("Parent: A-1, B-1", "- **Parents:** A-1,B-1", "parent: A-1\nParent: B-1, A-1")
   expect parse("## C-1: c\n{line}\n## A-1: a\n## B-1: b").get("C-1")?.parents == ["A-1", "B-1"]
