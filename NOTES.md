@@ -3,6 +3,7 @@
 ## Open questions
 - **What is a "direct helper"?** Taken as any function, class, constant or import of the project that a tagged definition names. Where Python leaves that in doubt, every candidate counts, since a needless review does less harm than a missed one.
 - **How much evidence is enough?** A requirement with no children needs tagged code and a tagged test. A parent needs no tags, but does need a review of its own.
+- **Is an approval a signature?** Not as built. `--by` is taken at its word, and anyone who can edit reviews.json can forge a review.
 
 ## Rules that must always hold
 1. Changing a requirement's wording always reopens its review.
@@ -11,3 +12,20 @@
 4. A parent is complete only when all its children are.
 5. A tag that names an unknown requirement is always reported.
 6. A review is closed only by someone approving it, and no approval is lost.
+
+## Other rules
+- An id starts with a letter, has a digit, and may also have `-`, `_` and `.`. Its case matters.
+- Wording is the title and every line up to the next `#` or `##` heading. Rewrapping it reopens the review, but line endings and trailing spaces don't.
+- A malformed heading, a duplicate id, an unknown parent, a cycle of parents, an unclosed code block, a document with no requirements or a damaged reviews.json stops the run.
+- Adding or removing a child reopens the parent's review. Rewording a parent doesn't reopen its children's.
+- Comments and docstrings aren't logic. Names and type annotations are, and so is the file that a definition is in.
+- Undoing a change makes the last review current again. A deleted requirement's review stays in reviews.json.
+- A requirement can be approved while evidence is missing, and stays incomplete and in the queue. The queue has children before their parents.
+- A tag in a nested function belongs to the outer one. A tag that's on no function or class, or lacks a name, is a problem.
+- A test file is a conftest.py, is below a folder named test or tests, or is named test*.py or *_test.py and has a test. A test is a function there whose name starts with "test", or a class that has one. Anything else that's tagged there is reviewed, but is neither code nor a test.
+- A helper's own helpers don't count, except that a constant brings what it's made from. Tag a deeper function to have it covered.
+- A class that's named counts whole, with its bases, and so does a module that's used as a value. A method has its class's decorators, constructors and test setup. A test has the fixtures that its parameters name.
+- `thing.check()` on a value of unknown type counts every method named check, apart from the tests' fakes when it's in product code.
+- Not seen are installed libraries, names looked up on an object by a string, autouse fixtures, and changes that other functions or modules make to a global.
+- Hidden files and folders, and virtual environments, aren't read.
+- A Python file that can't be parsed is a problem, and so is a symbolic link that may lead to code. Either blocks approvals until it's mended or skipped. A broken file's tags are still checked for unknown requirements.
