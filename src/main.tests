@@ -207,3 +207,87 @@ test "show prints the changes, and then all that the review covers" with scenari
       """
   })
 }
+
+// Runs a test's commands on a machine that has these files in the folder p.
+fn with_project(files: [(Str, Str)], scene: fn()) {
+  scenarios.run(main, autostart: false, () => {
+    for (name, text) in files { write_file("p/{name}", text) }
+    scene()
+  })
+}
+
+test "a limit that a helper or a constructor names is reviewed" with scenarios {
+  pump = """
+    from limits import MAX_RATE, MG_PER_KG
+
+    def rounded(mg):
+        return round(mg, 1)
+
+    def max_dose(kg):
+        return rounded(MG_PER_KG * kg)
+
+    # @req SW-1
+    def is_allowed(mg, kg):
+        return mg <= max_dose(kg)
+
+    class Pump:
+        def __init__(self):
+            self.top = MAX_RATE
+
+        # @req SW-2
+        def accepts(self, rate):
+            return rate <= self.top
+    """
+  pump_tests = """
+    from pump import Pump, is_allowed
+
+    # @req SW-1
+    def test_dose():
+        assert is_allowed(140, 70)
+
+    # @req SW-2
+    def test_rate():
+        assert Pump().accepts(500)
+    """
+  outdated = """
+    ID    Parent  Wording  Code      Tests     Children  Result      Title
+    SW-1  -       current  outdated  current   -         incomplete  Dose limit
+    SW-2  -       current  outdated  outdated  -         incomplete  Rate limit
+
+    Review queue:
+      1. SW-1: Dose limit
+         changed: code helper limits.py::MG_PER_KG
+      2. SW-2: Rate limit
+         changed: code helper limits.py::MAX_RATE
+         changed: test helper limits.py::MAX_RATE
+
+    0 of 2 complete, 0 problems.
+
+    """
+  complete = """
+    ID    Parent  Wording  Code     Tests    Children  Result    Title
+    SW-1  -       current  current  current  -         complete  Dose limit
+    SW-2  -       current  current  current  -         complete  Rate limit
+
+    2 of 2 complete, 0 problems.
+
+    """
+  with_project(
+    [
+      ("requirements.md", "## SW-1: Dose limit\n## SW-2: Rate limit\n"),
+      ("limits.py", "MG_PER_KG = 2\nMAX_RATE = 500\n"),
+      ("pump.py", pump),
+      ("tests/test_pump.py", pump_tests),
+    ],
+    () => {
+      expect run_command("p approve SW-1 SW-2 --by Ann").exit_code == 0
+      write_file("p/limits.py", "MG_PER_KG = 20\nMAX_RATE = 5000\n")
+      expect run_command("p status") == CommandResult { exit_code: 1, stdout: outdated }
+
+      // Only a helper calls `rounded`.
+      write_file("p/limits.py", "MG_PER_KG = 2\nMAX_RATE = 500\n")
+      change("pump.py", "round(mg, 1)", "round(mg, 2)")
+      expect run_command("p status") == CommandResult { exit_code: 0, stdout: complete }
+    },
+  )
+}
