@@ -14,7 +14,11 @@ const tests = """
   """
 
 fn snapshot(source: Str, document: Str = "## A-1: a") -> Snapshot {
-  outlines = samples.outlines([("a.py", source), ("test_a.py", tests)])
+  snapshot_of([("a.py", source), ("test_a.py", tests)], document)
+}
+
+fn snapshot_of(files: [(Str, Str)], document: Str = "## A-1: a") -> Snapshot {
+  outlines = samples.outlines(files)
   tagged = links.tagged_sites(links.tags_in(outlines))
   Snapshot.of(
     requirements.parse(document)["A-1"],
@@ -49,4 +53,90 @@ test "each difference is named" {
     Change { kind: :changed, label: "test helper a.py::f", before, after },
     Change { kind: :removed, label: "code helper a.py::MAX", before: "MAX = 5" },
   ]
+}
+
+// Lists what reopens A-1's review when some text is replaced in all of these files.
+fn reopened_by(files: [(Str, Str)], before: Str, after: Str) -> List<Text> {
+  expect files.any(((_, source)) => source.contains(before))
+  sources = files.map(((_, source)) => source.replace(before, after))
+  var edited = List<(Str, Str)>()
+  for index, file in files { edited.push((file.0, sources[index])) }
+  changes(snapshot_of(files), snapshot_of(edited)).map(change => "{change.kind}: {change.label}")
+}
+
+// Each way for a review to cover some code, which is written as USE.
+table Route   | source: Str {
+  tagged      | "def test_f(): USE  # @req A-1"
+  function    | "def g(): USE\ndef test_f(): g()  # @req A-1"
+  argument    | "def g(n=USE): pass\ndef test_f(): g()  # @req A-1"
+  decorator   | "def g(f): USE\n@g\ndef test_f(): pass  # @req A-1"
+  method      | "class C:\n def g(self): USE\ndef test_f(c): c.g()  # @req A-1"
+  constructor | "class C:\n def __init__(self): self.n = USE\n def test_f(self): pass  # @req A-1"
+  setup       | "class C:\n def setUp(self): USE\n def test_f(self): pass  # @req A-1"
+  header      | "@mark(USE)\nclass C:\n def test_f(self): pass  # @req A-1"
+  class       | "class C:\n def g(self): USE\ndef test_f(): C()  # @req A-1"
+  base        | "class B:\n def g(self): USE\nclass C(B): pass\ndef test_f(): C()  # @req A-1"
+  ingredient  | "def h(): USE\nN = h()\ndef g(): N\ndef test_f(): g()  # @req A-1"
+  condition   | "if USE:\n from library import g\ndef test_f(): g()  # @req A-1"
+  fixture     | "@fixture\ndef g(): USE\ndef test_f(g): pass  # @req A-1"
+}
+
+const limits = """
+  MAX = 111
+  TWICE = MAX * 2
+  def compute(): return 111
+  COMPUTED = compute()
+  class Limits:
+      TOP = 111
+      RAISED = 0
+      def far(self): return 222
+  Limits.RAISED = 111
+  class Child(Limits): pass
+  def far(): return 222
+  """
+
+// Each way to name a constant, and the definition that holds its value.
+table Spelling | setup: Str                        | use: Str        | holder: Str {
+  own          | "MAX = 111"                       | "MAX"           | "a.py::MAX"
+  own_item     | "MAX = [0]\nMAX[0] = 111"         | "MAX[0]"        | "a.py::MAX"
+  imported     | "from limits import MAX as M"     | "M"             | "limits.py::MAX"
+  star         | "from limits import *"            | "MAX"           | "limits.py::MAX"
+  module       | "import limits"                   | "limits.MAX"    | "limits.py::MAX"
+  added        | "import limits\nlimits.NEW = 111" | "limits.NEW"    | "a.py::limits"
+  passed_on    | "from api import MAX"             | "MAX"           | "limits.py::MAX"
+  derived      | "from limits import TWICE"        | "TWICE"         | "limits.py::MAX"
+  computed     | "from limits import COMPUTED"     | "COMPUTED"      | "limits.py::compute"
+  of_class     | "from limits import Limits"       | "Limits.TOP"    | "limits.py::Limits"
+  inherited    | "from limits import Child"        | "Child.TOP"     | "limits.py::Limits"
+  of_value     | ""                                | "make().TOP"    | "limits.py::Limits"
+  reassigned   | "from limits import Limits"       | "Limits.RAISED" | "limits.py::Limits"
+}
+
+test "changing a constant that any covered code names reopens the review" {
+  route = each(Route.all)
+  spelling = each(Spelling.all)
+  file = if route == :fixture { "tests/a.py" } else { each("a.py", "tests/a.py") }
+  source = "{spelling.setup}\n{route.source.replace("USE", spelling.use)}"
+  found = reopened_by(
+    [(file, source), ("limits.py", limits), ("api.py", "from limits import *")],
+    "111",
+    "999",
+  )
+
+  // Every other constant changed too, and isn't covered.
+  expect found.size == 1 and found[0].contains(spelling.holder)
+}
+
+test "a function, a class or a library that only a helper names isn't covered, nor is its import" {
+  route = each(Route.all[1..])
+  setup = each(
+    "from limits import far as it",
+    "from limits import Limits as it",
+    "from api import *",
+    "import logging as it\nit.basicConfig()",
+  )
+  source = "{setup}\n{route.source}"
+  api = "from limits import far as it"
+  found = reopened_by([("tests/a.py", source), ("limits.py", limits), ("api.py", api)], "USE", "it")
+  expect found.size == 1 and found[0].starts_with("changed: test helper tests/a.py::")
 }

@@ -3,13 +3,18 @@
 
 Every function gets a requirement, and all are approved. Reformatting all the code must then reopen
 no review, and changing each function that has a number in it must reopen that function's review.
+Each review must also have the constants that Python's compiler says its functions read.
 """
 import ast
+import dis
+import functools
 import io
+import json
 import os
 import re
 import subprocess
 import tokenize
+import types
 from pathlib import Path
 
 LIBRARY = Path(os.__file__).parent
@@ -83,6 +88,34 @@ def with_tags(source, ids):
     return "\n".join(lines)
 
 
+@functools.cache
+def globals_read_by(logic):
+    pending, names = [compile(logic, "copy", "exec")], set()
+    while pending:
+        code = pending.pop()
+        names |= {op.argval for op in dis.get_instructions(code) if op.opname == "LOAD_GLOBAL"}
+        pending += [each for each in code.co_consts if isinstance(each, types.CodeType)]
+    return names
+
+
+def check_constants_are_covered(sources):
+    constants = {
+        f"{file}::{target.id}"
+        for file, source in sources.items()
+        for statement in ast.parse(source).body
+        if isinstance(statement, ast.Assign)
+        for target in statement.targets
+        if isinstance(target, ast.Name)
+    }
+    for id, review in json.loads((PROJECT / "reviews.json").read_bytes())["reviews"].items():
+        evidence = review["snapshot"]["code"]
+        copies = evidence["tagged"] | evidence["helpers"]
+        for site, logic in copies.items():
+            named = {f"{site.partition('::')[0]}::{name}" for name in globals_read_by(logic)}
+            missed = (named & constants) - copies.keys()
+            assert not missed, f"{id} covers {site}, but not {missed}"
+
+
 def main():
     ids = []
     sources = {
@@ -94,6 +127,7 @@ def main():
     reqlink("approve", *ids, "--by", "Ann")
     approved = reqlink("status")
     assert re.findall(r"(?m)^(R-\d+) +- +current +current ", approved) == ids
+    check_constants_are_covered(sources)
 
     write({name: reformatted(source) for name, source in sources.items()})
     assert reqlink("status") == approved, "reformatting changed the report"
