@@ -1,9 +1,7 @@
 # Notes
 
 ## Open questions
-- **What is a "direct helper"?** Taken as any function, class, constant or import of the project that a tagged definition names. Where Python leaves that in doubt, every candidate counts, since a needless review does less harm than a missed one.
-- **How much evidence is enough?** A requirement with no children needs tagged code and a tagged test. A parent needs no tags, but does need a review of its own.
-- **Is an approval a signature?** Not as built. `--by` is taken at its word, and anyone who can edit reviews.json can forge a review.
+- **Should a constant bring methods that are only guessed?** `X = table.get(...)` brings every method named get. Their constants now count too, and bring more. On 320,000 lines of real code, the typical review grew by about 4,800 definitions, which nobody can read. Without those guesses it grew by about 550, but a change to such a method would be missed. So they count, as the ticket asks.
 
 ## Rules that must always hold
 1. Changing a requirement's wording always reopens its review.
@@ -12,6 +10,7 @@
 4. A parent is complete only when all its children are.
 5. A tag that names an unknown requirement is always reported.
 6. A review is closed only by someone approving it, and no approval is lost.
+7. Changing a constant that any reviewed code names always reopens the review.
 
 ## Other rules
 - An id starts with a letter, has a digit, and may also have `-`, `_` and `.`. Its case matters.
@@ -20,10 +19,13 @@
 - Adding or removing a child reopens the parent's review. Rewording a parent doesn't reopen its children's.
 - Comments and docstrings aren't logic. Names and type annotations are, and so is the file that a definition is in.
 - Undoing a change makes the last review current again. A deleted requirement's review stays in reviews.json.
+- A requirement with no children needs tagged code and a tagged test. A parent needs no tags, but does need its own review and complete children.
 - A requirement can be approved while evidence is missing, and stays incomplete and in the queue. The queue has children before their parents.
 - A tag in a nested function belongs to the outer one. A tag that's on no function or class, or lacks a name, is a problem.
 - A test file is a conftest.py, is below a folder named test or tests, or is named test*.py or *_test.py and has a test. A test is a function there whose name starts with "test", or a class that has one. Anything else that's tagged there is reviewed, but is neither code nor a test.
-- A helper's own helpers don't count, except that a constant brings what it's made from. Tag a deeper function to have it covered.
+- A direct helper is any function, class, constant or import of the project that a tagged definition names. Where Python leaves that in doubt, every candidate counts, since a needless review does less harm than a missed one.
+- A constant is a variable of a module or a class. Whatever a review covers, it also covers the constants named there, the imports that lead to them, and all that they're made from. A class names its own variables.
+- A function, a class or a fixture that only a helper names doesn't count. Tag it to have it covered.
 - A class that's named counts whole, with its bases, and so does a module that's used as a value. A method has its class's decorators, constructors and test setup. A test has the fixtures that its parameters name.
 - `thing.check()` on a value of unknown type counts every method named check, apart from the tests' fakes when it's in product code.
 - Not seen are installed libraries, names looked up on an object by a string, autouse fixtures, and changes that other functions or modules make to a global.

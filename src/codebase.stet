@@ -63,6 +63,15 @@ pub fn Codebase.resolve(self, file: Str, reference: Reference) -> List<Target> {
     :parameter(_) | :own_class | :base_class | :unknown => []
   }
 
+  @reached_from(starts)
+}
+
+// Finds what a target's imports lead to.
+pub fn Codebase.imported_by(self, target: Target) -> List<Target> {
+  @reached_from(@follow_imports(target))
+}
+
+fn Codebase.reached_from(self, starts: [Lookup]) -> List<Target> {
   graph
     .reachable(starts, lookup => @next_lookups(lookup))
     .keys()
@@ -95,19 +104,17 @@ fn Codebase.targets(self, lookup: Lookup) -> List<Target> {
 }
 
 fn Codebase.next_lookups(self, lookup: Lookup) -> List<Lookup> {
-  var next = List<Lookup>()
-  for target in @targets(lookup) {
-    for source in @at(target.site).imports {
-      next.append(@follow(target.site.file, source, target.attributes))
-    }
-  }
-
+  var next = @targets(lookup).flat_map(target => @follow_imports(target))
   if lookup.attributes.first() is some(name) {
     submodule = inside(lookup.module, name)
     next.push(Lookup { module: submodule, attributes: lookup.attributes[1..] })
   }
 
   next
+}
+
+fn Codebase.follow_imports(self, target: Target) -> List<Lookup> {
+  @at(target.site).imports.flat_map(source => @follow(target.site.file, source, target.attributes))
 }
 
 fn Codebase.follow(self, file: Str, source: Import, attributes: [Text]) -> List<Lookup> {

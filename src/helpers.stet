@@ -14,9 +14,14 @@ pub type Finder {
   pub readonly code: Codebase,
   pub readonly test_files: Set<Text> = Set(),
   members_by_name: Map<Text, List<Site>> = Map(),
+  inner_classes: Map<Site, List<Site>> = Map(),
   // Each class counts among its own ancestors and descendants.
   ancestors: Map<Site, List<Site>> = Map(),
   descendants: Map<Site, List<Site>> = Map(),
+  // What each site brings along, by its number. It's worked out once, as reviews share helpers.
+  brings: graph.Graph = graph.Graph(),
+  sites: List<Site> = [],
+  numbers: Map<Site, Int> = Map(),
 }
 
 pub fn Finder.new(take code: Codebase) -> Finder {
@@ -25,6 +30,8 @@ pub fn Finder.new(take code: Codebase) -> Finder {
     if testing.is_test_file(file, definitions) { finder.test_files.add(file) }
     for name, definition in definitions {
       site = Site { file, name }
+      finder.numbers[site] = finder.sites.size
+      finder.sites.push(site)
       if name.cut_last('.').1 is some(member) {
         finder.members_by_name.get_or_insert(member, []).push(site)
       }
@@ -33,10 +40,13 @@ pub fn Finder.new(take code: Codebase) -> Finder {
         ancestors = ancestors_of(finder.code, site)
         for ancestor in ancestors { finder.descendants.get_or_insert(ancestor, []).push(site) }
         finder.ancestors[site] = ancestors
+        if site.owner() is some(outer) { finder.inner_classes.get_or_insert(outer, []).push(site) }
       }
     }
   }
 
+  brought = finder.sites.map(site => finder.brought_by(site).map(each => finder.numbers[each]))
+  finder.brings = graph.Graph.of_lists(brought)
   finder
 }
 
@@ -52,12 +62,16 @@ fn ancestors_of(code: Codebase, class: Site) -> List<Site> {
   reached.keys().filter(site => code.at(site).kind == :class)
 }
 
-// Returns the definitions that `user` refers to, itself among them. A variable only names a value,
-// so it brings along whatever that value is made from.
+// Returns the definitions that `user` refers to, itself among them, and all that they bring along.
 pub fn Finder.helpers_of(self, user: Site) -> Set<Site> {
-  graph.reachable([user] + @named_by(user) + @implied_for(user), site => {
-    if @code.at(site).kind == :variable { @named_by(site) } else { [] }
-  })
+  direct = [user] + @named_by(user) + @implied_for(user)
+  Set.of(@brings.reachable(direct.map(site => @numbers[site])).map(number => @sites[number]))
+}
+
+// A variable only names a value, so it brings along whatever that value is made from. Anything else
+// brings just its constants.
+fn Finder.brought_by(self, site: Site) -> List<Site> {
+  if @code.at(site).kind == :variable { @named_by(site) } else { @constants_of(site) }
 }
 
 fn Finder.implied_for(self, user: Site) -> List<Site> {
@@ -73,6 +87,35 @@ fn Finder.implied_for(self, user: Site) -> List<Site> {
 
 fn Finder.named_by(self, user: Site) -> List<Site> {
   @code.at(user).references.flat_map(reference => @meanings(user, reference))
+}
+
+// Returns the constants that a helper names, with the imports that lead to them.
+fn Finder.constants_of(self, helper: Site) -> List<Site> {
+  named = @code.at(helper).references.flat_map(reference => match reference.origin {
+    :top_level(_) | :imported(_) => {
+      targets = @code.resolve(helper.file, reference)
+      imports = targets.filter(target => @imports_constant(helper, target))
+      imports.map(target => target.site) + @constants_at(helper, targets)
+    }
+    // A helper's own fixtures don't count.
+    :parameter(_) => @only_constants(@any_members(helper, reference.attributes))
+    :own_class | :base_class | :unknown => @only_constants(@meanings(helper, reference))
+  })
+
+  // A class's copy has the classes inside it, where `self` means something else.
+  named + (@inner_classes.get(helper) else []).flat_map(inner => @constants_of(inner))
+}
+
+fn Finder.imports_constant(self, helper: Site, target: Target) -> Bool {
+  not @constants_at(helper, @code.imported_by(target)).is_empty()
+}
+
+fn Finder.constants_at(self, helper: Site, targets: [Target]) -> List<Site> {
+  @only_constants(targets.flat_map(target => @expand(helper, target)))
+}
+
+fn Finder.only_constants(self, sites: [Site]) -> List<Site> {
+  sites.filter(site => @code.at(site).is_constant)
 }
 
 fn Finder.meanings(self, user: Site, reference: Reference) -> List<Site> {

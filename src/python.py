@@ -169,11 +169,16 @@ def definitions_in(tree):
         if all(isinstance(statement, ast.Import) for statement in statements):
             texts = texts[-1:]  # Both `import a.b` and `import a.c` just bind a.
         bases = [base for node in nodes if isinstance(node, ast.ClassDef) for base in node.bases]
+        kind = Kind.header if name.endswith(HEADER) else kind_of(nodes)
         yield Definition(
             name,
-            Kind.header if name.endswith(HEADER) else kind_of(nodes),
+            kind,
+            is_constant=kind == Kind.variable and not is_called_module(nodes),
             logic="\n".join(texts),
-            references=references_in(statements, in_class="." in name),
+            # An import doesn't depend on a flag that's set beside it in a `try`.
+            references=references_in(
+                statements, in_class="." in name, reads_only=kind == Kind.imported
+            ),
             bases=references_in(bases, in_class=False),
             imports=[import_of(node) for node in nodes if isinstance(node, IMPORTS)],
         )
@@ -186,6 +191,10 @@ def kind_of(nodes):
     return Kind.imported if all(isinstance(node, IMPORTS) for node in nodes) else Kind.variable
 
 
+def is_called_module(nodes):
+    return {type(node) for node in nodes} == {ast.Import, ast.Expr}
+
+
 def bindings_in(scope, prefix):
     """Maps each dotted name to the statements that bind it, each with the node in it that does so.
 
@@ -194,7 +203,7 @@ def bindings_in(scope, prefix):
     bindings = {}
     for statement in scope.body:
         for node in nodes_in_scope(statement):
-            changed = [(name, node) for name in names_changed_by(node)]
+            changed = [(name, node) for name in names_changed_by(node, bindings, prefix)]
             for name, binder in [*names_bound_by(node), *changed]:
                 whole = binder if isinstance(statement, IMPORTS) else statement
                 bindings.setdefault(prefix + name, []).append((whole, binder))
@@ -237,18 +246,33 @@ def names_bound_by(node):
                 yield alias.asname or module, ast.Import([ast.alias(module, alias.asname)])
 
 
-def names_changed_by(node):
-    """Yields the x of `x.a = 1`, `x[0] = 1` or the statement `x.update(...)`."""
+def names_changed_by(node, bindings, prefix):
+    """Yields the x of a change to `x.a`, and x.a too if that's a variable of a class."""
+    if path := path_changed_by(node):
+        name, *attributes = path
+        yield name
+        while attributes and prefix + name + HEADER in bindings:
+            name += "." + attributes.pop(0)
+            earlier = bindings.get(prefix + name)
+            if not earlier or not isinstance(earlier[0][1], DEFINITIONS):
+                yield name
+
+
+def path_changed_by(node):
+    """Returns ["x", "a"] for `x.a = 1`, `x.a[0].b = 1` or the statement `x.a.update(...)`."""
     match node:
         case (
-            ast.Attribute(value=target, ctx=ast.Store() | ast.Del())
+            (ast.Attribute(ctx=ast.Store() | ast.Del()) as target)
             | ast.Subscript(value=target, ctx=ast.Store() | ast.Del())
             | ast.Expr(value=ast.Call(func=ast.Attribute(value=target)))
         ):
+            attributes = []
             while isinstance(target, (ast.Attribute, ast.Subscript)):
+                attributes = [target.attr, *attributes] if isinstance(target, ast.Attribute) else []
                 target = target.value
             if isinstance(target, ast.Name):
-                yield target.id
+                return [target.id, *attributes]
+    return []
 
 
 # References
@@ -300,7 +324,7 @@ def import_of(node):
     return Import(node.level, path, None if alias.name == "*" else alias.name)
 
 
-def references_in(nodes, in_class):
+def references_in(nodes, in_class, reads_only=False):
     found = {}
     pending = [(node, Scope({}, in_class)) for node in nodes]
     while pending:
@@ -308,7 +332,8 @@ def references_in(nodes, in_class):
         attributes = ()
         while isinstance(node, ast.Attribute):
             node, attributes = node.value, (node.attr, *attributes)
-        found |= dict.fromkeys(references_at(node, attributes, scope))
+        if not (reads_only and isinstance(getattr(node, "ctx", None), ast.Store)):
+            found |= dict.fromkeys(references_at(node, attributes, scope))
         pending += children_with_scopes(node, scope)
     return [each for each in found if each.attributes or each.origin != Origin.unknown]
 

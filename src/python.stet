@@ -8,6 +8,8 @@ pub type Kind = function | class | header | variable | imported
 pub data Definition {
   name: Text,  // Such as "limit" or "Pump.start".
   kind: Kind,
+  // True of any variable but a module that's only imported and called, as by `logging.disable()`.
+  is_constant: Bool,
   // Every statement that binds or changes the name, in a form that doesn't depend on layout.
   logic: Text,
   references: List<Reference>,

@@ -33,6 +33,7 @@ test "a snapshot has the tagged definitions and their helpers" {
     "code a.py::f",
     "code helper a.py::MAX",
     "test test_a.py::TestF",
+    "test helper a.py::MAX",
     "test helper a.py::f",
     "test helper test_a.py::f",
     "test helper test_a.py::fixture",
@@ -52,6 +53,7 @@ test "each difference is named" {
     Change { kind: :changed, label: "code a.py::f", before, after },
     Change { kind: :changed, label: "test helper a.py::f", before, after },
     Change { kind: :removed, label: "code helper a.py::MAX", before: "MAX = 5" },
+    Change { kind: :removed, label: "test helper a.py::MAX", before: "MAX = 5" },
   ]
 }
 
