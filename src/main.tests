@@ -291,3 +291,69 @@ test "a limit that a helper or a constructor names is reviewed" with scenarios {
     },
   )
 }
+
+test "a fixture that's renamed, in a plugin or asked for by a mark is reviewed" with scenarios {
+  conftest = """
+    import pytest
+
+    pytest_plugins = ["tests.patients"]
+
+    @pytest.fixture(name="pump")
+    def make_pump():
+        return 140
+
+    @pytest.fixture
+    def primed(monkeypatch):
+        monkeypatch.setenv("PRIMED", "yes")
+    """
+  dose_tests = """
+    import pytest
+    from dose import is_allowed
+
+    # @req SW-1
+    def test_named(pump):
+        assert is_allowed(pump)
+
+    # @req SW-2
+    def test_listed(adult):
+        assert is_allowed(adult)
+
+    # @req SW-3
+    @pytest.mark.usefixtures("primed")
+    def test_marked():
+        assert is_allowed(1)
+    """
+  outdated = """
+    ID    Parent  Wording  Code     Tests     Children  Result      Title
+    SW-1  -       current  current  outdated  -         incomplete  Named
+    SW-2  -       current  current  outdated  -         incomplete  Listed
+    SW-3  -       current  current  outdated  -         incomplete  Marked
+
+    Review queue:
+      1. SW-1: Named
+         changed: test helper conftest.py::make_pump
+      2. SW-2: Listed
+         changed: test helper tests/patients.py::adult
+      3. SW-3: Marked
+         changed: test helper conftest.py::primed
+
+    0 of 3 complete, 0 problems.
+
+    """
+  with_project(
+    [
+      ("requirements.md", "## SW-1: Named\n## SW-2: Listed\n## SW-3: Marked\n"),
+      ("dose.py", "# @req SW-1, SW-2, SW-3\ndef is_allowed(mg):\n    return mg <= 140\n"),
+      ("conftest.py", conftest),
+      ("tests/patients.py", "import pytest\n\n@pytest.fixture\ndef adult():\n    return 70\n"),
+      ("tests/test_dose.py", dose_tests),
+    ],
+    () => {
+      expect run_command("p approve SW-1 SW-2 SW-3 --by Ann").exit_code == 0
+      change("conftest.py", "140", "0")
+      change("conftest.py", "yes", "no")
+      change("tests/patients.py", "70", "7")
+      expect run_command("p status") == CommandResult { exit_code: 1, stdout: outdated }
+    },
+  )
+}
