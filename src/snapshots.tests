@@ -142,3 +142,80 @@ test "a function, a class or a library that only a helper names isn't covered, n
   found = reopened_by([("tests/a.py", source), ("limits.py", limits), ("api.py", api)], "USE", "it")
   expect found.size == 1 and found[0].starts_with("changed: test helper tests/a.py::")
 }
+
+// Each way to declare the fixture "pump", and the name of the definition that does so.
+table Declaration | name: Str | source: Str {
+  plain           | "pump"    | "@pytest.fixture\ndef pump(): return 111"
+  named           | "make"    | "@pytest.fixture(scope='module', name='pump')\ndef make(): return 111"
+  aliased         | "make"    | "@given(name='pump')\nasync def make(): return 111"
+  called          | "make"    | "make = pytest.fixture(name='pump')(lambda: 111)"
+  produced        | "pump"    | "pump = make_fixture(111)"
+}
+
+// Each place where pytest finds a fixture that's declared in lib/kit.py under the name NAME.
+table Home       | file: Str           | source: Str {
+  own_file       | "tests/test_a.py"   | "from lib.kit import NAME"
+  conftest       | "tests/conftest.py" | "from lib.kit import NAME"
+  upper_conftest | "conftest.py"       | "from lib.kit import *"
+  plugin_list    | "conftest.py"       | "pytest_plugins = ['pytester', 'lib.kit']"
+  plugin_text    | "conftest.py"       | "pytest_plugins = 'pytester,lib.kit'"
+  plugin_added   | "conftest.py"       | "pytest_plugins = []\npytest_plugins.append('lib.kit')"
+  tests_plugin   | "tests/test_a.py"   | "pytest_plugins = ('lib.kit',)"
+  plugins_plugin | "conftest.py"       | "pytest_plugins = ['lib.listing']"
+  plugins_import | "conftest.py"       | "pytest_plugins = ['lib']"
+}
+
+// Each way for a tagged test to ask for the fixture. MARK is a usefixtures mark.
+table Request    | source: Str {
+  parameter      | "def test_f(pump): pass  # @req A-1"
+  mark           | "@MARK\ndef test_f(): pass  # @req A-1"
+  stored_mark    | "primed = MARK\n@primed\ndef test_f(): pass  # @req A-1"
+  file_mark      | "pytestmark = MARK\ndef test_f(): pass  # @req A-1"
+  file_marks     | "pytestmark = [slow, MARK]\nclass T:\n def test_f(self): pass  # @req A-1"
+  class_mark     | "@MARK\nclass T:\n def test_f(self): pass  # @req A-1"
+  class_variable | "class T:\n pytestmark = MARK\n def test_f(self): pass  # @req A-1"
+  base_mark      | "@MARK\nclass B: pass\nclass T(B):\n def test_f(self): pass  # @req A-1"
+  outer_mark     | "@MARK\nclass O:\n class T:\n  def test_f(self): pass  # @req A-1"
+  tagged_class   | "class T:  # @req A-1\n @MARK\n def test_f(self): pass"
+  inherited_test | "class B:\n def test_f(self, pump): pass\nclass T(B): pass  # @req A-1"
+  lookup         | "def test_f(request): request.getfixturevalue('pump')  # @req A-1"
+}
+
+const aliases = "from pytest import fixture as given\n"
+
+fn Request.code(self) -> Text {
+  @source.replace("MARK", "pytest.mark.usefixtures('tmp_path', 'pump')")
+}
+
+test "changing a fixture that a tagged test asks for by name reopens the review" {
+  declaration = each(Declaration.all)
+  home = each(Home.all)
+  setup = home.source.replace("NAME", declaration.name)
+  request = each(Request.all).code()
+  source = if home.file == "tests/test_a.py" { "{setup}\n{request}" } else { request }
+  kit = aliases + declaration.source
+  files: List<(Str, Str)> = [
+    (home.file, setup),
+    ("tests/test_a.py", source),
+    ("lib/kit.py", kit),
+    ("lib/__init__.py", "from .kit import *"),
+    ("lib/listing.py", if home == :plugins_plugin { "pytest_plugins = ['lib.kit']" } else { "" }),
+    ("tests/other/conftest.py", kit),  // This one is out of the test's reach.
+  ]
+  expect reopened_by(files, "111", "999") == ["changed: test helper lib/kit.py::{declaration.name}"]
+}
+
+test "a fixture brings its constants, but not its own fixtures" {
+  conftest = """
+    MAX = 111
+    @pytest.fixture
+    def line(): return 111
+    @pytest.fixture(autouse=True)
+    def always(): return 111
+    @pytest.fixture(name="pump")
+    def make(line): return MAX
+    """
+  source = each(Request.all).code()
+  expect reopened_by([("tests/a.py", source), ("conftest.py", conftest)], "111", "999")
+    == ["changed: test helper conftest.py::MAX"]
+}
