@@ -11,6 +11,7 @@
 5. A tag that names an unknown requirement is always reported.
 6. A review is closed only by someone approving it, and no approval is lost.
 7. Changing a constant that any reviewed code names always reopens the review.
+8. Changing a fixture that a tagged test asks for by name always reopens the review.
 
 ## Other rules
 - An id starts with a letter, has a digit, and may also have `-`, `_` and `.`. Its case matters.
@@ -26,7 +27,9 @@
 - A direct helper is any function, class, constant or import of the project that a tagged definition names. Where Python leaves that in doubt, every candidate counts, since a needless review does less harm than a missed one.
 - A constant is a variable of a module or a class. Whatever a review covers, it also covers the constants named there, the imports that lead to them, and all that they're made from. A class names its own variables.
 - A function, a class or a fixture that only a helper names doesn't count. Tag it to have it covered.
-- A class that's named counts whole, with its bases, and so does a module that's used as a value. A method has its class's decorators, constructors and test setup. A test has the fixtures that its parameters name.
+- A class that's named counts whole, with its bases, and so does a module that's used as a value. A method has its class's decorators, constructors and test setup.
+- A test asks for a fixture by a parameter, by `getfixturevalue`, or by a `usefixtures` mark on itself, its classes or its file. A tagged class also asks for those of the tests that it inherits.
+- A fixture goes by its `name=`, or else by its own name. It may be in the test's classes, its file, a conftest.py above it, or a file that any `pytest_plugins` lists. One that another overrides counts too.
 - `thing.check()` on a value of unknown type counts every method named check, apart from the tests' fakes when it's in product code.
 - Not seen are installed libraries, names looked up on an object by a string, autouse fixtures, and changes that other functions or modules make to a global.
 - Hidden files and folders, and virtual environments, aren't read.

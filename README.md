@@ -51,6 +51,8 @@ The last command prints:
 
 **reviews.json** has each requirement's last review: who, when, and copies of the wording, the tagged definitions and their direct helpers. Keep it in version control, which is then the history of reviews.
 
+A review also covers every constant that its code names, even in a helper, and the pytest fixtures that its tests ask for. The names in `fixture(name=...)`, `usefixtures`, `getfixturevalue` and `pytest_plugins` are followed only where they're written out as plain strings. Autouse fixtures aren't seen.
+
 [NOTES.md](NOTES.md) says just what counts as wording, a test and a helper.
 
 ## What's proved

@@ -1,6 +1,7 @@
 // Finds a definition's direct helpers. Where Python leaves one in doubt, every candidate counts.
 import graph
 import ./codebase { Codebase, Site, Target }
+import ./fixtures { Fixtures }
 import ./python { Reference }
 import ./testing
 
@@ -13,6 +14,7 @@ const implicit_members: List<Text> = [
 pub type Finder {
   pub readonly code: Codebase,
   pub readonly test_files: Set<Text> = Set(),
+  fixtures: Fixtures,
   members_by_name: Map<Text, List<Site>> = Map(),
   inner_classes: Map<Site, List<Site>> = Map(),
   // Each class counts among its own ancestors and descendants.
@@ -25,7 +27,7 @@ pub type Finder {
 }
 
 pub fn Finder.new(take code: Codebase) -> Finder {
-  var finder = Finder { code }
+  var finder = Finder { fixtures: Fixtures(code), code }
   for file, definitions in finder.code.files {
     if testing.is_test_file(file, definitions) { finder.test_files.add(file) }
     for name, definition in definitions {
@@ -64,7 +66,7 @@ fn ancestors_of(code: Codebase, class: Site) -> List<Site> {
 
 // Returns the definitions that `user` refers to, itself among them, and all that they bring along.
 pub fn Finder.helpers_of(self, user: Site) -> Set<Site> {
-  direct = [user] + @named_by(user) + @implied_for(user)
+  direct = [user] + @named_by(user) + @implied_for(user) + @fixtures_for(user)
   Set.of(@brings.reachable(direct.map(site => @numbers[site])).map(number => @sites[number]))
 }
 
@@ -127,17 +129,21 @@ fn Finder.meanings(self, user: Site, reference: Reference) -> List<Site> {
     :own_class | :base_class => {
       // A class that's inside a function has no definition of its own.
       class = @class_around(user) else return @any_members(user, attributes)
-      heirs: List<Site> = if reference.origin is :own_class { @descendants[class] } else { [class] }
-      family = heirs.filter(heir => @can_see(user, heir)).flat_map(heir => @ancestors[heir])
-      @members(user, family, attributes)
+      classes = if reference.origin is :own_class { @family(class) } else { @ancestors[class] }
+      @members(user, classes, attributes)
     }
-    :parameter(name) => @fixtures(user, name) + @any_members(user, attributes)
+    :parameter(name) => @namesakes(user, name) + @any_members(user, attributes)
     :unknown => @any_members(user, attributes)
   }
 }
 
 fn Finder.class_around(self, site: Site) -> Site? {
   if @code.at(site).kind == :class { site } else { site.owner() }
+}
+
+// Returns the classes that an instance of this one may get its members from.
+fn Finder.family(self, class: Site) -> List<Site> {
+  @descendants[class].filter(heir => @can_see(class, heir)).flat_map(heir => @ancestors[heir])
 }
 
 fn Finder.expand(self, user: Site, target: Target) -> List<Site> {
@@ -168,17 +174,56 @@ fn Finder.can_see(self, user: Site, other: Site) -> Bool {
   @test_files.has(user.file) or not @test_files.has(other.file)
 }
 
-// A test's parameter names a pytest fixture, in its class, its file or a conftest.py above it.
-fn Finder.fixtures(self, user: Site, name: Str) -> List<Site> {
+// Whatever has the name of a test's parameter, in its class, its file or a conftest.py above it,
+// counts as a fixture however it's declared.
+fn Finder.namesakes(self, user: Site, name: Str) -> List<Site> {
   if not @test_files.has(user.file) { return [] }
-  var files: List<Text> = [user.file], folder = ""
-  for part in user.file.split('/') {
-    files.push("{folder}conftest.py")
-    folder += "{part}/"
-  }
-
-  reference = Reference { origin: :top_level(name), attributes: [] }
-  in_files = files.flat_map(file => @code.resolve(file, reference)).map(target => target.site)
+  in_files = fixtures.files_for(user.file).flat_map(file => @top_level(file, name))
   class = @class_around(user) else return in_files
   in_files + @members(user, @ancestors[class], [name])
+}
+
+fn Finder.top_level(self, file: Str, name: Str) -> List<Site> {
+  reference = Reference { origin: :top_level(name), attributes: [] }
+  @code.resolve(file, reference).map(target => target.site)
+}
+
+// Returns the fixtures that `user` asks for by name, in a parameter or a mark.
+fn Finder.fixtures_for(self, user: Site) -> List<Site> {
+  if not @test_files.has(user.file) { return [] }
+  classes = @test_classes(user)
+
+  // A class runs the tests that it inherits.
+  askers: List<Site> = @ancestors.get(user) else [user]
+  var names = Set<Text>()
+  for asker in askers {
+    for reference in @code.at(asker).references {
+      if reference.origin is :parameter(name) { names.add(name) }
+    }
+  }
+
+  // A mark may be kept in a variable.
+  marked = graph.reachable(askers + @marks_around(user, classes), site => {
+    @only_constants(@named_by(site))
+  })
+
+  for site in marked { names.extend(@code.at(site).pytest.requested) }
+
+  names.keys().flat_map(name => @fixtures.find(@code, user.file, classes, name))
+}
+
+// Returns the classes whose marks and fixtures may apply to a test.
+fn Finder.test_classes(self, user: Site) -> List<Site> {
+  own: List<Site> = if @code.at(user).kind == :class { @family(user) } else { [] }
+  outer = user.owner() else return own
+  own + @test_classes(outer)
+}
+
+// Returns what holds the marks of a test's classes and file. They don't apply to other functions.
+fn Finder.marks_around(self, user: Site, classes: [Site]) -> List<Site> {
+  definition = @code.at(user)
+  if definition.kind == :function and not testing.is_test_function(definition) { return [] }
+  @top_level(user.file, "pytestmark")
+    + @members(user, classes, ["pytestmark"])
+    + @members(user, classes, ["<class>"])
 }

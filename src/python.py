@@ -8,7 +8,7 @@ import tokenize
 import warnings
 from typing import NamedTuple
 
-from stet import Comment, Definition, Import, Kind, Origin, Outline, Reference
+from stet import Comment, Definition, Import, Kind, Origin, Outline, Pytest, Reference
 
 FUNCTIONS = (ast.FunctionDef, ast.AsyncFunctionDef)
 DEFINITIONS = (*FUNCTIONS, ast.ClassDef)
@@ -162,25 +162,28 @@ def logic_of(statement):
 
 def definitions_in(tree):
     """Yields the definitions of a module, and of the classes in it."""
+    aliases = dict(fixture_aliases(tree))
     for name, bindings in bindings_in(tree, "").items():
         statements = dict.fromkeys(statement for statement, _ in bindings)
         nodes = [node for _, node in bindings]
         texts = [logic_of(statement) for statement in statements]
         if all(isinstance(statement, ast.Import) for statement in statements):
             texts = texts[-1:]  # Both `import a.b` and `import a.c` just bind a.
+        logic = "\n".join(texts)
         bases = [base for node in nodes if isinstance(node, ast.ClassDef) for base in node.bases]
         kind = Kind.header if name.endswith(HEADER) else kind_of(nodes)
         yield Definition(
             name,
             kind,
             is_constant=kind == Kind.variable and not is_called_module(nodes),
-            logic="\n".join(texts),
+            logic=logic,
             # An import doesn't depend on a flag that's set beside it in a `try`.
             references=references_in(
                 statements, in_class="." in name, reads_only=kind == Kind.imported
             ),
             bases=references_in(bases, in_class=False),
             imports=[import_of(node) for node in nodes if isinstance(node, IMPORTS)],
+            pytest=pytest_facts(name, kind, logic, bindings, aliases),
         )
 
 
@@ -275,6 +278,63 @@ def path_changed_by(node):
     return []
 
 
+# Fixtures
+
+
+def pytest_facts(name, kind, logic, bindings, aliases):
+    declared, requested = [], []
+    if aliases or "fixture" in logic:  # Searching all the other definitions would be slow.
+        for call in (node for node in own_nodes(bindings) if isinstance(node, ast.Call)):
+            callee = last_name(call.func)
+            callee = aliases.get(callee, callee)
+            if callee in ("usefixtures", "getfixturevalue"):
+                requested += strings_among(ast.walk(call))
+            elif "fixture" in callee and kind != Kind.class_:
+                declared += strings_among(arg.value for arg in call.keywords if arg.arg == "name")
+
+    listed = strings_among(own_nodes(bindings)) if name == "pytest_plugins" else []
+    plugins = [module.split(".") for text in listed for module in text.split(",")]
+    return Pytest(declared, not declared and may_be_fixture(kind, bindings), requested, plugins)
+
+
+def may_be_fixture(kind, bindings):
+    if kind == Kind.variable:
+        nodes = own_nodes(bindings)
+        return any(isinstance(node, ast.Name) and not is_stored(node) for node in nodes)
+    return kind == Kind.function and any(
+        not isinstance(binder, FUNCTIONS) or binder.decorator_list for _, binder in bindings
+    )
+
+
+def own_nodes(bindings):
+    """Yields the nodes that define a name, but none from the functions and classes beside them."""
+    for statement, node in bindings:
+        yield from ast.walk(node) if isinstance(node, DEFINITIONS) else nodes_in_scope(statement)
+
+
+def fixture_aliases(tree):
+    """Yields pairs such as ("given", "fixture"), for `from pytest import fixture as given`."""
+    for node in nodes_in_scope(tree):
+        match node:
+            case (
+                ast.alias(asname=str(alias), name=name)
+                | ast.Assign(targets=[ast.Name(id=alias)], value=ast.Attribute(attr=name))
+            ) if "fixture" in name:
+                yield alias, name
+
+
+def last_name(node):
+    match node:
+        case ast.Name(id=name) | ast.Attribute(attr=name):
+            return name
+    return ""
+
+
+def strings_among(nodes):
+    values = [node.value for node in nodes if isinstance(node, ast.Constant)]
+    return [value for value in values if isinstance(value, str)]
+
+
 # References
 
 
@@ -332,10 +392,14 @@ def references_in(nodes, in_class, reads_only=False):
         attributes = ()
         while isinstance(node, ast.Attribute):
             node, attributes = node.value, (node.attr, *attributes)
-        if not (reads_only and isinstance(getattr(node, "ctx", None), ast.Store)):
+        if not (reads_only and is_stored(node)):
             found |= dict.fromkeys(references_at(node, attributes, scope))
         pending += children_with_scopes(node, scope)
     return [each for each in found if each.attributes or each.origin != Origin.unknown]
+
+
+def is_stored(node):
+    return isinstance(getattr(node, "ctx", None), ast.Store)
 
 
 def references_at(node, attributes, scope):

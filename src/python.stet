@@ -15,6 +15,16 @@ pub data Definition {
   references: List<Reference>,
   bases: List<Reference>,
   imports: List<Import>,  // Where the name comes from. Every `import *` is under the name "*".
+  pytest: Pytest,
+}
+
+// What a definition tells pytest, as far as that's written out in plain strings.
+pub data Pytest {
+  declared: List<Text>,  // The name in `fixture(name=...)`.
+  // It has no such name, but is decorated or computed, so it may be a fixture under its own.
+  may_be_unnamed_fixture: Bool,
+  requested: List<Text>,      // The names in `usefixtures(...)` and `getfixturevalue(...)`.
+  plugins: List<List<Text>>,  // The path of each module that `pytest_plugins` lists.
 }
 
 // For `from ..a.b import c`, the level is 2, the path is ["a", "b"] and the name is "c".

@@ -18,7 +18,7 @@ pub fn is_test(definition: Definition, neighbors: Map<Text, Definition>) -> Bool
     or neighbors.any((name, member) => name.starts_with(prefix) and is_test_function(member))
 }
 
-fn is_test_function(definition: Definition) -> Bool {
+pub fn is_test_function(definition: Definition) -> Bool {
   definition.kind == :function and last_part(definition.name, '.').starts_with("test")
 }
 
