@@ -357,3 +357,62 @@ test "a fixture that's renamed, in a plugin or asked for by a mark is reviewed" 
     },
   )
 }
+
+test "an import under an `if` reopens a review only if its source changes" with scenarios {
+  dose = """
+    from __future__ import annotations
+    from typing import TYPE_CHECKING
+
+    if TYPE_CHECKING:
+        from units import Rate, Dose
+
+    # @req SW-1
+    def is_allowed(dose: Dose):
+        return dose <= 140
+    """
+  dose_tests = """
+    from dose import is_allowed
+
+    # @req SW-1
+    def test_dose():
+        assert is_allowed(140)
+    """
+  complete = """
+    ID    Parent  Wording  Code     Tests    Children  Result    Title
+    SW-1  -       current  current  current  -         complete  Dose limit
+
+    1 of 1 complete, 0 problems.
+
+    """
+  outdated = """
+    ID    Parent  Wording  Code      Tests    Children  Result      Title
+    SW-1  -       current  outdated  current  -         incomplete  Dose limit
+
+    Review queue:
+      1. SW-1: Dose limit
+         changed: code helper dose.py::Dose
+
+    0 of 1 complete, 0 problems.
+
+    """
+  with_project(
+    [
+      ("requirements.md", "## SW-1: Dose limit\n"),
+      ("dose.py", dose),
+      ("tests/test_dose.py", dose_tests),
+    ],
+    () => {
+      expect run_command("p approve SW-1 --by Ann").exit_code == 0
+      change(
+        "dose.py",
+        "units import Rate, Dose",
+        "alarms import Alarm\n    from units import Dose, Rate",
+      )
+      expect run_command("p status") == CommandResult { exit_code: 0, stdout: complete }
+
+      change("dose.py", "alarms import Alarm", "old_units import Dose")
+      change("dose.py", "Dose, Rate", "Rate")
+      expect run_command("p status") == CommandResult { exit_code: 1, stdout: outdated }
+    },
+  )
+}
