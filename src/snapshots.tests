@@ -219,3 +219,53 @@ test "a fixture brings its constants, but not its own fixtures" {
   expect reopened_by([("tests/a.py", source), ("conftest.py", conftest)], "111", "999")
     == ["changed: test helper conftest.py::MAX"]
 }
+
+// Each place for imports under an `if`. The tagged function names Dose, units and beside.
+table Branch | source: Str {
+  first      | "if A: IMPORTS"
+  second     | "if A: pass\nelif B: IMPORTS"
+  last       | "if A: from old import Dose\nelse: IMPORTS"
+  nested     | "if A:\n if B: IMPORTS"
+  fallback   | "if A: IMPORTS\nelse: Dose = float"
+  variable   | "if A: IMPORTS; beside = 1"
+  function   | "if A:\n IMPORTS\n def beside(): pass"
+  beside_try | "if A:\n IMPORTS\n try: import beside\n except ImportError: pass"
+}
+
+// Imports that may be added anywhere, without changing what Dose or units means.
+table Neighbor | line: Str {
+  module       | "import os"
+  submodules   | "import units.time, os, units.mass"
+  same_module  | "from units import Rate"
+  other_module | "from alarms import Alarm"
+  joined       | "from units import Rate, Dose"
+  sorted       | "from units import Dose, Rate"
+}
+
+const own_imports = "from units import Dose; import units.mass"
+
+fn Branch.code(self) -> Text {
+  @source.replace("IMPORTS", own_imports) + "\ndef f(): Dose, units, beside  # @req A-1"
+}
+
+test "rearranging the imports under an `if` reopens nothing" (
+  before: List<Neighbor>,
+  after: List<Neighbor>,
+) {
+  lines = before.map(each => each.line)
+    + ["import units.mass; from units import Dose"]
+    + after.map(each => each.line)
+  for branch in Branch.all {
+    expect reopened_by([("a.py", branch.code())], own_imports, lines.join("; ")) == []
+  }
+}
+
+test "changing the source or the condition of an import under an `if` reopens the review" {
+  source = each(Branch.all).code()
+  (before, after) = each(
+    ("from units", "from other"),
+    ("units import Dose", "units import Rate as Dose"),
+    ("if A", "if not A"),
+  )
+  expect reopened_by([("a.py", source)], before, after).has("changed: code helper a.py::Dose")
+}
