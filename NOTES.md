@@ -19,6 +19,8 @@
 - A malformed heading, a duplicate id, an unknown parent, a cycle of parents, an unclosed code block, a document with no requirements or a damaged reviews.json stops the run.
 - Adding or removing a child reopens the parent's review. Rewording a parent doesn't reopen its children's.
 - Comments and docstrings aren't logic. Names and type annotations are, and so is the file that a definition is in.
+- For a name that a module imports under an `if`, what counts is its own import, the conditions above it and its branch. Anything else under an `if` counts with the whole `if`, less those imports.
+- The order of imports counts under `try`, inside a function or a class, and where two may bind the same name, as two `import *` may.
 - Undoing a change makes the last review current again. A deleted requirement's review stays in reviews.json.
 - A requirement with no children needs tagged code and a tagged test. A parent needs no tags, but does need its own review and complete children.
 - A requirement can be approved while evidence is missing, and stays incomplete and in the queue. The queue has children before their parents.

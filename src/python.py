@@ -166,10 +166,7 @@ def definitions_in(tree):
     for name, bindings in bindings_in(tree, "").items():
         statements = dict.fromkeys(statement for statement, _ in bindings)
         nodes = [node for _, node in bindings]
-        texts = [logic_of(statement) for statement in statements]
-        if all(isinstance(statement, ast.Import) for statement in statements):
-            texts = texts[-1:]  # Both `import a.b` and `import a.c` just bind a.
-        logic = "\n".join(texts)
+        logic = logic_of_bindings(bindings)
         bases = [base for node in nodes if isinstance(node, ast.ClassDef) for base in node.bases]
         kind = Kind.header if name.endswith(HEADER) else kind_of(nodes)
         yield Definition(
@@ -187,6 +184,19 @@ def definitions_in(tree):
         )
 
 
+def logic_of_bindings(bindings):
+    """Both `import a.b` and `import a.c` just bind a, so the second adds nothing to the logic."""
+    texts = []
+    for statement, binder in dict(bindings).items():
+        text = logic_of(statement)
+        is_conditional_import = isinstance(statement, ast.If) and isinstance(binder, IMPORTS)
+        if not (is_conditional_import and texts[-1:] == [text]):
+            texts.append(text)
+    if all(isinstance(statement, ast.Import) for statement, _ in bindings):
+        return texts[-1]
+    return "\n".join(texts)
+
+
 def kind_of(nodes):
     for types, kind in (ast.ClassDef, Kind.class_), (FUNCTIONS, Kind.function):
         if any(isinstance(node, types) for node in nodes):
@@ -201,15 +211,20 @@ def is_called_module(nodes):
 def bindings_in(scope, prefix):
     """Maps each dotted name to the statements that bind it, each with the node in it that does so.
 
-    A statement is taken whole, so a definition under an `if` includes that condition.
+    An imported name gets just its own parts of a statement. Any other gets all of it but the
+    imports. So either way, a definition under an `if` includes that condition.
     """
     bindings = {}
     for statement in scope.body:
-        for node in nodes_in_scope(statement):
+        parts = dict(parts_of(statement))
+        imports = [part for part in parts if isinstance(part, IMPORTS)]
+        imported = {name for part in imports for name, _ in names_bound_by(part)}
+        rest = without_imports(statement)
+        for part, node in ((part, node) for part in parts for node in nodes_in_scope(part)):
             changed = [(name, node) for name in names_changed_by(node, bindings, prefix)]
             for name, binder in [*names_bound_by(node), *changed]:
-                whole = binder if isinstance(statement, IMPORTS) else statement
-                bindings.setdefault(prefix + name, []).append((whole, binder))
+                copied = parts[part] if name in imported else rest
+                bindings.setdefault(prefix + name, []).append((copied, binder))
             if isinstance(node, ast.ClassDef):
                 header = copy.copy(node)
                 header.body = [ast.Pass()]
@@ -217,6 +232,38 @@ def bindings_in(scope, prefix):
                 for name, members in bindings_in(node, f"{prefix}{node.name}.").items():
                     bindings.setdefault(name, []).extend(members)
     return bindings
+
+
+def parts_of(statement):
+    """Splits an `if` into its conditions and statements, and an import into one for each name.
+
+    Yields each part with a copy of the statement that has only that part and the conditions above
+    it. A `try` stays whole, since the order of its imports can matter.
+    """
+    if isinstance(statement, ast.If):
+        condition, nothing = statement.test, [ast.Pass()]
+        yield condition, ast.If(condition, nothing, [])
+        for inner in statement.body:
+            for part, alone in parts_of(inner):
+                yield part, ast.If(condition, [alone], [])
+        for inner in statement.orelse:
+            for part, alone in parts_of(inner):
+                yield part, ast.If(condition, nothing, [alone])
+    elif isinstance(statement, IMPORTS):
+        yield from ((single, single) for _, single in names_bound_by(statement))
+    else:
+        yield statement, statement
+
+
+def without_imports(statement):
+    """Leaves out the imports that parts_of splits off. Returns None if that's all there is."""
+    if not isinstance(statement, ast.If):
+        return None if isinstance(statement, IMPORTS) else statement
+    body = [kept for inner in statement.body if (kept := without_imports(inner))]
+    orelse = [kept for inner in statement.orelse if (kept := without_imports(inner))]
+    if body or orelse or any(is_stored(node) for node in ast.walk(statement.test)):
+        return ast.If(statement.test, body or [ast.Pass()], orelse)
+    return None
 
 
 def nodes_in_scope(statement):

@@ -47,20 +47,27 @@ test "reformatting leaves the logic alone" {
   expect logic(case.before) == logic(case.after)
 }
 
-table Rewrite  | before: Str                      | after: Str {
-  operator     | "def f(a): return a < 5"         | "def f(a): return a <= 5"
-  indentation  | "def f(a):\n if a:\n  g()\n h()" | "def f(a):\n if a:\n  g()\n  h()"
-  brackets     | "x = (a + b) * c"                | "x = a + b * c"
-  number_type  | "x = 1"                          | "x = 1.0"
-  string_space | "x = 'a b'"                      | "x = 'a  b'"
-  argument     | "def f(a=1): pass"               | "def f(a=2): pass"
-  decorator    | "def f(): pass"                  | "@skip\ndef f(): pass"
-  condition    | "if a:\n def f(): pass"          | "if not a:\n def f(): pass"
-  rebinding    | "def f(): pass"                  | "def f(): pass\nf = g"
-  item         | "x = \{}\nx['a'] = 1"            | "x = \{}\nx['a'] = 2"
-  repetition   | "x = []\nx.append(1)"            | "x = []\nx.append(1)\nx.append(1)"
-  imported     | "from math import floor as r"    | "from math import ceil as r"
-  unwritable   | "x = f'\{\"\u{1}\"}'"            | "x = f'\{\"\u{2}\"}'"
+table Rewrite  | before: Str                               | after: Str {
+  operator     | "def f(a): return a < 5"                  | "def f(a): return a <= 5"
+  indentation  | "def f(a):\n if a:\n  g()\n h()"          | "def f(a):\n if a:\n  g()\n  h()"
+  brackets     | "x = (a + b) * c"                         | "x = a + b * c"
+  number_type  | "x = 1"                                   | "x = 1.0"
+  string_space | "x = 'a b'"                               | "x = 'a  b'"
+  argument     | "def f(a=1): pass"                        | "def f(a=2): pass"
+  decorator    | "def f(): pass"                           | "@skip\ndef f(): pass"
+  condition    | "if a:\n def f(): pass"                   | "if not a:\n def f(): pass"
+  rebinding    | "def f(): pass"                           | "def f(): pass\nf = g"
+  item         | "x = \{}\nx['a'] = 1"                     | "x = \{}\nx['a'] = 2"
+  repetition   | "x = []\nx.append(1)"                     | "x = []\nx.append(1)\nx.append(1)"
+  imported     | "from math import floor as r"             | "from math import ceil as r"
+  branch       | "if a: import m"                          | "if a: pass\nelse: import m"
+  fallback     | "if a: import m\nelse: m = 1"             | "if a: import m\nelse: m = 2"
+  last_import  | "if a: import m as x, n as x"             | "if a: import n as x, m as x"
+  in_condition | "if x := 1: import m"                     | "if x := 2: import m"
+  try_order    | "try: import m, n\nexcept: pass"          | "try: import n, m\nexcept: pass"
+  try_in_if    | "if a:\n try: import m, n\n except: pass" | "if a:\n try: import n, m\n except: pass"
+  if_in_try    | "try:\n if a: import m, n\nexcept: pass"  | "try:\n if a: import n, m\nexcept: pass"
+  unwritable   | "x = f'\{\"\u{1}\"}'"                     | "x = f'\{\"\u{2}\"}'"
 }
 
 test "any other change shows in the logic" {
@@ -156,6 +163,7 @@ test "a method refers to its class by its first parameter" {
 
 test "a long chain of branches is read, and an endless sum doesn't crash Python" {
   expect Python.outline("def f(x):\n if x: pass\n" + " elif x: pass\n".repeat(900)).error is none
+  expect Python.outline("if x: import m\n" + "elif x: n = 1\n".repeat(900)).error is none
   sum = "x = 1" + " + 1".repeat(each(14_000, 100_000))
   expect Python.outline(sum).error == "the code is nested too deeply"
 }

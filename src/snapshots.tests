@@ -242,16 +242,15 @@ table Neighbor | line: Str {
   sorted       | "from units import Dose, Rate"
 }
 
+type Neighbors = List<Neighbor> where it.size <= 4
+
 const own_imports = "from units import Dose; import units.mass"
 
 fn Branch.code(self) -> Text {
   @source.replace("IMPORTS", own_imports) + "\ndef f(): Dose, units, beside  # @req A-1"
 }
 
-test "rearranging the imports under an `if` reopens nothing" (
-  before: List<Neighbor>,
-  after: List<Neighbor>,
-) {
+test "rearranging the imports under an `if` reopens nothing" (before: Neighbors, after: Neighbors) {
   lines = before.map(each => each.line)
     + ["import units.mass; from units import Dose"]
     + after.map(each => each.line)
