@@ -15,6 +15,12 @@ pub fn Site.owner(self) -> Site? {
   Site { file: @file, name }
 }
 
+// Returns all the classes that this is inside.
+pub fn Site.owners(self) -> List<Site> {
+  class = @owner() else return []
+  class.owners() + [class]
+}
+
 pub fn Site.member(self, name: Str) -> Site { Site { file: @file, name: "{@name}.{name}" } }
 
 // A module is known by its path, such as "src/pump" for src/pump.py or the folder src/pump/.

@@ -16,7 +16,7 @@ pub type Finder {
   pub readonly test_files: Set<Text> = Set(),
   fixtures: Fixtures,
   members_by_name: Map<Text, List<Site>> = Map(),
-  inner_classes: Map<Site, List<Site>> = Map(),
+  inner_methods: Map<Site, List<Site>> = Map(),  // Those of the classes inside each class.
   // Each class counts among its own ancestors and descendants.
   ancestors: Map<Site, List<Site>> = Map(),
   descendants: Map<Site, List<Site>> = Map(),
@@ -42,7 +42,8 @@ pub fn Finder.new(take code: Codebase) -> Finder {
         ancestors = ancestors_of(finder.code, site)
         for ancestor in ancestors { finder.descendants.get_or_insert(ancestor, []).push(site) }
         finder.ancestors[site] = ancestors
-        if site.owner() is some(outer) { finder.inner_classes.get_or_insert(outer, []).push(site) }
+      } else if definition.kind == :function and site.owner() is some(class) {
+        for outer in class.owners() { finder.inner_methods.get_or_insert(outer, []).push(site) }
       }
     }
   }
@@ -105,7 +106,7 @@ fn Finder.constants_of(self, helper: Site) -> List<Site> {
   })
 
   // A class's copy has the classes inside it, where `self` means something else.
-  named + (@inner_classes.get(helper) else []).flat_map(inner => @constants_of(inner))
+  named + (@inner_methods.get(helper) else []).flat_map(method => @constants_of(method))
 }
 
 fn Finder.imports_constant(self, helper: Site, target: Target) -> Bool {
@@ -215,8 +216,7 @@ fn Finder.fixtures_for(self, user: Site) -> List<Site> {
 // Returns the classes whose marks and fixtures may apply to a test.
 fn Finder.test_classes(self, user: Site) -> List<Site> {
   own: List<Site> = if @code.at(user).kind == :class { @family(user) } else { [] }
-  outer = user.owner() else return own
-  own + @test_classes(outer)
+  own + user.owners().flat_map(class => @family(class))
 }
 
 // Returns what holds the marks of a test's classes and file. They don't apply to other functions.

@@ -143,6 +143,11 @@ test "a function, a class or a library that only a helper names isn't covered, n
   expect found.size == 1 and found[0].starts_with("changed: test helper tests/a.py::")
 }
 
+test "a helper class's copy is enough for the settings in a class inside it" {
+  source = "class Pump:\n class Meta: table = 'pumps'\ndef f(): Pump()  # @req A-1"
+  expect snapshot_of([("a.py", source)]).code.helpers.keys() == ["a.py::Pump"]
+}
+
 // Each way to declare the fixture "pump", and the name of the definition that does so.
 table Declaration | name: Str | source: Str {
   plain           | "pump"    | "@pytest.fixture\ndef pump(): return 111"
