@@ -416,3 +416,50 @@ test "an import under an `if` reopens a review only if its source changes" with 
     },
   )
 }
+
+// These reviews were saved before a helper's constants were covered.
+const older_reviews = """
+  \{"reviews": \{
+    "SW-1": \{"reviewer": "Ann", "time": "2027-01-08T03:45:58.647641Z", "snapshot": \{
+      "wording": "Dose limit\\n", "children": [],
+      "code": \{
+        "tagged": \{"dose.py::is_allowed": "def is_allowed(mg, kg):\\n    return mg <= max_dose(kg)"},
+        "helpers": \{"dose.py::max_dose": "def max_dose(kg):\\n    return MG_PER_KG * kg"}},
+      "tests": \{"tagged": \{"tests/a.py::test_dose": "def test_dose():\\n    pass"}, "helpers": \{}}}},
+    "SW-2": \{"reviewer": "Ann", "time": "2027-01-08T03:45:58.647641Z", "snapshot": \{
+      "wording": "Rounding\\n", "children": [],
+      "code": \{
+        "tagged": \{"dose.py::rounded": "def rounded(mg):\\n    return down(mg)"},
+        "helpers": \{"dose.py::down": "def down(mg):\\n    return math.floor(mg)"}},
+      "tests": \{"tagged": \{"tests/a.py::test_dose": "def test_dose():\\n    pass"}, "helpers": \{}}}}
+  }}
+  """
+
+test "an older review reopens only if it lacks something that's now covered" with scenarios {
+  dose = """
+    import math
+    MG_PER_KG = 2
+    def max_dose(kg): return MG_PER_KG * kg
+    def is_allowed(mg, kg): return mg <= max_dose(kg)  # @req SW-1
+    def down(mg): return math.floor(mg)
+    def rounded(mg): return down(mg)  # @req SW-2
+    """
+  with_project(
+    [
+      ("requirements.md", "## SW-1: Dose limit\n## SW-2: Rounding\n"),
+      ("dose.py", dose),
+      ("tests/a.py", "def test_dose(): pass  # @req SW-1, SW-2"),
+      ("reviews.json", older_reviews),
+    ],
+    () => {
+      expect run_command("p status").stdout.cut_text("\n\n").1 == """
+        Review queue:
+          1. SW-1: Dose limit
+             added: code helper dose.py::MG_PER_KG
+
+        1 of 2 complete, 0 problems.
+
+        """
+    },
+  )
+}
