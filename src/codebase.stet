@@ -26,6 +26,7 @@ pub fn Site.member(self, name: Str) -> Site { Site { file: @file, name: "{@name}
 // A module is known by its path, such as "src/pump" for src/pump.py or the folder src/pump/.
 pub type Codebase {
   pub readonly files: Map<Text, Map<Text, Definition>> = Map(),
+  shared_logic: Map<Site, Frozen<Text>> = Map(),
   // Python's search path isn't known, so a module is listed under every ending of its path.
   modules_by_ending: Map<Text, List<Text>> = Map(),
 }
@@ -34,6 +35,10 @@ pub fn Codebase.new(outlines: Map<Text, Outline>) -> Codebase {
   var codebase = Codebase {}
   for file, outline in outlines {
     codebase.files[file] = Map.of(outline.definitions, definition => (definition.name, definition))
+    for definition in outline.definitions {
+      codebase.shared_logic[Site { file, name: definition.name }] = Frozen.of(definition.logic)
+    }
+
     parts = module_of(file).split('/').list()
     for end in 1..=parts.size {
       for start in 0..end {
@@ -51,6 +56,9 @@ pub fn Codebase.has(self, site: Site) -> Bool { @files.get(site.file)?.has(site.
 pub fn Codebase.at(self, site: Site) -> read Definition {
   @files.get(site.file)?.get(site.name) else panic("every site comes from this codebase")
 }
+
+// The text is shared, since hundreds of snapshots may have the same large class.
+pub fn Codebase.logic(self, site: Site) -> Frozen<Text> { @shared_logic[site] }
 
 // A definition that a reference leads to, and the attributes that it then takes from it.
 pub data Target { site: Site, attributes: List<Text> }

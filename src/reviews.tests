@@ -1,7 +1,11 @@
 fn nothing() -> Evidence { Evidence { tagged: Map(), helpers: Map() } }
 
 fn evidence(helper: Text) -> Evidence {
-  Evidence { tagged: Map.of_pairs([("f", "g()")]), helpers: Map.of_pairs([("g", helper)]) }
+  logic: Text = "g()"
+  Evidence {
+    tagged: Map.of_pairs([("f", Frozen.of(logic))]),
+    helpers: Map.of_pairs([("g", Frozen.of(helper))]),
+  }
 }
 
 fn leaf() -> Snapshot {

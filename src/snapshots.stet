@@ -8,7 +8,7 @@ import ./testing
 pub data Snapshot { wording: Text, children: List<Text>, code: Evidence, tests: Evidence }
 
 // Each definition's logic, by its file and name.
-pub data Evidence { tagged: Map<Text, Text>, helpers: Map<Text, Text> }
+pub data Evidence { tagged: Map<Text, Frozen<Text>>, helpers: Map<Text, Frozen<Text>> }
 
 pub Snapshot is Json
 
@@ -47,8 +47,8 @@ fn Evidence.of(tagged: [Site], support: [Site], finder: Finder) -> Evidence {
   Evidence { tagged: copies(tagged, finder), helpers: copies(helpers, finder) }
 }
 
-fn copies(sites: [Site], finder: Finder) -> Map<Text, Text> {
-  Map.of(sites.sorted_by(site => "{site}"), site => ("{site}", finder.code.at(site).logic))
+fn copies(sites: [Site], finder: Finder) -> Map<Text, Frozen<Text>> {
+  Map.of(sites.sorted_by(site => "{site}"), site => ("{site}", finder.code.logic(site)))
 }
 
 // Returns each part's text, by a label for the reader.
@@ -56,10 +56,10 @@ pub fn Snapshot.parts(self) -> Map<Text, Text> {
   var parts = Map<Text, Text>()
   parts["wording"] = @wording
   if not @children.is_empty() { parts["children"] = @children.join("\n") }
-  for name, logic in @code.tagged { parts["code {name}"] = logic }
-  for name, logic in @code.helpers { parts["code helper {name}"] = logic }
-  for name, logic in @tests.tagged { parts["test {name}"] = logic }
-  for name, logic in @tests.helpers { parts["test helper {name}"] = logic }
+  for name, logic in @code.tagged { parts["code {name}"] = logic.value }
+  for name, logic in @code.helpers { parts["code helper {name}"] = logic.value }
+  for name, logic in @tests.tagged { parts["test {name}"] = logic.value }
+  for name, logic in @tests.helpers { parts["test helper {name}"] = logic.value }
   parts
 }
 
