@@ -49,7 +49,7 @@ The last command prints:
     # @req SW-1, SW-2 -- any remark goes after two dashes
     def is_allowed(dose_mg, weight_kg):
 
-**reviews.json** has each requirement's last review: who, when, and copies of the wording, the tagged definitions and their direct helpers. Keep it in version control, which is then the history of reviews.
+**reviews.json** has each requirement's last review: who, when, and copies of the wording, the tagged definitions and their helpers. Keep it in version control, which is then the history of reviews. `--by` is taken at its word, and is no signature: anyone who can run the command or edit the file can approve in any name.
 
 A review also covers every constant that its code names, even in a helper, and the pytest fixtures that its tests ask for. The names in `fixture(name=...)`, `usefixtures`, `getfixturevalue` and `pytest_plugins` are followed only where they're written out as plain strings. Autouse fixtures aren't seen.
 
@@ -69,6 +69,7 @@ Also, only `approve` writes files, and recording an approval leaves every other 
 
 - Reading requirements.md, finding tags, definitions and helpers, making the copies, and printing the report.
 - That a change of logic changes a copy, and that reformatting doesn't. Besides examples, a script tries both on four packages in Python's own library.
+- That a review reopens when a constant that its code names changes, or a fixture that its tests ask for, and not when the imports under an `if` are rearranged.
 - That approvals are saved whole or not at all, despite a crash, a power cut or another run at the same time.
 
-On 340,000 lines of Python with 1,000 requirements, a run takes 30 to 40 seconds and about 550 MB, and reviews.json is about 100 MB.
+On 320,000 lines of Python with 1,000 approved requirements, a run takes 30 to 40 seconds and about 5 GB, and reviews.json is about 2 GB. Most reviews there cover thousands of definitions, for the reason at the top of NOTES.md.
