@@ -1,7 +1,7 @@
 # Notes
 
 ## Open questions
-- **Should a constant bring methods that are only guessed?** `X = table.get(...)` brings every method named get. Their constants now count too, and bring more. On 320,000 lines of real code, the typical review grew by about 4,800 definitions, which nobody can read. Without those guesses it grew by about 550, but a change to such a method would be missed. So they count, as the ticket asks.
+- **Should a constant bring methods that are only guessed?** `X = table.get(...)` brings every method named get. Their constants now count too, and bring more. On 320,000 lines of real code, the typical review grew by about 4,800 definitions, which nobody can read. In a rough trial without those guesses it grew by about 550, but a change to such a method would be missed. So they count, as the ticket asks.
 
 ## Rules that must always hold
 1. Changing a requirement's wording always reopens its review.
