@@ -14,9 +14,13 @@ pub type Project {
   pub readonly tags: List<Tag>,
   pub readonly unreadable: List<Problem>,
 }
+  claim requirements.is_linked(@catalog)
   claim every id, requirement in @catalog { @snapshots.get(id)?.wording == requirement.wording }
 
 pub fn Project.new(take catalog: Catalog, outlines: Map<Text, Outline>) -> Project {
+  proved require requirements.is_linked(catalog)
+  claim identical(result.catalog, old catalog)
+
   tags = links.tags_in(outlines)
   tagged = links.tagged_sites(tags)
   finder = Finder(Codebase(outlines))

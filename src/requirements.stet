@@ -14,6 +14,14 @@ pub data Requirement {
 // The requirements by their ids, in the document's order.
 pub type Catalog = Map<Text, Requirement>
 
+// Whether each requirement's children are just the requirements that name it as a parent.
+pub spec fn is_linked(catalog: Catalog) -> Bool {
+  every id, requirement in catalog {
+    requirement.parents.all(parent => catalog.has(parent) and catalog[parent].children.has(id))
+      and requirement.children.all(child => catalog.has(child) and catalog[child].parents.has(id))
+  }
+}
+
 pub type Mistake =
   | bad_heading(line: Int)
   | unclosed_fence(line: Int)
@@ -36,8 +44,12 @@ pub Mistake is Shown {
 }
 
 pub fn parse(document: Str) -> Catalog {
+  claim if succeeds { is_linked(result) and not result.is_empty() }
+
   var catalog = Map<Text, Requirement>()
   for section in sections(document.trim_prefix("\u{feff}")) {
+    invariant every _, requirement in catalog { requirement.children.is_empty() }
+
     if catalog.has(section.id) { fail Mistake.duplicate(section.id) }
     catalog[section.id] = section.requirement()
   }
@@ -136,15 +148,39 @@ fn parents_in(line: Str) -> List<Str> {
 }
 
 fn add_children(edit catalog: Catalog) {
-  var edges = List<(Text, Text)>()
-  for id, requirement in catalog {
-    for parent in requirement.parents { edges.push((id, parent)) }
-  }
+  proved require every _, requirement in catalog { requirement.children.is_empty() }
+  claim if succeeds { is_linked(catalog) }
 
-  for (child, parent) in edges {
+  edges = parent_edges(catalog)
+  for at, (child, parent) in edges {
+    invariant every id: Text { catalog.get(id)?.parents == (old catalog).get(id)?.parents }
+    invariant every edge in edges[..at] {
+      catalog.has(edge.1) and catalog[edge.1].children.has(edge.0)
+    }
+
+    invariant every id, listed in catalog {
+      every each in listed.children { edges.has((each, id)) }
+    }
+
     edit requirement = catalog.get(parent) else fail Mistake.unknown_parent(child, parent)
     requirement.children.push(child)
   }
 
   if graph.dependency_order(catalog.keys(), edges) is :cycle(ids) { fail Mistake.cycle(ids) }
+}
+
+// Pairs each requirement's id with each of its parents'.
+fn parent_edges(catalog: Catalog) -> List<(Text, Text)> {
+  claim every id, requirement in catalog {
+    every parent in requirement.parents { result.has((id, parent)) }
+  }
+
+  claim every edge in result { catalog.has(edge.0) and catalog[edge.0].parents.has(edge.1) }
+
+  var edges = List<(Text, Text)>()
+  for id, requirement in catalog {
+    for parent in requirement.parents { edges.push((id, parent)) }
+  }
+
+  edges
 }
