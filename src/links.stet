@@ -41,6 +41,9 @@ pub fn problems(catalog: Catalog, found: [Tag]) -> List<Problem> {
     result.has(:unattached(tag)) == (catalog.has(tag.id) and tag.owner is none)
   }
 
+  // No other tag is a problem.
+  claim result.is_empty() == found.all(tag => catalog.has(tag.id) and tag.owner is not none)
+
   found.filter_map(tag => problem_with(catalog, tag))
 }
 

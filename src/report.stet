@@ -37,6 +37,20 @@ pub fn Report.new(project: Project, saved: Map<Text, Review>) -> Report {
     }
   }
 
+  // An approval and complete children are also enough.
+  claim every id, requirement in project.catalog {
+    result.is_complete(id)
+      == (is_approved(project, saved, id)
+        and requirement.children.all(child => result.is_complete(child)))
+  }
+
+  // The report passes just when everything is approved, every file was read and every tag is a
+  // link.
+  claim result.passes()
+    == (project.catalog.all((id, _) => is_approved(project, saved, id))
+      and project.unreadable.is_empty()
+      and project.tags.all(tag => project.catalog.has(tag.id) and tag.owner is not none))
+
   // A tag that names an unknown requirement is always reported, and fails the report.
   claim every tag in project.tags {
     project.catalog.has(tag.id) or (result.problems.has(:unknown(tag)) and not result.passes())
@@ -46,6 +60,10 @@ pub fn Report.new(project: Project, saved: Map<Text, Review>) -> Report {
   for id, requirement in project.catalog {
     invariant every done, _ in project.catalog {
       _rest.has(done) or unsettled.has(done) or is_approved(project, saved, done)
+    }
+
+    invariant every open in unsettled {
+      project.catalog.has(open) and not is_approved(project, saved, open)
     }
 
     now = project.snapshots[id]

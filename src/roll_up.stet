@@ -14,8 +14,16 @@ pub fn incomplete(catalog: Catalog, unsettled: [Text]) -> Set<Text> {
   }
 
   // Nothing is incomplete without a cause.
+  claim result.is_empty() == unsettled.is_empty()
   claim every id in result {
     unsettled.has(id) or any child in result { parents_of(catalog, child).has(id) }
+  }
+
+  // The same, going down from each parent.
+  claim if requirements.is_linked(catalog) {
+    every id, parent in catalog {
+      result.has(id) == (unsettled.has(id) or parent.children.any(child => result.has(child)))
+    }
   }
 
   graph.reachable(unsettled, id => parents_of(catalog, id))
