@@ -44,6 +44,13 @@ pub fn Report.new(project: Project, saved: Map<Text, Review>) -> Report {
         and requirement.children.all(child => result.is_complete(child)))
   }
 
+  // The queue has just the requirements that need a review or lack evidence.
+  claim if result.queue() returns queue {
+    every id: Text {
+      queue.has(id) == (project.catalog.has(id) and not is_approved(project, saved, id))
+    }
+  }
+
   // The report passes just when everything is approved, every file was read and every tag is a
   // link.
   claim result.passes()
@@ -60,6 +67,14 @@ pub fn Report.new(project: Project, saved: Map<Text, Review>) -> Report {
   for id, requirement in project.catalog {
     invariant every done, _ in project.catalog {
       _rest.has(done) or unsettled.has(done) or is_approved(project, saved, done)
+    }
+
+    invariant every done: Text {
+      rows.has(done) == (project.catalog.has(done) and not _rest.has(done))
+    }
+
+    invariant every done, row in rows {
+      row.assessment.is_settled() == is_approved(project, saved, done)
     }
 
     invariant every open in unsettled {
@@ -85,11 +100,23 @@ pub fn Report.passes(self) -> Bool { @incomplete.is_empty() and @problems.is_emp
 
 // Returns the ids of the requirements that need work themselves, with children before parents.
 pub fn Report.queue(self) -> List<Text> {
+  claim every id: Text {
+    result.has(id) == (@rows.get(id) is some(row) and not row.assessment.is_settled())
+  }
+
+  // Sorting can't lose a requirement, whatever order the search finds.
+  places = @places_in_queue()
+  @rows.keys().filter(id => not @rows[id].assessment.is_settled()).sorted_by(id => places[id])
+}
+
+fn Report.places_in_queue(self) -> Map<Text, Int> {
   var edges = List<(Text, Text)>()
   for id, row in @rows {
     for child in row.requirement.children { edges.push((id, child)) }
   }
 
   :sorted(ids) = graph.dependency_order(@rows.keys(), edges) else panic("cycles were refused")
-  ids.filter(id => not @rows[id].assessment.is_settled())
+  var places = Map<Text, Int>()
+  for place, id in ids { places[id] = place }
+  places
 }

@@ -35,3 +35,45 @@ test "deleting a child reopens its parent, and leaves its tags unknown" {
   report = report_after(document.cut_text("## SW-2").0, code)
   expect report.queue() == ["SYS-1"] and report.problems.size == 2
 }
+
+type Number = Int where 0 <= it < 6
+
+test "the queue has each unapproved requirement once, and before all its ancestors" (
+  pairs: List<(Number, Number)>,
+  listed_first: List<Number>,
+  approved: Set<Number>,
+) {
+  edges = pairs.filter(((parent, child)) => parent < child)  // The parser refuses cycles.
+  var text = ""
+  for number in Set.of(listed_first + [0, 1, 2, 3, 4, 5]) {
+    text += "## R-{number}: r\n"
+    for (parent, child) in edges {
+      if child == number { text += "Parent: R-{parent}\n" }
+    }
+  }
+
+  source = "def test_f(): pass  # @req R-0 R-1 R-2 R-3 R-4 R-5"
+  outlines = samples.outlines([("a.py", source), ("test_a.py", source)])
+  drawn = Project(requirements.parse(text), outlines)
+  var saved = Map<Text, Review>()
+  for number in approved {
+    id = "R-{number}"
+    saved[id] = Review { reviewer: "Ann", time: Moment.epoch(), snapshot: drawn.snapshots[id] }
+  }
+
+  queue = Report(drawn, saved).queue()
+  for number in 0..6 {
+    expect queue.count(id => id == "R-{number}") == if approved.has(number) { 0 } else { 1 }
+    place = queue.find("R-{number}") else continue
+    expect descendants(number, edges).all(below => not queue[place..].has("R-{below}"))
+  }
+}
+
+fn descendants(number: Number, edges: [(Number, Number)]) -> Set<Number> {
+  var found = Set<Number>()
+  for (parent, child) in edges.sorted() {
+    if parent == number or found.has(parent) { found.add(child) }
+  }
+
+  found
+}
