@@ -3,6 +3,7 @@ import error
 import io
 import json { Json }
 import ./project { Project }
+import ./report
 import ./reviews { Review }
 
 pub type Ledger { pub readonly reviews: Map<Text, Review> }
@@ -19,11 +20,54 @@ pub fn load(root: Path) -> Ledger {
 
 // Approves all of these requirements, or none if it fails. Other runs wait for their turn.
 pub fn save_approvals(root: Path, project: Project, ids: [Text], reviewer: Str, time: Moment) {
-  io.update("{root}/reviews.json", saved => {
-    var ledger = decode(saved)
-    ledger.approve(project, ids, reviewer, time)
-    concat([json.pretty(json.encode(ledger)), "\n"])
-  })
+  claim never uses files except [io.update]
+  claim if succeeds { io.update returned _ }
+
+  io.update("{root}/reviews.json", saved => with_approvals(saved, project, ids, reviewer, time))
+}
+
+// Returns the file's next contents.
+fn with_approvals(
+  saved: [u8]?,
+  project: Project,
+  ids: [Text],
+  reviewer: Str,
+  time: Moment,
+) -> List<u8> {
+  // They can always be read back.
+  claim if succeeds {
+    any ledger: Ledger { is_saved_in(ledger, result) }
+  }
+
+  // Each approval then closes its review, unless evidence is missing.
+  claim if succeeds and decode(result) returns after {
+    every id in ids {
+      report.is_approved(project, after.reviews, id) == reviews.has_evidence(project.snapshots[id])
+    }
+  }
+
+  // Every other review reads back as it did before.
+  claim if succeeds and decode(saved) returns before and decode(result) returns after {
+    every other: Text {
+      ids.has(other) or after.reviews.get(other) == before.reviews.get(other)
+    }
+  }
+
+  var ledger = decode(saved)
+  ledger.approve(project, ids, reviewer, time)
+  ledger.encode()
+}
+
+// Whether `decode` accepts these contents, and finds this ledger in them.
+spec fn is_saved_in(ledger: Ledger, contents: [u8]) -> Bool {
+  is_utf8(json.unmarked(contents)) and json.means_as_saved(json.unmarked(contents), ledger)
+}
+
+fn Ledger.encode(self) -> List<u8> {
+  claim is_saved_in(self, result)
+  claim if decode(result) returns ledger { ledger.reviews == @reviews }
+
+  concat([json.pretty(json.encode(self)), "\n"])
 }
 
 fn decode(saved: [u8]?) -> Ledger {

@@ -74,6 +74,23 @@ fn check_known(project: Project, id: Str) {
 fn run(options: Options) -> u8 {
   claim if options.command is not :approve(_, _) { ledger.save_approvals never called }
 
+  // Only what the user named is approved, in the name that they gave, and once every file was read.
+  claim before ledger.save_approvals(_, found, saved_ids, reviewer, _) {
+    options.command is :approve(ids, approval)
+      and saved_ids == ids
+      and reviewer == approval.reviewer
+      and found.unreadable.is_empty()
+  }
+
+  claim if succeeds and options.command is :approve(_, _) { ledger.save_approvals returned _ }
+
+  // The exit code of `status` is that of the report on the files that it read.
+  claim if succeeds and options.command is :status {
+    last Project.load returned found
+      and last ledger.load returned saved
+      and (result == 0) == Report(found, saved.reviews).passes()
+  }
+
   root = options.project.path()
   project = Project.load(root, options.skipped)
   match options.command {
