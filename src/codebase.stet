@@ -9,6 +9,11 @@ pub Site is Shown {
   fn text(self) -> Text { "{@file}::{@name}" }
 }
 
+pub proof fn sites_are_shown_apart(one: Site, other: Site) {
+  require not one.name.has(':'), not other.name.has(':')
+  claim if "{one}" == "{other}" { one == other }
+}
+
 // Returns the class that this is a member of.
 pub fn Site.owner(self) -> Site? {
   (name, some(_)) = @name.cut_last('.') else return none
@@ -23,32 +28,78 @@ pub fn Site.owners(self) -> List<Site> {
 
 pub fn Site.member(self, name: Str) -> Site { Site { file: @file, name: "{@name}.{name}" } }
 
+// Each file's definitions, by their names.
+pub type Files = Map<Text, Map<Text, Definition>>
+
 // A module is known by its path, such as "src/pump" for src/pump.py or the folder src/pump/.
 pub type Codebase {
-  pub readonly files: Map<Text, Map<Text, Definition>> = Map(),
-  shared_logic: Map<Site, Frozen<Text>> = Map(),
+  pub readonly files: Files,
+  shared_logic: Map<Site, Frozen<Text>>,
   // Python's search path isn't known, so a module is listed under every ending of its path.
-  modules_by_ending: Map<Text, List<Text>> = Map(),
+  modules_by_ending: Map<Text, List<Text>>,
+}
+  claim is_logic_of(@shared_logic, @files)
+
+pub spec fn logic_at(files: Files, site: Site) -> Text? {
+  files.get(site.file)?.get(site.name)?.logic
+}
+
+spec fn is_logic_of(shared: Map<Site, Frozen<Text>>, files: Files) -> Bool {
+  every site, logic in shared {
+    logic_at(files, site) == logic.value and not site.name.has(':')
+  }
+}
+
+// Whether these have just the definitions that were found, each under its own file and name.
+pub spec fn is_index_of(files: Files, outlines: Map<Text, Outline>) -> Bool {
+  files.all((file, _) => outlines.has(file)) and every file, outline in outlines {
+    files.has(file)
+      and outline.definitions.all(found => files[file].has(found.name))
+      and every name, kept in files[file] { kept.name == name and outline.definitions.has(kept) }
+  }
 }
 
 pub fn Codebase.new(outlines: Map<Text, Outline>) -> Codebase {
-  var codebase = Codebase {}
-  for file, outline in outlines {
-    codebase.files[file] = Map.of(outline.definitions, definition => (definition.name, definition))
-    for definition in outline.definitions {
-      codebase.shared_logic[Site { file, name: definition.name }] = Frozen.of(definition.logic)
-    }
+  claim is_index_of(result.files, outlines)
 
+  var files: Files = Map()
+  for file, outline in outlines {
+    files[file] = Map.of(outline.definitions, definition => (definition.name, definition))
+  }
+
+  Codebase { shared_logic: share_logic(files), modules_by_ending: list_modules(files), files }
+}
+
+fn share_logic(files: Files) -> Map<Site, Frozen<Text>> {
+  proved require every _, definitions in files {
+    every name, _ in definitions { not name.has(':') }
+  }
+
+  claim is_logic_of(result, files)
+
+  var shared = Map<Site, Frozen<Text>>()
+  for file, definitions in files {
+    for name, definition in definitions {
+      shared[Site { file, name }] = Frozen.of(definition.logic)
+    }
+  }
+
+  shared
+}
+
+fn list_modules(files: Files) -> Map<Text, List<Text>> {
+  var by_ending = Map<Text, List<Text>>()
+  for file, _ in files {
     parts = module_of(file).split('/').list()
     for end in 1..=parts.size {
       for start in 0..end {
-        edit modules = codebase.modules_by_ending.get_or_insert(parts[start..end].join("/"), [])
+        edit modules = by_ending.get_or_insert(parts[start..end].join("/"), [])
         modules.push_unique(parts[..end].join("/"))
       }
     }
   }
 
-  codebase
+  by_ending
 }
 
 pub fn Codebase.has(self, site: Site) -> Bool { @files.get(site.file)?.has(site.name) else false }
@@ -58,7 +109,11 @@ pub fn Codebase.at(self, site: Site) -> read Definition {
 }
 
 // The text is shared, since hundreds of snapshots may have the same large class.
-pub fn Codebase.logic(self, site: Site) -> Frozen<Text> { @shared_logic[site] }
+pub fn Codebase.logic(self, site: Site) -> Frozen<Text> {
+  claim logic_at(@files, site) == result.value and not site.name.has(':')
+
+  @shared_logic[site]
+}
 
 // A definition that a reference leads to, and the attributes that it then takes from it.
 pub data Target { site: Site, attributes: List<Text> }

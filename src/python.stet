@@ -4,9 +4,12 @@
 // A class's header is its decorators and bases without its body, and is named as in "Pump.<class>".
 pub type Kind = function | class | header | variable | imported
 
+// Such as "limit" or "Pump.start". With a colon, two definitions could share a key in a snapshot.
+pub type Name = Text where not it.has(':')
+
 // A name that a module or a class binds. What's nested in a function is part of that function.
 pub data Definition {
-  name: Text,  // Such as "limit" or "Pump.start".
+  name: Name,
   kind: Kind,
   // True of any variable but a module that's only imported and called, as by `logging.disable()`.
   is_constant: Bool,

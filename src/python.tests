@@ -1,6 +1,6 @@
 // These tests call the real Python.
 
-fn logic(source: Str) -> List<(Text, Text)> {
+fn logic(source: Str) -> List<(Name, Text)> {
   outline = Python.outline(source)
   expect outline.error is none
   outline.definitions.map(definition => (definition.name, definition.logic)).sorted()
