@@ -25,6 +25,7 @@ pub type Finder {
   sites: List<Site> = [],
   numbers: Map<Site, Int> = Map(),
 }
+  claim every site, number in @numbers { @sites.get(number) == site }
 
 pub fn Finder.new(take code: Codebase) -> Finder {
   var finder = Finder { fixtures: Fixtures(code), code }
@@ -67,8 +68,33 @@ fn ancestors_of(code: Codebase, class: Site) -> List<Site> {
 
 // Returns the definitions that `user` refers to, itself among them, and all that they bring along.
 pub fn Finder.helpers_of(self, user: Site) -> Set<Site> {
+  claim result.has(user)
+
   direct = [user] + @named_by(user) + @implied_for(user) + @fixtures_for(user)
   Set.of(@brings.reachable(direct.map(site => @numbers[site])).map(number => @sites[number]))
+}
+
+pub spec fn Finder.finds(self, user: Site, helper: Site) -> Bool {
+  opaque
+  @helpers_of(user) returns _ and @helpers_of(user).has(helper)
+}
+
+pub fn Finder.helpers_of_all(self, users: [Site]) -> Set<Site> {
+  claim every user in users { result.has(user) }
+  claim every helper: Site {
+    result.has(helper) == users.any(user => @finds(user, helper))
+  }
+
+  var found = Set<Site>()
+  for at, user in users {
+    invariant every helper: Site {
+      found.has(helper) == users[..at].any(done => @finds(done, helper))
+    }
+
+    found.add_all(@helpers_of(user))
+  }
+
+  found
 }
 
 // A variable only names a value, so it brings along whatever that value is made from. Anything else

@@ -1,6 +1,6 @@
 // A snapshot is a copy of all that a requirement's review covers.
 import json { Json }
-import ./codebase { Site }
+import ./codebase { Files, Site }
 import ./helpers { Finder }
 import ./requirements { Requirement }
 import ./testing
@@ -12,14 +12,61 @@ pub data Evidence { tagged: Map<Text, Frozen<Text>>, helpers: Map<Text, Frozen<T
 
 pub Snapshot is Json
 
+spec fn has_copy(saved: Map<Text, Frozen<Text>>, site: Site, files: Files) -> Bool {
+  opaque
+  saved.get("{site}") is some(logic) and codebase.logic_at(files, site) == logic.value
+}
+
+// Whether this has a copy of the definition as it is in `files`, or of a class that it's in.
+spec fn Evidence.covers(self, site: Site, files: Files) -> Bool {
+  decreases site.name.size
+
+  has_copy(@tagged, site, files)
+    or has_copy(@helpers, site, files)
+    or (site.owner() is some(class) and @covers(class, files))
+}
+
+// Whether this covers a tagged definition, and all the helpers that are found for it.
+spec fn Evidence.covers_with_helpers(self, site: Site, finder: Finder) -> Bool {
+  opaque
+  @covers(site, finder.code.files) and every helper: Site {
+    if finder.finds(site, helper) { @covers(helper, finder.code.files) }
+  }
+}
+
+pub spec fn Snapshot.covers_with_helpers(self, site: Site, finder: Finder) -> Bool {
+  if finder.test_files.has(site.file) {
+    @tests.covers_with_helpers(site, finder)
+  } else {
+    @code.covers_with_helpers(site, finder)
+  }
+}
+
 pub fn Snapshot.of(requirement: Requirement, tagged: [Site], finder: Finder) -> Snapshot {
   claim result.wording == requirement.wording
+  claim is_permutation(result.children, requirement.children)
+  claim every site in tagged { result.covers_with_helpers(site, finder) }
+
+  // Only tagged product code is evidence of code, and only a tagged test is evidence of a test.
+  claim result.code.tagged.is_empty() == tagged.all(site => finder.test_files.has(site.file))
+  claim result.tests.tagged.is_empty() == tagged.all(site => not is_test(site, finder))
 
   var code = List<Site>(), tests = List<Site>(), test_support = List<Site>()
-  for site in tagged {
+  for at, site in tagged {
+    invariant every done in tagged[..at] {
+      if finder.test_files.has(done.file) {
+        tests.has(done) or test_support.has(done)
+      } else {
+        code.has(done)
+      }
+    }
+
+    invariant code.is_empty() == tagged[..at].all(done => finder.test_files.has(done.file))
+    invariant tests.is_empty() == tagged[..at].all(done => not is_test(done, finder))
+
     if not finder.test_files.has(site.file) {
       code.push(site)
-    } else if testing.is_test(finder.code.at(site), finder.code.files[site.file]) {
+    } else if is_test(site, finder) {
       tests.push(site)
     } else {
       test_support.push(site)
@@ -34,21 +81,80 @@ pub fn Snapshot.of(requirement: Requirement, tagged: [Site], finder: Finder) -> 
   }
 }
 
+fn is_test(site: Site, finder: Finder) -> Bool {
+  finder.test_files.has(site.file)
+    and testing.is_test(finder.code.at(site), finder.code.files[site.file])
+}
+
 // What's in `support`, such as a tagged fixture, is reviewed, but isn't evidence by itself.
 fn Evidence.of(tagged: [Site], support: [Site], finder: Finder) -> Evidence {
-  var covered = Set<Site>()
-  for site in tagged + support { covered.add_all(finder.helpers_of(site)) }
+  claim result.tagged.is_empty() == tagged.is_empty()
+  claim every site in tagged + support { result.covers_with_helpers(site, finder) }
+
+  covered = finder.helpers_of_all(tagged + support)
 
   // The copy of a class already has its members.
-  helpers = covered.difference(Set.of(tagged))
-    .keys()
-    .filter(site => { not (site.owner() is some(class) and covered.has(class)) })
+  helpers = covered.difference(Set.of(tagged)).keys().filter(site => not has_owner(covered, site))
 
-  Evidence { tagged: copies(tagged, finder), helpers: copies(helpers, finder) }
+  evidence = Evidence { tagged: copies(tagged, finder), helpers: copies(helpers, finder) }
+  prove every site in covered {
+    tagged.has(site) or helpers.has(site) or has_owner(covered, site)
+  }
+
+  prove every site in tagged { has_copy(evidence.tagged, site, finder.code.files) }
+  prove every site in helpers { has_copy(evidence.helpers, site, finder.code.files) }
+  prove every site in covered { evidence.covers(site, finder.code.files) } by {
+    outermost_class_is_copied(evidence, covered, site, finder.code.files)
+  }
+
+  evidence
+}
+
+fn has_owner(sites: Set<Site>, member: Site) -> Bool {
+  member.owner() is some(class) and sites.has(class)
+}
+
+proof fn outermost_class_is_copied(
+  evidence: Evidence,
+  covered: Set<Site>,
+  site: Site,
+  files: Files,
+) {
+  require covered.has(site)
+  require every each in covered {
+    has_copy(evidence.tagged, each, files)
+      or has_copy(evidence.helpers, each, files)
+      or has_owner(covered, each)
+  }
+
+  claim evidence.covers(site, files)
+  decreases site.name.size
+
+  if site.owner() is some(class) and covered.has(class) {
+    outermost_class_is_copied(evidence, covered, class, files)
+  }
 }
 
 fn copies(sites: [Site], finder: Finder) -> Map<Text, Frozen<Text>> {
-  Map.of(sites.sorted_by(site => "{site}"), site => ("{site}", finder.code.logic(site)))
+  claim every site in sites { has_copy(result, site, finder.code.files) }
+  claim result.is_empty() == sites.is_empty()
+
+  sorted = sites.sorted_by(site => "{site}")
+  var found = Map<Text, Frozen<Text>>()
+  for at, site in sorted {
+    invariant every done in sorted[..at] {
+      has_copy(found, done, finder.code.files) and not done.name.has(':')
+    }
+
+    invariant found.is_empty() == (at == 0)
+
+    found["{site}"] = finder.code.logic(site)
+    prove every done in sorted[..at] { done == site or "{done}" != "{site}" } by {
+      codebase.sites_are_shown_apart(done, site)
+    }
+  }
+
+  found
 }
 
 // Returns each part's text, by a label for the reader.
