@@ -28,6 +28,8 @@ pub type Finder {
   claim every site, number in @numbers { @sites.get(number) == site }
 
 pub fn Finder.new(take code: Codebase) -> Finder {
+  claim identical(result.code, old code)
+
   var finder = Finder { fixtures: Fixtures(code), code }
   for file, definitions in finder.code.files {
     if testing.is_test_file(file, definitions) { finder.test_files.add(file) }

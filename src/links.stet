@@ -6,6 +6,8 @@ import ./tags
 
 pub data Tag { id: Text, file: Text, line: Int, owner: Text? }
 
+pub fn Tag.site(self) -> Site? { Site { file: @file, name: try @owner } }
+
 pub type Problem = unknown(Tag) | unattached(Tag) | unreadable(file: Text, reason: Text)
 
 pub Problem is Shown {
@@ -19,7 +21,22 @@ pub Problem is Shown {
   }
 }
 
+// Whether there's a tag for each name in each comment.
+pub spec fn has_tags_of(found: [Tag], outlines: Map<Text, Outline>) -> Bool {
+  every file, outline in outlines {
+    every comment in outline.comments {
+      if tags.names_in(comment.text) returns ids {
+        every id in ids {
+          found.has(Tag { id, file, line: comment.line, owner: comment.owner })
+        }
+      }
+    }
+  }
+}
+
 pub fn tags_in(outlines: Map<Text, Outline>) -> List<Tag> {
+  claim has_tags_of(result, outlines)
+
   var found = List<Tag>()
   for file, outline in outlines {
     for comment in outline.comments {
@@ -54,10 +71,17 @@ fn problem_with(catalog: Catalog, tag: Tag) -> Problem? {
 
 // Returns the tagged definitions by their requirements' ids.
 pub fn tagged_sites(found: [Tag]) -> Map<Text, List<Site>> {
+  claim every tag in found {
+    if tag.site() is some(site) { result.has(tag.id) and result[tag.id].has(site) }
+  }
+
+  claim every id, listed in result {
+    every site in listed { found.any(tag => tag.id == id and tag.site() == site) }
+  }
+
   var sites = Map<Text, List<Site>>()
   for tag in found {
-    name = tag.owner else continue
-    sites.get_or_insert(tag.id, []).push(Site { file: tag.file, name })
+    if tag.site() is some(site) { sites.get_or_insert(tag.id, []).push(site) }
   }
 
   sites

@@ -13,24 +13,59 @@ pub type Project {
   pub readonly snapshots: Map<Text, Snapshot>,
   pub readonly tags: List<Tag>,
   pub readonly unreadable: List<Problem>,
+  pub readonly finder: ProofOnly<Finder>,
 }
   claim requirements.is_linked(@catalog)
-  claim every id, requirement in @catalog { @snapshots.get(id)?.wording == requirement.wording }
+  claim every id, requirement in @catalog {
+    @snapshots.get(id) is some(now) and is_copy_of(now, id, requirement, @tags, @finder)
+  }
+
+// Whether a snapshot has a requirement's wording and children, each definition that's tagged with
+// its id, and their helpers.
+pub spec fn is_copy_of(
+  snapshot: Snapshot,
+  id: Text,
+  requirement: Requirement,
+  tags: [Tag],
+  finder: Finder,
+) -> Bool {
+  snapshot.wording == requirement.wording
+    and is_permutation(snapshot.children, requirement.children)
+    and every tag in tags {
+      if tag.id == id and tag.site() is some(site) { snapshot.covers_with_helpers(site, finder) }
+    }
+}
 
 pub fn Project.new(take catalog: Catalog, outlines: Map<Text, Outline>) -> Project {
   proved require requirements.is_linked(catalog)
+
+  // It has every requirement, tag, definition and broken file that was found.
   claim identical(result.catalog, old catalog)
+  claim links.has_tags_of(result.tags, outlines)
+  claim codebase.is_index_of(result.finder.code.files, outlines)
+  claim every file, outline in outlines {
+    if outline.error is some(reason) { result.unreadable.has(:unreadable(file, reason)) }
+  }
 
   tags = links.tags_in(outlines)
-  tagged = links.tagged_sites(tags)
   finder = Finder(Codebase(outlines))
+  copies = snapshots_of(catalog, tags, finder)
+  unreadable = outlines.filter_map((file, outline) => Problem.unreadable(file, try outline.error))
+  Project { catalog, snapshots: copies, tags, unreadable, finder: proof_only(finder) }
+}
+
+fn snapshots_of(catalog: Catalog, tags: [Tag], finder: Finder) -> Map<Text, Snapshot> {
+  claim every id, requirement in catalog {
+    result.get(id) is some(now) and is_copy_of(now, id, requirement, tags, finder)
+  }
+
+  tagged = links.tagged_sites(tags)
   var copies = Map<Text, Snapshot>()
   for id, requirement in catalog {
     copies[id] = Snapshot.of(requirement, tagged.get(id) else [], finder)
   }
 
-  unreadable = outlines.filter_map((file, outline) => Problem.unreadable(file, try outline.error))
-  Project { catalog, snapshots: copies, tags, unreadable }
+  copies
 }
 
 // `skipped` has the files and folders to leave out, by their paths below `root`.

@@ -1,7 +1,8 @@
 // Puts together where every requirement stands.
 import graph
+import ./codebase { Site }
 import ./links { Problem }
-import ./project { Project }
+import ./project { Project, is_copy_of }
 import ./requirements { Requirement }
 import ./reviews { Assessment, Review }
 import ./roll_up
@@ -20,6 +21,25 @@ pub spec fn is_approved(project: Project, saved: Map<Text, Review>, id: Text) ->
     and project.snapshots.get(id) is some(now)
     and review.snapshot == now
     and reviews.has_evidence(now)
+}
+
+// Nothing that a requirement has now was left out of the review that approves it.
+pub proof fn approval_has_everything(project: Project, saved: Map<Text, Review>, id: Text) {
+  require project.catalog.has(id), is_approved(project, saved, id)
+  claim is_copy_of(saved[id].snapshot, id, project.catalog[id], project.tags, project.finder)
+
+  prove every site: Site {
+    if project.snapshots[id].covers_with_helpers(site, project.finder) {
+      saved[id].snapshot.covers_with_helpers(site, project.finder)
+    }
+  } by {
+    snapshots.equal_snapshots_cover_alike(
+      project.snapshots[id],
+      saved[id].snapshot,
+      site,
+      project.finder,
+    )
+  }
 }
 
 pub fn Report.new(project: Project, saved: Map<Text, Review>) -> Report {

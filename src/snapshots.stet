@@ -42,6 +42,37 @@ pub spec fn Snapshot.covers_with_helpers(self, site: Site, finder: Finder) -> Bo
   }
 }
 
+// A saved snapshot may have its entries in another order, so a proof has to be told this.
+pub proof fn equal_snapshots_cover_alike(
+  now: Snapshot,
+  saved: Snapshot,
+  site: Site,
+  finder: Finder,
+) {
+  require saved == now, now.covers_with_helpers(site, finder)
+  claim saved.covers_with_helpers(site, finder)
+
+  prove every each: Site {
+    saved.code.covers(each, finder.code.files) == now.code.covers(each, finder.code.files)
+  } by {
+    equal_evidence_covers_alike(now.code, saved.code, each, finder.code.files)
+  }
+
+  prove every each: Site {
+    saved.tests.covers(each, finder.code.files) == now.tests.covers(each, finder.code.files)
+  } by {
+    equal_evidence_covers_alike(now.tests, saved.tests, each, finder.code.files)
+  }
+}
+
+proof fn equal_evidence_covers_alike(now: Evidence, saved: Evidence, site: Site, files: Files) {
+  require saved == now
+  claim saved.covers(site, files) == now.covers(site, files)
+  decreases site.name.size
+
+  if site.owner() is some(class) { equal_evidence_covers_alike(now, saved, class, files) }
+}
+
 pub fn Snapshot.of(requirement: Requirement, tagged: [Site], finder: Finder) -> Snapshot {
   claim result.wording == requirement.wording
   claim is_permutation(result.children, requirement.children)
