@@ -3,7 +3,10 @@
 
 Every function gets a requirement, and all are approved. Reformatting all the code must then reopen
 no review, and changing each function that has a number in it must reopen that function's review.
-Each review must also have the constants that Python's compiler says its functions read.
+Each review must also have the constants that Python's compiler says its functions read, in any
+file, and must reopen when a function that it calls or a constant that it reads changes.
+
+To try other packages, give their names as arguments.
 """
 import ast
 import dis
@@ -13,13 +16,16 @@ import json
 import os
 import re
 import subprocess
+import sys
 import tokenize
 import types
 from pathlib import Path
 
-LIBRARY = Path(os.__file__).parent
-PACKAGES = ["json", "logging", "http", "tomllib"]
+from live_names import ASSIGNMENTS, LIBRARY, Library, definitions_in
+
+PACKAGES = sys.argv[1:] or ["json", "logging", "http", "tomllib"]
 PROJECT = Path("project")
+ROUNDS = 4
 
 
 def reqlink(*arguments):
@@ -98,7 +104,12 @@ def globals_read_by(logic):
     return names
 
 
-def check_constants_are_covered(sources):
+def saved_evidence():
+    reviews = json.loads((PROJECT / "reviews.json").read_bytes())["reviews"]
+    return {id: review["snapshot"]["code"] for id, review in reviews.items()}
+
+
+def check_constants_are_covered(sources, saved):
     constants = {
         f"{file}::{target.id}"
         for file, source in sources.items()
@@ -107,13 +118,73 @@ def check_constants_are_covered(sources):
         for target in statement.targets
         if isinstance(target, ast.Name)
     }
-    for id, review in json.loads((PROJECT / "reviews.json").read_bytes())["reviews"].items():
-        evidence = review["snapshot"]["code"]
+    for id, evidence in saved.items():
         copies = evidence["tagged"] | evidence["helpers"]
         for site, logic in copies.items():
             named = {f"{site.partition('::')[0]}::{name}" for name in globals_read_by(logic)}
             missed = (named & constants) - copies.keys()
             assert not missed, f"{id} covers {site}, but not {missed}"
+
+
+def with_classes(site):
+    """Returns a definition and the classes around it, whose copies have it too."""
+    file, _, name = site.partition("::")
+    parts = name.split(".")
+    return {f"{file}::{'.'.join(parts[: end + 1])}" for end in range(len(parts))}
+
+
+def is_in_another_file(site, other):
+    return site.partition("::")[0] != other.partition("::")[0]
+
+
+def check_constants_in_any_file(library, saved):
+    constants = {}
+    for site in library.nodes:
+        for holder in with_classes(site):
+            named = filter(library.is_constant, library.named_by(site))
+            constants.setdefault(holder, set()).update(named)
+
+    tried = set()
+    for id, evidence in saved.items():
+        copies = evidence["tagged"].keys() | evidence["helpers"].keys()
+        for site in copies:
+            for constant in constants.get(site, []):
+                assert with_classes(constant) & copies, f"{id} covers {site}, but not {constant}"
+                tried.add((site, constant))
+    assert sum(is_in_another_file(*pair) for pair in tried) > 30
+
+
+def with_changed_definitions(file, source, sites):
+    tree = ast.parse(source)
+    for site, node in definitions_in(tree, f"{file}::"):
+        if site in sites and isinstance(node, ASSIGNMENTS):
+            node.value = ast.UnaryOp(ast.Not(), node.value)
+        elif site in sites:
+            node.body.append(ast.Raise())
+    return ast.unparse(tree)
+
+
+def changes_in_queue():
+    entries = re.findall(r"(?m)^  \d+\. (R-\d+): .*\n((?:     .*\n)+)", reqlink("status"))
+    return {id: set(re.findall(r"changed: code (?:helper )?(.*)", text)) for id, text in entries}
+
+
+def check_users_reopen(library, sources, saved):
+    """Changes a share of the definitions at a time, so that most of their users stay the same."""
+    tried = set()
+    for share in range(ROUNDS):
+        changed, ids = set(sorted(library.nodes)[share::ROUNDS]), []
+        for file, source in sources.items():
+            write({file: with_tags(with_changed_definitions(file, source, changed), ids)})
+        queue = changes_in_queue()
+        for id, evidence in saved.items():
+            [user] = evidence["tagged"]
+            for site in library.named_by(user) & changed:
+                # It has to give this reason, or some other change could hide a miss.
+                assert with_classes(site) & queue.get(id, set()), f"{site} didn't reopen {user}"
+                if user not in changed and not library.is_constant(site):
+                    tried.add((user, site))
+    assert len(tried) > 400 and sum(is_in_another_file(*pair) for pair in tried) > 30
 
 
 def main():
@@ -127,7 +198,10 @@ def main():
     reqlink("approve", *ids, "--by", "Ann")
     approved = reqlink("status")
     assert re.findall(r"(?m)^(R-\d+) +- +current +current ", approved) == ids
-    check_constants_are_covered(sources)
+    library, saved = Library(sources), saved_evidence()
+    check_constants_are_covered(sources, saved)
+    check_constants_in_any_file(library, saved)
+    check_users_reopen(library, sources, saved)
 
     write({name: reformatted(source) for name, source in sources.items()})
     assert reqlink("status") == approved, "reformatting changed the report"
