@@ -29,10 +29,11 @@
 - A direct helper is any function, class, constant or import of the project that a tagged definition names. Where Python leaves that in doubt, every candidate counts, since a needless review does less harm than a missed one.
 - A constant is a variable of a module or a class. Whatever a review covers, it also covers the constants named there, the imports that lead to them, and all that they're made from. A class names its own variables.
 - A function, a class or a fixture that only a helper names doesn't count. Tag it to have it covered.
-- A class that's named counts whole, with its bases, and so does a module that's used as a value. A method has its class's decorators, constructors and test setup.
+- A class that's named counts whole, with its bases and its metaclass, and so does a module that's used as a value. A method has its class's decorators, constructors and test setup.
 - A test asks for a fixture by a parameter, by `getfixturevalue`, or by a `usefixtures` mark on itself, its classes or its file. A tagged class also asks for those of the tests that it inherits.
 - A fixture goes by its `name=`, or else by its own name. It may be in the test's classes, its file, a conftest.py above it, or a file that any `pytest_plugins` lists. One that another overrides counts too.
-- `thing.check()` on a value of unknown type counts every method named check, apart from the tests' fakes when it's in product code.
+- `thing.check()` on a value of unknown type counts every method named check, apart from the tests' fakes when it's in product code. So does `self.check()` in a class whose base a function of the project makes.
+- `super().check()` also counts the other bases of any class that inherits this one.
 - Not seen are installed libraries, names looked up on an object by a string, autouse fixtures, and changes that other functions or modules make to a global.
 - Hidden files and folders, and virtual environments, aren't read.
 - A Python file that can't be parsed is a problem, and so is a symbolic link that may lead to code. Either blocks approvals until it's mended or skipped. A broken file's tags are still checked for unknown requirements.

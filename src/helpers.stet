@@ -20,6 +20,7 @@ pub type Finder {
   // Each class counts among its own ancestors and descendants.
   ancestors: Map<Site, List<Site>> = Map(),
   descendants: Map<Site, List<Site>> = Map(),
+  with_unknown_bases: Set<Site> = Set(),  // The classes with an ancestor that a function makes.
   // What each site brings along, by its number. It's worked out once, as reviews share helpers.
   brings: graph.Graph = graph.Graph(),
   sites: List<Site> = [],
@@ -42,7 +43,12 @@ pub fn Finder.new(take code: Codebase) -> Finder {
       }
 
       if definition.kind == :class {
-        ancestors = ancestors_of(finder.code, site)
+        lineage = lineage_of(finder.code, site)
+        if lineage.any(each => finder.code.at(each).kind == :function) {
+          finder.with_unknown_bases.add(site)
+        }
+
+        ancestors = lineage.filter(each => finder.code.at(each).kind == :class)
         for ancestor in ancestors { finder.descendants.get_or_insert(ancestor, []).push(site) }
         finder.ancestors[site] = ancestors
       } else if definition.kind == :function and site.owner() is some(class) {
@@ -56,16 +62,37 @@ pub fn Finder.new(take code: Codebase) -> Finder {
   finder
 }
 
-fn ancestors_of(code: Codebase, class: Site) -> List<Site> {
-  reached = graph.reachable([class], site => {
-    definition = code.at(site)
+// Returns a class, its ancestors, and whatever else their bases are named through or made by.
+fn lineage_of(code: Codebase, class: Site) -> List<Site> {
+  reached = graph.reachable([Target { site: class, attributes: [] }], target => {
+    bases = bases_of(code, target.site)
+    name = target.attributes.first() else return bases
 
-    // A base may be named through a variable.
-    references = if definition.kind == :variable { definition.references } else { definition.bases }
-    references.flat_map(base => code.resolve(site.file, base)).map(target => target.site)
+    // The base `Pump.Motor` may be inside Pump, or inside one of Pump's own bases.
+    inner: List<Target> = [
+      Target { site: target.site.member(name), attributes: target.attributes[1..] },
+    ]
+    inherited = bases.map(base => Target { site: base.site, attributes: target.attributes })
+    bases + inherited + inner.filter(each => code.has(each.site))
   })
 
-  reached.keys().filter(site => code.at(site).kind == :class)
+  Set.of(reached.map(target => target.site)).keys()
+}
+
+fn bases_of(code: Codebase, site: Site) -> List<Target> {
+  definition = code.at(site)
+
+  // A base may be named through a variable.
+  references = if definition.kind == :variable { definition.references } else { definition.bases }
+  var bases = references.flat_map(base => code.resolve(site.file, base))
+  outer = site.owner() else return bases
+  for base in references {
+    if base.origin is :top_level(name) and code.has(outer.member(name)) {
+      bases.push(Target { site: outer.member(name), attributes: base.attributes })
+    }
+  }
+
+  bases
 }
 
 // Returns the definitions that `user` refers to, itself among them, and all that they bring along.
@@ -117,7 +144,10 @@ fn Finder.implied_for(self, user: Site) -> List<Site> {
 }
 
 fn Finder.named_by(self, user: Site) -> List<Site> {
-  @code.at(user).references.flat_map(reference => @meanings(user, reference))
+  named = @code.at(user).references.flat_map(reference => @meanings(user, reference))
+
+  // A class comes with its bases, even if it was found as another's member.
+  named.flat_map(site => @ancestors.get(site) else [site])
 }
 
 // Returns the constants that a helper names, with the imports that lead to them.
@@ -158,7 +188,7 @@ fn Finder.meanings(self, user: Site, reference: Reference) -> List<Site> {
     :own_class | :base_class => {
       // A class that's inside a function has no definition of its own.
       class = @class_around(user) else return @any_members(user, attributes)
-      classes = if reference.origin is :own_class { @family(class) } else { @ancestors[class] }
+      classes = if reference.origin is :own_class { @family(class) } else { @super_classes(class) }
       @members(user, classes, attributes)
     }
     :parameter(name) => @namesakes(user, name) + @any_members(user, attributes)
@@ -175,6 +205,11 @@ fn Finder.family(self, class: Site) -> List<Site> {
   @descendants[class].filter(heir => @can_see(class, heir)).flat_map(heir => @ancestors[heir])
 }
 
+// In an heir that has several bases, `super()` may lead on to one of the others.
+fn Finder.super_classes(self, class: Site) -> List<Site> {
+  @ancestors[class] + @family(class).filter(other => not @ancestors[other].has(class))
+}
+
 fn Finder.expand(self, user: Site, target: Target) -> List<Site> {
   match @code.at(target.site).kind {
     :imported => [target.site]
@@ -187,7 +222,8 @@ fn Finder.expand(self, user: Site, target: Target) -> List<Site> {
 fn Finder.members(self, user: Site, classes: [Site], attributes: [Text]) -> List<Site> {
   name = attributes.first() else return []
   members = classes.map(class => class.member(name)).filter(site => @code.has(site))
-  members + @any_members(user, attributes[1..])
+  is_in_doubt = classes.any(class => @with_unknown_bases.has(class))
+  members + @any_members(user, if is_in_doubt { attributes } else { attributes[1..] })
 }
 
 // An attribute of a value whose type isn't known may be any class's member of that name.

@@ -167,7 +167,7 @@ def definitions_in(tree):
         statements = dict.fromkeys(statement for statement, _ in bindings)
         nodes = [node for _, node in bindings]
         logic = logic_of_bindings(bindings)
-        bases = [base for node in nodes if isinstance(node, ast.ClassDef) for base in node.bases]
+        bases = [base for node in nodes for base in bases_of(node)]
         kind = Kind.header if name.endswith(HEADER) else kind_of(nodes)
         yield Definition(
             name,
@@ -182,6 +182,13 @@ def definitions_in(tree):
             imports=[import_of(node) for node in nodes if isinstance(node, IMPORTS)],
             pytest=pytest_facts(name, kind, logic, bindings, aliases),
         )
+
+
+def bases_of(node):
+    """A metaclass counts as a base, since a class gets members from it too."""
+    if not isinstance(node, ast.ClassDef):
+        return []
+    return node.bases + [keyword.value for keyword in node.keywords if keyword.arg == "metaclass"]
 
 
 def logic_of_bindings(bindings):

@@ -273,3 +273,37 @@ test "changing the source or the condition of an import under an `if` reopens th
   )
   expect reopened_by([("a.py", source)], before, after).has("changed: code helper a.py::Dose")
 }
+
+// Each way for a tagged function to reach MEMBER through the bases of a class.
+table Inheritance | source: Str {
+  mixin           | "class A:\n MEMBER\nclass M:\n def f(self): super().it  # @req A-1\nclass P(M, A): pass"
+  inner_base      | "class O:\n class A:\n  MEMBER\nclass B(O.A):\n def f(self): self.it  # @req A-1"
+  inherited_base  | "class O:\n class A:\n  MEMBER\nclass P(O): pass\nclass B(P.A):\n def f(self): self.it  # @req A-1"
+  sibling_base    | "class O:\n class A:\n  MEMBER\n class B(A):\n  def f(self): self.it  # @req A-1"
+  inner_class     | "class A:\n MEMBER\nclass O:\n class B(A): pass\ndef f(): O.B()  # @req A-1"
+  metaclass       | "class A(type):\n MEMBER\nclass B(metaclass=A): pass\ndef f(): B.it  # @req A-1"
+}
+
+fn each_member() -> Str { each("it = 111", "def it(self): return 111") }
+
+test "changing a member that's inherited in any way reopens the review" {
+  source = each(Inheritance.all).source.replace("MEMBER", each_member())
+  unrelated = "class Other:\n it = 111"
+  found = reopened_by([("a.py", source), ("b.py", unrelated)], "111", "999")
+  expect found.size == 1 and found[0].starts_with("changed: code helper a.py::")
+}
+
+test "a base that a function makes may have any class's members" {
+  base = each("make()", "Made", "Heir")
+  use = each("self.it", "super().it", "B.it")
+  source = """
+    class A:
+        {each_member()}
+    def make(): return A
+    Made = make()
+    class Heir(Made): pass
+    class B({base}):
+        def f(self): {use}  # @req A-1
+    """
+  expect reopened_by([("a.py", source)], "111", "999") == ["changed: code helper a.py::A.it"]
+}
