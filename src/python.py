@@ -168,7 +168,7 @@ def definitions_in(tree):
         nodes = [node for _, node in bindings]
         logic = logic_of_bindings(bindings)
         bases = [base for node in nodes for base in bases_of(node)]
-        kind = Kind.header if name.endswith(HEADER) else kind_of(nodes)
+        kind = kind_of(name, nodes)
         yield Definition(
             name,
             kind,
@@ -204,11 +204,15 @@ def logic_of_bindings(bindings):
     return "\n".join(texts)
 
 
-def kind_of(nodes):
+def kind_of(name, nodes):
+    if name.endswith(HEADER):
+        return Kind.header
     for types, kind in (ast.ClassDef, Kind.class_), (FUNCTIONS, Kind.function):
         if any(isinstance(node, types) for node in nodes):
             return kind
-    return Kind.imported if all(isinstance(node, IMPORTS) for node in nodes) else Kind.variable
+    # In a class, an import makes a variable, which refers to what was imported.
+    is_import = "." not in name and all(isinstance(node, IMPORTS) for node in nodes)
+    return Kind.imported if is_import else Kind.variable
 
 
 def is_called_module(nodes):
@@ -293,6 +297,8 @@ def names_bound_by(node):
         case ast.Name(ctx=ast.Store() | ast.Del()):
             yield node.id, node
         case ast.MatchAs(name=str(name)) | ast.MatchStar(name=str(name)):
+            yield name, node
+        case ast.MatchMapping(rest=str(name)):
             yield name, node
         case ast.ImportFrom():
             for alias in node.names:
@@ -409,7 +415,8 @@ class Scope(NamedTuple):
         own = {name: [Origin.parameter(name)] for name in parameters}
         decorators = [getattr(decorator, "id", None) for decorator in function.decorator_list]
         if self.in_class and parameters and "staticmethod" not in decorators:
-            own[parameters[0]] = [Origin.own_class]
+            # A class that's inside a function has no definition of its own.
+            own[parameters[0]] = [Origin.unknown if self.locals else Origin.own_class]
 
         nodes = [node for statement in function.body for node in nodes_in_scope(statement)]
         for node in nodes:
@@ -420,7 +427,11 @@ class Scope(NamedTuple):
                     own[name].append(origin)
         for node in nodes:
             if isinstance(node, ast.Global):
-                own |= {name: [Origin.top_level(name)] for name in node.names}
+                for name in node.names:
+                    imports = [origin for origin in own.get(name, []) if origin != Origin.unknown]
+                    own[name] = [Origin.top_level(name), *imports]
+            elif isinstance(node, ast.Nonlocal):
+                own |= {name: self.origins(name) + own.get(name, []) for name in node.names}
         return Scope(self.locals | own, in_class=False)
 
 
@@ -462,6 +473,9 @@ def references_at(node, attributes, scope):
             yield from (Reference(origin, attributes) for origin in scope.origins(name))
             if scope.in_class:
                 yield Reference(Origin.own_class, (name, *attributes))
+        case ast.Import() | ast.ImportFrom() if scope.in_class:
+            for _, single in names_bound_by(node):
+                yield Reference(Origin.imported(import_of(single)), ())
         case ast.arg(arg=name):  # A fixture runs even if the test's body never uses it.
             yield Reference(Origin.parameter(name), ())
         case ast.Call(func=ast.Name(id="super")):

@@ -98,20 +98,22 @@ const limits = """
   """
 
 // Each way to name a constant, and the definition that holds its value.
-table Spelling | setup: Str                        | use: Str        | holder: Str {
-  own          | "MAX = 111"                       | "MAX"           | "a.py::MAX"
-  own_item     | "MAX = [0]\nMAX[0] = 111"         | "MAX[0]"        | "a.py::MAX"
-  imported     | "from limits import MAX as M"     | "M"             | "limits.py::MAX"
-  star         | "from limits import *"            | "MAX"           | "limits.py::MAX"
-  module       | "import limits"                   | "limits.MAX"    | "limits.py::MAX"
-  added        | "import limits\nlimits.NEW = 111" | "limits.NEW"    | "a.py::limits"
-  passed_on    | "from api import MAX"             | "MAX"           | "limits.py::MAX"
-  derived      | "from limits import TWICE"        | "TWICE"         | "limits.py::MAX"
-  computed     | "from limits import COMPUTED"     | "COMPUTED"      | "limits.py::compute"
-  of_class     | "from limits import Limits"       | "Limits.TOP"    | "limits.py::Limits"
-  inherited    | "from limits import Child"        | "Child.TOP"     | "limits.py::Limits"
-  of_value     | ""                                | "make().TOP"    | "limits.py::Limits"
-  reassigned   | "from limits import Limits"       | "Limits.RAISED" | "limits.py::Limits"
+table Spelling | setup: Str                               | use: Str        | holder: Str {
+  own          | "MAX = 111"                              | "MAX"           | "a.py::MAX"
+  own_item     | "MAX = [0]\nMAX[0] = 111"                | "MAX[0]"        | "a.py::MAX"
+  imported     | "from limits import MAX as M"            | "M"             | "limits.py::MAX"
+  star         | "from limits import *"                   | "MAX"           | "limits.py::MAX"
+  module       | "import limits"                          | "limits.MAX"    | "limits.py::MAX"
+  added        | "import limits\nlimits.NEW = 111"        | "limits.NEW"    | "a.py::limits"
+  passed_on    | "from api import MAX"                    | "MAX"           | "limits.py::MAX"
+  derived      | "from limits import TWICE"               | "TWICE"         | "limits.py::MAX"
+  computed     | "from limits import COMPUTED"            | "COMPUTED"      | "limits.py::compute"
+  of_class     | "from limits import Limits"              | "Limits.TOP"    | "limits.py::Limits"
+  inherited    | "from limits import Child"               | "Child.TOP"     | "limits.py::Limits"
+  of_value     | ""                                       | "make().TOP"    | "limits.py::Limits"
+  in_class     | "class K:\n from limits import MAX"      | "K.MAX"         | "limits.py::MAX"
+  matched      | "match \{0: 111}:\n case \{**MAX}: pass" | "MAX[0]"        | "a.py::MAX"
+  reassigned   | "from limits import Limits"              | "Limits.RAISED" | "limits.py::Limits"
 }
 
 test "changing a constant that any covered code names reopens the review" {
@@ -304,6 +306,33 @@ test "a base that a function makes may have any class's members" {
     class Heir(Made): pass
     class B({base}):
         def f(self): {use}  # @req A-1
+    """
+  expect reopened_by([("a.py", source)], "111", "999") == ["changed: code helper a.py::A.it"]
+}
+
+// Each way to reach b.py's `it` from a scope that's neither a module's nor a plain function's.
+table Scope       | source: Str {
+  class_import    | "class C:\n from b import it\n def f(self): self.it  # @req A-1"
+  class_module    | "class C:\n import b\n def f(self): self.b.it  # @req A-1"
+  tagged_class    | "class C:  # @req A-1\n from b import it"
+  global_import   | "def f():  # @req A-1\n global b\n import b\n b.it"
+  nonlocal_import | "def f():  # @req A-1\n import b\n def g():\n  nonlocal b\n  b = b.it"
+}
+
+test "changing what's imported in any scope reopens the review" {
+  other = each("it = 111", "def it(): return 111")
+  expect reopened_by([("a.py", each(Scope.all).source), ("b.py", other)], "111", "999")
+    == ["changed: code helper b.py::it"]
+}
+
+test "a class inside a method isn't taken for that method's class" {
+  source = """
+    class A:
+        {each_member()}
+    class C:
+        def f(self, base):  # @req A-1
+            class Local(base):
+                def g(self): self.it
     """
   expect reopened_by([("a.py", source)], "111", "999") == ["changed: code helper a.py::A.it"]
 }
