@@ -19,7 +19,8 @@
 - A malformed heading, a duplicate id, an unknown parent, a cycle of parents, an unclosed code block, a document with no requirements or a damaged reviews.json stops the run.
 - Adding or removing a child reopens the parent's review. Rewording a parent doesn't reopen its children's.
 - Comments and docstrings aren't logic. Names and type annotations are, and so is the file that a definition is in.
-- For a name that a module imports under an `if`, what counts is its own import, the conditions above it and its branch. Anything else under an `if` counts with the whole `if`, less those imports.
+- For a name that a module imports under an `if`, what counts is its own import, the conditions above it and its branch. Anything else under an `if` counts with the whole `if`, less those imports. A member of a class there has the conditions above its class, apart from any inside a `try` or another kind of block.
+- A statement such as `Pump.check = other` is part of that member, in the file that defines the class.
 - The order of imports counts under `try`, inside a function or a class, and where two may bind the same name, as two `import *` may.
 - Undoing a change makes the last review current again. A deleted requirement's review stays in reviews.json.
 - A requirement with no children needs tagged code and a tagged test. A parent needs no tags, but does need its own review and complete children.
@@ -34,6 +35,7 @@
 - A fixture goes by its `name=`, or else by its own name. It may be in the test's classes, its file, a conftest.py above it, or a file that any `pytest_plugins` lists. One that another overrides counts too.
 - `thing.check()` on a value of unknown type counts every method named check, apart from the tests' fakes when it's in product code. So does `self.check()` in a class whose base a function of the project makes.
 - `super().check()` also counts the other bases of any class that inherits this one.
-- Not seen are installed libraries, names looked up on an object by a string, autouse fixtures, and changes that other functions or modules make to a global.
+- Not seen are installed libraries, names in strings (even in a quoted annotation), autouse fixtures, the submodules of a package that's used as a value, and changes that other functions or modules make to a global.
+- A file changes its own variable by assigning to it or a part of it, or by a statement that only calls its method. A change through another name, or by a call whose result is used, as in `last = LIMITS.pop()`, isn't seen.
 - Hidden files and folders, and virtual environments, aren't read.
 - A Python file that can't be parsed is a problem, and so is a symbolic link that may lead to code. Either blocks approvals until it's mended or skipped. A broken file's tags are still checked for unknown requirements.

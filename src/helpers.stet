@@ -186,7 +186,7 @@ fn Finder.meanings(self, user: Site, reference: Reference) -> List<Site> {
       @code.resolve(user.file, reference).flat_map(target => @expand(user, target))
     }
     :own_class | :base_class => {
-      // A copy of an `if` has the classes under it, and may not be of a class itself.
+      // A class that's inside a function has no definition of its own.
       class = @class_around(user) else return @any_members(user, attributes)
       classes = if reference.origin is :own_class { @family(class) } else { @super_classes(class) }
       @members(user, classes, attributes)

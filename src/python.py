@@ -237,12 +237,27 @@ def bindings_in(scope, prefix):
                 copied = parts[part] if name in imported else rest
                 bindings.setdefault(prefix + name, []).append((copied, binder))
             if isinstance(node, ast.ClassDef):
-                header = copy.copy(node)
-                header.body = [ast.Pass()]
-                bindings.setdefault(prefix + node.name + HEADER, []).append((header, header))
-                for name, members in bindings_in(node, f"{prefix}{node.name}.").items():
-                    bindings.setdefault(name, []).extend(members)
+                for name, members in members_of(node, prefix).items():
+                    placed = {each: in_place_of(part, parts[part], each) for each, _ in members}
+                    for member, binder in members:
+                        bindings.setdefault(name, []).append((placed[member], binder))
     return bindings
+
+
+def members_of(class_, prefix):
+    header = copy.copy(class_)
+    header.body = [ast.Pass()]
+    name = prefix + class_.name
+    return {name + HEADER: [(header, header)]} | bindings_in(class_, name + ".")
+
+
+def in_place_of(part, alone, member):
+    """Puts a member under the conditions that parts_of found above its class."""
+    if alone is part:
+        return member
+    if alone.orelse:
+        return ast.If(alone.test, alone.body, [in_place_of(part, alone.orelse[0], member)])
+    return ast.If(alone.test, [in_place_of(part, alone.body[0], member)], [])
 
 
 def parts_of(statement):
@@ -310,15 +325,13 @@ def names_bound_by(node):
 
 
 def names_changed_by(node, bindings, prefix):
-    """Yields the x of a change to `x.a`, and x.a too if that's a variable of a class."""
+    """Yields the x of a change to `x.a`, and x.a too if x is a class."""
     if path := path_changed_by(node):
         name, *attributes = path
         yield name
         while attributes and prefix + name + HEADER in bindings:
             name += "." + attributes.pop(0)
-            earlier = bindings.get(prefix + name)
-            if not earlier or not isinstance(earlier[0][1], DEFINITIONS):
-                yield name
+            yield name
 
 
 def path_changed_by(node):
@@ -329,12 +342,19 @@ def path_changed_by(node):
             | ast.Subscript(value=target, ctx=ast.Store() | ast.Del())
             | ast.Expr(value=ast.Call(func=ast.Attribute(value=target)))
         ):
-            attributes = []
-            while isinstance(target, (ast.Attribute, ast.Subscript)):
-                attributes = [target.attr, *attributes] if isinstance(target, ast.Attribute) else []
-                target = target.value
-            if isinstance(target, ast.Name):
-                return [target.id, *attributes]
+            return path_to(target, [])
+    return []
+
+
+def path_to(target, attributes):
+    match target:
+        case ast.Name(id=name):
+            return [name, *attributes]
+        case ast.Attribute(value=whole, attr=name):
+            return path_to(whole, [name, *attributes])
+        # A method such as setdefault may return a part of its object.
+        case ast.Subscript(value=whole) | ast.Call(func=ast.Attribute(value=whole)):
+            return path_to(whole, [])
     return []
 
 

@@ -101,6 +101,7 @@ const limits = """
 table Spelling | setup: Str                               | use: Str        | holder: Str {
   own          | "MAX = 111"                              | "MAX"           | "a.py::MAX"
   own_item     | "MAX = [0]\nMAX[0] = 111"                | "MAX[0]"        | "a.py::MAX"
+  own_part     | "MAX = \{}\nMAX.setdefault(0, []).append(111)" | "MAX[0]"  | "a.py::MAX"
   imported     | "from limits import MAX as M"            | "M"             | "limits.py::MAX"
   star         | "from limits import *"                   | "MAX"           | "limits.py::MAX"
   module       | "import limits"                          | "limits.MAX"    | "limits.py::MAX"
@@ -236,6 +237,7 @@ table Branch | source: Str {
   fallback   | "if A: IMPORTS\nelse: Dose = float"
   variable   | "if A: IMPORTS; beside = 1"
   function   | "if A:\n IMPORTS\n def beside(): pass"
+  class      | "if A:\n IMPORTS\n class beside: N = 1  # @req A-1"
   beside_try | "if A:\n IMPORTS\n try: import beside\n except ImportError: pass"
 }
 
@@ -335,4 +337,19 @@ test "a class inside a method isn't taken for that method's class" {
                 def g(self): self.it
     """
   expect reopened_by([("a.py", source)], "111", "999") == ["changed: code helper a.py::A.it"]
+}
+
+// Each way for code outside a class to decide what one of its members is.
+table Outside | source: Str {
+  wrapped     | "class C:\n def f(self): pass  # @req A-1\nC.f = wrap(C.f, 111)"
+  replaced    | "class C:\n def g(self): pass\n def f(self): self.g()  # @req A-1\nC.g = make(111)"
+  inner_set   | "class O:\n class C: N = 0\nO.C.N = 111\ndef f(o): o.C.N  # @req A-1"
+  method      | "if V > 111:\n class C:\n  def f(self): pass  # @req A-1"
+  helper      | "if V > 111: pass\nelse:\n class C:\n  def g(self): pass\ndef f(c): c.g()  # @req A-1"
+  constant    | "V = 111\nif V:\n class O:\n  class C: N = 5\ndef g(): O.C.N\ndef f(): g()  # @req A-1"
+}
+
+test "changing what rebinds a member, or the condition above its class, reopens the review" {
+  found = reopened_by([("a.py", each(Outside.all).source)], "111", "999")
+  expect not found.is_empty() and found.all(reason => reason.starts_with("changed: code "))
 }
