@@ -98,11 +98,20 @@ fn bases_of(code: Codebase, site: Site) -> List<Target> {
 // Returns the definitions that `user` refers to, itself among them, and all that they bring along.
 pub fn Finder.helpers_of(self, user: Site) -> Set<Site> {
   claim result.has(user)
+  claim every site in @named_by(user) { result.has(site) }
+  claim every site in @implied_for(user) { result.has(site) }
+  claim every site in @fixtures_for(user) { result.has(site) }
 
-  direct = [user] + @named_by(user) + @implied_for(user) + @fixtures_for(user)
+  @with_all_they_bring([user] + @named_by(user) + @implied_for(user) + @fixtures_for(user))
+}
+
+fn Finder.with_all_they_bring(self, direct: [Site]) -> Set<Site> {
+  claim every site in direct { result.has(site) }
+
   Set.of(@brings.reachable(direct.map(site => @numbers[site])).map(number => @sites[number]))
 }
 
+// Whether `helper` is among the helpers that are found for `user`.
 pub spec fn Finder.finds(self, user: Site, helper: Site) -> Bool {
   opaque
   @helpers_of(user) returns _ and @helpers_of(user).has(helper)

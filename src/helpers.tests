@@ -150,3 +150,36 @@ test "a mark applies only to the tests below it" {
     """
   expect not helpers(each("TestA.check", "test_b"), [("tests/a.py", source)]).contains("primed")
 }
+
+type Number = Int where 0 <= it < 8
+
+// Each definition has a file of its own, and each pair is a user and a definition that it names.
+test "helpers match a model, however functions and constants name one another" (
+  pairs: List<(Number, Number)>,
+  constants: Set<Number>,
+) {
+  var outlines = Map<Text, python.Outline>()
+  for number in 0..8 {
+    named = pairs.filter(pair => pair.0 == number and pair.1 != number).map(pair => pair.1)
+    imports = named.map(other => "from m{other} import d{other}\n").join("")
+    start: Text = if constants.has(number) { "d{number} =" } else { "def d{number}(): return" }
+    value = named.map(other => "d{other}").join(", ")
+    outlines["m{number}.py"] = python.Python.outline("{imports}{start} [{value}]")
+  }
+
+  finder = Finder(Codebase(outlines))
+  for tagged in 0..8 {
+    var covered = Set.of([tagged])
+    for _ in 0..8 {
+      for (user, named) in pairs {
+        counts = user == tagged or constants.has(user) or constants.has(named)
+        if covered.has(user) and counts { covered.add(named) }
+      }
+    }
+
+    found = finder.helpers_of(numbered(tagged))
+    for number in 0..8 { expect found.has(numbered(number)) == covered.has(number) }
+  }
+}
+
+fn numbered(number: Int) -> Site { Site { file: "m{number}.py", name: "d{number}" } }
