@@ -463,3 +463,86 @@ test "an older review reopens only if it lacks something that's now covered" wit
     },
   )
 }
+
+// Two requirements share the parent R-0 and the child R-3.
+table Node | id: Str | parents: Str {
+  top      | "R-0"   | "-"
+  left     | "R-1"   | "R-0"
+  right    | "R-2"   | "R-0"
+  bottom   | "R-3"   | "R-1,R-2"
+}
+
+// Each part has two versions, so a second flip undoes the first.
+type Part = wording | code | tests
+type Step = flip(Node, Part) | approve(Node)
+type Steps = List<Step> where it.size <= 8
+data Versions { now: Set<Part> = Set(), approved: Set<Part>? = none }
+
+fn write_versions(model: [Versions]) {
+  var text = "", source = "", test_source = ""
+  for at, node in Node.all {
+    now = model[at].now
+    text += "## {node.id}: r\n{now.has(:wording)}\n"
+    if node != :top { text += "Parent: {node.parents}\n" }
+    source += "def g{at}(): return {now.has(:code)}\ndef f{at}(): g{at}()  # @req {node.id}\n"
+    test_source += "def test_{at}(): assert {now.has(:tests)}  # @req {node.id}\n"
+  }
+
+  write_file("p/requirements.md", text)
+  write_file("p/a.py", source)
+  write_file("p/test_a.py", test_source)
+}
+
+fn Versions.state(self, part: Part) -> Str {
+  approved = @approved else return "unreviewed"
+  if approved.has(part) == @now.has(part) { "current" } else { "outdated" }
+}
+
+fn expect_status(model: [Versions]) {
+  open = Node.all.filter(node => model[Int(node)].approved != model[Int(node)].now)
+  complete = Node.all.filter(node => {
+    if node == :top { open.is_empty() } else { not open.has(node) and not open.has(:bottom) }
+  })
+
+  result = run_command("p status")
+  for at, node in Node.all {
+    children: Text = match node {
+      :top => "{complete.count(each => each is :left | :right)}/2"
+      :left | :right => "{complete.count(each => each == :bottom)}/1"
+      :bottom => "-"
+    }
+
+    states = Part.all.map(part => model[at].state(part)).join(" ")
+    verdict = if complete.has(node) { "complete" } else { "incomplete" }
+    expect result.stdout.lines()[at + 1].words().list().join(" ")
+      == "{node.id} {node.parents} {states} {children} {verdict} r"
+    expect result.stdout.contains(". {node.id}: r\n") == open.has(node)
+  }
+
+  expect result.stdout.ends_with("\n{complete.size} of 4 complete, 0 problems.\n")
+  expect result.exit_code == if open.is_empty() { 0 } else { 1 }
+}
+
+test "status agrees with a model, through any edits and approvals" (unapproved: Node?, steps: Steps)
+    with scenarios {
+  first: List<Step> = Node.all.filter(node => node != unapproved).map(node => Step.approve(node))
+  with_project([], () => {
+    var model = List.filled(Node.all.size, Versions {})
+    write_versions(model)
+    for step in first + steps {
+      match step {
+        :flip(node, part) => {
+          edit now = model[Int(node)].now
+          if now.has(part) { now.swap_remove(part) } else { now.add(part) }
+          write_versions(model)
+        }
+        :approve(node) => {
+          expect run_command("p approve {node.id} --by Ann").exit_code == 0
+          model[Int(node)].approved = model[Int(node)].now
+        }
+      }
+
+      expect_status(model)
+    }
+  })
+}

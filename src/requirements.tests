@@ -42,6 +42,28 @@ test "a code block is wording, whatever is in it" {
     == [Requirement { id: "A-1", title: "a", wording: "a\n{block}" }]
 }
 
+table Markdown | text: Str {
+  prose        | "The pump shall stop at 5 µg."
+  spaced       | "  It  SHALL\tstop."
+  paragraphs   | "One.\n\n\nTwo."
+  item         | "- A limit: 5"
+  quote        | "> Not above 5."
+  comment      | "<!-- Was 6. -->"
+  row          | "| Dose | 5 |"
+  rule         | "---"
+  link         | "[limits]: limits.md"
+  subheading   | "#### Rationale"
+  numbered     | "#3 of the hazards."
+  fenced       | "~~~ python\n# Five.\n~~~"
+  indented     | "    ## B-2: not a heading"
+}
+
+test "every kind of line is part of the wording, just as it's written" (lines: List<Markdown>) {
+  body = lines.map(line => line.text).join("\n")
+  catalog = parse("## A-1: a\n{body}\n## B-1: b\n{body}")
+  expect catalog.values().map(each => each.wording) == ["a\n{body}", "b\n{body}"]
+}
+
 test "inline code at the start of a line doesn't hide the next requirement" {
   expect parse("## A-1: a\n```x``` is set.\n## B-1: b\n```y``` is set.").keys() == ["A-1", "B-1"]
 }
