@@ -193,6 +193,7 @@ def main():
         path.relative_to(LIBRARY): with_tags(path.read_text("utf-8"), ids)
         for package in PACKAGES
         for path in sorted((LIBRARY / package).glob("*.py"))
+        if not re.search("__main__|win32|windows", path.name)  # These can't be imported.
     }
     write(sources | {"requirements.md": "".join(f"## {id}: A function\n" for id in ids)})
     reqlink("approve", *ids, "--by", "Ann")
