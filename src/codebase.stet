@@ -129,7 +129,7 @@ pub fn Codebase.resolve(self, file: Str, reference: Reference) -> List<Target> {
       Lookup { module: module_of(file), attributes: [name] + reference.attributes },
     ]
     :imported(source) => @follow(file, source, reference.attributes)
-    :parameter(_) | :own_class | :base_class | :unknown => []
+    :parameter(_) | :own_class | :class_body | :base_class | :unknown => []
   }
 
   @reached_from(starts)

@@ -44,7 +44,7 @@ pub fn Finder.new(take code: Codebase) -> Finder {
 
       if definition.kind == :class {
         lineage = lineage_of(finder.code, site)
-        if lineage.any(each => finder.code.at(each).kind == :function) {
+        if lineage.any(each => is_made_by_function(finder.code, each)) {
           finder.with_unknown_bases.add(site)
         }
 
@@ -77,6 +77,16 @@ fn lineage_of(code: Codebase, class: Site) -> List<Site> {
   })
 
   Set.of(reached.map(target => target.site)).keys()
+}
+
+fn is_made_by_function(code: Codebase, site: Site) -> Bool {
+  code.at(site).makers.flat_map(maker => code.resolve(site.file, maker)).any(target => {
+    match code.at(target.site).kind {
+      :function => true
+      :class | :variable => not target.attributes.is_empty()  // It's a method.
+      :header | :imported => false
+    }
+  })
 }
 
 fn bases_of(code: Codebase, site: Site) -> List<Target> {
@@ -169,7 +179,8 @@ fn Finder.constants_of(self, helper: Site) -> List<Site> {
     }
     // A helper's own fixtures don't count.
     :parameter(_) => @only_constants(@any_members(helper, reference.attributes))
-    :own_class | :base_class | :unknown => @only_constants(@meanings(helper, reference))
+    :own_class | :class_body | :base_class | :unknown =>
+      @only_constants(@meanings(helper, reference))
   })
 
   // A class's copy has the classes inside it, where `self` means something else.
@@ -194,11 +205,14 @@ fn Finder.meanings(self, user: Site, reference: Reference) -> List<Site> {
     :top_level(_) | :imported(_) => {
       @code.resolve(user.file, reference).flat_map(target => @expand(user, target))
     }
-    :own_class | :base_class => {
+    :own_class | :class_body | :base_class => {
       // A class that's inside a function has no definition of its own.
       class = @class_around(user) else return @any_members(user, attributes)
-      classes = if reference.origin is :own_class { @family(class) } else { @super_classes(class) }
-      @members(user, classes, attributes)
+      match reference.origin {
+        :class_body => @members(user, @family(class), attributes)
+        :base_class => @super_members(user, class, attributes)
+        else => @attributes_of(user, @family(class), attributes)
+      }
     }
     :parameter(name) => @namesakes(user, name) + @any_members(user, attributes)
     :unknown => @any_members(user, attributes)
@@ -215,15 +229,19 @@ fn Finder.family(self, class: Site) -> List<Site> {
 }
 
 // In an heir that has several bases, `super()` may lead on to one of the others.
-fn Finder.super_classes(self, class: Site) -> List<Site> {
-  @ancestors[class] + @family(class).filter(other => not @ancestors[other].has(class))
+fn Finder.super_members(self, user: Site, class: Site, attributes: [Text]) -> List<Site> {
+  family = @family(class)
+  if family.any(each => @with_unknown_bases.has(each)) { return @any_members(user, attributes) }
+  others = family.filter(other => not @ancestors[other].has(class))
+  @members(user, @ancestors[class] + others, attributes)
 }
 
 fn Finder.expand(self, user: Site, target: Target) -> List<Site> {
   match @code.at(target.site).kind {
     :imported => [target.site]
     :function | :header | :variable => [target.site] + @any_members(user, target.attributes)
-    :class => @ancestors[target.site] + @members(user, @ancestors[target.site], target.attributes)
+    :class =>
+      @ancestors[target.site] + @attributes_of(user, @ancestors[target.site], target.attributes)
   }
 }
 
@@ -231,8 +249,16 @@ fn Finder.expand(self, user: Site, target: Target) -> List<Site> {
 fn Finder.members(self, user: Site, classes: [Site], attributes: [Text]) -> List<Site> {
   name = attributes.first() else return []
   members = classes.map(class => class.member(name)).filter(site => @code.has(site))
-  is_in_doubt = classes.any(class => @with_unknown_bases.has(class))
-  members + @any_members(user, if is_in_doubt { attributes } else { attributes[1..] })
+  members + @any_members(user, attributes[1..])
+}
+
+// An unknown base may have any class's member of that name, unless the class's own hides it.
+fn Finder.attributes_of(self, user: Site, classes: [Site], attributes: [Text]) -> List<Site> {
+  name = attributes.first() else return []
+  is_in_doubt =
+    classes.any(class => @with_unknown_bases.has(class) and not @code.has(class.member(name)))
+  guessed = if is_in_doubt { @any_members(user, [name]) } else { List<Site>() }
+  @members(user, classes, attributes) + guessed
 }
 
 // An attribute of a value whose type isn't known may be any class's member of that name.

@@ -179,6 +179,7 @@ def definitions_in(tree):
                 statements, in_class="." in name, reads_only=kind == Kind.imported
             ),
             bases=references_in(bases, in_class=False),
+            makers=references_in(callees_in([*bases, *values_in(bindings)]), in_class=False),
             imports=[import_of(node) for node in nodes if isinstance(node, IMPORTS)],
             pytest=pytest_facts(name, kind, logic, bindings, aliases),
         )
@@ -189,6 +190,20 @@ def bases_of(node):
     if not isinstance(node, ast.ClassDef):
         return []
     return node.bases + [keyword.value for keyword in node.keywords if keyword.arg == "metaclass"]
+
+
+def values_in(bindings):
+    """Yields each expression that's assigned to the name."""
+    for statement, binder in bindings:
+        for node in nodes_in_scope(statement) if isinstance(binder, ast.Name) else []:
+            is_assignment = isinstance(node, (ast.Assign, ast.AnnAssign)) and node.value
+            if is_assignment and binder in ast.walk(node):
+                yield node.value
+
+
+def callees_in(expressions):
+    nodes = (node for expression in expressions for node in ast.walk(expression))
+    return [node.func for node in nodes if isinstance(node, ast.Call)]
 
 
 def logic_of_bindings(bindings):
@@ -492,7 +507,7 @@ def references_at(node, attributes, scope):
         case ast.Name(id=name):
             yield from (Reference(origin, attributes) for origin in scope.origins(name))
             if scope.in_class:
-                yield Reference(Origin.own_class, (name, *attributes))
+                yield Reference(Origin.class_body, (name, *attributes))
         case ast.Import() | ast.ImportFrom() if scope.in_class:
             for _, single in names_bound_by(node):
                 yield Reference(Origin.imported(import_of(single)), ())

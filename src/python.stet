@@ -17,7 +17,8 @@ pub data Definition {
   logic: Text,
   references: List<Reference>,
   bases: List<Reference>,
-  imports: List<Import>,  // Where the name comes from. Every `import *` is under the name "*".
+  makers: List<Reference>,  // What's called to make a class's bases, or a variable's value.
+  imports: List<Import>,    // Where the name comes from. Every `import *` is under the name "*".
   pytest: Pytest,
 }
 
@@ -41,6 +42,7 @@ pub type Origin =
   | imported(Import)  // A name that the function imports for itself.
   | parameter(Text)
   | own_class   // A method's self or cls.
+  | class_body  // A name in a class's body, which may be its member. It's the first attribute.
   | base_class  // super()
   | unknown     // A local variable, or the value of an expression.
 

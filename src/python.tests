@@ -131,7 +131,7 @@ fn references(source: Str) -> List<Text> {
         :top_level(name) => name
         :imported(from) => "<{from.level} {from.path.join(".")} {from.name else "-"}>"
         :parameter(name) => "({name})"
-        :own_class => "self"
+        :own_class | :class_body => "self"
         :base_class => "super()"
         :unknown => "?"
       }

@@ -298,18 +298,45 @@ test "changing a member that's inherited in any way reopens the review" {
 }
 
 test "a base that a function makes may have any class's members" {
-  base = each("make()", "Made", "Heir")
+  base = each("make()", "Made", "Heir", "Kit.make()")
   use = each("self.it", "super().it", "B.it")
   source = """
     class A:
         {each_member()}
     def make(): return A
+    class Kit: make = make
     Made = make()
     class Heir(Made): pass
     class B({base}):
         def f(self): {use}  # @req A-1
     """
   expect reopened_by([("a.py", source)], "111", "999") == ["changed: code helper a.py::A.it"]
+}
+
+test "a class's own member hides its made base's, except from super()" {
+  (use, count) = each(("self.it", 0), ("super().it", 1))
+  source = """
+    class A:
+        {each_member()}
+    def make(): return A
+    class B(make()):
+        def it(self): {use}  # @req A-1
+    """
+  expect reopened_by([("a.py", source)], "111", "999").size == count
+}
+
+test "a base that's only named beside a function isn't in doubt" {
+  source = """
+    class A:
+        {each_member()}
+    class Plain: pass
+    def log(): pass
+    try: Base = Plain; log()
+    except NameError: pass
+    class B(Base):
+        def f(self): self.it  # @req A-1
+    """
+  expect reopened_by([("a.py", source)], "111", "999") == []
 }
 
 // Each way to reach b.py's `it` from a scope that's neither a module's nor a plain function's.
