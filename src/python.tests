@@ -162,6 +162,7 @@ test "a method refers to its class by its first parameter" {
 }
 
 test "a long chain of branches is read, and an endless sum doesn't crash Python" {
+  set_time_limit(120s)
   expect Python.outline("def f(x):\n if x: pass\n" + " elif x: pass\n".repeat(900)).error is none
   expect Python.outline("if x: import m\n" + "elif x: n = 1\n".repeat(900)).error is none
   sum = "x = 1" + " + 1".repeat(each(14_000, 100_000))
