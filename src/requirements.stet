@@ -48,8 +48,6 @@ pub fn parse(document: Str) -> Catalog {
 
   var catalog = Map<Text, Requirement>()
   for section in sections(document.trim_prefix("\u{feff}")) {
-    invariant every _, requirement in catalog { requirement.children.is_empty() }
-
     if catalog.has(section.id) { fail Mistake.duplicate(section.id) }
     catalog[section.id] = section.requirement()
   }

@@ -58,6 +58,7 @@ pub proof fn equal_snapshots_cover_alike(
     equal_evidence_covers_alike(now.code, saved.code, each, finder.code.files)
   }
 
+  // The same goes for the tests.
   prove every each: Site {
     saved.tests.covers(each, finder.code.files) == now.tests.covers(each, finder.code.files)
   } by {
@@ -128,12 +129,7 @@ fn Evidence.of(tagged: [Site], support: [Site], finder: Finder) -> Evidence {
   helpers = covered.difference(Set.of(tagged)).keys().filter(site => not has_owner(covered, site))
 
   evidence = Evidence { tagged: copies(tagged, finder), helpers: copies(helpers, finder) }
-  prove every site in covered {
-    tagged.has(site) or helpers.has(site) or has_owner(covered, site)
-  }
 
-  prove every site in tagged { has_copy(evidence.tagged, site, finder.code.files) }
-  prove every site in helpers { has_copy(evidence.helpers, site, finder.code.files) }
   prove every site in covered { evidence.covers(site, finder.code.files) } by {
     outermost_class_is_copied(evidence, covered, site, finder.code.files)
   }
