@@ -194,11 +194,12 @@ def bases_of(node):
 
 def values_in(bindings):
     """Yields each expression that's assigned to the name."""
-    for statement, binder in bindings:
-        for node in nodes_in_scope(statement) if isinstance(binder, ast.Name) else []:
-            is_assignment = isinstance(node, (ast.Assign, ast.AnnAssign)) and node.value
-            if is_assignment and binder in ast.walk(node):
-                yield node.value
+    binders = {binder for _, binder in bindings}
+    statements = dict.fromkeys(each for each, binder in bindings if isinstance(binder, ast.Name))
+    for node in (node for statement in statements for node in nodes_in_scope(statement)):
+        is_assignment = isinstance(node, (ast.Assign, ast.AnnAssign)) and node.value
+        if is_assignment and not binders.isdisjoint(ast.walk(node)):
+            yield node.value
 
 
 def callees_in(expressions):
