@@ -16,6 +16,9 @@ pub proof fn sites_are_shown_apart(one: Site, other: Site) {
 
 // Returns the class that this is a member of.
 pub fn Site.owner(self) -> Site? {
+  claim (result is none) == not @name.has('.')
+  claim if result is some(class) { class.file == @file and @name.starts_with("{class.name}.") }
+
   (name, some(_)) = @name.cut_last('.') else return none
   Site { file: @file, name }
 }
