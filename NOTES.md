@@ -2,6 +2,7 @@
 
 ## Open questions
 - **Should a constant bring methods that are only guessed?** `X = table.get(...)` brings every method named get. Their constants now count too, and bring more. On 320,000 lines of real code, the typical review grew by about 4,800 definitions, which nobody can read. In a rough trial without those guesses it grew by about 550, but a change to such a method would be missed. So they count, as the ticket asks.
+- **Should passing a constant to a call, or giving it another name, count as changing it?** `register(LIMITS)`, `last = LIMITS.pop()` and `x = LIMITS; x.clear()` can each change LIMITS without reopening a review, despite rule 7. Counting them would tie a constant to nearly every top-level statement that reads it, so they don't count.
 
 ## Rules that must always hold
 1. Changing a requirement's wording always reopens its review.

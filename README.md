@@ -57,19 +57,36 @@ A review also covers every constant that its code names, even in a helper, and t
 
 ## What's proved
 
-These hold of the report that's worked out from the requirements, tags and definitions that were found:
+The proofs start from the requirements, comments and definitions that were read, and the helpers that were found. They end at the report, before it's printed, and at the bytes for reviews.json. They cover the runs that finish.
 
-- A requirement is complete only if its wording, and the copies of its code, tests and helpers, equal those saved at its last review. One with no children also has to have tagged code and a tagged test.
-- A parent is complete only when all its children are.
-- Every tag that names an unknown requirement is among the problems, and keeps `status` from exiting with 0.
+**Reviews**
+- A requirement counts as approved only if its last review has its present wording and children, and the present text of each definition that's tagged with it and of each helper found for those. A class's text may stand in for its members'.
+- One with no children also has to have tagged code and a tagged test.
+- An approval closes the review, unless that evidence is missing. It reads back from the saved bytes, and every other review reads back as it was.
 
-Also, only `approve` writes files, and recording an approval leaves every other requirement's review as it was.
+**The report**
+- A requirement's children are just those that name it as a parent.
+- A requirement is complete exactly when it's approved and all its children are complete.
+- The queue has every requirement that isn't approved, and no other.
+- Every tag that names an unknown requirement is among the problems.
+- A `status` that prints its report exits with 0 exactly when every requirement is approved, no file was unreadable, and every tag names a known requirement and is on a function or a class.
+
+**Saving**
+- Only `approve` writes files. It saves just the requirements that it was given, in the name that it was given, and never while a file is unreadable. It succeeds only if the save did.
+
+## What's checked on every run
+
+- No definition's name has a colon. The proof that two definitions never share a place in a review relies on that.
+- No requirement is its own ancestor.
 
 ## What's only tested
 
-- Reading requirements.md, finding tags, definitions and helpers, making the copies, and printing the report.
-- That a change of logic changes a copy, and that reformatting doesn't. Besides examples, a script tries both on four packages in Python's own library.
-- That a review reopens when a constant that its code names changes, or a fixture that its tests ask for, and not when the imports under an `if` are rearranged.
+- Finding the Python files, reading requirements.md, reading a comment's tags, attaching them to definitions, and telling tests from code.
+- That a change of logic changes a definition's text and its class's, and that reformatting doesn't, nor rearranging the imports under an `if`.
+- Finding helpers, constants and fixtures, and leaving out all else. The rules for fixtures haven't been compared with real pytest.
+- Printing the report, and the order of the queue. `status` is compared with a model over drawn edits and approvals.
 - That approvals are saved whole or not at all, despite a crash, a power cut or another run at the same time.
 
-On 320,000 lines of Python with 1,000 approved requirements, a run takes 30 to 40 seconds and about 5 GB, and reviews.json is about 2 GB. Most reviews there cover thousands of definitions, for the reason at the top of NOTES.md.
+test/real_code.py tries the built program on four packages in Python's own library, and asks Python itself what each function names. Reformatting has to reopen nothing. A changed function has to reopen its own review and its callers', and a review has to have the constants that its code reads, in any file. slow/more_real_code.sh does the same on twelve more packages, and is run by hand.
+
+On 310,000 lines of Python with 471 approved requirements, a run takes about 40 seconds and up to 1.7 GB, and reviews.json is about 490 MB. Both sizes grow with the number of requirements. Most reviews there cover thousands of definitions, for the reason at the top of NOTES.md.
