@@ -546,3 +546,10 @@ test "status agrees with a model, through any edits and approvals" (unapproved: 
     }
   })
 }
+
+test "a parent waits for a child that names it in a numbered list" with scenarios {
+  with_example(() => {
+    change("requirements.md", "Occlusion alarm\nParent:", "Occlusion alarm\n1. Parent:")
+    expect run_command("p approve SW-1 SYS-1 --by Ann").stdout.contains("waiting for: SW-2")
+  })
+}
