@@ -73,6 +73,30 @@ test "a requirement can have several parents" {
   expect parse("## C-1: c\n{line}\n## A-1: a\n## B-1: b").get("C-1")?.parents == ["A-1", "B-1"]
 }
 
+table Markup | text: Str {
+  bullet     | "+ "
+  number     | "1. "
+  quote      | "> "
+  bold       | "**"
+  code       | "` "  // Three in a row would open a code block.
+  bracket    | "("
+  hard_space | "\u{a0}"
+}
+
+type Markups = List<Markup> where it.size <= 3
+
+test "no markup around its label hides a parent" (before: Markups, after: Markups) {
+  for label in ["Parent", "PARENTS", "Parent(s)", "Parent ID", "Parent requirements"] {
+    line = before.map(each => each.text).join("") + label + after.map(each => each.text).join("")
+    expect parse("## A-1: a\n## B-1: b\n{line}: A-1")["A-1"].children == ["B-1"]
+  }
+}
+
+test "prose about parents names none" {
+  label = each("Parent notification", "Parental lock", "The parent", "Grandparent")
+  expect parse("## A-1: a\n## B-1: b\n{label}: A-1")["A-1"].children == []
+}
+
 test "a mistyped heading is refused" {
   line = each("## B-1 b", "## B 1: b", "## Notes: b", "### B-1: b", "# B-1: b", "##")
   expect parse("## A-1: a\n{line}") fails :bad_heading(2)
