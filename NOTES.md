@@ -18,6 +18,7 @@
 - An id starts with a letter, has a digit, and may also have `-`, `_` and `.`. Its case matters.
 - Wording is the title and every line up to the next `#` or `##` heading. Rewrapping it reopens the review, but line endings and trailing spaces don't.
 - A malformed heading, a duplicate id, an unknown parent, a cycle of parents, an unclosed code block, a document with no requirements or a damaged reviews.json stops the run.
+- A line names parents if the letters before its colon spell "Parent", "Parent ID" or "Parent requirement", or a plural, in any case and any markup. Any other line is just wording.
 - Adding or removing a child reopens the parent's review. Rewording a parent doesn't reopen its children's.
 - Comments and docstrings aren't logic. Names and type annotations are, and so is the file that a definition is in.
 - For a name that a module imports under an `if`, what counts is its own import, the conditions above it and its branch. Anything else under an `if` counts with the whole `if`, less those imports. A member of a class there has the conditions above its class, apart from any inside a `try` or another kind of block.

@@ -1,6 +1,7 @@
 // Reads requirements.md, in which each requirement is a heading such as "## SW-1: Dose limit".
 import graph
 import system
+import unicode
 
 pub data Requirement {
   id: Text,
@@ -138,11 +139,21 @@ fn is_id(word: Str) -> Bool {
 
 const decoration = ascii_set(" \t*_-")
 
-// Reads a line such as "Parent: SYS-1" or "- **Parents:** SYS-1, SYS-2".
+// Reads a line such as "Parent: SYS-1" or "1. **Parent(s):** SYS-1, SYS-2".
 fn parents_in(line: Str) -> List<Str> {
   (label, some(ids)) = line.cut(':') else return []
-  if label.trim_chars(decoration).lower_ascii() is not "parent" | "parents" { return [] }
+  if not is_parent_label(label) { return [] }
   ids.split(',').map(id => id.trim_chars(decoration))
+}
+
+// Only the letters count, since a child that's missed would let its parent be complete too soon.
+fn is_parent_label(label: Str) -> Bool {
+  var letters = ""
+  for char in label.chars {
+    if unicode.is_letter(char) { letters.push_char(char.lower_ascii()) }
+  }
+
+  letters.trim_suffix("s") is "parent" | "parentid" | "parentrequirement"
 }
 
 fn add_children(edit catalog: Catalog) {
