@@ -68,6 +68,20 @@ test "inline code at the start of a line doesn't hide the next requirement" {
   expect parse("## A-1: a\n```x``` is set.\n## B-1: b\n```y``` is set.").keys() == ["A-1", "B-1"]
 }
 
+test "a # line in a comment doesn't end the wording" {
+  body = "<!--\n# Ask Ann.\n-->\nAt most 5 mg."
+  expect parse("## A-1: a\n{body}")["A-1"].wording == "a\n{body}"
+}
+
+test "code blocks that begin list items don't hide the requirement between them" {
+  item = "- ```\n  x = 1\n  ```"
+  expect parse("## A-1: a\n{item}\n## B-1: b\n{item}").keys() == ["A-1", "B-1"]
+}
+
+test "a heading behind a second byte-order mark, as in joined files, is refused" {
+  expect parse("## A-1: a\n\u{feff}## B-1: b") fails :bad_heading(2)
+}
+
 test "a requirement can have several parents" {
   line = each("Parent: A-1, B-1", "- **Parents:** A-1,B-1", "parent: A-1\nParent: B-1, A-1")
   expect parse("## C-1: c\n{line}\n## A-1: a\n## B-1: b").get("C-1")?.parents == ["A-1", "B-1"]
