@@ -56,12 +56,33 @@ table Markdown | text: Str {
   numbered     | "#3 of the hazards."
   fenced       | "~~~ python\n# Five.\n~~~"
   indented     | "    ## B-2: not a heading"
+  long_comment | "<!-- Was 6. --> <!--\n# Ask Ann.\n-->"
+  item_fenced  | "- ```\n  # Five.\n  ## B-2: not a heading\n  ```"
+  step_fenced  | "1. - ~~~\n     x = 5\n     ~~~"
+  quote_fenced | "> ```\n> # Five.\n> ```"
+  item_heading | "- Doses\n  # a day: 5"
 }
 
-test "every kind of line is part of the wording, just as it's written" (lines: List<Markdown>) {
+table LineEnd | text: Str {
+  lf          | "\n"
+  cr_lf       | "\r\n"
+  cr          | "\r"
+}
+
+test "every kind of line is part of the wording, just as it's written" (
+  lines: List<Markdown>,
+  end: LineEnd,
+) {
   body = lines.map(line => line.text).join("\n")
-  catalog = parse("## A-1: a\n{body}\n## B-1: b\n{body}")
+  catalog = parse("## A-1: a\n{body}\n## B-1: b\n{body}".replace("\n", end.text))
   expect catalog.values().map(each => each.wording) == ["a\n{body}", "b\n{body}"]
+}
+
+test "what looks like a requirement's heading is read or refused, and never passed over" {
+  margin = each("", "   ", "\u{a0}", "\u{feff}", " \u{2003}")
+  line = each("## B-1: b", "##B-1: b", "#B-1: b", "### B-1: b", "B-1: b\n---", "B-1: b\n===")
+  catalog = parse("## A-1: a\n\n{margin}{line}") catch :bad_heading(3) { return }
+  expect catalog.keys() == ["A-1", "B-1"]
 }
 
 test "inline code at the start of a line doesn't hide the next requirement" {
