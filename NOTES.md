@@ -16,8 +16,8 @@
 
 ## Other rules
 - An id starts with a letter, has a digit, and may also have `-`, `_` and `.`. Its case matters.
-- Wording is the title and every line up to the next `#` or `##` heading. Rewrapping it reopens the review, but line endings and trailing spaces don't.
-- A malformed heading, a duplicate id, an unknown parent, a cycle of parents, an unclosed code block, a document with no requirements or a damaged reviews.json stops the run.
+- Wording is the title and every line up to the next `##` heading, or a `#` heading that's at the margin and outside an HTML comment. What's below such a `#` heading is in no review. Rewrapping the wording reopens the review, but line endings and trailing spaces don't.
+- A malformed heading (an underlined `SW-1: Title` is one), a duplicate id, an unknown parent, a cycle of parents, an unclosed code block, a document with no requirements or a damaged reviews.json stops the run.
 - A line names parents if the letters before its colon spell "Parent", "Parent ID" or "Parent requirement", or a plural, in any case and any markup. Any other line is just wording.
 - Adding or removing a child reopens the parent's review. Rewording a parent doesn't reopen its children's.
 - Comments and docstrings aren't logic. Names and type annotations are, and so is the file that a definition is in.

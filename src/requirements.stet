@@ -47,8 +47,9 @@ pub Mistake is Shown {
 pub fn parse(document: Str) -> Catalog {
   claim if succeeds { is_linked(result) and not result.is_empty() }
 
+  text = document.trim_prefix("\u{feff}").replace("\r\n", "\n").replace("\r", "\n")
   var catalog = Map<Text, Requirement>()
-  for section in sections(document.trim_prefix("\u{feff}")) {
+  for section in sections(text) {
     if catalog.has(section.id) { fail Mistake.duplicate(section.id) }
     catalog[section.id] = section.requirement()
   }
@@ -70,8 +71,9 @@ data Fence { marker: Str, line: Int }
 
 fn sections(document: Str) -> List<Section> {
   var found = List<Section>(), is_in_requirement = false, fence: Fence? = none
-  for index, untrimmed in document.lines() {
-    line = untrimmed.trim_end()
+  var is_in_comment = false
+  lines = document.lines().map(line => line.trim_end())
+  for index, line in lines {
     if fence is some(open) {
       if open.is_closed_by(line) { fence = none }
     } else if fence_marker(line) is some(marker) {
@@ -81,10 +83,16 @@ fn sections(document: Str) -> List<Section> {
       section = start_section(text)
       if (level == 2) != (section is not none) { fail Mistake.bad_heading(index + 1) }
       if section is some(started) { found.push(started) }
-      if level <= 2 {
+
+      // In a comment or a list item, a line that begins with # is no part of the outline.
+      if level == 2 or (level == 1 and line.starts_with("#") and not is_in_comment) {
         is_in_requirement = level == 2
         continue
       }
+    } else if is_disguised_heading(line, lines.get(index + 1) else "") {
+      fail Mistake.bad_heading(index + 1)
+    } else {
+      is_in_comment = ends_in_comment(line, is_in_comment)
     }
 
     if is_in_requirement {
@@ -100,10 +108,16 @@ fn sections(document: Str) -> List<Section> {
   found
 }
 
+fn ends_in_comment(line: Str, starts_in_comment: Bool) -> Bool {
+  last = line.split_text("<!--").last() else line
+  (starts_in_comment or line.contains("<!--")) and not last.contains("-->")
+}
+
 const fence_marks = ascii_set("`~")
+const list_marks = ascii_set(" \t-+*0123456789.)")
 
 fn fence_marker(line: Str) -> Str? {
-  text = line.trim_start()
+  text = line[line.skip(0, list_marks)..]
   size = text.skip(0, fence_marks)
   is_inline_code = text[size..].has('`')
   if size >= 3 and not is_inline_code { text[..size] } else { none }
@@ -116,7 +130,7 @@ fn Fence.is_closed_by(self, line: Str) -> Bool {
 
 // Returns a Markdown heading's level and text.
 fn heading(line: Str) -> (Int, Str)? {
-  if line.starts_with("    ") or line.starts_with("\t") { return none }
+  if is_indented_code(line) { return none }
   text = line.trim_start()
   level = text.skip(0, "#")
 
@@ -124,6 +138,19 @@ fn heading(line: Str) -> (Int, Str)? {
   if level == 0 or (level == 1 and not text.starts_with("# ")) { return none }
   (level, text[level..].trim())
 }
+
+// Whether a line that `heading` doesn't take looks like a requirement's heading all the same.
+fn is_disguised_heading(line: Str, next: Str) -> Bool {
+  if is_indented_code(line) { return false }
+  text = unicode.trim(line.trim_prefix("\u{feff}"))
+  level = text.skip(0, "#")
+  is_underlined = not next.is_empty() and next.trim_chars(underline).is_empty()
+  (level > 0 or is_underlined) and start_section(text[level..].trim()) is not none
+}
+
+const underline = ascii_set("-=")
+
+fn is_indented_code(line: Str) -> Bool { line.starts_with("    ") or line.starts_with("\t") }
 
 fn start_section(heading_text: Str) -> Section? {
   (id, title) = heading_text.cut(':')
