@@ -553,3 +553,10 @@ test "a parent waits for a child that names it in a numbered list" with scenario
     expect run_command("p approve SW-1 SYS-1 --by Ann").stdout.contains("waiting for: SW-2")
   })
 }
+
+test "a fixture called test_line doesn't complete a requirement that has no test" with scenarios {
+  with_example(() => {
+    write_file("p/conftest.py", "# @req SW-2\n@pytest.fixture\ndef test_line(): return 300")
+    expect run_command("p approve SW-2 --by Ann").stdout.contains("missing: a tagged test")
+  })
+}
