@@ -28,7 +28,7 @@
 - A requirement with no children needs tagged code and a tagged test. A parent needs no tags, but does need its own review and complete children.
 - A requirement can be approved while evidence is missing, and stays incomplete and in the queue. The queue has children before their parents.
 - A tag in a nested function belongs to the outer one. A tag that's on no function or class, or lacks a name, is a problem.
-- A test file is a conftest.py, is below a folder named test or tests, or is named test*.py or *_test.py and has a test. A test is a function there whose name starts with "test", or a class that has one. Anything else that's tagged there is reviewed, but is neither code nor a test.
+- A test file is a conftest.py, is below a folder named test or tests, or is named test*.py or *_test.py and has a test. A test is a function there whose name starts with "test" and that isn't a fixture, or a class that has one. Anything else that's tagged there is reviewed, but is neither code nor a test.
 - A direct helper is any function, class, constant or import of the project that a tagged definition names. Where Python leaves that in doubt, every candidate counts, since a needless review does less harm than a missed one.
 - A constant is a variable of a module or a class. Whatever a review covers, it also covers the constants named there, the imports that lead to them, and all that they're made from. A class names its own variables, and what its body imports is among them.
 - A function, a class or a fixture that only a helper names doesn't count. Tag it to have it covered.

@@ -381,8 +381,7 @@ def pytest_facts(name, kind, logic, bindings, aliases):
     declared, requested = [], []
     if aliases or "fixture" in logic:  # Searching all the other definitions would be slow.
         for call in (node for node in own_nodes(bindings) if isinstance(node, ast.Call)):
-            callee = last_name(call.func)
-            callee = aliases.get(callee, callee)
+            callee = last_name(call.func, aliases)
             if callee in ("usefixtures", "getfixturevalue"):
                 requested += strings_among(ast.walk(call))
             elif "fixture" in callee and kind != Kind.class_:
@@ -390,7 +389,18 @@ def pytest_facts(name, kind, logic, bindings, aliases):
 
     listed = strings_among(own_nodes(bindings)) if name == "pytest_plugins" else []
     plugins = [module.split(".") for text in listed for module in text.split(",")]
-    return Pytest(declared, not declared and may_be_fixture(kind, bindings), requested, plugins)
+    may_be_unnamed = not declared and may_be_fixture(kind, bindings)
+    return Pytest(is_fixture(bindings, aliases), declared, may_be_unnamed, requested, plugins)
+
+
+def is_fixture(bindings, aliases):
+    functions = [binder for _, binder in bindings if isinstance(binder, FUNCTIONS)]
+    decorators = [callee_of(each) for function in functions for each in function.decorator_list]
+    return any(last_name(each, aliases) == "fixture" for each in decorators)
+
+
+def callee_of(decorator):
+    return decorator.func if isinstance(decorator, ast.Call) else decorator
 
 
 def may_be_fixture(kind, bindings):
@@ -419,10 +429,10 @@ def fixture_aliases(tree):
                 yield alias, name
 
 
-def last_name(node):
+def last_name(node, aliases):
     match node:
         case ast.Name(id=name) | ast.Attribute(attr=name):
-            return name
+            return aliases.get(name, name)
     return ""
 
 

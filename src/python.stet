@@ -24,6 +24,7 @@ pub data Definition {
 
 // What a definition tells pytest, as far as that's written out in plain strings.
 pub data Pytest {
+  is_fixture: Bool,      // It's decorated with `fixture`, and so is never run as a test.
   declared: List<Text>,  // The name in `fixture(name=...)`.
   // It has no such name, but is decorated or computed, so it may be a fixture under its own.
   may_be_unnamed_fixture: Bool,

@@ -8,7 +8,7 @@ pub fn is_test_file(file: Str, definitions: Map<Text, Definition>) -> Bool {
 
   // The name isn't enough, since a device may well have a self_test.py.
   (name.starts_with("test") or name.ends_with("_test.py"))
-    and definitions.any((_, definition) => is_test_function(definition))
+    and definitions.any((_, definition) => is_named_as_test(definition))
 }
 
 // Whether a definition in a test file is a test, or a class that has one.
@@ -19,6 +19,10 @@ pub fn is_test(definition: Definition, neighbors: Map<Text, Definition>) -> Bool
 }
 
 pub fn is_test_function(definition: Definition) -> Bool {
+  is_named_as_test(definition) and not definition.pytest.is_fixture
+}
+
+fn is_named_as_test(definition: Definition) -> Bool {
   definition.kind == :function and last_part(definition.name, '.').starts_with("test")
 }
 
