@@ -380,3 +380,23 @@ test "changing what rebinds a member, or the condition above its class, reopens 
   found = reopened_by([("a.py", each(Outside.all).source)], "111", "999")
   expect not found.is_empty() and found.all(reason => reason.starts_with("changed: code "))
 }
+
+// Swapping FIRST and SECOND changes the value that the tagged function gets from its helper.
+table Swap | source: Str                              | first: Str                | second: Str             | value: Str {
+  override | "PER_KG = 2\nFIRST\nSECOND"              | "MAX = PER_KG * 70"       | "PER_KG = 1"            | "MAX"
+  star     | "FIRST\nSECOND"                          | "from limits import *"    | "MAX = 5"               | "MAX"
+  sorted   | "FIRST\nSECOND"                          | "from limits import *"    | "from child import MAX" | "MAX"
+  numbered | "class Level(IntEnum):\n FIRST\n SECOND" | "LOW = auto()"            | "HIGH = auto()"         | "Level.HIGH"
+  bases    | "class A: N = 1\nclass B: N = 2\nclass C(FIRST, SECOND): pass" | "A" | "B"                     | "C.N"
+}
+
+fn Swap.snapshot(self, first: Str, second: Str) -> Snapshot {
+  setup = @source.replace("FIRST", first).replace("SECOND", second)
+  source = "{setup}\ndef g(): return {@value}\ndef f(): return g()  # @req A-1"
+  snapshot_of([("a.py", source), ("limits.py", limits), ("child.py", "MAX = 1")])
+}
+
+test "changing a constant by reordering code reopens the review" {
+  swap = each(Swap.all)
+  expect swap.snapshot(swap.first, swap.second) != swap.snapshot(swap.second, swap.first)
+}
