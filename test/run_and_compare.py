@@ -1,0 +1,138 @@
+#!/usr/bin/env python3
+"""Tests the built program, $PROGRAM, against what Python really does.
+
+It draws small modules, edits each one and runs it before and after. Whenever that changes what the
+tagged function returns, its review has to reopen. The modules use only what a review covers.
+"""
+import importlib
+import os
+import random
+import re
+import subprocess
+import sys
+from pathlib import Path
+
+CASES_PER_SHAPE = 150
+LIBRARY = {"__init__.py": "", "site.py": "A = 20\nB = 30\n", "child.py": "A = 40\nB = 50\n"}
+
+# Each shape has the lines that a module starts with, those that are drawn, and what may be read.
+SHAPES = {
+    "variables": (
+        ["A = 1", "B = 2", "T = [3]", "def twice(): return A * 2"],
+        [
+            "A = 4", "A += 5", "A = B = A + 6", "B = A * 7", "B = twice()", "B = sum(T)",
+            "B = [A for _ in T][0]", "T = [A]", "T.append(B)", "T[0] = A", "if A > 1: B = 8",
+            "for A in T: pass", "class K: N_ = A", "def d(n=A): return n", "from .child import A",
+        ],
+        ["A", "B", "T", "K.N_", "d()"],
+    ),
+    "stars": (
+        [],
+        [
+            "from .site import *", "from math import *", "from .child import A", "A = 1", "A += 2",
+            "B = A * 3", "if 4: from .site import *", "from .child import *",
+        ],
+        ["A", "B"],
+    ),
+    "members": (
+        ["A = 1", "class K:"],
+        [" A = 2", " A += 3", " N_ = A", " N_ = A * 4", " M_ = N_", " if A > 1: M_ = 5"],
+        ["K.N_", "K.M_", "K().N_"],
+    ),
+    "enums": (
+        ["import enum", "from enum import auto", "class K(enum.IntEnum):"],
+        [" L_ = auto()", " M_ = enum.auto()", " N_ = auto()", " O_ = 9"],
+        ["int(K.L_)", "K.M_.value"],
+    ),
+    "bases": (
+        ["class P: N_ = 1", "class Q: N_ = 2", "class R(Q): pass"],
+        ["class S(P, Q): pass", "class S(R, P): pass", "class K(S): pass", "class K(P, R): pass"],
+        ["K.N_", "S.N_"],
+    ),
+}
+
+READERS = [
+    "def f(): return VALUE  # @req ID",
+    "def g(): return VALUE\ndef f(): return g()  # @req ID",
+]
+
+
+def edited(lines, start, rng):
+    """Swaps two of the drawn lines or a class's bases, or changes a number."""
+    lines = list(lines)
+    one, other = rng.sample(range(start, len(lines)), 2)
+    if rng.random() < 0.7:
+        lines[one], lines[other] = lines[other], lines[one]
+    elif re.search(r"class \w\(\w, \w\)", lines[one]):
+        lines[one] = re.sub(r"(\w), (\w)", r"\2, \1", lines[one])
+    else:
+        lines[one] = re.sub(r"\d+", "99", lines[one], count=1)
+    return lines
+
+
+def numbered(source, number):
+    """Gives members such as N_ names of their own, so that no other case can reopen this review."""
+    return re.sub(r"(?<=[A-Z])_", str(number), source).replace("ID", f"R-{number}")
+
+
+def result_of(source):
+    scope = {"__package__": "library", "__name__": "library.a"}
+    try:
+        exec(source, scope)
+        return repr(scope["f"]())
+    except (NameError, TypeError, AttributeError, IndexError):
+        return None
+
+
+def draw_case(shape, number, rng):
+    """Returns a module before and after an edit that changes its result."""
+    start, pool, values = shape
+    while True:
+        lines = start + rng.choices(pool, k=rng.randint(2, 5))
+        reader = rng.choice(READERS).replace("VALUE", rng.choice(values))
+        versions = lines, edited(lines, len(start), rng)
+        sources = [numbered("\n".join([*each, reader]), number) for each in versions]
+        before, after = map(result_of, sources)
+        if before and after and before != after:
+            return sources
+
+
+def write(folder, files):
+    Path(folder).mkdir(parents=True, exist_ok=True)
+    for name, text in files.items():
+        Path(folder, name).write_text(text)
+
+
+def reqlink(*arguments):
+    run = subprocess.run([os.environ["PROGRAM"], "project", *arguments], capture_output=True)
+    assert not run.stderr, run.stderr
+    return run.stdout.decode()
+
+
+def main():
+    write("library", LIBRARY)
+    sys.path.insert(0, os.getcwd())
+    importlib.import_module("library")
+
+    rng = random.Random(1)
+    names = [name for name in SHAPES for _ in range(CASES_PER_SHAPE)]
+    cases = [draw_case(SHAPES[name], number, rng) for number, name in enumerate(names)]
+    ids = [f"R-{number}" for number in range(len(cases))]
+    write("project", LIBRARY | {"requirements.md": "".join(f"## {id}: A value\n" for id in ids)})
+    write("project", {f"m{number}.py": before for number, (before, _) in enumerate(cases)})
+    reqlink("approve", *ids, "--by", "Ann")
+    assert re.findall(r"(?m)^(R-\d+) +- +current +current ", reqlink("status")) == ids
+
+    write("project", {f"m{number}.py": after for number, (_, after) in enumerate(cases)})
+    outdated = set(re.findall(r"(?m)^(R-\d+) +- +current +outdated ", reqlink("status")))
+    missed = {}
+    for id, name, case in zip(ids, names, cases):
+        if id not in outdated:
+            missed.setdefault(name, []).append(case)
+    for name, found in missed.items():
+        before, after = min(found, key=lambda case: len(case[0]))
+        print(f"{len(found)} reviews of {name} stayed closed, as when\n{before}\nbecame\n{after}\n")
+    sys.exit(1 if missed else 0)
+
+
+main()
