@@ -1,6 +1,8 @@
 """The Python side of python.stet. The source is only parsed, and never run."""
 import ast
+import bisect
 import copy
+import functools
 import importlib.util
 import io
 import sys
@@ -163,10 +165,11 @@ def logic_of(statement):
 def definitions_in(tree):
     """Yields the definitions of a module, and of the classes in it."""
     aliases = dict(fixture_aliases(tree))
-    for name, bindings in bindings_in(tree, "").items():
+    module = Module(bindings_in(tree, ""))
+    for name, bindings in module.bindings.items():
         statements = dict.fromkeys(statement for statement, _ in bindings)
         nodes = [node for _, node in bindings]
-        logic = logic_of_bindings(bindings)
+        logic = module.logic_of(name, bindings)
         bases = [base for node in nodes for base in bases_of(node)]
         kind = kind_of(name, nodes)
         yield Definition(
@@ -205,19 +208,6 @@ def values_in(bindings):
 def callees_in(expressions):
     nodes = (node for expression in expressions for node in ast.walk(expression))
     return [node.func for node in nodes if isinstance(node, ast.Call)]
-
-
-def logic_of_bindings(bindings):
-    """Both `import a.b` and `import a.c` just bind a, so the second adds nothing to the logic."""
-    texts = []
-    for statement, binder in dict(bindings).items():
-        text = logic_of(statement)
-        is_conditional_import = isinstance(statement, ast.If) and isinstance(binder, IMPORTS)
-        if not (is_conditional_import and texts[-1:] == [text]):
-            texts.append(text)
-    if all(isinstance(statement, ast.Import) for statement, _ in bindings):
-        return texts[-1]
-    return "\n".join(texts)
 
 
 def kind_of(name, nodes):
@@ -333,11 +323,13 @@ def names_bound_by(node):
             yield name, node
         case ast.ImportFrom():
             for alias in node.names:
-                yield alias.asname or alias.name, ast.ImportFrom(node.module, [alias], node.level)
+                single = ast.ImportFrom(node.module, [alias], node.level)
+                yield alias.asname or alias.name, ast.copy_location(single, node)
         case ast.Import():
             for alias in node.names:
                 module = alias.name if alias.asname else alias.name.partition(".")[0]
-                yield alias.asname or module, ast.Import([ast.alias(module, alias.asname)])
+                single = ast.Import([ast.alias(module, alias.asname)])
+                yield alias.asname or module, ast.copy_location(single, node)
 
 
 def names_changed_by(node, bindings, prefix):
@@ -372,6 +364,87 @@ def path_to(target, attributes):
         case ast.Subscript(value=whole) | ast.Call(func=ast.Attribute(value=whole)):
             return path_to(whole, [])
     return []
+
+
+# Order
+
+
+class Module:
+    """Writes the logic of a module's definitions, with as much of their order as matters."""
+
+    def __init__(self, bindings):
+        self.bindings = bindings
+        # Where each statement that binds or changes a name first does so.
+        self.places = {
+            name: sorted(place_of(binder) for binder in dict(reversed(each)).values())
+            for name, each in bindings.items()
+        }
+        self.names_inside = functools.cache(names_inside)
+
+    def logic_of(self, name, bindings):
+        """Both `import a.b` and `import a.c` just bind a, so the second adds nothing."""
+        texts = []
+        for statement, binder in dict(bindings).items():
+            text = "\n".join([*self.notes_on(name, statement), logic_of(statement)])
+            is_conditional_import = isinstance(statement, ast.If) and isinstance(binder, IMPORTS)
+            if not (is_conditional_import and texts[-1:] == [text]):
+                texts.append(text)
+        if all(isinstance(statement, ast.Import) for statement, _ in bindings):
+            return texts[-1]
+        return "\n".join(texts)
+
+    def notes_on(self, name, statement):
+        """Says which value a statement gets, of each name that's set both above it and below."""
+        prefix = name[: name.rfind(".") + 1]
+        own = {name, name.partition(".")[0]}  # Their copies have their statements in order.
+        notes = set()
+        for read, place in self.reads_of(statement):
+            above = below = 0
+            for source in {read, prefix + read, "*"} & self.places.keys():
+                count = bisect.bisect(self.places[source], place)
+                above += count
+                below += 0 if source in own else len(self.places[source]) - count
+            if above and below:
+                notes.add(f"# Later statements that may change {read}: {below}")
+        return sorted(notes)
+
+    def reads_of(self, statement):
+        """Yields each name that's read as a statement runs, even by what it calls, and where."""
+        for node in nodes_run_by(statement):
+            match node:
+                case ast.Name(id=name):
+                    yield name, place_of(node)
+                case ast.Call(func=callee) if path := path_to(callee, []):
+                    for _, binder in self.bindings.get(path[0], []):
+                        yield from ((name, place_of(node)) for name in self.names_inside(binder))
+
+
+def place_of(node):
+    return node.lineno, node.col_offset
+
+
+def names_inside(binder):
+    nodes = ast.walk(binder) if isinstance(binder, DEFINITIONS) else []
+    return {node.id for node in nodes if isinstance(node, ast.Name)}
+
+
+def nodes_run_by(statement):
+    """Like ast.walk, but leaves out annotations and the bodies of functions."""
+    pending = [statement]
+    while pending:
+        node = pending.pop()
+        yield node
+        match node:
+            case ast.FunctionDef() | ast.AsyncFunctionDef():
+                pending += [*node.decorator_list, node.args]
+            case ast.Lambda():
+                pending.append(node.args)
+            case ast.AnnAssign():
+                pending += filter(None, [node.target, node.value])
+            case ast.arg():
+                pass
+            case _:
+                pending += ast.iter_child_nodes(node)
 
 
 # Fixtures

@@ -400,3 +400,15 @@ test "changing a constant by reordering code reopens the review" {
   swap = each(Swap.all)
   expect swap.snapshot(swap.first, swap.second) != swap.snapshot(swap.second, swap.first)
 }
+
+test "moving code reopens nothing, unless it crosses a change to what it reads" {
+  moved = each(
+    "def g(n: PER_KG) -> PER_KG: return PER_KG",
+    "g = lambda: PER_KG",
+    "g: PER_KG = 1",
+    "class g:\n def h(self): PER_KG",
+  )
+  start = "PER_KG = 2\ndef f(): g  # @req A-1\n"
+  expect snapshot_of([("a.py", "{start}{moved}\nPER_KG = 1")])
+    == snapshot_of([("a.py", "{start}PER_KG = 1\n{moved}")])
+}

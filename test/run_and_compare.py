@@ -89,7 +89,9 @@ def draw_case(shape, number, rng):
     start, pool, values = shape
     while True:
         lines = start + rng.choices(pool, k=rng.randint(2, 5))
-        reader = rng.choice(READERS).replace("VALUE", rng.choice(values))
+        value = rng.choice(values)
+        # A function that only a helper names isn't covered.
+        reader = (READERS[0] if value == "d()" else rng.choice(READERS)).replace("VALUE", value)
         versions = lines, edited(lines, len(start), rng)
         sources = [numbered("\n".join([*each, reader]), number) for each in versions]
         before, after = map(result_of, sources)
