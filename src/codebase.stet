@@ -143,6 +143,16 @@ pub fn Codebase.imported_by(self, target: Target) -> List<Target> {
   @reached_from(@follow_imports(target))
 }
 
+// Returns a name's precedence, if an `import *` in its file may give it another meaning.
+pub fn Codebase.precedence_of(self, site: Site) -> Site? {
+  precedence = Site { file: site.file, name: "{site.name} or *" }
+  if not @has(precedence) { return none }
+  own = [site] + @imported_by(Target { site, attributes: [] }).map(target => target.site)
+  rivals = @imported_by(Target { site: Site { ..site, name: "*" }, attributes: [site.name] })
+  is_contested = rivals.any(rival => @at(rival.site).kind != :imported and not own.has(rival.site))
+  if is_contested { precedence } else { none }
+}
+
 fn Codebase.reached_from(self, starts: [Lookup]) -> List<Target> {
   graph
     .reachable(starts, lookup => @next_lookups(lookup))
@@ -164,8 +174,8 @@ fn Codebase.targets(self, lookup: Lookup) -> List<Target> {
         targets.push(Target { site: Site { file, name: "*" }, attributes: lookup.attributes })
       }
     } else {
-      for name, _ in definitions {
-        if not name.has('.') {
+      for name, definition in definitions {
+        if not name.has('.') and definition.kind != :precedence {
           targets.push(Target { site: Site { file, name }, attributes: [] })
         }
       }

@@ -84,7 +84,7 @@ fn is_made_by_function(code: Codebase, site: Site) -> Bool {
     match code.at(target.site).kind {
       :function => true
       :class | :variable => not target.attributes.is_empty()  // It's a method.
-      :header | :imported => false
+      :header | :imported | :precedence => false
     }
   })
 }
@@ -146,9 +146,11 @@ pub fn Finder.helpers_of_all(self, users: [Site]) -> Set<Site> {
 }
 
 // A variable only names a value, so it brings along whatever that value is made from. Anything else
-// brings just its constants.
+// brings just its constants. Either brings its place among the `import *`s that may replace it.
 fn Finder.brought_by(self, site: Site) -> List<Site> {
-  if @code.at(site).kind == :variable { @named_by(site) } else { @constants_of(site) }
+  var sites = if @code.at(site).kind == :variable { @named_by(site) } else { @constants_of(site) }
+  if @code.precedence_of(site) is some(precedence) { sites.push(precedence) }
+  sites
 }
 
 fn Finder.implied_for(self, user: Site) -> List<Site> {
@@ -238,7 +240,7 @@ fn Finder.super_members(self, user: Site, class: Site, attributes: [Text]) -> Li
 
 fn Finder.expand(self, user: Site, target: Target) -> List<Site> {
   match @code.at(target.site).kind {
-    :imported => [target.site]
+    :imported | :precedence => [target.site]
     :function | :header | :variable => [target.site] + @any_members(user, target.attributes)
     :class =>
       @ancestors[target.site] + @attributes_of(user, @ancestors[target.site], target.attributes)

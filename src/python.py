@@ -186,6 +186,7 @@ def definitions_in(tree):
             imports=[import_of(node) for node in nodes if isinstance(node, IMPORTS)],
             pytest=pytest_facts(name, kind, logic, bindings, aliases),
         )
+    yield from module.precedences()
 
 
 def bases_of(node):
@@ -380,6 +381,24 @@ class Module:
             for name, each in bindings.items()
         }
         self.names_inside = functools.cache(names_inside)
+
+    def precedences(self):
+        """Yields a definition for each name that an `import *` further down may replace."""
+        stars = self.bindings.get("*", [])
+        for name, bindings in self.bindings.items() if stars else []:
+            if name.isidentifier() and self.places[name][0] < self.places["*"][-1]:
+                in_order = sorted(bindings + stars, key=lambda binding: place_of(binding[1]))
+                yield Definition(
+                    f"{name} or *",
+                    Kind.precedence,
+                    is_constant=False,
+                    logic=self.logic_of(name, in_order),
+                    references=[],
+                    bases=[],
+                    makers=[],
+                    imports=[],
+                    pytest=Pytest(False, [], False, [], []),
+                )
 
     def logic_of(self, name, bindings):
         """Both `import a.b` and `import a.c` just bind a, so the second adds nothing."""

@@ -2,7 +2,8 @@
 // port.
 
 // A class's header is its decorators and bases without its body, and is named as in "Pump.<class>".
-pub type Kind = function | class | header | variable | imported
+// A name with an `import *` below it has a precedence, such as "MAX or *", that has both in order.
+pub type Kind = function | class | header | variable | imported | precedence
 
 // Such as "limit" or "Pump.start". With a colon, two definitions could share a key in a snapshot.
 pub type Name = Text where not it.has(':')

@@ -412,3 +412,16 @@ test "moving code reopens nothing, unless it crosses a change to what it reads" 
   expect snapshot_of([("a.py", "{start}{moved}\nPER_KG = 1")])
     == snapshot_of([("a.py", "{start}PER_KG = 1\n{moved}")])
 }
+
+test "sorting an import past an `import *` reopens nothing, if both give the same or only one does" {
+  star = "from {each("math", "api", "other")} import *\n"
+  named = "from limits import MAX\n"
+  source = "{star}{named}def f(): MAX  # @req A-1"
+  files: List<(Str, Str)> = [
+    ("a.py", source),
+    ("limits.py", limits),
+    ("api.py", named),
+    ("other.py", "MIN = 1"),
+  ]
+  expect reopened_by(files, star + named, named + star) == []
+}
