@@ -177,16 +177,35 @@ fn Finder.constants_of(self, helper: Site) -> List<Site> {
     :top_level(_) | :imported(_) => {
       targets = @code.resolve(helper.file, reference)
       imports = targets.filter(target => @imports_constant(helper, target))
-      imports.map(target => target.site) + @constants_at(helper, targets)
+      orders = targets.flat_map(target => @base_orders(target.site, target.attributes))
+      imports.map(target => target.site) + @constants_at(helper, targets) + orders
     }
     // A helper's own fixtures don't count.
     :parameter(_) => @only_constants(@any_members(helper, reference.attributes))
-    :own_class | :class_body | :base_class | :unknown =>
-      @only_constants(@meanings(helper, reference))
+    :own_class | :base_class => {
+      orders = @base_orders(@class_around(helper) else helper, reference.attributes)
+      @only_constants(@meanings(helper, reference)) + orders
+    }
+    :class_body | :unknown => @only_constants(@meanings(helper, reference))
   })
 
   // A class's copy has the classes inside it, where `self` means something else.
   named + (@inner_methods.get(helper) else []).flat_map(method => @constants_of(method))
+}
+
+// Returns the headers that choose among a class's inherited constants, if several have one name.
+fn Finder.base_orders(self, class: Site, attributes: [Text]) -> List<Site> {
+  name = attributes.first() else return []
+  ancestors = @ancestors.get(class) else return []
+  members = ancestors.map(each => each.member(name)).filter(site => @code.has(site))
+  if @only_constants(members).size < 2 or ancestors.all(each => @has_plain_base(each)) { return [] }
+  ancestors.map(each => each.member("<class>"))
+}
+
+// Whether a class has at most one base, which no variable chooses.
+fn Finder.has_plain_base(self, class: Site) -> Bool {
+  @code.at(class).bases.size <= 1
+    and bases_of(@code, class).all(base => not @code.at(base.site).is_constant)
 }
 
 fn Finder.imports_constant(self, helper: Site, target: Target) -> Bool {

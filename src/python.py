@@ -171,6 +171,7 @@ def definitions_in(tree):
         nodes = [node for _, node in bindings]
         logic = module.logic_of(name, bindings)
         bases = [base for node in nodes for base in bases_of(node)]
+        callees = callees_in([*bases, *values_in(bindings)])
         kind = kind_of(name, nodes)
         yield Definition(
             name,
@@ -178,11 +179,12 @@ def definitions_in(tree):
             is_constant=kind == Kind.variable and not is_called_module(nodes),
             logic=logic,
             # An import doesn't depend on a flag that's set beside it in a `try`.
-            references=references_in(
-                statements, in_class="." in name, reads_only=kind == Kind.imported
-            ),
+            references=[
+                *references_in(statements, in_class="." in name, reads_only=kind == Kind.imported),
+                *numbering_class(name, callees),
+            ],
             bases=references_in(bases, in_class=False),
-            makers=references_in(callees_in([*bases, *values_in(bindings)]), in_class=False),
+            makers=references_in(callees, in_class=False),
             imports=[import_of(node) for node in nodes if isinstance(node, IMPORTS)],
             pytest=pytest_facts(name, kind, logic, bindings, aliases),
         )
@@ -209,6 +211,13 @@ def values_in(bindings):
 def callees_in(expressions):
     nodes = (node for expression in expressions for node in ast.walk(expression))
     return [node.func for node in nodes if isinstance(node, ast.Call)]
+
+
+def numbering_class(name, callees):
+    """An enum's `auto()` is made from the members above it, and so refers to the whole class."""
+    if "." in name and any(last_name(callee, {}) == "auto" for callee in callees):
+        outermost, *inner = name.split(".")[:-1]
+        yield Reference(Origin.top_level(outermost), tuple(inner))
 
 
 def kind_of(name, nodes):

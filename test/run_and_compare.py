@@ -46,7 +46,10 @@ SHAPES = {
     ),
     "bases": (
         ["class P: N_ = 1", "class Q: N_ = 2", "class R(Q): pass"],
-        ["class S(P, Q): pass", "class S(R, P): pass", "class K(S): pass", "class K(P, R): pass"],
+        [
+            "class S(P, Q): pass", "class S(R, P): pass", "V = P if 1 < 9 else R", "V = Q",
+            "class K(S): pass", "class K(V): pass", "class K(P, R): pass",
+        ],
         ["K.N_", "S.N_"],
     ),
 }
