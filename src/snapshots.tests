@@ -425,3 +425,16 @@ test "sorting an import past an `import *` reopens nothing, if both give the sam
   ]
   expect reopened_by(files, star + named, named + star) == []
 }
+
+// Each further statement that has a say in what the tagged function does.
+table Further | source: Str {
+  registered  | "@singledispatch\ndef f(x): pass  # @req A-1\n@f.register\ndef _(x: int): return 111"
+  wrapped     | "class C:\n def f(self): pass  # @req A-1\nC = wrap(C, 111)"
+  instance    | "class c:\n def __init__(s): s.n = 111\nc = c()\ndef g(): c.n\ndef f(): g()  # @req A-1"
+  default     | "def h(n=(MAX := 111)): pass\ndef f(): MAX  # @req A-1"
+  class_body  | "RATES = \{}\nclass C:\n RATES['c'] = 111\ndef f(): RATES  # @req A-1"
+}
+
+test "changing a further statement that defines a covered name reopens the review" {
+  expect not reopened_by([("a.py", each(Further.all).source)], "111", "999").is_empty()
+}
