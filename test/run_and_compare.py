@@ -54,6 +54,33 @@ SHAPES = {
     ),
 }
 
+# These shapes have each way for a further statement to set a name, or to change what it holds.
+SHAPES |= {
+    "bindings": (
+        ["import contextlib", "A = 1", "T = [2]"],
+        [
+            "def h(n=(A := 3)): pass", "h = lambda n=(A := 4): n", "class H((A := 5) and object): pass",
+            "@((A := 6) and staticmethod)\ndef h(): pass", "[A := n for n in [7]]", "A, *T = 8, 9",
+            "with contextlib.nullcontext(10) as A: pass", "match 11:\n case A: pass",
+            "class H: T[0] = 12", "class H:\n class I: T.append(13)", "while A < 14: A += 1",
+        ],
+        ["A", "T"],
+    ),
+    "rebound": (
+        ["class P: N_ = 1", "class K:\n N_ = 2\n def __init__(self): self.m = 3", "def A(): return 4"],
+        ["K = P", "K = K()", "if 5 < 9: K = P", "K.N_ = 6", "A = A()", "A = 7"],
+        ["K.N_", "K.m", "A + 0"],
+    ),
+    "registered": (
+        ["import functools", "@functools.singledispatch\ndef d(n): return 1"],
+        [
+            "@d.register\ndef _(n: int): return 2", "@d.register(int)\ndef whole(n): return 3",
+            "d.register(int, lambda n: 4)", "@d.register(str)\n@d.register(int)\ndef any(n): return 5",
+        ],
+        ["d(0)"],
+    ),
+}
+
 READERS = [
     "def f(): return VALUE  # @req ID",
     "def g(): return VALUE\ndef f(): return g()  # @req ID",
@@ -94,7 +121,7 @@ def draw_case(shape, number, rng):
         lines = start + rng.choices(pool, k=rng.randint(2, 5))
         value = rng.choice(values)
         # A function that only a helper names isn't covered.
-        reader = (READERS[0] if value == "d()" else rng.choice(READERS)).replace("VALUE", value)
+        reader = (READERS[0] if value[0] == "d" else rng.choice(READERS)).replace("VALUE", value)
         versions = lines, edited(lines, len(start), rng)
         sources = [numbered("\n".join([*each, reader]), number) for each in versions]
         before, after = map(result_of, sources)
