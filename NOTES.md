@@ -22,7 +22,7 @@
 - Adding or removing a child reopens the parent's review. Rewording a parent doesn't reopen its children's.
 - Comments and docstrings aren't logic. Names and type annotations are, and so is the file that a definition is in.
 - For a name that a module imports under an `if`, what counts is its own import, the conditions above it and its branch. Anything else under an `if` counts with the whole `if`, less those imports. A member of a class there has the conditions above its class, apart from any inside a `try` or another kind of block.
-- A statement such as `Pump.check = other` is part of that member, in the file that defines the class.
+- A statement such as `Pump.check = other` is part of that member, in the file that defines the class. `Pump = wrap(Pump)` counts as its decorators do, and a function under `@check.register` is part of the function check, in that file.
 - Moving a statement counts only if it crosses another that changes the same name, or one that it reads. A copy then has a line such as `# Later statements that may change PER_KG: 1`.
 - The order of imports counts under `try`, inside a function or a class, and where two may bind the same name, as two `import *` may. If an `import *` further down brings another of the project's definitions of MAX, a review has both statements in order, as the helper `MAX or *`.
 - Undoing a change makes the last review current again. A deleted requirement's review stays in reviews.json.
@@ -31,7 +31,7 @@
 - A tag in a nested function belongs to the outer one. A tag that's on no function or class, or lacks a name, is a problem.
 - A test file is a conftest.py, is below a folder named test or tests, or is named test*.py or *_test.py and has a test. A test is a function there whose name starts with "test" and that isn't a fixture, or a class that has one. Anything else that's tagged there is reviewed, but is neither code nor a test.
 - A direct helper is any function, class, constant or import of the project that a tagged definition names. Where Python leaves that in doubt, every candidate counts, since a needless review does less harm than a missed one.
-- A constant is a variable of a module or a class. Whatever a review covers, it also covers the constants named there, the imports that lead to them, and all that they're made from. A class names its own variables, and what its body imports is among them.
+- A constant is a variable of a module or a class, even if a function or a class also has its name. Whatever a review covers, it also covers the constants named there, the imports that lead to them, and all that they're made from. A class names its own variables, and what its body imports is among them.
 - An enum's `auto()` member is made from its whole class. Where the order of bases, or a variable, chooses among inherited constants of one name, the first lines of those classes count too.
 - A function, a class or a fixture that only a helper names doesn't count. Tag it to have it covered.
 - A class that's named counts whole, with its bases and its metaclass, and so does a module that's used as a value. A method has its class's decorators, constructors and test setup.

@@ -148,7 +148,8 @@ pub fn Finder.helpers_of_all(self, users: [Site]) -> Set<Site> {
 // A variable only names a value, so it brings along whatever that value is made from. Anything else
 // brings just its constants. Either brings its place among the `import *`s that may replace it.
 fn Finder.brought_by(self, site: Site) -> List<Site> {
-  var sites = if @code.at(site).kind == :variable { @named_by(site) } else { @constants_of(site) }
+  is_variable = @code.at(site).kind == :variable or @code.at(site).is_constant
+  var sites = if is_variable { @named_by(site) } else { @constants_of(site) }
   if @code.precedence_of(site) is some(precedence) { sites.push(precedence) }
   sites
 }

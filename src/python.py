@@ -176,7 +176,7 @@ def definitions_in(tree):
         yield Definition(
             name,
             kind,
-            is_constant=kind == Kind.variable and not is_called_module(nodes),
+            is_constant=is_constant(kind, nodes),
             logic=logic,
             # An import doesn't depend on a flag that's set beside it in a `try`.
             references=[
@@ -231,6 +231,12 @@ def kind_of(name, nodes):
     return Kind.imported if is_import else Kind.variable
 
 
+def is_constant(kind, nodes):
+    if kind in (Kind.function, Kind.class_):
+        return any(isinstance(node, ast.Name) and is_stored(node) for node in nodes)
+    return kind == Kind.variable and not is_called_module(nodes)
+
+
 def is_called_module(nodes):
     return {type(node) for node in nodes} == {ast.Import, ast.Expr}
 
@@ -256,8 +262,15 @@ def bindings_in(scope, prefix):
                 for name, members in members_of(node, prefix).items():
                     placed = {each: in_place_of(part, parts[part], each) for each, _ in members}
                     for member, binder in members:
-                        bindings.setdefault(name, []).append((placed[member], binder))
+                        for changed in [name, *outer_names_changed_by(binder, bindings)]:
+                            bindings.setdefault(changed, []).append((placed[member], binder))
     return bindings
+
+
+def outer_names_changed_by(binder, bindings):
+    """A class's body may change a variable of its module, as by `RATES["a"] = 1`."""
+    path = path_changed_by(binder)
+    return list(names_changed_by(binder, bindings, "")) if path and path[0] in bindings else []
 
 
 def members_of(class_, prefix):
@@ -316,8 +329,17 @@ def nodes_in_scope(statement):
         yield node
         if isinstance(node, ast.comprehension):
             pending += [node.iter, *node.ifs]
-        elif not isinstance(node, (*DEFINITIONS, ast.Lambda)):
+        elif isinstance(node, (*DEFINITIONS, ast.Lambda)):
+            pending += bound_around(node)
+        else:
             pending += reversed(list(ast.iter_child_nodes(node)))
+
+
+def bound_around(definition):
+    """Yields the target of each `:=` in the decorators, defaults or bases, which run outside it."""
+    for child in ast.iter_child_nodes(definition):
+        if child is not definition.body and not isinstance(child, ast.stmt):
+            yield from (each.target for each in nodes_in_scope(child) if type(each) is ast.NamedExpr)
 
 
 def names_bound_by(node):
@@ -343,13 +365,28 @@ def names_bound_by(node):
 
 
 def names_changed_by(node, bindings, prefix):
-    """Yields the x of a change to `x.a`, and x.a too if x is a class."""
+    """Yields what a node changes, apart from the names that it binds."""
     if path := path_changed_by(node):
+        # This is the x of a change to `x.a`, and x.a too if x is a class.
         name, *attributes = path
         yield name
         while attributes and prefix + name + HEADER in bindings:
             name += "." + attributes.pop(0)
             yield name
+    elif isinstance(node, ast.Name) and is_stored(node) and prefix + node.id + HEADER in bindings:
+        yield node.id + HEADER  # `Pump = wrap(Pump)` does what a decorator would.
+    elif isinstance(node, FUNCTIONS):
+        for name in registered_with(node):
+            if any(isinstance(binder, FUNCTIONS) for _, binder in bindings.get(prefix + name, [])):
+                yield name
+
+
+def registered_with(function):
+    """Yields the f of each `@f.register`, which adds a body to a `singledispatch` function."""
+    for decorator in function.decorator_list:
+        match callee_of(decorator):
+            case ast.Attribute(value=ast.Name(id=name), attr="register"):
+                yield name
 
 
 def path_changed_by(node):
