@@ -438,3 +438,14 @@ table Further | source: Str {
 test "changing a further statement that defines a covered name reopens the review" {
   expect not reopened_by([("a.py", each(Further.all).source)], "111", "999").is_empty()
 }
+
+test "a shared test has the fixture of the file that inherits it" {
+  expect reopened_by(
+    [
+      ("tests/shared.py", "class B:\n def test_f(self, pump): pass  # @req A-1"),
+      ("tests/test_a.py", "import shared\n@fixture\ndef pump(): 111\nclass T(shared.B): pass"),
+    ],
+    "111",
+    "999",
+  ) == ["changed: test helper tests/test_a.py::pump"]
+}
