@@ -449,3 +449,41 @@ test "a shared test has the fixture of the file that inherits it" {
     "999",
   ) == ["changed: test helper tests/test_a.py::pump"]
 }
+
+// Each way for tests/test_a.py to run the tests in test/shared.py, which are named NAME.
+table Sharing | source: Str {
+  imported    | "from shared import NAME"
+  renamed     | "from shared import NAME as test_other"
+  star        | "from shared import *"
+  passed_on   | "from suite import *"
+  inherited   | "import shared\nclass Own(shared.NAME): pass"
+  heirs_heir  | "from heirs import Heir"
+}
+
+test "a test has the fixtures of every file that runs it, and of no other" {
+  sharing = each(Sharing.all)
+  home = each(Home.all)
+  (name, shared) = each(
+    ("test_f", "def test_f(pump): pass  # @req A-1"),
+    ("T", "class T:\n @usefixtures('pump')\n def test_f(self): pass  # @req A-1"),
+    ("T", "class T:  # @req A-1\n def test_f(self, pump): pass"),
+  )
+  if name != "T" and sharing is :inherited | :heirs_heir { return }  // It's no class.
+  setup = home.source.replace("NAME", "pump")
+  runner = sharing.source.replace("NAME", name)
+  source = if home.file == "tests/test_a.py" { "{setup}\n{runner}" } else { runner }
+  kit = Declaration.plain.source
+  files: List<(Str, Str)> = [
+    (home.file, setup),
+    ("tests/test_a.py", source),
+    ("test/shared.py", shared),
+    ("test/suite.py", "from shared import *"),
+    ("test/heirs.py", "import shared\nclass Heir(shared.T): pass"),
+    ("lib/kit.py", kit),
+    ("lib/__init__.py", "from .kit import *"),
+    ("lib/listing.py", if home == :plugins_plugin { "pytest_plugins = ['lib.kit']" } else { "" }),
+    ("tests/other/test_b.py", "import shared\nfrom lib.listing import *"),
+    ("tests/other/conftest.py", kit),
+  ]
+  expect reopened_by(files, "111", "999") == ["changed: test helper lib/kit.py::pump"]
+}
