@@ -36,7 +36,7 @@
 - A function, a class or a fixture that only a helper names doesn't count. Tag it to have it covered.
 - A class that's named counts whole, with its bases and its metaclass, and so does a module that's used as a value. A method has its class's decorators, constructors and test setup.
 - A test asks for a fixture by a parameter, by `getfixturevalue`, or by a `usefixtures` mark on itself, its classes or its file. A tagged class also asks for those of the tests that it inherits.
-- A fixture goes by its `name=`, or else by its own name. It may be in the test's classes, its file, a conftest.py above it, or a file that any `pytest_plugins` lists. One that another overrides counts too.
+- A fixture goes by its `name=`, or else by its own name. It may be in the test's classes, its file, a conftest.py above it, or a file that any `pytest_plugins` lists. One that another overrides counts too. A test's file is also any that inherits it, and any test file that imports it.
 - `thing.check()` on a value of unknown type counts every method named check, apart from the tests' fakes when it's in product code. So does `self.check()` in a class whose base a function of the project makes.
 - `super().check()` also counts the other bases of any class that inherits this one.
 - Not seen are installed libraries, names in strings (even in a quoted annotation), autouse fixtures, the submodules of a package that's used as a value, and changes that other functions or modules make to a global.

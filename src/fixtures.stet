@@ -1,17 +1,21 @@
 // Finds the pytest fixtures that go by a name.
 import graph
-import ./codebase { Codebase, Site }
+import ./codebase { Codebase, Site, Target }
 import ./python { Import, Origin, Pytest, Reference }
+import ./testing
 
 pub type Fixtures {
-  declared: Map<Text, List<Site>> = Map(),  // By the name in `fixture(name=...)`.
+  declared: Map<Text, List<Site>> = Map(),     // By the name in `fixture(name=...)`.
   imported_as: Map<Text, List<Text>> = Map(),  // Has b under a, for `from m import a as b`.
+  // The test files' imports, by what they import, or "*".
+  importers: Map<Text, List<Site>> = Map(),
   plugins: List<List<Text>> = [],  // Whichever file lists a plugin, it serves every test.
 }
 
 pub fn Fixtures.new(code: Codebase) -> Fixtures {
   var index = Fixtures {}
   for file, definitions in code.files {
+    is_test_file = testing.is_test_file(file, definitions)
     for name, definition in definitions {
       for path in definition.pytest.plugins { index.plugins.push_unique(path) }
       for declared in definition.pytest.declared {
@@ -19,6 +23,10 @@ pub fn Fixtures.new(code: Codebase) -> Fixtures {
       }
 
       for source in definition.imports {
+        if is_test_file and not name.has('.') {
+          index.importers.get_or_insert(source.name else name, []).push(Site { file, name })
+        }
+
         if source.name is some(original) and original != name {
           index.imported_as.get_or_insert(original, []).push_unique(name)
         }
@@ -27,6 +35,21 @@ pub fn Fixtures.new(code: Codebase) -> Fixtures {
   }
 
   index
+}
+
+// Returns the file of a test or its class, and each test file that imports it, and so runs it too.
+pub fn Fixtures.files_with(self, code: Codebase, test: Site) -> List<Text> {
+  var files: List<Text> = [test.file]
+  for name in graph.reachable([test.name], known => @imported_as.get(known) else []) {
+    for site in (@importers.get(name) else []) + (@importers.get("*") else []) {
+      attributes: List<Text> = if site.name == "*" { [name] } else { [] }
+      if code.imported_by(Target { site, attributes }).any(target => target.site == test) {
+        files.push_unique(site.file)
+      }
+    }
+  }
+
+  files
 }
 
 // Returns a test's own file, and each conftest.py that may be above it.

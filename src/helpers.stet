@@ -314,6 +314,7 @@ fn Finder.top_level(self, file: Str, name: Str) -> List<Site> {
 fn Finder.fixtures_for(self, user: Site) -> List<Site> {
   if not @test_files.has(user.file) { return [] }
   classes = @test_classes(user)
+  files = @files_running(user)
 
   // A class runs the tests that it inherits.
   askers: List<Site> = @ancestors.get(user) else [user]
@@ -325,13 +326,20 @@ fn Finder.fixtures_for(self, user: Site) -> List<Site> {
   }
 
   // A mark may be kept in a variable.
-  marked = graph.reachable(askers + @marks_around(user, classes), site => {
+  marked = graph.reachable(askers + @marks_around(user, classes, files), site => {
     @only_constants(@named_by(site))
   })
 
   for site in marked { names.extend(@code.at(site).pytest.requested) }
 
-  names.keys().flat_map(name => @fixtures.find(@code, user.file, classes, name))
+  files.flat_map(file => names.keys().flat_map(name => @fixtures.find(@code, file, classes, name)))
+}
+
+// A test has the fixtures of whichever file runs it, which may be one that inherits or imports it.
+fn Finder.files_running(self, user: Site) -> List<Text> {
+  holders = (user.owners() + [user]).flat_map(site => @descendants.get(site) else [site])
+  outermost = Set.of(holders.map(site => site.owners().first() else site)).keys()
+  Set.of(outermost.flat_map(site => @fixtures.files_with(@code, site))).keys()
 }
 
 // Returns the classes whose marks and fixtures may apply to a test.
@@ -340,11 +348,11 @@ fn Finder.test_classes(self, user: Site) -> List<Site> {
   own + user.owners().flat_map(class => @family(class))
 }
 
-// Returns what holds the marks of a test's classes and file. They don't apply to other functions.
-fn Finder.marks_around(self, user: Site, classes: [Site]) -> List<Site> {
+// Returns what holds the marks of a test's classes and files. They don't apply to other functions.
+fn Finder.marks_around(self, user: Site, classes: [Site], files: [Text]) -> List<Site> {
   definition = @code.at(user)
   if definition.kind == :function and not testing.is_test_function(definition) { return [] }
-  @top_level(user.file, "pytestmark")
+  files.flat_map(file => @top_level(file, "pytestmark"))
     + @members(user, classes, ["pytestmark"])
     + @members(user, classes, ["<class>"])
 }
