@@ -31,7 +31,7 @@
 - A tag in a nested function belongs to the outer one. A tag that's on no function or class, or lacks a name, is a problem.
 - A test file is a conftest.py, is below a folder named test or tests, or is named test*.py or *_test.py and has a test. A test is a function there whose name starts with "test" and that isn't a fixture, or a class that has one. Anything else that's tagged there is reviewed, but is neither code nor a test.
 - A direct helper is any function, class, constant or import of the project that a tagged definition names. Where Python leaves that in doubt, every candidate counts, since a needless review does less harm than a missed one.
-- A constant is a variable of a module or a class, even if a function or a class also has its name. Whatever a review covers, it also covers the constants named there, the imports that lead to them, and all that they're made from. A class names its own variables, and what its body imports is among them.
+- A constant is a variable of a module or a class. A class whose name is also assigned to is one, and so is a function whose name always is, as by `limit = limit()`. Whatever a review covers, it also covers the constants named there, the imports that lead to them, and all that they're made from. A class names its own variables, and what its body imports is among them.
 - An enum's `auto()` member is made from its whole class. Where the order of bases, or a variable, chooses among inherited constants of one name, the first lines of those classes count too.
 - A function, a class or a fixture that only a helper names doesn't count. Tag it to have it covered.
 - A class that's named counts whole, with its bases and its metaclass, and so does a module that's used as a value. A method has its class's decorators, constructors and test setup.

@@ -176,7 +176,7 @@ def definitions_in(tree):
         yield Definition(
             name,
             kind,
-            is_constant=is_constant(kind, nodes),
+            is_constant=is_constant(kind, bindings),
             logic=logic,
             # An import doesn't depend on a flag that's set beside it in a `try`.
             references=[
@@ -231,10 +231,13 @@ def kind_of(name, nodes):
     return Kind.imported if is_import else Kind.variable
 
 
-def is_constant(kind, nodes):
-    if kind in (Kind.function, Kind.class_):
-        return any(isinstance(node, ast.Name) and is_stored(node) for node in nodes)
-    return kind == Kind.variable and not is_called_module(nodes)
+def is_constant(kind, bindings):
+    assignments = [each for each, node in bindings if isinstance(node, ast.Name) and is_stored(node)]
+    if kind == Kind.function:  # One that only has a fallback, as under `except`, is still a function.
+        return any(isinstance(each, (ast.Assign, ast.AnnAssign)) for each in assignments)
+    if kind == Kind.class_:
+        return bool(assignments)
+    return kind == Kind.variable and not is_called_module(node for _, node in bindings)
 
 
 def is_called_module(nodes):
@@ -477,7 +480,7 @@ class Module:
         """Yields each name that's read as a statement runs, even by what it calls, and where."""
         for node in nodes_run_by(statement):
             match node:
-                case ast.Name(id=name):
+                case ast.Name(id=name, ctx=ast.Load()) | ast.AugAssign(target=ast.Name(id=name)):
                     yield name, place_of(node)
                 case ast.Call(func=callee) if path := path_to(callee, []):
                     for _, binder in self.bindings.get(path[0], []):

@@ -13,7 +13,7 @@ pub data Definition {
   name: Name,
   kind: Kind,
   // True of any variable but a module that's only imported and called, as by `logging.disable()`.
-  // It's also true of a function or a class whose name is assigned to.
+  // It's also true of a class whose name is assigned to, and a function whose name always is.
   is_constant: Bool,
   // Every statement that binds or changes the name, in a form that doesn't depend on layout.
   logic: Text,

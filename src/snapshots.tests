@@ -139,6 +139,7 @@ test "a function, a class or a library that only a helper names isn't covered, n
     "from limits import Limits as it",
     "from api import *",
     "import logging as it\nit.basicConfig()",
+    "try:\n def it(): pass\nexcept ImportError: it = None",
   )
   source = "{setup}\n{route.source}"
   api = "from limits import far as it"
@@ -406,6 +407,7 @@ test "moving code reopens nothing, unless it crosses a change to what it reads" 
     "def g(n: PER_KG) -> PER_KG: return PER_KG",
     "g = lambda: PER_KG",
     "g: PER_KG = 1",
+    "class g: PER_KG = 3",
     "class g:\n def h(self): PER_KG",
   )
   start = "PER_KG = 2\ndef f(): g  # @req A-1\n"
