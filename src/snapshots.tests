@@ -489,3 +489,13 @@ test "a test has the fixtures of every file that runs it, and of no other" {
   ]
   expect reopened_by(files, "111", "999") == ["changed: test helper lib/kit.py::pump"]
 }
+
+test "changing the cases in a class's pytestmark reopens its tests' reviews" {
+  source = """
+    class T:
+        pytestmark = parametrize("dose", [111])
+        def test_f(self, dose): pass  # @req A-1
+    """
+  expect reopened_by([("tests/a.py", source)], "111", "999")
+    == ["changed: test helper tests/a.py::T.pytestmark"]
+}
