@@ -185,6 +185,8 @@ table Request    | source: Str {
   class_variable | "class T:\n pytestmark = MARK\n def test_f(self): pass  # @req A-1"
   base_mark      | "@MARK\nclass B: pass\nclass T(B):\n def test_f(self): pass  # @req A-1"
   outer_mark     | "@MARK\nclass O:\n class T:\n  def test_f(self): pass  # @req A-1"
+  base_variable  | "class B: pytestmark = MARK\nclass T(B):\n def test_f(self): pass  # @req A-1"
+  outer_variable | "class O:\n pytestmark = MARK\n class T:  # @req A-1\n  def test_f(self): pass"
   tagged_class   | "class T:  # @req A-1\n @MARK\n def test_f(self): pass"
   inherited_test | "class B:\n def test_f(self, pump): pass\nclass T(B): pass  # @req A-1"
   lookup         | "def test_f(request): request.getfixturevalue('pump')  # @req A-1"
@@ -212,6 +214,12 @@ test "changing a fixture that a tagged test asks for by name reopens the review"
     ("tests/other/conftest.py", kit),  // This one is out of the test's reach.
   ]
   expect reopened_by(files, "111", "999") == ["changed: test helper lib/kit.py::{declaration.name}"]
+}
+
+test "changing a mark that applies to a tagged test reopens the review, wherever the mark is" {
+  marked = Request.all.filter(request => request.source.contains("MARK"))
+  source = each(marked).source.replace("MARK", "pytest.mark.skipif(VERSION > 111)")
+  expect not reopened_by([("tests/a.py", source)], "111", "999").is_empty()
 }
 
 test "a fixture brings its constants, but not its own fixtures" {
