@@ -162,6 +162,13 @@ fn Finder.implied_for(self, user: Site) -> List<Site> {
     }
   }
 
+  // A test also has the marks of each class around it.
+  if @test_files.has(user.file) {
+    for class in user.owners().flat_map(owner => @ancestors[owner]) {
+      sites.extend([class.member("<class>"), class.member("pytestmark")])
+    }
+  }
+
   sites.filter(site => @code.has(site))
 }
 
