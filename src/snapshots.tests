@@ -507,3 +507,12 @@ test "changing the cases in a class's pytestmark reopens its tests' reviews" {
   expect reopened_by([("tests/a.py", source)], "111", "999")
     == ["changed: test helper tests/a.py::T.pytestmark"]
 }
+
+test "a type that's named in quotes is reviewed" {
+  source = "if TYPE_CHECKING: from units import Dose\ndef f(dose: 'Dose'): pass  # @req A-1"
+  expect reopened_by(
+    [("a.py", source), ("units.py", "Dose = Annotated[int, Le(111)]")],
+    "111",
+    "999",
+  ) == ["changed: code helper units.py::Dose"]
+}
