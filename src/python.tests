@@ -149,6 +149,28 @@ test "a local name hides the module's, but only where Python says so" {
   expect references("def f(): return [n.run() for n in n]") == ["?.run", "n", "n.run"]
 }
 
+test "an annotation refers to the same names, with or without quotes" {
+  place = each(
+    "def f(a: IT): pass",
+    "def f(*a: IT): pass",
+    "async def f() -> IT: pass",
+    "def f():\n a: IT = 1",
+    "class C:\n a: IT",
+    "a: IT = 1",
+  )
+  (plain, quoted) = each(
+    ("m.A", "' m.A'"),
+    ("list[A]", "list['A']"),
+    ("A | list[B]", `"A | list['B']"`),
+    ("Call[[A], B]", "Call[['A'], 'B']"),
+    ("Literal[1]", "Literal['A']"),
+    ("Annotated[A, 1]", "Annotated['A', 'B']"),
+    ("Field(1)", "Field('A')"),
+    ("1", "'in mg, at most'"),
+  )
+  expect references(place.replace("IT", quoted)) == references(place.replace("IT", plain))
+}
+
 test "a function's own imports are followed" {
   expect references("def f():\n from ..a.b import c as d\n d.e()") == ["<2 a.b c>.e"]
   expect references("def f():\n import a.b\n a.b.c()") == ["<0 a ->.b.c"]
