@@ -39,7 +39,7 @@
 - A fixture goes by its `name=`, or else by its own name. It may be in the test's classes, its file, a conftest.py above it, or a file that any `pytest_plugins` lists. One that another overrides counts too. A test's file is also any that inherits it, and any test file that imports it.
 - `thing.check()` on a value of unknown type counts every method named check, apart from the tests' fakes when it's in product code. So does `self.check()` in a class whose base a function of the project makes.
 - `super().check()` also counts the other bases of any class that inherits this one.
-- Not seen are installed libraries, names in strings (even in a quoted annotation), autouse fixtures, the submodules of a package that's used as a value, and changes that other functions or modules make to a global.
+- Not seen are installed libraries, names in strings other than annotations, autouse fixtures, the submodules of a package that's used as a value, and changes that other functions or modules make to a global.
 - A file changes its own variable by assigning to it or a part of it, or by a statement that only calls its method. A change through another name, or by a call whose result is used, as in `last = LIMITS.pop()`, isn't seen.
 - Hidden files and folders, and virtual environments, aren't read.
 - A Python file that can't be parsed is a problem, and so is a symbolic link that may lead to code. Either blocks approvals until it's mended or skipped. A broken file's tags are still checked for unknown requirements.

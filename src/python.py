@@ -686,3 +686,25 @@ def children_with_scopes(node, scope):
     # Only a definition's body is in its scope. Its decorators, defaults and bases are outside.
     for child in ast.iter_child_nodes(node):
         yield child, inner if isinstance(child, ast.stmt) else scope
+    if annotation := getattr(node, "annotation", None) or getattr(node, "returns", None):
+        yield from ((quoted, scope) for quoted in quoted_types_in(annotation))
+
+
+def quoted_types_in(annotation):
+    """Parses the strings that stand for types, such as the one in `list["Dose"]`."""
+    match annotation:
+        case ast.Constant(value=str(text)):
+            try:
+                parts = [ast.parse(text.strip(), mode="eval").body]
+            except UNREADABLE:
+                return  # An annotation may be prose.
+            yield from parts
+        case ast.Subscript(value=generic, slice=inner) if last_name(generic, {}) != "Literal":
+            has_remarks = last_name(generic, {}) == "Annotated" and isinstance(inner, ast.Tuple)
+            parts = inner.elts[:1] if has_remarks else [inner]
+        case ast.Tuple() | ast.List() | ast.BinOp():
+            parts = ast.iter_child_nodes(annotation)
+        case _:
+            return
+    for part in parts:
+        yield from quoted_types_in(part)
