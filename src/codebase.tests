@@ -42,6 +42,11 @@ test "the project may be a package itself" {
     == ["dose.py::limit"]
 }
 
+test "the project may be a package inside another" {
+  expect functions_used("from acme.pump.dose import limit\ndef f(): limit()", folder: "")
+    == ["dose.py::limit"]
+}
+
 test "a function may have its module's name" {
   expect functions_used("from pump import alarm\ndef f(): alarm()").has("src/pump/alarm.py::alarm")
 }
