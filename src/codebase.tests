@@ -47,6 +47,30 @@ test "the project may be a package inside another" {
     == ["dose.py::limit"]
 }
 
+type Depth = Int where 0 <= it <= 3
+
+test "an import leads to its module, wherever above it the project begins" (
+  depth: Depth,
+  has_init: Bool,
+) {
+  folder = ["acme/", "devices/", "pump/"][depth..].join("")
+  for source in [
+    "from acme.devices.pump.dose import limit\ndef f(): limit()",
+    "from acme.devices.pump import dose\ndef f(): dose.limit()",
+    "import acme.devices.pump.dose as d\ndef f(): d.limit()",
+    "import acme.devices.pump.dose\ndef f(): acme.devices.pump.dose.limit()",
+  ] {
+    (user, dose) = ("{folder}user.py", "{folder}dose.py")
+    var files: List<(Str, Str)> = [(user, source), (dose, "def limit(): pass")]
+    if has_init { files.push(("__init__.py", "")) }
+    codebase = Codebase(samples.outlines(files))
+    references = codebase.at(Site { file: user, name: "f" }).references
+    expect references
+      .flat_map(each => codebase.resolve(user, each))
+      .any(target => target.site == Site { file: dose, name: "limit" })
+  }
+}
+
 test "a function may have its module's name" {
   expect functions_used("from pump import alarm\ndef f(): alarm()").has("src/pump/alarm.py::alarm")
 }
