@@ -34,6 +34,7 @@
 - A constant is a variable of a module or a class. A class whose name is also assigned to is one, and so is a function whose name always is, as by `limit = limit()`. Whatever a review covers, it also covers the constants named there, the imports that lead to them, and all that they're made from. A class names its own variables, and what its body imports is among them.
 - An enum's `auto()` member is made from its whole class. Where the order of bases, or a variable, chooses among inherited constants of one name, the first lines of those classes count too.
 - A function, a class or a fixture that only a helper names doesn't count. Tag it to have it covered.
+- An import may mean any module whose path ends that way. The project's folder may also be a package at any depth, so `from acme.pump.dose import MAX` may mean its dose.py.
 - A class that's named counts whole, with its bases and its metaclass, and so does a module that's used as a value. A method has its class's decorators, constructors and test setup. A test has the marks of its file, of each class around it and of their bases.
 - A test asks for a fixture by a parameter, by `getfixturevalue`, or by a `usefixtures` mark on itself, its classes or its file. A tagged class also asks for those of the tests that it inherits.
 - A fixture goes by its `name=`, or else by its own name. It may be in the test's classes, its file, a conftest.py above it, or a file that any `pytest_plugins` lists. One that another overrides counts too. A test's file is also any that inherits it, and any test file that imports it.

@@ -201,21 +201,35 @@ fn Codebase.follow_imports(self, target: Target) -> List<Lookup> {
 
 fn Codebase.follow(self, file: Str, source: Import, attributes: [Text]) -> List<Lookup> {
   name: List<Text> = if source.name is some(imported) { [imported] } else { [] }
-  @modules_named(file, source).map(module => Lookup { module, attributes: name + attributes })
+  wanted = name + attributes
+  lookups = @modules_named(file, source).map(module => Lookup { module, attributes: wanted })
+  may_begin_above = source.level == 0 and (lookups.is_empty() or @files.has("__init__.py"))
+  if may_begin_above { lookups + @from_above(source.path, wanted) } else { lookups }
 }
 
 fn Codebase.modules_named(self, file: Str, source: Import) -> List<Text> {
-  if source.level > 0 {
-    parts: List<Text> = file.split('/').map(part => part)
-    depth = Size.of(parts.size - source.level) else return []  // It's above the project.
-    return [(parts[..depth] + source.path).join("/")]
+  if source.level == 0 { return @modules_by_ending.get(source.path.join("/")) else [] }
+  parts: List<Text> = file.split('/').map(part => part)
+  depth = Size.of(parts.size - source.level) else return []  // It's above the project.
+  [(parts[..depth] + source.path).join("/")]
+}
+
+// The project's folder may itself be a package, anywhere along a name such as `acme.pump.dose.MAX`.
+// Unless it has an __init__.py, both a module and a name in it have to match, so that a library's
+// `unittest.main` isn't taken for main.py.
+fn Codebase.from_above(self, path: [Text], attributes: [Text]) -> List<Lookup> {
+  var lookups = List<Lookup>()
+  for start in 1..=path.size {
+    if @files.has("__init__.py") or path.size - start + attributes.size >= 2 {
+      lookups.push(Lookup { module: path[start..].join("/"), attributes })
+    }
   }
 
-  var modules: List<Text> = @modules_by_ending.get(source.path.join("/")) else []
+  for start in 1..attributes.size - 1 {
+    lookups.push(Lookup { module: "", attributes: attributes[start..] })
+  }
 
-  // The project's folder may itself be the package that the import begins with.
-  if @files.has("__init__.py") { modules.push(source.path[1..].join("/")) }
-  modules
+  lookups
 }
 
 fn module_of(file: Str) -> Str {

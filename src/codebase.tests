@@ -84,3 +84,9 @@ test "an import from outside the project leads nowhere" {
   module = each("numpy", ".....dose")
   expect functions_used("from {module} import limit\ndef f(): limit()") == []
 }
+
+test "a library's function isn't taken for the project's module of that name" {
+  codebase = Codebase(samples.outlines([("a.py", "import unittest"), ("main.py", "x = 1")]))
+  reference = Reference { origin: :top_level("unittest"), attributes: ["main"] }
+  expect codebase.resolve("a.py", reference).map(target => target.site.file) == ["a.py"]
+}
