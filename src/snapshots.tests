@@ -516,3 +516,8 @@ test "a type that's named in quotes is reviewed" {
     "999",
   ) == ["changed: code helper units.py::Dose"]
 }
+
+test "sorting the imports inside a tagged function reopens nothing" {
+  source = "def f():  # @req A-1\n from units import Rate, Dose\n return Dose, Rate"
+  expect reopened_by([("a.py", source)], "Rate, Dose", "Dose, Rate") == []
+}
