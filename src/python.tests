@@ -47,27 +47,31 @@ test "reformatting leaves the logic alone" {
   expect logic(case.before) == logic(case.after)
 }
 
-table Rewrite  | before: Str                               | after: Str {
-  operator     | "def f(a): return a < 5"                  | "def f(a): return a <= 5"
-  indentation  | "def f(a):\n if a:\n  g()\n h()"          | "def f(a):\n if a:\n  g()\n  h()"
-  brackets     | "x = (a + b) * c"                         | "x = a + b * c"
-  number_type  | "x = 1"                                   | "x = 1.0"
-  string_space | "x = 'a b'"                               | "x = 'a  b'"
-  argument     | "def f(a=1): pass"                        | "def f(a=2): pass"
-  decorator    | "def f(): pass"                           | "@skip\ndef f(): pass"
-  condition    | "if a:\n def f(): pass"                   | "if not a:\n def f(): pass"
-  rebinding    | "def f(): pass"                           | "def f(): pass\nf = g"
-  item         | "x = \{}\nx['a'] = 1"                     | "x = \{}\nx['a'] = 2"
-  repetition   | "x = []\nx.append(1)"                     | "x = []\nx.append(1)\nx.append(1)"
-  imported     | "from math import floor as r"             | "from math import ceil as r"
-  branch       | "if a: import m"                          | "if a: pass\nelse: import m"
-  fallback     | "if a: import m\nelse: m = 1"             | "if a: import m\nelse: m = 2"
-  last_import  | "if a: import m as x, n as x"             | "if a: import n as x, m as x"
-  in_condition | "if x := 1: import m"                     | "if x := 2: import m"
-  try_order    | "try: import m, n\nexcept: pass"          | "try: import n, m\nexcept: pass"
-  try_in_if    | "if a:\n try: import m, n\n except: pass" | "if a:\n try: import n, m\n except: pass"
-  if_in_try    | "try:\n if a: import m, n\nexcept: pass"  | "try:\n if a: import n, m\nexcept: pass"
-  unwritable   | "x = f'\{\"\u{1}\"}'"                     | "x = f'\{\"\u{2}\"}'"
+table Rewrite  | before: Str                                   | after: Str {
+  operator     | "def f(a): return a < 5"                      | "def f(a): return a <= 5"
+  indentation  | "def f(a):\n if a:\n  g()\n h()"              | "def f(a):\n if a:\n  g()\n  h()"
+  brackets     | "x = (a + b) * c"                             | "x = a + b * c"
+  number_type  | "x = 1"                                       | "x = 1.0"
+  string_space | "x = 'a b'"                                   | "x = 'a  b'"
+  argument     | "def f(a=1): pass"                            | "def f(a=2): pass"
+  decorator    | "def f(): pass"                               | "@skip\ndef f(): pass"
+  condition    | "if a:\n def f(): pass"                       | "if not a:\n def f(): pass"
+  rebinding    | "def f(): pass"                               | "def f(): pass\nf = g"
+  item         | "x = \{}\nx['a'] = 1"                         | "x = \{}\nx['a'] = 2"
+  repetition   | "x = []\nx.append(1)"                         | "x = []\nx.append(1)\nx.append(1)"
+  imported     | "from math import floor as r"                 | "from math import ceil as r"
+  branch       | "if a: import m"                              | "if a: pass\nelse: import m"
+  fallback     | "if a: import m\nelse: m = 1"                 | "if a: import m\nelse: m = 2"
+  last_import  | "if a: import m as x, n as x"                 | "if a: import n as x, m as x"
+  in_condition | "if x := 1: import m"                         | "if x := 2: import m"
+  try_order    | "try: import m, n\nexcept: pass"              | "try: import n, m\nexcept: pass"
+  try_in_if    | "if a:\n try: import m, n\n except: pass"     | "if a:\n try: import n, m\n except: pass"
+  if_in_try    | "try:\n if a: import m, n\nexcept: pass"      | "try:\n if a: import n, m\nexcept: pass"
+  inner_try    | "def f():\n try: import m, n\n finally: pass" | "def f():\n try: import n, m\n finally: pass"
+  inner_last   | "def f(): import m as x, n as x"              | "def f(): import n as x, m as x"
+  inner_source | "def f(): from m import a; from n import b"   | "def f(): from m import b; from n import a"
+  inner_across | "def f(): import m; g(); import n"            | "def f(): import n; g(); import m"
+  unwritable   | "x = f'\{\"\u{1}\"}'"                         | "x = f'\{\"\u{2}\"}'"
 }
 
 test "any other change shows in the logic" {

@@ -1,3 +1,4 @@
+import random
 import ./links
 import ./samples
 
@@ -274,6 +275,35 @@ test "rearranging the imports under an `if` reopens nothing" (before: Neighbors,
     + after.map(each => each.line)
   for branch in Branch.all {
     expect reopened_by([("a.py", branch.code())], own_imports, lines.join("; ")) == []
+  }
+}
+
+// Each other place for imports that aren't under a `try`.
+table Block   | source: Str {
+  module      | "IMPORTS\ndef f(): Dose, units  # @req A-1"
+  function    | "def f():  # @req A-1\n IMPORTS\n return Dose"
+  helper      | "def g():\n if A: IMPORTS\ndef f(): g()  # @req A-1"
+  class       | "class C:  # @req A-1\n IMPORTS"
+  method      | "class C:\n def f(self):  # @req A-1\n  with A: IMPORTS"
+  defined_try | "try:\n def f(): IMPORTS  # @req A-1\nfinally: pass"
+}
+
+test "imports may be sorted, split, joined or repeated in any block" (
+  neighbors: Neighbors,
+  seed: u64,
+) {
+  joined = ([own_imports[..]] + neighbors.map(each => each.line)).join("; ")
+  var singles = List<Text>()
+  for statement in joined.split_text("; ") {
+    (start, some(names)) = statement.cut_text("import ") else panic("expected an import")
+    for name in names.split_text(", ") { singles.push_unique("{start}import {name}") }
+  }
+
+  var rng = random.new(seed)
+  rng.shuffle(edit singles)
+  for block in Block.all {
+    source = block.source.replace("IMPORTS", joined)
+    expect reopened_by([("a.py", source)], joined, singles.join("; ")) == []
   }
 }
 
