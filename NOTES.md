@@ -24,7 +24,7 @@
 - For a name that a module imports under an `if`, what counts is its own import, the conditions above it and its branch. Anything else under an `if` counts with the whole `if`, less those imports. A member of a class there has the conditions above its class, apart from any inside a `try` or another kind of block.
 - A statement such as `Pump.check = other` is part of that member, in the file that defines the class. `Pump = wrap(Pump)` counts as its decorators do, and a function under `@check.register` is part of the function check, in that file.
 - Moving a statement counts only if it crosses another that changes the same name, or one that it reads. A copy then has a line such as `# Later statements that may change PER_KG: 1`.
-- The order of imports counts under `try`, inside a function or a class, and where two may bind the same name, as two `import *` may. If an `import *` further down brings another of the project's definitions of MAX, a review has both statements in order, as the helper `MAX or *`.
+- Sorting, splitting or joining a run of imports is reformatting, even inside a function or a class. Their order counts under `try`, and where two may bind the same name, as two `import *` may. If an `import *` further down brings another of the project's definitions of MAX, a review has both statements in order, as the helper `MAX or *`.
 - Undoing a change makes the last review current again. A deleted requirement's review stays in reviews.json.
 - A requirement with no children needs tagged code and a tagged test. A parent needs no tags, but does need its own review and complete children.
 - A requirement can be approved while evidence is missing, and stays incomplete and in the queue. The queue has children before their parents.

@@ -5,6 +5,7 @@ import copy
 import functools
 import importlib.util
 import io
+import itertools
 import sys
 import tokenize
 import warnings
@@ -16,6 +17,7 @@ FUNCTIONS = (ast.FunctionDef, ast.AsyncFunctionDef)
 DEFINITIONS = (*FUNCTIONS, ast.ClassDef)
 IMPORTS = (ast.Import, ast.ImportFrom)
 COMPREHENSIONS = (ast.ListComp, ast.SetComp, ast.DictComp, ast.GeneratorExp)
+BLOCKS = ("body", "orelse", "finalbody")
 HEADER = ".<class>"
 
 UNREADABLE = (SyntaxError, ValueError, LookupError, tokenize.TokenError)
@@ -34,6 +36,7 @@ def outline(source):
         tree = ast.parse(text)
         comments = list(comments_in(text, tree)) if any(possible_comments(source)) else []
         remove_formatting(tree)
+        sort_imports(tree)
         return Outline(comments, list(definitions_in(tree)), None)
     except (*UNREADABLE, *TOO_DEEP) as error:
         return Outline(list(possible_comments(source)), [], describe(error))
@@ -127,7 +130,7 @@ def remove_formatting(tree):
         elif isinstance(node, ast.Delete):
             node.targets = list(unpacked(node.targets))  # The brackets of del (a, b).
         elif not isinstance(node, ast.expr):
-            for field in ("body", "orelse", "finalbody"):
+            for field in BLOCKS:
                 if block := getattr(node, field, None):
                     block[:] = [each for each in block if not is_docstring(each)] or [ast.Pass()]
 
@@ -145,6 +148,42 @@ def is_docstring(statement):
         case ast.Expr(value=ast.Constant(value=str())):
             return True
     return False
+
+
+def sort_imports(node, is_under_try=False):
+    """Gives each run of imports one arrangement. Under a `try`, their order can matter."""
+    if isinstance(node, (ast.Try, ast.TryStar, *FUNCTIONS)):
+        is_under_try = not isinstance(node, FUNCTIONS)
+    for field in () if is_under_try else BLOCKS:
+        if block := getattr(node, field, None):
+            runs = itertools.groupby(block, key=lambda statement: isinstance(statement, IMPORTS))
+            runs = [arranged(list(run)) if is_import else list(run) for is_import, run in runs]
+            block[:] = itertools.chain(*runs)
+    for child in ast.iter_child_nodes(node):
+        if not isinstance(child, ast.expr):
+            sort_imports(child, is_under_try)
+
+
+def arranged(imports):
+    """Sorts and joins imports, unless two of them may give one name different meanings."""
+    meanings = {(name, ast.dump(one)) for each in imports for name, one in names_bound_by(each)}
+    names = {name for name, _ in meanings}
+    if "*" in names or len(names) < len(meanings):
+        return imports
+
+    by_source = {}
+    for each in imports:
+        source = (each.level, each.module or "") if isinstance(each, ast.ImportFrom) else ()
+        by_source.setdefault(source, set()).update((one.name, one.asname) for one in each.names)
+
+    statements = []
+    for source, pairs in sorted(by_source.items()):
+        aliases = [ast.alias(*pair) for pair in sorted(pairs, key=lambda it: (it[0], it[1] or ""))]
+        if source:
+            statements.append(ast.ImportFrom(source[1] or None, aliases, source[0]))
+        else:
+            statements += [ast.Import([alias]) for alias in aliases]
+    return [ast.copy_location(statement, imports[0]) for statement in statements]
 
 
 def logic_of(statement):
