@@ -91,6 +91,12 @@ test "a file that can't be parsed says why" {
   expect Python.outline(each("\0", "# coding: runes", "# coding: hex")).error is not none
 }
 
+test "a fixture's name with half a surrogate pair, or a long number, doesn't stop a file's reading" {
+  source: Text =
+    each(`@usefixtures("\ud800")` + "\ndef test_a(): pass", "x = 0x" + "f".repeat(5000))
+  expect Python.outline(source).error is none
+}
+
 table Placement    | source: Str                               | owner: Str? {
   above            | "x = 1\n# @\n# More.\n\ndef f(): pass"    | "f"
   above_decorator  | "# @\n@(\n d\n)\ndef f(): pass"           | "f"
