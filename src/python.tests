@@ -97,6 +97,28 @@ test "a fixture's name with half a surrogate pair, or a long number, doesn't sto
   expect Python.outline(source).error is none
 }
 
+test "any literal can be read, in each place where its value is looked at" {
+  literal: Text = each(
+    `"\udc80a"`,
+    `"\0"`,
+    `""`,
+    `"a:b,."`,
+    `f"\ud800{a}"`,
+    `b"\xff"`,
+    "1e999",
+    "0x" + "f".repeat(5000),
+    "0b" + "1".repeat(20_000),
+  )
+  place = each(
+    "x = IT",
+    "x: IT",
+    "pytest_plugins = [IT]",
+    "@fixture(name=IT)\ndef f(): pass",
+    "def test_a(r): r.getfixturevalue(IT)",
+  )
+  expect Python.outline(place.replace("IT", literal)).error is none
+}
+
 table Placement    | source: Str                               | owner: Str? {
   above            | "x = 1\n# @\n# More.\n\ndef f(): pass"    | "f"
   above_decorator  | "# @\n@(\n d\n)\ndef f(): pass"           | "f"
