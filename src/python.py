@@ -29,6 +29,9 @@ warnings.simplefilter("ignore")
 # Each elif is a level of the tree, and the usual limit is reached after a few hundred.
 sys.setrecursionlimit(5000)
 
+# A copy has each number in decimal, however long it is.
+sys.set_int_max_str_digits(0)
+
 
 def outline(source):
     try:
@@ -618,7 +621,8 @@ def last_name(node, aliases):
 
 def strings_among(nodes):
     values = [node.value for node in nodes if isinstance(node, ast.Constant)]
-    return [value for value in values if isinstance(value, str)]
+    # Half of a surrogate pair can't be passed on as it is.
+    return [each.encode(errors="backslashreplace").decode() for each in values if type(each) is str]
 
 
 # References
