@@ -213,22 +213,22 @@ def definitions_in(tree):
         nodes = [node for _, node in bindings]
         logic = module.logic_of(name, bindings)
         bases = [base for node in nodes for base in bases_of(node)]
-        callees = callees_in([*bases, *values_in(bindings)])
+        callees = callees_in([*bases, *module.values_in(bindings)])
         kind = kind_of(name, nodes)
+        # An import doesn't depend on a flag that's set beside it in a `try`.
+        in_class, reads_only = "." in name, kind == Kind.imported
+        found = (module.references_in(each, in_class, reads_only) for each in statements)
+        references = dict.fromkeys(itertools.chain(*found, numbering_class(name, callees)))
         yield Definition(
             name,
             kind,
             is_constant=is_constant(kind, bindings),
             logic=logic,
-            # An import doesn't depend on a flag that's set beside it in a `try`.
-            references=[
-                *references_in(statements, in_class="." in name, reads_only=kind == Kind.imported),
-                *numbering_class(name, callees),
-            ],
+            references=list(references),
             bases=references_in(bases, in_class=False),
             makers=references_in(callees, in_class=False),
             imports=[import_of(node) for node in nodes if isinstance(node, IMPORTS)],
-            pytest=pytest_facts(name, kind, logic, bindings, aliases),
+            pytest=pytest_facts(module, name, kind, logic, aliases),
         )
     yield from module.precedences()
 
@@ -240,14 +240,11 @@ def bases_of(node):
     return node.bases + [keyword.value for keyword in node.keywords if keyword.arg == "metaclass"]
 
 
-def values_in(bindings):
-    """Yields each expression that's assigned to the name."""
-    binders = {binder for _, binder in bindings}
-    statements = dict.fromkeys(each for each, binder in bindings if isinstance(binder, ast.Name))
-    for node in (node for statement in statements for node in nodes_in_scope(statement)):
-        is_assignment = isinstance(node, (ast.Assign, ast.AnnAssign)) and node.value
-        if is_assignment and not binders.isdisjoint(ast.walk(node)):
-            yield node.value
+def assigned_values(statement):
+    """Maps each node of the assignments in a statement to the expression that's assigned."""
+    nodes = nodes_in_scope(statement)
+    assignments = [each for each in nodes if isinstance(each, (ast.Assign, ast.AnnAssign))]
+    return {part: each.value for each in assignments if each.value for part in ast.walk(each)}
 
 
 def callees_in(expressions):
@@ -274,8 +271,8 @@ def kind_of(name, nodes):
 
 
 def is_constant(kind, bindings):
-    assignments = [each for each, node in bindings if isinstance(node, ast.Name) and is_stored(node)]
-    if kind == Kind.function:  # One that only has a fallback, as under `except`, is still a function.
+    assignments = [each for each, node in bindings if type(node) is ast.Name and is_stored(node)]
+    if kind == Kind.function:  # One that only has a fallback, as under `except`, is no constant.
         return any(isinstance(each, (ast.Assign, ast.AnnAssign)) for each in assignments)
     if kind == Kind.class_:
         return bool(assignments)
@@ -384,7 +381,7 @@ def bound_around(definition):
     """Yields the target of each `:=` in the decorators, defaults or bases, which run outside it."""
     for child in ast.iter_child_nodes(definition):
         if child is not definition.body and not isinstance(child, ast.stmt):
-            yield from (each.target for each in nodes_in_scope(child) if type(each) is ast.NamedExpr)
+            yield from (it.target for it in nodes_in_scope(child) if type(it) is ast.NamedExpr)
 
 
 def names_bound_by(node):
@@ -458,11 +455,11 @@ def path_to(target, attributes):
     return []
 
 
-# Order
+# Modules
 
 
 class Module:
-    """Writes the logic of a module's definitions, with as much of their order as matters."""
+    """Describes a module's definitions, with as much of their order as matters."""
 
     def __init__(self, bindings):
         self.bindings = bindings
@@ -471,7 +468,23 @@ class Module:
             name: sorted(place_of(binder) for binder in dict(reversed(each)).values())
             for name, each in bindings.items()
         }
+        # Every name in a block has the same statement, so each of these is worked out once.
+        self.text_of = functools.cache(logic_of)
+        self.references_in = functools.cache(lambda node, *options: references_in([node], *options))
+        self.assigned_values = functools.cache(assigned_values)
+        self.reads_of = functools.cache(lambda statement: set(self.find_reads(statement)))
+        self.nodes_in = functools.cache(lambda statement: list(nodes_in_scope(statement)))
         self.names_inside = functools.cache(names_inside)
+
+    def own_nodes(self, name):
+        """Yields the nodes that define a name, but none from the definitions beside them."""
+        for statement, node in self.bindings[name]:
+            yield from ast.walk(node) if isinstance(node, DEFINITIONS) else self.nodes_in(statement)
+    def values_in(self, bindings):
+        """Yields each expression that's assigned to the name."""
+        for statement, binder in bindings:
+            if isinstance(binder, ast.Name) and binder in self.assigned_values(statement):
+                yield self.assigned_values(statement)[binder]
 
     def precedences(self):
         """Yields a definition for each name that an `import *` further down may replace."""
@@ -495,7 +508,7 @@ class Module:
         """Both `import a.b` and `import a.c` just bind a, so the second adds nothing."""
         texts = []
         for statement, binder in dict(bindings).items():
-            text = "\n".join([*self.notes_on(name, statement), logic_of(statement)])
+            text = "\n".join([*self.notes_on(name, statement), self.text_of(statement)])
             is_conditional_import = isinstance(statement, ast.If) and isinstance(binder, IMPORTS)
             if not (is_conditional_import and texts[-1:] == [text]):
                 texts.append(text)
@@ -518,7 +531,7 @@ class Module:
                 notes.add(f"# Later statements that may change {read}: {below}")
         return sorted(notes)
 
-    def reads_of(self, statement):
+    def find_reads(self, statement):
         """Yields each name that's read as a statement runs, even by what it calls, and where."""
         for node in nodes_run_by(statement):
             match node:
@@ -560,19 +573,19 @@ def nodes_run_by(statement):
 # Fixtures
 
 
-def pytest_facts(name, kind, logic, bindings, aliases):
-    declared, requested = [], []
+def pytest_facts(module, name, kind, logic, aliases):
+    bindings, declared, requested = module.bindings[name], [], []
     if aliases or "fixture" in logic:  # Searching all the other definitions would be slow.
-        for call in (node for node in own_nodes(bindings) if isinstance(node, ast.Call)):
+        for call in (node for node in module.own_nodes(name) if isinstance(node, ast.Call)):
             callee = last_name(call.func, aliases)
             if callee in ("usefixtures", "getfixturevalue"):
                 requested += strings_among(ast.walk(call))
             elif "fixture" in callee and kind != Kind.class_:
                 declared += strings_among(arg.value for arg in call.keywords if arg.arg == "name")
 
-    listed = strings_among(own_nodes(bindings)) if name == "pytest_plugins" else []
-    plugins = [module.split(".") for text in listed for module in text.split(",")]
-    may_be_unnamed = not declared and may_be_fixture(kind, bindings)
+    listed = strings_among(module.own_nodes(name)) if name == "pytest_plugins" else []
+    plugins = [path.split(".") for text in listed for path in text.split(",")]
+    may_be_unnamed = not declared and may_be_fixture(kind, bindings, module.own_nodes(name))
     return Pytest(is_fixture(bindings, aliases), declared, may_be_unnamed, requested, plugins)
 
 
@@ -586,19 +599,12 @@ def callee_of(decorator):
     return decorator.func if isinstance(decorator, ast.Call) else decorator
 
 
-def may_be_fixture(kind, bindings):
+def may_be_fixture(kind, bindings, nodes):
     if kind == Kind.variable:
-        nodes = own_nodes(bindings)
         return any(isinstance(node, ast.Name) and not is_stored(node) for node in nodes)
     return kind == Kind.function and any(
         not isinstance(binder, FUNCTIONS) or binder.decorator_list for _, binder in bindings
     )
-
-
-def own_nodes(bindings):
-    """Yields the nodes that define a name, but none from the functions and classes beside them."""
-    for statement, node in bindings:
-        yield from ast.walk(node) if isinstance(node, DEFINITIONS) else nodes_in_scope(statement)
 
 
 def fixture_aliases(tree):
