@@ -463,11 +463,7 @@ class Module:
 
     def __init__(self, bindings):
         self.bindings = bindings
-        # Where each statement that binds or changes a name first does so.
-        self.places = {
-            name: sorted(place_of(binder) for binder in dict(reversed(each)).values())
-            for name, each in bindings.items()
-        }
+        self.places = {name: places_of(each) for name, each in bindings.items()}
         # Every name in a block has the same statement, so each of these is worked out once.
         self.text_of = functools.cache(logic_of)
         self.references_in = functools.cache(lambda node, *options: references_in([node], *options))
@@ -490,7 +486,7 @@ class Module:
         """Yields a definition for each name that an `import *` further down may replace."""
         stars = self.bindings.get("*", [])
         for name, bindings in self.bindings.items() if stars else []:
-            if name.isidentifier() and self.places[name][0] < self.places["*"][-1]:
+            if name.isidentifier() and place_of(bindings[0][1]) < self.places["*"][-1]:
                 in_order = sorted(bindings + stars, key=lambda binding: place_of(binding[1]))
                 yield Definition(
                     f"{name} or *",
@@ -540,6 +536,12 @@ class Module:
                 case ast.Call(func=callee) if path := path_to(callee, []):
                     for _, binder in self.bindings.get(path[0], []):
                         yield from ((name, place_of(node)) for name in self.names_inside(binder))
+
+
+def places_of(bindings):
+    """Returns where each statement first sets or changes a name. `del x` gives it no value."""
+    binders = dict(reversed(bindings)).values()
+    return sorted(place_of(it) for it in binders if type(it) is not ast.Name or is_stored(it))
 
 
 def place_of(node):

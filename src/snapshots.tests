@@ -551,3 +551,8 @@ test "sorting the imports inside a tagged function reopens nothing" {
   source = "def f():  # @req A-1\n from units import Rate, Dose\n return Dose, Rate"
   expect reopened_by([("a.py", source)], "Rate, Dose", "Dose, Rate") == []
 }
+
+test "tidying away a name that a constant was made from leaves the constant's copy alone" {
+  source = "import math\nMAX = math.pi\ndef f(): MAX  # @req A-1\ndel math"
+  expect snapshot_of([("a.py", source)]).code.helpers["a.py::MAX"].value == "MAX = math.pi"
+}
