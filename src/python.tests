@@ -67,6 +67,7 @@ table Rewrite  | before: Str                                   | after: Str {
   try_order    | "try: import m, n\nexcept: pass"              | "try: import n, m\nexcept: pass"
   try_in_if    | "if a:\n try: import m, n\n except: pass"     | "if a:\n try: import n, m\n except: pass"
   if_in_try    | "try:\n if a: import m, n\nexcept: pass"      | "try:\n if a: import n, m\nexcept: pass"
+  first_import | "import m as x\ny = x.a\nimport n as x"       | "import k as x\ny = x.a\nimport n as x"
   inner_try    | "def f():\n try: import m, n\n finally: pass" | "def f():\n try: import n, m\n finally: pass"
   inner_last   | "def f(): import m as x, n as x"              | "def f(): import n as x, m as x"
   inner_source | "def f(): from m import a; from n import b"   | "def f(): from m import b; from n import a"
