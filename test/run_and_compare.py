@@ -34,6 +34,11 @@ SHAPES = {
         ],
         ["A", "B"],
     ),
+    "libraries": (
+        ["import math as m"],
+        ["import math as m", "import cmath as m", "import string as m", "A = m.__name__"],
+        ["A"],
+    ),
     "members": (
         ["A = 1", "class K:"],
         [" A = 2", " A += 3", " N_ = A", " N_ = A * 4", " M_ = N_", " if A > 1: M_ = 5"],
