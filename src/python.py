@@ -462,8 +462,8 @@ class Module:
     """Describes a module's definitions, with as much of their order as matters."""
 
     def __init__(self, bindings):
-        self.bindings = bindings
-        self.places = {name: places_of(each) for name, each in bindings.items()}
+        self.bindings = {name: without_repeats(each) for name, each in bindings.items()}
+        self.places = {name: places_of(each) for name, each in self.bindings.items()}
         # Every name in a block has the same statement, so each of these is worked out once.
         self.text_of = functools.cache(logic_of)
         self.references_in = functools.cache(lambda node, *options: references_in([node], *options))
@@ -501,15 +501,13 @@ class Module:
                 )
 
     def logic_of(self, name, bindings):
-        """Both `import a.b` and `import a.c` just bind a, so the second adds nothing."""
+        """A repeated import under an `if` adds nothing, so that its imports can be rearranged."""
         texts = []
         for statement, binder in dict(bindings).items():
             text = "\n".join([*self.notes_on(name, statement), self.text_of(statement)])
             is_conditional_import = isinstance(statement, ast.If) and isinstance(binder, IMPORTS)
             if not (is_conditional_import and texts[-1:] == [text]):
                 texts.append(text)
-        if all(isinstance(statement, ast.Import) for statement, _ in bindings):
-            return texts[-1]
         return "\n".join(texts)
 
     def notes_on(self, name, statement):
@@ -536,6 +534,16 @@ class Module:
                 case ast.Call(func=callee) if path := path_to(callee, []):
                     for _, binder in self.bindings.get(path[0], []):
                         yield from ((name, place_of(node)) for name in self.names_inside(binder))
+
+
+def without_repeats(bindings):
+    """Both `import a.b` and `import a.c` just bind a, so the second adds nothing."""
+    pairs = itertools.pairwise(bindings)
+    return bindings[:1] + [each for last, each in pairs if not is_same_import(last[0], each[0])]
+
+
+def is_same_import(one, other):
+    return type(one) is type(other) is ast.Import and ast.dump(one) == ast.dump(other)
 
 
 def places_of(bindings):
