@@ -22,6 +22,9 @@ pub fn load(root: Path) -> Ledger {
 pub fn save_approvals(root: Path, project: Project, ids: [Text], reviewer: Str, time: Moment) {
   claim never uses files except [io.update]
   claim if succeeds { io.update returned _ }
+  claim before with_approvals(_, found, saved_ids, name, at) {
+    identical(found, project) and saved_ids == ids and name == reviewer and at == time
+  }
 
   io.update("{root}/reviews.json", saved => with_approvals(saved, project, ids, reviewer, time))
 }
@@ -43,6 +46,13 @@ fn with_approvals(
   claim if succeeds and decode(result) returns after {
     every id in ids {
       report.is_approved(project, after.reviews, id) == reviews.has_evidence(project.snapshots[id])
+    }
+  }
+
+  // It's in the name and at the time that were given.
+  claim if succeeds and decode(result) returns after {
+    every id in ids {
+      after.reviews.get(id) is some(review) and review.reviewer == reviewer and review.time == time
     }
   }
 

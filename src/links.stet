@@ -34,8 +34,19 @@ pub spec fn has_tags_of(found: [Tag], outlines: Map<Text, Outline>) -> Bool {
   }
 }
 
+// Whether a comment gives this tag.
+pub spec fn is_tag_of(tag: Tag, outlines: Map<Text, Outline>) -> Bool {
+  outlines.get(tag.file) is some(outline) and any comment in outline.comments {
+    comment.line == tag.line
+      and comment.owner == tag.owner
+      and tags.names_in(comment.text) returns _
+      and tags.names_in(comment.text).has(tag.id)
+  }
+}
+
 pub fn tags_in(outlines: Map<Text, Outline>) -> List<Tag> {
   claim has_tags_of(result, outlines)
+  claim every tag in result { is_tag_of(tag, outlines) }
 
   var found = List<Tag>()
   for file, outline in outlines {

@@ -19,6 +19,19 @@ pub type Project {
   claim every id, requirement in @catalog {
     @snapshots.get(id) is some(now) and is_copy_of(now, id, requirement, @tags, @finder)
   }
+  claim every id, _ in @catalog {
+    @snapshots.get(id) is some(now) and has_own_evidence(now, id, @tags, @finder)
+  }
+
+// Whether a snapshot has evidence of code, and of a test, only if its own id is tagged on one.
+pub spec fn has_own_evidence(snapshot: Snapshot, id: Text, tags: [Tag], finder: Finder) -> Bool {
+  (snapshot.code.tagged.is_empty() or any tag in tags {
+    tag.id == id and tag.site() is some(site) and not finder.test_files.has(site.file)
+  })
+    and (snapshot.tests.tagged.is_empty() or any tag in tags {
+      tag.id == id and tag.site() is some(site) and snapshots.is_test(site, finder)
+    })
+}
 
 // Whether a snapshot has a requirement's wording and children, each definition that's tagged with
 // its id, and their helpers.
@@ -47,6 +60,10 @@ pub fn Project.new(take catalog: Catalog, outlines: Map<Text, Outline>) -> Proje
     if outline.error is some(reason) { result.unreadable.has(:unreadable(file, reason)) }
   }
 
+  // It has no other tags or broken files.
+  claim every tag in result.tags { links.is_tag_of(tag, outlines) }
+  claim result.unreadable.is_empty() == outlines.all((_, outline) => outline.error is none)
+
   tags = links.tags_in(outlines)
   finder = Finder(Codebase(outlines))
   copies = snapshots_of(catalog, tags, finder)
@@ -57,6 +74,10 @@ pub fn Project.new(take catalog: Catalog, outlines: Map<Text, Outline>) -> Proje
 fn snapshots_of(catalog: Catalog, tags: [Tag], finder: Finder) -> Map<Text, Snapshot> {
   claim every id, requirement in catalog {
     result.get(id) is some(now) and is_copy_of(now, id, requirement, tags, finder)
+  }
+
+  claim every id, _ in catalog {
+    result.get(id) is some(now) and has_own_evidence(now, id, tags, finder)
   }
 
   tagged = links.tagged_sites(tags)

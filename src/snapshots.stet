@@ -113,7 +113,7 @@ pub fn Snapshot.of(requirement: Requirement, tagged: [Site], finder: Finder) -> 
   }
 }
 
-fn is_test(site: Site, finder: Finder) -> Bool {
+pub fn is_test(site: Site, finder: Finder) -> Bool {
   finder.test_files.has(site.file)
     and testing.is_test(finder.code.at(site), finder.code.files[site.file])
 }
