@@ -216,8 +216,8 @@ def definitions_in(tree):
         callees = callees_in([*bases, *module.values_in(bindings)])
         kind = kind_of(name, nodes)
         # An import doesn't depend on a flag that's set beside it in a `try`.
-        in_class, reads_only = "." in name, kind == Kind.imported
-        found = (module.references_in(each, in_class, reads_only) for each in statements)
+        reads_only = kind == Kind.imported
+        found = (module.references_in(each, "." in name, reads_only) for each in statements)
         references = dict.fromkeys(itertools.chain(*found, numbering_class(name, callees)))
         yield Definition(
             name,
@@ -304,8 +304,8 @@ def bindings_in(scope, prefix):
                 for name, members in members_of(node, prefix).items():
                     placed = {each: in_place_of(part, parts[part], each) for each, _ in members}
                     for member, binder in members:
-                        for changed in [name, *outer_names_changed_by(binder, bindings)]:
-                            bindings.setdefault(changed, []).append((placed[member], binder))
+                        for each in [name, *outer_names_changed_by(binder, bindings)]:
+                            bindings.setdefault(each, []).append((placed[member], binder))
     return bindings
 
 
@@ -476,6 +476,7 @@ class Module:
         """Yields the nodes that define a name, but none from the definitions beside them."""
         for statement, node in self.bindings[name]:
             yield from ast.walk(node) if isinstance(node, DEFINITIONS) else self.nodes_in(statement)
+
     def values_in(self, bindings):
         """Yields each expression that's assigned to the name."""
         for statement, binder in bindings:
