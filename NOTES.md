@@ -2,8 +2,10 @@
 
 ## Open questions
 - **Should a constant bring methods that are only guessed?** `X = table.get(...)` brings every method named get. Their constants now count too, and bring more. On 320,000 lines of real code, the typical review grew by about 4,800 definitions, which nobody can read. In a rough trial without those guesses it grew by about 550, but a change to such a method would be missed. So they count, as the ticket asks.
-- **Should passing a constant to a call, or giving it another name, count as changing it?** `register(LIMITS)`, `last = LIMITS.pop()` and `x = LIMITS; x.clear()` can each change LIMITS without reopening a review, despite rule 7. Counting them would tie a constant to nearly every top-level statement that reads it, so they don't count.
-
+- **Should passing a constant to a call, or giving it another name, count as changing it?** `register(LIMITS)`, `last = LIMITS.pop()` and `x = LIMITS; x.clear()` can each change LIMITS without reopening a review, despite rule 7. Counting them would tie a constant to nearly every top-level statement that reads it, so they don't count. Nor does `limits.MAX = 50` in another module, or `global MAX` in a function that the review doesn't cover.
+- **Should a review follow what its code doesn't name?** Each of these can change what reviewed code does, and reopens nothing: a module's `__all__`; a package's submodules, where the package is used as a value; the marks and the order of bases of a class that inherits a tagged method; an `if` inside a `try` around that method's class; `pump._Pump__limit`; and `setup_function`, `setUpModule` or `tearDown`, which are like autouse fixtures. Following them would make reviews larger still.
+- **Should text below a `#` heading be part of a review?** It's in none. So a glossary can change freely, and so can the rest of a requirement after a line such as `# of doses: 4`, which Markdown takes for a heading. The alternative is to refuse any text there.
+- **Should `approve` check that the reviewer saw what it saves?** It saves the files as they are, even if they changed after `show`. It could instead ask for a code that `show` prints.
 ## Rules that must always hold
 1. Changing a requirement's wording always reopens its review.
 2. Changing a tagged function or test, or one of its direct helpers, always reopens the review.
@@ -20,11 +22,12 @@
 - A malformed heading (an underlined `SW-1: Title` is one), a duplicate id, an unknown parent, a cycle of parents, an unclosed code block, a document with no requirements or a damaged reviews.json stops the run.
 - A line names parents if the letters before its colon spell "Parent", "Parent ID" or "Parent requirement", or a plural, in any case and any markup. Any other line is just wording.
 - Adding or removing a child reopens the parent's review. Rewording a parent doesn't reopen its children's.
-- Comments and docstrings aren't logic. Names and type annotations are, and so is the file that a definition is in.
+- Comments and docstrings aren't logic. Names and type annotations are, and so is the file that a definition is in. So are brackets that Python's syntax tree keeps, as in `(a and b) and c`.
 - For a name that a module imports under an `if`, what counts is its own import, the conditions above it and its branch. Anything else under an `if` counts with the whole `if`, less those imports. A member of a class there has the conditions above its class, apart from any inside a `try` or another kind of block.
 - A statement such as `Pump.check = other` is part of that member, in the file that defines the class. `Pump = wrap(Pump)` counts as its decorators do, and a function under `@check.register` is part of the function check, in that file.
 - Moving a statement counts only if it crosses another that changes the same name, or one that it reads. A copy then has a line such as `# Later statements that may change PER_KG: 1`.
 - Sorting, splitting or joining a run of imports is reformatting, even inside a function or a class. Their order counts under `try`, and where two may bind the same name, as two `import *` may. If an `import *` further down brings another of the project's definitions of MAX, a review has both statements in order, as the helper `MAX or *`.
+- If `approve` can't print its result, it exits with 2, though the approval is saved.
 - Undoing a change makes the last review current again. A deleted requirement's review stays in reviews.json.
 - A requirement with no children needs tagged code and a tagged test. A parent needs no tags, but does need its own review and complete children.
 - A requirement can be approved while evidence is missing, and stays incomplete and in the queue. The queue has children before their parents.
@@ -40,7 +43,7 @@
 - A fixture goes by its `name=`, or else by its own name. It may be in the test's classes, its file, a conftest.py above it, or a file that any `pytest_plugins` lists. One that another overrides counts too. A test's file is also any that inherits it, and any test file that imports it.
 - `thing.check()` on a value of unknown type counts every method named check, apart from the tests' fakes when it's in product code. So does `self.check()` in a class whose base a function of the project makes.
 - `super().check()` also counts the other bases of any class that inherits this one.
-- Not seen are installed libraries, names in strings other than annotations, autouse fixtures, the submodules of a package that's used as a value, and changes that other functions or modules make to a global.
+- Not seen are installed libraries, names in strings other than annotations, autouse fixtures, the submodules of a package that's used as a value, and changes that other functions or modules make to a global. The open questions list more.
 - A file changes its own variable by assigning to it or a part of it, or by a statement that only calls its method. A change through another name, or by a call whose result is used, as in `last = LIMITS.pop()`, isn't seen.
 - Hidden files and folders, and virtual environments, aren't read.
 - A Python file that can't be parsed is a problem, and so is a symbolic link that may lead to code. Either blocks approvals until it's mended or skipped. A broken file's tags are still checked for unknown requirements.

@@ -61,7 +61,7 @@ The proofs start from the requirements, comments and definitions that were read,
 
 **Reviews**
 - A requirement counts as approved only if its last review has its present wording and children, and the present text of each definition that's tagged with it and of each helper found for those. A class's text may stand in for its members'.
-- One with no children also has to have tagged code and a tagged test.
+- One with no children also has to have its own id tagged on code and on a test.
 - An approval closes the review, unless that evidence is missing. It reads back from the saved bytes, and every other review reads back as it was.
 
 **The report**
@@ -72,7 +72,7 @@ The proofs start from the requirements, comments and definitions that were read,
 - A `status` that prints its report exits with 0 exactly when every requirement is approved, no file was unreadable, and every tag names a known requirement and is on a function or a class.
 
 **Saving**
-- Only `approve` writes files. It saves just the requirements that it was given, in the name that it was given, and never while a file is unreadable. It succeeds only if the save did.
+- Only `approve` writes files. It saves just the requirements that it was given, in the name that it was given, and never while a file is unreadable. It succeeds only if the save did. That the old bytes come from the project's reviews.json, and the new ones go back there, is only tested.
 
 ## What's checked on every run
 
@@ -82,11 +82,13 @@ The proofs start from the requirements, comments and definitions that were read,
 ## What's only tested
 
 - Finding the Python files, reading requirements.md, reading a comment's tags, attaching them to definitions, and telling tests from code.
-- That a change of logic changes a definition's text and its class's, and that reformatting doesn't, nor rearranging the imports under an `if`.
+- That a change of logic changes a definition's text and its class's, and that reformatting doesn't, nor rearranging imports.
 - Finding helpers, constants and fixtures, and leaving out all else. The rules for fixtures haven't been compared with real pytest.
 - Printing the report, and the order of the queue. `status` is compared with a model over drawn edits and approvals.
 - That approvals are saved whole or not at all, despite a crash, a power cut or another run at the same time.
 
 test/real_code.py tries the built program on four packages in Python's own library, and asks Python itself what each function names. Reformatting has to reopen nothing. A changed function has to reopen its own review and its callers', and a review has to have the constants that its code reads, in any file. slow/more_real_code.sh does the same on twelve more packages, and is run by hand.
 
-On 310,000 lines of Python with 471 approved requirements, a run takes about 40 seconds and up to 1.7 GB, and reviews.json is about 490 MB. Both sizes grow with the number of requirements. Most reviews there cover thousands of definitions, for the reason at the top of NOTES.md.
+test/run_and_compare.py draws small modules, reorders or edits them, and runs them before and after. Whenever the tagged function's result changes, its review has to reopen.
+
+On 240,000 lines of Python with 502 approved requirements, `status` takes about 50 seconds and 1.3 GB, and reviews.json is about 470 MB. Both sizes grow with the number of requirements. Most reviews there cover thousands of definitions, for the reason at the top of NOTES.md. Each name under an `if` or a `try` has a copy of the whole block, so a thousand in one block take 300 MB.
