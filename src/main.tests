@@ -560,3 +560,66 @@ test "a fixture called test_line doesn't complete a requirement that has no test
     expect run_command("p approve SW-2 --by Ann").stdout.contains("missing: a tagged test")
   })
 }
+
+test "a line that begins with # hides neither the wording nor the parent below it" with scenarios {
+  requirements = """
+    # Pump
+
+    ## SYS-1: Safe infusion
+    The pump shall protect the patient.
+
+    # Software
+
+    This chapter is a draft.
+
+    ## SW-1: Bolus limit
+    Parent: SYS-1
+
+    # of boluses: 2
+    Each is at most 5 mg.
+
+    ## SW-2: Daily limit
+    Limits:
+    # of doses: 4
+    Parent: SYS-1
+
+    """
+  approved = """
+    Approved SYS-1, which is incomplete.
+      waiting for: SW-2
+    Approved SW-1, which is complete.
+
+    """
+  outdated = """
+    ID     Parent  Wording     Code     Tests    Children  Result      Title
+    SYS-1  -       current     -        -        0/2       incomplete  Safe infusion
+    SW-1   SYS-1   outdated    current  current  -         incomplete  Bolus limit
+    SW-2   SYS-1   unreviewed  missing  missing  -         incomplete  Daily limit
+
+    Review queue:
+      1. SW-1: Bolus limit
+         changed: wording
+      2. SW-2: Daily limit
+         never reviewed
+         missing: tagged code
+         missing: a tagged test
+
+    0 of 3 complete, 0 problems.
+
+    """
+  pump_tests = "from pump import allows\n\n# @req SW-1\ndef test_bolus():\n    assert allows(2)\n"
+  with_project(
+    [
+      ("requirements.md", requirements),
+      ("pump.py", "# @req SW-1\ndef allows(boluses):\n    return boluses <= 2\n"),
+      ("tests/test_pump.py", pump_tests),
+    ],
+    () => {
+      expect run_command("p approve SYS-1 SW-1 --by Ann")
+        == CommandResult { exit_code: 0, stdout: approved }
+      change("requirements.md", "a draft", "final")
+      change("requirements.md", "5 mg", "50 mg")
+      expect run_command("p status") == CommandResult { exit_code: 1, stdout: outdated }
+    },
+  )
+}
