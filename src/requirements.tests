@@ -149,3 +149,40 @@ test "a damaged document is read or refused, and never panics" (position: u16, i
   damaged.insert(Int(position) % document.size, inserted)
   _ = parse(damaged) catch _ {}
 }
+
+// What may be next to a line that begins with #.
+table Line   | text: Str {
+  empty      | ""
+  spaces     | " \t"
+  prose      | "Limits:"
+  hash       | "# of doses: 4"
+  subheading | "### Rationale"
+  parent     | "Parent: B-1"
+}
+
+test "a requirement keeps every line and parent, up to a # line that stands alone" (
+  drawn: List<Line>,
+  is_last: Bool,
+  end: LineEnd,
+) {
+  // The heading is in the first paragraph, so a # line just below it isn't alone.
+  lines = ["## A-1: a"[..]] + drawn.map(line => line.text)
+  var kept = List<Str>()
+  for paragraph in lines.chunks_by(line => line.is_blank()) {
+    if paragraph == [Line.hash.text] { break }
+    for line in paragraph { kept.push(line.trim()) }
+  }
+
+  own = lines.join("\n")
+  text = if is_last { "## B-1: b\n{own}" } else { "{own}\n## B-1: b" }
+  catalog = parse(text.replace("\n", end.text))
+  expect catalog["A-1"].wording == "a\n" + kept[1..].join("\n").trim()
+  expect catalog["B-1"].children.has("A-1") == kept.has(Line.parent.text)
+}
+
+test "a comment may open or close on any line of wording" {
+  start = each("Limits:", "# of doses: 4", "### Rationale")
+  last = each("Ann", "# Ann")
+  body = "{start} <!--\n\n# Ask\n\n{last} -->\nAt most 5 mg."
+  expect parse("## A-1: a\n{body}\n\n# Glossary\n\nA dose is...")["A-1"].wording == "a\n{body}"
+}
