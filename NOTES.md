@@ -4,7 +4,6 @@
 - **Should a constant bring methods that are only guessed?** `X = table.get(...)` brings every method named get. Their constants now count too, and bring more. On 320,000 lines of real code, the typical review grew by about 4,800 definitions, which nobody can read. In a rough trial without those guesses it grew by about 550, but a change to such a method would be missed. So they count, as the ticket asks.
 - **Should passing a constant to a call, or giving it another name, count as changing it?** `register(LIMITS)`, `last = LIMITS.pop()` and `x = LIMITS; x.clear()` can each change LIMITS without reopening a review, despite rule 7. Counting them would tie a constant to nearly every top-level statement that reads it, so they don't count. Nor does `limits.MAX = 50` in another module, or `global MAX` in a function that the review doesn't cover.
 - **Should a review follow what its code doesn't name?** Each of these can change what reviewed code does, and reopens nothing: a module's `__all__`; a package's submodules, where the package is used as a value; the marks and the order of bases of a class that inherits a tagged method; an `if` inside a `try` around that method's class; `pump._Pump__limit`; and `setup_function`, `setUpModule` or `tearDown`, which are like autouse fixtures. Following them would make reviews larger still.
-- **Should text below a `#` heading be part of a review?** It's in none. So a glossary can change freely, and so can the rest of a requirement after a line such as `# of doses: 4`, which Markdown takes for a heading. The alternative is to refuse any text there.
 - **Should `approve` check that the reviewer saw what it saves?** It saves the files as they are, even if they changed after `show`. It could instead ask for a code that `show` prints.
 ## Rules that must always hold
 1. Changing a requirement's wording always reopens its review.
@@ -18,7 +17,7 @@
 
 ## Other rules
 - An id starts with a letter, has a digit, and may also have `-`, `_` and `.`. Its case matters.
-- Wording is the title and every line up to the next `##` heading, or a `#` heading that's at the margin and outside an HTML comment. What's below such a `#` heading is in no review. Rewrapping the wording reopens the review, but line endings and trailing spaces don't.
+- Wording is the title and every line up to the next `##` heading, or a `#` heading that's at the margin, is outside an HTML comment and stands alone. It stands alone if the line above is blank, and below is a blank line, a `##` heading or the document's end. What's below such a `#` heading is in no review. Rewrapping the wording reopens the review, but line endings and trailing spaces don't.
 - A malformed heading (an underlined `SW-1: Title` is one), a duplicate id, an unknown parent, a cycle of parents, an unclosed code block, a document with no requirements or a damaged reviews.json stops the run.
 - A line names parents if the letters before its colon spell "Parent", "Parent ID" or "Parent requirement", or a plural, in any case and any markup. Any other line is just wording.
 - Adding or removing a child reopens the parent's review. Rewording a parent doesn't reopen its children's.

@@ -84,8 +84,10 @@ fn sections(document: Str) -> List<Section> {
       if (level == 2) != (section is not none) { fail Mistake.bad_heading(index + 1) }
       if section is some(started) { found.push(started) }
 
-      // In a comment or a list item, a line that begins with # is no part of the outline.
-      if level == 2 or (level == 1 and line.starts_with("#") and not is_in_comment) {
+      // In a comment, a list item or a paragraph, a line that begins with # is just wording.
+      is_chapter = line.starts_with("# ") and not is_in_comment and stands_alone(lines, index)
+      is_in_comment = ends_in_comment(line, is_in_comment)
+      if level == 2 or is_chapter {
         is_in_requirement = level == 2
         continue
       }
@@ -106,6 +108,13 @@ fn sections(document: Str) -> List<Section> {
 
   if fence is some(open) { fail Mistake.unclosed_fence(open.line) }
   found
+}
+
+// Whether a line has no text just above it, and none just below it but a requirement's heading.
+fn stands_alone(lines: [Str], index: Size) -> Bool {
+  above = lines.get(index - 1) else ""
+  below = lines.get(index + 1) else ""
+  above.is_empty() and (below.is_empty() or heading(below) is some((2, _)))
 }
 
 fn ends_in_comment(line: Str, starts_in_comment: Bool) -> Bool {

@@ -7,6 +7,7 @@ const document = """
   No patient is overdosed.
 
   # Software
+
   Another introduction.
 
   ## SW-1: Dose limit
