@@ -556,3 +556,8 @@ test "tidying away a name that a constant was made from leaves the constant's co
   source = "import math\nMAX = math.pi\ndef f(): MAX  # @req A-1\ndel math"
   expect snapshot_of([("a.py", source)]).code.helpers["a.py::MAX"].value == "MAX = math.pi"
 }
+
+test "changing a call that fills a constant reopens the review" {
+  source = "LIMITS = \{}\nregister(LIMITS, 'morphine', 111)\ndef f(): LIMITS  # @req A-1"
+  expect reopened_by([("a.py", source)], "111", "999") == ["changed: code helper a.py::LIMITS"]
+}
