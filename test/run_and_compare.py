@@ -84,6 +84,17 @@ SHAPES |= {
         ],
         ["d(0)"],
     ),
+    "passed": (
+        ["A = 1", "T = [2]", "def add(n, to): to.append(n)"],
+        [
+            "add(3, T)", "add(to=T, n=4)", "list.append(T, 5)", "add(A, T)", "A = 6", "B = sum(T)",
+            "for n in [7]: add(n, T)", "if A < 8: add(A, T)", "try: add(9, T)\nfinally: pass",
+            "T = T[1:]", "class H: add(10, T)", "class H:\n class I: add(11, T)",
+            "class K:\n N_ = []\n add(12, N_)", "class H:\n M_ = 13\n add(M_, T)",
+            "class H:\n M_ = 14\n T[0] = M_",
+        ],
+        ["T", "B", "K.N_"],
+    ),
 }
 
 READERS = [
