@@ -43,6 +43,6 @@
 - `thing.check()` on a value of unknown type counts every method named check, apart from the tests' fakes when it's in product code. So does `self.check()` in a class whose base a function of the project makes.
 - `super().check()` also counts the other bases of any class that inherits this one.
 - Not seen are installed libraries, names in strings other than annotations, autouse fixtures, the submodules of a package that's used as a value, and changes that other functions or modules make to a global. The open questions list more.
-- A file changes its own variable by assigning to it or a part of it, or by a statement that only calls its method. A change through another name, or by a call whose result is used, as in `last = LIMITS.pop()`, isn't seen.
+- A file changes its own constant by assigning to it or a part of it, or by a statement that's only a call, of its method or with its bare name as an argument. Outside functions, each is part of the constant's copy. `*LIMITS` and `Pump.LIMITS` aren't bare names. A change through another name, or by a call whose result is used, as in `last = LIMITS.pop()`, isn't seen.
 - Hidden files and folders, and virtual environments, aren't read.
 - A Python file that can't be parsed is a problem, and so is a symbolic link that may lead to code. Either blocks approvals until it's mended or skipped. A broken file's tags are still checked for unknown requirements.

@@ -207,7 +207,7 @@ def logic_of(statement):
 def definitions_in(tree):
     """Yields the definitions of a module, and of the classes in it."""
     aliases = dict(fixture_aliases(tree))
-    module = Module(bindings_in(tree, ""))
+    module = Module(dict(with_only_constants_passed(bindings_in(tree, ""))))
     for name, bindings in module.bindings.items():
         statements = dict.fromkeys(statement for statement, _ in bindings)
         nodes = [node for _, node in bindings]
@@ -218,7 +218,8 @@ def definitions_in(tree):
         # An import doesn't depend on a flag that's set beside it in a `try`.
         reads_only = kind == Kind.imported
         found = (module.references_in(each, "." in name, reads_only) for each in statements)
-        references = dict.fromkeys(itertools.chain(*found, numbering_class(name, callees)))
+        implied = [*numbering_class(name, callees), *module.members_read_for(name)]
+        references = dict.fromkeys(itertools.chain(*found, implied))
         yield Definition(
             name,
             kind,
@@ -255,8 +256,11 @@ def callees_in(expressions):
 def numbering_class(name, callees):
     """An enum's `auto()` is made from the members above it, and so refers to the whole class."""
     if "." in name and any(last_name(callee, {}) == "auto" for callee in callees):
-        outermost, *inner = name.split(".")[:-1]
-        yield Reference(Origin.top_level(outermost), tuple(inner))
+        yield reference_to(*name.split(".")[:-1])
+
+
+def reference_to(outermost, *attributes):
+    return Reference(Origin.top_level(outermost), attributes)
 
 
 def kind_of(name, nodes):
@@ -297,7 +301,7 @@ def bindings_in(scope, prefix):
         rest = without_imports(statement)
         for part, node in ((part, node) for part in parts for node in nodes_in_scope(part)):
             changed = [(name, node) for name in names_changed_by(node, bindings, prefix)]
-            for name, binder in [*names_bound_by(node), *changed]:
+            for name, binder in [*names_bound_by(node), *changed, *names_passed_by(node)]:
                 copied = parts[part] if name in imported else rest
                 bindings.setdefault(prefix + name, []).append((copied, binder))
             if isinstance(node, ast.ClassDef):
@@ -309,8 +313,18 @@ def bindings_in(scope, prefix):
     return bindings
 
 
+def with_only_constants_passed(bindings):
+    """A call that's given a function, a class or an import doesn't count as changing it."""
+    for name, found in bindings.items():
+        if others := [(statement, node) for statement, node in found if not is_passed(node)]:
+            kind = kind_of(name, [node for _, node in others])
+            yield name, found if is_constant(kind, others) else others
+
+
 def outer_names_changed_by(binder, bindings):
     """A class's body may change a variable of its module, as by `RATES["a"] = 1`."""
+    if is_passed(binder) and binder.id in bindings:
+        return [binder.id]
     path = path_changed_by(binder)
     return list(names_changed_by(binder, bindings, "")) if path and path[0] in bindings else []
 
@@ -423,6 +437,19 @@ def names_changed_by(node, bindings, prefix):
                 yield name
 
 
+def names_passed_by(node):
+    """Yields each bare name that's an argument in a statement such as `register(LIMITS, 2)`."""
+    match node:
+        case ast.Expr(value=ast.Call(args=args, keywords=keywords)):
+            arguments = args + [keyword.value for keyword in keywords if keyword.arg]
+            yield from ((each.id, each) for each in arguments if isinstance(each, ast.Name))
+
+
+def is_passed(binder):
+    """Only names_passed_by gives a binder that reads its name."""
+    return isinstance(binder, ast.Name) and isinstance(binder.ctx, ast.Load)
+
+
 def registered_with(function):
     """Yields the f of each `@f.register`, which adds a body to a `singledispatch` function."""
     for decorator in function.decorator_list:
@@ -464,6 +491,7 @@ class Module:
     def __init__(self, bindings):
         self.bindings = {name: without_repeats(each) for name, each in bindings.items()}
         self.places = {name: places_of(each) for name, each in self.bindings.items()}
+        self.class_around = dict(nodes_in_classes(bindings))
         # Every name in a block has the same statement, so each of these is worked out once.
         self.text_of = functools.cache(logic_of)
         self.references_in = functools.cache(lambda node, *options: references_in([node], *options))
@@ -482,6 +510,15 @@ class Module:
         for statement, binder in bindings:
             if isinstance(binder, ast.Name) and binder in self.assigned_values(statement):
                 yield self.assigned_values(statement)[binder]
+
+    def members_read_for(self, name):
+        """Where a class's body changes a name of the module's, it may read its own members."""
+        for statement, binder in self.bindings[name] if "." not in name else []:
+            if class_ := self.class_around.get(binder):
+                for each in self.references_in(statement, True, False):
+                    is_bare = each.origin == Origin.class_body and each.attributes[0] != name
+                    if is_bare and f"{class_}.{each.attributes[0]}" in self.bindings:
+                        yield reference_to(*class_.split("."), *each.attributes)
 
     def precedences(self):
         """Yields a definition for each name that an `import *` further down may replace."""
@@ -537,6 +574,14 @@ class Module:
                         yield from ((name, place_of(node)) for name in self.names_inside(binder))
 
 
+def nodes_in_classes(bindings):
+    """Yields each node that runs in a class's body, with the name of that class."""
+    for name, found in bindings.items():
+        for _, binder in found:
+            for statement in binder.body if isinstance(binder, ast.ClassDef) else []:
+                yield from ((node, name) for node in nodes_in_scope(statement))
+
+
 def without_repeats(bindings):
     """Both `import a.b` and `import a.c` just bind a, so the second adds nothing."""
     pairs = itertools.pairwise(bindings)
@@ -550,7 +595,8 @@ def is_same_import(one, other):
 def places_of(bindings):
     """Returns where each statement first sets or changes a name. `del x` gives it no value."""
     binders = dict(reversed(bindings)).values()
-    return sorted(place_of(it) for it in binders if type(it) is not ast.Name or is_stored(it))
+    kept = [it for it in binders if type(it) is not ast.Name or type(it.ctx) is not ast.Del]
+    return sorted(map(place_of, kept))
 
 
 def place_of(node):

@@ -223,3 +223,19 @@ test "a long chain of branches is read, and an endless sum doesn't crash Python"
   sum = "x = 1" + " + 1".repeat(each(14_000, 100_000))
   expect Python.outline(sum).error == "the code is nested too deeply"
 }
+
+test "no other call changes what it's given" {
+  start = "from m import other\nimport log\nlog.start()\ndef f(): pass\nclass C: N = []\nT = []\n"
+  call = each(
+    "fill(f, C, other, log, unknown)",
+    "fill(*T, T[0], [T], C.N, **T)",
+    "print(len(T))",
+    "last = fill(T)",
+    "assert fill(T)",
+    "def g(): fill(T)",
+    "class D:\n def g(self): fill(T)",
+  )
+  after = logic(start + call)
+  expect logic(start).all(definition => after.has(definition))
+  expect after.all(((name, _)) => name != "unknown")
+}

@@ -103,6 +103,7 @@ table Spelling | setup: Str                               | use: Str        | ho
   own          | "MAX = 111"                              | "MAX"           | "a.py::MAX"
   own_item     | "MAX = [0]\nMAX[0] = 111"                | "MAX[0]"        | "a.py::MAX"
   own_part     | "MAX = \{}\nMAX.setdefault(0, []).append(111)" | "MAX[0]"  | "a.py::MAX"
+  own_passed   | "MAX = []\nfill(MAX, 111)"               | "MAX[0]"        | "a.py::MAX"
   imported     | "from limits import MAX as M"            | "M"             | "limits.py::MAX"
   star         | "from limits import *"                   | "MAX"           | "limits.py::MAX"
   module       | "import limits"                          | "limits.MAX"    | "limits.py::MAX"
