@@ -623,3 +623,70 @@ test "a line that begins with # hides neither the wording nor the parent below i
     },
   )
 }
+
+test "a limit that a call or another file sets is reviewed" with scenarios {
+  limits = """
+    LIMITS = \{}
+    MAX_RATE = 100
+    MAX_VOLUME = 250
+
+    def register(table, drug, mg):
+        table[drug] = mg
+
+    register(LIMITS, "morphine", 2)
+    """
+  pump = """
+    import limits
+
+    # @req SW-1
+    def allows_dose(drug, mg):
+        return mg <= limits.LIMITS[drug]
+
+    # @req SW-2
+    def allows_rate(rate):
+        return rate <= limits.MAX_RATE
+
+    # @req SW-3
+    def allows_volume(ml):
+        return ml <= limits.MAX_VOLUME
+    """
+  outdated = """
+    ID    Parent  Wording  Code      Tests    Children  Result      Title
+    SW-1  -       current  outdated  current  -         incomplete  Drug limit
+    SW-2  -       current  outdated  current  -         incomplete  Rate limit
+    SW-3  -       current  current   current  -         complete    Volume limit
+
+    Review queue:
+      1. SW-1: Drug limit
+         changed: code helper limits.py::LIMITS
+      2. SW-2: Rate limit
+         changed: code helper ward.py::limits
+
+    1 of 3 complete, 0 problems.
+
+    """
+  with_project(
+    [
+      ("requirements.md", "## SW-1: Drug limit\n## SW-2: Rate limit\n## SW-3: Volume limit\n"),
+      ("limits.py", limits),
+      ("ward.py", "import limits\n\nlimits.MAX_RATE = 50\n"),
+      ("display.py", "from limits import MAX_VOLUME\n\nMAX_VOLUME = 30\n"),
+      ("pump.py", pump),
+      ("tests/test_pump.py", "# @req SW-1, SW-2, SW-3\ndef test_pump():\n    pass\n"),
+      ("tests/small.py", "import limits\n\nlimits.MAX_VOLUME = 1\n"),
+    ],
+    () => {
+      approve_as_complete(["SW-1", "SW-2", "SW-3"])
+      change("limits.py", ", 2)", ", 20)")
+      change("ward.py", "50", "500")
+      change("display.py", "30", "300")
+      change("tests/small.py", "1", "10")
+      expect run_command("p status") == CommandResult { exit_code: 1, stdout: outdated }
+    },
+  )
+}
+
+fn approve_as_complete(ids: [Str]) {
+  stdout = ids.map(id => "Approved {id}, which is complete.\n").join("")
+  expect run_command("p approve {ids.join(" ")} --by Ann") == CommandResult { exit_code: 0, stdout }
+}
