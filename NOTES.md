@@ -2,7 +2,6 @@
 
 ## Open questions
 - **Should a constant bring methods that are only guessed?** `X = table.get(...)` brings every method named get. Their constants now count too, and bring more. On 320,000 lines of real code, the typical review grew by about 4,800 definitions, which nobody can read. In a rough trial without those guesses it grew by about 550, but a change to such a method would be missed. So they count, as the ticket asks.
-- **Should passing a constant to a call, or giving it another name, count as changing it?** `register(LIMITS)`, `last = LIMITS.pop()` and `x = LIMITS; x.clear()` can each change LIMITS without reopening a review, despite rule 7. Counting them would tie a constant to nearly every top-level statement that reads it, so they don't count. Nor does `limits.MAX = 50` in another module, or `global MAX` in a function that the review doesn't cover.
 - **Should a review follow what its code doesn't name?** Each of these can change what reviewed code does, and reopens nothing: a module's `__all__`; a package's submodules, where the package is used as a value; the marks and the order of bases of a class that inherits a tagged method; an `if` inside a `try` around that method's class; `pump._Pump__limit`; and `setup_function`, `setUpModule` or `tearDown`, which are like autouse fixtures. Following them would make reviews larger still.
 - **Should `approve` check that the reviewer saw what it saves?** It saves the files as they are, even if they changed after `show`. It could instead ask for a code that `show` prints.
 ## Rules that must always hold
@@ -42,7 +41,8 @@
 - A fixture goes by its `name=`, or else by its own name. It may be in the test's classes, its file, a conftest.py above it, or a file that any `pytest_plugins` lists. One that another overrides counts too. A test's file is also any that inherits it, and any test file that imports it.
 - `thing.check()` on a value of unknown type counts every method named check, apart from the tests' fakes when it's in product code. So does `self.check()` in a class whose base a function of the project makes.
 - `super().check()` also counts the other bases of any class that inherits this one.
-- Not seen are installed libraries, names in strings other than annotations, autouse fixtures, the submodules of a package that's used as a value, and changes that other functions or modules make to a global. The open questions list more.
+- Not seen are installed libraries, names in strings other than annotations, autouse fixtures, the submodules of a package that's used as a value, and changes that other functions make to a global. The open questions list more.
 - A file changes its own constant by assigning to it or a part of it, or by a statement that's only a call, of its method or with its bare name as an argument. Outside functions, each is part of the constant's copy. `*LIMITS` and `Pump.LIMITS` aren't bare names. A change through another name, or by a call whose result is used, as in `last = LIMITS.pop()`, isn't seen.
+- Another file changes a constant by assigning to it or a part of it, through an import and outside functions, unless it's a test file. That's a helper under the imported name, such as `ward.py::limits`, whose copy has all of that file's assignments through the name. It counts even if the module or class doesn't define the constant. So does `del`, and so does `DRUGS += [...]` with a list, a set or a dict that's written out. Any other rebinding of the file's own name changes nothing.
 - Hidden files and folders, and virtual environments, aren't read.
 - A Python file that can't be parsed is a problem, and so is a symbolic link that may lead to code. Either blocks approvals until it's mended or skipped. A broken file's tags are still checked for unknown requirements.

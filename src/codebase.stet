@@ -127,15 +127,33 @@ data Lookup { module: Text, attributes: List<Text> }
 // Finds what a reference that begins with a name in `file` may mean, including each import on the
 // way. A module that's used as a value stands for all that's in it.
 pub fn Codebase.resolve(self, file: Str, reference: Reference) -> List<Target> {
-  starts: List<Lookup> = match reference.origin {
+  @reached_from(@first_lookups(file, reference))
+}
+
+// Finds each name of a module that a reference may pass through, even one that isn't defined there.
+// Here a module that's used as a value stands for nothing.
+pub fn Codebase.names_along(self, file: Str, reference: Reference) -> List<Target> {
+  var targets = List<Target>()
+  for lookup in graph.reachable(@first_lookups(file, reference), each => {
+    if each.attributes.is_empty() { [] } else { @next_lookups(each) }
+  }) {
+    name = lookup.attributes.first() else continue
+    for home in files_of(lookup.module).filter(each => @files.has(each)) {
+      targets.push(Target { site: Site { file: home, name }, attributes: lookup.attributes[1..] })
+    }
+  }
+
+  targets
+}
+
+fn Codebase.first_lookups(self, file: Str, reference: Reference) -> List<Lookup> {
+  match reference.origin {
     :top_level(name) => [
       Lookup { module: module_of(file), attributes: [name] + reference.attributes },
     ]
     :imported(source) => @follow(file, source, reference.attributes)
     :parameter(_) | :own_class | :class_body | :base_class | :unknown => []
   }
-
-  @reached_from(starts)
 }
 
 // Finds what a target's imports lead to.
@@ -162,7 +180,7 @@ fn Codebase.reached_from(self, starts: [Lookup]) -> List<Target> {
 
 fn Codebase.targets(self, lookup: Lookup) -> List<Target> {
   var targets = List<Target>()
-  for file in ["{lookup.module}.py", inside(lookup.module, "__init__.py")] {
+  for file in files_of(lookup.module) {
     definitions = @files.get(file) else continue
     if lookup.attributes.first() is some(name) {
       if definitions.has(name) {
@@ -239,6 +257,8 @@ fn module_of(file: Str) -> Str {
     file.strip_suffix("/__init__.py") else file.trim_suffix(".py")
   }
 }
+
+fn files_of(module: Str) -> [Text; 2] { ["{module}.py", inside(module, "__init__.py")] }
 
 fn inside(folder: Str, name: Str) -> Text {
   if folder.is_empty() { name } else { "{folder}/{name}" }

@@ -2,6 +2,7 @@
 import graph
 import ./codebase { Codebase, Site, Target }
 import ./fixtures { Fixtures }
+import ./overrides { Overrides }
 import ./python { Reference }
 import ./testing
 
@@ -15,6 +16,7 @@ pub type Finder {
   pub readonly code: Codebase,
   pub readonly test_files: Set<Text> = Set(),
   fixtures: Fixtures,
+  overrides: Overrides = Overrides(),
   members_by_name: Map<Text, List<Site>> = Map(),
   inner_methods: Map<Site, List<Site>> = Map(),  // Those of the classes inside each class.
   // Each class counts among its own ancestors and descendants.
@@ -54,6 +56,18 @@ pub fn Finder.new(take code: Codebase) -> Finder {
       } else if definition.kind == :function and site.owner() is some(class) {
         for outer in class.owners() { finder.inner_methods.get_or_insert(outer, []).push(site) }
       }
+    }
+  }
+
+  for site in finder.sites {
+    if not finder.test_files.has(site.file) {
+      finder.overrides.add(finder.code, finder.ancestors, site)
+    }
+  }
+
+  for member, adding in finder.overrides.added_to_classes {
+    if member.name.cut_last('.').1 is some(name) {
+      finder.members_by_name.get_or_insert(name, []).extend(adding)
     }
   }
 
@@ -112,7 +126,8 @@ pub fn Finder.helpers_of(self, user: Site) -> Set<Site> {
   claim every site in @implied_for(user) { result.has(site) }
   claim every site in @fixtures_for(user) { result.has(site) }
 
-  @with_all_they_bring([user] + @named_by(user) + @implied_for(user) + @fixtures_for(user))
+  named = @named_by(user) + @overrides.find(@code, user)
+  @with_all_they_bring([user] + named + @implied_for(user) + @fixtures_for(user))
 }
 
 fn Finder.with_all_they_bring(self, direct: [Site]) -> Set<Site> {
@@ -146,12 +161,13 @@ pub fn Finder.helpers_of_all(self, users: [Site]) -> Set<Site> {
 }
 
 // A variable only names a value, so it brings along whatever that value is made from. Anything else
-// brings just its constants. Either brings its place among the `import *`s that may replace it.
+// brings just its constants. Either brings its overrides, and its place among the `import *`s that
+// may replace it.
 fn Finder.brought_by(self, site: Site) -> List<Site> {
   is_variable = @code.at(site).kind == :variable or @code.at(site).is_constant
   var sites = if is_variable { @named_by(site) } else { @constants_of(site) }
   if @code.precedence_of(site) is some(precedence) { sites.push(precedence) }
-  sites
+  sites + @overrides.find(@code, site)
 }
 
 fn Finder.implied_for(self, user: Site) -> List<Site> {
@@ -277,8 +293,9 @@ fn Finder.expand(self, user: Site, target: Target) -> List<Site> {
 // Looks up the first attribute in these classes. The type of what it holds isn't known.
 fn Finder.members(self, user: Site, classes: [Site], attributes: [Text]) -> List<Site> {
   name = attributes.first() else return []
-  members = classes.map(class => class.member(name)).filter(site => @code.has(site))
-  members + @any_members(user, attributes[1..])
+  members = classes.map(class => class.member(name))
+  added = members.flat_map(site => @overrides.added_to_classes.get(site) else [])
+  members.filter(site => @code.has(site)) + added + @any_members(user, attributes[1..])
 }
 
 // An unknown base may have any class's member of that name, unless the class's own hides it.

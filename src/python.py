@@ -17,6 +17,7 @@ FUNCTIONS = (ast.FunctionDef, ast.AsyncFunctionDef)
 DEFINITIONS = (*FUNCTIONS, ast.ClassDef)
 IMPORTS = (ast.Import, ast.ImportFrom)
 COMPREHENSIONS = (ast.ListComp, ast.SetComp, ast.DictComp, ast.GeneratorExp)
+MUTABLE_LITERALS = (ast.List, ast.Set, ast.Dict, *COMPREHENSIONS)
 BLOCKS = ("body", "orelse", "finalbody")
 HEADER = ".<class>"
 
@@ -229,6 +230,7 @@ def definitions_in(tree):
             bases=references_in(bases, in_class=False),
             makers=references_in(callees, in_class=False),
             imports=[import_of(node) for node in nodes if isinstance(node, IMPORTS)],
+            assigned=list(dict.fromkeys(module.assigned_through(name))),
             pytest=pytest_facts(module, name, kind, logic, aliases),
         )
     yield from module.precedences()
@@ -467,7 +469,14 @@ def path_changed_by(node):
             | ast.Expr(value=ast.Call(func=ast.Attribute(value=target)))
         ):
             return path_to(target, [])
+        case ast.AugAssign(target=ast.Name(id=name)) if isinstance(node.value, MUTABLE_LITERALS):
+            return [name]  # `x += [1]` changes the list itself.
     return []
+
+
+def path_assigned_by(node):
+    """Like path_changed_by, but leaves out calls."""
+    return [] if isinstance(node, ast.Expr) else path_changed_by(node)
 
 
 def path_to(target, attributes):
@@ -520,6 +529,19 @@ class Module:
                     if is_bare and f"{class_}.{each.attributes[0]}" in self.bindings:
                         yield reference_to(*class_.split("."), *each.attributes)
 
+    def assigned_through(self, name):
+        """Yields a reference to each imported thing that's assigned to through this name."""
+        own, sources = name.rpartition(".")[2], []
+        bindings = self.bindings[name] + self.bindings.get("*", [])
+        for statement, binder in sorted(bindings, key=lambda binding: place_of(binding[1])):
+            if always_replaces(own, statement, binder):
+                sources = []
+            if isinstance(binder, IMPORTS):
+                start = [own] if binder.names[0].name == "*" else []
+                sources.append((Origin.imported(import_of(binder)), start))
+            elif (path := path_assigned_by(binder)) and path[0] == own:
+                yield from (Reference(origin, (*start, *path[1:])) for origin, start in sources)
+
     def precedences(self):
         """Yields a definition for each name that an `import *` further down may replace."""
         stars = self.bindings.get("*", [])
@@ -535,6 +557,7 @@ class Module:
                     bases=[],
                     makers=[],
                     imports=[],
+                    assigned=[],
                     pytest=Pytest(False, [], False, [], []),
                 )
 
@@ -580,6 +603,15 @@ def nodes_in_classes(bindings):
         for _, binder in found:
             for statement in binder.body if isinstance(binder, ast.ClassDef) else []:
                 yield from ((node, name) for node in nodes_in_scope(statement))
+
+
+def always_replaces(name, statement, binder):
+    """Whether a name is sure to lose what it held, unlike in `T = T or {}` or under an `if`."""
+    match statement:
+        case ast.Assign(value=value) | ast.AnnAssign(value=ast.expr() as value):
+            reads = {node.id for node in ast.walk(value) if isinstance(node, ast.Name)}
+            return isinstance(binder, ast.Name) and name not in reads
+    return any(bound == name for bound, _ in names_bound_by(statement))
 
 
 def without_repeats(bindings):

@@ -21,6 +21,8 @@ pub data Definition {
   bases: List<Reference>,
   makers: List<Reference>,  // What's called to make a class's bases, or a variable's value.
   imports: List<Import>,    // Where the name comes from. Every `import *` is under the name "*".
+  // What's assigned to through those imports, whole or in part, as by `limits.MAX = 50`.
+  assigned: List<Reference>,
   pytest: Pytest,
 }
 

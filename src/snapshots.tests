@@ -599,7 +599,7 @@ table Assignment | source: Str               | is_to_part: Bool {
   plain          | "IT = 111"                | false
   augmented      | "IT += 111"               | false
   annotated      | "IT: int = 111"           | false
-  unpacked       | "n, IT = 0, 111"          | false
+  unpacked       | "(IT,) = [111]"           | false
   looped         | "for IT in [111]: pass"   | false
   conditional    | "if WARD == 111: IT = 0"  | false
   item           | "IT['a'][0] = 111"        | true
@@ -611,7 +611,7 @@ table Assignment | source: Str               | is_to_part: Bool {
 
 fn reopened_by_ward(reader: Str, ward: Str, file: Str = "ward.py") -> List<Text> {
   files: List<(Str, Str)> = [
-    ("tests/a.py", reader),
+    (if reader.contains("@fixture") { "tests/a.py" } else { "a.py" }, reader),
     ("pump/settings.py", settings),
     ("api.py", "from pump import settings"),
     ("startup.py", "import settings\nsettings.NEW = settings.Limits.NEW = 1"),
@@ -636,8 +636,8 @@ test "any assignment to a covered constant reopens the review, unless it's in an
   // Otherwise ward.py only rebinds a name of its own.
   if target.has('.') or assignment.is_to_part {
     holder = access.holder.replace("NAME", setting.name)
-    expect found.size == 1 and found[0].starts_with("changed: test helper ward.py::")
-    expect found[0].ends_with(holder)
+    expect found.size == 1 and found[0].starts_with("changed: ")
+    expect found[0].contains(" helper ward.py::") and found[0].ends_with(holder)
   } else {
     expect found == []
   }
@@ -671,11 +671,11 @@ test "another file's assignment brings what its value is made from" {
   )
   reader = "from settings import MAX\ndef f(): MAX  # @req A-1"
   expect reopened_by_ward(reader, "import settings\n{ward}")
-    == ["changed: test helper ward.py::{holder}"]
+    == ["changed: code helper ward.py::{holder}"]
 }
 
 test "a class that counts whole has the assignments to all that's in it" {
   ward = "from settings import Limits\nLimits.{each("TOP", "NEW", "Inner.LOW")} = 111"
   expect reopened_by_ward("import settings\ndef f(): settings.Child()  # @req A-1", ward)
-    == ["changed: test helper ward.py::Limits"]
+    == ["changed: code helper ward.py::Limits"]
 }
