@@ -690,3 +690,57 @@ fn approve_as_complete(ids: [Str]) {
   stdout = ids.map(id => "Approved {id}, which is complete.\n").join("")
   expect run_command("p approve {ids.join(" ")} --by Ann") == CommandResult { exit_code: 0, stdout }
 }
+
+test "a test's teardown, and its file's setup, are reviewed" with scenarios {
+  pump_tests = """
+    import rig
+    from base import Checked
+
+    def setup_module():
+        rig.power(12)
+
+    def setup_function():
+        rig.prime(5)
+
+    # @req SW-1
+    def test_start():
+        pass
+
+    class TestStop(Checked):
+        # @req SW-2
+        def test_stop(self):
+            pass
+    """
+  outdated = """
+    ID    Parent  Wording  Code     Tests     Children  Result      Title
+    SW-1  -       current  current  outdated  -         incomplete  Start
+    SW-2  -       current  current  outdated  -         incomplete  Stop
+
+    Review queue:
+      1. SW-1: Start
+         changed: test helper tests/test_pump.py::setup_function
+         changed: test helper tests/test_pump.py::setup_module
+      2. SW-2: Stop
+         changed: test helper tests/base.py::Checked.tearDown
+         changed: test helper tests/test_pump.py::setup_module
+
+    0 of 2 complete, 0 problems.
+
+    """
+  base = "class Checked:\n    def tearDown(self):\n        assert self.alarms == 0\n"
+  with_project(
+    [
+      ("requirements.md", "## SW-1: Start\n## SW-2: Stop\n"),
+      ("pump.py", "# @req SW-1, SW-2\ndef run(on):\n    return on\n"),
+      ("tests/base.py", base),
+      ("tests/test_pump.py", pump_tests),
+    ],
+    () => {
+      approve_as_complete(["SW-1", "SW-2"])
+      change("tests/base.py", "==", ">=")
+      change("tests/test_pump.py", "power(12)", "power(24)")
+      change("tests/test_pump.py", "prime(5)", "prime(0)")
+      expect run_command("p status") == CommandResult { exit_code: 1, stdout: outdated }
+    },
+  )
+}
