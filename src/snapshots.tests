@@ -679,3 +679,94 @@ test "a class that counts whole has the assignments to all that's in it" {
   expect reopened_by_ward("import settings\ndef f(): settings.Child()  # @req A-1", ward)
     == ["changed: code helper ward.py::Limits"]
 }
+
+// Each kind of tagged definition in tests/a.py, where the class B is a base from base.py.
+table Tagged | source: Str                                        | is_test: Bool {
+  function   | "def test_f(): pass  # @req A-1"                   | true
+  method     | "class T(B):\n def test_f(self): pass  # @req A-1" | true
+  class      | "class T(B):  # @req A-1\n def test_f(self): pass" | true
+  heir       | "class S(B):\n def test_f(self): pass\nclass T(S): pass  # @req A-1" | true
+  fixture    | "@fixture\ndef test_f(): pass  # @req A-1"         | false
+  support    | "class T(B):\n def check(self): pass  # @req A-1"  | false
+  fake       | "class T: pass  # @req A-1"                        | false
+}
+
+// Each way to define a function that the test runner calls by the name HOOK.
+fn each_hook() -> Str {
+  each(
+    "def HOOK(it): 111",
+    "N = 111\ndef HOOK(it, n=N): pass",
+    "def verify(it): 111\nHOOK = verify",
+    "from kit import verify as HOOK",
+  )
+}
+
+test "a test has all that unittest and pytest call around it in its class" {
+  name = each(
+    "setUp",
+    "setUpClass",
+    "asyncSetUp",
+    "setup_method",
+    "setup_class",
+    "tearDown",
+    "tearDownClass",
+    "asyncTearDown",
+    "teardown_method",
+    "teardown_class",
+  )
+  tagged = each(Tagged.all)
+  (source, hook) = ("from base import B\n{tagged.source}", each_hook().replace("HOOK", name))
+  base = "class A:\n {hook.replace("\n", "\n ")}\nclass B(A): pass"
+  found = reopened_by(
+    [("tests/a.py", source), ("base.py", base), ("kit.py", "def verify(it): 111")],
+    "111",
+    "999",
+  )
+
+  // Any method has its class's setup, as it has its constructor.
+  is_setup = name.lower_ascii().contains("setup")
+  is_run = if tagged == :support { is_setup } else { tagged.is_test and tagged != :function }
+  expect found.size == if is_run { 1 } else { 0 }
+}
+
+test "a test has all that unittest and pytest call around it in each file that runs it" {
+  name = each(
+    "setUpModule",
+    "setup_module",
+    "setup_function",
+    "tearDownModule",
+    "teardown_module",
+    "teardown_function",
+  )
+  tagged = each(Tagged.all)
+  hook = each_hook().replace("HOOK", name)
+  (file, start) = each(
+    ("tests/a.py", tagged.source),
+    ("tests/suite.py", "from a import *"),
+    ("tests/other.py", "import a"),
+  )
+  source = "{start}\n{hook}"
+  found = reopened_by(
+    [("tests/a.py", tagged.source), (file, source), ("kit.py", "def verify(it): 111")],
+    "111",
+    "999",
+  )
+  is_run = if name.ends_with("_function") { tagged == :function } else { tagged.is_test }
+  expect found.size == if is_run and file != "tests/other.py" { 1 } else { 0 }
+}
+
+test "an `import *` is reviewed with a test only if it brings a setup or a teardown" {
+  (kit, expected) = each(
+    ("def other(): pass", ""),
+    ("def teardown_module(): pass", "kit.py::teardown_module tests/a.py::*"),
+  )
+  source = "from kit import *\n{Tagged.function.source}"
+  expect snapshot_of([("tests/a.py", source), ("kit.py", kit)]).tests.helpers.keys().join(" ")
+    == expected
+}
+
+test "product code has no teardown" {
+  source =
+    "def setup_module(): 111\nclass C:\n def tearDown(s): 111\n def test(s): pass  # @req A-1"
+  expect reopened_by([("a.py", source)], "111", "999") == []
+}
