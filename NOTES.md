@@ -2,7 +2,7 @@
 
 ## Open questions
 - **Should a constant bring methods that are only guessed?** `X = table.get(...)` brings every method named get. Their constants now count too, and bring more. On 320,000 lines of real code, the typical review grew by about 4,800 definitions, which nobody can read. In a rough trial without those guesses it grew by about 550, but a change to such a method would be missed. So they count, as the ticket asks.
-- **Should a review follow what its code doesn't name?** Each of these can change what reviewed code does, and reopens nothing: a module's `__all__`; a package's submodules, where the package is used as a value; the marks and the order of bases of a class that inherits a tagged method; an `if` inside a `try` around that method's class; `pump._Pump__limit`; and `setup_function`, `setUpModule` or `tearDown`, which are like autouse fixtures. Following them would make reviews larger still.
+- **Should a review follow what its code doesn't name?** Each of these can change what reviewed code does, and reopens nothing: a module's `__all__`; a package's submodules, where the package is used as a value; the marks and the order of bases of a class that inherits a tagged method; an `if` inside a `try` around that method's class; and `pump._Pump__limit`. Following them would make reviews larger still.
 - **Should `approve` check that the reviewer saw what it saves?** It saves the files as they are, even if they changed after `show`. It could instead ask for a code that `show` prints.
 ## Rules that must always hold
 1. Changing a requirement's wording always reopens its review.
@@ -12,7 +12,7 @@
 5. A tag that names an unknown requirement is always reported.
 6. A review is closed only by someone approving it, and no approval is lost.
 7. Changing a constant that any reviewed code names always reopens the review.
-8. Changing a fixture that a tagged test asks for by name always reopens the review.
+8. Changing a tagged test's setup or teardown, or a fixture that it asks for by name, always reopens the review.
 
 ## Other rules
 - An id starts with a letter, has a digit, and may also have `-`, `_` and `.`. Its case matters.
@@ -37,6 +37,7 @@
 - A function, a class or a fixture that only a helper names doesn't count. Tag it to have it covered.
 - An import may mean any module whose path ends that way. The project's folder may also be a package at any depth, so `from acme.pump.dose import MAX` may mean its dose.py.
 - A class that's named counts whole, with its bases and its metaclass, and so does a module that's used as a value. A method has its class's decorators, constructors and test setup. A test has the marks of its file, of each class around it and of their bases.
+- A tagged test has its setup and teardown as direct helpers, and so does a tagged class that inherits a test. In its class and that class's bases, they're `setUp`, `setUpClass`, `asyncSetUp`, `setup_method` and `setup_class`, and the teardown of each. In each file that runs it, they're `setUpModule`, `tearDownModule`, `setup_module` and `teardown_module`, and for a function outside any class, `setup_function` and `teardown_function`. The file may import them.
 - A test asks for a fixture by a parameter, by `getfixturevalue`, or by a `usefixtures` mark on itself, its classes or its file. A tagged class also asks for those of the tests that it inherits.
 - A fixture goes by its `name=`, or else by its own name. It may be in the test's classes, its file, a conftest.py above it, or a file that any `pytest_plugins` lists. One that another overrides counts too. A test's file is also any that inherits it, and any test file that imports it.
 - `thing.check()` on a value of unknown type counts every method named check, apart from the tests' fakes when it's in product code. So does `self.check()` in a class whose base a function of the project makes.

@@ -6,11 +6,19 @@ import ./overrides { Overrides }
 import ./python { Reference }
 import ./testing
 
-// What a method depends on in its class without naming it.
-const implicit_members: List<Text> = [
-  "<class>", "__new__", "__init__", "__post_init__", "setUp", "setUpClass", "asyncSetUp",
-  "setup_method", "setup_class",
+// What unittest and pytest call before and after a test.
+const class_setup: List<Text> = ["setUp", "setUpClass", "asyncSetUp", "setup_method", "setup_class"]
+
+const class_teardown: List<Text> = [
+  "tearDown", "tearDownClass", "asyncTearDown", "teardown_method", "teardown_class",
 ]
+
+const file_hooks: List<Text> = ["setUpModule", "tearDownModule", "setup_module", "teardown_module"]
+const function_hooks: List<Text> = ["setup_function", "teardown_function"]
+
+// What a method depends on in its class without naming it.
+const implicit_members: List<Text> =
+  ["<class>", "__new__", "__init__", "__post_init__"] + class_setup
 
 pub type Finder {
   pub readonly code: Codebase,
@@ -124,10 +132,11 @@ pub fn Finder.helpers_of(self, user: Site) -> Set<Site> {
   claim result.has(user)
   claim every site in @named_by(user) { result.has(site) }
   claim every site in @implied_for(user) { result.has(site) }
+  claim every site in @hooks_for(user) { result.has(site) }
   claim every site in @fixtures_for(user) { result.has(site) }
 
   named = @named_by(user) + @overrides.find(@code, user)
-  @with_all_they_bring([user] + named + @implied_for(user) + @fixtures_for(user))
+  @with_all_they_bring([user] + named + @implied_for(user) + @hooks_for(user) + @fixtures_for(user))
 }
 
 fn Finder.with_all_they_bring(self, direct: [Site]) -> Set<Site> {
@@ -186,6 +195,28 @@ fn Finder.implied_for(self, user: Site) -> List<Site> {
   }
 
   sites.filter(site => @code.has(site))
+}
+
+// Returns the setup and the teardown of a test, or of a class that has or inherits one.
+fn Finder.hooks_for(self, user: Site) -> List<Site> {
+  if not @test_files.has(user.file) { return [] }
+  lineage: List<Site> = @ancestors.get(user) else [user]
+  if not lineage.any(site => testing.is_test(@code.at(site), @code.files[site.file])) { return [] }
+
+  classes = if user.owner() is some(class) { lineage + @ancestors[class] } else { lineage }
+  var sites = (class_setup + class_teardown).flat_map(name => @members(user, classes, [name]))
+
+  is_function = user.owner() is none and @code.at(user).kind == :function
+  names = if is_function { file_hooks + function_hooks } else { file_hooks }
+  for file in @files_running(user) {
+    for name in names {
+      // An `import *` may bind any name, but only counts here if it leads to this one.
+      found = @top_level(file, name)
+      if found.any(site => site.name == name) { sites.append(found) }
+    }
+  }
+
+  sites
 }
 
 fn Finder.named_by(self, user: Site) -> List<Site> {

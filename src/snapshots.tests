@@ -76,6 +76,7 @@ table Route   | source: Str {
   method      | "class C:\n def g(self): USE\ndef test_f(c): c.g()  # @req A-1"
   constructor | "class C:\n def __init__(self): self.n = USE\n def test_f(self): pass  # @req A-1"
   setup       | "class C:\n def setUp(self): USE\n def test_f(self): pass  # @req A-1"
+  teardown    | "def teardown_module(): USE\ndef test_f(): pass  # @req A-1"
   header      | "@mark(USE)\nclass C:\n def test_f(self): pass  # @req A-1"
   class       | "class C:\n def g(self): USE\ndef test_f(): C()  # @req A-1"
   base        | "class B:\n def g(self): USE\nclass C(B): pass\ndef test_f(): C()  # @req A-1"
@@ -122,7 +123,7 @@ table Spelling | setup: Str                               | use: Str        | ho
 test "changing a constant that any covered code names reopens the review" {
   route = each(Route.all)
   spelling = each(Spelling.all)
-  file = if route == :fixture { "tests/a.py" } else { each("a.py", "tests/a.py") }
+  file = if route is :fixture | :teardown { "tests/a.py" } else { each("a.py", "tests/a.py") }
   source = "{spelling.setup}\n{route.source.replace("USE", spelling.use)}"
   found = reopened_by(
     [(file, source), ("limits.py", limits), ("api.py", "from limits import *")],
@@ -610,8 +611,9 @@ table Assignment | source: Str               | is_to_part: Bool {
 }
 
 fn reopened_by_ward(reader: Str, ward: Str, file: Str = "ward.py") -> List<Text> {
+  needs_runner = reader.contains("@fixture") or reader.contains("teardown")
   files: List<(Str, Str)> = [
-    (if reader.contains("@fixture") { "tests/a.py" } else { "a.py" }, reader),
+    (if needs_runner { "tests/a.py" } else { "a.py" }, reader),
     ("pump/settings.py", settings),
     ("api.py", "from pump import settings"),
     ("startup.py", "import settings\nsettings.NEW = settings.Limits.NEW = 1"),
