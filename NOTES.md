@@ -1,18 +1,19 @@
 # Notes
 
 ## Open questions
-- **Should a constant bring methods that are only guessed?** `X = table.get(...)` brings every method named get. Their constants now count too, and bring more. On 320,000 lines of real code, the typical review grew by about 4,800 definitions, which nobody can read. In a rough trial without those guesses it grew by about 550, but a change to such a method would be missed. So they count, as the ticket asks.
-- **Should a review follow what its code doesn't name?** Each of these can change what reviewed code does, and reopens nothing: a module's `__all__`; a package's submodules, where the package is used as a value; the marks and the order of bases of a class that inherits a tagged method; an `if` inside a `try` around that method's class; and `pump._Pump__limit`. Following them would make reviews larger still.
-- **Should `approve` check that the reviewer saw what it saves?** It saves the files as they are, even if they changed after `show`. It could instead ask for a code that `show` prints.
+- **How much reordering should a helper's constant notice?** It brings no function or class, and yet reordering has to reopen its review. So it keeps the order of bases and of `auto()` members of each class that it names, and of the statements that set any covered constant. But if only a helper names `CAP = scaled(2)` or `SPAN = Span(1, 9)`, nothing reopens when two statements swap that set a constant inside `scaled`, or two of Span's fields do.
+- **Should a test have its heirs' setup and teardown?** Teardown is found as setup is, in the test's class and its bases. So a test in a mixin lacks the `setUp` and `tearDown` of the class that inherits it, despite rule 8. Adding them would reopen saved reviews.
+
 ## Rules that must always hold
 1. Changing a requirement's wording always reopens its review.
 2. Changing a tagged function or test, or one of its direct helpers, always reopens the review.
 3. Reformatting code never reopens a review.
-4. A parent is complete only when all its children are.
+4. A parent is complete only when all its children are, and its children are all those whose wording names it.
 5. A tag that names an unknown requirement is always reported.
 6. A review is closed only by someone approving it, and no approval is lost.
-7. Changing a constant that any reviewed code names always reopens the review.
+7. Changing a constant that any reviewed code names, within README.md's limits, always reopens the review.
 8. Changing a tagged test's setup or teardown, or a fixture that it asks for by name, always reopens the review.
+9. Changing a function that's reached only through a helper function's constant, and is in no constant's copy, reopens nothing.
 
 ## Other rules
 - An id starts with a letter, has a digit, and may also have `-`, `_` and `.`. Its case matters.
@@ -32,8 +33,10 @@
 - A tag in a nested function belongs to the outer one. A tag that's on no function or class, or lacks a name, is a problem.
 - A test file is a conftest.py, is below a folder named test or tests, or is named test*.py or *_test.py and has a test. A test is a function there whose name starts with "test" and that isn't a fixture, or a class that has one. Anything else that's tagged there is reviewed, but is neither code nor a test.
 - A direct helper is any function, class, constant or import of the project that a tagged definition names. Where Python leaves that in doubt, every candidate counts, since a needless review does less harm than a missed one.
-- A constant is a variable of a module or a class. A class whose name is also assigned to is one, and so is a function whose name always is, as by `limit = limit()`. Whatever a review covers, it also covers the constants named there, the imports that lead to them, and all that they're made from. A class names its own variables, and what its body imports is among them.
-- An enum's `auto()` member is made from its whole class. Where the order of bases, or a variable, chooses among inherited constants of one name, the first lines of those classes count too.
+- A constant is a variable of a module or a class. A class whose name is also assigned to is one, and so is a function whose name always is, as by `limit = limit()`. Whatever a review covers, it also covers the constants named there and the imports that lead to them. A class names its own variables, and what its body imports is among them.
+- A constant that's a direct helper brings all that it's made from, even guessed methods. So does one that's reached from a direct constant or import through constants and imports alone. Any other brings only constants and their imports, as a helper function does.
+- An enum's `auto()` member names its class. Of a class that it names, even a helper's constant brings two orders: the first lines of the class and its ancestors, if one has several bases or a variable for a base, and an `auto()` enum's variables. Those are the helper `Level.<members>`, or just `Level` if it has nothing else.
+- Where the order of bases, or a variable, chooses among inherited constants of one name, the first lines of those classes count too.
 - A function, a class or a fixture that only a helper names doesn't count. Tag it to have it covered.
 - An import may mean any module whose path ends that way. The project's folder may also be a package at any depth, so `from acme.pump.dose import MAX` may mean its dose.py.
 - A class that's named counts whole, with its bases and its metaclass, and so does a module that's used as a value. A method has its class's decorators, constructors and test setup. A test has the marks of its file, of each class around it and of their bases.
