@@ -1,7 +1,7 @@
 # Notes
 
 ## Open questions
-- **How much reordering should a helper's constant notice?** It brings no function or class, and yet reordering has to reopen its review. So it keeps the order of bases and of `auto()` members of each class that it names, and of the statements that set any covered constant. But if only a helper names `CAP = scaled(2)` or `SPAN = Span(1, 9)`, nothing reopens when two statements swap that set a constant inside `scaled`, or two of Span's fields do.
+- **How much reordering should a helper's constant notice?** It brings no function or class, and yet reordering has to reopen its review. So it keeps the order of the imports, bases and `auto()` members of what it names, and of the statements that set any covered constant. But if only a helper names `CAP = scaled(2)` or `SPAN = Span(1, 9)`, nothing reopens when two statements swap that set a constant inside `scaled`, or two of Span's fields do.
 - **Should a test have its heirs' setup and teardown?** Teardown is found as setup is, in the test's class and its bases. So a test in a mixin lacks the `setUp` and `tearDown` of the class that inherits it, despite rule 8. Adding them would reopen saved reviews.
 
 ## Rules that must always hold
@@ -35,7 +35,7 @@
 - A direct helper is any function, class, constant or import of the project that a tagged definition names. Where Python leaves that in doubt, every candidate counts, since a needless review does less harm than a missed one.
 - A constant is a variable of a module or a class. A class whose name is also assigned to is one, and so is a function whose name always is, as by `limit = limit()`. Whatever a review covers, it also covers the constants named there and the imports that lead to them. A class names its own variables, and what its body imports is among them.
 - A constant that's a direct helper brings all that it's made from, even guessed methods. So does one that's reached from a direct constant or import through constants and imports alone. Any other brings only constants and their imports, as a helper function does.
-- An enum's `auto()` member names its class. Of a class that it names, even a helper's constant brings two orders: the first lines of the class and its ancestors, if one has several bases or a variable for a base, and an `auto()` enum's variables. Those are the helper `Level.<members>`, or just `Level` if it has nothing else.
+- An enum's `auto()` member names its class. Of what it names, even a helper's constant brings three orders: a name's imports, if it has several; the first lines of a class and its ancestors, if one has several bases or a variable for a base; and an `auto()` enum's variables. Those are the helper `Level.<members>`, or just `Level` if it has nothing else.
 - Where the order of bases, or a variable, chooses among inherited constants of one name, the first lines of those classes count too.
 - A function, a class or a fixture that only a helper names doesn't count. Tag it to have it covered.
 - An import may mean any module whose path ends that way. The project's folder may also be a package at any depth, so `from acme.pump.dose import MAX` may mean its dose.py.

@@ -33,6 +33,7 @@ pub type Finder {
   with_unknown_bases: Set<Site> = Set(),  // The classes with an ancestor that a function makes.
   // What each site brings along, by its number. It's worked out once, as reviews share helpers.
   brings: graph.Graph = graph.Graph(),
+  ingredients: graph.Graph = graph.Graph(),  // What else it brings as a direct helper.
   sites: List<Site> = [],
   numbers: Map<Site, Int> = Map(),
 }
@@ -79,9 +80,13 @@ pub fn Finder.new(take code: Codebase) -> Finder {
     }
   }
 
-  brought = finder.sites.map(site => finder.brought_by(site).map(each => finder.numbers[each]))
-  finder.brings = graph.Graph.of_lists(brought)
+  finder.brings = finder.graph_of(site => finder.brought_by(site))
+  finder.ingredients = finder.graph_of(site => finder.ingredients_of(site))
   finder
+}
+
+fn Finder.graph_of(self, successors: fn(Site) -> List<Site>) -> graph.Graph {
+  graph.Graph.of_lists(@sites.map(site => successors(site).map(each => @numbers[each])))
 }
 
 // Returns a class, its ancestors, and whatever else their bases are named through or made by.
@@ -142,7 +147,9 @@ pub fn Finder.helpers_of(self, user: Site) -> Set<Site> {
 fn Finder.with_all_they_bring(self, direct: [Site]) -> Set<Site> {
   claim every site in direct { result.has(site) }
 
-  Set.of(@brings.reachable(direct.map(site => @numbers[site])).map(number => @sites[number]))
+  with_ingredients = @ingredients.reachable(direct.map(site => @numbers[site]))
+  covered = @brings.reachable(with_ingredients.map(number => Int(number)))
+  Set.of(covered.map(number => @sites[number]))
 }
 
 // Whether `helper` is among the helpers that are found for `user`.
@@ -169,14 +176,43 @@ pub fn Finder.helpers_of_all(self, users: [Site]) -> Set<Site> {
   found
 }
 
-// A variable only names a value, so it brings along whatever that value is made from. Anything else
-// brings just its constants. Either brings its overrides, and its place among the `import *`s that
-// may replace it.
+// A variable only names a value, so what a direct helper's value is made from counts as direct too.
+fn Finder.ingredients_of(self, site: Site) -> List<Site> {
+  if @is_variable(site) { return @named_by(site) + @overrides.find(@code, site) }
+  if @code.at(site).kind == :imported { @constants_of(site) } else { [] }
+}
+
+// Anything that's covered brings its constants, its overrides, and its place among the `import *`s
+// that may replace it.
 fn Finder.brought_by(self, site: Site) -> List<Site> {
-  is_variable = @code.at(site).kind == :variable or @code.at(site).is_constant
-  var sites = if is_variable { @named_by(site) } else { @constants_of(site) }
+  var sites = @constants_of(site) + @overrides.find(@code, site)
+  if @is_variable(site) {
+    sites.append(@named_by(site).flat_map(each => @orders_in(each)))
+  }
+
   if @code.precedence_of(site) is some(precedence) { sites.push(precedence) }
-  sites + @overrides.find(@code, site)
+  sites
+}
+
+fn Finder.is_variable(self, site: Site) -> Bool {
+  @code.at(site).kind == :variable or @code.at(site).is_constant
+}
+
+// Returns what has the order of a name's imports, or of a class's bases and `auto()` members. None
+// of those copies has a function in it.
+fn Finder.orders_in(self, site: Site) -> List<Site> {
+  definition = @code.at(site)
+  if definition.kind is :imported | :variable {
+    has_rivals = definition.imports.size > 1 or @code.precedence_of(site) is not none
+    return if has_rivals { [site] } else { [] }
+  }
+
+  ancestors = @ancestors.get(site) else return []
+  headers = @headers_with_choice(ancestors)
+  members = site.member("<members>")
+  if not @code.has(members) { return headers }
+  is_whole_class = @code.at(members).logic == definition.logic
+  headers + [if is_whole_class { site } else { members }]
 }
 
 fn Finder.implied_for(self, user: Site) -> List<Site> {
@@ -253,7 +289,12 @@ fn Finder.base_orders(self, class: Site, attributes: [Text]) -> List<Site> {
   name = attributes.first() else return []
   ancestors = @ancestors.get(class) else return []
   members = ancestors.map(each => each.member(name)).filter(site => @code.has(site))
-  if @only_constants(members).size < 2 or ancestors.all(each => @has_plain_base(each)) { return [] }
+  if @only_constants(members).size < 2 { [] } else { @headers_with_choice(ancestors) }
+}
+
+// Returns the headers of a class's ancestors, unless they can only be inherited in one order.
+fn Finder.headers_with_choice(self, ancestors: [Site]) -> List<Site> {
+  if ancestors.all(each => @has_plain_base(each)) { return [] }
   ancestors.map(each => each.member("<class>"))
 }
 

@@ -169,11 +169,12 @@ test "helpers match a model, however functions and constants name one another" (
 
   finder = Finder(Codebase(outlines))
   for tagged in 0..8 {
-    var covered = Set.of([tagged])
+    // Only the tagged definition, and the chains of constants that it starts, bring functions.
+    var covered = Set.of([tagged]), direct = Set.of([tagged])
     for _ in 0..8 {
       for (user, named) in pairs {
-        counts = user == tagged or constants.has(user) or constants.has(named)
-        if covered.has(user) and counts { covered.add(named) }
+        if direct.has(user) and constants.has(named) { direct.add(named) }
+        if direct.has(user) or (covered.has(user) and constants.has(named)) { covered.add(named) }
       }
     }
 

@@ -744,3 +744,62 @@ test "a test's teardown, and its file's setup, are reviewed" with scenarios {
     },
   )
 }
+
+test "a constant that only a helper names brings constants, but no function" with scenarios {
+  pump = """
+    def scaled(amount):
+        return amount * 70
+
+    BASE = 2
+    CAP = scaled(BASE)
+    WARNING = CAP - 10
+    BASE_RATE = 5
+    TOP = scaled(BASE_RATE)
+
+    def max_dose():
+        return CAP
+
+    def max_rate():
+        return TOP
+
+    # @req SW-1
+    def allows_dose(mg):
+        return mg <= max_dose()
+
+    # @req SW-2
+    def warns(mg):
+        return mg > WARNING
+
+    # @req SW-3
+    def allows_rate(rate):
+        return rate <= max_rate()
+    """
+  outdated = """
+    ID    Parent  Wording  Code      Tests    Children  Result      Title
+    SW-1  -       current  current   current  -         complete    Dose limit
+    SW-2  -       current  outdated  current  -         incomplete  Dose warning
+    SW-3  -       current  outdated  current  -         incomplete  Rate limit
+
+    Review queue:
+      1. SW-2: Dose warning
+         changed: code helper pump.py::scaled
+      2. SW-3: Rate limit
+         changed: code helper pump.py::BASE_RATE
+
+    1 of 3 complete, 0 problems.
+
+    """
+  with_project(
+    [
+      ("requirements.md", "## SW-1: Dose limit\n## SW-2: Dose warning\n## SW-3: Rate limit\n"),
+      ("pump.py", pump),
+      ("tests/test_pump.py", "# @req SW-1, SW-2, SW-3\ndef test_pump():\n    pass\n"),
+    ],
+    () => {
+      approve_as_complete(["SW-1", "SW-2", "SW-3"])
+      change("pump.py", "70", "80")
+      change("pump.py", "BASE_RATE = 5", "BASE_RATE = 50")
+      expect run_command("p status") == CommandResult { exit_code: 1, stdout: outdated }
+    },
+  )
+}

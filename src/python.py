@@ -20,6 +20,7 @@ COMPREHENSIONS = (ast.ListComp, ast.SetComp, ast.DictComp, ast.GeneratorExp)
 MUTABLE_LITERALS = (ast.List, ast.Set, ast.Dict, *COMPREHENSIONS)
 BLOCKS = ("body", "orelse", "finalbody")
 HEADER = ".<class>"
+MEMBERS = ".<members>"
 
 UNREADABLE = (SyntaxError, ValueError, LookupError, tokenize.TokenError)
 TOO_DEEP = (RecursionError, MemoryError)  # The parser raises MemoryError when its stack is full.
@@ -217,7 +218,7 @@ def definitions_in(tree):
         callees = callees_in([*bases, *module.values_in(bindings)])
         kind = kind_of(name, nodes)
         # An import doesn't depend on a flag that's set beside it in a `try`.
-        reads_only = kind == Kind.imported
+        reads_only = kind == Kind.imported or name.endswith(MEMBERS)
         found = (module.references_in(each, "." in name, reads_only) for each in statements)
         implied = [*numbering_class(name, callees), *module.members_read_for(name)]
         references = dict.fromkeys(itertools.chain(*found, implied))
@@ -257,8 +258,12 @@ def callees_in(expressions):
 
 def numbering_class(name, callees):
     """An enum's `auto()` is made from the members above it, and so refers to the whole class."""
-    if "." in name and any(last_name(callee, {}) == "auto" for callee in callees):
+    if "." in name and has_auto(callees):
         yield reference_to(*name.split(".")[:-1])
+
+
+def has_auto(callees):
+    return any(last_name(callee, {}) == "auto" for callee in callees)
 
 
 def reference_to(outermost, *attributes):
@@ -266,7 +271,7 @@ def reference_to(outermost, *attributes):
 
 
 def kind_of(name, nodes):
-    if name.endswith(HEADER):
+    if name.endswith((HEADER, MEMBERS)):
         return Kind.header
     for types, kind in (ast.ClassDef, Kind.class_), (FUNCTIONS, Kind.function):
         if any(isinstance(node, types) for node in nodes):
@@ -335,7 +340,13 @@ def members_of(class_, prefix):
     header = copy.copy(class_)
     header.body = [ast.Pass()]
     name = prefix + class_.name
-    return {name + HEADER: [(header, header)]} | bindings_in(class_, name + ".")
+    members = {name + HEADER: [(header, header)]}
+    variables = [each for each in class_.body if any(map(is_stored, nodes_in_scope(each)))]
+    if has_auto(callees_in(variables)):
+        numbered = copy.copy(class_)
+        numbered.body = variables
+        members[name + MEMBERS] = [(numbered, header)]
+    return members | bindings_in(class_, name + ".")
 
 
 def in_place_of(part, alone, member):

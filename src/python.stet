@@ -2,6 +2,7 @@
 // port.
 
 // A class's header is its decorators and bases without its body, and is named as in "Pump.<class>".
+// An enum that uses `auto()` has a second one with just its variables, as in "Level.<members>".
 // A name with an `import *` below it has a precedence, such as "MAX or *", that has both in order.
 pub type Kind = function | class | header | variable | imported | precedence
 

@@ -80,7 +80,8 @@ table Route   | source: Str {
   header      | "@mark(USE)\nclass C:\n def test_f(self): pass  # @req A-1"
   class       | "class C:\n def g(self): USE\ndef test_f(): C()  # @req A-1"
   base        | "class B:\n def g(self): USE\nclass C(B): pass\ndef test_f(): C()  # @req A-1"
-  ingredient  | "def h(): USE\nN = h()\ndef g(): N\ndef test_f(): g()  # @req A-1"
+  ingredient  | "def h(): USE\nN = h()\nO = N\ndef test_f(): O  # @req A-1"
+  constant    | "N = USE\ndef g(): N\ndef test_f(): g()  # @req A-1"
   condition   | "if USE:\n from library import g\ndef test_f(): g()  # @req A-1"
   fixture     | "@fixture\ndef g(): USE\ndef test_f(g): pass  # @req A-1"
 }
@@ -131,8 +132,12 @@ test "changing a constant that any covered code names reopens the review" {
     "999",
   )
 
-  // Every other constant changed too, and isn't covered.
-  expect found.size == 1 and found[0].contains(spelling.holder)
+  // Every other constant changed too, and isn't covered. Nor is a function behind a helper's.
+  if spelling == :computed and route is not :tagged | :condition {
+    expect found == []
+  } else {
+    expect found.size == 1 and found[0].contains(spelling.holder)
+  }
 }
 
 test "a function, a class or a library that only a helper names isn't covered, nor is its import" {
@@ -423,12 +428,17 @@ test "changing what rebinds a member, or the condition above its class, reopens 
 }
 
 // Swapping FIRST and SECOND changes the value that the tagged function gets from its helper.
-table Swap | source: Str                              | first: Str                | second: Str             | value: Str {
-  override | "PER_KG = 2\nFIRST\nSECOND"              | "MAX = PER_KG * 70"       | "PER_KG = 1"            | "MAX"
-  star     | "FIRST\nSECOND"                          | "from limits import *"    | "MAX = 5"               | "MAX"
-  sorted   | "FIRST\nSECOND"                          | "from limits import *"    | "from child import MAX" | "MAX"
-  numbered | "class Level(IntEnum):\n FIRST\n SECOND" | "LOW = auto()"            | "HIGH = auto()"         | "Level.HIGH"
-  bases    | "class A: N = 1\nclass B: N = 2\nclass C(FIRST, SECOND): pass" | "A" | "B"                     | "C.N"
+table Swap | source: Str                                        | first: Str                   | second: Str                   | value: Str {
+  override | "PER_KG = 2\nFIRST\nSECOND"                        | "MAX = PER_KG * 70"          | "PER_KG = 1"                  | "MAX"
+  star     | "FIRST\nSECOND"                                    | "from limits import *"       | "MAX = 5"                     | "MAX"
+  sorted   | "FIRST\nSECOND"                                    | "from limits import *"       | "from child import MAX"       | "MAX"
+  numbered | "class Level(IntEnum):\n FIRST\n SECOND"           | "LOW = auto()"               | "HIGH = auto()"               | "Level.HIGH"
+  methods  | "class L(Enum):\n FIRST\n SECOND\n def m(s): pass" | "LOW = auto()"               | "HIGH = auto()"               | "L.HIGH"
+  listed   | "class L(Enum):\n FIRST\n SECOND\nALL = list(L)"   | "LOW = auto()"               | "HIGH = auto()"               | "ALL"
+  imports  | "FIRST\nSECOND\nMAX = r(1.5)"                      | "from math import ceil as r" | "from math import floor as r" | "MAX"
+  replaced | "FIRST\nSECOND\nMAX = far()"                       | "from limits import *"       | "from library import far"     | "MAX"
+  instance | "class A: N = 1\nclass B: N = 2\nclass C(FIRST, SECOND): pass\nc = C()" | "A"     | "B"                           | "c.N"
+  bases    | "class A: N = 1\nclass B: N = 2\nclass C(FIRST, SECOND): pass" | "A"              | "B"                           | "C.N"
 }
 
 fn Swap.snapshot(self, first: Str, second: Str) -> Snapshot {
@@ -771,4 +781,46 @@ test "product code has no teardown" {
   source =
     "def setup_module(): 111\nclass C:\n def tearDown(s): 111\n def test(s): pass  # @req A-1"
   expect reopened_by([("a.py", source)], "111", "999") == []
+}
+
+// Each way for the constant CAP to be made from a function or a class.
+table Ingredient | source: Str {
+  function       | "def h(): 111\nCAP = h()"
+  imported       | "from limits import compute\nCAP = compute()"
+  chained        | "def h(): 111\nN = h()\nCAP = N"
+  inside         | "N = 111\ndef h(): N\nCAP = h()"
+  filler         | "def h(it): 111\nCAP = []\nh(CAP)"
+  class          | "class C:\n def h(s): 111\nCAP = C()"
+  mixin          | "class A:\n def h(s): 111\nclass C(A, B): pass\nCAP = C()"
+  guessed        | "class C:\n def h(s): 111\nCAP = make().h()"
+  numbered       | "class L(Enum):\n LOW = auto()\n def h(s): 111\nCAP = L.LOW"
+  override       | "from settings import MAX as CAP"
+}
+
+test "a constant brings functions and classes only if it's reached without a helper function" {
+  (reader, is_direct) = each(
+    ("def f(): CAP", true),
+    ("TOP = CAP\ndef f(): TOP", true),
+    ("if CAP: import library\ndef f(): library", true),
+    ("def g(): CAP\ndef f(): g(), CAP", true),
+    ("class K: TOP = CAP", true),
+    ("def g(): CAP\ndef f(): g()", false),
+    ("def g(): CAP\nTOP = g()\ndef f(): TOP", false),
+    ("class K: TOP = CAP\ndef f(): K()", false),
+  )
+  source = "{each(Ingredient.all).source}\n{reader}  # @req A-1"
+  files: List<(Str, Str)> = [
+    ("a.py", source),
+    ("limits.py", "def compute(): 111"),
+    ("settings.py", "MAX = 1"),
+    ("ward.py", "import settings\ndef h(): 111\nsettings.MAX = h()"),
+  ]
+  expect reopened_by(files, "111", "999").size == if is_direct { 1 } else { 0 }
+}
+
+test "a helper's `auto()` member has its enum's variables in order, and none of its methods" {
+  (method, holder) = each(("", "a.py::L"), (" def h(s): pass\n", "a.py::L.<members>"))
+  enum = "class L(Enum):\n    LOW = auto()\n    HIGH = auto()"
+  source = "{enum}\n   {method}\ndef g(): L.HIGH\ndef f(): g()  # @req A-1"
+  expect snapshot_of([("a.py", source)]).code.helpers[holder].value == enum
 }

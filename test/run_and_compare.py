@@ -142,7 +142,15 @@ def draw_case(shape, number, rng):
         sources = [numbered("\n".join([*each, reader]), number) for each in versions]
         before, after = map(result_of, sources)
         if before and after and before != after:
-            return sources
+            if reader.startswith("def f") or not differs_only_inside_twice(versions, sources):
+                return sources
+
+
+def differs_only_inside_twice(versions, sources):
+    """A helper's constant doesn't bring the function that makes it, but it does keep its place."""
+    before, after = ([line == "B = twice()" for line in lines] for lines in versions)
+    results = {result_of(source.replace("return A * 2", "return 2")) for source in sources}
+    return before == after and len(results) == 1
 
 
 def write(folder, files):
