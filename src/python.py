@@ -325,7 +325,11 @@ def with_only_constants_passed(bindings):
     for name, found in bindings.items():
         if others := [(statement, node) for statement, node in found if not is_passed(node)]:
             kind = kind_of(name, [node for _, node in others])
-            yield name, found if is_constant(kind, others) else others
+            if is_constant(kind, others):
+                copied = dict(others)  # A statement that also sets the name keeps its place.
+                yield name, [it for it in found if not (is_passed(it[1]) and it[0] in copied)]
+            else:
+                yield name, others
 
 
 def outer_names_changed_by(binder, bindings):

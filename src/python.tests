@@ -239,3 +239,10 @@ test "no other call changes what it's given" {
   expect logic(start).all(definition => after.has(definition))
   expect after.all(((name, _)) => name != "unknown")
 }
+
+test "passing a constant adds nothing to a statement that sets it, so its saved copy stays current" {
+  loop_text = "for n in T:\n    print(total)\n    total += n"
+  expect logic("total = 0\n{loop_text}").has(("total", "total = 0\n{loop_text}"))
+  expect logic("total = 0\n{loop_text}")
+    .has(("n", "# Later statements that may change total: 1\n{loop_text}"))
+}
