@@ -314,9 +314,8 @@ def bindings_in(scope, prefix):
             if isinstance(node, ast.ClassDef):
                 for name, members in members_of(node, prefix).items():
                     placed = {each: in_place_of(part, parts[part], each) for each, _ in members}
-                    for member, binder in members:
-                        for each in [name, *outer_names_changed_by(binder, bindings)]:
-                            bindings.setdefault(each, []).append((placed[member], binder))
+                    for each, member, binder in with_outer_changes(name, members, bindings):
+                        bindings.setdefault(each, []).append((placed[member], binder))
     return bindings
 
 
@@ -332,12 +331,20 @@ def with_only_constants_passed(bindings):
                 yield name, others
 
 
-def outer_names_changed_by(binder, bindings):
-    """A class's body may change a variable of its module, as by `RATES["a"] = 1`."""
-    if is_passed(binder) and binder.id in bindings:
-        return [binder.id]
-    path = path_changed_by(binder)
-    return list(names_changed_by(binder, bindings, "")) if path and path[0] in bindings else []
+def with_outer_changes(name, members, bindings):
+    """Yields a member's bindings, each under its name and any name of the module's that it changes.
+
+    A class's body may do that by `RATES["a"] = 1`, or by `fill(RATES)` if it has no RATES itself.
+    """
+    own, is_hidden = name.rpartition(".")[2], False
+    for member, binder in members:
+        outer = []
+        if is_passed(binder) and own in bindings and not is_hidden:
+            outer = [own]
+        elif (path := path_changed_by(binder)) and path[0] in bindings:
+            outer = list(names_changed_by(binder, bindings, ""))
+        yield from ((each, member, binder) for each in [name, *outer])
+        is_hidden = is_hidden or always_replaces(own, member, binder)
 
 
 def members_of(class_, prefix):

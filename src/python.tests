@@ -233,6 +233,7 @@ test "no other call changes what it's given" {
     "last = fill(T)",
     "assert fill(T)",
     "def g(): fill(T)",
+    "class D:\n T = []\n fill(T)",
     "class D:\n def g(self): fill(T)",
   )
   after = logic(start + call)
