@@ -86,7 +86,25 @@ pub fn Finder.new(take code: Codebase) -> Finder {
 }
 
 fn Finder.graph_of(self, successors: fn(Site) -> List<Site>) -> graph.Graph {
-  graph.Graph.of_lists(@sites.map(site => successors(site).map(each => @numbers[each])))
+  var lists = List<List<Int>>()
+  for at, site in @sites {
+    if at > 0 and @bring_alike(@sites[at - 1], site) {
+      lists.push(lists[at - 1])
+    } else {
+      lists.push(successors(site).map(each => @numbers[each]))
+    }
+  }
+
+  graph.Graph.of_lists(lists)
+}
+
+// The variables in a block all name one another, which is slow to follow again for each.
+fn Finder.bring_alike(self, one: Site, other: Site) -> Bool {
+  [one, other].all(site => @code.at(site).kind == :variable and @code.precedence_of(site) is none)
+    and one.file == other.file
+    and one.owner() == other.owner()
+    and @code.at(one).references == @code.at(other).references
+    and @overrides.find(@code, one) == @overrides.find(@code, other)
 }
 
 // Returns a class, its ancestors, and whatever else their bases are named through or made by.
