@@ -37,7 +37,6 @@
 - A constant that's a direct helper brings all that it's made from, even guessed methods. So does one that's reached from a direct constant or import through constants and imports alone. Any other brings only constants and their imports, as a helper function does.
 - An enum's `auto()` member names its class. Of what it names, even a helper's constant brings three orders: a name's imports, if it has several; the first lines of a class and its ancestors, if one has several bases or a variable for a base; and an `auto()` enum's variables. Those are the helper `Level.<members>`, or just `Level` if it has nothing else.
 - Where the order of bases, or a variable, chooses among inherited constants of one name, the first lines of those classes count too.
-- A function, a class or a fixture that only a helper names doesn't count. Tag it to have it covered.
 - An import may mean any module whose path ends that way. The project's folder may also be a package at any depth, so `from acme.pump.dose import MAX` may mean its dose.py.
 - A class that's named counts whole, with its bases and its metaclass, and so does a module that's used as a value. A method has its class's decorators, constructors and test setup. A test has the marks of its file, of each class around it and of their bases.
 - A tagged test has its setup and teardown as direct helpers, and so does a tagged class that inherits a test. In its class and that class's bases, they're `setUp`, `setUpClass`, `asyncSetUp`, `setup_method` and `setup_class`, and the teardown of each. In each file that runs it, they're `setUpModule`, `tearDownModule`, `setup_module` and `teardown_module`, and for a function outside any class, `setup_function` and `teardown_function`. The file may import them.
@@ -45,8 +44,7 @@
 - A fixture goes by its `name=`, or else by its own name. It may be in the test's classes, its file, a conftest.py above it, or a file that any `pytest_plugins` lists. One that another overrides counts too. A test's file is also any that inherits it, and any test file that imports it.
 - `thing.check()` on a value of unknown type counts every method named check, apart from the tests' fakes when it's in product code. So does `self.check()` in a class whose base a function of the project makes.
 - `super().check()` also counts the other bases of any class that inherits this one.
-- Not seen are installed libraries, names in strings other than annotations, autouse fixtures, the submodules of a package that's used as a value, and changes that other functions make to a global. The open questions list more.
-- A file changes its own constant by assigning to it or a part of it, or by a statement that's only a call, of its method or with its bare name as an argument. Outside functions, each is part of the constant's copy. `*LIMITS` and `Pump.LIMITS` aren't bare names. A change through another name, or by a call whose result is used, as in `last = LIMITS.pop()`, isn't seen.
-- Another file changes a constant by assigning to it or a part of it, through an import and outside functions, unless it's a test file. That's a helper under the imported name, such as `ward.py::limits`, whose copy has all of that file's assignments through the name. It counts even if the module or class doesn't define the constant. So does `del`, and so does `DRUGS += [...]` with a list, a set or a dict that's written out. Any other rebinding of the file's own name changes nothing.
+- A file changes its own constant by assigning to it or a part of it, or by a statement that's only a call, of its method or with its bare name as an argument. Outside functions, each is part of the constant's copy. `table=LIMITS` is a bare name, and `*LIMITS` isn't.
+- Another file changes a constant by assigning to it or a part of it, through an import and outside functions, unless it's a test file. That's a helper under the imported name, such as `ward.py::limits`, whose copy has all of that file's assignments through the name. It counts even if the module or class doesn't define the constant. So does `del`, and so does `DRUGS += [...]` with a list, a set or a dict that's written out. Any other rebinding of the file's own name changes nothing. What's then assigned to its parts still counts if it may hold the original, as after `LIMITS = checked(LIMITS)`.
 - Hidden files and folders, and virtual environments, aren't read.
 - A Python file that can't be parsed is a problem, and so is a symbolic link that may lead to code. Either blocks approvals until it's mended or skipped. A broken file's tags are still checked for unknown requirements.

@@ -51,9 +51,28 @@ The last command prints:
 
 **reviews.json** has each requirement's last review: who, when, and copies of the wording, the tagged definitions and their helpers. Keep it in version control, which is then the history of reviews. `--by` is taken at its word, and is no signature: anyone who can run the command or edit the file can approve in any name.
 
-A review also covers every constant that its code names, even in a helper, and the pytest fixtures that its tests ask for. The names in `fixture(name=...)`, `usefixtures`, `getfixturevalue` and `pytest_plugins` are followed only where they're written out as plain strings. Autouse fixtures aren't seen.
+A review also covers every constant that its code names, even in a helper. A constant comes with its own file's calls such as `register(LIMITS, 2)`, and other files' assignments such as `limits.MAX_RATE = 50`. A test comes with its setup, its teardown and the pytest fixtures that it asks for.
 
 [NOTES.md](NOTES.md) says just what counts as wording, a test and a helper.
+
+## What a review doesn't see
+
+Each of these can change without reopening a review. Tag a function or a class to have it covered.
+
+- Text below a `#` heading that stands alone, up to the next requirement. It stands alone if the line above is blank, and below is a blank line, a `##` heading or the document's end.
+- A function, a class or a fixture that only a helper names.
+- A function or a class behind a helper's constant. If only a helper function or class names `CAP = scaled(BASE)`, then CAP and BASE are covered, but not `scaled`, its import or the constants inside it.
+- A change to a constant through another name (`x = LIMITS; x.clear()`), inside a function that the review doesn't cover, as through `global`, or by a call whose result is used (`last = LIMITS.pop()`).
+- A call that's given anything but the constant's bare name, such as `register(LIMITS["adult"])` or `register(Pump.LIMITS)`.
+- A call in another file, such as `register(LIMITS)` or `LIMITS.update(...)`, and an assignment in a test file, unless the reviewed code gets the constant through that file's name for it.
+- Another file's rebinding of its own name, even by a `DRUGS += extra` that changes the list. Nor is it seen when another file replaces a function or a class, or in what order the files run.
+- A module's `__all__`, and the submodules of a package that's used as a value.
+- An heir's marks, order of bases, setup and teardown, where it inherits a tagged method.
+- An `if` inside a `try` around a class.
+- Mangled names, such as `pump._Pump__limit`.
+- Autouse fixtures, and any name in `fixture(name=...)`, `usefixtures`, `getfixturevalue` or `pytest_plugins` that isn't written out as a plain string.
+- Installed libraries, and names in other strings than annotations.
+- A change between `show` and `approve`, which saves the files as they are.
 
 ## What's proved
 
@@ -83,12 +102,12 @@ The proofs start from the requirements, comments and definitions that were read,
 
 - Finding the Python files, reading requirements.md, reading a comment's tags, attaching them to definitions, and telling tests from code.
 - That a change of logic changes a definition's text and its class's, and that reformatting doesn't, nor rearranging imports.
-- Finding helpers, constants and fixtures, and leaving out all else. The rules for fixtures haven't been compared with real pytest.
+- Finding helpers, constants, the statements that change them, setups, teardowns and fixtures, and leaving out all else. The rules for tests haven't been compared with real pytest.
 - Printing the report, and the order of the queue. `status` is compared with a model over drawn edits and approvals.
 - That approvals are saved whole or not at all, despite a crash, a power cut or another run at the same time.
 
 test/real_code.py tries the built program on four packages in Python's own library, and asks Python itself what each function names. Reformatting has to reopen nothing. A changed function has to reopen its own review and its callers', and a review has to have the constants that its code reads, in any file. slow/more_real_code.sh does the same on twelve more packages, and is run by hand.
 
-test/run_and_compare.py draws small modules, reorders or edits them, and runs them before and after. Whenever the tagged function's result changes, its review has to reopen.
+test/run_and_compare.py draws small modules, reorders or edits them, and runs them before and after. Whenever the tagged function's result changes, within the limits above, its review has to reopen.
 
-On 240,000 lines of Python with 502 approved requirements, `status` takes about 50 seconds and 1.3 GB, and reviews.json is about 470 MB. Both sizes grow with the number of requirements. Most reviews there cover thousands of definitions, for the reason at the top of NOTES.md. Each name under an `if` or a `try` has a copy of the whole block, so a thousand in one block take 300 MB.
+slow/large_project.py measures 240,000 lines of Python's library, with 502 approved requirements and two tagged functions for each. `status` takes about 70 seconds and 280 MB, and reviews.json is about 94 MB. Both sizes grow with the number of requirements. The median review has about 1,700 helper lines, but one in ten has over 13,000. Each name that's set or passed to a call under an `if` or a `try` has a copy of the whole block, so a thousand in one block take 300 MB.

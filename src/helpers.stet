@@ -216,8 +216,8 @@ fn Finder.is_variable(self, site: Site) -> Bool {
   @code.at(site).kind == :variable or @code.at(site).is_constant
 }
 
-// Returns what has the order of a name's imports, or of a class's bases and `auto()` members. None
-// of those copies has a function in it.
+// Returns what has the order of a name's imports, or of a class's bases and `auto()` members. A
+// class's methods are left out.
 fn Finder.orders_in(self, site: Site) -> List<Site> {
   definition = @code.at(site)
   if definition.kind is :imported | :variable {
