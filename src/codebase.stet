@@ -146,6 +146,41 @@ pub fn Codebase.names_along(self, file: Str, reference: Reference) -> List<Targe
   targets
 }
 
+// Finds the first name of a module's that a reference reaches, or else that module's `import *`.
+// Unlike `resolve`, it follows no further import, and prefers the module that Python would find.
+pub fn Codebase.next_names(self, file: Str, reference: Reference) -> List<Target> {
+  var lookups = @first_lookups(file, reference)
+  if reference.origin is :imported(source) and @nearest_module(file, source) is some(nearest) {
+    lookups.retain(lookup => lookup.module == nearest)
+  }
+
+  var names = List<Target>()
+  for lookup in lookups {
+    var module = lookup.module
+    for at, attribute in lookup.attributes {
+      found = @targets(Lookup { module, attributes: lookup.attributes[at..] })
+      names.extend(found.first_items(1))
+      module = inside(module, attribute)
+    }
+  }
+
+  names
+}
+
+// A test runner puts a folder above the test on the search path, but never one that's a package.
+fn Codebase.nearest_module(self, file: Str, source: Import) -> Text? {
+  if source.level > 0 { return none }
+  parts: List<Text> = file.split('/').map(part => part)
+  for depth in reverse 0..parts.size {
+    folder = parts[..depth].join("/")
+    module = inside(folder, source.path.join("/"))
+    is_package = @files.has(inside(folder, "__init__.py"))
+    if not is_package and files_of(module).any(each => @files.has(each)) { return module }
+  }
+
+  none
+}
+
 fn Codebase.first_lookups(self, file: Str, reference: Reference) -> List<Lookup> {
   match reference.origin {
     :top_level(name) => [

@@ -1,5 +1,6 @@
 // Finds a definition's direct helpers. Where Python leaves one in doubt, every candidate counts.
 import graph
+import ./bindings { Bindings }
 import ./codebase { Codebase, Site, Target }
 import ./fixtures { Fixtures }
 import ./overrides { Overrides }
@@ -23,6 +24,7 @@ const implicit_members: List<Text> =
 pub type Finder {
   pub readonly code: Codebase,
   pub readonly test_files: Set<Text> = Set(),
+  pub readonly bindings: Bindings = Bindings(),
   fixtures: Fixtures,
   overrides: Overrides = Overrides(),
   members_by_name: Map<Text, List<Site>> = Map(),
@@ -67,6 +69,9 @@ pub fn Finder.new(take code: Codebase) -> Finder {
       }
     }
   }
+
+  bases_first = finder.ancestors.keys().sorted_by(class => finder.ancestors[class].size)
+  for class in bases_first { finder.bindings.add(finder.code, class) }
 
   for site in finder.sites {
     if not finder.test_files.has(site.file) {

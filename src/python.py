@@ -11,7 +11,8 @@ import tokenize
 import warnings
 from typing import NamedTuple
 
-from stet import Comment, Definition, Import, Kind, Origin, Outline, Pytest, Reference
+from stet import Comment, Definition, Import, Kind, Origin, Outline, Parent, Pytest, Reference
+from stet import Value
 
 FUNCTIONS = (ast.FunctionDef, ast.AsyncFunctionDef)
 DEFINITIONS = (*FUNCTIONS, ast.ClassDef)
@@ -233,6 +234,8 @@ def definitions_in(tree):
             imports=[import_of(node) for node in nodes if isinstance(node, IMPORTS)],
             assigned=list(dict.fromkeys(module.assigned_through(name))),
             pytest=pytest_facts(module, name, kind, logic, aliases),
+            values=list(dict.fromkeys(module.values_of(name))),
+            parents=list(module.parents_of(name)) if kind == Kind.class_ else [],
         )
     yield from module.precedences()
 
@@ -254,6 +257,21 @@ def assigned_values(statement):
 def callees_in(expressions):
     nodes = (node for expression in expressions for node in ast.walk(expression))
     return [node.func for node in nodes if isinstance(node, ast.Call)]
+
+
+def paths_in(expression):
+    """Yields ["a", "b"] for `a.b`, `a.b[T]`, `wrap(a.b)` or `a.b if c else None`."""
+    match expression:
+        case ast.Name(id=name):
+            yield [name]
+        case ast.Attribute(value=whole, attr=name):
+            yield from ([*path, name] for path in paths_in(whole))
+        case ast.Subscript(value=generic):
+            yield from paths_in(generic)
+        case ast.Call(args=args):
+            yield from (path for each in args for path in paths_in(each))
+        case ast.IfExp(body=one, orelse=other):
+            yield from (*paths_in(one), *paths_in(other))
 
 
 def numbering_class(name, callees):
@@ -564,6 +582,43 @@ class Module:
             elif (path := path_assigned_by(binder)) and path[0] == own:
                 yield from (Reference(origin, (*start, *path[1:])) for origin, start in sources)
 
+    def values_of(self, name, before=None):
+        """Yields what a name may hold, the latest first, back to one that's sure to be bound."""
+        own = name.rpartition(".")[2]
+        stars = self.bindings.get("*", []) if name.isidentifier() else []
+        in_order = sorted(self.bindings.get(name, []) + stars, key=lambda it: place_of(it[1]))
+        for statement, binder in reversed(in_order):
+            if before and place_of(binder) >= before:
+                continue
+            if isinstance(binder, DEFINITIONS):
+                yield Value.defined(name)
+            elif isinstance(binder, IMPORTS):
+                origin = Origin.imported(import_of(binder))
+                if binder.names[0].name == "*":
+                    yield Value.starred(Reference(origin, () if own == "*" else (own,)))
+                else:
+                    yield Value.named(Reference(origin, ()))
+            elif isinstance(binder, ast.Name) and is_stored(binder):
+                for first, *rest in paths_in(self.assigned_values(statement).get(binder)):
+                    source = self.in_scope_of(name, first, place_of(binder))
+                    yield Value.named(reference_to(*source.split("."), *rest))
+            if own != "*" and always_replaces(own, statement, binder):
+                return
+
+    def parents_of(self, name):
+        classes = [node for _, node in self.bindings[name] if isinstance(node, ast.ClassDef)]
+        for class_, base in ((class_, base) for class_ in classes for base in class_.bases):
+            place, paths = place_of(class_), list(paths_in(base))
+            for first, *rest in paths:
+                values = self.values_of(self.in_scope_of(name, first, place), before=place)
+                yield Parent(list(values), rest, has_rivals=len(paths) > 1)
+
+    def in_scope_of(self, name, read, place):
+        """What a name's statement reads is its class's, if the class has bound that already."""
+        member = name[: name.rfind(".") + 1] + read
+        places = self.places.get(member)
+        return member if places and places[0] < place else read
+
     def precedences(self):
         """Yields a definition for each name that an `import *` further down may replace."""
         stars = self.bindings.get("*", [])
@@ -581,6 +636,8 @@ class Module:
                     imports=[],
                     assigned=[],
                     pytest=Pytest(False, [], False, [], []),
+                    values=[],
+                    parents=[],
                 )
 
     def logic_of(self, name, bindings):

@@ -25,6 +25,20 @@ pub data Definition {
   // What's assigned to through those imports, whole or in part, as by `limits.MAX = 50`.
   assigned: List<Reference>,
   pytest: Pytest,
+  values: List<Value>,    // What it may hold once its module has run, with the latest first.
+  parents: List<Parent>,  // A class's bases in order, without its metaclass or type arguments.
+}
+
+// What a statement binds a name to. `wrap(a)` is taken for a, as it would be with a decorator.
+pub type Value =
+  | defined(Name)       // This file's own function or class.
+  | named(Reference)    // What's imported or assigned.
+  | starred(Reference)  // It replaces the earlier values only if the `import *` brings the name.
+
+pub data Parent {
+  values: List<Value>,  // What its first name may hold where the class is defined.
+  attributes: List<Text>,
+  has_rivals: Bool,  // As in `A if X else B`.
 }
 
 // What a definition tells pytest, as far as that's written out in plain strings.
