@@ -5,9 +5,9 @@ import ./samples
 fn held(path: Str, files: [(Str, Str)]) -> Text {
   finder = Finder(Codebase(samples.outlines(files)))
   (name, member) = path.cut('.')
-  var sites = finder.bindings.in_file(finder.code, files[0].0, name)
+  var sites = finder.suite.bindings.in_file(finder.code, files[0].0, name)
   if member is some(attribute) {
-    sites = sites.flat_map(class => finder.bindings.in_class(finder.code, class, attribute))
+    sites = sites.flat_map(class => finder.suite.bindings.in_class(finder.code, class, attribute))
   }
 
   sites.map(site => "{site}").sorted().join(" ")

@@ -2,7 +2,6 @@
 import graph
 import ./codebase { Codebase, Site, Target }
 import ./python { Import, Origin, Pytest, Reference }
-import ./testing
 
 pub type Fixtures {
   declared: Map<Text, List<Site>> = Map(),     // By the name in `fixture(name=...)`.
@@ -12,10 +11,10 @@ pub type Fixtures {
   plugins: List<List<Text>> = [],  // Whichever file lists a plugin, it serves every test.
 }
 
-pub fn Fixtures.new(code: Codebase) -> Fixtures {
+pub fn Fixtures.new(code: Codebase, test_files: Set<Text>) -> Fixtures {
   var index = Fixtures {}
   for file, definitions in code.files {
-    is_test_file = testing.is_test_file(file, definitions)
+    is_test_file = test_files.has(file)
     for name, definition in definitions {
       for path in definition.pytest.plugins { index.plugins.push_unique(path) }
       for declared in definition.pytest.declared {

@@ -1,10 +1,10 @@
 // Finds a definition's direct helpers. Where Python leaves one in doubt, every candidate counts.
 import graph
-import ./bindings { Bindings }
 import ./codebase { Codebase, Site, Target }
 import ./fixtures { Fixtures }
 import ./overrides { Overrides }
 import ./python { Reference }
+import ./suite { Suite }
 import ./testing
 
 // What unittest and pytest call before and after a test.
@@ -23,8 +23,8 @@ const implicit_members: List<Text> =
 
 pub type Finder {
   pub readonly code: Codebase,
-  pub readonly test_files: Set<Text> = Set(),
-  pub readonly bindings: Bindings = Bindings(),
+  pub readonly test_files: Set<Text>,
+  pub readonly suite: Suite,
   fixtures: Fixtures,
   overrides: Overrides = Overrides(),
   members_by_name: Map<Text, List<Site>> = Map(),
@@ -44,9 +44,15 @@ pub type Finder {
 pub fn Finder.new(take code: Codebase) -> Finder {
   claim identical(result.code, old code)
 
-  var finder = Finder { fixtures: Fixtures(code), code }
+  suite = Suite(code, classes_after_their_bases(code))
+  var finder = Finder {
+    fixtures: Fixtures(code, suite.files),
+    test_files: suite.files,
+    suite,
+    code,
+  }
+
   for file, definitions in finder.code.files {
-    if testing.is_test_file(file, definitions) { finder.test_files.add(file) }
     for name, definition in definitions {
       site = Site { file, name }
       finder.numbers[site] = finder.sites.size
@@ -69,9 +75,6 @@ pub fn Finder.new(take code: Codebase) -> Finder {
       }
     }
   }
-
-  bases_first = finder.ancestors.keys().sorted_by(class => finder.ancestors[class].size)
-  for class in bases_first { finder.bindings.add(finder.code, class) }
 
   for site in finder.sites {
     if not finder.test_files.has(site.file) {
@@ -127,6 +130,19 @@ fn lineage_of(code: Codebase, class: Site) -> List<Site> {
   })
 
   Set.of(reached.map(target => target.site)).keys()
+}
+
+// An heir's lineage has all of its base's, and so is longer.
+fn classes_after_their_bases(code: Codebase) -> List<Site> {
+  var sizes = Map<Site, Int>()
+  for file, definitions in code.files {
+    for name, definition in definitions {
+      site = Site { file, name }
+      if definition.kind == :class { sizes[site] = lineage_of(code, site).size }
+    }
+  }
+
+  sizes.keys().sorted_by(class => sizes[class])
 }
 
 fn is_made_by_function(code: Codebase, site: Site) -> Bool {

@@ -803,3 +803,13 @@ test "a constant that only a helper names brings constants, but no function" wit
     },
   )
 }
+
+test "a tagged class that only inherits tests counts as a test" with scenarios {
+  file = each("tests/test_alarm.py", "test_alarm.py")
+  with_example(() => {
+    write_file("p/tests/base.py", "class Contract:\n def test_alarm(self): pass")
+    write_file("p/{file}", "from tests.base import *\nclass TestA(Contract): pass  # @req SW-2")
+    approve_as_complete(["SW-2"])
+    expect run_command("p show SW-2").stdout.contains("Now, test {file}::TestA:")
+  })
+}

@@ -3,7 +3,6 @@ import json { Json }
 import ./codebase { Files, Site }
 import ./helpers { Finder }
 import ./requirements { Requirement }
-import ./testing
 
 pub data Snapshot { wording: Text, children: List<Text>, code: Evidence, tests: Evidence }
 
@@ -114,8 +113,7 @@ pub fn Snapshot.of(requirement: Requirement, tagged: [Site], finder: Finder) -> 
 }
 
 pub fn is_test(site: Site, finder: Finder) -> Bool {
-  finder.test_files.has(site.file)
-    and testing.is_test(finder.code.at(site), finder.code.files[site.file])
+  finder.test_files.has(site.file) and not finder.suite.tests_of(finder.code, site).is_empty()
 }
 
 // What's in `support`, such as a tagged fixture, is reviewed, but isn't evidence by itself.
