@@ -57,6 +57,12 @@ pub fn Bindings.in_class(self, code: Codebase, class: Site, name: Str) -> List<S
   @follow(code, [Step.definition(Target { site: class, attributes: [name] })])
 }
 
+// Whether an heir is sure to have something else in place of a class's attribute.
+pub fn Bindings.overrides(self, code: Codebase, heir: Site, class: Site, name: Str) -> Bool {
+  original = @in_class(code, class, name)
+  @lineage(heir).order.has(class) and not @in_class(code, heir, name).any(it => original.has(it))
+}
+
 // A name's values are still to be looked up, but a definition only has its attributes left.
 type Step = name(Target) | definition(Target)
 

@@ -278,7 +278,8 @@ fn Finder.hooks_for(self, user: Site) -> List<Site> {
   lineage: List<Site> = @ancestors.get(user) else [user]
   if not lineage.any(site => testing.is_test(@code.at(site), @code.files[site.file])) { return [] }
 
-  classes = if user.owner() is some(class) { lineage + @ancestors[class] } else { lineage }
+  own = if user.owner() is some(class) { lineage + @ancestors[class] } else { lineage }
+  classes = own + @heirs_of_tests(user).keys().flat_map(heir => @ancestors[heir])
   var sites = (class_setup + class_teardown).flat_map(name => @members(user, classes, [name]))
 
   is_function = user.owner() is none and @code.at(user).kind == :function
@@ -292,6 +293,22 @@ fn Finder.hooks_for(self, user: Site) -> List<Site> {
   }
 
   sites
+}
+
+// Returns the classes that inherit one of a definition's tests, or a class around it.
+fn Finder.heirs_of_tests(self, user: Site) -> Set<Site> {
+  var heirs = Set<Site>()
+  for member in Set.of(@suite.tests_of(@code, user).flat_map(test => test.owners() + [test])) {
+    class = member.owner() else continue
+    name = testing.last_part(member.name, '.')
+    for heir in @descendants.get(class) else [] {
+      if heir != class and not @suite.bindings.overrides(@code, heir, class, name) {
+        heirs.add(heir)
+      }
+    }
+  }
+
+  heirs
 }
 
 fn Finder.named_by(self, user: Site) -> List<Site> {

@@ -713,8 +713,8 @@ fn each_hook() -> Str {
   )
 }
 
-test "a test has all that unittest and pytest call around it in its class" {
-  name = each(
+fn each_class_hook() -> Str {
+  each(
     "setUp",
     "setUpClass",
     "asyncSetUp",
@@ -726,6 +726,10 @@ test "a test has all that unittest and pytest call around it in its class" {
     "teardown_method",
     "teardown_class",
   )
+}
+
+test "a test has all that unittest and pytest call around it in its class" {
+  name = each_class_hook()
   tagged = each(Tagged.all)
   (source, hook) = ("from base import B\n{tagged.source}", each_hook().replace("HOOK", name))
   base = "class A:\n {hook.replace("\n", "\n ")}\nclass B(A): pass"
@@ -739,6 +743,26 @@ test "a test has all that unittest and pytest call around it in its class" {
   is_setup = name.lower_ascii().contains("setup")
   is_run = if tagged == :support { is_setup } else { tagged.is_test and tagged != :function }
   expect found.size == if is_run { 1 } else { 0 }
+}
+
+// Each class in another file that has the setup or teardown HOOK, where T is in tests/a.py.
+table Relative | source: Str                                | inherits: Bool {
+  heir         | "class H(T):\n HOOK"                       | true
+  heirs_heir   | "class G(T): pass\nclass H(G):\n HOOK"     | true
+  heirs_mixin  | "class M:\n HOOK\nclass H(M, T): pass"     | true
+  overriding   | "class H(T):\n HOOK\n def test_f(s): pass" | false
+  outranked    | "class M:\n def test_f(s): pass\nclass H(M, T):\n HOOK" | false
+  sibling      | "class H(B):\n HOOK"                       | false
+}
+
+test "a test has the setup and teardown of each class that inherits it" {
+  tagged = each(Tagged.all.filter(each => each.source.contains("class T")))
+  relative = each(Relative.all)
+  hook = "def {each_class_hook()}(it): 111"
+  other = "from a import *\n{relative.source.replace("HOOK", hook)}"
+  source = "class B: pass\n{tagged.source}"
+  found = reopened_by([("tests/a.py", source), ("other.py", other)], "111", "999")
+  expect found.size == if tagged.is_test and relative.inherits { 1 } else { 0 }
 }
 
 test "a test has all that unittest and pytest call around it in each file that runs it" {
