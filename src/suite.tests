@@ -47,3 +47,75 @@ test "product code has no tests, whatever it inherits" {
   finder = finder_with("a.py", each(Holder.all).source)
   expect finder.suite.tests_of(finder.code, Site { file: "a.py", name: "T" }) == []
 }
+
+const shared = """
+  def test_f(): pass
+  class Mixin:
+      def test_m(self): pass
+  class TestOther(Mixin): pass
+  """
+
+// Lists the names of the tests that a case counts for, with a ? after each that's in doubt.
+fn credited(source: Str, classname: Str, name: Str, file: Str = "tests/test_a.py") -> Text {
+  finder = Finder(Codebase(samples.outlines([(file, source), ("tests/shared.py", shared)])))
+  credit = finder.suite.credit_for(finder.code, classname, name)
+  expect credit.possible.has_all(credit.certain)
+  names = credit.possible.map(test => test.name + if credit.certain.has(test) { "" } else { "?" })
+  names.sorted().join(" ")
+}
+
+test "a case's name counts up to a bracket or a space, and has to match whole" {
+  source = "def test_a(): pass\nclass T:\n def test_b(s): pass"
+  for name in ["test_a", "test_a[1.5-x y]", "test_a (mg=[1])"] {
+    expect credited(source, "tests.test_a", name) == "test_a"
+  }
+
+  expect credited(source, "v1.2.tests.test_a.T", "test_b", "v1.2/tests/test_a.py") == "T.test_b"
+  (classname, name) = each(
+    ("tests.test_a", "test_ab"),
+    ("tests.test_a", "test_b"),
+    ("tests.test_a", "T"),
+    ("tests.test_a", "T.test_b"),
+    ("tests.test_a", ""),
+    ("tests.test_a.T", "test_a"),
+    ("tests.test_a.", "test_a"),
+    ("test_a", "test_a"),
+    ("old.tests.test_a", "test_a"),
+    ("", "test_a"),
+    ("", "tests"),
+    ("", ""),
+  )
+  expect credited(source, classname, name) == ""
+}
+
+// Each way for tests/test_a.py to have a test, the case that runs it, and what that counts for.
+table Runner  | source: Str                           | case: Str                                      | credited: Str {
+  imported    | "from shared import test_f as test_g" | "test_g"                                       | "test_f"
+  class       | "from shared import TestOther"        | "TestOther.test_m"                             | "Mixin.test_m TestOther.test_m"
+  heir        | "from shared import Mixin\nclass TestA(Mixin): pass" | "TestA.test_m"                  | "Mixin.test_m TestA.test_m"
+  heirs_heir  | "import shared\nclass TestA(shared.TestOther): pass" | "TestA.test_m"                  | "Mixin.test_m TestA.test_m TestOther.test_m"
+  overriding  | "from shared import Mixin\nclass TestA(Mixin):\n def test_m(s): pass" | "TestA.test_m" | "TestA.test_m"
+  nested      | "import shared\nclass O:\n class TestI(shared.Mixin): pass\nclass TestA(O): pass" | "TestA.TestI.test_m" | "Mixin.test_m O.TestI.test_m TestA.TestI.test_m"
+  configured  | "class Checks:\n def test_c(s): pass" | "Checks.test_c"                                | "Checks.test_c"
+  either      | "if A: from shared import test_f as test_g\nelse:\n def test_g(): pass" | "test_g"     | "test_f? test_g?"
+  either_base | "from shared import Mixin\nclass M:\n def test_m(s): pass\nclass TestA(M if A else Mixin): pass" | "TestA.test_m" | "M.test_m? Mixin.test_m? TestA.test_m"
+}
+
+test "a case counts for the test that it runs, and so does its file's" {
+  runner = each(Runner.all)
+  case = "tests.test_a.{runner.case}"
+  (classname, some(name)) = case.cut_last('.') else panic("it has a dot")
+  expect credited(runner.source, classname, name) == runner.credited
+  expect credited(runner.source, "", "tests.test_a") == runner.credited
+}
+
+test "a file's case counts for all that it brings in, and for nothing that it only uses" {
+  expect credited(
+    "from shared import *\ndef test_a(): pass",
+    "",
+    "my tests.test_a",
+    "my tests/test_a.py",
+  ) == "Mixin.test_m TestOther.test_m test_a test_f"
+  source = each("import shared", "from shared import Mixin, test_f as f, TestOther as Other")
+  expect credited(source, "", "tests.test_a") == ""
+}
