@@ -10,9 +10,10 @@ import sys
 import tokenize
 import warnings
 from typing import NamedTuple
+from xml.parsers import expat
 
-from stet import Comment, Definition, Import, Kind, Origin, Outline, Parent, Pytest, Reference
-from stet import Value
+from stet import Case, Comment, Definition, Element, Import, Kind, Malformed, Origin, Outline
+from stet import Parent, Pytest, Reference, Value
 
 FUNCTIONS = (ast.FunctionDef, ast.AsyncFunctionDef)
 DEFINITIONS = (*FUNCTIONS, ast.ClassDef)
@@ -925,3 +926,26 @@ def quoted_types_in(annotation):
             return
     for part in parts:
         yield from quoted_types_in(part)
+
+
+# Test reports
+
+
+def test_cases(report):
+    cases, open_elements = [], [[]]  # Each open element has a list of its children so far.
+
+    def start(name, attributes):
+        children = []
+        open_elements[-1].append(Element(name, attributes.get("type", "")))
+        open_elements.append(children)
+        if name == "testcase":
+            cases.append((attributes.get("classname", ""), attributes.get("name", ""), children))
+
+    parser = expat.ParserCreate()
+    parser.StartElementHandler = start
+    parser.EndElementHandler = lambda _: open_elements.pop()
+    try:
+        parser.Parse(report, True)
+    except (expat.ExpatError, LookupError, ValueError) as error:  # The last two are for encodings.
+        raise Malformed(str(error)) from error
+    return [Case(*case) for case in cases]

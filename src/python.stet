@@ -1,5 +1,5 @@
-// Describes one Python source file, using Python's own tokenize and ast. python.py answers the
-// port.
+// Describes one Python source file, using Python's own tokenize and ast, or one JUnit XML file,
+// using its expat. python.py answers the port.
 
 // A class's header is its decorators and bases without its body, and is named as in "Pump.<class>".
 // An enum that uses `auto()` has a second one with just its variables, as in "Level.<members>".
@@ -78,6 +78,13 @@ pub data Outline {
   error: Text?,  // Why the file couldn't be parsed. It then has no definitions.
 }
 
+// A `testcase` element. An attribute that's left out is empty.
+pub data Case { classname: Text, name: Text, children: List<Element> }
+
+pub data Element { name: Text, kind: Text }  // The kind is its `type` attribute.
+pub data Malformed { reason: Text }
+
 pub port Python {
   outline(source: [u8]) readonly -> Outline
+  test_cases(report: [u8]) readonly -> List<Case> fails Malformed
 }

@@ -1,0 +1,78 @@
+// Reads a run's JUnit XML files, and works out how each test did.
+import error
+import io
+import ./codebase { Site }
+import ./helpers { Finder }
+import ./python { Case, Python }
+
+// From best to worst.
+pub type Outcome = passed | skipped | failed
+
+// The files are named by their paths below `root`.
+pub fn read_cases(root: Path, files: [Text]) -> List<Case> {
+  var cases = List<Case>()
+  for file in files {
+    path = root.resolve_inside(file) catch _ {
+      fail error.other("{file} isn't a path below the project's folder")
+    }
+
+    cases.append(Python.test_cases(io.read(path)) catch python.Malformed(xml) {
+      fail error.other("{file} isn't well-formed XML: {xml.reason}")
+    })
+  }
+
+  cases
+}
+
+// Returns the outcome of each test that a case counts for, whether or not it's tagged.
+pub fn outcomes(cases: [Case], finder: Finder) -> Map<Site, Outcome> {
+  var mentions = List<Mention>()
+  for case in cases {
+    outcome = outcome_of(case)
+    credit = finder.suite.credit_for(finder.code, case.classname, case.name)
+
+    // Where it's in doubt which test ran, none of them gets a pass, and none escapes a failure.
+    for test in if outcome == :passed { credit.certain } else { credit.possible } {
+      mentions.push(Mention { test, outcome })
+    }
+  }
+
+  worst_outcomes(mentions)
+}
+
+fn outcome_of(case: Case) -> Outcome {
+  claim (result == :failed) == any child in case.children {
+    child.name is "failure" | "error" or (child.name == "skipped" and child.kind == "pytest.xfail")
+  }
+
+  claim (result == :passed)
+    == every child in case.children { child.name is not "failure" | "error" | "skipped" }
+
+  if case.children.any(child => child.name is "failure" | "error") { return :failed }
+  skips = case.children.filter(child => child.name == "skipped")
+  if skips.is_empty() { return :passed }
+  if skips.any(skip => skip.kind == "pytest.xfail") { :failed } else { :skipped }
+}
+
+data Mention { test: Site, outcome: Outcome }
+
+fn worst_outcomes(mentions: [Mention]) -> Map<Site, Outcome> {
+  // A test has the outcome of one of its cases.
+  claim every test, outcome in result { mentions.has(Mention { test, outcome }) }
+
+  // It failed if any case did, and passed only if all did.
+  claim every mention in mentions {
+    result.get(mention.test) is some(outcome)
+      and (mention.outcome != :failed or outcome == :failed)
+      and (outcome != :passed or mention.outcome == :passed)
+  }
+
+  var worst = Map<Site, Outcome>()
+  for mention in mentions {
+    if Int(mention.outcome) >= Int(worst.get(mention.test) else :passed) {
+      worst[mention.test] = mention.outcome
+    }
+  }
+
+  worst
+}
