@@ -1,7 +1,6 @@
 // Reads a run's JUnit XML files, and works out how each test did.
 import error
 import io
-import ./codebase { Site }
 import ./helpers { Finder }
 import ./python { Case, Python }
 
@@ -25,7 +24,7 @@ pub fn read_cases(root: Path, files: [Text]) -> List<Case> {
 }
 
 // Returns the outcome of each test that a case counts for, whether or not it's tagged.
-pub fn outcomes(cases: [Case], finder: Finder) -> Map<Site, Outcome> {
+pub fn outcomes(cases: [Case], finder: Finder) -> Map<Text, Outcome> {
   var mentions = List<Mention>()
   for case in cases {
     outcome = outcome_of(case)
@@ -33,7 +32,7 @@ pub fn outcomes(cases: [Case], finder: Finder) -> Map<Site, Outcome> {
 
     // Where it's in doubt which test ran, none of them gets a pass, and none escapes a failure.
     for test in if outcome == :passed { credit.certain } else { credit.possible } {
-      mentions.push(Mention { test, outcome })
+      mentions.push(Mention { test: "{test}", outcome })
     }
   }
 
@@ -54,9 +53,9 @@ fn outcome_of(case: Case) -> Outcome {
   if skips.any(skip => skip.kind == "pytest.xfail") { :failed } else { :skipped }
 }
 
-data Mention { test: Site, outcome: Outcome }
+data Mention { test: Text, outcome: Outcome }
 
-fn worst_outcomes(mentions: [Mention]) -> Map<Site, Outcome> {
+fn worst_outcomes(mentions: [Mention]) -> Map<Text, Outcome> {
   // A test has the outcome of one of its cases.
   claim every test, outcome in result { mentions.has(Mention { test, outcome }) }
 
@@ -67,7 +66,7 @@ fn worst_outcomes(mentions: [Mention]) -> Map<Site, Outcome> {
       and (outcome != :passed or mention.outcome == :passed)
   }
 
-  var worst = Map<Site, Outcome>()
+  var worst = Map<Text, Outcome>()
   for mention in mentions {
     if Int(mention.outcome) >= Int(worst.get(mention.test) else :passed) {
       worst[mention.test] = mention.outcome

@@ -5,7 +5,7 @@ import ./samples
 fn outcomes_in(xml: [u8], source: Str = "def test_a(): pass") -> Text {
   finder = Finder(Codebase(samples.outlines([("a.py", source), ("b.py", "def test_b(): pass")])))
   found = outcomes(Python.test_cases(xml), finder)
-  found.map((test, outcome) => "{test.name} {outcome}").sorted().join(", ")
+  found.map((test, outcome) => "{test.cut_last(':').1 else test} {outcome}").sorted().join(", ")
 }
 
 fn case_with(body: Str) -> Text {

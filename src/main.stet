@@ -4,13 +4,18 @@
 import cli
 import error
 import io
+import system
 import unicode
+import ./junit
 import ./ledger
+import ./links
 import ./project { Project }
+import ./python { Case }
 import ./render
 import ./report { Report }
+import ./runs
 
-// Links requirements to tagged Python functions and tests, and tracks their reviews.
+// Links requirements to tagged Python functions and tests, and tracks their reviews and results.
 data Options {
   project: cli.File,    // the folder with requirements.md and the Python code
   skipped: List<Text>,  // leave out a file or folder, by its path below PROJECT
@@ -21,8 +26,10 @@ type Command =
   | status  // print the evidence table, the review queue and any problems
   | show(id: Text)  // print what a review covers, and what has changed since the last one
   | approve(ids: Ids, Approval)  // record that you have reviewed these requirements
+  | record(files: Files)  // save a test run's results, from JUnit XML files below PROJECT
 
 type Ids = List<Text> where it.size > 0
+type Files = List<Text> where it.size > 0
 type Reviewer = Text where not unicode.trim(it).is_empty(), "can't be blank"
 
 data Approval {
@@ -35,8 +42,8 @@ Options is cli.Cli {
   project as "PROJECT", skipped as "--skip PATH", command as "COMMAND"
 }
 
-// Nothing is ever written but approvals.
-claim never uses files except [files.read, ledger.save_approvals]
+// Nothing is ever written but approvals and results.
+claim never uses files except [files.read, ledger.save_approvals, runs.save_run]
 
 fn current_report(root: Path, project: Project) -> Report {
   Report(project, ledger.load(root).reviews)
@@ -57,14 +64,32 @@ fn show(root: Path, project: Project, id: Str) -> u8 {
 
 fn approve(root: Path, project: Project, ids: [Text], reviewer: Str) -> u8 {
   for id in ids { check_known(project, id) }
-  if not project.unreadable.is_empty() {
-    io.print_error(render.problems(project.unreadable).trim_end())
-    fail error.other("nothing was approved, as these files may hold evidence. Mend or --skip them")
-  }
-
+  check_readable(project, "approved")
   ledger.save_approvals(root, project, ids, reviewer, Clock.now())
   io.write_stdout(render.approvals(current_report(root, project), ids))
   0
+}
+
+fn record(root: Path, project: Project, files: [Text]) -> u8 {
+  check_readable(project, "recorded")
+  _ = ledger.load(root)  // A damaged one stops any command.
+  if project.outcomes.is_empty() {
+    fail error.other("nothing was recorded, as no case in the run counts for a tagged test")
+  }
+
+  runs.save_run(root, project, files, Clock.now())
+  problems = links.problems(project.catalog, project.tags)
+  io.write_stdout(render.recorded(project.outcomes.values(), problems))
+  0
+}
+
+fn check_readable(project: Project, verb: Str) {
+  if not project.unreadable.is_empty() {
+    io.print_error(render.problems(project.unreadable).trim_end())
+    fail error.other(
+      "nothing was {system.unquoted_line(verb)}, as these files may hold evidence. Mend or --skip them"
+    )
+  }
 }
 
 fn check_known(project: Project, id: Str) {
@@ -92,11 +117,19 @@ fn run(options: Options) -> u8 {
   }
 
   root = options.project.path()
-  project = Project.load(root, options.skipped)
+  cases: List<Case> = if options.command is :record(files) {
+    junit.read_cases(root, files)
+  } else {
+    []
+  }
+
+  project = Project.load(root, options.skipped, cases)
+  _ = runs.load(root)  // A damaged one stops any command.
   match options.command {
     :status => status(current_report(root, project))
     :show(id) => show(root, project, id)
     :approve(ids, approval) => approve(root, project, ids, approval.reviewer)
+    :record(files) => record(root, project, files)
   }
 }
 

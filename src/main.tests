@@ -813,3 +813,80 @@ test "a tagged class that only inherits tests counts as a test" with scenarios {
     expect run_command("p show SW-2").stdout.contains("Now, test {file}::TestA:")
   })
 }
+
+// Writes a report with a case for each of these tests in tests/test_safety.py, and its elements.
+fn write_report(file: Str, cases: [(Str, Str)]) {
+  lines = cases.map(((name, body)) => {
+    "<testcase classname='tests.test_safety' name='{name}'>{body}</testcase>"
+  })
+
+  write_file("p/{file}", "<testsuite>{lines.join("\n")}</testsuite>")
+}
+
+test "record counts each tagged test once, and then prints any problems" with scenarios {
+  source = """
+    def test_a(): pass  # @req SW-1, SW-2
+    def test_b(): pass  # @req SW-1
+    def test_untagged(): pass
+    def test_unknown(): pass  # @req SW-9
+    """
+  stdout = """
+    Recorded 1 passed, 0 failed, 1 skipped.
+
+    Problems:
+      tests/test_safety.py:4: unknown requirement SW-9
+
+    """
+  with_example(() => {
+    write_file("p/tests/test_safety.py", source)
+    write_report("a.xml", [("test_a[1]", ""), ("test_a[2]", ""), ("test_b", "")])
+    write_report(".out/b.xml", [
+      ("test_b", "<skipped/>"),
+      ("test_untagged", ""),
+      ("test_unknown", ""),
+    ])
+    expect run_command("p record ./a.xml .out/b.xml") == CommandResult { exit_code: 0, stdout }
+    expect read_file("p/reviews.json") is none
+  })
+}
+
+test "a refused run saves nothing" with scenarios {
+  (file, text, reason) = each(
+    ("other.xml", "", "no such file"),
+    ("second.xml", "<testsuite>", "isn't well-formed XML: "),
+    ("broken.py", "def f(:", "broken.py can't be read"),
+    ("reviews.json", "<<<<<<< HEAD", "reviews.json is damaged"),
+  )
+  has_run = each(false, true)
+  with_example(() => {
+    write_report("first.xml", [("test_dose_limit", "")])
+    if has_run { expect run_command("p record first.xml").exit_code == 0 }
+    before = read_file("p/runs.json")
+    if file != "other.xml" { write_report("second.xml", []) }
+    write_file("p/{file}", text)
+    result = run_command("p record first.xml second.xml")
+    expect result.exit_code == 2 and result.stdout == "" and result.stderr.contains(reason)
+    expect read_file("p/runs.json") == before
+  })
+}
+
+test "a run has to be below the project, and to mention a tagged test" with scenarios {
+  with_example(() => {
+    write_report("a.xml", [("test_dose_limit", "")])
+    write_report("b.xml", [("test_other", "")])
+    expect run_command("p record {each("", "../p/a.xml", "tests", "b.xml")}").exit_code == 2
+    expect read_file("p/runs.json") is none
+  })
+}
+
+test "damaged results stop any command, and nothing is saved" with scenarios {
+  command = each("status", "show SW-1", "approve SW-1 --by Ann", "record a.xml")
+  damage = each("", "\{}", "<<<<<<< HEAD")
+  with_example(() => {
+    write_report("a.xml", [("test_dose_limit", "")])
+    write_file("p/runs.json", damage)
+    result = run_command("p {command}")
+    expect result.exit_code == 2 and result.stderr.contains("runs.json is damaged")
+    expect read_file("p/runs.json") == damage and read_file("p/reviews.json") is none
+  })
+}

@@ -3,14 +3,18 @@ import error
 import io
 import ./codebase { Codebase }
 import ./helpers { Finder }
+import ./junit { Outcome }
 import ./links { Problem, Tag }
-import ./python { Outline, Python }
+import ./python { Case, Outline, Python }
 import ./requirements { Catalog, Requirement }
 import ./snapshots { Snapshot }
 
 pub type Project {
   pub readonly catalog: Catalog,
   pub readonly snapshots: Map<Text, Snapshot>,
+  pub readonly tests: Map<Text, List<Text>>,  // The names of each requirement's tests, in order.
+  // Of the tagged tests, in the run that's being recorded.
+  pub readonly outcomes: Map<Text, Outcome>,
   pub readonly tags: List<Tag>,
   pub readonly unreadable: List<Problem>,
   pub readonly finder: ProofOnly<Finder>,
@@ -49,7 +53,11 @@ pub spec fn is_copy_of(
     }
 }
 
-pub fn Project.new(take catalog: Catalog, outlines: Map<Text, Outline>) -> Project {
+pub fn Project.new(
+  take catalog: Catalog,
+  outlines: Map<Text, Outline>,
+  cases: [Case] = [],
+) -> Project {
   proved require requirements.is_linked(catalog)
 
   // It has every requirement, tag, definition and broken file that was found.
@@ -68,7 +76,29 @@ pub fn Project.new(take catalog: Catalog, outlines: Map<Text, Outline>) -> Proje
   finder = Finder(Codebase(outlines))
   copies = snapshots_of(catalog, tags, finder)
   unreadable = outlines.filter_map((file, outline) => Problem.unreadable(file, try outline.error))
-  Project { catalog, snapshots: copies, tags, unreadable, finder: proof_only(finder) }
+  tests = tests_of(catalog, tags, finder)
+  tagged = Set.of(tests.values().flat_map(names => names))
+  outcomes = junit.outcomes(cases, finder).filter((test, _) => tagged.has(test))
+  Project {
+    catalog,
+    snapshots: copies,
+    tests,
+    outcomes,
+    tags,
+    unreadable,
+    finder: proof_only(finder),
+  }
+}
+
+fn tests_of(catalog: Catalog, tags: [Tag], finder: Finder) -> Map<Text, List<Text>> {
+  tagged = links.tagged_sites(tags)
+  var tests = Map<Text, List<Text>>()
+  for id, _ in catalog {
+    sites = (tagged.get(id) else []).flat_map(site => finder.suite.tests_of(finder.code, site))
+    tests[id] = Set.of(sites.map(test => "{test}")).keys().sorted()
+  }
+
+  tests
 }
 
 fn snapshots_of(catalog: Catalog, tags: [Tag], finder: Finder) -> Map<Text, Snapshot> {
@@ -89,11 +119,12 @@ fn snapshots_of(catalog: Catalog, tags: [Tag], finder: Finder) -> Map<Text, Snap
   copies
 }
 
-// `skipped` has the files and folders to leave out, by their paths below `root`.
-pub fn Project.load(root: Path, skipped: [Text]) -> Project {
+// `skipped` has the files and folders to leave out, by their paths below `root`. A run's cases are
+// matched here, since the definitions take too much memory to keep.
+pub fn Project.load(root: Path, skipped: [Text], cases: [Case] = []) -> Project {
   document = io.read_text("{root}/requirements.md")
   catalog = requirements.parse(document) catch e { fail error.other("requirements.md: {e}") }
-  Project(catalog, read_sources(root, skipped))
+  Project(catalog, read_sources(root, skipped), cases)
 }
 
 fn read_sources(root: Path, skipped: [Text]) -> Map<Text, Outline> {

@@ -2,6 +2,7 @@
 import diff
 import printf
 import unicode
+import ./junit { Outcome }
 import ./links { Problem }
 import ./report { Report, Row }
 import ./snapshots { Change }
@@ -116,6 +117,12 @@ pub fn approvals(report: Report, ids: [Text]) -> Text {
   }
 
   paragraphs([text, problems(report.problems)])
+}
+
+pub fn recorded(outcomes: [Outcome], found: [Problem]) -> Text {
+  order: List<Outcome> = [:passed, :failed, :skipped]
+  counts = order.map(outcome => "{outcomes.count(each => each == outcome)} {outcome}")
+  paragraphs(["Recorded {counts.join(", ")}.\n", problems(found)])
 }
 
 pub fn problems(found: [Problem]) -> Text { section("Problems", found.map(problem => "{problem}")) }
