@@ -13,7 +13,7 @@ import ./project { Project }
 import ./python { Case }
 import ./render
 import ./report { Report }
-import ./runs
+import ./runs { Runs }
 
 // Links requirements to tagged Python functions and tests, and tracks their reviews and results.
 data Options {
@@ -45,8 +45,8 @@ Options is cli.Cli {
 // Nothing is ever written but approvals and results.
 claim never uses files except [files.read, ledger.save_approvals, runs.save_run]
 
-fn current_report(root: Path, project: Project) -> Report {
-  Report(project, ledger.load(root).reviews)
+fn current_report(root: Path, project: Project, recorded: Runs?) -> Report {
+  Report(project, ledger.load(root).reviews, recorded)
 }
 
 fn status(report: Report) -> u8 {
@@ -56,17 +56,17 @@ fn status(report: Report) -> u8 {
   if report.passes() { 0 } else { 1 }
 }
 
-fn show(root: Path, project: Project, id: Str) -> u8 {
+fn show(root: Path, project: Project, recorded: Runs?, id: Str) -> u8 {
   check_known(project, id)
-  io.write_stdout(render.details(current_report(root, project), id))
+  io.write_stdout(render.details(current_report(root, project, recorded), id))
   0
 }
 
-fn approve(root: Path, project: Project, ids: [Text], reviewer: Str) -> u8 {
+fn approve(root: Path, project: Project, recorded: Runs?, ids: [Text], reviewer: Str) -> u8 {
   for id in ids { check_known(project, id) }
   check_readable(project, "approved")
   ledger.save_approvals(root, project, ids, reviewer, Clock.now())
-  io.write_stdout(render.approvals(current_report(root, project), ids))
+  io.write_stdout(render.approvals(current_report(root, project, recorded), ids))
   0
 }
 
@@ -113,7 +113,8 @@ fn run(options: Options) -> u8 {
   claim if succeeds and options.command is :status {
     last Project.load returned found
       and last ledger.load returned saved
-      and (result == 0) == Report(found, saved.reviews).passes()
+      and last runs.load returned results
+      and (result == 0) == Report(found, saved.reviews, results).passes()
   }
 
   root = options.project.path()
@@ -124,11 +125,11 @@ fn run(options: Options) -> u8 {
   }
 
   project = Project.load(root, options.skipped, cases)
-  _ = runs.load(root)  // A damaged one stops any command.
+  recorded = runs.load(root)  // If it's damaged, no command gets to save anything.
   match options.command {
-    :status => status(current_report(root, project))
-    :show(id) => show(root, project, id)
-    :approve(ids, approval) => approve(root, project, ids, approval.reviewer)
+    :status => status(current_report(root, project, recorded))
+    :show(id) => show(root, project, recorded, id)
+    :approve(ids, approval) => approve(root, project, recorded, ids, approval.reviewer)
     :record(files) => record(root, project, files)
   }
 }

@@ -5,6 +5,7 @@ import unicode
 import ./junit { Outcome }
 import ./links { Problem }
 import ./report { Report, Row }
+import ./results { Standing }
 import ./snapshots { Change }
 
 pub fn status(report: Report) -> Text {
@@ -17,7 +18,7 @@ pub fn status(report: Report) -> Text {
 
 fn evidence_table(report: Report) -> Text {
   var lines: List<List<Text>> = [
-    ["ID", "Parent", "Wording", "Code", "Tests", "Children", "Result", "Title"],
+    ["ID", "Parent", "Wording", "Code", "Tests", "Run", "Children", "Result", "Title"],
   ]
   for id, row in report.rows {
     parents = row.requirement.parents
@@ -27,13 +28,24 @@ fn evidence_table(report: Report) -> Text {
       row.assessment.wording.label,
       row.assessment.code.label,
       row.assessment.tests.label,
+      run_cell(row),
       children_cell(report, row),
       result_label(report, id),
       row.requirement.title,
     ])
   }
 
+  if not report.has_runs {
+    run_column = lines[0].find("Run") else panic("the heading is above")
+    for edit line in lines { line.remove(run_column) }
+  }
+
   unicode.format_table(lines, [])
+}
+
+fn run_cell(row: Row) -> Text {
+  worst = row.tests.values().min_by(test => Int(test.state)) else return "-"
+  worst.state.name
 }
 
 fn children_cell(report: Report, row: Row) -> Text {
@@ -67,6 +79,10 @@ fn reasons(row: Row) -> List<Text> {
 
   if row.assessment.code == :missing { found.push("missing: tagged code") }
   if row.assessment.tests == :missing { found.push("missing: a tagged test") }
+  for name, test in row.tests {
+    if test.state != :passed { found.push("run {test.state}: {name}") }
+  }
+
   found
 }
 
@@ -79,6 +95,7 @@ pub fn details(report: Report, id: Str) -> Text {
   row = report.rows[id]
   var texts: List<Text> = [safe_line("{id}: {row.requirement.title} ({result_label(report, id)})")]
   texts.push(section("To do", open_work(report, row)))
+  texts.push(section("Test results", row.tests.map((name, test) => "{name}: {result_text(test)}")))
   if row.last is some(review) {
     texts.push(safe_line("Last approved by {review.reviewer} at {review.time}."))
     for change in snapshots.changes(review.snapshot, row.now) {
@@ -92,6 +109,12 @@ pub fn details(report: Report, id: Str) -> Text {
 
   texts.push(problems(report.problems))
   paragraphs(texts)
+}
+
+fn result_text(test: Standing) -> Text {
+  last = test.last else return test.state.name
+  text = "{last.outcome}, recorded at {last.time} from {last.files.join(", ")}"
+  if test.state == :outdated { "outdated ({text})" } else { text }
 }
 
 const context_lines = 3

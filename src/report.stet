@@ -4,16 +4,30 @@ import ./codebase { Site }
 import ./links { Problem }
 import ./project { Project, is_copy_of }
 import ./requirements { Requirement }
+import ./results { Standing }
 import ./reviews { Assessment, Review }
 import ./roll_up
+import ./runs { Runs }
 import ./snapshots { Snapshot }
 
-pub data Row { requirement: Requirement, now: Snapshot, last: Review?, assessment: Assessment }
+pub data Row {
+  requirement: Requirement,
+  now: Snapshot,
+  last: Review?,
+  assessment: Assessment,
+  tests: Map<Text, Standing>,  // It's empty until a run is recorded.
+}
+
+// Whether the requirement itself needs no more work. Its children still may.
+fn Row.is_settled(self) -> Bool {
+  @assessment.is_settled() and @tests.all((_, test) => test.state == :passed)
+}
 
 pub type Report {
   pub readonly rows: Map<Text, Row>,
   pub readonly incomplete: Set<Text>,
   pub readonly problems: List<Problem>,
+  pub readonly has_runs: Bool,
 }
 
 pub spec fn is_approved(project: Project, saved: Map<Text, Review>, id: Text) -> Bool {
@@ -21,6 +35,21 @@ pub spec fn is_approved(project: Project, saved: Map<Text, Review>, id: Text) ->
     and project.snapshots.get(id) is some(now)
     and review.snapshot == now
     and reviews.has_evidence(now)
+}
+
+// Whether each of a requirement's tests has a pass that isn't outdated, if any run was recorded.
+pub spec fn has_passed(project: Project, recorded: Runs?, id: Text) -> Bool {
+  if recorded is some(runs) {
+    every test in project.tests[id] {
+      runs.result(id, test) is some(last)
+        and last.outcome == :passed
+        and last.fingerprint == results.fingerprint(project.snapshots[id])
+    }
+  }
+}
+
+pub spec fn is_done(project: Project, saved: Map<Text, Review>, recorded: Runs?, id: Text) -> Bool {
+  is_approved(project, saved, id) and has_passed(project, recorded, id)
 }
 
 // Nothing that a requirement has now was left out of the review that approves it.
@@ -42,12 +71,17 @@ pub proof fn approval_has_everything(project: Project, saved: Map<Text, Review>,
   }
 }
 
-pub fn Report.new(project: Project, saved: Map<Text, Review>) -> Report {
+pub fn Report.new(project: Project, saved: Map<Text, Review>, recorded: Runs?) -> Report {
   // A complete requirement was approved with just the wording and the evidence that it has now.
   claim every id, requirement in project.catalog {
     if result.is_complete(id) {
       is_approved(project, saved, id) and saved.get(id)?.snapshot.wording == requirement.wording
     }
+  }
+
+  // Once a run is recorded, each of its tests has also passed, with the code that it has now.
+  claim every id, _ in project.catalog {
+    if result.is_complete(id) { has_passed(project, recorded, id) }
   }
 
   // A parent is complete only when all its children are.
@@ -57,24 +91,24 @@ pub fn Report.new(project: Project, saved: Map<Text, Review>) -> Report {
     }
   }
 
-  // An approval and complete children are also enough.
+  // An approval, those passes and complete children are also enough.
   claim every id, requirement in project.catalog {
     result.is_complete(id)
-      == (is_approved(project, saved, id)
+      == (is_done(project, saved, recorded, id)
         and requirement.children.all(child => result.is_complete(child)))
   }
 
-  // The queue has just the requirements that need a review or lack evidence.
+  // The queue has just the requirements that need a review, or lack evidence or a pass.
   claim if result.queue() returns queue {
     every id: Text {
-      queue.has(id) == (project.catalog.has(id) and not is_approved(project, saved, id))
+      queue.has(id) == (project.catalog.has(id) and not is_done(project, saved, recorded, id))
     }
   }
 
-  // The report passes just when everything is approved, every file was read and every tag is a
-  // link.
+  // The report passes just when everything is approved and has passed, every file was read and
+  // every tag is a link.
   claim result.passes()
-    == (project.catalog.all((id, _) => is_approved(project, saved, id))
+    == (project.catalog.all((id, _) => is_done(project, saved, recorded, id))
       and project.unreadable.is_empty()
       and project.tags.all(tag => project.catalog.has(tag.id) and tag.owner is not none))
 
@@ -86,7 +120,7 @@ pub fn Report.new(project: Project, saved: Map<Text, Review>) -> Report {
   var rows = Map<Text, Row>(), unsettled = List<Text>()
   for id, requirement in project.catalog {
     invariant every done, _ in project.catalog {
-      _rest.has(done) or unsettled.has(done) or is_approved(project, saved, done)
+      _rest.has(done) or unsettled.has(done) or is_done(project, saved, recorded, done)
     }
 
     invariant every done: Text {
@@ -94,23 +128,26 @@ pub fn Report.new(project: Project, saved: Map<Text, Review>) -> Report {
     }
 
     invariant every done, row in rows {
-      row.assessment.is_settled() == is_approved(project, saved, done)
+      row.is_settled() == is_done(project, saved, recorded, done)
     }
 
     invariant every open in unsettled {
-      project.catalog.has(open) and not is_approved(project, saved, open)
+      project.catalog.has(open) and not is_done(project, saved, recorded, open)
     }
 
     now = project.snapshots[id]
     assessment = reviews.assess(now, saved.get(id))
-    if not assessment.is_settled() { unsettled.push(id) }
-    rows[id] = Row { requirement, now, last: saved.get(id), assessment }
+    tests = if recorded is some(runs) { runs.standings(project, id) } else { Map<Text, Standing>() }
+    row = Row { requirement, now, last: saved.get(id), assessment, tests }
+    if not row.is_settled() { unsettled.push(id) }
+    rows[id] = row
   }
 
   Report {
     rows,
     incomplete: roll_up.incomplete(project.catalog, unsettled),
     problems: project.unreadable + links.problems(project.catalog, project.tags),
+    has_runs: recorded is not none,
   }
 }
 
@@ -121,12 +158,12 @@ pub fn Report.passes(self) -> Bool { @incomplete.is_empty() and @problems.is_emp
 // Returns the ids of the requirements that need work themselves, with children before parents.
 pub fn Report.queue(self) -> List<Text> {
   claim every id: Text {
-    result.has(id) == (@rows.get(id) is some(row) and not row.assessment.is_settled())
+    result.has(id) == (@rows.get(id) is some(row) and not row.is_settled())
   }
 
   // Sorting can't lose a requirement, whatever order the search finds.
   places = @places_in_queue()
-  @rows.keys().filter(id => not @rows[id].assessment.is_settled()).sorted_by(id => places[id])
+  @rows.keys().filter(id => not @rows[id].is_settled()).sorted_by(id => places[id])
 }
 
 fn Report.places_in_queue(self) -> Map<Text, Int> {

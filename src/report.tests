@@ -17,11 +17,11 @@ fn report_after(text: Str, source: Str) -> Report {
     saved[id] = Review { reviewer: "Ann", time: Moment.epoch(), snapshot }
   }
 
-  Report(project_of(text, source), saved)
+  Report(project_of(text, source), saved, none)
 }
 
 test "at first everything is queued, children first" {
-  expect Report(project_of(document, code), Map()).queue() == ["SW-1", "SW-2", "SYS-1"]
+  expect Report(project_of(document, code), Map(), none).queue() == ["SW-1", "SW-2", "SYS-1"]
 }
 
 test "an unchanged project passes" { expect report_after(document, code).passes() }
@@ -61,7 +61,7 @@ test "the queue has each unapproved requirement once, and before all its ancesto
     saved[id] = Review { reviewer: "Ann", time: Moment.epoch(), snapshot: drawn.snapshots[id] }
   }
 
-  queue = Report(drawn, saved).queue()
+  queue = Report(drawn, saved, none).queue()
   for number in 0..6 {
     expect queue.count(id => id == "R-{number}") == if approved.has(number) { 0 } else { 1 }
     place = queue.find("R-{number}") else continue

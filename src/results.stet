@@ -20,3 +20,21 @@ pub fn replaces(new: Result, last: read Result?) -> Bool {
   kept = last else return true
   new.outcome != :skipped or kept.outcome == :skipped or kept.fingerprint != new.fingerprint
 }
+
+// A requirement's Run column has the first of these that any of its tests has.
+pub type State = failed | outdated | skipped | missing | passed
+
+// How a test stands for one requirement.
+pub data Standing { state: State, last: Result? }
+
+pub fn standing(last: read Result?, fingerprint_now: Str) -> Standing {
+  result = last else return Standing { state: :missing, last: none }
+  state: State = match result.outcome {
+    _ if result.fingerprint != fingerprint_now => :outdated
+    :passed => :passed
+    :skipped => :skipped
+    :failed => :failed
+  }
+
+  Standing { state, last }
+}

@@ -4,7 +4,7 @@ import io
 import json { Json }
 import ./junit { Outcome }
 import ./project { Project }
-import ./results { Result }
+import ./results { Result, Standing }
 
 // The results are by their requirements' ids, and then by their tests' names.
 pub type Runs { pub readonly results: Map<Text, Map<Text, Result>> }
@@ -12,6 +12,12 @@ pub type Runs { pub readonly results: Map<Text, Map<Text, Result>> }
 Runs is Json { is_saved = true }
 
 pub fn Runs.result(self, id: Str, test: Str) -> read Result? { @results.get(id)?.get(test) }
+
+// Returns how each of a requirement's tests stands, in order.
+pub fn Runs.standings(self, project: Project, id: Str) -> Map<Text, Standing> {
+  fingerprint = results.fingerprint(project.snapshots[id])
+  Map.of(project.tests[id], test => (test, results.standing(@result(id, test), fingerprint)))
+}
 
 // Returns none if no run was ever recorded.
 pub fn load(root: Path) -> Runs? {
