@@ -2,6 +2,7 @@
 import server/scenarios {
   CommandResult, check_all_or_nothing, check_concurrent, read_file, run_command, write_file,
 }
+import time
 
 const document: [u8] = embed "../example/requirements.md"
 const code: [u8] = embed "../example/pump/safety.py"
@@ -476,7 +477,14 @@ table Node | id: Str | parents: Str {
 type Part = wording | code | tests
 type Step = flip(Node, Part) | approve(Node)
 type Steps = List<Step> where it.size <= 8
-data Versions { now: Set<Part> = Set(), approved: Set<Part>? = none }
+data Versions { now: Set<Part> = Set(), approved: Set<Part>? = none, run: ModelRun? = none }
+data ModelRun { ending: Ending, then: Set<Part> }
+
+table Ending | element: Str {
+  passed     | ""
+  failed     | "<failure/>"
+  skipped    | "<skipped/>"
+}
 
 fn write_versions(model: [Versions]) {
   var text = "", source = "", test_source = ""
@@ -498,8 +506,19 @@ fn Versions.state(self, part: Part) -> Str {
   if approved.has(part) == @now.has(part) { "current" } else { "outdated" }
 }
 
+fn Versions.run_state(self) -> Str {
+  last = @run else return "missing"
+  is_current = [Part.code, :tests].all(part => last.then.has(part) == @now.has(part))
+  if is_current { last.ending.name } else { "outdated" }
+}
+
 fn expect_status(model: [Versions]) {
-  open = Node.all.filter(node => model[Int(node)].approved != model[Int(node)].now)
+  has_runs = model.any(versions => versions.run is not none)
+  open = Node.all.filter(node => {
+    versions = model[Int(node)]
+    versions.approved != versions.now or (has_runs and versions.run_state() != "passed")
+  })
+
   complete = Node.all.filter(node => {
     if node == :top { open.is_empty() } else { not open.has(node) and not open.has(:bottom) }
   })
@@ -512,7 +531,12 @@ fn expect_status(model: [Versions]) {
       :bottom => "-"
     }
 
-    states = Part.all.map(part => model[at].state(part)).join(" ")
+    run_state = model[at].run_state()
+    expect result.stdout.contains("run {run_state}: test_a.py::test_{at}\n")
+      == (has_runs and run_state != "passed")
+
+    var states = Part.all.map(part => model[at].state(part)).join(" ")
+    if has_runs { states += " {run_state}" }
     verdict = if complete.has(node) { "complete" } else { "incomplete" }
     expect result.stdout.lines()[at + 1].words().list().join(" ")
       == "{node.id} {node.parents} {states} {children} {verdict} r"
@@ -530,16 +554,62 @@ test "status agrees with a model, through any edits and approvals" (unapproved: 
     var model = List.filled(Node.all.size, Versions {})
     write_versions(model)
     for step in first + steps {
-      match step {
-        :flip(node, part) => {
-          edit now = model[Int(node)].now
-          if now.has(part) { now.swap_remove(part) } else { now.add(part) }
-          write_versions(model)
-        }
-        :approve(node) => {
-          expect run_command("p approve {node.id} --by Ann").exit_code == 0
-          model[Int(node)].approved = model[Int(node)].now
-        }
+      take_step(edit model, step)
+      expect_status(model)
+    }
+  })
+}
+
+fn take_step(edit model: [Versions], step: Step) {
+  match step {
+    :flip(node, part) => {
+      edit now = model[Int(node)].now
+      if now.has(part) { now.swap_remove(part) } else { now.add(part) }
+      write_versions(model)
+    }
+    :approve(node) => {
+      results = read_file("p/runs.json")
+      expect run_command("p approve {node.id} --by Ann").exit_code == 0
+      expect read_file("p/runs.json") == results
+      model[Int(node)].approved = model[Int(node)].now
+    }
+  }
+}
+
+fn record_run(edit model: [Versions], nodes: [Node], ending: Ending) {
+  cases = nodes.map(node => {
+    "<testcase classname='test_a' name='test_{Int(node)}'>{ending.element}</testcase>"
+  })
+
+  write_file("p/run.xml", "<testsuite>{cases.join("")}</testsuite>")
+  reviews = read_file("p/reviews.json")
+  expect run_command("p record run.xml").exit_code == if nodes.is_empty() { 2 } else { 0 }
+  expect read_file("p/reviews.json") == reviews
+  for node in nodes {
+    edit versions = model[Int(node)]
+    if ending != :skipped or versions.run_state() is not "passed" | "failed" {
+      versions.run = ModelRun { ending, then: versions.now }
+    }
+  }
+}
+
+type Event = step(Step) | record(Set<Node>, Ending)
+type Events = List<Event> where it.size <= 8
+
+test "status agrees with a model, through any edits, approvals and runs" (
+  unrun: Node?,
+  events: Events,
+) with scenarios {
+  with_project([], () => {
+    var model = List.filled(Node.all.size, Versions {})
+    write_versions(model)
+    for node in Node.all { take_step(edit model, :approve(node)) }
+    record_run(edit model, Node.all.filter(node => node != unrun), :passed)
+    expect_status(model)
+    for event in events {
+      match event {
+        :step(step) => take_step(edit model, step)
+        :record(nodes, ending) => record_run(edit model, nodes.keys(), ending)
       }
 
       expect_status(model)
@@ -1141,4 +1211,92 @@ test "a pump is complete only as far as its recorded tests have passed" with sce
         """)
     },
   )
+}
+
+// Gives each of the example's two tests a report in which it fails.
+fn write_failures() {
+  write_file("p/tests/test_alarm.py", "def test_alarm(): pass  # @req SW-2")
+  write_file("p/alarm.xml", "<testcase classname='' name='tests.test_alarm'><error/></testcase>")
+  write_report("dose.xml", [("test_dose_limit", "<failure/>")])
+}
+
+test "a run that's recorded during another command acts as if it came before or after"
+    with scenarios {
+  (first, second) = each(
+    ("record dose.xml", "record alarm.xml"),
+    ("record dose.xml", "approve SW-1 --by Ann"),
+    ("approve SW-1 --by Ann", "record dose.xml"),
+    ("record dose.xml", "status"),
+  )
+  with_example(() => {
+    write_failures()
+    check_concurrent("p {first}", "p {second}", reads: ["p status"])
+  })
+}
+
+test "whatever fails, a run is saved whole or not at all" with scenarios {
+  with_example(() => {
+    write_failures()
+    write_report("earlier.xml", [("test_dose_limit", "")])
+    expect run_command("p record earlier.xml").exit_code == 0
+    check_all_or_nothing("p record dose.xml alarm.xml", reads: ["p status"])
+  })
+}
+
+test "show lists each test's result, time and files, once a run is recorded" with scenarios {
+  expected = """
+    SYS-1: Safe infusion (incomplete)
+
+    To do:
+      never reviewed
+      run missing: tests/test_safety.py::test_a
+      run failed: tests/test_safety.py::test_b
+      waiting for: SW-1
+      waiting for: SW-2
+
+    Test results:
+      tests/test_safety.py::test_a: missing
+      tests/test_safety.py::test_b: failed, recorded at TIME from a.xml, b.xml
+      tests/test_safety.py::test_c: passed, recorded at TIME from a.xml, b.xml
+
+    """
+  with_example(() => {
+    lines = ["c", "b", "a"].map(name => "def test_{name}(): pass  # @req SYS-1")
+    write_file("p/tests/test_safety.py", lines.join("\n"))
+    expect not run_command("p show SYS-1").stdout.contains("Test results")
+
+    write_report("a.xml", [("test_b", "<error/>")])
+    write_report("b.xml", [("test_c", "")])
+    start = Clock.now()
+    expect run_command("p record a.xml b.xml").exit_code == 0
+    shown = run_command("p show SYS-1").stdout.cut_text("\nNow, ").0
+    when = (shown.cut_text("recorded at ").1 else "").cut(' ').0
+    expect time.parse(when) is some(moment) and start <= moment <= Clock.now()
+    expect shown == expected.replace("TIME", when)
+
+    change("tests/test_safety.py", "test_a(): pass", "test_a(): assert 1")
+    expect run_command("p show SYS-1").stdout
+      .contains("test_c: outdated (passed, recorded at {when} from a.xml, b.xml)\n")
+  })
+}
+
+test "the Run column has the first of failed, outdated, skipped, missing and passed"
+    with scenarios {
+  states = ["failed", "outdated", "skipped", "missing", "passed"]
+  first = each(0..states.size)
+  present = states[first..]
+  with_example(() => {
+    lines = present.map(state => "def test_{state}(): pass  # @req SW-1")
+    write_file("p/tests/test_safety.py", lines.join("\n"))
+    write_report("old.xml", [("test_outdated", ""), ("test_passed", "")])
+    expect run_command("p record old.xml").exit_code == 0
+    change("pump/safety.py", "2 *", "3 *")
+    write_report("new.xml", [
+      ("test_failed", "<error/>"),
+      ("test_skipped", "<skipped/>"),
+      ("test_passed", ""),
+    ])
+    expect run_command("p record new.xml").exit_code == 0
+    expect run_command("p status").stdout.lines()[2].words().get(5) == states[first]
+  })
 }
