@@ -1,7 +1,7 @@
 // Finds the one function or class that Python would find under a name. A review counts every
 // candidate, but a pass mustn't be credited to a test that was overridden or replaced.
 import ./codebase { Codebase, Site, Target }
-import ./python { Reference, Value }
+import ./python { Binding, Place, Reference }
 
 pub type Bindings { lineages: Map<Site, Lineage> = Map() }
 
@@ -24,9 +24,9 @@ pub fn Bindings.lineage(self, class: Site) -> Lineage {
 fn Bindings.find_lineage(self, code: Codebase, class: Site) -> Lineage {
   var bases = List<Site>(), certain = Set.of([class])
   for parent in code.at(class).parents {
-    candidates = @follow(code, steps_to(code, class.file, parent.values, parent.attributes))
+    candidates = @follow(code, parent.map(start => step_to(class.file, start, [])))
       .filter(site => code.at(site).kind == :class and site != class)
-    if candidates is [only] and not parent.has_rivals { certain.add_all(@lineage(only).certain) }
+    if candidates is [only] { certain.add_all(@lineage(only).certain) }
     for base in candidates { bases.push_unique(base) }
   }
 
@@ -48,8 +48,7 @@ fn merged(take orders: List<List<Site>>) -> List<Site> {
 
 // Returns the functions and classes that a name in a module may hold.
 pub fn Bindings.in_file(self, code: Codebase, file: Str, name: Str) -> List<Site> {
-  reference = Reference { origin: :top_level(name), attributes: [] }
-  @follow(code, steps_to(code, file, [Value.named(reference)], []))
+  @follow(code, [Step.name(Target { site: Site { file, name }, attributes: [] }, none)])
 }
 
 // Returns the functions and classes that a class's attribute may hold.
@@ -63,20 +62,21 @@ pub fn Bindings.overrides(self, code: Codebase, heir: Site, class: Site, name: S
   @lineage(heir).order.has(class) and not @in_class(code, heir, name).any(it => original.has(it))
 }
 
-// A name's values are still to be looked up, but a definition only has its attributes left.
-type Step = name(Target) | definition(Target)
+// A name is still to be looked up, at a place or else once its module has run. A definition only
+// has its attributes left.
+type Step = name(Target, Place?) | definition(Target)
 
 fn Bindings.follow(self, code: Codebase, starts: [Step]) -> List<Site> {
-  var pending = starts.reversed(), seen = Set<(Site, Text?)>(), found = List<Site>()
+  var pending = starts.reversed(), seen = Set<(Site, Place?, Text?)>(), found = List<Site>()
   while pending.pop() is some(step) {
     match step {
-      // The later attributes are left out of `seen`, since `node = node.next` keeps adding to them.
-      :name(Target { site, attributes }) => if seen.add((site, attributes.first())) {
-        pending.append(steps_to(code, site.file, code.at(site).values, attributes).reversed())
+      // The later attributes are left out of `seen`, as circular imports can keep adding to them.
+      :name(target, place) => if seen.add((target.site, place, target.attributes.first())) {
+        pending.append(steps_from(code, target, place).reversed())
       }
       :definition(Target { site, attributes }) => if attributes.first() is some(name) {
         for member in @members(code, site, name) {
-          pending.push(:name(Target { site: member, attributes: attributes[1..] }))
+          pending.push(:name(Target { site: member, attributes: attributes[1..] }, none))
         }
       } else {
         found.push_unique(site)
@@ -99,24 +99,45 @@ fn Bindings.members(self, code: Codebase, class: Site, name: Str) -> List<Site> 
   members
 }
 
-fn steps_to(code: Codebase, file: Str, values: [Value], attributes: [Text]) -> List<Step> {
+// Goes back through what's bound to a name, as far as something that replaces all before it.
+fn steps_from(code: Codebase, target: Target, place: Place?) -> List<Step> {
+  Target { site, attributes } = target
+  path = [site.name] + attributes
+  var bindings = bindings_at(code, site).map(binding => (binding, false))
+  if site.owner() is none {
+    bindings.append(bindings_at(code, Site { ..site, name: "*" }).map(binding => (binding, true)))
+  }
+
   var steps = List<Step>()
-  for value in values {
-    match value {
-      :defined(name) => steps.push(:definition(Target { site: Site { file, name }, attributes }))
-      :named(start) | :starred(start) => {
-        reference = Reference { ..start, attributes: start.attributes + attributes }
-        targets = code.next_names(file, reference)
-        steps.append(targets.map(target => Step.name(target)))
-        if value is :starred(_) and targets.any(target => is_bound(code, target)) { break }
+  for _, (binding, is_star) in reverse bindings.sorted_by(each => each.0.place) {
+    if place is some(here) and binding.place >= here { continue }
+    match binding.value {
+      :defined => steps.push(:definition(target))
+      :assigned(reads) => steps.append(reads.map(start => step_to(site.file, start, attributes)))
+      :imported(source) => {
+        names = code.next_names(site.file, source, if is_star { path[..] } else { path[1..] })
+        if is_star and not names.any(name => is_bound(code, name.site)) { continue }
+        steps.append(names.map(name => Step.name(name, none)))
       }
     }
+
+    if binding.always_replaces { break }
   }
 
   steps
 }
 
-// Whether a module has a name, and not just an `import *` that doesn't bring it.
-fn is_bound(code: Codebase, target: Target) -> Bool {
-  target.site.name != "*" or code.imported_by(target).any(each => each.site.name != "*")
+fn bindings_at(code: Codebase, site: Site) -> List<Binding> {
+  if code.has(site) { code.at(site).bindings } else { [] }
+}
+
+fn step_to(file: Str, start: python.Read, attributes: [Text]) -> Step {
+  site = Site { file, name: start.name }
+  :name(Target { site, attributes: start.attributes + attributes }, start.place)
+}
+
+// Whether a module has a name, even if only by an `import *`.
+fn is_bound(code: Codebase, name: Site) -> Bool {
+  reference = Reference { origin: :top_level(name.name), attributes: [] }
+  code.has(name) or code.resolve(name.file, reference).any(target => target.site.name != "*")
 }

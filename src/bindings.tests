@@ -14,24 +14,26 @@ fn held(path: Str, files: [(Str, Str)]) -> Text {
 }
 
 // Both b.py and c.py define f, passing.py passes on b's, and hiding.py has its own in place of b's.
-table Naming  | source: Str                                     | held: Str {
-  defined     | "def f(): pass"                                 | "a.py::f"
-  imported    | "from b import f"                               | "b.py::f"
-  renamed     | "from b import g as f"                          | "b.py::g"
-  assigned    | "import b\nf = b.g"                             | "b.py::g"
-  wrapped     | "def f(): pass\nf = mark(f)"                    | "a.py::f"
-  passed_on   | "from passing import *"                         | "b.py::f"
-  hidden      | "from hiding import *"                          | "hiding.py::f"
-  redefined   | "from b import f\ndef f(): pass"                | "a.py::f"
-  reimported  | "def f(): pass\nfrom b import f"                | "b.py::f"
-  after_star  | "from b import *\ndef f(): pass"                | "a.py::f"
-  before_star | "def f(): pass\nfrom b import *"                | "b.py::f"
-  other_star  | "def f(): pass\nfrom library import *"          | "a.py::f"
-  two_stars   | "from c import *\nfrom passing import *"        | "b.py::f"
-  disabled    | "from b import *\nf = None"                     | ""
-  fallback    | "try: from b import f\nexcept: f = None"        | "b.py::f"
-  chosen      | "if A: from b import f\nelse: from c import f"  | "b.py::f c.py::f"
-  circular    | "from a import *\nf = f.next\ng = f.x\nf = g.y" | ""
+table Naming  | source: Str                                       | held: Str {
+  defined     | "def f(): pass"                                   | "a.py::f"
+  imported    | "from b import f"                                 | "b.py::f"
+  renamed     | "from b import g as f"                            | "b.py::g"
+  assigned    | "import b\nf = b.g"                               | "b.py::g"
+  wrapped     | "def f(): pass\nf = mark(f)"                      | "a.py::f"
+  passed_on   | "from passing import *"                           | "b.py::f"
+  hidden      | "from hiding import *"                            | "hiding.py::f"
+  redefined   | "from b import f\ndef f(): pass"                  | "a.py::f"
+  reimported  | "def f(): pass\nfrom b import f"                  | "b.py::f"
+  after_star  | "from b import *\ndef f(): pass"                  | "a.py::f"
+  before_star | "def f(): pass\nfrom b import *"                  | "b.py::f"
+  other_star  | "def f(): pass\nfrom library import *"            | "a.py::f"
+  two_stars   | "from c import *\nfrom passing import *"          | "b.py::f"
+  kept        | "from b import g\nf = g\ndef g(): pass"           | "b.py::g"
+  swapped     | "def f(): pass\ng = f\nf = g"                     | "a.py::f"
+  disabled    | "from b import *\nf = None"                       | ""
+  fallback    | "try: from b import f\nexcept: f = None"          | "b.py::f"
+  chosen      | "if A: from b import f\nelse: from c import f"    | "b.py::f c.py::f"
+  circular    | "import a\nfrom a import *\ng = a.f.x\nf = a.g.y" | ""
 }
 
 test "a name holds what was last bound to it" {

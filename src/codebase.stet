@@ -146,21 +146,23 @@ pub fn Codebase.names_along(self, file: Str, reference: Reference) -> List<Targe
   targets
 }
 
-// Finds the first name of a module's that a reference reaches, or else that module's `import *`.
-// Unlike `resolve`, it follows no further import, and prefers the module that Python would find.
-pub fn Codebase.next_names(self, file: Str, reference: Reference) -> List<Target> {
-  var lookups = @first_lookups(file, reference)
-  if reference.origin is :imported(source) and @nearest_module(file, source) is some(nearest) {
+// Finds each name of a module that an import and these attributes may reach first. Unlike
+// `names_along`, it follows no further import, and prefers the module that Python would find.
+pub fn Codebase.next_names(self, file: Str, source: Import, attributes: [Text]) -> List<Target> {
+  var lookups = @follow(file, source, attributes), names = List<Target>()
+  if @nearest_module(file, source) is some(nearest) {
     lookups.retain(lookup => lookup.module == nearest)
   }
 
-  var names = List<Target>()
   for lookup in lookups {
     var module = lookup.module
-    for at, attribute in lookup.attributes {
-      found = @targets(Lookup { module, attributes: lookup.attributes[at..] })
-      names.extend(found.first_items(1))
-      module = inside(module, attribute)
+    for at, name in lookup.attributes {
+      for home in files_of(module).filter(each => @files.has(each)) {
+        rest = lookup.attributes[at + 1..]
+        names.push(Target { site: Site { file: home, name }, attributes: rest })
+      }
+
+      module = inside(module, name)
     }
   }
 

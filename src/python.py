@@ -12,8 +12,8 @@ import warnings
 from typing import NamedTuple
 from xml.parsers import expat
 
-from stet import Case, Comment, Definition, Element, Import, Kind, Malformed, Origin, Outline
-from stet import Parent, Pytest, Reference, Value
+from stet import Binding, Case, Comment, Definition, Element, Import, Kind, Malformed, Origin
+from stet import Outline, Pytest, Read, Reference, Value
 
 FUNCTIONS = (ast.FunctionDef, ast.AsyncFunctionDef)
 DEFINITIONS = (*FUNCTIONS, ast.ClassDef)
@@ -235,7 +235,7 @@ def definitions_in(tree):
             imports=[import_of(node) for node in nodes if isinstance(node, IMPORTS)],
             assigned=list(dict.fromkeys(module.assigned_through(name))),
             pytest=pytest_facts(module, name, kind, logic, aliases),
-            values=list(dict.fromkeys(module.values_of(name))),
+            bindings=list(module.bindings_of(name)),
             parents=list(module.parents_of(name)) if kind == Kind.class_ else [],
         )
     yield from module.precedences()
@@ -583,42 +583,31 @@ class Module:
             elif (path := path_assigned_by(binder)) and path[0] == own:
                 yield from (Reference(origin, (*start, *path[1:])) for origin, start in sources)
 
-    def values_of(self, name, before=None):
-        """Yields what a name may hold, the latest first, back to one that's sure to be bound."""
-        own = name.rpartition(".")[2]
-        stars = self.bindings.get("*", []) if name.isidentifier() else []
-        in_order = sorted(self.bindings.get(name, []) + stars, key=lambda it: place_of(it[1]))
-        for statement, binder in reversed(in_order):
-            if before and place_of(binder) >= before:
-                continue
-            if isinstance(binder, DEFINITIONS):
-                yield Value.defined(name)
+    def bindings_of(self, name):
+        for statement, binder in self.bindings[name]:
+            place = place_of(binder)
+            if isinstance(binder, DEFINITIONS):  # A class's body still sees what it replaces.
+                value, place = Value.defined, (binder.end_lineno, binder.end_col_offset)
             elif isinstance(binder, IMPORTS):
-                origin = Origin.imported(import_of(binder))
-                if binder.names[0].name == "*":
-                    yield Value.starred(Reference(origin, () if own == "*" else (own,)))
-                else:
-                    yield Value.named(Reference(origin, ()))
+                value = Value.imported(import_of(binder))
             elif isinstance(binder, ast.Name) and is_stored(binder):
-                for first, *rest in paths_in(self.assigned_values(statement).get(binder)):
-                    source = self.in_scope_of(name, first, place_of(binder))
-                    yield Value.named(reference_to(*source.split("."), *rest))
-            if own != "*" and always_replaces(own, statement, binder):
-                return
+                assigned = self.assigned_values(statement).get(binder)
+                value = Value.assigned(list(self.reads_in(assigned, name, place)))
+            else:
+                continue
+            yield Binding(value, place, always_replaces(name.rpartition(".")[2], statement, binder))
 
     def parents_of(self, name):
-        classes = [node for _, node in self.bindings[name] if isinstance(node, ast.ClassDef)]
-        for class_, base in ((class_, base) for class_ in classes for base in class_.bases):
-            place, paths = place_of(class_), list(paths_in(base))
-            for first, *rest in paths:
-                values = self.values_of(self.in_scope_of(name, first, place), before=place)
-                yield Parent(list(values), rest, has_rivals=len(paths) > 1)
+        for _, binder in self.bindings[name]:
+            for base in binder.bases if isinstance(binder, ast.ClassDef) else []:
+                yield list(self.reads_in(base, name, place_of(binder)))
 
-    def in_scope_of(self, name, read, place):
+    def reads_in(self, expression, name, place):
         """What a name's statement reads is its class's, if the class has bound that already."""
-        member = name[: name.rfind(".") + 1] + read
-        places = self.places.get(member)
-        return member if places and places[0] < place else read
+        for first, *attributes in paths_in(expression):
+            member = name[: name.rfind(".") + 1] + first
+            places = self.places.get(member)
+            yield Read(member if places and places[0] < place else first, attributes, place)
 
     def precedences(self):
         """Yields a definition for each name that an `import *` further down may replace."""
@@ -637,7 +626,7 @@ class Module:
                     imports=[],
                     assigned=[],
                     pytest=Pytest(False, [], False, [], []),
-                    values=[],
+                    bindings=[],
                     parents=[],
                 )
 

@@ -25,21 +25,21 @@ pub data Definition {
   // What's assigned to through those imports, whole or in part, as by `limits.MAX = 50`.
   assigned: List<Reference>,
   pytest: Pytest,
-  values: List<Value>,    // What it may hold once its module has run, with the latest first.
-  parents: List<Parent>,  // A class's bases in order, without its metaclass or type arguments.
+  bindings: List<Binding>,
+  // What each of a class's bases may be, in order, without its metaclass or type arguments.
+  parents: List<List<Read>>,
 }
 
-// What a statement binds a name to. `wrap(a)` is taken for a, as it would be with a decorator.
-pub type Value =
-  | defined(Name)       // This file's own function or class.
-  | named(Reference)    // What's imported or assigned.
-  | starred(Reference)  // It replaces the earlier values only if the `import *` brings the name.
+// A statement that gives a name a value. One under an `if` or a `try` may leave the last in place.
+pub data Binding { value: Value, place: Place, always_replaces: Bool }
 
-pub data Parent {
-  values: List<Value>,  // What its first name may hold where the class is defined.
-  attributes: List<Text>,
-  has_rivals: Bool,  // As in `A if X else B`.
-}
+// `wrap(a)` is taken for a, as it would be with a decorator.
+pub type Value = defined | imported(Import) | assigned(List<Read>)
+
+// A name in this file, as it is at some place, and the attributes that follow it.
+pub data Read { name: Text, attributes: List<Text>, place: Place }
+
+pub type Place = (Int, Int)  // A line and a column.
 
 // What a definition tells pytest, as far as that's written out in plain strings.
 pub data Pytest {
