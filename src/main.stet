@@ -4,7 +4,6 @@
 import cli
 import error
 import io
-import system
 import unicode
 import ./junit
 import ./ledger
@@ -83,12 +82,10 @@ fn record(root: Path, project: Project, files: [Text]) -> u8 {
   0
 }
 
-fn check_readable(project: Project, verb: Str) {
+fn check_readable(project: Project, verb: LogLine) {
   if not project.unreadable.is_empty() {
     io.print_error(render.problems(project.unreadable).trim_end())
-    fail error.other(
-      "nothing was {system.unquoted_line(verb)}, as these files may hold evidence. Mend or --skip them"
-    )
+    fail error.other("nothing was {verb}, as these files may hold evidence. Mend or --skip them")
   }
 }
 
@@ -108,6 +105,20 @@ fn run(options: Options) -> u8 {
   }
 
   claim if succeeds and options.command is :approve(_, _) { ledger.save_approvals returned _ }
+
+  // Only `record` changes a result, and only once every file was read and a tagged test was run.
+  claim if options.command is not :record(_) { runs.save_run never called }
+  claim before runs.save_run(_, found, saved_files, _) {
+    options.command is :record(files)
+      and saved_files == files
+      and found.unreadable.is_empty()
+      and not found.outcomes.is_empty()
+  }
+
+  claim if succeeds and options.command is :record(_) { runs.save_run returned _ }
+
+  // Damaged results stop any command before it saves.
+  claim before ledger.save_approvals(_, _, _, _, _) { runs.load returned _ }
 
   // The exit code of `status` is that of the report on the files that it read.
   claim if succeeds and options.command is :status {

@@ -1,7 +1,7 @@
 // Reads a project's requirements and Python files from its folder.
 import error
 import io
-import ./codebase { Codebase }
+import ./codebase { Codebase, Site }
 import ./helpers { Finder }
 import ./junit { Outcome }
 import ./links { Problem, Tag }
@@ -26,6 +26,35 @@ pub type Project {
   claim every id, _ in @catalog {
     @snapshots.get(id) is some(now) and has_own_evidence(now, id, @tags, @finder)
   }
+  claim every id, _ in @catalog {
+    @tests.get(id) is some(names) and has_tagged_tests(names, id, @tags, @finder)
+  }
+
+// Whether these name each test that a definition tagged with an id stands for, and nothing else.
+pub spec fn has_tagged_tests(names: [Text], id: Text, tags: [Tag], finder: Finder) -> Bool {
+  every name: Text {
+    names.has(name) == any tag in tags {
+      tag.id == id and tag.site() is some(site) and stands_for(site, name, finder)
+    }
+  }
+}
+
+spec fn stands_for(site: Site, name: Text, finder: Finder) -> Bool {
+  opaque
+  snapshots.test_names(site, finder) returns _ and snapshots.test_names(site, finder).has(name)
+}
+
+// A requirement that has evidence of a test can't get by without a result.
+pub proof fn evidence_has_a_test_to_run(project: Project, id: Text) {
+  require project.catalog.has(id), not project.snapshots[id].tests.tagged.is_empty()
+  claim not project.tests[id].is_empty()
+
+  prove every site: Site {
+    if snapshots.is_test(site, project.finder) {
+      stands_for(site, snapshots.test_names(site, project.finder)[0], project.finder)
+    }
+  }
+}
 
 // Whether a snapshot has evidence of code, and of a test, only if its own id is tagged on one.
 pub spec fn has_own_evidence(snapshot: Snapshot, id: Text, tags: [Tag], finder: Finder) -> Bool {
@@ -91,14 +120,31 @@ pub fn Project.new(
 }
 
 fn tests_of(catalog: Catalog, tags: [Tag], finder: Finder) -> Map<Text, List<Text>> {
-  tagged = links.tagged_sites(tags)
-  var tests = Map<Text, List<Text>>()
-  for id, _ in catalog {
-    sites = (tagged.get(id) else []).flat_map(site => finder.suite.tests_of(finder.code, site))
-    tests[id] = Set.of(sites.map(test => "{test}")).keys().sorted()
+  claim every id, _ in catalog {
+    result.get(id) is some(names) and has_tagged_tests(names, id, tags, finder)
   }
 
+  tagged = links.tagged_sites(tags)
+  var tests = Map<Text, List<Text>>()
+  for id, _ in catalog { tests[id] = sorted_tests(tagged.get(id) else [], finder) }
   tests
+}
+
+fn sorted_tests(sites: [Site], finder: Finder) -> List<Text> {
+  claim every name: Text {
+    result.has(name) == sites.any(site => stands_for(site, name, finder))
+  }
+
+  var names = Set<Text>()
+  for at, site in sites {
+    invariant every name: Text {
+      names.has(name) == sites[..at].any(done => stands_for(done, name, finder))
+    }
+
+    names.extend(snapshots.test_names(site, finder))
+  }
+
+  names.keys().sorted()
 }
 
 fn snapshots_of(catalog: Catalog, tags: [Tag], finder: Finder) -> Map<Text, Snapshot> {

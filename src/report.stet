@@ -108,7 +108,7 @@ pub fn Report.new(project: Project, saved: Map<Text, Review>, recorded: Runs?) -
   // The report passes just when everything is approved and has passed, every file was read and
   // every tag is a link.
   claim result.passes()
-    == (project.catalog.all((id, _) => is_done(project, saved, recorded, id))
+    == ((every id, _ in project.catalog { is_done(project, saved, recorded, id) })
       and project.unreadable.is_empty()
       and project.tags.all(tag => project.catalog.has(tag.id) and tag.owner is not none))
 

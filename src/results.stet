@@ -28,9 +28,12 @@ pub type State = failed | outdated | skipped | missing | passed
 pub data Standing { state: State, last: Result? }
 
 pub fn standing(last: read Result?, fingerprint_now: Str) -> Standing {
-  result = last else return Standing { state: :missing, last: none }
-  state: State = match result.outcome {
-    _ if result.fingerprint != fingerprint_now => :outdated
+  claim (result.state == :passed)
+    == (last is some(saved) and saved.outcome == :passed and saved.fingerprint == fingerprint_now)
+
+  recorded = last else return Standing { state: :missing, last: none }
+  state: State = match recorded.outcome {
+    _ if recorded.fingerprint != fingerprint_now => :outdated
     :passed => :passed
     :skipped => :skipped
     :failed => :failed

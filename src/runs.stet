@@ -27,17 +27,62 @@ pub fn load(root: Path) -> Runs? {
 
 // Saves all of the project's outcomes, or none if it fails. Other commands wait for their turn.
 pub fn save_run(root: Path, project: Project, files: [Text], time: Moment) {
+  claim never uses files except [io.update]
+  claim if succeeds { io.update returned _ }
+  claim before with_run(_, found, names, at) {
+    identical(found, project) and names == files and at == time
+  }
+
   io.update("{root}/runs.json", saved => with_run(saved, project, files, time))
 }
 
 // Returns the file's next contents.
 fn with_run(saved: [u8]?, project: Project, files: [Text], time: Moment) -> List<u8> {
+  // They can always be read back.
+  claim if succeeds {
+    any runs: Runs { is_saved_in(runs, result) }
+  }
+
+  claim if succeeds and decode(saved) returns before and decode(result) returns after {
+    every id: Text, test: Text {
+      after.result(id, test) == next_result(before.result(id, test), project, id, test, files, time)
+    }
+  }
+
   var runs = decode(saved)
   runs.record(project, files, time)
   runs.encode()
 }
 
-fn Runs.encode(self) -> List<u8> { concat([json.pretty(json.encode(self)), "\n"]) }
+// What a requirement's result for a test has to be, once the project's outcomes are recorded.
+spec fn next_result(
+  last: Result?,
+  project: Project,
+  id: Text,
+  test: Text,
+  files: List<Text>,
+  time: Moment,
+) -> Result? {
+  tests = project.tests.get(id) else return last
+  now = project.snapshots.get(id) else return last
+  outcome = project.outcomes.get(test) else return last
+  fingerprint = results.fingerprint(now)
+  is_decided = last is some(kept) and kept.outcome != :skipped and kept.fingerprint == fingerprint
+  if not tests.has(test) or (outcome == :skipped and is_decided) { return last }
+  Result { outcome, time, files, fingerprint }
+}
+
+// Whether `decode` accepts these contents, and finds these results in them.
+spec fn is_saved_in(runs: Runs, contents: [u8]) -> Bool {
+  is_utf8(json.unmarked(contents)) and json.means_as_saved(json.unmarked(contents), runs)
+}
+
+fn Runs.encode(self) -> List<u8> {
+  claim is_saved_in(self, result)
+  claim if decode(result) returns runs { runs.results == @results }
+
+  concat([json.pretty(json.encode(self)), "\n"])
+}
 
 fn decode(saved: [u8]?) -> Runs {
   contents = saved else return Runs { results: Map() }
@@ -45,9 +90,34 @@ fn decode(saved: [u8]?) -> Runs {
 }
 
 fn Runs.record(edit self, project: Project, files: [Text], time: Moment) {
+  claim every id: Text, test: Text {
+    @result(id, test) == next_result((old self).result(id, test), project, id, test, files, time)
+  }
+
   for id, tests in project.tests {
+    invariant every other: Text, test: Text {
+      last = (old self).result(other, test)
+      @result(other, test)
+        == if _rest.has(other) {
+          last
+        } else {
+          next_result(last, project, other, test, files, time)
+        }
+    }
+
     fingerprint = results.fingerprint(project.snapshots[id])
-    for test in tests {
+    spec before = self
+    for at, test in tests {
+      invariant every other: Text, name: Text {
+        last = before.result(other, name)
+        @result(other, name)
+          == if other == id and tests[..at].has(name) {
+            next_result(last, project, id, name, files, time)
+          } else {
+            last
+          }
+      }
+
       outcome = project.outcomes.get(test) else continue
       new = Result { outcome, time, files, fingerprint }
       if results.replaces(new, @result(id, test)) { @results.get_or_insert(id, Map())[test] = new }

@@ -113,7 +113,11 @@ pub fn Snapshot.of(requirement: Requirement, tagged: [Site], finder: Finder) -> 
 }
 
 pub fn is_test(site: Site, finder: Finder) -> Bool {
-  finder.test_files.has(site.file) and not finder.suite.tests_of(finder.code, site).is_empty()
+  finder.test_files.has(site.file) and not test_names(site, finder).is_empty()
+}
+
+pub fn test_names(site: Site, finder: Finder) -> List<Text> {
+  finder.suite.tests_of(finder.code, site).map(test => "{test}")
 }
 
 // What's in `support`, such as a tagged fixture, is reviewed, but isn't evidence by itself.
