@@ -50,7 +50,7 @@
 - Another file changes a constant by assigning to it or a part of it, through an import and outside functions, unless it's a test file. That's a helper under the imported name, such as `ward.py::limits`, whose copy has all of that file's assignments through the name. It counts even if the module or class doesn't define the constant. So does `del`, and so does `DRUGS += [...]` with a list, a set or a dict that's written out. Any other rebinding of the file's own name changes nothing. What's then assigned to its parts still counts if it may hold the original, as after `LIMITS = checked(LIMITS)`.
 - Hidden files and folders, and virtual environments, aren't read.
 - A Python file that can't be parsed is a problem, and so is a symbolic link that may lead to code. Either blocks approvals and `record` until it's mended or skipped. A broken file's tags are still checked for unknown requirements.
-- A case runs what Python would find under its name: the last definition, import or assignment, and the first in the order of its class's bases. So an heir's case doesn't count for a test that the heir overrides. `test_b = wrap(test_a)` runs test_a. Of several modules that an import may mean, it takes the one in the nearest folder above that isn't a package, if there is one.
+- A case runs what Python would find under its name: the last definition, import or assignment, and the first in the order of its class's bases. So an heir's case doesn't count for a test that the heir overrides, even if it calls `super()`. `test_b = wrap(test_a)` runs test_a. Of several modules that an import may mean, it takes the one in the nearest folder above that isn't a package, if there is one.
 - A tagged class also stands for the tests of the classes inside it, as in `TestA.TestInner.test_stop`. It doesn't stand for an inherited test that it hides, as by `test_stop = None`.
 - A file would run each test function and each class that it defines or imports. But a class that pytest wouldn't collect counts only in its own file, and only if it has no heir.
 - `record` counts each test by its outcome in that run, even where a skip replaces nothing. A result's time is when it was recorded, and its files are all of that run's.

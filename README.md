@@ -1,6 +1,6 @@
 # reqlink
 
-Links written requirements to tagged Python functions and tests, and reopens a review whenever the wording or the code behind it changes. It parses your code and never runs it, so it says that a test exists and was reviewed, and not that it passes.
+Links written requirements to tagged Python functions and tests, and reopens a review whenever the wording or the code behind it changes. It parses your code and never runs it. Once you record a test run, a requirement is complete only if its tests have also passed.
 
 ## Build and try it
 
@@ -35,6 +35,29 @@ The last command prints:
 
 `status` exits with 0 if everything is complete and there are no problems, and otherwise with 1. Any command that can't be carried out exits with 2. `--skip PATH` leaves out a file or a folder, such as build.
 
+## Recording a test run
+
+    (cd demo && python3 -m pytest --junitxml=out/ci.xml)
+    out/reqlink demo record out/ci.xml            # prints "Recorded 1 passed, 0 failed, 0 skipped."
+
+`record FILE...` reads JUnit XML files, by their paths below the project's folder, as one run. It saves nothing if one is missing or isn't well-formed, if no case counts for a tagged test, or while a source file is unreadable.
+
+- A case's `classname` is its file's path below the project's folder, without `.py` and with dots for slashes, and then any classes. Its `name` counts up to any `[` or space.
+- A case counts for the test that it runs, even one that's inherited or imported. One with an empty classname, whose name is a file's dotted path, counts for every test that the file would run. Other cases are ignored.
+- A tagged class stands for each test that it has or inherits, as run by it or its heirs, such as `tests/test_a.py::TestA.test_stop`.
+- A test failed if any of its cases has a `failure`, an `error` or a `skipped` of type `pytest.xfail`. Otherwise it was skipped if any has a `skipped`, and else it passed.
+- A result is outdated while its requirement's tagged code, tagged tests or helpers differ from when it was recorded. Reformatting and rewording outdate nothing.
+- A new result replaces the last, but a skip never replaces a pass or a failure that isn't outdated. Tests that the run doesn't mention keep theirs.
+
+From then on, `status` has a `Run` column. It's `-` with no tagged test, and otherwise the first of `failed`, `outdated`, `skipped`, `missing` and `passed` that any of the requirement's tests has. Each test that isn't `passed` keeps its requirement in the queue, with a line such as `run failed: tests/test_a.py::test_stop`. `show` lists each test's result, time and files.
+
+Results have these limits:
+
+- `record` trusts that the run was of the present code.
+- A case that's left out of a run isn't noticed. If only one of a test's parameters or heirs is run again and passes, the test has passed.
+- What a review doesn't see, as listed below, outdates no result.
+- Tests are found without running anything. So a case is ignored if a function makes its test or its class's base, unless the test or the base is an argument, as in `wrap(Base)`.
+
 ## A project's folder
 
 **requirements.md** has a `##` heading for each requirement. It may name one parent, several with commas between them, or none.
@@ -51,7 +74,9 @@ The last command prints:
 
 **reviews.json** has each requirement's last review: who, when, and copies of the wording, the tagged definitions and their helpers. Keep it in version control, which is then the history of reviews. `--by` is taken at its word, and is no signature: anyone who can run the command or edit the file can approve in any name.
 
-A review also covers every constant that its code names, even in a helper. A constant comes with its own file's calls such as `register(LIMITS, 2)`, and other files' assignments such as `limits.MAX_RATE = 50`. A test comes with its setup, its teardown and the pytest fixtures that it asks for.
+**runs.json** has each requirement's last result for each of its tests: the outcome, when it was recorded and from which files, and a SHA-256 fingerprint of the code, tests and helpers. Without it, no result shows or counts.
+
+A review also covers every constant that its code names, even in a helper. A constant comes with its own file's calls such as `register(LIMITS, 2)`, and other files' assignments such as `limits.MAX_RATE = 50`. A test comes with its setup and teardown, those of each class that inherits it, and the pytest fixtures that it asks for.
 
 [NOTES.md](NOTES.md) says just what counts as wording, a test and a helper.
 
@@ -62,12 +87,13 @@ Each of these can change without reopening a review. Tag a function or a class t
 - Text below a `#` heading that stands alone, up to the next requirement. It stands alone if the line above is blank, and below is a blank line, a `##` heading or the document's end.
 - A function, a class or a fixture that only a helper names.
 - A function or a class behind a helper's constant. If only a helper function or class names `CAP = scaled(BASE)`, then CAP and BASE are covered, but not `scaled`, its import or the constants inside it.
+- Reordering behind a helper's constant, apart from the imports, bases and `auto()` members of what it names. If only a helper names `CAP = scaled(2)` or `SPAN = Span(1, 9)`, two statements that set a constant inside `scaled` can swap, and so can two of Span's fields.
 - A change to a constant through another name (`x = LIMITS; x.clear()`), inside a function that the review doesn't cover, as through `global`, or by a call whose result is used (`last = LIMITS.pop()`).
 - A call that's given anything but the constant's bare name, such as `register(LIMITS["adult"])` or `register(Pump.LIMITS)`.
 - A call in another file, such as `register(LIMITS)` or `LIMITS.update(...)`, and an assignment in a test file, unless the reviewed code gets the constant through that file's name for it.
 - Another file's rebinding of its own name, even by a `DRUGS += extra` that changes the list. Nor is it seen when another file replaces a function or a class, or in what order the files run.
 - A module's `__all__`, and the submodules of a package that's used as a value.
-- An heir's marks, order of bases, setup and teardown, where it inherits a tagged method.
+- An heir's marks and order of bases, where it inherits a tagged test, and the setup and teardown of an heir that overrides it.
 - An `if` inside a `try` around a class.
 - Mangled names, such as `pump._Pump__limit`.
 - Autouse fixtures, and any name in `fixture(name=...)`, `usefixtures`, `getfixturevalue` or `pytest_plugins` that isn't written out as a plain string.
@@ -76,22 +102,29 @@ Each of these can change without reopening a review. Tag a function or a class t
 
 ## What's proved
 
-The proofs start from the requirements, comments and definitions that were read, and the helpers that were found. They end at the report, before it's printed, and at the bytes for reviews.json. They cover the runs that finish.
+The proofs start from the requirements, comments and definitions that were read, the helpers and tests that were found, and each test's outcome in a run. They end at the report, before it's printed, and at the bytes for reviews.json and runs.json. They cover the runs that finish.
 
 **Reviews**
 - A requirement counts as approved only if its last review has its present wording and children, and the present text of each definition that's tagged with it and of each helper found for those. A class's text may stand in for its members'.
 - One with no children also has to have its own id tagged on code and on a test.
 - An approval closes the review, unless that evidence is missing. It reads back from the saved bytes, and every other review reads back as it was.
 
+**Results**
+- A requirement's tests are just those found for the definitions that are tagged with it. If it has a tagged test, there's at least one.
+- A run gives each requirement a new result for each of its tests that the run mentions, unless a skip meets a pass or a failure with the present fingerprint. Those read back from the saved bytes, and every other result reads back as it was.
+- A case fails or passes by its elements as described above. Of the cases that are credited to a test, one failure fails it, and it passes only if all did. Crediting them is only tested.
+
 **The report**
 - A requirement's children are just those that name it as a parent.
-- A requirement is complete exactly when it's approved and all its children are complete.
-- The queue has every requirement that isn't approved, and no other.
+- A requirement is complete exactly when it's approved, all its children are complete and, once a run is recorded, each of its tests has a pass with the present fingerprint.
+- The queue has every requirement that isn't approved or lacks such a pass, and no other.
 - Every tag that names an unknown requirement is among the problems.
-- A `status` that prints its report exits with 0 exactly when every requirement is approved, no file was unreadable, and every tag names a known requirement and is on a function or a class.
+- A `status` that prints its report exits with 0 exactly when every requirement is complete, no file was unreadable, and every tag names a known requirement and is on a function or a class.
 
 **Saving**
-- Only `approve` writes files. It saves just the requirements that it was given, in the name that it was given, and never while a file is unreadable. It succeeds only if the save did. That the old bytes come from the project's reviews.json, and the new ones go back there, is only tested.
+- Only `approve` saves reviews, only `record` saves results, and nothing else is written. Neither saves while a file is unreadable, and each succeeds only if its save did.
+- `approve` saves just the requirements that it was given, in the name that it was given.
+- That each takes the old bytes from its own file, reviews.json or runs.json, and puts the new ones back there, is only tested.
 
 ## What's checked on every run
 
@@ -103,11 +136,15 @@ The proofs start from the requirements, comments and definitions that were read,
 - Finding the Python files, reading requirements.md, reading a comment's tags, attaching them to definitions, and telling tests from code.
 - That a change of logic changes a definition's text and its class's, and that reformatting doesn't, nor rearranging imports.
 - Finding helpers, constants, the statements that change them, setups, teardowns and fixtures, and leaving out all else. The rules for tests haven't been compared with real pytest.
-- Printing the report, and the order of the queue. `status` is compared with a model over drawn edits and approvals.
-- That approvals are saved whole or not at all, despite a crash, a power cut or another run at the same time.
+- Reading JUnit XML, finding the tests that a class stands for, and crediting each case to its tests. The reports in the tests are written by hand, and not by pytest.
+- That the fingerprint changes with a requirement's code, tests and helpers, and with nothing else.
+- Printing the report, and the order of the queue. `status` is compared with a model over drawn edits, approvals and test runs.
+- That approvals and results are saved whole or not at all, despite a crash, a power cut or another command at the same time.
 
 test/real_code.py tries the built program on four packages in Python's own library, and asks Python itself what each function names. Reformatting has to reopen nothing. A changed function has to reopen its own review and its callers', and a review has to have the constants that its code reads, in any file. slow/more_real_code.sh does the same on twelve more packages, and is run by hand.
 
 test/run_and_compare.py draws small modules, reorders or edits them, and runs them before and after. Whenever the tagged function's result changes, within the limits above, its review has to reopen.
+
+test/who_runs_what.py draws suites that import, inherit, override and rename tests, and asks Python itself which test each case runs. `record` has to agree. test/large_run.sh records 100,000 cases.
 
 slow/large_project.py measures 240,000 lines of Python's library, with 502 approved requirements and two tagged functions for each. `status` takes about 70 seconds and 280 MB, and reviews.json is about 94 MB. Both sizes grow with the number of requirements. The median review has about 1,700 helper lines, but one in ten has over 13,000. Each name that's set or passed to a call under an `if` or a `try` has a copy of the whole block, so a thousand in one block take 300 MB.
