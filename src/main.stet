@@ -117,7 +117,7 @@ fn run(options: Options) -> u8 {
 
   claim if succeeds and options.command is :record(_) { runs.save_run returned _ }
 
-  // Damaged results stop any command before it saves.
+  // Damaged results stop an approval before it is saved.
   claim before ledger.save_approvals(_, _, _, _, _) { runs.load returned _ }
 
   // The exit code of `status` is that of the report on the files that it read.
