@@ -1,8 +1,8 @@
 # Notes
 
 ## Open questions
-- **Which test does a case run, where only running Python could tell?** An `if`, a `try` or the search path may choose between two of the project's tests of one name. A failure or a skip then counts for both, and a pass for neither, so they can't pass by that case.
-- **Is a test "tagged" if its only tag names an unknown requirement?** It has no requirement to keep a result for, so `record` reports the tag and doesn't count the test.
+- **Should the matrix itself say that the project has problems?** It has no column for them, and `matrix` exits with 0, so they go to standard error. A saved matrix then doesn't show that an unreadable file's code and tests are left out.
+- **Which of `status`'s two ways of replacing control characters does the matrix follow?** Its table's: a tab becomes U+FFFD like the rest, and the invisible marks U+200E, U+200F and U+061C are dropped. The queue has spaces for a tab, and U+FFFD for those marks.
 
 ## Rules that must always hold
 1. Changing a requirement's wording always reopens its review.
@@ -16,6 +16,8 @@
 9. Changing a function that's reached only through a helper function's constant, and is in no constant's copy, reopens nothing.
 10. Once a run is recorded, a requirement is complete only if it's approved, its children are complete, and each of its tagged tests has a pass that isn't outdated.
 11. Recording never changes a review, and approving never changes a result.
+12. The matrix has every requirement, with all of its tagged code and tests, and calls it complete just when `status` does.
+13. `matrix` changes no file.
 
 ## Other rules
 - An id starts with a letter, has a digit, and may also have `-`, `_` and `.`. Its case matters.
@@ -51,7 +53,11 @@
 - Hidden files and folders, and virtual environments, aren't read.
 - A Python file that can't be parsed is a problem, and so is a symbolic link that may lead to code. Either blocks approvals and `record` until it's mended or skipped. A broken file's tags are still checked for unknown requirements.
 - A case runs what Python would find under its name: the last definition, import or assignment, and the first in the order of its class's bases. So an heir's case doesn't count for a test that the heir overrides, even if it calls `super()`. `test_b = wrap(test_a)` runs test_a. Of several modules that an import may mean, it takes the one in the nearest folder above that isn't a package, if there is one.
+- An `if`, a `try` or the search path may choose between two of the project's tests of one name. A failure or a skip then counts for both, and a pass for neither, so they can't pass by that case.
 - A tagged class also stands for the tests of the classes inside it, as in `TestA.TestInner.test_stop`. It doesn't stand for an inherited test that it hides, as by `test_stop = None`.
 - A file would run each test function and each class that it defines or imports. But a class that pytest wouldn't collect counts only in its own file, and only if it has no heir.
 - `record` counts each test by its outcome in that run, even where a skip replaces nothing. A result's time is when it was recorded, and its files are all of that run's.
+- `record` doesn't count a test whose only tag names an unknown requirement, and reports the tag.
 - A failure or a skip is outdated just as a pass is. A test's result stays in runs.json when the test, its tag or its requirement is deleted.
+- In the matrix, a tagged class of product code has one row, and a member has its own only if it's tagged too. What's tagged in a test file and isn't a test, such as a fixture, has none.
+- The matrix's Review is only about the requirement's own approval. It can be `current` while evidence is missing, a test has failed or a child is incomplete.
