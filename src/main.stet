@@ -8,6 +8,7 @@ import unicode
 import ./junit
 import ./ledger
 import ./links
+import ./matrix
 import ./project { Project }
 import ./python { Case }
 import ./render
@@ -24,6 +25,7 @@ data Options {
 type Command =
   | status  // print the evidence table, the review queue and any problems
   | show(id: Text)  // print what a review covers, and what has changed since the last one
+  | matrix  // print each requirement's code and tests as CSV
   | approve(ids: Ids, Approval)  // record that you have reviewed these requirements
   | record(files: Files)  // save a test run's results, from JUnit XML files below PROJECT
 
@@ -58,6 +60,13 @@ fn status(report: Report) -> u8 {
 fn show(root: Path, project: Project, recorded: Runs?, id: Str) -> u8 {
   check_known(project, id)
   io.write_stdout(render.details(current_report(root, project, recorded), id))
+  0
+}
+
+fn print_matrix(report: Report) -> u8 {
+  // The CSV has no place for problems, but an unknown tag is always reported.
+  if not report.problems.is_empty() { io.print_error(render.problems(report.problems).trim_end()) }
+  io.write_stdout(matrix.csv(report))
   0
 }
 
@@ -140,6 +149,7 @@ fn run(options: Options) -> u8 {
   match options.command {
     :status => status(current_report(root, project, recorded))
     :show(id) => show(root, project, recorded, id)
+    :matrix => print_matrix(current_report(root, project, recorded))
     :approve(ids, approval) => approve(root, project, recorded, ids, approval.reviewer)
     :record(files) => record(root, project, files)
   }

@@ -55,7 +55,7 @@ fn children_cell(report: Report, row: Row) -> Text {
   "{children.count(child => report.is_complete(child))}/{children.size}"
 }
 
-fn result_label(report: Report, id: Str) -> Str {
+pub fn result_label(report: Report, id: Str) -> Str {
   if report.is_complete(id) { "complete" } else { "incomplete" }
 }
 

@@ -15,6 +15,7 @@ pub data Row {
   now: Snapshot,
   last: Review?,
   assessment: Assessment,
+  test_names: List<Text>,
   tests: Map<Text, Standing>,  // It's empty until a run is recorded.
 }
 
@@ -138,7 +139,8 @@ pub fn Report.new(project: Project, saved: Map<Text, Review>, recorded: Runs?) -
     now = project.snapshots[id]
     assessment = reviews.assess(now, saved.get(id))
     tests = if recorded is some(runs) { runs.standings(project, id) } else { Map<Text, Standing>() }
-    row = Row { requirement, now, last: saved.get(id), assessment, tests }
+    test_names = project.tests[id]
+    row = Row { requirement, now, last: saved.get(id), assessment, test_names, tests }
     if not row.is_settled() { unsettled.push(id) }
     rows[id] = row
   }

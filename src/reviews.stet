@@ -45,6 +45,9 @@ pub fn assess(now: Snapshot, last: read Review?) -> Assessment {
   }
 }
 
+// How the review stands as a whole, whether or not evidence is missing.
+pub fn overall_state(now: Snapshot, last: read Review?) -> State { compare(now, last?.snapshot) }
+
 fn compare<T: Equal>(now: T, saved: T?) -> State {
   copied = saved else return :unreviewed
   if copied == now { :current } else { :outdated }
