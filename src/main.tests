@@ -159,7 +159,7 @@ test "damaged reviews are neither trusted nor overwritten" with scenarios {
 }
 
 test "two commands at once act as if one ran after the other" with scenarios {
-  other = each("p approve SW-2 --by Bob", "p status")
+  other = each("p approve SW-2 --by Bob", "p status", "p matrix")
   with_example(() => check_concurrent("p approve SW-1 --by Ann", other, reads: ["p status"]))
 }
 
@@ -512,7 +512,7 @@ fn Versions.run_state(self) -> Str {
   if is_current { last.ending.name } else { "outdated" }
 }
 
-fn expect_status(model: [Versions]) {
+fn expect_reports(model: [Versions]) {
   has_runs = model.any(versions => versions.run is not none)
   open = Node.all.filter(node => {
     versions = model[Int(node)]
@@ -545,17 +545,46 @@ fn expect_status(model: [Versions]) {
 
   expect result.stdout.ends_with("\n{complete.size} of 4 complete, 0 problems.\n")
   expect result.exit_code == if open.is_empty() { 0 } else { 1 }
+  expect_model_matrix(model, complete, has_runs)
 }
 
-test "status agrees with a model, through any edits and approvals" (unapproved: Node?, steps: Steps)
-    with scenarios {
+fn expect_model_matrix(model: [Versions], complete: [Node], has_runs: Bool) {
+  var lines = List<Text>()
+  for at, node in Node.all {
+    parents = match node {
+      :top => ""
+      :left | :right => "R-0"
+      :bottom => `"R-1,R-2"`
+    }
+
+    verdict = if complete.has(node) { "complete" } else { "incomplete" }
+    today = time.date(Clock.now())
+    review: Text = match model[at].approved {
+      none => "unreviewed,,"
+      some(parts) if parts == model[at].now => "current,Ann,{today}"
+      some(_) => "outdated,Ann,{today}"
+    }
+
+    start = "{node.id},r,{parents},{verdict},{review}"
+    run_state = if has_runs { model[at].run_state() } else { "" }
+    lines.push("{start},code,a.py::f{at},")
+    lines.push("{start},test,test_a.py::test_{at},{run_state}")
+  }
+
+  expect_matrix(lines.join("\n"))
+}
+
+test "status and matrix agree with a model, through any edits and approvals" (
+  unapproved: Node?,
+  steps: Steps,
+) with scenarios {
   first: List<Step> = Node.all.filter(node => node != unapproved).map(node => Step.approve(node))
   with_project([], () => {
     var model = List.filled(Node.all.size, Versions {})
     write_versions(model)
     for step in first + steps {
       take_step(edit model, step)
-      expect_status(model)
+      expect_reports(model)
     }
   })
 }
@@ -596,7 +625,7 @@ fn record_run(edit model: [Versions], nodes: [Node], ending: Ending) {
 type Event = step(Step) | record(Set<Node>, Ending)
 type Events = List<Event> where it.size <= 8
 
-test "status agrees with a model, through any edits, approvals and runs" (
+test "status and matrix agree with a model, through any edits, approvals and runs" (
   unrun: Node?,
   events: Events,
 ) with scenarios {
@@ -605,14 +634,14 @@ test "status agrees with a model, through any edits, approvals and runs" (
     write_versions(model)
     for node in Node.all { take_step(edit model, :approve(node)) }
     record_run(edit model, Node.all.filter(node => node != unrun), :passed)
-    expect_status(model)
+    expect_reports(model)
     for event in events {
       match event {
         :step(step) => take_step(edit model, step)
         :record(nodes, ending) => record_run(edit model, nodes.keys(), ending)
       }
 
-      expect_status(model)
+      expect_reports(model)
     }
   })
 }
@@ -1227,6 +1256,7 @@ test "a run that's recorded during another command acts as if it came before or 
     ("record dose.xml", "approve SW-1 --by Ann"),
     ("approve SW-1 --by Ann", "record dose.xml"),
     ("record dose.xml", "status"),
+    ("record dose.xml", "matrix"),
   )
   with_example(() => {
     write_failures()
@@ -1533,4 +1563,13 @@ test "the matrix reports problems on standard error, and still exits with 0" wit
       expect_matrix("SW-1,Stop,,incomplete,unreviewed,,,code,a.py::stop,", stderr: stderr)
     },
   )
+}
+
+test "the matrix prints nothing where status can't be carried out" with scenarios {
+  (file, text) = each(("reviews.json", "<<<<<<< HEAD"), ("requirements.md", "## SW 1: Dose"))
+  with_example(() => {
+    write_file("p/{file}", text)
+    result = run_command("p matrix")
+    expect result.exit_code == 2 and result.stdout == "" and result == run_command("p status")
+  })
 }
