@@ -52,6 +52,7 @@ def main():
         measure(project, ["approve", *ids, "--by", "Ann"], exit_code=0)
         measure(project, ["status"], exit_code=1)  # No test is tagged.
         measure(project, ["show", ids[0]], exit_code=0)
+        measure(project, ["matrix"], exit_code=0)
         saved = (project / "reviews.json").read_bytes()
 
     print(f"reviews.json: {len(saved) // 10**6:,} MB")
