@@ -64,6 +64,8 @@ fn show(root: Path, project: Project, recorded: Runs?, id: Str) -> u8 {
 }
 
 fn print_matrix(report: Report) -> u8 {
+  claim if succeeds { result == 0 and io.printed() == matrix.csv(report).bytes }
+
   // The CSV has no place for problems, but an unknown tag is always reported.
   if not report.problems.is_empty() { io.print_error(render.problems(report.problems).trim_end()) }
   io.write_stdout(matrix.csv(report))
@@ -135,6 +137,15 @@ fn run(options: Options) -> u8 {
       and last ledger.load returned saved
       and last runs.load returned results
       and (result == 0) == Report(found, saved.reviews, results).passes()
+  }
+
+  // `matrix` prints the CSV of that same report, and nothing else.
+  claim if succeeds and options.command is :matrix {
+    last Project.load returned found
+      and last ledger.load returned saved
+      and last runs.load returned results
+      and io.printed() == matrix.csv(Report(found, saved.reviews, results)).bytes
+      and result == 0
   }
 
   root = options.project.path()

@@ -17,6 +17,14 @@ pub fn csv(report: Report) -> Text {
 
 // Returns the fields from ID to Date, which are the same on each of a requirement's lines.
 fn requirement_fields(report: Report, id: Str) -> List<Text> {
+  require report.rows.has(id)
+
+  // Result is the report's own, and Review is current just when nothing differs from the last one.
+  claim result.size == 7 and result[0] == id
+  claim (result[3] == "complete") == report.is_complete(id)
+  claim (result[4] == "unreviewed") == (report.rows[id].last is none)
+  claim (result[4] == "current") == (report.rows[id].last?.snapshot == report.rows[id].now)
+
   row = report.rows[id]
   [
     id,
@@ -31,6 +39,16 @@ fn requirement_fields(report: Report, id: Str) -> List<Text> {
 
 // Returns Kind, Evidence and Run for each of a requirement's lines.
 fn evidence_fields(row: Row) -> List<List<Text>> {
+  // No requirement is left without a line.
+  claim result.size == max(row.now.code.tagged.size + row.test_names.size, 1)
+
+  // The lines name all of its tagged code and tests, and nothing else.
+  claim every name: Text {
+    has_line(result, "code", name) == row.now.code.tagged.has(name)
+  }
+
+  claim every name: Text { has_line(result, "test", name) == row.test_names.has(name) }
+
   var lines = List<List<Text>>()
   for name, _ in row.now.code.tagged { lines.push(["code", name, ""]) }
   for name in row.test_names {
@@ -39,6 +57,10 @@ fn evidence_fields(row: Row) -> List<List<Text>> {
 
   if lines.is_empty() { lines.push(["", "", ""]) }
   lines
+}
+
+spec fn has_line(lines: [List<Text>], kind: Text, name: Text) -> Bool {
+  any fields in lines { fields.size == 3 and fields[0] == kind and fields[1] == name }
 }
 
 fn joined(fields: [Text]) -> Text { fields.map(escaped).join(",") }

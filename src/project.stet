@@ -27,8 +27,21 @@ pub type Project {
     @snapshots.get(id) is some(now) and has_own_evidence(now, id, @tags, @finder)
   }
   claim every id, _ in @catalog {
+    @snapshots.get(id) is some(now) and has_tagged_code(now, id, @tags, @finder)
+  }
+  claim every id, _ in @catalog {
     @tests.get(id) is some(names) and has_tagged_tests(names, id, @tags, @finder)
   }
+
+// Whether a snapshot's tagged code is just the definitions of product code that have an id's tag.
+pub spec fn has_tagged_code(snapshot: Snapshot, id: Text, tags: [Tag], finder: Finder) -> Bool {
+  opaque
+  every name: Text {
+    snapshot.code.tagged.has(name) == any tag in tags {
+      tag.id == id and tag.site() is some(site) and snapshots.is_code_named(site, name, finder)
+    }
+  }
+}
 
 // Whether these name each test that a definition tagged with an id stands for, and nothing else.
 pub spec fn has_tagged_tests(names: [Text], id: Text, tags: [Tag], finder: Finder) -> Bool {
@@ -154,6 +167,10 @@ fn snapshots_of(catalog: Catalog, tags: [Tag], finder: Finder) -> Map<Text, Snap
 
   claim every id, _ in catalog {
     result.get(id) is some(now) and has_own_evidence(now, id, tags, finder)
+  }
+
+  claim every id, _ in catalog {
+    result.get(id) is some(now) and has_tagged_code(now, id, tags, finder)
   }
 
   tagged = links.tagged_sites(tags)

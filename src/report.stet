@@ -53,6 +53,12 @@ pub spec fn is_done(project: Project, saved: Map<Text, Review>, recorded: Runs?,
   is_approved(project, saved, id) and has_passed(project, recorded, id)
 }
 
+pub spec fn is_row_of(row: Row, id: Text, project: Project, saved: Map<Text, Review>) -> Bool {
+  identical(row.now, project.snapshots[id])
+    and identical(row.last, saved.get(id))
+    and row.test_names == project.tests[id]
+}
+
 // Nothing that a requirement has now was left out of the review that approves it.
 pub proof fn approval_has_everything(project: Project, saved: Map<Text, Review>, id: Text) {
   require project.catalog.has(id), is_approved(project, saved, id)
@@ -73,6 +79,10 @@ pub proof fn approval_has_everything(project: Project, saved: Map<Text, Review>,
 }
 
 pub fn Report.new(project: Project, saved: Map<Text, Review>, recorded: Runs?) -> Report {
+  // It has a row for each requirement and no other, with all of its tagged code and tests.
+  claim every id: Text { result.rows.has(id) == project.catalog.has(id) }
+  claim every id, row in result.rows { is_row_of(row, id, project, saved) }
+
   // A complete requirement was approved with just the wording and the evidence that it has now.
   claim every id, requirement in project.catalog {
     if result.is_complete(id) {
@@ -132,6 +142,7 @@ pub fn Report.new(project: Project, saved: Map<Text, Review>, recorded: Runs?) -
       row.is_settled() == is_done(project, saved, recorded, done)
     }
 
+    invariant every done, row in rows { is_row_of(row, done, project, saved) }
     invariant every open in unsettled {
       project.catalog.has(open) and not is_done(project, saved, recorded, open)
     }

@@ -82,6 +82,11 @@ pub fn Snapshot.of(requirement: Requirement, tagged: [Site], finder: Finder) -> 
   claim result.code.tagged.is_empty() == tagged.all(site => finder.test_files.has(site.file))
   claim result.tests.tagged.is_empty() == tagged.all(site => not is_test(site, finder))
 
+  // Each piece of tagged code is there under its own name, even inside a tagged class.
+  claim every name: Text {
+    result.code.tagged.has(name) == tagged.any(site => is_code_named(site, name, finder))
+  }
+
   var code = List<Site>(), tests = List<Site>(), test_support = List<Site>()
   for at, site in tagged {
     invariant every done in tagged[..at] {
@@ -92,6 +97,7 @@ pub fn Snapshot.of(requirement: Requirement, tagged: [Site], finder: Finder) -> 
       }
     }
 
+    invariant every kept in code { tagged.has(kept) and not finder.test_files.has(kept.file) }
     invariant code.is_empty() == tagged[..at].all(done => finder.test_files.has(done.file))
     invariant tests.is_empty() == tagged[..at].all(done => not is_test(done, finder))
 
@@ -112,6 +118,10 @@ pub fn Snapshot.of(requirement: Requirement, tagged: [Site], finder: Finder) -> 
   }
 }
 
+pub spec fn is_code_named(site: Site, name: Text, finder: Finder) -> Bool {
+  not finder.test_files.has(site.file) and "{site}" == name
+}
+
 pub fn is_test(site: Site, finder: Finder) -> Bool {
   finder.test_files.has(site.file) and not test_names(site, finder).is_empty()
 }
@@ -123,6 +133,10 @@ pub fn test_names(site: Site, finder: Finder) -> List<Text> {
 // What's in `support`, such as a tagged fixture, is reviewed, but isn't evidence by itself.
 fn Evidence.of(tagged: [Site], support: [Site], finder: Finder) -> Evidence {
   claim result.tagged.is_empty() == tagged.is_empty()
+  claim every name: Text {
+    result.tagged.has(name) == tagged.any(site => "{site}" == name)
+  }
+
   claim every site in tagged + support { result.covers_with_helpers(site, finder) }
 
   covered = finder.helpers_of_all(tagged + support)
@@ -167,6 +181,7 @@ proof fn outermost_class_is_copied(
 fn copies(sites: [Site], finder: Finder) -> Map<Text, Frozen<Text>> {
   claim every site in sites { has_copy(result, site, finder.code.files) }
   claim result.is_empty() == sites.is_empty()
+  claim every name: Text { result.has(name) == sites.any(site => "{site}" == name) }
 
   sorted = sites.sorted_by(site => "{site}")
   var found = Map<Text, Frozen<Text>>()
@@ -176,6 +191,9 @@ fn copies(sites: [Site], finder: Finder) -> Map<Text, Frozen<Text>> {
     }
 
     invariant found.is_empty() == (at == 0)
+    invariant every name: Text {
+      found.has(name) == sorted[..at].any(done => "{done}" == name)
+    }
 
     found["{site}"] = finder.code.logic(site)
     prove every done in sorted[..at] { done == site or "{done}" != "{site}" } by {
