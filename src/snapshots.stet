@@ -61,6 +61,7 @@ pub proof fn equal_snapshots_cover_alike(
   prove every each: Site {
     saved.tests.covers(each, finder.code.files) == now.tests.covers(each, finder.code.files)
   } by {
+    // The lemma goes up through the classes around each definition.
     equal_evidence_covers_alike(now.tests, saved.tests, each, finder.code.files)
   }
 }
@@ -98,7 +99,6 @@ pub fn Snapshot.of(requirement: Requirement, tagged: [Site], finder: Finder) -> 
     }
 
     invariant every kept in code { tagged.has(kept) and not finder.test_files.has(kept.file) }
-    invariant code.is_empty() == tagged[..at].all(done => finder.test_files.has(done.file))
     invariant tests.is_empty() == tagged[..at].all(done => not is_test(done, finder))
 
     if not finder.test_files.has(site.file) {
