@@ -58,6 +58,27 @@ Results have these limits:
 - What a review doesn't see, as listed below, outdates no result.
 - Tests are found without running anything. So a case is ignored if a function makes its test or its class's base, unless the test or the base is an argument, as in `wrap(Base)`.
 
+## The trace matrix
+
+    out/reqlink demo matrix > matrix.csv
+
+Before any run is recorded, the demo's is:
+
+    ID,Title,Parent,Result,Review,Reviewer,Date,Kind,Evidence,Run
+    SYS-1,Safe infusion,,incomplete,unreviewed,,,,,
+    SW-1,Dose limit,SYS-1,incomplete,outdated,Ann Lee,2027-01-08,code,pump/safety.py::is_allowed,
+    SW-1,Dose limit,SYS-1,incomplete,outdated,Ann Lee,2027-01-08,test,tests/test_safety.py::test_dose_limit,
+    SW-2,Occlusion alarm,SYS-1,incomplete,unreviewed,,,code,pump/safety.py::should_alarm,
+
+Requirements come in the document's order. Each has a row for each piece of its tagged code, and then for each of its tests, sorted as in `show`. One with neither has a single row. Helpers have none, and a tagged test class has just those of the tests that it stands for.
+
+- Review is `unreviewed` before any approval, `current` if nothing differs from the last one, and otherwise `outdated`. Reviewer and Date, in UTC, are that approval's.
+- Run is the test's `passed`, `failed`, `skipped`, `outdated` or `missing`. It's empty for code, and until a run is recorded.
+- Control characters are replaced as in the table of `status`. A field that begins with `=`, `+`, `-` or `@` gets a `'` in front, so that it isn't taken for a formula. One with a comma or a double quote is then quoted.
+- Lines end with a line feed. The text is UTF-8 with no byte-order mark, so import it into a spreadsheet as UTF-8, with commas as the only separator.
+
+`matrix` exits with 0, complete or not, and with 2 where `status` would. Any problems go to standard error. Read them before you hand the matrix over, since it lacks the code and tests of a file that can't be read.
+
 ## A project's folder
 
 **requirements.md** has a `##` heading for each requirement. It may name one parent, several with commas between them, or none.
@@ -102,7 +123,7 @@ Each of these can change without reopening a review. Tag a function or a class t
 
 ## What's proved
 
-The proofs start from the requirements, comments and definitions that were read, the helpers and tests that were found, and each test's outcome in a run. They end at the report, before it's printed, and at the bytes for reviews.json and runs.json. They cover the runs that finish.
+The proofs start from the requirements, comments and definitions that were read, the helpers and tests that were found, and each test's outcome in a run. They end at the report and the matrix's fields, before those are written as text, and at the bytes for reviews.json and runs.json. They cover the runs that finish.
 
 **Reviews**
 - A requirement counts as approved only if its last review has its present wording and children, and the present text of each definition that's tagged with it and of each helper found for those. A class's text may stand in for its members'.
@@ -121,6 +142,11 @@ The proofs start from the requirements, comments and definitions that were read,
 - Every tag that names an unknown requirement is among the problems.
 - A `status` that prints its report exits with 0 exactly when every requirement is complete, no file was unreadable, and every tag names a known requirement and is on a function or a class.
 
+**The matrix**
+- The report has every requirement. The fields that are made for one name each piece of its tagged code and each of its tests, and no others, and there's always at least one row of them.
+- Result is `complete` exactly when the report says so. Review is `unreviewed` exactly when there's no approval, and `current` exactly when nothing differs from the last one.
+- A `matrix` that succeeds exits with 0, and its standard output is just the CSV that's made from the report that `status` goes by. Joining the fields into that CSV is only tested.
+
 **Saving**
 - Only `approve` saves reviews, only `record` saves results, and nothing else is written. Neither saves while a file is unreadable, and each succeeds only if its save did.
 - `approve` saves just the requirements that it was given, in the name that it was given.
@@ -138,13 +164,14 @@ The proofs start from the requirements, comments and definitions that were read,
 - Finding helpers, constants, the statements that change them, setups, teardowns and fixtures, and leaving out all else. The rules for tests haven't been compared with real pytest.
 - Reading JUnit XML, finding the tests that a class stands for, and crediting each case to its tests. The reports in the tests are written by hand, and not by pytest.
 - That the fingerprint changes with a requirement's code, tests and helpers, and with nothing else.
-- Printing the report, and the order of the queue. `status` is compared with a model over drawn edits, approvals and test runs.
+- The matrix's other columns, the order of its rows, the escaping of its fields, and its problems on standard error.
+- Printing the report, and the order of the queue. `status` and `matrix` are compared with a model over drawn edits, approvals and test runs.
 - That approvals and results are saved whole or not at all, despite a crash, a power cut or another command at the same time.
 
 test/real_code.py tries the built program on four packages in Python's own library, and asks Python itself what each function names. Reformatting has to reopen nothing. A changed function has to reopen its own review and its callers', and a review has to have the constants that its code reads, in any file. slow/more_real_code.sh does the same on twelve more packages, and is run by hand.
 
 test/run_and_compare.py draws small modules, reorders or edits them, and runs them before and after. Whenever the tagged function's result changes, within the limits above, its review has to reopen.
 
-test/who_runs_what.py draws suites that import, inherit, override and rename tests, and asks Python itself which test each case runs. `record` has to agree. test/large_run.sh records 100,000 cases.
+test/who_runs_what.py draws suites that import, inherit, override and rename tests, and asks Python itself which test each case runs. `record` has to agree. test/large_run.sh records 100,000 cases, and test/large_matrix.sh prints a matrix of 100,000 tests.
 
-slow/large_project.py measures 240,000 lines of Python's library, with 502 approved requirements and two tagged functions for each. `status` takes about 70 seconds and 280 MB, and reviews.json is about 94 MB. Both sizes grow with the number of requirements. The median review has about 1,700 helper lines, but one in ten has over 13,000. Each name that's set or passed to a call under an `if` or a `try` has a copy of the whole block, so a thousand in one block take 300 MB.
+slow/large_project.py measures 240,000 lines of Python's library, with 502 approved requirements and two tagged functions for each. `status` and `matrix` each take 70 to 85 seconds and about 280 MB, and reviews.json is about 94 MB. Both sizes grow with the number of requirements. The median review has about 1,700 helper lines, but one in ten has over 13,000. Each name that's set or passed to a call under an `if` or a `try` has a copy of the whole block, so a thousand in one block take 300 MB.
