@@ -123,34 +123,33 @@ Each of these can change without reopening a review. Tag a function or a class t
 
 ## What's proved
 
-The proofs start from the requirements, comments and definitions that were read, the helpers and tests that were found, and each test's outcome in a run. They end at the report and the matrix's fields, before those are written as text, and at the bytes for reviews.json and runs.json. They cover the runs that finish.
+The proofs cover the decisions between reading and printing, in any command that finishes. They take as given what was read and found: the requirements, tags, definitions, helpers, tests, saved reviews and results, and each test's outcome in a run. So a requirement or a helper that's missed, or a pass that goes to the wrong test, breaks none of them. [What's only tested](#whats-only-tested) lists those jobs.
 
 **Reviews**
-- A requirement counts as approved only if its last review has its present wording and children, and the present text of each definition that's tagged with it and of each helper found for those. A class's text may stand in for its members'.
-- One with no children also has to have its own id tagged on code and on a test.
-- An approval closes the review, unless that evidence is missing. It reads back from the saved bytes, and every other review reads back as it was.
+- A requirement counts as approved only if its last review has its wording, children, tagged definitions and helpers as they are now. A method may be there as part of its class.
+- One with no children also needs its own id tagged on code and on a test.
+- Approving closes the review, unless that code or test is missing. The approval reads back from the new contents of reviews.json, and every other review reads back as it was.
 
 **Results**
 - A requirement's tests are just those found for the definitions that are tagged with it. If it has a tagged test, there's at least one.
-- A run gives each requirement a new result for each of its tests that the run mentions, unless a skip meets a pass or a failure with the present fingerprint. Those read back from the saved bytes, and every other result reads back as it was.
-- A case fails or passes by its elements as described above. Of the cases that are credited to a test, one failure fails it, and it passes only if all did. Crediting them is only tested.
+- Recording gives a requirement a new result for each of its tests in the run, but a skip never replaces a pass or a failure that isn't outdated. The new results read back from the new contents of runs.json, and every other reads back as it was.
+- A case fails or passes by its `failure`, `error` and `skipped` elements, as described above. A test fails if any of its cases fails, and passes only if they all pass.
 
 **The report**
 - A requirement's children are just those that name it as a parent.
-- A requirement is complete exactly when it's approved, all its children are complete and, once a run is recorded, each of its tests has a pass with the present fingerprint.
+- A requirement is complete exactly when it's approved, all its children are complete and, once a run is recorded, each of its tests has a pass that isn't outdated.
 - The queue has every requirement that isn't approved or lacks such a pass, and no other.
 - Every tag that names an unknown requirement is among the problems.
 - A `status` that prints its report exits with 0 exactly when every requirement is complete, no file was unreadable, and every tag names a known requirement and is on a function or a class.
 
 **The matrix**
-- The report has every requirement. The fields that are made for one name each piece of its tagged code and each of its tests, and no others, and there's always at least one row of them.
-- Result is `complete` exactly when the report says so. Review is `unreviewed` exactly when there's no approval, and `current` exactly when nothing differs from the last one.
-- A `matrix` that succeeds exits with 0, and its standard output is just the CSV that's made from the report that `status` goes by. Joining the fields into that CSV is only tested.
+- The rows that are made for a requirement name all of its tagged code and tests, and no others. There's always at least one. What's tagged in a test file is never code, and a device's own self_test.py may count as a test file.
+- Result is `complete` exactly when the requirement is. Review is `unreviewed` exactly when there's no approval, and `current` exactly when nothing differs from the last one.
+- A `matrix` that succeeds exits with 0, and its standard output is just the CSV. That's made from the same report as `status`, which has every requirement. That all of those rows reach the CSV is only tested.
 
 **Saving**
-- Only `approve` saves reviews, only `record` saves results, and nothing else is written. Neither saves while a file is unreadable, and each succeeds only if its save did.
+- Only `approve` saves reviews, only `record` saves results, and nothing else is written. Neither saves while a source file is unreadable, and each succeeds only if its save did.
 - `approve` saves just the requirements that it was given, in the name that it was given.
-- That each takes the old bytes from its own file, reviews.json or runs.json, and puts the new ones back there, is only tested.
 
 ## What's checked on every run
 
@@ -162,9 +161,10 @@ The proofs start from the requirements, comments and definitions that were read,
 - Finding the Python files, reading requirements.md, reading a comment's tags, attaching them to definitions, and telling tests from code.
 - That a change of logic changes a definition's text and its class's, and that reformatting doesn't, nor rearranging imports.
 - Finding helpers, constants, the statements that change them, setups, teardowns and fixtures, and leaving out all else. The rules for tests haven't been compared with real pytest.
-- Reading JUnit XML, finding the tests that a class stands for, and crediting each case to its tests. The reports in the tests are written by hand, and not by pytest.
-- That the fingerprint changes with a requirement's code, tests and helpers, and with nothing else.
-- The matrix's other columns, the order of its rows, the escaping of its fields, and its problems on standard error.
+- Reading JUnit XML, finding the tests that a class stands for, and giving each case's outcome to the right tests. The reports in the tests are written by hand, and not by pytest.
+- That a result is outdated by any change to its requirement's code, tests or helpers, and by nothing else. The proofs go by its fingerprint.
+- That every command reads its reviews from reviews.json and its results from runs.json, and that the new contents go back to the right file.
+- The matrix's Title, Parent, Reviewer, Date and Run columns, the order of its rows, joining and escaping its fields, and its problems on standard error.
 - Printing the report, and the order of the queue. `status` and `matrix` are compared with a model over drawn edits, approvals and test runs.
 - That approvals and results are saved whole or not at all, despite a crash, a power cut or another command at the same time.
 
