@@ -1573,3 +1573,46 @@ test "the matrix prints nothing where status can't be carried out" with scenario
     expect result.exit_code == 2 and result.stdout == "" and result == run_command("p status")
   })
 }
+
+const three_requirements = "## SW-1: Dose\nText.\n\n## SW-2: Rate\nText.\n\n## SW-3: Alarm\nText.\n"
+
+test "a test that never ran doesn't get the pass of another with its name" with scenarios {
+  source = """
+    import os
+
+
+    # @req SW-1
+    def test_limit():
+        assert False
+
+
+    # @req SW-2
+    def test_limit():
+        assert True
+
+
+    class TestAlarm:
+        if os.environ.get("BENCH"):
+            # @req SW-3
+            def test_tone(self):
+                assert False
+        else:
+            def test_tone(self):
+                assert True
+    """
+  with_project(
+    [
+      ("requirements.md", three_requirements),
+      ("tests/test_a.py", source),
+      ("r.xml", passes([("test_a", "test_limit"), ("test_a.TestAlarm", "test_tone")])),
+    ],
+    () => {
+      expect_output("record r.xml", 0, "Recorded 1 passed, 0 failed, 0 skipped.\n")
+      expect_matrix("""
+        SW-1,Dose,,incomplete,unreviewed,,,test,tests/test_a.py::test_limit,missing
+        SW-2,Rate,,incomplete,unreviewed,,,test,tests/test_a.py::test_limit,passed
+        SW-3,Alarm,,incomplete,unreviewed,,,test,tests/test_a.py::TestAlarm.test_tone,missing
+        """)
+    },
+  )
+}
