@@ -1,87 +1,141 @@
 #!/usr/bin/env python3
 """Asks Python itself which test each case runs, and compares the built program, $PROGRAM.
 
-It draws suites whose modules import, inherit, override and rename one another's tests, and tags
-every class and function. Each must have just the tests that Python finds in it, and recording some
-of the cases must give a result to just the tests that they run.
+It draws suites whose modules import, inherit, override, rename and redefine one another's tests.
+Every class and function has a requirement of its own, and all of them share R-0. Each must have
+just the tests that Python finds in it, and recording some of the cases must give a result to just
+the tests that they run.
+
+Some suites also have `if`s, whose conditions the program can't know. There it may be in doubt, but
+must never lose a test or a failure, nor pass a test that didn't run.
 """
-import json
+import csv
 import os
 import random
-import re
 import shutil
 import subprocess
 import sys
+import textwrap
 import types
 from pathlib import Path
 
-PROJECTS, SUITES, ROUNDS = 15, 8, 4
+PROJECTS, SUITES, ROUNDS = 30, 8, 4
 PROJECT = Path("project")
 FUNCTIONS = ["test_a", "test_b", "test_c"]
 CLASSES = ["TestA", "TestB", "TestC", "TestD"]
-OUTCOMES = {"passed": "", "skipped": "<skipped/>", "failed": "<failure/>"}  # From best to worst.
+ELEMENTS = {"passed": "", "skipped": "<skipped/>", "failed": "<failure/>"}
+STATES = ["passed", "missing", "skipped", "failed"]  # From best to worst.
 draw = random.Random(1)
 
 
-def drawn_class(name, others):
-    bases = draw.sample(CLASSES + [f"{other}.{draw.choice(CLASSES)}" for other in others], 3)
-    lines = [f"class {name}({', '.join(bases[: draw.randrange(4)])}):  # @req R-1", "    pass"]
-    for member in draw.sample(FUNCTIONS, draw.randrange(3)):
+class Drawing:
+    """A project, whose functions and classes are known by their numbers."""
+
+    def __init__(self, has_ifs):
+        self.has_ifs = has_ifs
+        self.names = [None]
+        self.written = {}  # The functions in each definition, which may be itself.
+        self.classes = []  # Python adds each class that it makes.
+
+    def add(self, name):
+        self.names.append(name)
+        self.written[len(self.names) - 1] = []
+        return len(self.names) - 1
+
+    def function(self, name, holder, class_number=None):
+        number = self.add(holder + name)
+        for each in filter(None, [number, class_number]):
+            self.written[each].append(number)
+        return f"def {name}(self=None): return {number}  # @req R-0, R-{number}"
+
+    def member(self, name, holder, class_number):
+        if draw.random() < 0.8:
+            return self.function(name, holder, class_number)
         borrowed = f"{draw.choice(CLASSES)}.{draw.choice(FUNCTIONS)}"
-        method = f"def {member}(self): pass  # @req R-1"
-        assignment = f"{member} = {draw.choice([None, borrowed])}"
-        lines.append("    " + (method if draw.random() < 0.8 else assignment))
-    return "\n".join(lines)
+        return f"{name} = {draw.choice([None, borrowed])}"
 
+    def class_(self, name, holder, others):
+        number = self.add(holder + name)
+        bases = draw.sample(CLASSES + [f"{other}.{draw.choice(CLASSES)}" for other in others], 3)
+        body = [f"number = {number}"]
+        for member in draw.choices(FUNCTIONS, k=draw.randrange(4)):
+            statement = self.member(member, f"{holder}{name}.", number)
+            if self.has_ifs and draw.random() < 0.3:
+                other = self.member(member, f"{holder}{name}.", number)
+                statement = if_else(statement, other)
+            body.append(statement)
+        first = f"class {name}({', '.join(bases[: draw.randrange(4)])}):  # @req R-0, R-{number}"
+        return f"@made\n{first}\n{indented(*body)}"
 
-def drawn_module(name, others):
-    """Keeps the statements that Python accepts. No name is defined twice, as that's one site."""
-    module = sys.modules[name] = types.ModuleType(name)
-    statements = [f"import {other}" for other in others]
-    exec("\n".join(statements), vars(module))
-    undefined = set(FUNCTIONS + CLASSES)
-    for _ in range(14):
-        target, source = draw.choices(draw.choice([FUNCTIONS, CLASSES, CLASSES]), k=2)
+    def statement(self, target, holder, others):
+        if draw.random() < 0.6:
+            is_class = target in CLASSES
+            return self.class_(target, holder, others) if is_class else self.function(target, holder)
+        source = draw.choice(CLASSES if target in CLASSES else FUNCTIONS)
         other = draw.choice(others or ["missing"])
-        is_definition = target in undefined and draw.random() < 0.75
-        if not is_definition:
-            imports = [f"from {other} import {each}" for each in ("*", f"{source} as {target}")]
-            assignments = [f"{target} = {each}" for each in (source, f"{other}.{source}")]
-            statement = draw.choice(imports + assignments)
-        elif target in CLASSES:
-            statement = drawn_class(target, others)
-        else:
-            statement = f"def {target}(): pass  # @req R-1"
-        try:
-            exec(statement, vars(module))
-        except (ImportError, NameError, AttributeError, TypeError):
-            continue
-        statements.append(statement)
-        if is_definition:
-            undefined.remove(target)
-            yield getattr(module, target)
-    (PROJECT / f"{name}.py").write_text("\n".join(statements) + "\n")
+        imports = [f"from {other} import {each}" for each in ("*", f"{source} as {target}")]
+        assignments = [f"{target} = {each}" for each in (source, f"{other}.{source}")]
+        return draw.choice(imports + assignments)
+
+    def module(self, name, others):
+        """Keeps the statements that Python accepts."""
+        module = sys.modules[name] = types.ModuleType(name)
+        module.made = lambda class_: self.classes.append(class_) or class_
+        statements = [f"import {other}" for other in others]
+        exec("\n".join(statements), vars(module))
+        for _ in range(14):
+            start = len(self.names)
+            target = draw.choice(draw.choice([FUNCTIONS, CLASSES, CLASSES]))
+            statement = self.statement(target, f"{name}.py::", others)
+            if self.has_ifs and draw.random() < 0.2:
+                other = draw.choice(["pass", None]) or self.statement(target, f"{name}.py::", others)
+                statement = if_else(statement, other)
+            try:
+                exec(statement, vars(module))
+                statements.append(statement)
+            except (ImportError, NameError, AttributeError, TypeError):
+                for number in range(start, len(self.names)):
+                    del self.written[number]
+        (PROJECT / f"{name}.py").write_text("\n".join(statements) + "\n")
+        return module
+
+    def rows(self):
+        """Maps each requirement and name in the matrix to its tests, as cases_in gives them."""
+        tests = [(at, self.names[each], each) for at, own in self.written.items() for each in own]
+        for class_ in self.classes:
+            for name, function in tests_in(class_):
+                shown = f"{self.names[class_.number]}.{name}"
+                if function not in self.written[class_.number] or self.names[function] != shown:
+                    tests.append((class_.number, shown, (class_.number, name)))
+        rows = {}
+        for number, name, test in tests:
+            for id in "R-0", f"R-{number}":
+                rows.setdefault((id, name), []).append(test)
+        return rows
 
 
-def name_of(thing):
-    return f"{thing.__module__}.py::{thing.__qualname__}"
+def indented(*statements):
+    return textwrap.indent("\n".join(statements), "    ")
 
 
-def tests_in(class_):
-    return [name for name in FUNCTIONS if getattr(class_, name, None)]
+def if_else(one, other):
+    return f"if {draw.random() < 0.5}:\n{indented(one)}\nelse:\n{indented(other)}"
+
+
+def tests_in(holder):
+    """Returns each test's name, and the number of the function that Python runs for it."""
+    return [(name, function()) for name in FUNCTIONS if (function := getattr(holder, name, None))]
 
 
 def cases_in(module):
-    """Yields each case's classname and name, and the tests that it counts for."""
-    for name in FUNCTIONS:
-        if function := getattr(module, name, None):
-            yield module.__name__, name, {name_of(function)}
+    """Yields each case's classname and name, and the functions and classes' tests that it runs."""
+    for name, function in tests_in(module):
+        yield module.__name__, name, {function}
     for class_name in CLASSES:
         class_ = getattr(module, class_name, object)
-        for name in tests_in(class_):
-            function = getattr(class_, name)
-            holders = [each for each in class_.__mro__ if getattr(each, name, None) is function]
-            tests = {name_of(function), *(f"{name_of(each)}.{name}" for each in holders)}
+        for name, function in tests_in(class_):
+            holders = [each for each in class_.__mro__ if (name, function) in tests_in(each)]
+            tests = {function, *((each.number, name) for each in holders)}
             yield f"{module.__name__}.{class_name}", name, tests
 
 
@@ -91,42 +145,53 @@ def reqlink(*arguments):
     return run.stdout.decode()
 
 
-def check_run(cases):
-    expected, lines = {}, []
+def worst(states):
+    return max(states, key=STATES.index)
+
+
+def check_run(drawing, cases):
+    outcomes, lines = {}, []
     for classname, name, tests in cases:
-        outcome = draw.choice(list(OUTCOMES))
+        outcome = draw.choice(["passed", *ELEMENTS])
         start = f'<testcase classname="{classname}" name="{name}">'
-        lines.append(f"{start}{OUTCOMES[outcome]}</testcase>")
+        lines.append(f"{start}{ELEMENTS[outcome]}</testcase>")
         for test in tests:
-            expected[test] = max(outcome, expected.get(test, outcome), key=list(OUTCOMES).index)
+            outcomes[test] = worst([outcome, outcomes.get(test, outcome)])
     (PROJECT / "run.xml").write_text(f"<testsuite>{''.join(lines)}</testsuite>")
     (PROJECT / "runs.json").unlink(missing_ok=True)
     reqlink("record", "run.xml")
-    results = json.loads((PROJECT / "runs.json").read_text())["results"]["R-1"]
-    found = {test: result["outcome"] for test, result in results.items()}
-    assert found == expected, sorted(found.items() ^ expected.items())[:5]
+
+    rows = [row for row in csv.DictReader(reqlink("matrix").splitlines()) if row["Kind"]]
+    found = {(row["ID"], row["Evidence"]): row["Run"] for row in rows}
+    expected = {
+        row: worst(outcomes.get(test, "missing") for test in tests)
+        for row, tests in drawing.rows().items()
+    }
+    if not drawing.has_ifs:
+        assert found == expected, sorted(found.items() ^ expected.items())[:5]
+    for row, state in expected.items():
+        is_safe = found.get(row) in ([state] if state == "failed" else [state, *STATES[1:]])
+        assert is_safe, f"{row} is {found.get(row)}, but Python says {state}"
 
 
-def check_project():
+def check_project(has_ifs):
     PROJECT.mkdir()
-    (PROJECT / "requirements.md").write_text("## R-1: Everything\n")
-    tests, cases = set(), []
+    drawing, cases = Drawing(has_ifs), []
     for suite in range(SUITES):
         names = [f"test_{suite}_{number}" for number in range(4)]
         for number, name in enumerate(names):
-            for each in drawn_module(name, names[:number]):
-                members = [f".{test}" for test in tests_in(each)] if type(each) is type else [""]
-                tests |= {name_of(each) + member for member in members}
-            own = list(cases_in(sys.modules[name]))
-            cases += [*own, ("", name, set().union(*(counted for _, _, counted in own)))]
+            own = list(cases_in(drawing.module(name, names[:number])))
+            cases += own
+            if not has_ifs:  # A case for a whole file doesn't say which of its tests there were.
+                cases.append(("", name, set().union(*(tests for _, _, tests in own))))
 
+    ids = [f"R-{number}" for number in [0, *drawing.written]]
+    (PROJECT / "requirements.md").write_text("".join(f"## {id}: A test\n" for id in ids))
     for _ in range(ROUNDS):
-        check_run(draw.sample(cases, len(cases) // 6))
-    listed = set(re.findall(r"^  (\S+::\S+): ", reqlink("show", "R-1"), re.MULTILINE))
-    assert listed == tests, sorted(listed ^ tests)[:5]
+        check_run(drawing, draw.sample(cases, len(cases) // 6))
     shutil.rmtree(PROJECT)
 
 
 if __name__ == "__main__":
-    for _ in range(PROJECTS):
-        check_project()
+    for number in range(PROJECTS):
+        check_project(has_ifs=number % 2 == 1)
