@@ -1,8 +1,7 @@
 # Notes
 
 ## Open questions
-- **Should the matrix itself say that the project has problems?** It has no column for them, and `matrix` exits with 0, so they go to standard error. A saved matrix then doesn't show that an unreadable file's code and tests are left out.
-- **Which of `status`'s two ways of replacing control characters does the matrix follow?** Its table's: a tab becomes U+FFFD like the rest, and the invisible marks U+200E, U+200F and U+061C are dropped. The queue has spaces for a tab, and U+FFFD for those marks.
+- **What does a requirement show for two of its tests with one name?** One line, with the first of `failed`, `outdated`, `skipped`, `missing` and `passed` that either has. So a hidden test keeps it from passing, even where only the class around both is tagged. `record` counts them as one if they have the same requirements.
 
 ## Rules that must always hold
 1. Changing a requirement's wording always reopens its review.
@@ -18,6 +17,7 @@
 11. Recording never changes a review, and approving never changes a result.
 12. The matrix has every requirement, with all of its tagged code and tests, and calls it complete just when `status` does.
 13. `matrix` changes no file.
+14. Within README.md's limits, a test passes only by a case that ran it, and fails if any case that ran it failed.
 
 ## Other rules
 - An id starts with a letter, has a digit, and may also have `-`, `_` and `.`. Its case matters.
@@ -53,7 +53,8 @@
 - Hidden files and folders, and virtual environments, aren't read.
 - A Python file that can't be parsed is a problem, and so is a symbolic link that may lead to code. Either blocks approvals and `record` until it's mended or skipped. A broken file's tags are still checked for unknown requirements.
 - A case runs what Python would find under its name: the last definition, import or assignment, and the first in the order of its class's bases. So an heir's case doesn't count for a test that the heir overrides, even if it calls `super()`. `test_b = wrap(test_a)` runs test_a. Of several modules that an import may mean, it takes the one in the nearest folder above that isn't a package, if there is one.
-- An `if`, a `try` or the search path may choose between two of the project's tests of one name. A failure or a skip then counts for both, and a pass for neither, so they can't pass by that case.
+- Each `def` or `class` of one name is a test of its own, though a review has them all in one copy. One that a later one hides gets nothing from that one's cases. If a name may hold something else, runs.json has a number after it, as in `test_limit#1`.
+- An `if`, a `try` or the search path may choose between two of the project's tests of one name, even in one file. A failure or a skip then counts for both, and a pass for neither, so they can't pass by that case. Where the doubt is over a class's base, the class's own line can still pass.
 - A tagged class also stands for the tests of the classes inside it, as in `TestA.TestInner.test_stop`. It doesn't stand for an inherited test that it hides, as by `test_stop = None`.
 - A file would run each test function and each class that it defines or imports. But a class that pytest wouldn't collect counts only in its own file, and only if it has no heir.
 - `record` counts each test by its outcome in that run, even where a skip replaces nothing. A result's time is when it was recorded, and its files are all of that run's.

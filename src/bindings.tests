@@ -5,12 +5,12 @@ import ./samples
 fn held(path: Str, files: [(Str, Str)]) -> Text {
   finder = Finder(Codebase(samples.outlines(files)))
   (name, member) = path.cut('.')
-  var sites = finder.suite.bindings.in_file(finder.code, files[0].0, name)
+  var found = finder.suite.bindings.in_file(finder.code, files[0].0, name)
   if member is some(attribute) {
-    sites = sites.flat_map(class => finder.suite.bindings.in_class(finder.code, class, attribute))
+    found = found.flat_map(class => finder.suite.bindings.in_class(finder.code, class, attribute))
   }
 
-  sites.map(site => "{site}").sorted().join(" ")
+  found.map(version => "{version.site}").sorted().join(" ")
 }
 
 // Both b.py and c.py define f, passing.py passes on b's, and hiding.py has its own in place of b's.
@@ -33,6 +33,9 @@ table Naming  | source: Str                                       | held: Str {
   disabled    | "from b import *\nf = None"                       | ""
   fallback    | "try: from b import f\nexcept: f = None"          | "b.py::f"
   chosen      | "if A: from b import f\nelse: from c import f"    | "b.py::f c.py::f"
+  in_branch   | "if A:\n from b import f\n from c import f"       | "c.py::f"
+  either_way  | "def f(): pass\nif A: from b import f\nelse: f = None" | "b.py::f"
+  under_try   | "try:\n from b import f\n from c import f\nexcept: pass" | "b.py::f c.py::f"
   circular    | "import a\nfrom a import *\ng = a.f.x\nf = a.g.y" | ""
 }
 

@@ -1,6 +1,6 @@
 // All of a project's definitions, and which of them a name leads to through the imports.
 import graph
-import ./python { Definition, Import, Outline, Reference }
+import ./python { Body, Definition, Import, Outline, Place, Reference }
 
 // Where a definition is, such as "Pump.start" in "src/pump.py".
 pub data Site { file: Text, name: Text }
@@ -30,6 +30,10 @@ pub fn Site.owners(self) -> List<Site> {
 }
 
 pub fn Site.member(self, name: Str) -> Site { Site { file: @file, name: "{@name}.{name}" } }
+
+// One `def` or `class` of those that have a site's name. A review has them all in one copy, but
+// each is a test of its own.
+pub data Version { site: Site, number: Size }
 
 // Each file's definitions, by their names.
 pub type Files = Map<Text, Map<Text, Definition>>
@@ -109,6 +113,24 @@ pub fn Codebase.has(self, site: Site) -> Bool { @files.get(site.file)?.has(site.
 
 pub fn Codebase.at(self, site: Site) -> read Definition {
   @files.get(site.file)?.get(site.name) else panic("every site comes from this codebase")
+}
+
+pub fn Codebase.versions(self, site: Site) -> List<Version> {
+  List.filled_by(@at(site).bodies.size, number => Version { site, number })
+}
+
+pub fn Codebase.body(self, version: Version) -> read Body {
+  @at(version.site).bodies[version.number]
+}
+
+// Returns the class whose member a site is, at some place in its file.
+pub fn Codebase.class_at(self, member: Site, place: Place) -> Version? {
+  site = try member.owner()
+  Version { site, number: try @at(site).bodies.find_last_where(body => body.start < place) }
+}
+
+pub fn Codebase.class_of(self, member: Version) -> Version? {
+  @class_at(member.site, @body(member).start)
 }
 
 // The text is shared, since hundreds of snapshots may have the same large class.

@@ -1,6 +1,6 @@
 // Finds a definition's direct helpers. Where Python leaves one in doubt, every candidate counts.
 import graph
-import ./codebase { Codebase, Site, Target }
+import ./codebase { Codebase, Site, Target, Version }
 import ./fixtures { Fixtures }
 import ./overrides { Overrides }
 import ./python { Reference }
@@ -132,8 +132,9 @@ fn lineage_of(code: Codebase, class: Site) -> List<Site> {
   Set.of(reached.map(target => target.site)).keys()
 }
 
-// An heir's lineage has all of its base's, and so is longer.
-fn classes_after_their_bases(code: Codebase) -> List<Site> {
+// An heir's lineage has all of its base's, and so is longer. It's only as long if one of them has
+// a name that's defined again, as in `class A(A)`.
+fn classes_after_their_bases(code: Codebase) -> List<Version> {
   var sizes = Map<Site, Int>()
   for file, definitions in code.files {
     for name, definition in definitions {
@@ -142,7 +143,8 @@ fn classes_after_their_bases(code: Codebase) -> List<Site> {
     }
   }
 
-  sizes.keys().sorted_by(class => sizes[class])
+  classes = sizes.keys().flat_map(site => code.versions(site))
+  classes.sorted_by(class => (sizes[class.site], code.body(class).start))
 }
 
 fn is_made_by_function(code: Codebase, site: Site) -> Bool {
@@ -297,8 +299,11 @@ fn Finder.hooks_for(self, user: Site) -> List<Site> {
 
 // Returns the classes that inherit one of a definition's tests, or a class around it.
 fn Finder.heirs_of_tests(self, user: Site) -> Set<Site> {
+  tests = @code.versions(user)
+    .flat_map(version => @suite.tests_of(@code, version))
+    .map(key => Site { ..key, name: suite.without_numbers(key.name) })
   var heirs = Set<Site>()
-  for member in Set.of(@suite.tests_of(@code, user).flat_map(test => test.owners() + [test])) {
+  for member in Set.of(tests.flat_map(test => test.owners() + [test])) {
     class = member.owner() else continue
     name = testing.last_part(member.name, '.')
     for heir in @descendants.get(class) else [] {

@@ -63,5 +63,5 @@ test "a report that isn't well-formed is refused" {
 test "a case that may be either of two tests can fail them both, but passes neither" {
   source = "if A: from b import test_b as test_a\nelse:\n def test_a(): pass"
   expect outcomes_in(case_with(""), source) == ""
-  expect outcomes_in(case_with("<error/>"), source) == "test_a failed, test_b failed"
+  expect outcomes_in(case_with("<error/>"), source) == "test_a#1 failed, test_b failed"
 }

@@ -1,12 +1,15 @@
 // Sorts a project's tags into links from requirements to definitions, and problems to report.
-import ./codebase { Site }
-import ./python { Outline }
+import ./codebase { Site, Version }
+import ./python { Outline, Owner }
 import ./requirements { Catalog }
 import ./tags
 
-pub data Tag { id: Text, file: Text, line: Int, owner: Text? }
+pub data Tag { id: Text, file: Text, line: Int, owner: Owner? }
 
-pub fn Tag.site(self) -> Site? { Site { file: @file, name: try @owner } }
+pub fn Tag.version(self) -> Version? {
+  owner = try @owner
+  Version { site: Site { file: @file, name: owner.name }, number: owner.number }
+}
 
 pub type Problem = unknown(Tag) | unattached(Tag) | unreadable(file: Text, reason: Text)
 
@@ -81,19 +84,19 @@ fn problem_with(catalog: Catalog, tag: Tag) -> Problem? {
 }
 
 // Returns the tagged definitions by their requirements' ids.
-pub fn tagged_sites(found: [Tag]) -> Map<Text, List<Site>> {
+pub fn tagged_versions(found: [Tag]) -> Map<Text, List<Version>> {
   claim every tag in found {
-    if tag.site() is some(site) { result.has(tag.id) and result[tag.id].has(site) }
+    if tag.version() is some(version) { result.has(tag.id) and result[tag.id].has(version) }
   }
 
   claim every id, listed in result {
-    every site in listed { found.any(tag => tag.id == id and tag.site() == site) }
+    every version in listed { found.any(tag => tag.id == id and tag.version() == version) }
   }
 
-  var sites = Map<Text, List<Site>>()
+  var versions = Map<Text, List<Version>>()
   for tag in found {
-    if tag.site() is some(site) { sites.get_or_insert(tag.id, []).push(site) }
+    if tag.version() is some(version) { versions.get_or_insert(tag.id, []).push(version) }
   }
 
-  sites
+  versions
 }

@@ -9,7 +9,8 @@ const source = """
 
 test "every tag is either a link or a problem" {
   found = tags_in(samples.outlines([("a.py", source), ("broken.py", "def (  # @req Z-2")]))
-  expect tagged_sites(found)["A-1"] == [Site { file: "a.py", name: "f" }]
+  expect tagged_versions(found)["A-1"]
+    == [Version { site: Site { file: "a.py", name: "f" }, number: 0 }]
   expect problems(requirements.parse("## A-1: a"), found).map(problem => "{problem}") == [
     "a.py:1: the tag for A-1 isn't on a function or class",
     "a.py:1: unknown requirement Z-1",

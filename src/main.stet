@@ -89,7 +89,7 @@ fn record(root: Path, project: Project, files: [Text]) -> u8 {
 
   runs.save_run(root, project, files, Clock.now())
   problems = links.problems(project.catalog, project.tags)
-  io.write_stdout(render.recorded(project.outcomes.values(), problems))
+  io.write_stdout(render.recorded(project.counted_outcomes(), problems))
   0
 }
 

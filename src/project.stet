@@ -1,18 +1,19 @@
 // Reads a project's requirements and Python files from its folder.
 import error
 import io
-import ./codebase { Codebase, Site }
+import ./codebase { Codebase, Version }
 import ./helpers { Finder }
 import ./junit { Outcome }
 import ./links { Problem, Tag }
 import ./python { Case, Outline, Python }
 import ./requirements { Catalog, Requirement }
 import ./snapshots { Snapshot }
+import ./suite
 
 pub type Project {
   pub readonly catalog: Catalog,
   pub readonly snapshots: Map<Text, Snapshot>,
-  pub readonly tests: Map<Text, List<Text>>,  // The names of each requirement's tests, in order.
+  pub readonly tests: Map<Text, List<Text>>,  // The keys of each requirement's tests, in order.
   // Of the tagged tests, in the run that's being recorded.
   pub readonly outcomes: Map<Text, Outcome>,
   pub readonly tags: List<Tag>,
@@ -38,7 +39,9 @@ pub spec fn has_tagged_code(snapshot: Snapshot, id: Text, tags: [Tag], finder: F
   opaque
   every name: Text {
     snapshot.code.tagged.has(name) == any tag in tags {
-      tag.id == id and tag.site() is some(site) and snapshots.is_code_named(site, name, finder)
+      tag.id == id
+        and tag.version() is some(version)
+        and snapshots.is_code_named(version.site, name, finder)
     }
   }
 }
@@ -47,14 +50,15 @@ pub spec fn has_tagged_code(snapshot: Snapshot, id: Text, tags: [Tag], finder: F
 pub spec fn has_tagged_tests(names: [Text], id: Text, tags: [Tag], finder: Finder) -> Bool {
   every name: Text {
     names.has(name) == any tag in tags {
-      tag.id == id and tag.site() is some(site) and stands_for(site, name, finder)
+      tag.id == id and tag.version() is some(version) and stands_for(version, name, finder)
     }
   }
 }
 
-spec fn stands_for(site: Site, name: Text, finder: Finder) -> Bool {
+spec fn stands_for(version: Version, name: Text, finder: Finder) -> Bool {
   opaque
-  snapshots.test_names(site, finder) returns _ and snapshots.test_names(site, finder).has(name)
+  snapshots.test_names(version, finder) returns _
+    and snapshots.test_names(version, finder).has(name)
 }
 
 // A requirement that has evidence of a test can't get by without a result.
@@ -62,9 +66,9 @@ pub proof fn evidence_has_a_test_to_run(project: Project, id: Text) {
   require project.catalog.has(id), not project.snapshots[id].tests.tagged.is_empty()
   claim not project.tests[id].is_empty()
 
-  prove every site: Site {
-    if snapshots.is_test(site, project.finder) {
-      stands_for(site, snapshots.test_names(site, project.finder)[0], project.finder)
+  prove every version: Version {
+    if snapshots.is_test(version, project.finder) {
+      stands_for(version, snapshots.test_names(version, project.finder)[0], project.finder)
     }
   }
 }
@@ -72,10 +76,10 @@ pub proof fn evidence_has_a_test_to_run(project: Project, id: Text) {
 // Whether a snapshot has evidence of code, and of a test, only if its own id is tagged on one.
 pub spec fn has_own_evidence(snapshot: Snapshot, id: Text, tags: [Tag], finder: Finder) -> Bool {
   (snapshot.code.tagged.is_empty() or any tag in tags {
-    tag.id == id and tag.site() is some(site) and not finder.test_files.has(site.file)
+    tag.id == id and tag.version() is some(version) and not finder.test_files.has(version.site.file)
   })
     and (snapshot.tests.tagged.is_empty() or any tag in tags {
-      tag.id == id and tag.site() is some(site) and snapshots.is_test(site, finder)
+      tag.id == id and tag.version() is some(version) and snapshots.is_test(version, finder)
     })
 }
 
@@ -91,7 +95,9 @@ pub spec fn is_copy_of(
   snapshot.wording == requirement.wording
     and is_permutation(snapshot.children, requirement.children)
     and every tag in tags {
-      if tag.id == id and tag.site() is some(site) { snapshot.covers_with_helpers(site, finder) }
+      if tag.id == id and tag.version() is some(version) {
+        snapshot.covers_with_helpers(version.site, finder)
+      }
     }
 }
 
@@ -132,29 +138,45 @@ pub fn Project.new(
   }
 }
 
+// Returns each tagged test's outcome. Those that have the same name and the same requirements share
+// all their lines in a report, and so count as one.
+pub fn Project.counted_outcomes(self) -> List<Outcome> {
+  var ids = Map<Text, List<Text>>(), worst = Map<(Text, List<Text>), Outcome>()
+  for id, keys in @tests {
+    for key in keys { ids.get_or_insert(key, []).push(id) }
+  }
+
+  for key, outcome in @outcomes {
+    edit kept = worst.get_or_insert((suite.shown_name(key), ids[key]), outcome)
+    if Int(outcome) > Int(kept) { kept = outcome }
+  }
+
+  worst.values()
+}
+
 fn tests_of(catalog: Catalog, tags: [Tag], finder: Finder) -> Map<Text, List<Text>> {
   claim every id, _ in catalog {
     result.get(id) is some(names) and has_tagged_tests(names, id, tags, finder)
   }
 
-  tagged = links.tagged_sites(tags)
+  tagged = links.tagged_versions(tags)
   var tests = Map<Text, List<Text>>()
   for id, _ in catalog { tests[id] = sorted_tests(tagged.get(id) else [], finder) }
   tests
 }
 
-fn sorted_tests(sites: [Site], finder: Finder) -> List<Text> {
+fn sorted_tests(versions: [Version], finder: Finder) -> List<Text> {
   claim every name: Text {
-    result.has(name) == sites.any(site => stands_for(site, name, finder))
+    result.has(name) == versions.any(version => stands_for(version, name, finder))
   }
 
   var names = Set<Text>()
-  for at, site in sites {
+  for at, version in versions {
     invariant every name: Text {
-      names.has(name) == sites[..at].any(done => stands_for(done, name, finder))
+      names.has(name) == versions[..at].any(done => stands_for(done, name, finder))
     }
 
-    names.extend(snapshots.test_names(site, finder))
+    names.extend(snapshots.test_names(version, finder))
   }
 
   names.keys().sorted()
@@ -173,7 +195,7 @@ fn snapshots_of(catalog: Catalog, tags: [Tag], finder: Finder) -> Map<Text, Snap
     result.get(id) is some(now) and has_tagged_code(now, id, tags, finder)
   }
 
-  tagged = links.tagged_sites(tags)
+  tagged = links.tagged_versions(tags)
   var copies = Map<Text, Snapshot>()
   for id, requirement in catalog {
     copies[id] = Snapshot.of(requirement, tagged.get(id) else [], finder)

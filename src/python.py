@@ -1,6 +1,7 @@
 """The Python side of python.stet. The source is only parsed, and never run."""
 import ast
 import bisect
+import collections
 import copy
 import functools
 import importlib.util
@@ -12,8 +13,8 @@ import warnings
 from typing import NamedTuple
 from xml.parsers import expat
 
-from stet import Binding, Case, Comment, Definition, Element, Import, Kind, Malformed, Origin
-from stet import Outline, Pytest, Read, Reference, Value
+from stet import Binding, Body, Case, Comment, Definition, Element, Import, Kind, Malformed, Origin
+from stet import Outline, Owner, Pytest, Read, Reference, Value
 
 FUNCTIONS = (ast.FunctionDef, ast.AsyncFunctionDef)
 DEFINITIONS = (*FUNCTIONS, ast.ClassDef)
@@ -63,26 +64,28 @@ def describe(error):
 class Span(NamedTuple):
     """Where a function or a class is, including its decorators."""
 
-    name: str
+    owner: Owner
     lines: range
     body_column: int
 
 
-def spans_in(scope, prefix):
+def spans_in(scope, prefix, counts):
     """Yields each class before what's in it."""
     for statement in scope.body:
         for node in nodes_in_scope(statement):
             if isinstance(node, DEFINITIONS):
                 first = min(part.lineno for part in [node, *node.decorator_list])
                 lines = range(first, node.end_lineno + 1)
-                yield Span(prefix + node.name, lines, node.body[0].col_offset)
+                name = prefix + node.name
+                yield Span(Owner(name, counts[name]), lines, node.body[0].col_offset)
+                counts[name] += 1
             if isinstance(node, ast.ClassDef):
-                yield from spans_in(node, f"{prefix}{node.name}.")
+                yield from spans_in(node, f"{prefix}{node.name}.", counts)
 
 
 def comments_in(text, tree):
     spans_at = {}
-    for span in spans_in(tree, ""):
+    for span in spans_in(tree, "", collections.Counter()):
         for line in span.lines:
             spans_at.setdefault(line, []).append(span)
 
@@ -96,7 +99,7 @@ def comments_in(text, tree):
             if span not in following and column >= span.body_column
         ]
         owners = ended or following
-        yield Comment(line, token.string, owners[-1].name if owners else None)
+        yield Comment(line, token.string, owners[-1].owner if owners else None)
 
 
 def comment_tokens(text):
@@ -212,6 +215,7 @@ def definitions_in(tree):
     """Yields the definitions of a module, and of the classes in it."""
     aliases = dict(fixture_aliases(tree))
     module = Module(dict(with_only_constants_passed(bindings_in(tree, ""))))
+    flow = Flow(tree)
     for name, bindings in module.bindings.items():
         statements = dict.fromkeys(statement for statement, _ in bindings)
         nodes = [node for _, node in bindings]
@@ -235,8 +239,8 @@ def definitions_in(tree):
             imports=[import_of(node) for node in nodes if isinstance(node, IMPORTS)],
             assigned=list(dict.fromkeys(module.assigned_through(name))),
             pytest=pytest_facts(module, name, kind, logic, aliases),
-            bindings=list(module.bindings_of(name)),
-            parents=list(module.parents_of(name)) if kind == Kind.class_ else [],
+            bindings=flow.bindings[name],
+            bodies=flow.bodies[name],
         )
     yield from module.precedences()
 
@@ -258,21 +262,6 @@ def assigned_values(statement):
 def callees_in(expressions):
     nodes = (node for expression in expressions for node in ast.walk(expression))
     return [node.func for node in nodes if isinstance(node, ast.Call)]
-
-
-def paths_in(expression):
-    """Yields ["a", "b"] for `a.b`, `a.b[T]`, `wrap(a.b)` or `a.b if c else None`."""
-    match expression:
-        case ast.Name(id=name):
-            yield [name]
-        case ast.Attribute(value=whole, attr=name):
-            yield from ([*path, name] for path in paths_in(whole))
-        case ast.Subscript(value=generic):
-            yield from paths_in(generic)
-        case ast.Call(args=args):
-            yield from (path for each in args for path in paths_in(each))
-        case ast.IfExp(body=one, orelse=other):
-            yield from (*paths_in(one), *paths_in(other))
 
 
 def numbering_class(name, callees):
@@ -583,32 +572,6 @@ class Module:
             elif (path := path_assigned_by(binder)) and path[0] == own:
                 yield from (Reference(origin, (*start, *path[1:])) for origin, start in sources)
 
-    def bindings_of(self, name):
-        for statement, binder in self.bindings[name]:
-            place = place_of(binder)
-            if isinstance(binder, DEFINITIONS):  # A class's body still sees what it replaces.
-                value, place = Value.defined, (binder.end_lineno, binder.end_col_offset)
-            elif isinstance(binder, IMPORTS):
-                value = Value.imported(import_of(binder))
-            elif isinstance(binder, ast.Name) and is_stored(binder):
-                assigned = self.assigned_values(statement).get(binder)
-                value = Value.assigned(list(self.reads_in(assigned, name, place)))
-            else:
-                continue
-            yield Binding(value, place, always_replaces(name.rpartition(".")[2], statement, binder))
-
-    def parents_of(self, name):
-        for _, binder in self.bindings[name]:
-            for base in binder.bases if isinstance(binder, ast.ClassDef) else []:
-                yield list(self.reads_in(base, name, place_of(binder)))
-
-    def reads_in(self, expression, name, place):
-        """What a name's statement reads is its class's, if the class has bound that already."""
-        for first, *attributes in paths_in(expression):
-            member = name[: name.rfind(".") + 1] + first
-            places = self.places.get(member)
-            yield Read(member if places and places[0] < place else first, attributes, place)
-
     def precedences(self):
         """Yields a definition for each name that an `import *` further down may replace."""
         stars = self.bindings.get("*", [])
@@ -627,7 +590,7 @@ class Module:
                     assigned=[],
                     pytest=Pytest(False, [], False, [], []),
                     bindings=[],
-                    parents=[],
+                    bodies=[],
                 )
 
     def logic_of(self, name, bindings):
@@ -726,6 +689,99 @@ def nodes_run_by(statement):
                 pass
             case _:
                 pending += ast.iter_child_nodes(node)
+
+
+# What each name holds
+
+
+class Block(NamedTuple):
+    """Statements that run one after another, such as a class's body or a branch of an `if`."""
+
+    prefix: str  # Such as "Pump." in a class.
+    scope_start: int
+    start: int
+
+
+class Flow:
+    """Lists what binds each dotted name in a module, in order, and what that's sure to replace."""
+
+    def __init__(self, tree):
+        self.bindings = collections.defaultdict(list)
+        self.bodies = collections.defaultdict(list)
+        self.places = itertools.count(1)
+        self.add_block(tree.body, Block("", 0, 0))
+
+    def add_block(self, statements, block):
+        """Returns the names that the statements are sure to bind."""
+        names = set()
+        for statement in statements:
+            add = self.add_if if isinstance(statement, ast.If) else self.add_statement
+            names.update(add(statement, block))
+        return names
+
+    def add_if(self, statement, block):
+        self.add_statement(statement.test, block)
+        start = next(self.places)
+        in_body = self.add_block(statement.body, block._replace(start=start))
+        in_else = self.add_block(statement.orelse, block._replace(start=next(self.places)))
+        in_both = (in_body & in_else) - {"*"}
+        for name in in_both:
+            self.bindings[name].append(Binding(Value.nothing, next(self.places), block.start, start))
+        return in_both
+
+    def add_statement(self, statement, block):
+        """What's inside a `try`, a `with` or a loop may not run, and so replaces nothing."""
+        names, values = set(), assigned_values(statement)
+        for node in nodes_in_scope(statement):
+            for own, binder in names_bound_by(node):
+                name = block.prefix + own
+                if isinstance(binder, DEFINITIONS):
+                    value = self.add_body(name, binder, block)
+                elif isinstance(binder, IMPORTS):
+                    value = Value.imported(import_of(binder))
+                elif is_stored(binder):
+                    value = Value.assigned(self.reads_in(values.get(binder), block))
+                else:
+                    continue
+                place, is_sure = next(self.places), always_replaces(own, statement, binder)
+                start = block.start if is_sure else place
+                self.bindings[name].append(Binding(value, place, start, place))
+                names.update([name] if is_sure else [])
+        return names
+
+    def add_body(self, name, node, block):
+        is_class = isinstance(node, ast.ClassDef)
+        parents = [self.reads_in(base, block) for base in node.bases] if is_class else []
+        start = next(self.places)
+        self.bodies[name].append(Body(start, is_class, parents))
+        if is_class:
+            self.add_block(node.body, Block(name + ".", start, start))
+        return Value.defined(len(self.bodies[name]) - 1)
+
+    def reads_in(self, expression, block):
+        """What a class's body reads is its own, if it has bound that already."""
+        reads = []
+        for first, *attributes in paths_in(expression):
+            earlier = self.bindings[block.prefix + first]
+            is_own = earlier and earlier[-1].place > block.scope_start
+            name = block.prefix + first if is_own else first
+            reads.append(Read(name, attributes, next(self.places)))
+        return reads
+
+
+def paths_in(expression):
+    """Yields ["a", "b"] for `a.b`, `a.b[T]`, `wrap(a.b)` or `a.b if c else None`."""
+    match expression:
+        case ast.Name(id=name):
+            yield [name]
+        case ast.Attribute(value=whole, attr=name):
+            yield from ([*path, name] for path in paths_in(whole))
+        case ast.Subscript(value=generic):
+            yield from paths_in(generic)
+        case ast.Call(args=args):
+            yield from (path for each in args for path in paths_in(each))
+        case ast.IfExp(body=one, orelse=other):
+            yield from (*paths_in(one), *paths_in(other))
 
 
 # Fixtures

@@ -26,20 +26,31 @@ pub data Definition {
   assigned: List<Reference>,
   pytest: Pytest,
   bindings: List<Binding>,
+  bodies: List<Body>,  // There's more than one if the name is defined again.
+}
+
+// A `def` or a `class` statement.
+pub data Body {
+  start: Place,
+  is_class: Bool,
   // What each of a class's bases may be, in order, without its metaclass or type arguments.
   parents: List<List<Read>>,
 }
 
-// A statement that gives a name a value. One under an `if` or a `try` may leave the last in place.
-pub data Binding { value: Value, place: Place, always_replaces: Bool }
+// A statement that gives a name a value. It's sure to replace what was bound from one place up to
+// another. Under an `if` that's only what's in its own branch, and under a `try` it's nothing.
+pub data Binding { value: Value, place: Place, replaces_from: Place, replaces_to: Place }
 
-// `wrap(a)` is taken for a, as it would be with a decorator.
-pub type Value = defined | imported(Import) | assigned(List<Read>)
+pub type Value =
+  | defined(Size)  // One of the definition's bodies.
+  | imported(Import)
+  | assigned(List<Read>)  // `wrap(a)` is taken for a, as it would be with a decorator.
+  | nothing  // This follows an `if` whose branches all bind the name, to replace what's above it.
 
 // A name in this file, as it is at some place, and the attributes that follow it.
 pub data Read { name: Text, attributes: List<Text>, place: Place }
 
-pub type Place = (Int, Int)  // A line and a column.
+pub type Place = Int  // It counts up from 0 through the file.
 
 // What a definition tells pytest, as far as that's written out in plain strings.
 pub data Pytest {
@@ -69,8 +80,11 @@ pub type Origin =
 pub data Comment {
   line: Int,
   text: Text,
-  owner: Text?,  // The function or class that it's in, or just above.
+  owner: Owner?,  // The function or class that it's in, or just above.
 }
+
+// A definition's name, and which of its bodies is meant.
+pub data Owner { name: Text, number: Size }
 
 pub data Outline {
   comments: List<Comment>,  // Only those with an @ in them.

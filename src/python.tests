@@ -142,7 +142,7 @@ table Placement    | source: Str                               | owner: Str? {
 test "a comment belongs to the definition that it's in, or just above" {
   case = each(Placement.all)
   [comment] = Python.outline(case.source).comments else panic("expected one comment")
-  expect comment.owner == case.owner
+  expect comment.owner?.name == case.owner
 }
 
 test "a string isn't a comment" {

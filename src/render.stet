@@ -79,7 +79,7 @@ fn reasons(row: Row) -> List<Text> {
 
   if row.assessment.code == :missing { found.push("missing: tagged code") }
   if row.assessment.tests == :missing { found.push("missing: a tagged test") }
-  for name, test in row.tests {
+  for name, test in row.tests_by_name() {
     if test.state != :passed { found.push("run {test.state}: {name}") }
   }
 
@@ -95,7 +95,8 @@ pub fn details(report: Report, id: Str) -> Text {
   row = report.rows[id]
   var texts: List<Text> = [safe_line("{id}: {row.requirement.title} ({result_label(report, id)})")]
   texts.push(section("To do", open_work(report, row)))
-  texts.push(section("Test results", row.tests.map((name, test) => "{name}: {result_text(test)}")))
+  results = row.tests_by_name().map((name, test) => "{name}: {result_text(test)}")
+  texts.push(section("Test results", results))
   if row.last is some(review) {
     texts.push(safe_line("Last approved by {review.reviewer} at {review.time}."))
     for change in snapshots.changes(review.snapshot, row.now) {

@@ -9,6 +9,7 @@ import ./reviews { Assessment, Review }
 import ./roll_up
 import ./runs { Runs }
 import ./snapshots { Snapshot }
+import ./suite
 
 pub data Row {
   requirement: Requirement,
@@ -16,7 +17,18 @@ pub data Row {
   last: Review?,
   assessment: Assessment,
   test_names: List<Text>,
-  tests: Map<Text, Standing>,  // It's empty until a run is recorded.
+  tests: Map<Text, Standing>,  // By their keys. It's empty until a run is recorded.
+}
+
+// Tests that have one name stand together as the worst of them does.
+pub fn Row.tests_by_name(self) -> Map<Text, Standing> {
+  var worst = Map<Text, Standing>()
+  for key, test in @tests {
+    edit kept = worst.get_or_insert(suite.shown_name(key), test)
+    if Int(test.state) < Int(kept.state) { kept = test }
+  }
+
+  Map.of(worst.keys().sorted(), name => (name, worst[name]))
 }
 
 // Whether the requirement itself needs no more work. Its children still may.
@@ -56,7 +68,7 @@ pub spec fn is_done(project: Project, saved: Map<Text, Review>, recorded: Runs?,
 pub spec fn is_row_of(row: Row, id: Text, project: Project, saved: Map<Text, Review>) -> Bool {
   identical(row.now, project.snapshots[id])
     and identical(row.last, saved.get(id))
-    and row.test_names == project.tests[id]
+    and row.test_names == suite.shown_names(project.tests[id])
 }
 
 // Nothing that a requirement has now was left out of the review that approves it.
@@ -150,7 +162,7 @@ pub fn Report.new(project: Project, saved: Map<Text, Review>, recorded: Runs?) -
     now = project.snapshots[id]
     assessment = reviews.assess(now, saved.get(id))
     tests = if recorded is some(runs) { runs.standings(project, id) } else { Map<Text, Standing>() }
-    test_names = project.tests[id]
+    test_names = suite.shown_names(project.tests[id])
     row = Row { requirement, now, last: saved.get(id), assessment, test_names, tests }
     if not row.is_settled() { unsettled.push(id) }
     rows[id] = row

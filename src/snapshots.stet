@@ -1,6 +1,6 @@
 // A snapshot is a copy of all that a requirement's review covers.
 import json { Json }
-import ./codebase { Files, Site }
+import ./codebase { Files, Site, Version }
 import ./helpers { Finder }
 import ./requirements { Requirement }
 
@@ -74,36 +74,40 @@ proof fn equal_evidence_covers_alike(now: Evidence, saved: Evidence, site: Site,
   if site.owner() is some(class) { equal_evidence_covers_alike(now, saved, class, files) }
 }
 
-pub fn Snapshot.of(requirement: Requirement, tagged: [Site], finder: Finder) -> Snapshot {
+pub fn Snapshot.of(requirement: Requirement, tagged: [Version], finder: Finder) -> Snapshot {
   claim result.wording == requirement.wording
   claim is_permutation(result.children, requirement.children)
-  claim every site in tagged { result.covers_with_helpers(site, finder) }
+  claim every each in tagged { result.covers_with_helpers(each.site, finder) }
 
   // Only tagged product code is evidence of code, and only a tagged test is evidence of a test.
-  claim result.code.tagged.is_empty() == tagged.all(site => finder.test_files.has(site.file))
-  claim result.tests.tagged.is_empty() == tagged.all(site => not is_test(site, finder))
+  claim result.code.tagged.is_empty() == tagged.all(each => finder.test_files.has(each.site.file))
+  claim result.tests.tagged.is_empty() == tagged.all(each => not is_test(each, finder))
 
   // Each piece of tagged code is there under its own name, even inside a tagged class.
   claim every name: Text {
-    result.code.tagged.has(name) == tagged.any(site => is_code_named(site, name, finder))
+    result.code.tagged.has(name) == tagged.any(each => is_code_named(each.site, name, finder))
   }
 
   var code = List<Site>(), tests = List<Site>(), test_support = List<Site>()
-  for at, site in tagged {
+  for at, version in tagged {
     invariant every done in tagged[..at] {
-      if finder.test_files.has(done.file) {
-        tests.has(done) or test_support.has(done)
+      if finder.test_files.has(done.site.file) {
+        tests.has(done.site) or test_support.has(done.site)
       } else {
-        code.has(done)
+        code.has(done.site)
       }
     }
 
-    invariant every kept in code { tagged.has(kept) and not finder.test_files.has(kept.file) }
+    invariant every kept in code {
+      tagged.any(each => each.site == kept) and not finder.test_files.has(kept.file)
+    }
+
     invariant tests.is_empty() == tagged[..at].all(done => not is_test(done, finder))
 
+    site = version.site
     if not finder.test_files.has(site.file) {
       code.push(site)
-    } else if is_test(site, finder) {
+    } else if is_test(version, finder) {
       tests.push(site)
     } else {
       test_support.push(site)
@@ -122,12 +126,12 @@ pub spec fn is_code_named(site: Site, name: Text, finder: Finder) -> Bool {
   not finder.test_files.has(site.file) and "{site}" == name
 }
 
-pub fn is_test(site: Site, finder: Finder) -> Bool {
-  finder.test_files.has(site.file) and not test_names(site, finder).is_empty()
+pub fn is_test(version: Version, finder: Finder) -> Bool {
+  finder.test_files.has(version.site.file) and not test_names(version, finder).is_empty()
 }
 
-pub fn test_names(site: Site, finder: Finder) -> List<Text> {
-  finder.suite.tests_of(finder.code, site).map(test => "{test}")
+pub fn test_names(version: Version, finder: Finder) -> List<Text> {
+  finder.suite.tests_of(finder.code, version).map(test => "{test}")
 }
 
 // What's in `support`, such as a tagged fixture, is reviewed, but isn't evidence by itself.

@@ -20,7 +20,7 @@ fn snapshot(source: Str, document: Str = "## A-1: a") -> Snapshot {
 
 fn snapshot_of(files: [(Str, Str)], document: Str = "## A-1: a") -> Snapshot {
   outlines = samples.outlines(files)
-  tagged = links.tagged_sites(links.tags_in(outlines))
+  tagged = links.tagged_versions(links.tags_in(outlines))
   Snapshot.of(
     requirements.parse(document)["A-1"],
     tagged["A-1"],

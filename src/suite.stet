@@ -1,6 +1,6 @@
 // Finds the test files, the tests that each definition stands for, and those that a case runs.
 import ./bindings { Bindings }
-import ./codebase { Codebase, Site, Target }
+import ./codebase { Codebase, Site, Target, Version }
 import ./python { Reference }
 import ./testing
 
@@ -9,14 +9,15 @@ pub type Suite {
   pub readonly bindings: Bindings = Bindings(),
   members: Map<Site, List<Text>> = Map(),  // Only the names that may be tests, or hold some.
   files_by_dotted_path: Map<Text, List<Text>> = Map(),
-  with_heirs: Set<Site> = Set(),
+  with_heirs: Set<Version> = Set(),
+  contested: Set<Version> = Set(),  // The tests and classes whose names may hold something else.
 }
 
 // The names that lead to a test, such as TestInner and test_stop from the class around them.
 type Route = List<Text>
 
 // Each class has to come after its bases.
-pub fn Suite.new(code: Codebase, classes: [Site]) -> Suite {
+pub fn Suite.new(code: Codebase, classes: [Version]) -> Suite {
   var suite = Suite {}
   for file, definitions in code.files {
     if testing.is_test_file(file, definitions) { suite.files.add(file) }
@@ -37,35 +38,115 @@ pub fn Suite.new(code: Codebase, classes: [Site]) -> Suite {
 
   // A file's only test may be one that it inherits.
   for class in classes {
-    if testing.is_named_as_test_file(class.file) and not suite.routes_in(code, class).is_empty() {
-      suite.files.add(class.file)
+    file = class.site.file
+    if testing.is_named_as_test_file(file) and not suite.routes_in(code, class).is_empty() {
+      suite.files.add(file)
+    }
+  }
+
+  for file, definitions in code.files {
+    for name, definition in definitions {
+      if definition.kind == :class or testing.is_test_function(definition) {
+        suite.contested.extend(suite.contested_at(code, Site { file, name }))
+      }
     }
   }
 
   suite
 }
 
-// Returns a test itself, or each test that a class has or inherits, named as that class's member.
-pub fn Suite.tests_of(self, code: Codebase, site: Site) -> List<Site> {
-  if not @files.has(site.file) { return [] }
-  own = testing.tests_in(code.at(site), code.files[site.file]).map(name => Site { ..site, name })
-  Set.of(own + @routes_in(code, site).map(route => site.member(route.join(".")))).keys()
+fn Suite.contested_at(self, code: Codebase, site: Site) -> List<Version> {
+  var contested = List<Version>()
+  for namesakes in code.versions(site).chunks_by(version => code.class_of(version)) {
+    held = match code.class_of(namesakes[0]) {
+      some(class) => @bindings.in_class(code, class, testing.last_part(site.name, '.'))
+      none => @bindings.in_file(code, site.file, site.name)
+    }
+
+    if held.is_empty() and namesakes.size == 1 { continue }
+    contested.extend(namesakes.filter(version => held != [version]))
+  }
+
+  contested
 }
 
-// `outer` has the classes that this one was reached through, as one of them may be its base.
-fn Suite.routes_in(self, code: Codebase, class: Site, outer: [Site] = []) -> List<Route> {
-  var names = Set<Text>(), routes = List<Route>()
-  for holder in @bindings.lineage(class).order { names.extend(@members.get(holder) else []) }
+// Returns what a test's or a class's results are kept under. That's its own name, unless the name
+// is contested. The first of two functions called test_stop is then "test_stop#1".
+fn Suite.key_of(self, code: Codebase, version: Version) -> Site {
+  site = match code.class_of(version) {
+    some(class) => @key_of(code, class).member(testing.last_part(version.site.name, '.'))
+    none => version.site
+  }
+
+  if not @contested.has(version) { return site }
+  Site { ..site, name: "{site.name}#{version.number + 1}" }
+}
+
+// Returns a key's name as it's written in the code.
+pub fn without_numbers(name: Str) -> Text { name.split('.').map(part => part.cut('#').0).join(".") }
+
+// Takes a key with its file, such as "tests/a.py::test_stop#1".
+pub fn shown_name(key: Str) -> Text {
+  (file, some(name)) = key.cut_last(':') else panic("a key has its file")
+  "{file}:{without_numbers(name)}"
+}
+
+// Tests that have one name share a line in a report.
+pub fn shown_names(keys: [Text]) -> List<Text> {
+  claim every name: Text { result.has(name) == keys.any(key => shown_name(key) == name) }
+
+  Set.of(keys.map(key => shown_name(key))).keys().sorted()
+}
+
+// Returns the key of a test itself, or of each test that a class has or inherits.
+pub fn Suite.tests_of(self, code: Codebase, version: Version) -> List<Site> {
+  site = version.site
+  if not @files.has(site.file) { return [] }
+  written = Set.of(
+    testing.tests_in(code.at(site), code.files[site.file])
+      .flat_map(name => code.versions(Site { ..site, name }))
+      .filter(test => is_within(code, test, version))
+  )
+
+  // Any other test is named as the class's member.
+  var keys = Set.of(written.map(test => @key_of(code, test)))
+  for (route, test) in @routes_in(code, version) {
+    path = route.join(".")
+    if not written.has(test) or test.site != site.member(path) {
+      keys.add(@key_of(code, version).member(path))
+    }
+  }
+
+  keys.keys()
+}
+
+fn is_within(code: Codebase, inner: Version, outer: Version) -> Bool {
+  inner == outer or (code.class_of(inner) is some(class) and is_within(code, class, outer))
+}
+
+// Returns each route with the test that it leads to. `outer` has the classes that this one was
+// reached through, as one of them may be its base.
+fn Suite.routes_in(
+  self,
+  code: Codebase,
+  class: Version,
+  outer: [Version] = [],
+) -> List<(Route, Version)> {
+  var names = Set<Text>(), routes = List<(Route, Version)>()
+  for holder in @bindings.lineage(class).order { names.extend(@members.get(holder.site) else []) }
   for name in names {
     for held in @bindings.in_class(code, class, name) {
-      if code.at(held).kind == :class {
-        is_inner = name.starts_with("Test") or held.name.ends_with(".{name}")
+      if code.body(held).is_class {
+        is_inner = name.starts_with("Test") or held.site.name.ends_with(".{name}")
         if not is_inner or outer.has(held) { continue }
-        for route in @routes_in(code, held, outer + [class]) { routes.push([name] + route) }
-      } else if name.starts_with("test") and testing.is_test_function(code.at(held)) {
+        for (route, test) in @routes_in(code, held, outer + [class]) {
+          routes.push(([name] + route, test))
+        }
+      } else if name.starts_with("test") and testing.is_test_function(code.at(held.site)) {
         // A fake of a device may inherit a method such as test_battery.
-        if @files.has(held.file) or @is_collected(code, testing.last_part(class.name, '.'), class) {
-          routes.push([name])
+        class_name = testing.last_part(class.site.name, '.')
+        if @files.has(held.site.file) or @is_collected(code, class_name, class) {
+          routes.push(([name], held))
         }
       }
     }
@@ -75,9 +156,9 @@ fn Suite.routes_in(self, code: Codebase, class: Site, outer: [Site] = []) -> Lis
 }
 
 // Whether pytest takes a class of this name for tests, unless it's told otherwise.
-fn Suite.is_collected(self, code: Codebase, name: Str, class: Site) -> Bool {
+fn Suite.is_collected(self, code: Codebase, name: Str, class: Version) -> Bool {
   name.starts_with("Test")
-    or @bindings.lineage(class).order.any(each => code.at(each).bases.any(is_test_case))
+    or @bindings.lineage(class).order.any(each => code.at(each.site).bases.any(is_test_case))
 }
 
 fn is_test_case(base: Reference) -> Bool {
@@ -85,7 +166,7 @@ fn is_test_case(base: Reference) -> Bool {
   base.origin is :top_level(name) and name.ends_with("TestCase")
 }
 
-// The tests that a case may have run, named as `tests_of` names them, and those that it surely did.
+// The keys of the tests that a case may have run, and of those that it surely did.
 pub data Credit { possible: Set<Site> = Set(), certain: Set<Site> = Set() }
 
 // Takes the attributes of a JUnit `testcase`.
@@ -111,27 +192,28 @@ pub fn Suite.credit_for(self, code: Codebase, classname: Str, full_name: Str) ->
 }
 
 // Returns none if the route leads to no test from any of these.
-fn Suite.credit_along(self, code: Codebase, held: [Site], route: [Text]) -> Credit? {
-  any_one_of(held.filter_map(site => {
+fn Suite.credit_along(self, code: Codebase, held: [Version], route: [Text]) -> Credit? {
+  any_one_of(held.filter_map(version => {
     name = route.first() else {
-      is_test = testing.is_test_function(code.at(site))
-      return if is_test {
-        Credit { possible: Set.of([site]), certain: Set.of([site]) }
-      } else {
-        none
-      }
+      if not testing.is_test_function(code.at(version.site)) { return none }
+      own = Set.of([@key_of(code, version)])
+      return some(Credit { possible: own, certain: own })
     }
 
-    inner = @bindings.in_class(code, site, name)
+    inner = @bindings.in_class(code, version, name)
     var credit = try @credit_along(code, inner, route[1..])
 
+    // A class may stand for both of the tests that an `if` chooses between. But where it's a base
+    // that's in doubt, the class has only one test, whichever that is.
+    lineage = @bindings.lineage(version)
+    is_one_test = not credit.certain.is_empty() or lineage.certain.size < lineage.order.size
+
     // It's also the test of the class, and of each ancestor that has the same one.
-    lineage = @bindings.lineage(site)
     for class in lineage.order {
       own = @bindings.in_class(code, class, name)
-      test = class.member(route.join("."))
+      test = @key_of(code, class).member(route.join("."))
       if inner.any(each => own.has(each)) { credit.possible.add(test) }
-      if inner.all(each => own.has(each)) and lineage.certain.has(class) {
+      if is_one_test and inner.all(each => own.has(each)) and lineage.certain.has(class) {
         credit.certain.add(test)
       }
     }
@@ -160,7 +242,7 @@ fn Suite.credit_for_file(self, code: Codebase, file: Str) -> Credit {
   var all = Credit {}
   for name in names {
     held = @bindings.in_file(code, file, name)
-    for route in held.flat_map(site => @routes_run(code, file, name, site)) {
+    for route in held.flat_map(version => @routes_run(code, file, name, version)) {
       credit = @credit_along(code, held, route) else panic("a route leads to a test")
       all.possible.add_all(credit.possible)
       all.certain.add_all(credit.certain)
@@ -171,12 +253,13 @@ fn Suite.credit_for_file(self, code: Codebase, file: Str) -> Credit {
 }
 
 // Returns the routes to the tests that a file would run, in what it has under a name.
-fn Suite.routes_run(self, code: Codebase, file: Str, name: Str, site: Site) -> List<Route> {
-  if testing.is_test_function(code.at(site)) {
+fn Suite.routes_run(self, code: Codebase, file: Str, name: Str, held: Version) -> List<Route> {
+  if testing.is_test_function(code.at(held.site)) {
     return if name.starts_with("test") { [[]] } else { [] }
   }
 
   // A project may have pytest collect other classes, but hardly a mixin.
-  may_be_configured = site.file == file and not @with_heirs.has(site)
-  if may_be_configured or @is_collected(code, name, site) { @routes_in(code, site) } else { [] }
+  may_be_configured = held.site.file == file and not @with_heirs.has(held)
+  if not may_be_configured and not @is_collected(code, name, held) { return [] }
+  @routes_in(code, held).map(((route, _)) => route)
 }

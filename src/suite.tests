@@ -19,6 +19,8 @@ fn finder_with(file: Str, source: Str) -> Finder {
   ])))
 }
 
+fn class_t(file: Str) -> Version { Version { site: Site { file, name: "T" }, number: 0 } }
+
 table Holder | source: Str                                        | tests: Str {
   own        | "class T:\n def test_b(s): pass\n def check(s): 1" | "T.test_b"
   heir       | "class T(Base): pass"                              | "T.test_a"
@@ -38,14 +40,14 @@ test "a class stands for each test that it has or inherits" {
   holder = each(Holder.all)
   file = each("tests/a.py", "test_a.py", "a_test.py")
   finder = finder_with(file, holder.source)
-  tests = finder.suite.tests_of(finder.code, Site { file, name: "T" })
+  tests = finder.suite.tests_of(finder.code, class_t(file))
   expect tests.map(each => each.name).sorted().join(" ") == holder.tests
   expect finder.test_files.has(file) == (file == "tests/a.py" or not tests.is_empty())
 }
 
 test "product code has no tests, whatever it inherits" {
   finder = finder_with("a.py", each(Holder.all).source)
-  expect finder.suite.tests_of(finder.code, Site { file: "a.py", name: "T" }) == []
+  expect finder.suite.tests_of(finder.code, class_t("a.py")) == []
 }
 
 const shared = """
@@ -97,7 +99,7 @@ table Runner  | source: Str                           | case: Str               
   overriding  | "from shared import Mixin\nclass TestA(Mixin):\n def test_m(s): pass" | "TestA.test_m" | "TestA.test_m"
   nested      | "import shared\nclass O:\n class TestI(shared.Mixin): pass\nclass TestA(O): pass" | "TestA.TestI.test_m" | "Mixin.test_m O.TestI.test_m TestA.TestI.test_m"
   configured  | "class Checks:\n def test_c(s): pass" | "Checks.test_c"                                | "Checks.test_c"
-  either      | "if A: from shared import test_f as test_g\nelse:\n def test_g(): pass" | "test_g"     | "test_f? test_g?"
+  either      | "if A: from shared import test_f as test_g\nelse:\n def test_g(): pass" | "test_g"     | "test_f? test_g#1?"
   either_base | "from shared import Mixin\nclass M:\n def test_m(s): pass\nclass TestA(M if A else Mixin): pass" | "TestA.test_m" | "M.test_m? Mixin.test_m? TestA.test_m"
 }
 
