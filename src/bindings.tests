@@ -75,6 +75,31 @@ test "a class has the member that's first in the order of its bases" {
   expect held("T.f", [("a.py", source), ("base.py", base)]) == heir.held
 }
 
+// What's in c.py, and what f may be after `from b import f` and `from c import *`.
+table Export  | source: Str                           | held: Str {
+  listed      | "def f(): pass\n__all__ = ['g', 'f']" | "c.py::f"
+  unlisted    | "def f(): pass\n__all__ = ('g',)"     | "b.py::f"
+  computed    | "def f(): pass\n__all__ = []\n__all__.extend(NAMES)" | "b.py::f c.py::f"
+  conditional | "if A:\n def f(): pass"               | "b.py::f c.py::f"
+  passed_on   | "from d import *"                     | "b.py::f"
+}
+
+test "an `import *` replaces a name only if it's sure to bring it" {
+  export = each(Export.all)
+  expect held("f", [
+    ("a.py", "from b import f\nfrom c import *"),
+    ("b.py", "def f(): pass"),
+    ("c.py", export.source),
+    ("d.py", "__all__ = []\ndef f(): pass"),
+  ]) == export.held
+}
+
+test "an `import *` brings a private name only if it's listed" {
+  (list, expected) = each(("", "a.py::_f"), ("__all__ = ['_f']", "b.py::_f"))
+  expect held("_f", [("a.py", "def _f(): 1\nfrom b import *"), ("b.py", "def _f(): 2\n{list}")])
+    == expected
+}
+
 test "an import means the nearest module above it that Python could find, or else any" {
   (file, marker, expected) = each(
     ("tests/adult/a.py", "x.py", "tests/adult/base.py::f"),
