@@ -22,10 +22,14 @@ from pathlib import Path
 PROJECTS, SUITES, ROUNDS = 30, 8, 4
 PROJECT = Path("project")
 FUNCTIONS = ["test_a", "test_b", "test_c"]
-CLASSES = ["TestA", "TestB", "TestC", "TestD"]
+CLASSES = ["TestA", "TestB", "TestC", "_TestD"]
 ELEMENTS = {"passed": "", "skipped": "<skipped/>", "failed": "<failure/>"}
 STATES = ["passed", "missing", "skipped", "failed"]  # From best to worst.
 draw = random.Random(1)
+
+
+class TestCase:
+    """Has a class collected, whatever its name."""
 
 
 class Drawing:
@@ -64,7 +68,8 @@ class Drawing:
                 other = self.member(member, f"{holder}{name}.", number)
                 statement = if_else(statement, other)
             body.append(statement)
-        first = f"class {name}({', '.join(bases[: draw.randrange(4)])}):  # @req R-0, R-{number}"
+        listed = ", ".join([*bases[: draw.randrange(4)], "TestCase"])
+        first = f"class {name}({listed}):  # @req R-0, R-{number}"
         return f"@made\n{first}\n{indented(*body)}"
 
     def statement(self, target, holder, others):
@@ -80,6 +85,7 @@ class Drawing:
     def module(self, name, others):
         """Keeps the statements that Python accepts."""
         module = sys.modules[name] = types.ModuleType(name)
+        module.TestCase = TestCase
         module.made = lambda class_: self.classes.append(class_) or class_
         statements = [f"import {other}" for other in others]
         exec("\n".join(statements), vars(module))
@@ -96,6 +102,10 @@ class Drawing:
             except (ImportError, NameError, AttributeError, TypeError):
                 for number in range(start, len(self.names)):
                     del self.written[number]
+        if draw.random() < 0.3:
+            bound = [each for each in FUNCTIONS + CLASSES if hasattr(module, each)]
+            statements.append(f"__all__ = {[each for each in bound if draw.random() < 0.5]}")
+            exec(statements[-1], vars(module))
         (PROJECT / f"{name}.py").write_text("\n".join(statements) + "\n")
         return module
 
