@@ -52,7 +52,7 @@
 - Another file changes a constant by assigning to it or a part of it, through an import and outside functions, unless it's a test file. That's a helper under the imported name, such as `ward.py::limits`, whose copy has all of that file's assignments through the name. It counts even if the module or class doesn't define the constant. So does `del`, and so does `DRUGS += [...]` with a list, a set or a dict that's written out. Any other rebinding of the file's own name changes nothing. What's then assigned to its parts still counts if it may hold the original, as after `LIMITS = checked(LIMITS)`.
 - Hidden files and folders, and virtual environments, aren't read.
 - A Python file that can't be parsed is a problem, and so is a symbolic link that may lead to code. Either blocks approvals and `record` until it's mended or skipped. A broken file's tags are still checked for unknown requirements.
-- A case runs what Python would find under its name: the last definition, import or assignment, and the first in the order of its class's bases. So an heir's case doesn't count for a test that the heir overrides, even if it calls `super()`. `test_b = wrap(test_a)` runs test_a. Of several modules that an import may mean, it takes the one in the nearest folder above that isn't a package, if there is one.
+- A case runs what Python would find under its name: the last definition, import or assignment, and the first in the order of its class's bases. So an heir's case doesn't count for a test that the heir overrides, even if it calls `super()`. `test_b = wrap(test_a)` runs test_a. Of several modules that an import may mean, it takes the one in the nearest folder above that isn't a package, if there is one. An `import *` brings what `__all__` lists, or else the names with no `_` in front. If that list is computed, it may bring any name or none.
 - Each `def` or `class` of one name is a test of its own, though a review has them all in one copy. One that a later one hides gets nothing from that one's cases. If a name may hold something else, runs.json has a number after it, as in `test_limit#1`.
 - An `if`, a `try` or the search path may choose between two of the project's tests of one name, even in one file. A failure or a skip then counts for both, and a pass for neither, so they can't pass by that case. Where the doubt is over a class's base, the class's own line can still pass.
 - A tagged class also stands for the tests of the classes inside it, as in `TestA.TestInner.test_stop`. It doesn't stand for an inherited test that it hides, as by `test_stop = None`.

@@ -1,7 +1,7 @@
 // Finds the one function or class that Python would find under a name. A review counts every
 // candidate, but a pass mustn't be credited to a test that was overridden or replaced.
 import ./codebase { Codebase, Site, Target, Version }
-import ./python { Binding, Place, Reference }
+import ./python { Binding, Import, Place, Read }
 
 pub type Bindings { lineages: Map<Version, Lineage> = Map() }
 
@@ -22,9 +22,10 @@ pub fn Bindings.lineage(self, class: Version) -> Lineage {
 }
 
 fn Bindings.find_lineage(self, code: Codebase, class: Version) -> Lineage {
-  var bases = List<Version>(), certain = Set.of([class])
+  var bases = List<Version>(), certain = Set.of([class]), search = Search {}
   for parent in code.body(class).parents {
-    candidates = @follow(code, parent.map(start => step_to(class.site.file, start, [])))
+    candidates = @follow_reads(code, edit search, class.site.file, parent, []).versions
+      .keys()
       .filter(each => code.body(each).is_class and each != class)
     if candidates is [only] { certain.add_all(@lineage(only).certain) }
     for base in candidates { bases.push_unique(base) }
@@ -48,12 +49,15 @@ fn merged(take orders: List<List<Version>>) -> List<Version> {
 
 // Returns the functions and classes that a name in a module may hold.
 pub fn Bindings.in_file(self, code: Codebase, file: Str, name: Str) -> List<Version> {
-  @follow(code, [Step.name(Target { site: Site { file, name }, attributes: [] }, last_place)])
+  var search = Search {}
+  target = Target { site: Site { file, name }, attributes: [] }
+  @follow_name(code, edit search, target, last_place).versions.keys()
 }
 
 // Returns the functions and classes that a class's attribute may hold.
 pub fn Bindings.in_class(self, code: Codebase, class: Version, name: Str) -> List<Version> {
-  @follow(code, [Step.definition(class, [name])])
+  var search = Search {}
+  @follow_attributes(code, edit search, class, [name]).versions.keys()
 }
 
 // Whether an heir is sure to have something else in place of a class's attribute.
@@ -72,52 +76,40 @@ pub fn Bindings.overrides(self, code: Codebase, heir: Site, class: Site, name: S
 
 const last_place: Place = Int.max_value()
 
-// A name is still to be looked up, as it is just before some place. A definition only has its
-// attributes left.
-type Step = name(Target, Place) | definition(Version, List<Text>)
+// What a name may hold, and whether it's sure to have been given anything.
+data Held { versions: Set<Version> = Set(), is_bound: Bool = false }
 
-fn Bindings.follow(self, code: Codebase, starts: [Step]) -> List<Version> {
-  var pending = starts.reversed(), seen = Set<(Site, Place, Text?)>(), found = Set<Version>()
-  while pending.pop() is some(step) {
-    match step {
-      // The later attributes are left out of `seen`, as circular imports can keep adding to them.
-      :name(target, place) => if seen.add((target.site, place, target.attributes.first())) {
-        pending.append(steps_from(code, target, place).reversed())
-      }
-      :definition(version, attributes) => if attributes.first() is some(name) {
-        for (member, place) in @members(code, version, name) {
-          pending.push(:name(Target { site: member, attributes: attributes[1..] }, place))
-        }
-      } else {
-        _ = found.add(version)
-      }
-    }
-  }
+fn Held.add(edit self, other: Held) { @versions.add_all(other.versions) }
 
-  found.keys()
-}
+// The later attributes are left out of `active`, as circular imports can keep adding to them.
+data Search { done: Map<(Target, Place), Held> = Map(), active: Set<(Site, Place, Text?)> = Set() }
 
-// Returns the first member with this name, and the later ones for as long as that's uncertain. Each
-// comes with the place where its class is defined again.
-fn Bindings.members(self, code: Codebase, class: Version, name: Str) -> List<(Site, Place)> {
-  lineage = @lineage(class)
-  var members = List<(Site, Place)>()
-  for holder in lineage.order {
-    member = holder.site.member(name)
-    start = code.body(holder).start
-    end = code.at(holder.site).bodies.get(holder.number + 1)?.start else last_place
-    if not bindings_at(code, member).any(binding => start < binding.place < end) { continue }
-    members.push((member, end))
-    if lineage.certain.has(holder) { break }
-  }
-
-  members
+// Looks a name up as it is just before a place, and then its attributes.
+fn Bindings.follow_name(
+  self,
+  code: Codebase,
+  edit search: Search,
+  target: Target,
+  place: Place,
+) -> Held {
+  if search.done.get((target, place)) is some(known) { return known }
+  step = (target.site, place, target.attributes.first())
+  if not search.active.add(step) { return Held {} }
+  held = @follow_bindings(code, edit search, target, place)
+  _ = search.active.swap_remove(step)
+  search.done[(target, place)] = held
+  held
 }
 
 // Goes back through what's bound to a name before a place, apart from what has been replaced.
-fn steps_from(code: Codebase, target: Target, place: Place) -> List<Step> {
+fn Bindings.follow_bindings(
+  self,
+  code: Codebase,
+  edit search: Search,
+  target: Target,
+  place: Place,
+) -> Held {
   Target { site, attributes } = target
-  path = [site.name] + attributes
   var bindings = bindings_at(code, site).map(binding => (binding, false)), start = 0
   if code.class_at(site, place) is some(class) {
     start = code.body(class).start
@@ -125,16 +117,20 @@ fn steps_from(code: Codebase, target: Target, place: Place) -> List<Step> {
     bindings.append(bindings_at(code, Site { ..site, name: "*" }).map(binding => (binding, true)))
   }
 
-  var steps = List<Step>(), kept = List<Binding>()
+  var held = Held {}, kept = List<Binding>()
   for _, (binding, is_star) in reverse bindings.sorted_by(each => each.0.place) {
     if not (start < binding.place < place) or is_replaced(binding.place, kept) { continue }
     match binding.value {
-      :defined(number) => steps.push(:definition(Version { site, number }, attributes))
-      :assigned(reads) => steps.append(reads.map(each => step_to(site.file, each, attributes)))
-      :imported(source) => {
-        names = code.next_names(site.file, source, if is_star { path[..] } else { path[1..] })
-        if is_star and not names.any(name => is_bound(code, name.site)) { continue }
-        steps.append(names.map(name => Step.name(name, last_place)))
+      :defined(number) =>
+        held.add(@follow_attributes(code, edit search, Version { site, number }, attributes))
+      :assigned(reads) => held.add(@follow_reads(code, edit search, site.file, reads, attributes))
+      :imported(source) if is_star => {
+        brought = @follow_star(code, edit search, source, target)
+        held.add(brought)
+        if not brought.is_bound { continue }
+      }
+      :imported(source) => for name in code.next_names(site.file, source, attributes) {
+        held.add(@follow_name(code, edit search, name, last_place))
       }
       :nothing => {}
     }
@@ -142,7 +138,8 @@ fn steps_from(code: Codebase, target: Target, place: Place) -> List<Step> {
     kept.push(binding)
   }
 
-  steps
+  held.is_bound = is_replaced(start, kept)
+  held
 }
 
 fn is_replaced(place: Place, later: [Binding]) -> Bool {
@@ -153,13 +150,78 @@ fn bindings_at(code: Codebase, site: Site) -> List<Binding> {
   if code.has(site) { code.at(site).bindings } else { [] }
 }
 
-fn step_to(file: Str, start: python.Read, attributes: [Text]) -> Step {
-  site = Site { file, name: start.name }
-  :name(Target { site, attributes: start.attributes + attributes }, start.place)
+// Looks in the members with the first attribute's name, for as long as it's uncertain which is
+// first.
+fn Bindings.follow_attributes(
+  self,
+  code: Codebase,
+  edit search: Search,
+  version: Version,
+  attributes: [Text],
+) -> Held {
+  name = attributes.first() else return Held { versions: Set.of([version]) }
+  lineage = @lineage(version)
+  var held = Held {}
+  for holder in lineage.order {
+    member = Target { site: holder.site.member(name), attributes: copy attributes[1..] }
+    start = code.body(holder).start
+    end = code.at(holder.site).bodies.get(holder.number + 1)?.start else last_place
+    if not bindings_at(code, member.site).any(binding => start < binding.place < end) { continue }
+    held.add(@follow_name(code, edit search, member, end))
+    if lineage.certain.has(holder) { break }
+  }
+
+  held
 }
 
-// Whether a module has a name, even if only by an `import *`.
-fn is_bound(code: Codebase, name: Site) -> Bool {
-  reference = Reference { origin: :top_level(name.name), attributes: [] }
-  code.has(name) or code.resolve(name.file, reference).any(target => target.site.name != "*")
+fn Bindings.follow_reads(
+  self,
+  code: Codebase,
+  edit search: Search,
+  file: Str,
+  reads: [Read],
+  attributes: [Text],
+) -> Held {
+  var held = Held {}
+  for each in reads {
+    target = Target {
+      site: Site { file, name: each.name },
+      attributes: each.attributes + attributes,
+    }
+
+    held.add(@follow_name(code, edit search, target, each.place))
+  }
+
+  held
+}
+
+fn Bindings.follow_star(
+  self,
+  code: Codebase,
+  edit search: Search,
+  source: Import,
+  target: Target,
+) -> Held {
+  Target { site, attributes } = target
+  var held = Held {}
+  for name in code.next_names(site.file, source, [site.name] + attributes) {
+    // Any other name is inside a package's module.
+    is_brought = if name.site.name == site.name { is_exported(code, name.site) } else { some(true) }
+    if is_brought == false { continue }
+    found = @follow_name(code, edit search, name, last_place)
+    held.add(found)
+    if found.is_bound and is_brought == true { held.is_bound = true }
+  }
+
+  held
+}
+
+// Returns none if the module's `__all__` isn't known.
+fn is_exported(code: Codebase, site: Site) -> Bool? {
+  list = Site { ..site, name: "__all__" }
+  if code.has(list) {
+    code.at(list).exports?.has(site.name)
+  } else {
+    not site.name.starts_with("_")
+  }
 }

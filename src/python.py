@@ -241,8 +241,18 @@ def definitions_in(tree):
             pytest=pytest_facts(module, name, kind, logic, aliases),
             bindings=flow.bindings[name],
             bodies=flow.bodies[name],
+            exports=exports_in(list(statements)) if name == "__all__" else None,
         )
     yield from module.precedences()
+
+
+def exports_in(statements):
+    match statements:
+        case [ast.Assign(value=value) | ast.AnnAssign(value=value)]:
+            if isinstance(value, (ast.List, ast.Tuple)):
+                names = strings_among(value.elts)
+                return names if len(names) == len(value.elts) else None
+    return None
 
 
 def bases_of(node):
@@ -591,6 +601,7 @@ class Module:
                     pytest=Pytest(False, [], False, [], []),
                     bindings=[],
                     bodies=[],
+                    exports=None,
                 )
 
     def logic_of(self, name, bindings):

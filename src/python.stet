@@ -26,7 +26,8 @@ pub data Definition {
   assigned: List<Reference>,
   pytest: Pytest,
   bindings: List<Binding>,
-  bodies: List<Body>,  // There's more than one if the name is defined again.
+  bodies: List<Body>,    // There's more than one if the name is defined again.
+  exports: List<Text>?,  // The names in an `__all__` that's written out once, and never changed.
 }
 
 // A `def` or a `class` statement.

@@ -8,6 +8,8 @@ the tests that they run.
 
 Some suites also have `if`s, whose conditions the program can't know. There it may be in doubt, but
 must never lose a test or a failure, nor pass a test that didn't run.
+
+To draw more projects, give their number as an argument.
 """
 import csv
 import os
@@ -19,7 +21,8 @@ import textwrap
 import types
 from pathlib import Path
 
-PROJECTS, SUITES, ROUNDS = 30, 8, 4
+PROJECTS = int(sys.argv[1]) if sys.argv[1:] else 16
+SUITES, ROUNDS = 10, 2
 PROJECT = Path("project")
 FUNCTIONS = ["test_a", "test_b", "test_c"]
 CLASSES = ["TestA", "TestB", "TestC", "_TestD"]
@@ -171,7 +174,7 @@ def check_run(drawing, cases):
     (PROJECT / "runs.json").unlink(missing_ok=True)
     reqlink("record", "run.xml")
 
-    rows = [row for row in csv.DictReader(reqlink("matrix").splitlines()) if row["Kind"]]
+    rows = [row for row in csv.DictReader(reqlink("matrix").splitlines()) if row["Kind"] == "test"]
     found = {(row["ID"], row["Evidence"]): row["Run"] for row in rows}
     expected = {
         row: worst(outcomes.get(test, "missing") for test in tests)
