@@ -61,6 +61,7 @@ table Heir   | source: Str                                        | held: Str {
   generic    | "class T(A[B], metaclass=B): pass"                 | "base.py::A.f"
   variable   | "Base = B\nclass T(Base): pass"                    | "base.py::B.f"
   same_name  | "from base import B as T\nclass T(T): pass"        | "base.py::B.f"
+  assigned   | "class U(B): pass\nclass V(U): pass\nT = V\nclass T(T): pass" | "base.py::B.f"
   rebound    | "class T(A): pass\nfrom base import B as A\ndel A" | "base.py::A.f"
   sibling    | "class O:\n class A(B): pass\n class T(A): pass\nT = O.T" | "base.py::B.f"
   inner      | "class O: I = B\nclass P(O): pass\nclass T(P.I): pass" | "base.py::B.f"
