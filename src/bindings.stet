@@ -11,18 +11,28 @@ pub data Lineage { order: List<Version>, certain: Set<Version> }
 
 pub fn Bindings.new() -> Bindings { Bindings {} }
 
-// A class has to be added after its bases.
+// Adds a class, after any that its bases lead to.
 pub fn Bindings.add(edit self, code: Codebase, class: Version) {
-  @lineages[class] = @find_lineage(code, class)
+  if @lineages.has(class) { return }
+  @lineages[class] = @lineage(class)  // It's alone for now, in case it inherits in a circle.
+  loop {
+    var search = Search {}
+    lineage = @find_lineage(code, edit search, class)
+    if search.without_lineage.is_empty() {
+      @lineages[class] = lineage
+      return
+    }
+
+    for other in search.without_lineage { @add(code, other) }
+  }
 }
 
-// Only classes that inherit in a circle are asked for before they're added.
 pub fn Bindings.lineage(self, class: Version) -> Lineage {
   @lineages.get(class) else Lineage { order: [class], certain: Set.of([class]) }
 }
 
-fn Bindings.find_lineage(self, code: Codebase, class: Version) -> Lineage {
-  var bases = List<Version>(), certain = Set.of([class]), search = Search {}
+fn Bindings.find_lineage(self, code: Codebase, edit search: Search, class: Version) -> Lineage {
+  var bases = List<Version>(), certain = Set.of([class])
   for parent in code.body(class).parents {
     candidates = @follow_reads(code, edit search, class.site.file, parent, []).versions
       .keys()
@@ -81,8 +91,12 @@ data Held { versions: Set<Version> = Set(), is_bound: Bool = false }
 
 fn Held.add(edit self, other: Held) { @versions.add_all(other.versions) }
 
-// The later attributes are left out of `active`, as circular imports can keep adding to them.
-data Search { done: Map<(Target, Place), Held> = Map(), active: Set<(Site, Place, Text?)> = Set() }
+data Search {
+  done: Map<(Target, Place), Held> = Map(),
+  // The later attributes are left out, as circular imports can keep adding to them.
+  active: Set<(Site, Place, Text?)> = Set(),
+  without_lineage: Set<Version> = Set(),  // The classes on the way that haven't been added yet.
+}
 
 // Looks a name up as it is just before a place, and then its attributes.
 fn Bindings.follow_name(
@@ -159,6 +173,10 @@ fn Bindings.follow_attributes(
   version: Version,
   attributes: [Text],
 ) -> Held {
+  if code.body(version).is_class and not @lineages.has(version) {
+    search.without_lineage.add(version)
+  }
+
   name = attributes.first() else return Held { versions: Set.of([version]) }
   lineage = @lineage(version)
   var held = Held {}

@@ -1,6 +1,6 @@
 // Finds a definition's direct helpers. Where Python leaves one in doubt, every candidate counts.
 import graph
-import ./codebase { Codebase, Site, Target, Version }
+import ./codebase { Codebase, Site, Target }
 import ./fixtures { Fixtures }
 import ./overrides { Overrides }
 import ./python { Reference }
@@ -44,7 +44,7 @@ pub type Finder {
 pub fn Finder.new(take code: Codebase) -> Finder {
   claim identical(result.code, old code)
 
-  suite = Suite(code, classes_after_their_bases(code))
+  suite = Suite(code)
   var finder = Finder {
     fixtures: Fixtures(code, suite.files),
     test_files: suite.files,
@@ -130,21 +130,6 @@ fn lineage_of(code: Codebase, class: Site) -> List<Site> {
   })
 
   Set.of(reached.map(target => target.site)).keys()
-}
-
-// An heir's lineage has all of its base's, and so is longer. It's only as long if one of them has
-// a name that's defined again, as in `class A(A)`.
-fn classes_after_their_bases(code: Codebase) -> List<Version> {
-  var sizes = Map<Site, Int>()
-  for file, definitions in code.files {
-    for name, definition in definitions {
-      site = Site { file, name }
-      if definition.kind == :class { sizes[site] = lineage_of(code, site).size }
-    }
-  }
-
-  classes = sizes.keys().flat_map(site => code.versions(site))
-  classes.sorted_by(class => (sizes[class.site], code.body(class).start))
 }
 
 fn is_made_by_function(code: Codebase, site: Site) -> Bool {

@@ -16,14 +16,14 @@ pub type Suite {
 // The names that lead to a test, such as TestInner and test_stop from the class around them.
 type Route = List<Text>
 
-// Each class has to come after its bases.
-pub fn Suite.new(code: Codebase, classes: [Version]) -> Suite {
-  var suite = Suite {}
+pub fn Suite.new(code: Codebase) -> Suite {
+  var suite = Suite {}, classes = List<Version>()
   for file, definitions in code.files {
     if testing.is_test_file(file, definitions) { suite.files.add(file) }
     dotted_path = file.trim_suffix(".py").replace("/", ".")
     suite.files_by_dotted_path.get_or_insert(dotted_path, []).push(file)
     for name, definition in definitions {
+      if definition.kind == :class { classes.append(code.versions(Site { file, name })) }
       (class, some(member)) = name.cut_last('.') else continue
       if definition.kind == :class or member.lower_ascii().starts_with("test") {
         suite.members.get_or_insert(Site { file, name: class }, []).push(member)
