@@ -51,22 +51,35 @@ test "a name holds what was last bound to it" {
 }
 
 // The classes A and B in base.py each have a method f.
-table Heir   | source: Str                                        | held: Str {
-  first      | "class T(A, B): pass"                              | "base.py::A.f"
-  second     | "class T(Library, B, A): pass"                     | "base.py::B.f"
-  overriding | "class T(A):\n def f(s): pass"                     | "a.py::T.f"
-  disabling  | "class T(A): f = None"                             | ""
-  borrowing  | "class T: g = B.f; f = g"                          | "base.py::B.f"
-  diamond    | "class L(A): pass\nclass R(B, A): pass\nclass T(L, R): pass" | "base.py::B.f"
-  generic    | "class T(A[B], metaclass=B): pass"                 | "base.py::A.f"
-  variable   | "Base = B\nclass T(Base): pass"                    | "base.py::B.f"
-  same_name  | "from base import B as T\nclass T(T): pass"        | "base.py::B.f"
-  assigned   | "class U(B): pass\nclass V(U): pass\nT = V\nclass T(T): pass" | "base.py::B.f"
-  rebound    | "class T(A): pass\nfrom base import B as A\ndel A" | "base.py::A.f"
-  sibling    | "class O:\n class A(B): pass\n class T(A): pass\nT = O.T" | "base.py::B.f"
-  inner      | "class O: I = B\nclass P(O): pass\nclass T(P.I): pass" | "base.py::B.f"
-  chosen     | "class T(A if X else B): pass"                     | "base.py::A.f base.py::B.f"
-  circular   | "class T(U): pass\nU = T"                          | ""
+table Heir    | source: Str                                        | held: Str {
+  first       | "class T(A, B): pass"                              | "base.py::A.f"
+  second      | "class T(Library, B, A): pass"                     | "base.py::B.f"
+  overriding  | "class T(A):\n def f(s): pass"                     | "a.py::T.f"
+  disabling   | "class T(A): f = None"                             | ""
+  borrowing   | "class T: g = B.f; f = g"                          | "base.py::B.f"
+  diamond     | "class L(A): pass\nclass R(B, A): pass\nclass T(L, R): pass" | "base.py::B.f"
+  generic     | "class T(A[B], metaclass=B): pass"                 | "base.py::A.f"
+  variable    | "Base = B\nclass T(Base): pass"                    | "base.py::B.f"
+  same_name   | "from base import B as T\nclass T(T): pass"        | "base.py::B.f"
+  assigned    | "class U(B): pass\nclass V(U): pass\nT = V\nclass T(T): pass" | "base.py::B.f"
+  maybe_none  | "class T(A):\n if X: f = None"                     | "base.py::A.f"
+  maybe_own   | "class T(A):\n if X:\n  def f(s): pass"            | "a.py::T.f base.py::A.f"
+  either_way  | "class T(A):\n if X: f = B.f\n else: f = None"     | "base.py::B.f"
+  under_if    | "if X:\n class T(A): f = None"                     | ""
+  annotated   | "class T(A): f: Callable"                          | "base.py::A.f"
+  deleted     | "class T(A):\n def f(s): pass\ndel T.f"            | "base.py::A.f"
+  marked      | "class T(A): pass\nT.f.slow = True"                | "base.py::A.f"
+  wrapped     | "class T(A): pass\nT.f = skipIf(X, '')(T.f)"       | "base.py::A.f"
+  none_below  | "class T(A): pass\nT.f = None"                     | ""
+  maybe_below | "class T(A): pass\nif X: T.f = None"               | "base.py::A.f"
+  replaced    | "class T:\n def f(s): pass\nT.f = B.f"             | "base.py::B.f"
+  keyword     | "class T(wrap(cls=A)): pass"                       | "base.py::A.f"
+  unpacked    | "BASES = (A, B)\nclass T(*BASES): pass"            | "base.py::A.f base.py::B.f"
+  rebound     | "class T(A): pass\nfrom base import B as A\ndel A" | "base.py::A.f"
+  sibling     | "class O:\n class A(B): pass\n class T(A): pass\nT = O.T" | "base.py::B.f"
+  inner       | "class O: I = B\nclass P(O): pass\nclass T(P.I): pass" | "base.py::B.f"
+  chosen      | "class T(A if X else B): pass"                     | "base.py::A.f base.py::B.f"
+  circular    | "class T(U): pass\nU = T"                          | ""
 }
 
 test "a class has the member that's first in the order of its bases" {

@@ -1686,3 +1686,58 @@ test "a pass doesn't follow its tag to a hidden test, and a namesake is no evide
     },
   )
 }
+
+test "a class stands for an inherited test, unless it surely hides it" with scenarios {
+  source = """
+    import sys
+
+
+    class Base:
+        def test_start(self):
+            pass
+
+        def test_limit(self):
+            assert False
+
+
+    # @req SW-1
+    class TestPump(Base):
+        if sys.platform == "win32":
+            test_limit = None
+
+
+    # @req SW-2
+    class TestValve(Base):
+        pass
+
+
+    TestValve.test_limit.slow = True
+
+
+    # @req SW-3
+    class TestHorn(Base):
+        test_limit = None
+    """
+  report = """
+    <testsuite>
+      <testcase classname="tests.test_a.TestPump" name="test_start"></testcase>
+      <testcase classname="tests.test_a.TestPump" name="test_limit"><failure/></testcase>
+      <testcase classname="tests.test_a.TestValve" name="test_start"></testcase>
+      <testcase classname="tests.test_a.TestValve" name="test_limit"><failure/></testcase>
+      <testcase classname="tests.test_a.TestHorn" name="test_start"></testcase>
+    </testsuite>
+    """
+  with_project(
+    [("requirements.md", three_requirements), ("tests/test_a.py", source), ("r.xml", report)],
+    () => {
+      expect_output("record r.xml", 0, "Recorded 3 passed, 2 failed, 0 skipped.\n")
+      expect_matrix("""
+        SW-1,Dose,,incomplete,unreviewed,,,test,tests/test_a.py::TestPump.test_limit,failed
+        SW-1,Dose,,incomplete,unreviewed,,,test,tests/test_a.py::TestPump.test_start,passed
+        SW-2,Rate,,incomplete,unreviewed,,,test,tests/test_a.py::TestValve.test_limit,failed
+        SW-2,Rate,,incomplete,unreviewed,,,test,tests/test_a.py::TestValve.test_start,passed
+        SW-3,Alarm,,incomplete,unreviewed,,,test,tests/test_a.py::TestHorn.test_start,passed
+        """)
+    },
+  )
+}
