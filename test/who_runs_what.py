@@ -1,7 +1,7 @@
 #!/usr/bin/env python3
 """Asks Python itself which test each case runs, and compares the built program, $PROGRAM.
 
-It draws suites whose modules import, inherit, override, rename and redefine one another's tests.
+It draws suites whose modules import, inherit, override, wrap and redefine one another's tests.
 Every class and function has a requirement of its own, and all of them share R-0. Each must have
 just the tests that Python finds in it, and recording some of the cases must give a result to just
 the tests that they run.
@@ -21,7 +21,7 @@ import textwrap
 import types
 from pathlib import Path
 
-PROJECTS = int(sys.argv[1]) if sys.argv[1:] else 16
+PROJECTS = int(sys.argv[1]) if sys.argv[1:] else 12
 SUITES, ROUNDS = 10, 2
 PROJECT = Path("project")
 FUNCTIONS = ["test_a", "test_b", "test_c"]
@@ -62,18 +62,34 @@ class Drawing:
         return f"{name} = {draw.choice([None, borrowed])}"
 
     def class_(self, name, holder, others):
-        number = self.add(holder + name)
+        shown = holder + name
+        number = self.add(shown)
         bases = draw.sample(CLASSES + [f"{other}.{draw.choice(CLASSES)}" for other in others], 3)
         body = [f"number = {number}"]
         for member in draw.choices(FUNCTIONS, k=draw.randrange(4)):
-            statement = self.member(member, f"{holder}{name}.", number)
+            statement = self.member(member, shown + ".", number)
             if self.has_ifs and draw.random() < 0.3:
-                other = self.member(member, f"{holder}{name}.", number)
+                other = draw.choice(["pass", None]) or self.member(member, shown + ".", number)
                 statement = if_else(statement, other)
             body.append(statement)
-        listed = ", ".join([*bases[: draw.randrange(4)], "TestCase"])
+        if draw.random() < 0.2:
+            body.append(draw.choice(["del IT", "IT: object"]).replace("IT", draw.choice(FUNCTIONS)))
+        forms = ["IT", "IT", "IT", "wrap(IT)", "wrap(it=IT)", *(["*[IT]"] if self.has_ifs else [])]
+        bases = [draw.choice(forms).replace("IT", base) for base in bases[: draw.randrange(4)]]
+        listed = ", ".join([*bases, "TestCase"])
         first = f"class {name}({listed}):  # @req R-0, R-{number}"
         return f"@made\n{first}\n{indented(*body)}"
+
+    def change_below(self, module):
+        """Changes a test of a class that's last among those of its name, and still has it."""
+        name = draw.choice(CLASSES)
+        last = [at for at in self.written if self.names[at] == f"{module.__name__}.py::{name}"][-1:]
+        if last != [getattr(getattr(module, name, None), "number", None)]:
+            return "pass"
+        target, other = (f"{each}.{draw.choice(FUNCTIONS)}" for each in (name, draw.choice(CLASSES)))
+        values = ["None", f"wrap({target})", other]
+        changes = [f"{target}.slow = True", f"del {target}", *(f"{target} = {it}" for it in values)]
+        return draw.choice(changes)
 
     def statement(self, target, holder, others):
         if draw.random() < 0.6:
@@ -88,16 +104,19 @@ class Drawing:
     def module(self, name, others):
         """Keeps the statements that Python accepts."""
         module = sys.modules[name] = types.ModuleType(name)
-        module.TestCase = TestCase
+        module.TestCase, module.wrap = TestCase, lambda it: it
         module.made = lambda class_: self.classes.append(class_) or class_
         statements = [f"import {other}" for other in others]
         exec("\n".join(statements), vars(module))
-        for _ in range(14):
-            start = len(self.names)
+        for _ in range(18):
+            start, holder = len(self.names), f"{name}.py::"
             target = draw.choice(draw.choice([FUNCTIONS, CLASSES, CLASSES]))
-            statement = self.statement(target, f"{name}.py::", others)
+            if draw.random() < 0.3:
+                statement = self.change_below(module)
+            else:
+                statement = self.statement(target, holder, others)
             if self.has_ifs and draw.random() < 0.2:
-                other = draw.choice(["pass", None]) or self.statement(target, f"{name}.py::", others)
+                other = draw.choice(["pass", None]) or self.statement(target, holder, others)
                 statement = if_else(statement, other)
             try:
                 exec(statement, vars(module))
