@@ -34,9 +34,12 @@ pub fn Bindings.lineage(self, class: Version) -> Lineage {
 fn Bindings.find_lineage(self, code: Codebase, edit search: Search, class: Version) -> Lineage {
   var bases = List<Version>(), certain = Set.of([class])
   for parent in code.body(class).parents {
-    candidates = @follow_reads(code, edit search, class.site.file, parent, []).versions
-      .keys()
-      .filter(each => code.body(each).is_class and each != class)
+    var held = Held {}
+    for start in parent {
+      held.add(@follow(code, edit search, lookup_of(class.site.file, start, [], last_place)))
+    }
+
+    candidates = held.versions.keys().filter(each => code.body(each).is_class and each != class)
     if candidates is [only] { certain.add_all(@lineage(only).certain) }
     for base in candidates { bases.push_unique(base) }
   }
@@ -61,13 +64,13 @@ fn merged(take orders: List<List<Version>>) -> List<Version> {
 pub fn Bindings.in_file(self, code: Codebase, file: Str, name: Str) -> List<Version> {
   var search = Search {}
   target = Target { site: Site { file, name }, attributes: [] }
-  @follow_name(code, edit search, target, last_place).versions.keys()
+  @follow(code, edit search, Lookup { target }).versions.keys()
 }
 
 // Returns the functions and classes that a class's attribute may hold.
 pub fn Bindings.in_class(self, code: Codebase, class: Version, name: Str) -> List<Version> {
   var search = Search {}
-  @follow_attributes(code, edit search, class, [name]).versions.keys()
+  @follow_attributes(code, edit search, class, [name], last_place).versions.keys()
 }
 
 // Whether an heir is sure to have something else in place of a class's attribute.
@@ -91,38 +94,29 @@ data Held { versions: Set<Version> = Set(), is_bound: Bool = false }
 
 fn Held.add(edit self, other: Held) { @versions.add_all(other.versions) }
 
+// A name as it is just before a place, and then its attributes as they are at a later one.
+data Lookup { target: Target, place: Place = last_place, now: Place = last_place }
+
 data Search {
-  done: Map<(Target, Place), Held> = Map(),
+  done: Map<Lookup, Held> = Map(),
   // The later attributes are left out, as circular imports can keep adding to them.
   active: Set<(Site, Place, Text?)> = Set(),
   without_lineage: Set<Version> = Set(),  // The classes on the way that haven't been added yet.
 }
 
-// Looks a name up as it is just before a place, and then its attributes.
-fn Bindings.follow_name(
-  self,
-  code: Codebase,
-  edit search: Search,
-  target: Target,
-  place: Place,
-) -> Held {
-  if search.done.get((target, place)) is some(known) { return known }
-  step = (target.site, place, target.attributes.first())
+fn Bindings.follow(self, code: Codebase, edit search: Search, lookup: Lookup) -> Held {
+  if search.done.get(lookup) is some(known) { return known }
+  step = (lookup.target.site, lookup.place, lookup.target.attributes.first())
   if not search.active.add(step) { return Held {} }
-  held = @follow_bindings(code, edit search, target, place)
+  held = @follow_bindings(code, edit search, lookup)
   _ = search.active.swap_remove(step)
-  search.done[(target, place)] = held
+  search.done[lookup] = held
   held
 }
 
-// Goes back through what's bound to a name before a place, apart from what has been replaced.
-fn Bindings.follow_bindings(
-  self,
-  code: Codebase,
-  edit search: Search,
-  target: Target,
-  place: Place,
-) -> Held {
+// Goes back through what's bound to a name, apart from what has been replaced.
+fn Bindings.follow_bindings(self, code: Codebase, edit search: Search, lookup: Lookup) -> Held {
+  Lookup { target, place, now } = lookup
   Target { site, attributes } = target
   var bindings = bindings_at(code, site).map(binding => (binding, false)), start = 0
   if code.class_at(site, place) is some(class) {
@@ -136,24 +130,38 @@ fn Bindings.follow_bindings(
     if not (start < binding.place < place) or is_replaced(binding.place, kept) { continue }
     match binding.value {
       :defined(number) =>
-        held.add(@follow_attributes(code, edit search, Version { site, number }, attributes))
-      :assigned(reads) => held.add(@follow_reads(code, edit search, site.file, reads, attributes))
+        held.add(@follow_attributes(code, edit search, Version { site, number }, attributes, now))
+      :assigned(reads) => for each in reads {
+        held.add(@follow(code, edit search, lookup_of(site.file, each, attributes, now)))
+      }
+      :listed(reads) if attributes.first() == "*" => for each in reads {
+        held.add(@follow(code, edit search, lookup_of(site.file, each, attributes[1..], now)))
+      }
       :imported(source) if is_star => {
         brought = @follow_star(code, edit search, source, target)
         held.add(brought)
         if not brought.is_bound { continue }
       }
       :imported(source) => for name in code.next_names(site.file, source, attributes) {
-        held.add(@follow_name(code, edit search, name, last_place))
+        held.add(@follow(code, edit search, Lookup { target: name }))
       }
-      :nothing => {}
+      :listed(_) | :deleted | :nothing => {}
     }
 
     kept.push(binding)
   }
 
-  held.is_bound = is_replaced(start, kept)
+  held.is_bound = is_replaced(start, kept) and not kept.any(binding => binding.value is :deleted)
   held
+}
+
+fn lookup_of(file: Str, start: Read, attributes: [Text], now: Place) -> Lookup {
+  site = Site { file, name: start.name }
+  Lookup {
+    target: Target { site, attributes: start.attributes + attributes },
+    place: start.place,
+    now: if attributes.is_empty() { start.place } else { now },
+  }
 }
 
 fn is_replaced(place: Place, later: [Binding]) -> Bool {
@@ -164,14 +172,14 @@ fn bindings_at(code: Codebase, site: Site) -> List<Binding> {
   if code.has(site) { code.at(site).bindings } else { [] }
 }
 
-// Looks in the members with the first attribute's name, for as long as it's uncertain which is
-// first.
+// Looks for the first attribute in a class and its ancestors, as far as one that's sure to have it.
 fn Bindings.follow_attributes(
   self,
   code: Codebase,
   edit search: Search,
   version: Version,
   attributes: [Text],
+  now: Place,
 ) -> Held {
   if code.body(version).is_class and not @lineages.has(version) {
     search.without_lineage.add(version)
@@ -180,34 +188,15 @@ fn Bindings.follow_attributes(
   name = attributes.first() else return Held { versions: Set.of([version]) }
   lineage = @lineage(version)
   var held = Held {}
-  for holder in lineage.order {
-    member = Target { site: holder.site.member(name), attributes: copy attributes[1..] }
-    start = code.body(holder).start
+  for holder in lineage.order.filter(each => code.has(each.site.member(name))) {
+    target = Target { site: holder.site.member(name), attributes: copy attributes[1..] }
+
+    // Any other file has finished running. What follows a class's next version belongs to that one.
+    here = if holder.site.file == version.site.file { now } else { last_place }
     end = code.at(holder.site).bodies.get(holder.number + 1)?.start else last_place
-    if not bindings_at(code, member.site).any(binding => start < binding.place < end) { continue }
-    held.add(@follow_name(code, edit search, member, end))
-    if lineage.certain.has(holder) { break }
-  }
-
-  held
-}
-
-fn Bindings.follow_reads(
-  self,
-  code: Codebase,
-  edit search: Search,
-  file: Str,
-  reads: [Read],
-  attributes: [Text],
-) -> Held {
-  var held = Held {}
-  for each in reads {
-    target = Target {
-      site: Site { file, name: each.name },
-      attributes: each.attributes + attributes,
-    }
-
-    held.add(@follow_name(code, edit search, target, each.place))
+    own = @follow(code, edit search, Lookup { target, place: min(here, end), now: here })
+    held.add(own)
+    if own.is_bound and lineage.certain.has(holder) { break }
   }
 
   held
@@ -226,7 +215,7 @@ fn Bindings.follow_star(
     // Any other name is inside a package's module.
     is_brought = if name.site.name == site.name { is_exported(code, name.site) } else { some(true) }
     if is_brought == false { continue }
-    found = @follow_name(code, edit search, name, last_place)
+    found = @follow(code, edit search, Lookup { target: name })
     held.add(found)
     if found.is_bound and is_brought == true { held.is_bound = true }
   }

@@ -743,41 +743,76 @@ class Flow:
     def add_statement(self, statement, block):
         """What's inside a `try`, a `with` or a loop may not run, and so replaces nothing."""
         names, values = set(), assigned_values(statement)
+        targets = set(targets_of(statement))
         for node in nodes_in_scope(statement):
-            for own, binder in names_bound_by(node):
-                name = block.prefix + own
-                if isinstance(binder, DEFINITIONS):
-                    value = self.add_body(name, binder, block)
-                elif isinstance(binder, IMPORTS):
-                    value = Value.imported(import_of(binder))
-                elif is_stored(binder):
-                    value = Value.assigned(self.reads_in(values.get(binder), block))
-                else:
-                    continue
-                place, is_sure = next(self.places), always_replaces(own, statement, binder)
+            for name, binder in self.names_bound_by(node, block):
+                value = self.value_of(name, binder, values.get(binder), block)
+                place, is_sure = next(self.places), node is statement or node in targets
                 start = block.start if is_sure else place
                 self.bindings[name].append(Binding(value, place, start, place))
                 names.update([name] if is_sure else [])
         return names
 
+    def names_bound_by(self, node, block):
+        """A class's member may also be bound from outside, as by `Pump.check = other`."""
+        yield from ((block.prefix + name, binder) for name, binder in names_bound_by(node))
+        if isinstance(node, ast.Attribute) and not isinstance(node.ctx, ast.Load):
+            if path := dotted_path(node):
+                yield ".".join([self.full_name(path[0], block), *path[1:]]), node
+
+    def value_of(self, name, binder, assigned, block):
+        if isinstance(binder, DEFINITIONS):
+            return self.add_body(name, binder, block)
+        if isinstance(binder, IMPORTS):
+            return Value.imported(import_of(binder))
+        if isinstance(getattr(binder, "ctx", None), ast.Del):
+            return Value.deleted
+        if isinstance(assigned, (ast.Tuple, ast.List)):
+            return Value.listed(self.reads_of(items_in(assigned), block))
+
+        # What's made from a name's last value in any way is taken to wrap that.
+        paths, own = list(paths_in(assigned)), dotted_path(binder)
+        if own and assigned and any(dotted_path(node) == own for node in ast.walk(assigned)):
+            paths.append(own)
+        return Value.assigned(self.reads_of(paths, block))
+
     def add_body(self, name, node, block):
         is_class = isinstance(node, ast.ClassDef)
-        parents = [self.reads_in(base, block) for base in node.bases] if is_class else []
+        bases = node.bases if is_class else []
+        parents = [self.reads_of(paths_in(base), block) for base in bases]
         start = next(self.places)
         self.bodies[name].append(Body(start, is_class, parents))
         if is_class:
             self.add_block(node.body, Block(name + ".", start, start))
         return Value.defined(len(self.bodies[name]) - 1)
 
-    def reads_in(self, expression, block):
+    def reads_of(self, paths, block):
+        place = next(self.places)
+        return [Read(self.full_name(first, block), rest, place) for first, *rest in paths]
+
+    def full_name(self, name, block):
         """What a class's body reads is its own, if it has bound that already."""
-        reads = []
-        for first, *attributes in paths_in(expression):
-            earlier = self.bindings[block.prefix + first]
-            is_own = earlier and earlier[-1].place > block.scope_start
-            name = block.prefix + first if is_own else first
-            reads.append(Read(name, attributes, next(self.places)))
-        return reads
+        earlier = self.bindings[block.prefix + name]
+        return block.prefix + name if earlier and earlier[-1].place > block.scope_start else name
+
+
+def targets_of(statement):
+    match statement:
+        case ast.Assign(targets=targets) | ast.Delete(targets=targets):
+            return unpacked(targets)
+        case ast.AnnAssign(target=target, value=ast.expr()):
+            return [target]
+    return []
+
+
+def dotted_path(node):
+    """Returns ["a", "b"] for `a.b`, and nothing for any other kind of expression."""
+    match node:
+        case ast.Name(id=name):
+            return [name]
+        case ast.Attribute(value=whole, attr=name) if path := dotted_path(whole):
+            return [*path, name]
+    return []
 
 
 def paths_in(expression):
@@ -789,10 +824,23 @@ def paths_in(expression):
             yield from ([*path, name] for path in paths_in(whole))
         case ast.Subscript(value=generic):
             yield from paths_in(generic)
-        case ast.Call(args=args):
-            yield from (path for each in args for path in paths_in(each))
+        case ast.Call(args=args, keywords=keywords):
+            arguments = args + [keyword.value for keyword in keywords]
+            yield from (path for each in arguments for path in paths_in(each))
         case ast.IfExp(body=one, orelse=other):
             yield from (*paths_in(one), *paths_in(other))
+        case ast.Starred(value=items):
+            yield from items_in(items)
+
+
+def items_in(expression):
+    """Like paths_in, but for what's in a list. One that's only named gets the attribute "*"."""
+    match expression:
+        case ast.Tuple(elts=items) | ast.List(elts=items):
+            return [path for each in items for path in paths_in(each)]
+        case ast.IfExp(body=one, orelse=other) | ast.BinOp(left=one, right=other):
+            return items_in(one) + items_in(other)
+    return [[*path, "*"] for path in paths_in(expression)]
 
 
 # Fixtures

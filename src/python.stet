@@ -46,6 +46,8 @@ pub type Value =
   | defined(Size)  // One of the definition's bodies.
   | imported(Import)
   | assigned(List<Read>)  // `wrap(a)` is taken for a, as it would be with a decorator.
+  | listed(List<Read>)    // A list or a tuple, whose attribute "*" is each of its items.
+  | deleted
   | nothing  // This follows an `if` whose branches all bind the name, to replace what's above it.
 
 // A name in this file, as it is at some place, and the attributes that follow it.
