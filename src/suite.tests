@@ -111,6 +111,35 @@ test "a case counts for the test that it runs, and so does its file's" {
   expect credited(runner.source, "", "tests.test_a") == runner.credited
 }
 
+test "a test can fail but not pass by a case that may have run something that isn't a test" {
+  choice = each(
+    "def test_a(): pass\nif A: test_a = stub",
+    "def test_a(): pass\nif A: test_a = lambda: 1",
+    "def test_a(): pass\ntest_a = make(9) if A else test_a",
+    "try: from library import test_a\nexcept:\n def test_a(): pass",
+  )
+  expect credited("def stub(): pass\n{choice}", "tests.test_a", "test_a") == "test_a#1?"
+}
+
+test "a base that may be left out leaves its tests in doubt" {
+  first = each("M if A else object", "*([M] if A else [])")
+  source =
+    "from shared import Mixin\nclass M:\n def test_m(s): pass\nclass TestA({first}, Mixin): pass"
+  expect credited(source, "tests.test_a.TestA", "test_m") == "M.test_m? Mixin.test_m? TestA.test_m"
+}
+
+test "what can't run in a test's place leaves it in no doubt" {
+  below = each(
+    "if A: test_a = None",
+    "test_a = None if A else test_a",
+    "test_a: Callable",
+    "if A: test_a = wrap(test_a, stub, LIMIT, error=Error)",
+    "test_a = test_a.marked()",
+  )
+  source = "def stub(): pass\nclass Error: pass\nLIMIT = make()\ndef test_a(): pass\n{below}"
+  expect credited(source, "tests.test_a", "test_a") == "test_a"
+}
+
 test "a file's case counts for all that it brings in, and for nothing that it only uses" {
   expect credited(
     "from shared import *\ndef test_a(): pass",
