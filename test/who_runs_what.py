@@ -27,6 +27,7 @@ PROJECT = Path("project")
 FUNCTIONS = ["test_a", "test_b", "test_c"]
 CLASSES = ["TestA", "TestB", "TestC", "_TestD"]
 ELEMENTS = {"passed": "", "skipped": "<skipped/>", "failed": "<failure/>"}
+STUBS = ["stub", "lambda self=None: 0"]  # They run in a test's place, and are no test.
 STATES = ["passed", "missing", "skipped", "failed"]  # From best to worst.
 draw = random.Random(1)
 
@@ -59,7 +60,7 @@ class Drawing:
         if draw.random() < 0.8:
             return self.function(name, holder, class_number)
         borrowed = f"{draw.choice(CLASSES)}.{draw.choice(FUNCTIONS)}"
-        return f"{name} = {draw.choice([None, borrowed])}"
+        return f"{name} = {draw.choice([None, borrowed, *STUBS])}"
 
     def class_(self, name, holder, others):
         shown = holder + name
@@ -74,7 +75,9 @@ class Drawing:
             body.append(statement)
         if draw.random() < 0.2:
             body.append(draw.choice(["del IT", "IT: object"]).replace("IT", draw.choice(FUNCTIONS)))
-        forms = ["IT", "IT", "IT", "wrap(IT)", "wrap(it=IT)", *(["*[IT]"] if self.has_ifs else [])]
+        forms = ["IT", "IT", "IT", "wrap(IT)", "wrap(it=IT)"]
+        if self.has_ifs:
+            forms += ["*[IT]", f"*([IT] if {draw.random() < 0.5} else [])"]
         bases = [draw.choice(forms).replace("IT", base) for base in bases[: draw.randrange(4)]]
         listed = ", ".join([*bases, "TestCase"])
         first = f"class {name}({listed}):  # @req R-0, R-{number}"
@@ -87,7 +90,7 @@ class Drawing:
         if last != [getattr(getattr(module, name, None), "number", None)]:
             return "pass"
         target, other = (f"{each}.{draw.choice(FUNCTIONS)}" for each in (name, draw.choice(CLASSES)))
-        values = ["None", f"wrap({target})", other]
+        values = ["None", f"wrap({target})", other, *STUBS]
         changes = [f"{target}.slow = True", f"del {target}", *(f"{target} = {it}" for it in values)]
         return draw.choice(changes)
 
@@ -99,14 +102,15 @@ class Drawing:
         other = draw.choice(others or ["missing"])
         imports = [f"from {other} import {each}" for each in ("*", f"{source} as {target}")]
         assignments = [f"{target} = {each}" for each in (source, f"{other}.{source}")]
-        return draw.choice(imports + assignments)
+        stubs = [f"{target} = {draw.choice(STUBS)}"] if target in FUNCTIONS else []
+        return draw.choice(imports + assignments + stubs)
 
     def module(self, name, others):
         """Keeps the statements that Python accepts."""
         module = sys.modules[name] = types.ModuleType(name)
         module.TestCase, module.wrap = TestCase, lambda it: it
         module.made = lambda class_: self.classes.append(class_) or class_
-        statements = [f"import {other}" for other in others]
+        statements = [*(f"import {other}" for other in others), "def stub(self=None): return 0"]
         exec("\n".join(statements), vars(module))
         for _ in range(18):
             start, holder = len(self.names), f"{name}.py::"
@@ -137,7 +141,8 @@ class Drawing:
         for class_ in self.classes:
             for name, function in tests_in(class_):
                 shown = f"{self.names[class_.number]}.{name}"
-                if function not in self.written[class_.number] or self.names[function] != shown:
+                is_own = function in self.written[class_.number] and self.names[function] == shown
+                if function and not is_own:
                     tests.append((class_.number, shown, (class_.number, name)))
         rows = {}
         for number, name, test in tests:
@@ -201,7 +206,7 @@ def check_run(drawing, cases):
     }
     if not drawing.has_ifs:
         assert found == expected, sorted(found.items() ^ expected.items())[:5]
-    for row, state in expected.items():
+    for row, state in (dict.fromkeys(found, "missing") | expected).items():
         is_safe = found.get(row) in ([state] if state == "failed" else [state, *STATES[1:]])
         assert is_safe, f"{row} is {found.get(row)}, but Python says {state}"
 
