@@ -54,7 +54,7 @@
 - A Python file that can't be parsed is a problem, and so is a symbolic link that may lead to code. Either blocks approvals and `record` until it's mended or skipped. A broken file's tags are still checked for unknown requirements.
 - A case runs what Python would find under its name: the last definition, import or assignment, and the first in the order of its class's bases. So an heir's case doesn't count for a test that the heir overrides, even if it calls `super()`. `test_b = wrap(test_a)` runs test_a. Of several modules that an import may mean, it takes the one in the nearest folder above that isn't a package, if there is one. An `import *` brings what `__all__` lists, or else the names with no `_` in front. If that list is computed, it may bring any name or none.
 - Each `def` or `class` of one name is a test of its own, though a review has them all in one copy. One that a later one hides gets nothing from that one's cases. If a name may hold something else, runs.json has a number after it, as in `test_limit#1`.
-- An `if`, a `try` or the search path may choose between two of the project's tests of one name, even in one file. A failure or a skip then counts for both, and a pass for neither, so they can't pass by that case. Where the doubt is over a class's base, the class's own line can still pass.
+- An `if`, a `try` or the search path may choose between two of the project's tests of one name, even in one file. A failure or a skip then counts for both, and a pass for neither, so they can't pass by that case. It's the same if the other is no test, such as a stub or a library's, unless it's a plain value such as `None`. Where the doubt is over a class's base, the class's own line can still pass.
 - A tagged class also stands for the tests of the classes inside it, as in `TestA.TestInner.test_stop`. It stands for an inherited test unless it surely hides it, as by `test_stop = None` in its body or `TestA.test_stop = None` below it. Under a `try`, or in just some branches of an `if`, that isn't sure. Marking or wrapping a test hides nothing.
 - A file would run each test function and each class that it defines or imports. But a class that pytest wouldn't collect counts only in its own file, and only if it has no heir.
 - `record` counts each test by its outcome in that run, even where a skip replaces nothing. A result's time is when it was recorded, and its files are all of that run's.

@@ -1,7 +1,8 @@
 // Finds the one function or class that Python would find under a name. A review counts every
 // candidate, but a pass mustn't be credited to a test that was overridden or replaced.
 import ./codebase { Codebase, Site, Target, Version }
-import ./python { Binding, Import, Place, Read }
+import ./python { Binding, Import, Place, Read, Value }
+import ./testing
 
 pub type Bindings { lineages: Map<Version, Lineage> = Map() }
 
@@ -33,14 +34,13 @@ pub fn Bindings.lineage(self, class: Version) -> Lineage {
 
 fn Bindings.find_lineage(self, code: Codebase, edit search: Search, class: Version) -> Lineage {
   var bases = List<Version>(), certain = Set.of([class])
+  lookup = Lookup { target: Target { site: class.site, attributes: [] } }
   for parent in code.body(class).parents {
     var held = Held {}
-    for start in parent {
-      held.add(@follow(code, edit search, lookup_of(class.site.file, start, [], last_place)))
-    }
+    for value in parent { held.add(@follow_value(code, edit search, value, lookup)) }
 
     candidates = held.versions.keys().filter(each => code.body(each).is_class and each != class)
-    if candidates is [only] { certain.add_all(@lineage(only).certain) }
+    if candidates is [only] and not held.may_be_other { certain.add_all(@lineage(only).certain) }
     for base in candidates { bases.push_unique(base) }
   }
 
@@ -60,17 +60,17 @@ fn merged(take orders: List<List<Version>>) -> List<Version> {
   }
 }
 
-// Returns the functions and classes that a name in a module may hold.
-pub fn Bindings.in_file(self, code: Codebase, file: Str, name: Str) -> List<Version> {
+// Returns what a name in a module may hold.
+pub fn Bindings.in_file(self, code: Codebase, file: Str, name: Str) -> Held {
   var search = Search {}
   target = Target { site: Site { file, name }, attributes: [] }
-  @follow(code, edit search, Lookup { target }).versions.keys()
+  @follow(code, edit search, Lookup { target })
 }
 
-// Returns the functions and classes that a class's attribute may hold.
-pub fn Bindings.in_class(self, code: Codebase, class: Version, name: Str) -> List<Version> {
+// Returns what a class's attribute may hold.
+pub fn Bindings.in_class(self, code: Codebase, class: Version, name: Str) -> Held {
   var search = Search {}
-  @follow_attributes(code, edit search, class, [name], last_place).versions.keys()
+  @follow_attributes(code, edit search, class, [name], last_place)
 }
 
 // Whether an heir is sure to have something else in place of a class's attribute.
@@ -78,8 +78,8 @@ pub fn Bindings.overrides(self, code: Codebase, heir: Site, class: Site, name: S
   var is_heir = false
   for version in code.versions(heir) {
     for ancestor in @lineage(version).order.filter(each => each.site == class) {
-      original = @in_class(code, ancestor, name)
-      if @in_class(code, version, name).any(each => original.has(each)) { return false }
+      original = @in_class(code, ancestor, name).versions
+      if @in_class(code, version, name).versions.has_any(original) { return false }
       is_heir = true
     }
   }
@@ -89,10 +89,17 @@ pub fn Bindings.overrides(self, code: Codebase, heir: Site, class: Site, name: S
 
 const last_place: Place = Int.max_value()
 
-// What a name may hold, and whether it's sure to have been given anything.
-data Held { versions: Set<Version> = Set(), is_bound: Bool = false }
+pub data Held {
+  versions: Set<Version> = Set(),  // The functions and classes that a name may hold.
+  // It may also hold something that isn't known to be a test or a class.
+  may_be_other: Bool = false,
+  is_bound: Bool = false,  // It's sure to have a value.
+}
 
-fn Held.add(edit self, other: Held) { @versions.add_all(other.versions) }
+fn Held.add(edit self, other: Held) {
+  @versions.add_all(other.versions)
+  if other.may_be_other { @may_be_other = true }
+}
 
 // A name as it is just before a place, and then its attributes as they are at a later one.
 data Lookup { target: Target, place: Place = last_place, now: Place = last_place }
@@ -116,8 +123,8 @@ fn Bindings.follow(self, code: Codebase, edit search: Search, lookup: Lookup) ->
 
 // Goes back through what's bound to a name, apart from what has been replaced.
 fn Bindings.follow_bindings(self, code: Codebase, edit search: Search, lookup: Lookup) -> Held {
-  Lookup { target, place, now } = lookup
-  Target { site, attributes } = target
+  site = lookup.target.site
+  place = lookup.place
   var bindings = bindings_at(code, site).map(binding => (binding, false)), start = 0
   if code.class_at(site, place) is some(class) {
     start = code.body(class).start
@@ -128,30 +135,53 @@ fn Bindings.follow_bindings(self, code: Codebase, edit search: Search, lookup: L
   var held = Held {}, kept = List<Binding>()
   for _, (binding, is_star) in reverse bindings.sorted_by(each => each.0.place) {
     if not (start < binding.place < place) or is_replaced(binding.place, kept) { continue }
-    match binding.value {
-      :defined(number) =>
-        held.add(@follow_attributes(code, edit search, Version { site, number }, attributes, now))
-      :assigned(reads) => for each in reads {
-        held.add(@follow(code, edit search, lookup_of(site.file, each, attributes, now)))
-      }
-      :listed(reads) if attributes.first() == "*" => for each in reads {
-        held.add(@follow(code, edit search, lookup_of(site.file, each, attributes[1..], now)))
-      }
-      :imported(source) if is_star => {
-        brought = @follow_star(code, edit search, source, target)
-        held.add(brought)
-        if not brought.is_bound { continue }
-      }
-      :imported(source) => for name in code.next_names(site.file, source, attributes) {
-        held.add(@follow(code, edit search, Lookup { target: name }))
-      }
-      :listed(_) | :deleted | :nothing => {}
+    if is_star and binding.value is :imported(source) {
+      brought = @follow_star(code, edit search, source, lookup.target)
+      held.add(brought)
+      if not brought.is_bound { continue }
+    } else {
+      held.add(@follow_value(code, edit search, binding.value, lookup))
     }
 
     kept.push(binding)
   }
 
   held.is_bound = is_replaced(start, kept) and not kept.any(binding => binding.value is :deleted)
+  held
+}
+
+// Looks up the attributes in one value of a lookup's name.
+fn Bindings.follow_value(
+  self,
+  code: Codebase,
+  edit search: Search,
+  value: Value,
+  lookup: Lookup,
+) -> Held {
+  Target { site, attributes } = lookup.target
+  next: List<Lookup> = match value {
+    :defined(number) =>
+      return @follow_attributes(code, edit search, Version { site, number }, attributes, lookup.now)
+    :imported(source) =>
+      code.next_names(site.file, source, attributes).map(target => Lookup { target })
+    :assigned(reads) => reads.map(each => lookup_of(site.file, each, attributes, lookup.now))
+    :listed(reads) if attributes.first() == "*" =>
+      reads.map(each => lookup_of(site.file, each, attributes[1..], lookup.now))
+    :listed(_) | :deleted | :nothing => return Held {}
+  }
+
+  // Of a call's arguments, it's a test that's wrapped, or else a class.
+  found = next.map(each => @follow(code, edit search, each))
+  var wrapped = found.filter(held => {
+    held.versions.any(version => testing.is_test_function(code.at(version.site)))
+  })
+
+  if wrapped.is_empty() {
+    wrapped = found.filter(held => held.versions.any(version => code.body(version).is_class))
+  }
+
+  var held = Held { may_be_other: wrapped.is_empty() }
+  for each in if wrapped.is_empty() { found } else { wrapped } { held.add(each) }
   held
 }
 

@@ -5,9 +5,11 @@ import ./samples
 fn held(path: Str, files: [(Str, Str)]) -> Text {
   finder = Finder(Codebase(samples.outlines(files)))
   (name, member) = path.cut('.')
-  var found = finder.suite.bindings.in_file(finder.code, files[0].0, name)
+  var found = finder.suite.bindings.in_file(finder.code, files[0].0, name).versions.keys()
   if member is some(attribute) {
-    found = found.flat_map(class => finder.suite.bindings.in_class(finder.code, class, attribute))
+    found = found.flat_map(
+      class => finder.suite.bindings.in_class(finder.code, class, attribute).versions.keys()
+    )
   }
 
   found.map(version => "{version.site}").sorted().join(" ")

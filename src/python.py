@@ -742,14 +742,16 @@ class Flow:
 
     def add_statement(self, statement, block):
         """What's inside a `try`, a `with` or a loop may not run, and so replaces nothing."""
-        names, values = set(), assigned_values(statement)
-        targets = set(targets_of(statement))
+        names, assigned = set(), assigned_values(statement)
+        targets, declared = set(targets_of(statement)), set()
         for node in nodes_in_scope(statement):
-            for name, binder in self.names_bound_by(node, block):
-                value = self.value_of(name, binder, values.get(binder), block)
+            if isinstance(node, ast.AnnAssign) and not node.value:
+                declared.add(node.target)
+            for name, binder in self.names_bound_by(node, block) if node not in declared else []:
+                values = self.values_of(name, binder, assigned.get(binder), block)
                 place, is_sure = next(self.places), node is statement or node in targets
                 start = block.start if is_sure else place
-                self.bindings[name].append(Binding(value, place, start, place))
+                self.bindings[name] += [Binding(value, place, start, place) for value in values]
                 names.update([name] if is_sure else [])
         return names
 
@@ -760,26 +762,38 @@ class Flow:
             if path := dotted_path(node):
                 yield ".".join([self.full_name(path[0], block), *path[1:]]), node
 
-    def value_of(self, name, binder, assigned, block):
+    def values_of(self, name, binder, assigned, block):
         if isinstance(binder, DEFINITIONS):
-            return self.add_body(name, binder, block)
+            return [self.add_body(name, binder, block)]
         if isinstance(binder, IMPORTS):
-            return Value.imported(import_of(binder))
+            return [Value.imported(import_of(binder))]
         if isinstance(getattr(binder, "ctx", None), ast.Del):
-            return Value.deleted
-        if isinstance(assigned, (ast.Tuple, ast.List)):
-            return Value.listed(self.reads_of(items_in(assigned), block))
+            return [Value.deleted]
+        return self.choices_in(assigned, dotted_path(binder), block)
+
+    def choices_in(self, expression, own, block):
+        """Returns each value that an expression may give to the name whose path is `own`."""
+        match expression:
+            case ast.Constant():
+                return [Value.nothing]
+            case ast.IfExp(body=one, orelse=other):
+                return self.choices_in(one, own, block) + self.choices_in(other, own, block)
+            case ast.Tuple() | ast.List():
+                return [Value.listed(self.reads_of(items_in(expression), block))]
+            case ast.Starred(value=items):  # There may be none.
+                reads = self.reads_of(items_in(items), block)
+                return [*(Value.assigned([each]) for each in reads), Value.assigned([])]
 
         # What's made from a name's last value in any way is taken to wrap that.
-        paths, own = list(paths_in(assigned)), dotted_path(binder)
-        if own and assigned and any(dotted_path(node) == own for node in ast.walk(assigned)):
+        paths = list(paths_in(expression))
+        if own and expression and any(dotted_path(node) == own for node in ast.walk(expression)):
             paths.append(own)
-        return Value.assigned(self.reads_of(paths, block))
+        return [Value.assigned(self.reads_of(paths, block))]
 
     def add_body(self, name, node, block):
         is_class = isinstance(node, ast.ClassDef)
         bases = node.bases if is_class else []
-        parents = [self.reads_of(paths_in(base), block) for base in bases]
+        parents = [self.choices_in(base, [], block) for base in bases]
         start = next(self.places)
         self.bodies[name].append(Body(start, is_class, parents))
         if is_class:

@@ -35,7 +35,7 @@ pub data Body {
   start: Place,
   is_class: Bool,
   // What each of a class's bases may be, in order, without its metaclass or type arguments.
-  parents: List<List<Read>>,
+  parents: List<List<Value>>,
 }
 
 // A statement that gives a name a value. It's sure to replace what was bound from one place up to
@@ -48,7 +48,9 @@ pub type Value =
   | assigned(List<Read>)  // `wrap(a)` is taken for a, as it would be with a decorator.
   | listed(List<Read>)    // A list or a tuple, whose attribute "*" is each of its items.
   | deleted
-  | nothing  // This follows an `if` whose branches all bind the name, to replace what's above it.
+  // It can't be run, like None. One also follows an `if` whose branches all bind the name, to
+  // replace what's above that.
+  | nothing
 
 // A name in this file, as it is at some place, and the attributes that follow it.
 pub data Read { name: Text, attributes: List<Text>, place: Place }

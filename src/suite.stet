@@ -1,5 +1,5 @@
 // Finds the test files, the tests that each definition stands for, and those that a case runs.
-import ./bindings { Bindings }
+import ./bindings { Bindings, Held }
 import ./codebase { Codebase, Site, Target, Version }
 import ./python { Reference }
 import ./testing
@@ -63,8 +63,10 @@ fn Suite.contested_at(self, code: Codebase, site: Site) -> List<Version> {
       none => @bindings.in_file(code, site.file, site.name)
     }
 
-    if held.is_empty() and namesakes.size == 1 { continue }
-    contested.extend(namesakes.filter(version => held != [version]))
+    is_alone = if held.versions.is_empty() { namesakes.size == 1 } else { held.versions.size == 1 }
+    contested.extend(namesakes.filter(version => {
+      held.may_be_other or not is_alone or held.versions.any(each => each != version)
+    }))
   }
 
   contested
@@ -135,7 +137,7 @@ fn Suite.routes_in(
   var names = Set<Text>(), routes = List<(Route, Version)>()
   for holder in @bindings.lineage(class).order { names.extend(@members.get(holder.site) else []) }
   for name in names {
-    for held in @bindings.in_class(code, class, name) {
+    for held in @bindings.in_class(code, class, name).versions {
       if code.body(held).is_class {
         is_inner = name.starts_with("Test") or held.site.name.ends_with(".{name}")
         if not is_inner or outer.has(held) { continue }
@@ -191,9 +193,9 @@ pub fn Suite.credit_for(self, code: Codebase, classname: Str, full_name: Str) ->
   any_one_of(choices) else Credit {}
 }
 
-// Returns none if the route leads to no test from any of these.
-fn Suite.credit_along(self, code: Codebase, held: [Version], route: [Text]) -> Credit? {
-  any_one_of(held.filter_map(version => {
+// Returns none if the route leads to nothing that can be run.
+fn Suite.credit_along(self, code: Codebase, held: Held, route: [Text]) -> Credit? {
+  var choices = held.versions.filter_map(version => {
     name = route.first() else {
       if not testing.is_test_function(code.at(version.site)) { return none }
       own = Set.of([@key_of(code, version)])
@@ -206,20 +208,24 @@ fn Suite.credit_along(self, code: Codebase, held: [Version], route: [Text]) -> C
     // A class may stand for both of the tests that an `if` chooses between. But where it's a base
     // that's in doubt, the class has only one test, whichever that is.
     lineage = @bindings.lineage(version)
-    is_one_test = not credit.certain.is_empty() or lineage.certain.size < lineage.order.size
+    is_base_in_doubt = lineage.certain.size < lineage.order.size
+    is_one_test = not credit.certain.is_empty() or (is_base_in_doubt and not inner.may_be_other)
 
     // It's also the test of the class, and of each ancestor that has the same one.
     for class in lineage.order {
-      own = @bindings.in_class(code, class, name)
+      own = @bindings.in_class(code, class, name).versions
       test = @key_of(code, class).member(route.join("."))
-      if inner.any(each => own.has(each)) { credit.possible.add(test) }
-      if is_one_test and inner.all(each => own.has(each)) and lineage.certain.has(class) {
+      if own.has_any(inner.versions) { credit.possible.add(test) }
+      if is_one_test and own.has_all(inner.versions) and lineage.certain.has(class) {
         credit.certain.add(test)
       }
     }
 
     credit
-  }))
+  })
+
+  if held.may_be_other { choices.push(Credit {}) }
+  any_one_of(choices)
 }
 
 fn any_one_of(choices: [Credit]) -> Credit? {
@@ -242,7 +248,7 @@ fn Suite.credit_for_file(self, code: Codebase, file: Str) -> Credit {
   var all = Credit {}
   for name in names {
     held = @bindings.in_file(code, file, name)
-    for route in held.flat_map(version => @routes_run(code, file, name, version)) {
+    for route in held.versions.keys().flat_map(version => @routes_run(code, file, name, version)) {
       credit = @credit_along(code, held, route) else panic("a route leads to a test")
       all.possible.add_all(credit.possible)
       all.certain.add_all(credit.certain)
