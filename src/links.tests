@@ -49,3 +49,51 @@ test "every unknown name is reported at its line, wherever its tag is" (
     expect text.lines()[tag.line - 1].contains(tag.id)
   }
 }
+
+// Each way to tag a definition called NAME.
+table Tagged      | source: Str {
+  above           | "# TAG\ndef NAME(s):\n    pass"
+  far_above       | "# TAG\n# A remark.\n\n@mark\nasync def NAME(\n    s,\n): pass"
+  below_decorator | "@mark\n# TAG\ndef NAME(s): pass"
+  beside          | "def NAME(s):  # TAG\n    pass"
+  inside          | "def NAME(s):\n    # TAG\n    pass"
+  last_line       | "def NAME(s):\n    pass\n    # TAG"
+  above_class     | "# TAG\nclass NAME:\n    pass"
+  above_heir      | "# TAG\nclass NAME(Base):\n    pass"
+  in_class        | "class NAME:\n    # TAG\n    x = 1"
+}
+
+// How a line is commented out, where INDENT is its own indentation and MARGIN its definition's.
+table Commenting | form: Str {
+  live           | "MARGININDENT"
+  at_definition  | "MARGIN# INDENT"
+  at_margin      | "# MARGININDENT"
+  at_each_line   | "MARGININDENT# "
+  twice          | "MARGIN# # INDENT"
+}
+
+test "commenting definitions out leaves their tags on nothing, and moves no other" (
+  drawn: List<(Tagged, Commenting)>,
+  is_in_class: Bool,
+) {
+  margin = if is_in_class { "    " } else { "" }
+  var text: Text = if is_in_class { "class C:\n    x = 1\n" } else { "" }
+  for number, (tagged, commenting) in drawn {
+    for line in tagged.source
+        .replace("NAME", "d{number}")
+        .replace("TAG", "@req A-{number}")
+        .lines() {
+      indent = line[..line.skip(0, " ")]
+      start = commenting.form.replace("MARGIN", margin).replace("INDENT", indent)
+      text += "{start}{line.trim_start()}\n"
+    }
+  }
+
+  found = tags_in(samples.outlines([("a.py", text)]))
+  expect found.size == drawn.size
+  for number, tag in found {
+    name = if is_in_class { "C.d{number}" } else { "d{number}" }
+    expect tag.id == "A-{number}"
+    expect tag.owner?.name == if drawn[number].1 == :live { some(name) } else { none }
+  }
+}
