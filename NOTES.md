@@ -35,6 +35,7 @@
 - A requirement with no children needs tagged code and a tagged test. A parent needs no tags, but does need its own review and complete children.
 - A requirement can be approved while evidence is missing, and stays incomplete and in the queue. The queue has children before their parents.
 - A tag in a nested function belongs to the outer one. A tag that's on no function or class, or lacks a name, is a problem.
+- For README.md's rule on commented-out code, a tab is a space, and a remark that begins like a first line, as `# class B: no injury` does, is one. A comment line between a decorator and its `def` is outside the function. One below a function's last statement is inside if it's indented as far, unless it follows a commented-out first line that isn't.
 - A test file is a conftest.py, is below a folder named test or tests, or is named test*.py or *_test.py and has a test. A test is a function there whose name starts with "test" and that isn't a fixture, or a class that has or inherits one. What a class inherits from outside the test files is a test only if pytest would collect that class: its name starts with "Test", or it has a base whose name ends with "TestCase". Anything else that's tagged there is reviewed, but is neither code nor a test.
 - A direct helper is any function, class, constant or import of the project that a tagged definition names. Where Python leaves that in doubt, every candidate counts, since a needless review does less harm than a missed one.
 - A constant is a variable of a module or a class. A class whose name is also assigned to is one, and so is a function whose name always is, as by `limit = limit()`. Whatever a review covers, it also covers the constants named there and the imports that lead to them. A class names its own variables, and what its body imports is among them.

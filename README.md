@@ -93,6 +93,13 @@ Requirements come in the document's order. Each has a row for each piece of its 
     # @req SW-1, SW-2 -- any remark goes after two dashes
     def is_allowed(dose_mg, weight_kg):
 
+A tag on a comment line outside any function is on nothing, which is a problem, if:
+
+- its comment has a space and another `#` before the tag, as in `# # @req SW-1`, or
+- a commented-out first line of a function or a class, such as `# def check(`, `# async def check(`, `# class Pump:` or `# class Pump(`, comes between it and the next line of code.
+
+`## @req SW-1` is an ordinary tag, and so is one with blank lines or remarks below it. So a tag that's left behind by a deleted function goes to the next one. Delete the tag too.
+
 **reviews.json** has each requirement's last review: who, when, and copies of the wording, the tagged definitions and their helpers. Keep it in version control, which is then the history of reviews. `--by` is taken at its word, and is no signature: anyone who can run the command or edit the file can approve in any name.
 
 **runs.json** has each requirement's last result for each of its tests: the outcome, when it was recorded and from which files, and a SHA-256 fingerprint of the code, tests and helpers. Without it, no result shows or counts.

@@ -28,6 +28,7 @@ table Place     | source: Str {
   in_brackets   | "x = [\n    1,  # TAG\n]"
   after_string  | "x = '# @'  # TAG"
   after_comment | "import os  # noqa  # TAG"
+  commented     | "# def f():\n#     # TAG\ndef g(): pass"
   after_address | "# Ask ann@example.com. TAG -- why"
   after_remark  | "# @req A-1 -- why TAG\ndef f(): pass"
 }
@@ -48,6 +49,28 @@ test "every unknown name is reported at its line, wherever its tag is" (
     expect tag.id == "{if index % 2 == 0 { "Y" } else { "Z" }}-{index / 2}"
     expect text.lines()[tag.line - 1].contains(tag.id)
   }
+}
+
+// Each tag's name, and the definition that it's on.
+table Leftover | source: Str                                       | owners: Str {
+  doubled      | "## @req A\ndef f(): pass"                        | "A f"
+  remarks      | "# @req A  # noqa\n\n# class II, as def 3 says\n# define(x)\ndef f(): pass" | "A f"
+  second       | "# @req A -- why # @req B\ndef f(): pass"         | "A f, B -"
+  tabbed       | "#\t# @req A\ndef f(): pass"                      | "A -"
+  generic      | "# @req A\n#def g[T](x):\ndef f(): pass"          | "A -"
+  old_above    | "# def f(x):\n# @req A\ndef f(): pass"            | "A f"
+  after_code   | "class C:\n # @req A\n x = 1\n # def f(s):"       | "A C"
+  beside       | "class C:  # noqa # @req A\n # def f(s):\n x = 1" | "A C"
+  inside       | "def f():\n # # @req A\n # def g():\n pass"       | "A f"
+  at_margin    | "def f():\n pass\n# # @req A\n pass"              | "A f"
+  last_line    | "def f():\n pass\n # # @req A\n# def g():"        | "A f"
+  parameter    | "def f(\n # x,  # @req A\n): pass"                | "A f"
+}
+
+test "only a tag on a comment line outside any function can be left over" {
+  leftover = each(Leftover.all)
+  found = tags_in(samples.outlines([("a.py", leftover.source)]))
+  expect found.map(tag => "{tag.id} {tag.owner?.name else "-"}").join(", ") == leftover.owners
 }
 
 // Each way to tag a definition called NAME.

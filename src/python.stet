@@ -82,6 +82,7 @@ pub type Origin =
   | base_class  // super()
   | unknown     // A local variable, or the value of an expression.
 
+// Where only part of a comment is about commented-out code, each part is a Comment of its own.
 pub data Comment {
   line: Int,
   text: Text,

@@ -89,15 +89,16 @@ class Drawing:
         last = [at for at in self.written if self.names[at] == f"{module.__name__}.py::{name}"][-1:]
         if last != [getattr(getattr(module, name, None), "number", None)]:
             return "pass"
-        target, other = (f"{each}.{draw.choice(FUNCTIONS)}" for each in (name, draw.choice(CLASSES)))
+        target, other = (f"{it}.{draw.choice(FUNCTIONS)}" for it in (name, draw.choice(CLASSES)))
         values = ["None", f"wrap({target})", other, *STUBS]
         changes = [f"{target}.slow = True", f"del {target}", *(f"{target} = {it}" for it in values)]
         return draw.choice(changes)
 
     def statement(self, target, holder, others):
         if draw.random() < 0.6:
-            is_class = target in CLASSES
-            return self.class_(target, holder, others) if is_class else self.function(target, holder)
+            if target in CLASSES:
+                return self.class_(target, holder, others)
+            return self.function(target, holder)
         source = draw.choice(CLASSES if target in CLASSES else FUNCTIONS)
         other = draw.choice(others or ["missing"])
         imports = [f"from {other} import {each}" for each in ("*", f"{source} as {target}")]
