@@ -104,7 +104,7 @@ A tag on a comment line outside any function is on nothing, which is a problem, 
 
 **runs.json** has each requirement's last result for each of its tests: the outcome, when it was recorded and from which files, and a SHA-256 fingerprint of the code, tests and helpers. Without it, no result shows or counts.
 
-A review also covers every constant that its code names, even in a helper. A constant comes with its own file's calls such as `register(LIMITS, 2)`, and other files' assignments such as `limits.MAX_RATE = 50`. A test comes with its setup and teardown, those of each class that inherits it, and the pytest fixtures that it asks for.
+A review also covers every constant that its code names, even in a helper. A constant comes with its own file's calls such as `register(LIMITS, 2)`, and other files' assignments such as `limits.MAX_RATE = 50`. A test comes with its setup and teardown, those of each class that inherits it, and the pytest fixtures that it asks for. A tagged method that uses `self` other than before a dot, as in `self[drug]`, `self <= other` or `with self`, comes with its class's special methods, such as `__getitem__`.
 
 [NOTES.md](NOTES.md) says just what counts as wording, a test and a helper.
 
@@ -114,6 +114,7 @@ Each of these can change without reopening a review. Tag a function or a class t
 
 - Text below a `#` heading that stands alone, up to the next requirement. It stands alone if the line above is blank, and below is a blank line, a `##` heading or the document's end.
 - A function, a class or a fixture that only a helper names.
+- The special method behind an operator on any value but a tagged method's `self`, as in `self.limits[drug]` or `dose > limit`, unless the tagged code names that value's class.
 - A function or a class behind a helper's constant. If only a helper function or class names `CAP = scaled(BASE)`, then CAP and BASE are covered, but not `scaled`, its import or the constants inside it.
 - Reordering behind a helper's constant, apart from the imports, bases and `auto()` members of what it names. If only a helper names `CAP = scaled(2)` or `SPAN = Span(1, 9)`, two statements that set a constant inside `scaled` can swap, and so can two of Span's fields.
 - A change to a constant through another name (`x = LIMITS; x.clear()`), inside a function that the review doesn't cover, as through `global`, or by a call whose result is used (`last = LIMITS.pop()`).

@@ -28,6 +28,7 @@ pub type Finder {
   fixtures: Fixtures,
   overrides: Overrides = Overrides(),
   members_by_name: Map<Text, List<Site>> = Map(),
+  special_names: Set<Text> = Set(),              // Those of them such as __getitem__.
   inner_methods: Map<Site, List<Site>> = Map(),  // Those of the classes inside each class.
   // Each class counts among its own ancestors and descendants.
   ancestors: Map<Site, List<Site>> = Map(),
@@ -86,6 +87,10 @@ pub fn Finder.new(take code: Codebase) -> Finder {
     if member.name.cut_last('.').1 is some(name) {
       finder.members_by_name.get_or_insert(name, []).extend(adding)
     }
+  }
+
+  for name, _ in finder.members_by_name {
+    if name.starts_with("__") and name.ends_with("__") { finder.special_names.add(name) }
   }
 
   finder.brings = finder.graph_of(site => finder.brought_by(site))
@@ -247,6 +252,8 @@ fn Finder.implied_for(self, user: Site) -> List<Site> {
     for name in implicit_members {
       sites.append(@ancestors[class].map(each => each.member(name)))
     }
+
+    sites.append(@special_methods_for(user, class))
   }
 
   // A test also has the marks of each class around it.
@@ -257,6 +264,16 @@ fn Finder.implied_for(self, user: Site) -> List<Site> {
   }
 
   sites.filter(site => @code.has(site))
+}
+
+// Python may call any special method on a self that's used whole, as in `self[drug]` or
+// `with self`.
+fn Finder.special_methods_for(self, method: Site, class: Site) -> List<Site> {
+  definition = @code.at(method)
+  whole_self = Reference { origin: :own_class, attributes: [] }
+  if definition.kind != :function or not definition.references.has(whole_self) { return [] }
+  family = Set.of(@family(class)).keys()
+  @special_names.keys().flat_map(name => @attributes_of(method, family, [name]))
 }
 
 // Returns the setup and the teardown of a test, or of a class that has or inherits one.
