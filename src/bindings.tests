@@ -77,6 +77,8 @@ table Heir    | source: Str                                        | held: Str {
   replaced    | "class T:\n def f(s): pass\nT.f = B.f"             | "base.py::B.f"
   keyword     | "class T(wrap(cls=A)): pass"                       | "base.py::A.f"
   unpacked    | "BASES = (A, B)\nclass T(*BASES): pass"            | "base.py::A.f base.py::B.f"
+  twice       | "class T(A if X else B, A): pass"                  | "base.py::A.f base.py::B.f"
+  reordered   | "class L(A): pass\nclass R(A): pass\nclass T(L, B, *[R] * X): pass" | "base.py::A.f base.py::B.f"
   rebound     | "class T(A): pass\nfrom base import B as A\ndel A" | "base.py::A.f"
   sibling     | "class O:\n class A(B): pass\n class T(A): pass\nT = O.T" | "base.py::B.f"
   inner       | "class O: I = B\nclass P(O): pass\nclass T(P.I): pass" | "base.py::B.f"
