@@ -34,15 +34,24 @@ pub fn Bindings.lineage(self, class: Version) -> Lineage {
 
 fn Bindings.find_lineage(self, code: Codebase, edit search: Search, class: Version) -> Lineage {
   var bases = List<Version>(), certain = Set.of([class])
+  var reached = List<Version>(), doubtful = Set<Version>()
   lookup = Lookup { target: Target { site: class.site, attributes: [] } }
   for parent in code.body(class).parents {
     var held = Held {}
     for value in parent { held.add(@follow_value(code, edit search, value, lookup)) }
 
     candidates = held.versions.keys().filter(each => code.body(each).is_class and each != class)
-    if candidates is [only] and not held.may_be_other { certain.add_all(@lineage(only).certain) }
+    var sure = Set<Version>()
+    if candidates is [only] and not held.may_be_other { sure = @lineage(only).certain }
+    ancestors = Set.of(candidates.flat_map(base => @lineage(base).order))
+    certain.add_all(sure)
+    doubtful.add_all(ancestors.difference(sure))
+    reached.append(ancestors.keys())
     for base in candidates { bases.push_unique(base) }
   }
+
+  // If two bases may share an ancestor and may not, there's no telling what comes before what.
+  if doubtful.any(each => reached.count(other => other == each) > 1) { certain = Set.of([class]) }
 
   inherited = merged(bases.map(base => @lineage(base).order) + [bases])
   Lineage { order: [class] + inherited.filter(each => each != class), certain }
