@@ -1837,3 +1837,15 @@ test "changing the special method behind self[drug] reopens the review" with sce
     },
   )
 }
+
+test "indented tildes hide no requirement, and needn't be closed" with scenarios {
+  wording = "Parent: SYS-1\n\n    Flow\n    ~~~~\n    steady\n\n"
+  requirements = "## SYS-1: Safe\n\n## SW-1: Dose\n{wording}## SW-2: Alarm\n{wording}"
+    + "## SW-3: Rate\n{wording}~~~\n## SW-9: Only an example\n~~~\n"
+  with_project([("requirements.md", requirements)], () => expect_matrix("""
+    SYS-1,Safe,,incomplete,unreviewed,,,,,
+    SW-1,Dose,SYS-1,incomplete,unreviewed,,,,,
+    SW-2,Alarm,SYS-1,incomplete,unreviewed,,,,,
+    SW-3,Rate,SYS-1,incomplete,unreviewed,,,,,
+    """))
+}
