@@ -187,3 +187,53 @@ test "a comment may open or close on any line of wording" {
   body = "{start} <!--\n\n# Ask\n\n{last} -->\nAt most 5 mg."
   expect parse("## A-1: a\n{body}\n\n# Glossary\n\nA dose is...")["A-1"].wording == "a\n{body}"
 }
+
+// Wording with MARK for three tildes or backticks. Its heading B-9 and parent Z-9 are in code.
+table Marked          | text: Str {
+  block               | "MARK\n## B-9: b\nParent: Z-9\nMARK"
+  shifted             | "   MARK python\n## B-9: b\n  MARKMARK"
+  holding             | "MARK\n    MARK\n## B-9: b\nMARK"
+  closed_far_in       | "MARK text\nx\n    MARK\n\nMARK text\n## B-9: b\nMARK"
+  underline           | "    Flow\n    MARK\n    steady"
+  tabbed              | "\tMARK"
+  half_tabbed         | "  \tMARK"
+  indented_item       | "    - MARK"
+  wide_item           | "-     MARK"
+  border              | "+MARK+"
+  numbered            | "5MARK"
+  mixed               | "~`~`~"
+  odd_language        | "~~~ `x`\n## B-9: b\n~~~"
+  item                | "- MARK\n  ## B-9: b\n    MARK"
+  item_at_margin      | "1. Step\n   MARK\nParent: Z-9\n   MARK"
+  in_item             | "1. Step\n\n    MARK\n    Parent: Z-9\n    MARK"
+  item_underline      | "- Step\n\n    Flow\n    MARK"
+  item_closed_far_out | "- Step\n    MARK\n    x\n  MARK"
+}
+
+test "every requirement and parent outside a code block is read, whatever marks are around it" (
+  drawn: List<(List<(Marked, Bool)>, Bool)>,
+) {
+  var text = "## A-1: a\n", children = List<Text>()
+  for number, (parts, is_shifted) in drawn {
+    children.push("C-{number}")
+    text += "## C-{number}: c\n"
+    for (marked, is_tilde) in parts {
+      text += "\nText.\n\n{marked.text.replace("MARK", if is_tilde { "~~~" } else { "```" })}\n"
+    }
+
+    text += if is_shifted { "\nText.\n\n    Parent: A-1\n" } else { "Parent: A-1\n" }
+  }
+
+  catalog = parse(text)
+  expect catalog.size == 1 + drawn.size and catalog["A-1"].children == children
+}
+
+test "a block that isn't closed ends with its list item or its HTML, if a requirement follows" {
+  open = each("- ~~~\n  x", "1. Step\n   ~~~", "<!--\n~~~\n-->", "<pre>\n~~~\n</pre>")
+  catalog = parse("## A-1: a\n{open}\nParent: B-1\n## B-1: b\n{open}\n## C-1: c")
+  expect catalog.keys() == ["A-1", "B-1", "C-1"] and catalog["B-1"].children == ["A-1"]
+}
+
+expect parse("## A-1: a\n```\nx\n    ```\n## B-1: b").keys() == ["A-1", "B-1"]
+expect parse("## A-1: a\n- x\n\n    ~~~\n  ## B-1: b\n    ~~~").keys() == ["A-1", "B-1"]
+expect parse("## A-1: a\n- ```\n  x") fails :unclosed_fence(2)
