@@ -18,11 +18,13 @@
 12. The matrix has every requirement, with all of its tagged code and tests, and calls it complete just when `status` does.
 13. `matrix` changes no file.
 14. Within README.md's limits, a test passes only by a case that ran it, and fails if any case that ran it failed.
+15. Every requirement whose heading is outside a code block is reported.
 
 ## Other rules
 - An id starts with a letter, has a digit, and may also have `-`, `_` and `.`. Its case matters.
 - Wording is the title and every line up to the next `##` heading, or a `#` heading that's at the margin, is outside an HTML comment and stands alone. It stands alone if the line above is blank, and below is a blank line, a `##` heading or the document's end. What's below such a `#` heading is in no review. Rewrapping the wording reopens the review, but line endings and trailing spaces don't.
 - A malformed heading (an underlined `SW-1: Title` is one), a duplicate id, an unknown parent, a cycle of parents, an unclosed code block, a document with no requirements or a damaged reviews.json or runs.json stops any command.
+- A code block opens with three or more tildes or backticks, after any list marks. Those that are indented by four spaces or more never hide a heading, and needn't be closed. They open a block only in a list item, for as long as its lines are indented that far. A block that's left open in a list item, a comment or a `<pre>` ends with that, if a requirement follows. Marks that are indented four spaces beyond a block's margin close it only if nothing else does before the next block.
 - A line names parents if the letters before its colon spell "Parent", "Parent ID" or "Parent requirement", or a plural, in any case and any markup. Any other line is just wording.
 - Adding or removing a child reopens the parent's review. Rewording a parent doesn't reopen its children's.
 - Comments and docstrings aren't logic. Names and type annotations are, and so is the file that a definition is in. So are brackets that Python's syntax tree keeps, as in `(a and b) and c`.

@@ -2,6 +2,7 @@
 import graph
 import system
 import unicode
+import ./code_blocks
 
 pub data Requirement {
   id: Text,
@@ -66,18 +67,14 @@ fn Section.requirement(self) -> Requirement {
   Requirement { id: @id, title: @title, wording: "{@title}\n{body}", parents: @parents }
 }
 
-// The opening of a code block, inside which no line is a heading.
-data Fence { marker: Str, line: Int }
-
 fn sections(document: Str) -> List<Section> {
-  var found = List<Section>(), is_in_requirement = false, fence: Fence? = none
-  var is_in_comment = false
+  var found = List<Section>(), is_in_requirement = false, is_in_comment = false
+  var blocks = code_blocks.Reader()
   lines = document.lines().map(line => line.trim_end())
   for index, line in lines {
-    if fence is some(open) {
-      if open.is_closed_by(line) { fence = none }
-    } else if fence_marker(line) is some(marker) {
-      fence = Fence { marker, line: index + 1 }
+    is_code = blocks.is_code(lines, index)
+    if is_code {
+      // No line there is a heading.
     } else if heading(line) is some((level, text)) {
       // A mistyped heading is refused, since its requirement would otherwise vanish unnoticed.
       section = start_section(text)
@@ -91,7 +88,7 @@ fn sections(document: Str) -> List<Section> {
         is_in_requirement = level == 2
         continue
       }
-    } else if is_disguised_heading(line, lines.get(index + 1) else "") {
+    } else if looks_like_requirement(lines, index) {
       fail Mistake.bad_heading(index + 1)
     } else {
       is_in_comment = ends_in_comment(line, is_in_comment)
@@ -100,13 +97,12 @@ fn sections(document: Str) -> List<Section> {
     if is_in_requirement {
       edit current = found[found.size - 1]
       current.lines.push(line)
-      if fence is none {
+      if not is_code {
         for parent in parents_in(line) { current.parents.push_unique(parent) }
       }
     }
   }
 
-  if fence is some(open) { fail Mistake.unclosed_fence(open.line) }
   found
 }
 
@@ -122,21 +118,6 @@ fn ends_in_comment(line: Str, starts_in_comment: Bool) -> Bool {
   (starts_in_comment or line.contains("<!--")) and not last.contains("-->")
 }
 
-const fence_marks = ascii_set("`~")
-const list_marks = ascii_set(" \t-+*0123456789.)")
-
-fn fence_marker(line: Str) -> Str? {
-  text = line[line.skip(0, list_marks)..]
-  size = text.skip(0, fence_marks)
-  is_inline_code = text[size..].has('`')
-  if size >= 3 and not is_inline_code { text[..size] } else { none }
-}
-
-fn Fence.is_closed_by(self, line: Str) -> Bool {
-  text = line.trim()
-  text.starts_with(@marker) and text.skip(0, fence_marks) == text.size
-}
-
 // Returns a Markdown heading's level and text.
 fn heading(line: Str) -> (Int, Str)? {
   if is_indented_code(line) { return none }
@@ -148,8 +129,10 @@ fn heading(line: Str) -> (Int, Str)? {
   (level, text[level..].trim())
 }
 
-// Whether a line that `heading` doesn't take looks like a requirement's heading all the same.
-fn is_disguised_heading(line: Str, next: Str) -> Bool {
+// Whether a line looks like a requirement's heading, even if `heading` doesn't take it.
+pub fn looks_like_requirement(lines: [Str], index: Size) -> Bool {
+  line = lines[index]
+  next = lines.get(index + 1) else ""
   if is_indented_code(line) { return false }
   text = unicode.trim(line.trim_prefix("\u{feff}"))
   level = text.skip(0, "#")
