@@ -104,6 +104,7 @@ pub fn shown_names(keys: [Text]) -> List<Text> {
 pub fn Suite.tests_of(self, code: Codebase, version: Version) -> List<Site> {
   site = version.site
   if not @files.has(site.file) { return [] }
+  if testing.is_test_function(code.at(site)) { return [@key_of(code, version)] }
   written = Set.of(
     testing.tests_in(code.at(site), code.files[site.file])
       .flat_map(name => code.versions(Site { ..site, name }))
