@@ -2,6 +2,7 @@
 
 ## Open questions
 - **What does a requirement show for two of its tests with one name?** One line, with the first of `failed`, `outdated`, `skipped`, `missing` and `passed` that either has. So a hidden test keeps it from passing, even where only the class around both is tagged. `record` counts them as one if they have the same requirements.
+- **Do an heir's special methods count for a tagged method that uses `self` whole?** They do, as `self.check()` counts an heir's check. The ticket names only those that are own or inherited, but a mixin's `self[drug]` may be answered by its heir alone.
 
 ## Rules that must always hold
 1. Changing a requirement's wording always reopens its review.

@@ -44,7 +44,8 @@ The last command prints:
 
 - A case's `classname` is its file's path below the project's folder, without `.py` and with dots for slashes, and then any classes. Its `name` counts up to any `[` or space.
 - A case counts for the test that it runs, even one that's inherited or imported. One with an empty classname, whose name is a file's dotted path, counts for every test that the file would run. Other cases are ignored.
-- A tagged class stands for each test that it has or inherits, as run by it or its heirs, such as `tests/test_a.py::TestA.test_stop`.
+- A tagged class stands for each test that it has or inherits, as run by it or its heirs, such as `tests/test_a.py::TestA.test_stop`. It doesn't stand for an inherited test that it surely hides, as by `test_stop = None` outside any `if`.
+- A test, a method or a class that a later one of its name hides gets nothing from that one's cases, so it's `missing`, even if both have the same tag. If an `if` chooses between two tests, a failure or a skip counts for both, and a pass for neither. Where a requirement has two tests of one name, they share a line, which shows the worse of them.
 - A test failed if any of its cases has a `failure`, an `error` or a `skipped` of type `pytest.xfail`. Otherwise it was skipped if any has a `skipped`, and else it passed.
 - A result is outdated while its requirement's tagged code, tagged tests or helpers differ from when it was recorded. Reformatting and rewording outdate nothing.
 - A new result replaces the last, but a skip never replaces a pass or a failure that isn't outdated. Tests that the run doesn't mention keep theirs.
@@ -57,6 +58,7 @@ Results have these limits:
 - A case that's left out of a run isn't noticed. If only one of a test's parameters or heirs is run again and passes, the test has passed.
 - What a review doesn't see, as listed below, outdates no result.
 - Tests are found without running anything. So a case is ignored if a function makes its test or its class's base, unless the test or the base is an argument, as in `wrap(Base)`.
+- A test is taken to be unchanged by `setattr`, by a function or a decorator that changes its class, by an assignment through another name for its class or in another file, and by a base or an `import *` from an installed library.
 
 ## The trace matrix
 
@@ -87,6 +89,8 @@ Requirements come in the document's order. Each has a row for each piece of its 
     Parent: SYS-1
 
     The pump shall refuse a dose above 2 mg for each kg of body weight.
+
+A heading inside a fenced code block is just wording. Tildes or backticks that are indented by four spaces or more never hide a heading, and needn't be closed.
 
 **Python files** have tags in comments, just above, beside or inside a function, a method or a class.
 
@@ -166,12 +170,13 @@ The proofs cover the decisions between reading and printing, in any command that
 
 ## What's only tested
 
-- Finding the Python files, reading requirements.md, reading a comment's tags, attaching them to definitions, and telling tests from code.
+- Finding the Python files, reading requirements.md and its code blocks, reading a comment's tags, attaching them to definitions, and telling tests from code.
 - That a change of logic changes a definition's text and its class's, and that reformatting doesn't, nor rearranging imports.
 - Finding helpers, constants, the statements that change them, setups, teardowns and fixtures, and leaving out all else. The rules for tests haven't been compared with real pytest.
 - Reading JUnit XML, finding the tests that a class stands for, and giving each case's outcome to the right tests. The reports in the tests are written by hand, and not by pytest.
 - That a result is outdated by any change to its requirement's code, tests or helpers, and by nothing else. The proofs go by its fingerprint.
 - That every command reads its reviews from reviews.json and its results from runs.json, and that the new contents go back to the right file.
+- Giving tests of one name a single line with the worse result, and counting them in `record`.
 - The matrix's Title, Parent, Reviewer, Date and Run columns, the order of its rows, joining and escaping its fields, and its problems on standard error.
 - Printing the report, and the order of the queue. `status` and `matrix` are compared with a model over drawn edits, approvals and test runs.
 - That approvals and results are saved whole or not at all, despite a crash, a power cut or another command at the same time.
@@ -180,6 +185,6 @@ test/real_code.py tries the built program on four packages in Python's own libra
 
 test/run_and_compare.py draws small modules, reorders or edits them, and runs them before and after. Whenever the tagged function's result changes, within the limits above, its review has to reopen.
 
-test/who_runs_what.py draws suites that import, inherit, override and rename tests, and asks Python itself which test each case runs. `record` has to agree. test/large_run.sh records 100,000 cases, and test/large_matrix.sh prints a matrix of 100,000 tests.
+test/who_runs_what.py draws suites that import, inherit, override, rename, wrap and redefine tests, and asks Python itself which test each case runs. The matrix has to agree. Where an `if` leaves a doubt, it may lose no test or failure, and pass no test that didn't run. test/large_run.sh records 100,000 cases, and test/large_matrix.sh prints a matrix of 100,000 tests.
 
 slow/large_project.py measures 240,000 lines of Python's library, with 502 approved requirements and two tagged functions for each. `status` and `matrix` each take 70 to 85 seconds and about 280 MB, and reviews.json is about 94 MB. Both sizes grow with the number of requirements. The median review has about 1,700 helper lines, but one in ten has over 13,000. Each name that's set or passed to a call under an `if` or a `try` has a copy of the whole block, so a thousand in one block take 300 MB.
