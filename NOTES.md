@@ -47,7 +47,7 @@
 - Where the order of bases, or a variable, chooses among inherited constants of one name, the first lines of those classes count too.
 - An import may mean any module whose path ends that way. The project's folder may also be a package at any depth, so `from acme.pump.dose import MAX` may mean its dose.py.
 - A class that's named counts whole, with its bases and its metaclass, and so does a module that's used as a value. A method has its class's decorators, constructors and test setup. A test has the marks of its file, of each class around it and of their bases.
-- If a tagged method uses its first parameter, `self` or `cls`, other than before a dot, it's taken to name each member whose name begins and ends with two underscores. As with `self.check()`, that's its class's own, those that it inherits and those of its heirs.
+- If a tagged method uses its first parameter, `self` or `cls`, other than before a dot, it's taken to name each member whose name begins and ends with two underscores. As with `self.check()`, that's its class's own, those that it inherits and those of its heirs. If a function of the project makes its own class's base, it's every class's.
 - A tagged test has its setup and teardown as direct helpers, and so does a tagged class that inherits a test. In its class, each class that inherits it without overriding it, and their bases, they're `setUp`, `setUpClass`, `asyncSetUp`, `setup_method` and `setup_class`, and the teardown of each. In each file that runs it, they're `setUpModule`, `tearDownModule`, `setup_module` and `teardown_module`, and for a function outside any class, `setup_function` and `teardown_function`. The file may import them.
 - A test asks for a fixture by a parameter, by `getfixturevalue`, or by a `usefixtures` mark on itself, its classes or its file. A tagged class also asks for those of the tests that it inherits.
 - A fixture goes by its `name=`, or else by its own name. It may be in the test's classes, its file, a conftest.py above it, or a file that any `pytest_plugins` lists. One that another overrides counts too. A test's file is also any that inherits it, and any test file that imports it.

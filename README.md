@@ -187,4 +187,4 @@ test/run_and_compare.py draws small modules, reorders or edits them, and runs th
 
 test/who_runs_what.py draws suites that import, inherit, override, rename, wrap and redefine tests, and asks Python itself which test each case runs. The matrix has to agree. Where an `if` leaves a doubt, it may lose no test or failure, and pass no test that didn't run. test/large_run.sh records 100,000 cases, and test/large_matrix.sh prints a matrix of 100,000 tests.
 
-slow/large_project.py measures 240,000 lines of Python's library, with 502 approved requirements and two tagged functions for each. `status` and `matrix` each take 70 to 85 seconds and about 280 MB, and reviews.json is about 94 MB. Both sizes grow with the number of requirements. The median review has about 1,700 helper lines, but one in ten has over 13,000. Each name that's set or passed to a call under an `if` or a `try` has a copy of the whole block, so a thousand in one block take 300 MB.
+slow/large_project.py measures 240,000 lines of Python's library, with 502 approved requirements and two tagged functions for each. `status` and `matrix` each take 70 to 85 seconds and about 430 MB, and reviews.json is about 148 MB. Both sizes grow with the number of requirements. The median review has about 2,000 helper lines, but one in ten has over 23,000. The largest have the special methods of all that a class's possible heirs inherit. Each name that's set or passed to a call under an `if` or a `try` has a copy of the whole block, so a thousand in one block take 300 MB.

@@ -273,7 +273,11 @@ fn Finder.special_methods_for(self, method: Site, class: Site) -> List<Site> {
   whole_self = Reference { origin: :own_class, attributes: [] }
   if definition.kind != :function or not definition.references.has(whole_self) { return [] }
   family = Set.of(@family(class)).keys()
-  @special_names.keys().flat_map(name => @attributes_of(method, family, [name]))
+
+  // An heir's unknown base isn't guessed at, as that would bring every constructor in the project.
+  @special_names.keys().flat_map(name => {
+    @members(method, family, [name]) + @attributes_of(method, [class], [name])
+  })
 }
 
 // Returns the setup and the teardown of a test, or of a class that has or inherits one.

@@ -893,6 +893,11 @@ test "a special method that self may reach is reviewed as if it were called by n
   expect found.is_empty() != holder.is_reached
 }
 
+test "an heir's made base doesn't bring other classes' special methods" {
+  source = "class C:\n def f(self): self[1]  # @req A-1\ndef base(): pass\nclass H(C, base()): pass"
+  expect reopened_by([("a.py", "{source}\nclass Other:\n def __len__(s): 111")], "111", "999") == []
+}
+
 test "only a tagged method's bare self brings special methods, and it brings no others" {
   holder = each(Holder.all)
   (name, use) = each(
