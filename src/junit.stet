@@ -2,10 +2,8 @@
 import error
 import io
 import ./helpers { Finder }
+import ./outcomes { Outcome }
 import ./python { Case, Python }
-
-// From best to worst.
-pub type Outcome = passed | skipped | failed
 
 // The files are named by their paths below `root`.
 pub fn read_cases(root: Path, files: [Text]) -> List<Case> {
@@ -68,9 +66,7 @@ fn worst_outcomes(mentions: [Mention]) -> Map<Text, Outcome> {
 
   var worst = Map<Text, Outcome>()
   for mention in mentions {
-    if Int(mention.outcome) >= Int(worst.get(mention.test) else :passed) {
-      worst[mention.test] = mention.outcome
-    }
+    worst[mention.test] = mention.outcome.or_worse(worst.get(mention.test) else :passed)
   }
 
   worst

@@ -3,8 +3,9 @@ import error
 import io
 import ./codebase { Codebase, Version }
 import ./helpers { Finder }
-import ./junit { Outcome }
+import ./junit
 import ./links { Problem, Tag }
+import ./outcomes { Outcome }
 import ./python { Case, Outline, Python }
 import ./requirements { Catalog, Requirement }
 import ./snapshots { Snapshot }
@@ -148,7 +149,7 @@ pub fn Project.counted_outcomes(self) -> List<Outcome> {
 
   for key, outcome in @outcomes {
     edit kept = worst.get_or_insert((suite.shown_name(key), ids[key]), outcome)
-    if Int(outcome) > Int(kept) { kept = outcome }
+    kept = kept.or_worse(outcome)
   }
 
   worst.values()

@@ -2,8 +2,8 @@
 import diff
 import printf
 import unicode
-import ./junit { Outcome }
 import ./links { Problem }
+import ./outcomes { Outcome }
 import ./report { Report, Row }
 import ./results { Standing }
 import ./snapshots { Change }
@@ -44,7 +44,7 @@ fn evidence_table(report: Report) -> Text {
 }
 
 fn run_cell(row: Row) -> Text {
-  worst = row.tests.values().min_by(test => Int(test.state)) else return "-"
+  worst = outcomes.worst(row.tests.values(), test => test.state) else return "-"
   worst.state.name
 }
 
@@ -143,9 +143,9 @@ pub fn approvals(report: Report, ids: [Text]) -> Text {
   paragraphs([text, problems(report.problems)])
 }
 
-pub fn recorded(outcomes: [Outcome], found: [Problem]) -> Text {
+pub fn recorded(counted: [Outcome], found: [Problem]) -> Text {
   order: List<Outcome> = [:passed, :failed, :skipped]
-  counts = order.map(outcome => "{outcomes.count(each => each == outcome)} {outcome}")
+  counts = order.map(outcome => "{counted.count(each => each == outcome)} {outcome}")
   paragraphs(["Recorded {counts.join(", ")}.\n", problems(found)])
 }
 

@@ -25,7 +25,7 @@ pub fn Row.tests_by_name(self) -> Map<Text, Standing> {
   var worst = Map<Text, Standing>()
   for key, test in @tests {
     edit kept = worst.get_or_insert(suite.shown_name(key), test)
-    if Int(test.state) < Int(kept.state) { kept = test }
+    if test.state.severity > kept.state.severity { kept = test }
   }
 
   Map.of(worst.keys().sorted(), name => (name, worst[name]))

@@ -2,7 +2,7 @@
 import codec
 import json { Json }
 import sha256
-import ./junit { Outcome }
+import ./outcomes { Outcome, State }
 import ./snapshots { Snapshot }
 
 pub data Result { outcome: Outcome, time: Moment, files: List<Text>, fingerprint: Text }
@@ -21,9 +21,6 @@ pub fn replaces(new: Result, last: read Result?) -> Bool {
   new.outcome != :skipped or kept.outcome == :skipped or kept.fingerprint != new.fingerprint
 }
 
-// A requirement's Run column has the first of these that any of its tests has.
-pub type State = failed | outdated | skipped | missing | passed
-
 // How a test stands for one requirement.
 pub data Standing { state: State, last: Result? }
 
@@ -32,11 +29,10 @@ pub fn standing(last: read Result?, fingerprint_now: Str) -> Standing {
     == (last is some(saved) and saved.outcome == :passed and saved.fingerprint == fingerprint_now)
 
   recorded = last else return Standing { state: :missing, last: none }
-  state: State = match recorded.outcome {
-    _ if recorded.fingerprint != fingerprint_now => :outdated
-    :passed => :passed
-    :skipped => :skipped
-    :failed => :failed
+  state: State = if recorded.fingerprint == fingerprint_now {
+    recorded.outcome.state()
+  } else {
+    :outdated
   }
 
   Standing { state, last }

@@ -2,7 +2,7 @@
 import error
 import io
 import json { Json }
-import ./junit { Outcome }
+import ./outcomes { Outcome }
 import ./project { Project }
 import ./results { Result, Standing }
 
