@@ -305,11 +305,9 @@ fn Finder.hooks_for(self, user: Site) -> List<Site> {
 
 // Returns the classes that inherit one of a definition's tests, or a class around it.
 fn Finder.heirs_of_tests(self, user: Site) -> Set<Site> {
-  tests = @code.versions(user)
-    .flat_map(version => @suite.tests_of(@code, version))
-    .map(key => Site { ..key, name: suite.without_numbers(key.name) })
+  tests = @code.versions(user).flat_map(version => @suite.tests_of(@code, version))
   var heirs = Set<Site>()
-  for member in Set.of(tests.flat_map(test => test.owners() + [test])) {
+  for member in Set.of(tests.flat_map(test => test.site.owners() + [test.site])) {
     class = member.owner() else continue
     name = testing.last_part(member.name, '.')
     for heir in @descendants.get(class) else [] {

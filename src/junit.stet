@@ -21,7 +21,7 @@ pub fn read_cases(root: Path, files: [Text]) -> List<Case> {
   cases
 }
 
-// Returns the outcome of each test that a case counts for, whether or not it's tagged.
+// Returns the outcome of each test that a case counts for, by its key, whether or not it's tagged.
 pub fn outcomes(cases: [Case], finder: Finder) -> Map<Text, Outcome> {
   var mentions = List<Mention>()
   for case in cases {
@@ -30,7 +30,7 @@ pub fn outcomes(cases: [Case], finder: Finder) -> Map<Text, Outcome> {
 
     // Where it's in doubt which test ran, none of them gets a pass, and none escapes a failure.
     for test in if outcome == :passed { credit.certain } else { credit.possible } {
-      mentions.push(Mention { test: "{test}", outcome })
+      mentions.push(Mention { key: test.key, outcome })
     }
   }
 
@@ -51,22 +51,22 @@ fn outcome_of(case: Case) -> Outcome {
   if skips.any(skip => skip.kind == "pytest.xfail") { :failed } else { :skipped }
 }
 
-data Mention { test: Text, outcome: Outcome }
+data Mention { key: Text, outcome: Outcome }
 
 fn worst_outcomes(mentions: [Mention]) -> Map<Text, Outcome> {
   // A test has the outcome of one of its cases.
-  claim every test, outcome in result { mentions.has(Mention { test, outcome }) }
+  claim every key, outcome in result { mentions.has(Mention { key, outcome }) }
 
   // It failed if any case did, and passed only if all did.
   claim every mention in mentions {
-    result.get(mention.test) is some(outcome)
+    result.get(mention.key) is some(outcome)
       and (mention.outcome != :failed or outcome == :failed)
       and (outcome != :passed or mention.outcome == :passed)
   }
 
   var worst = Map<Text, Outcome>()
   for mention in mentions {
-    worst[mention.test] = mention.outcome.or_worse(worst.get(mention.test) else :passed)
+    worst[mention.key] = mention.outcome.or_worse(worst.get(mention.key) else :passed)
   }
 
   worst

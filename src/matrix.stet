@@ -51,9 +51,8 @@ fn evidence_fields(row: Row) -> List<List<Text>> {
 
   var lines = List<List<Text>>()
   for name, _ in row.now.code.tagged { lines.push(["code", name, ""]) }
-  tests = row.tests_by_name()
   for name in row.test_names {
-    lines.push(["test", name, tests.get(name)?.state.name else ""])
+    lines.push(["test", name, row.standings.get(name)?.state.name else ""])
   }
 
   if lines.is_empty() { lines.push(["", "", ""]) }

@@ -19,8 +19,11 @@ pub table Outcome.state(self) -> State {
 }
 
 // Returns the item with the worst state, or the first of those that tie.
-pub fn worst<T>(items: [T], state_of: fn(T) -> State) -> read T? {
-  items.max_by(item => state_of(item).severity)
+pub fn worst<T>(items: [T], state_of: fn(T) -> State) -> read T {
+  require not items.is_empty()
+  claim (state_of(result) == :passed) == items.all(item => state_of(item) == :passed)
+
+  items.max_by(item => state_of(item).severity) else panic("there is an item")
 }
 
 pub fn Outcome.or_worse(self, other: Outcome) -> Outcome {

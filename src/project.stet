@@ -9,13 +9,13 @@ import ./outcomes { Outcome }
 import ./python { Case, Outline, Python }
 import ./requirements { Catalog, Requirement }
 import ./snapshots { Snapshot }
-import ./suite
+import ./test_ids { TestId }
 
 pub type Project {
   pub readonly catalog: Catalog,
   pub readonly snapshots: Map<Text, Snapshot>,
-  pub readonly tests: Map<Text, List<Text>>,  // The keys of each requirement's tests, in order.
-  // Of the tagged tests, in the run that's being recorded.
+  pub readonly tests: Map<Text, List<TestId>>,  // Each requirement's, in the order of their keys.
+  // How the tagged tests did in the run that's being recorded, by their keys.
   pub readonly outcomes: Map<Text, Outcome>,
   pub readonly tags: List<Tag>,
   pub readonly unreadable: List<Problem>,
@@ -32,7 +32,7 @@ pub type Project {
     @snapshots.get(id) is some(now) and has_tagged_code(now, id, @tags, @finder)
   }
   claim every id, _ in @catalog {
-    @tests.get(id) is some(names) and has_tagged_tests(names, id, @tags, @finder)
+    @tests.get(id) is some(tests) and has_tagged_tests(tests, id, @tags, @finder)
   }
 
 // Whether a snapshot's tagged code is just the definitions of product code that have an id's tag.
@@ -47,19 +47,19 @@ pub spec fn has_tagged_code(snapshot: Snapshot, id: Text, tags: [Tag], finder: F
   }
 }
 
-// Whether these name each test that a definition tagged with an id stands for, and nothing else.
-pub spec fn has_tagged_tests(names: [Text], id: Text, tags: [Tag], finder: Finder) -> Bool {
-  every name: Text {
-    names.has(name) == any tag in tags {
-      tag.id == id and tag.version() is some(version) and stands_for(version, name, finder)
+// Whether these are each test that a definition tagged with an id stands for, and nothing else.
+pub spec fn has_tagged_tests(tests: [TestId], id: Text, tags: [Tag], finder: Finder) -> Bool {
+  every test: TestId {
+    tests.has(test) == any tag in tags {
+      tag.id == id and tag.version() is some(version) and stands_for(version, test, finder)
     }
   }
 }
 
-spec fn stands_for(version: Version, name: Text, finder: Finder) -> Bool {
+spec fn stands_for(version: Version, test: TestId, finder: Finder) -> Bool {
   opaque
-  snapshots.test_names(version, finder) returns _
-    and snapshots.test_names(version, finder).has(name)
+  finder.suite.tests_of(finder.code, version) returns _
+    and finder.suite.tests_of(finder.code, version).has(test)
 }
 
 // A requirement that has evidence of a test can't get by without a result.
@@ -69,7 +69,11 @@ pub proof fn evidence_has_a_test_to_run(project: Project, id: Text) {
 
   prove every version: Version {
     if snapshots.is_test(version, project.finder) {
-      stands_for(version, snapshots.test_names(version, project.finder)[0], project.finder)
+      stands_for(
+        version,
+        project.finder.suite.tests_of(project.finder.code, version)[0],
+        project.finder,
+      )
     }
   }
 }
@@ -126,8 +130,8 @@ pub fn Project.new(
   copies = snapshots_of(catalog, tags, finder)
   unreadable = outlines.filter_map((file, outline) => Problem.unreadable(file, try outline.error))
   tests = tests_of(catalog, tags, finder)
-  tagged = Set.of(tests.values().flat_map(names => names))
-  outcomes = junit.outcomes(cases, finder).filter((test, _) => tagged.has(test))
+  tagged = Set.of(tests.values().flat_map(own => own.map(test => test.key)))
+  outcomes = junit.outcomes(cases, finder).filter((key, _) => tagged.has(key))
   Project {
     catalog,
     snapshots: copies,
@@ -139,48 +143,51 @@ pub fn Project.new(
   }
 }
 
-// Returns each tagged test's outcome. Those that have the same name and the same requirements share
-// all their lines in a report, and so count as one.
+// Returns each tagged test's outcome. Those that share a line count as one, if they share it in all
+// their requirements.
 pub fn Project.counted_outcomes(self) -> List<Outcome> {
-  var ids = Map<Text, List<Text>>(), worst = Map<(Text, List<Text>), Outcome>()
-  for id, keys in @tests {
-    for key in keys { ids.get_or_insert(key, []).push(id) }
+  var ids = Map<TestId, List<Text>>(), counted = List<Outcome>()
+  for id, tests in @tests {
+    for test in tests {
+      if @outcomes.has(test.key) { ids.get_or_insert(test, []).push(id) }
+    }
   }
 
-  for key, outcome in @outcomes {
-    edit kept = worst.get_or_insert((suite.shown_name(key), ids[key]), outcome)
-    kept = kept.or_worse(outcome)
+  for _, line in test_ids.by_name(ids.keys()) {
+    for _, alike in line.group_by(test => ids[test]) {
+      counted.push(outcomes.worst(alike.map(test => @outcomes[test.key]), Outcome.state))
+    }
   }
 
-  worst.values()
+  counted
 }
 
-fn tests_of(catalog: Catalog, tags: [Tag], finder: Finder) -> Map<Text, List<Text>> {
+fn tests_of(catalog: Catalog, tags: [Tag], finder: Finder) -> Map<Text, List<TestId>> {
   claim every id, _ in catalog {
-    result.get(id) is some(names) and has_tagged_tests(names, id, tags, finder)
+    result.get(id) is some(tests) and has_tagged_tests(tests, id, tags, finder)
   }
 
   tagged = links.tagged_versions(tags)
-  var tests = Map<Text, List<Text>>()
+  var tests = Map<Text, List<TestId>>()
   for id, _ in catalog { tests[id] = sorted_tests(tagged.get(id) else [], finder) }
   tests
 }
 
-fn sorted_tests(versions: [Version], finder: Finder) -> List<Text> {
-  claim every name: Text {
-    result.has(name) == versions.any(version => stands_for(version, name, finder))
+fn sorted_tests(versions: [Version], finder: Finder) -> List<TestId> {
+  claim every test: TestId {
+    result.has(test) == versions.any(version => stands_for(version, test, finder))
   }
 
-  var names = Set<Text>()
+  var tests = Set<TestId>()
   for at, version in versions {
-    invariant every name: Text {
-      names.has(name) == versions[..at].any(done => stands_for(done, name, finder))
+    invariant every test: TestId {
+      tests.has(test) == versions[..at].any(done => stands_for(done, test, finder))
     }
 
-    names.extend(snapshots.test_names(version, finder))
+    tests.extend(finder.suite.tests_of(finder.code, version))
   }
 
-  names.keys().sorted()
+  tests.keys().sorted_by(test => test.key[..])
 }
 
 fn snapshots_of(catalog: Catalog, tags: [Tag], finder: Finder) -> Map<Text, Snapshot> {

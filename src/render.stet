@@ -44,8 +44,8 @@ fn evidence_table(report: Report) -> Text {
 }
 
 fn run_cell(row: Row) -> Text {
-  worst = outcomes.worst(row.tests.values(), test => test.state) else return "-"
-  worst.state.name
+  if row.standings.is_empty() { return "-" }
+  outcomes.worst(row.standings.values(), line => line.state).state.name
 }
 
 fn children_cell(report: Report, row: Row) -> Text {
@@ -79,7 +79,7 @@ fn reasons(row: Row) -> List<Text> {
 
   if row.assessment.code == :missing { found.push("missing: tagged code") }
   if row.assessment.tests == :missing { found.push("missing: a tagged test") }
-  for name, test in row.tests_by_name() {
+  for name, test in row.standings {
     if test.state != :passed { found.push("run {test.state}: {name}") }
   }
 
@@ -95,7 +95,7 @@ pub fn details(report: Report, id: Str) -> Text {
   row = report.rows[id]
   var texts: List<Text> = [safe_line("{id}: {row.requirement.title} ({result_label(report, id)})")]
   texts.push(section("To do", open_work(report, row)))
-  results = row.tests_by_name().map((name, test) => "{name}: {result_text(test)}")
+  results = row.standings.map((name, test) => "{name}: {result_text(test)}")
   texts.push(section("Test results", results))
   if row.last is some(review) {
     texts.push(safe_line("Last approved by {review.reviewer} at {review.time}."))

@@ -9,7 +9,7 @@ import ./reviews { Assessment, Review }
 import ./roll_up
 import ./runs { Runs }
 import ./snapshots { Snapshot }
-import ./suite
+import ./test_ids
 
 pub data Row {
   requirement: Requirement,
@@ -17,23 +17,12 @@ pub data Row {
   last: Review?,
   assessment: Assessment,
   test_names: List<Text>,
-  tests: Map<Text, Standing>,  // By their keys. It's empty until a run is recorded.
-}
-
-// Tests that have one name stand together as the worst of them does.
-pub fn Row.tests_by_name(self) -> Map<Text, Standing> {
-  var worst = Map<Text, Standing>()
-  for key, test in @tests {
-    edit kept = worst.get_or_insert(suite.shown_name(key), test)
-    if test.state.severity > kept.state.severity { kept = test }
-  }
-
-  Map.of(worst.keys().sorted(), name => (name, worst[name]))
+  standings: Map<Text, Standing>,  // By those names. It's empty until a run is recorded.
 }
 
 // Whether the requirement itself needs no more work. Its children still may.
 fn Row.is_settled(self) -> Bool {
-  @assessment.is_settled() and @tests.all((_, test) => test.state == :passed)
+  @assessment.is_settled() and @standings.all((_, line) => line.state == :passed)
 }
 
 pub type Report {
@@ -54,7 +43,7 @@ pub spec fn is_approved(project: Project, saved: Map<Text, Review>, id: Text) ->
 pub spec fn has_passed(project: Project, recorded: Runs?, id: Text) -> Bool {
   if recorded is some(runs) {
     every test in project.tests[id] {
-      runs.result(id, test) is some(last)
+      runs.result(id, test.key) is some(last)
         and last.outcome == :passed
         and last.fingerprint == results.fingerprint(project.snapshots[id])
     }
@@ -68,7 +57,9 @@ pub spec fn is_done(project: Project, saved: Map<Text, Review>, recorded: Runs?,
 pub spec fn is_row_of(row: Row, id: Text, project: Project, saved: Map<Text, Review>) -> Bool {
   identical(row.now, project.snapshots[id])
     and identical(row.last, saved.get(id))
-    and row.test_names == suite.shown_names(project.tests[id])
+    and every name: Text {
+      row.test_names.has(name) == project.tests[id].any(test => test.name() == name)
+    }
 }
 
 // Nothing that a requirement has now was left out of the review that approves it.
@@ -141,7 +132,7 @@ pub fn Report.new(project: Project, saved: Map<Text, Review>, recorded: Runs?) -
   }
 
   var rows = Map<Text, Row>(), unsettled = List<Text>()
-  for id, requirement in project.catalog {
+  for id, _ in project.catalog {
     invariant every done, _ in project.catalog {
       _rest.has(done) or unsettled.has(done) or is_done(project, saved, recorded, done)
     }
@@ -159,11 +150,7 @@ pub fn Report.new(project: Project, saved: Map<Text, Review>, recorded: Runs?) -
       project.catalog.has(open) and not is_done(project, saved, recorded, open)
     }
 
-    now = project.snapshots[id]
-    assessment = reviews.assess(now, saved.get(id))
-    tests = if recorded is some(runs) { runs.standings(project, id) } else { Map<Text, Standing>() }
-    test_names = suite.shown_names(project.tests[id])
-    row = Row { requirement, now, last: saved.get(id), assessment, test_names, tests }
+    row = row_of(project, saved, recorded, id)
     if not row.is_settled() { unsettled.push(id) }
     rows[id] = row
   }
@@ -173,6 +160,28 @@ pub fn Report.new(project: Project, saved: Map<Text, Review>, recorded: Runs?) -
     incomplete: roll_up.incomplete(project.catalog, unsettled),
     problems: project.unreadable + links.problems(project.catalog, project.tags),
     has_runs: recorded is not none,
+  }
+}
+
+fn row_of(project: Project, saved: Map<Text, Review>, recorded: Runs?, id: Text) -> Row {
+  require project.catalog.has(id)
+  claim is_row_of(result, id, project, saved)
+  claim result.is_settled() == is_done(project, saved, recorded, id)
+
+  now = project.snapshots[id]
+  lines = test_ids.by_name(project.tests[id])
+  var standings = Map<Text, Standing>()
+  if recorded is some(runs) {
+    standings = runs.standings(id, lines, results.fingerprint(now))
+  }
+
+  Row {
+    requirement: project.catalog[id],
+    now,
+    last: saved.get(id),
+    assessment: reviews.assess(now, saved.get(id)),
+    test_names: lines.keys(),
+    standings,
   }
 }
 

@@ -24,9 +24,13 @@ pub fn replaces(new: Result, last: read Result?) -> Bool {
 // How a test stands for one requirement.
 pub data Standing { state: State, last: Result? }
 
+// Whether a result is a pass that isn't outdated.
+pub spec fn is_pass(last: read Result?, fingerprint_now: Str) -> Bool {
+  last is some(saved) and saved.outcome == :passed and saved.fingerprint == fingerprint_now
+}
+
 pub fn standing(last: read Result?, fingerprint_now: Str) -> Standing {
-  claim (result.state == :passed)
-    == (last is some(saved) and saved.outcome == :passed and saved.fingerprint == fingerprint_now)
+  claim (result.state == :passed) == is_pass(last, fingerprint_now)
 
   recorded = last else return Standing { state: :missing, last: none }
   state: State = if recorded.fingerprint == fingerprint_now {

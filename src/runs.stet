@@ -5,18 +5,35 @@ import json { Json }
 import ./outcomes { Outcome }
 import ./project { Project }
 import ./results { Result, Standing }
+import ./test_ids { TestId }
 
-// The results are by their requirements' ids, and then by their tests' names.
+// The results are by their requirements' ids, and then by their tests' keys.
 pub type Runs { pub readonly results: Map<Text, Map<Text, Result>> }
 
 Runs is Json { is_saved = true }
 
-pub fn Runs.result(self, id: Str, test: Str) -> read Result? { @results.get(id)?.get(test) }
+pub fn Runs.result(self, id: Str, key: Str) -> read Result? { @results.get(id)?.get(key) }
 
-// Returns how each of a requirement's tests stands, in order.
-pub fn Runs.standings(self, project: Project, id: Str) -> Map<Text, Standing> {
-  fingerprint = results.fingerprint(project.snapshots[id])
-  Map.of(project.tests[id], test => (test, results.standing(@result(id, test), fingerprint)))
+// Returns how each line of a requirement's tests stands, which is as the worst test on it does.
+pub fn Runs.standings(
+  self,
+  id: Str,
+  lines: Map<Text, List<TestId>>,
+  fingerprint: Str,
+) -> Map<Text, Standing> {
+  claim every name: Text { result.has(name) == lines.has(name) }
+  claim every name, tests in lines {
+    (result[name].state == :passed)
+      == tests.all(test => results.is_pass(@result(id, test.key), fingerprint))
+  }
+
+  var standings = Map<Text, Standing>()
+  for name, tests in lines {
+    own = tests.map(test => results.standing(@result(id, test.key), fingerprint))
+    standings[name] = outcomes.worst(own, standing => standing.state)
+  }
+
+  standings
 }
 
 // Returns none if no run was ever recorded.
@@ -44,8 +61,8 @@ fn with_run(saved: [u8]?, project: Project, files: [Text], time: Moment) -> List
   }
 
   claim if succeeds and decode(saved) returns before and decode(result) returns after {
-    every id: Text, test: Text {
-      after.result(id, test) == next_result(before.result(id, test), project, id, test, files, time)
+    every id: Text, key: Text {
+      after.result(id, key) == next_result(before.result(id, key), project, id, key, files, time)
     }
   }
 
@@ -54,21 +71,21 @@ fn with_run(saved: [u8]?, project: Project, files: [Text], time: Moment) -> List
   runs.encode()
 }
 
-// What a requirement's result for a test has to be, once the project's outcomes are recorded.
+// What a requirement's result under a key has to be, once the project's outcomes are recorded.
 spec fn next_result(
   last: Result?,
   project: Project,
   id: Text,
-  test: Text,
+  key: Text,
   files: List<Text>,
   time: Moment,
 ) -> Result? {
   tests = project.tests.get(id) else return last
   now = project.snapshots.get(id) else return last
-  outcome = project.outcomes.get(test) else return last
+  outcome = project.outcomes.get(key) else return last
   fingerprint = results.fingerprint(now)
   is_decided = last is some(kept) and kept.outcome != :skipped and kept.fingerprint == fingerprint
-  if not tests.has(test) or (outcome == :skipped and is_decided) { return last }
+  if not tests.any(test => test.key == key) or (outcome == :skipped and is_decided) { return last }
   Result { outcome, time, files, fingerprint }
 }
 
@@ -90,37 +107,35 @@ fn decode(saved: [u8]?) -> Runs {
 }
 
 fn Runs.record(edit self, project: Project, files: [Text], time: Moment) {
-  claim every id: Text, test: Text {
-    @result(id, test) == next_result((old self).result(id, test), project, id, test, files, time)
+  claim every id: Text, key: Text {
+    @result(id, key) == next_result((old self).result(id, key), project, id, key, files, time)
   }
 
   for id, tests in project.tests {
-    invariant every other: Text, test: Text {
-      last = (old self).result(other, test)
-      @result(other, test)
-        == if _rest.has(other) {
-          last
-        } else {
-          next_result(last, project, other, test, files, time)
-        }
+    invariant every other: Text, key: Text {
+      last = (old self).result(other, key)
+      @result(other, key)
+        == if _rest.has(other) { last } else { next_result(last, project, other, key, files, time) }
     }
 
     fingerprint = results.fingerprint(project.snapshots[id])
     spec before = self
     for at, test in tests {
-      invariant every other: Text, name: Text {
-        last = before.result(other, name)
-        @result(other, name)
-          == if other == id and tests[..at].has(name) {
-            next_result(last, project, id, name, files, time)
+      invariant every other: Text, key: Text {
+        last = before.result(other, key)
+        @result(other, key)
+          == if other == id and tests[..at].any(done => done.key == key) {
+            next_result(last, project, id, key, files, time)
           } else {
             last
           }
       }
 
-      outcome = project.outcomes.get(test) else continue
+      outcome = project.outcomes.get(test.key) else continue
       new = Result { outcome, time, files, fingerprint }
-      if results.replaces(new, @result(id, test)) { @results.get_or_insert(id, Map())[test] = new }
+      if results.replaces(new, @result(id, test.key)) {
+        @results.get_or_insert(id, Map())[test.key] = new
+      }
     }
   }
 }

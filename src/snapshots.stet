@@ -127,11 +127,8 @@ pub spec fn is_code_named(site: Site, name: Text, finder: Finder) -> Bool {
 }
 
 pub fn is_test(version: Version, finder: Finder) -> Bool {
-  finder.test_files.has(version.site.file) and not test_names(version, finder).is_empty()
-}
-
-pub fn test_names(version: Version, finder: Finder) -> List<Text> {
-  finder.suite.tests_of(finder.code, version).map(test => "{test}")
+  finder.test_files.has(version.site.file)
+    and not finder.suite.tests_of(finder.code, version).is_empty()
 }
 
 // What's in `support`, such as a tagged fixture, is reviewed, but isn't evidence by itself.

@@ -2,6 +2,7 @@
 import ./bindings { Bindings, Held }
 import ./codebase { Codebase, Site, Target, Version }
 import ./python { Reference }
+import ./test_ids { TestId }
 import ./testing
 
 pub type Suite {
@@ -72,39 +73,20 @@ fn Suite.contested_at(self, code: Codebase, site: Site) -> List<Version> {
   contested
 }
 
-// Returns what a test's or a class's results are kept under. That's its own name, unless the name
-// is contested. The first of two functions called test_stop is then "test_stop#1".
-fn Suite.key_of(self, code: Codebase, version: Version) -> Site {
-  site = match code.class_of(version) {
-    some(class) => @key_of(code, class).member(testing.last_part(version.site.name, '.'))
-    none => version.site
+fn Suite.id_of(self, code: Codebase, version: Version) -> TestId {
+  id = match code.class_of(version) {
+    some(class) => @id_of(code, class).member(testing.last_part(version.site.name, '.'))
+    none => TestId(version.site)
   }
 
-  if not @contested.has(version) { return site }
-  Site { ..site, name: "{site.name}#{version.number + 1}" }
+  if @contested.has(version) { id.numbered(version.number) } else { id }
 }
 
-// Returns a key's name as it's written in the code.
-pub fn without_numbers(name: Str) -> Text { name.split('.').map(part => part.cut('#').0).join(".") }
-
-// Takes a key with its file, such as "tests/a.py::test_stop#1".
-pub fn shown_name(key: Str) -> Text {
-  (file, some(name)) = key.cut_last(':') else panic("a key has its file")
-  "{file}:{without_numbers(name)}"
-}
-
-// Tests that have one name share a line in a report.
-pub fn shown_names(keys: [Text]) -> List<Text> {
-  claim every name: Text { result.has(name) == keys.any(key => shown_name(key) == name) }
-
-  Set.of(keys.map(key => shown_name(key))).keys().sorted()
-}
-
-// Returns the key of a test itself, or of each test that a class has or inherits.
-pub fn Suite.tests_of(self, code: Codebase, version: Version) -> List<Site> {
+// Returns a test itself, or each test that a class has or inherits.
+pub fn Suite.tests_of(self, code: Codebase, version: Version) -> List<TestId> {
   site = version.site
   if not @files.has(site.file) { return [] }
-  if testing.is_test_function(code.at(site)) { return [@key_of(code, version)] }
+  if testing.is_test_function(code.at(site)) { return [@id_of(code, version)] }
   written = Set.of(
     testing.tests_in(code.at(site), code.files[site.file])
       .flat_map(name => code.versions(Site { ..site, name }))
@@ -112,15 +94,15 @@ pub fn Suite.tests_of(self, code: Codebase, version: Version) -> List<Site> {
   )
 
   // Any other test is named as the class's member.
-  var keys = Set.of(written.map(test => @key_of(code, test)))
+  var ids = Set.of(written.map(test => @id_of(code, test)))
   for (route, test) in @routes_in(code, version) {
     path = route.join(".")
     if not written.has(test) or test.site != site.member(path) {
-      keys.add(@key_of(code, version).member(path))
+      ids.add(@id_of(code, version).member(path))
     }
   }
 
-  keys.keys()
+  ids.keys()
 }
 
 fn is_within(code: Codebase, inner: Version, outer: Version) -> Bool {
@@ -169,8 +151,8 @@ fn is_test_case(base: Reference) -> Bool {
   base.origin is :top_level(name) and name.ends_with("TestCase")
 }
 
-// The keys of the tests that a case may have run, and of those that it surely did.
-pub data Credit { possible: Set<Site> = Set(), certain: Set<Site> = Set() }
+// The tests that a case may have run, and those that it surely did.
+pub data Credit { possible: Set<TestId> = Set(), certain: Set<TestId> = Set() }
 
 // Takes the attributes of a JUnit `testcase`.
 pub fn Suite.credit_for(self, code: Codebase, classname: Str, full_name: Str) -> Credit {
@@ -199,7 +181,7 @@ fn Suite.credit_along(self, code: Codebase, held: Held, route: [Text]) -> Credit
   var choices = held.versions.filter_map(version => {
     name = route.first() else {
       if not testing.is_test_function(code.at(version.site)) { return none }
-      own = Set.of([@key_of(code, version)])
+      own = Set.of([@id_of(code, version)])
       return some(Credit { possible: own, certain: own })
     }
 
@@ -215,7 +197,7 @@ fn Suite.credit_along(self, code: Codebase, held: Held, route: [Text]) -> Credit
     // It's also the test of the class, and of each ancestor that has the same one.
     for class in lineage.order {
       own = @bindings.in_class(code, class, name).versions
-      test = @key_of(code, class).member(route.join("."))
+      test = @id_of(code, class).member(route.join("."))
       if own.has_any(inner.versions) { credit.possible.add(test) }
       if is_one_test and own.has_all(inner.versions) and lineage.certain.has(class) {
         credit.certain.add(test)

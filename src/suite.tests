@@ -41,7 +41,7 @@ test "a class stands for each test that it has or inherits" {
   file = each("tests/a.py", "test_a.py", "a_test.py")
   finder = finder_with(file, holder.source)
   tests = finder.suite.tests_of(finder.code, class_t(file))
-  expect tests.map(each => each.name).sorted().join(" ") == holder.tests
+  expect tests.map(key_in_file).sorted().join(" ") == holder.tests
   expect finder.test_files.has(file) == (file == "tests/a.py" or not tests.is_empty())
 }
 
@@ -57,12 +57,15 @@ const shared = """
   class TestOther(Mixin): pass
   """
 
-// Lists the names of the tests that a case counts for, with a ? after each that's in doubt.
+fn key_in_file(test: TestId) -> Text { testing.last_part(test.key, ':') }
+
+// Lists the keys of the tests that a case counts for, with a ? after each that's in doubt.
 fn credited(source: Str, classname: Str, name: Str, file: Str = "tests/test_a.py") -> Text {
   finder = Finder(Codebase(samples.outlines([(file, source), ("tests/shared.py", shared)])))
   credit = finder.suite.credit_for(finder.code, classname, name)
   expect credit.possible.has_all(credit.certain)
-  names = credit.possible.map(test => test.name + if credit.certain.has(test) { "" } else { "?" })
+  names =
+    credit.possible.map(test => key_in_file(test) + if credit.certain.has(test) { "" } else { "?" })
   names.sorted().join(" ")
 }
 
