@@ -1,21 +1,24 @@
 // Finds the one function or class that Python would find under a name. A review counts every
-// candidate, but a pass mustn't be credited to a test that was overridden or replaced.
+// candidate, but a pass mustn't be credited to a test that was overridden or replaced. So a run
+// goes by this module and by the `runtime_` functions, and a review by the `candidate_` ones.
 import ./codebase { Codebase, Site, Target, Version }
 import ./python { Binding, Import, Place, Read, Value }
 import ./testing
 
-pub type Bindings { lineages: Map<Version, Lineage> = Map() }
+pub type Bindings { lineages: Map<Version, RuntimeLineage> = Map() }
 
 // A class and its ancestors, in Python's order. One is uncertain if a base may mean either it or
 // another class.
-pub data Lineage { order: List<Version>, certain: Set<Version> }
+pub data RuntimeLineage { order: List<Version>, certain: Set<Version> }
 
 pub fn Bindings.new() -> Bindings { Bindings {} }
 
 // Adds a class, after any that its bases lead to.
 pub fn Bindings.add(edit self, code: Codebase, class: Version) {
   if @lineages.has(class) { return }
-  @lineages[class] = @lineage(class)  // It's alone for now, in case it inherits in a circle.
+
+  // It's alone for now, in case it inherits in a circle.
+  @lineages[class] = @runtime_lineage(class)
   loop {
     var search = Search {}
     lineage = @find_lineage(code, edit search, class)
@@ -28,33 +31,38 @@ pub fn Bindings.add(edit self, code: Codebase, class: Version) {
   }
 }
 
-pub fn Bindings.lineage(self, class: Version) -> Lineage {
-  @lineages.get(class) else Lineage { order: [class], certain: Set.of([class]) }
+pub fn Bindings.runtime_lineage(self, class: Version) -> RuntimeLineage {
+  @lineages.get(class) else RuntimeLineage { order: [class], certain: Set.of([class]) }
 }
 
-fn Bindings.find_lineage(self, code: Codebase, edit search: Search, class: Version) -> Lineage {
+fn Bindings.find_lineage(
+  self,
+  code: Codebase,
+  edit search: Search,
+  class: Version,
+) -> RuntimeLineage {
   var bases = List<Version>(), certain = Set.of([class])
   var reached = List<Version>(), doubtful = Set<Version>()
-  lookup = Lookup { target: Target { site: class.site, attributes: [] } }
+  lookup = RuntimeLookup { target: Target { site: class.site, attributes: [] } }
   for parent in code.body(class).parents {
     var held = Held {}
     for value in parent { held.add(@follow_value(code, edit search, value, lookup)) }
 
-    candidates = held.versions.keys().filter(each => code.body(each).is_class and each != class)
+    choices = held.versions.keys().filter(each => code.body(each).is_class and each != class)
     var sure = Set<Version>()
-    if candidates is [only] and not held.may_be_other { sure = @lineage(only).certain }
-    ancestors = Set.of(candidates.flat_map(base => @lineage(base).order))
+    if choices is [only] and not held.may_be_other { sure = @runtime_lineage(only).certain }
+    ancestors = Set.of(choices.flat_map(base => @runtime_lineage(base).order))
     certain.add_all(sure)
     doubtful.add_all(ancestors.difference(sure))
     reached.append(ancestors.keys())
-    for base in candidates { bases.push_unique(base) }
+    for base in choices { bases.push_unique(base) }
   }
 
   // If two bases may share an ancestor and may not, there's no telling what comes before what.
   if doubtful.any(each => reached.count(other => other == each) > 1) { certain = Set.of([class]) }
 
-  inherited = merged(bases.map(base => @lineage(base).order) + [bases])
-  Lineage { order: [class] + inherited.filter(each => each != class), certain }
+  inherited = merged(bases.map(base => @runtime_lineage(base).order) + [bases])
+  RuntimeLineage { order: [class] + inherited.filter(each => each != class), certain }
 }
 
 // Python's C3 merge. Where Python would refuse the orders, the first of them wins.
@@ -73,7 +81,7 @@ fn merged(take orders: List<List<Version>>) -> List<Version> {
 pub fn Bindings.in_file(self, code: Codebase, file: Str, name: Str) -> Held {
   var search = Search {}
   target = Target { site: Site { file, name }, attributes: [] }
-  @follow(code, edit search, Lookup { target })
+  @follow(code, edit search, RuntimeLookup { target })
 }
 
 // Returns what a class's attribute may hold.
@@ -86,7 +94,7 @@ pub fn Bindings.in_class(self, code: Codebase, class: Version, name: Str) -> Hel
 pub fn Bindings.overrides(self, code: Codebase, heir: Site, class: Site, name: Str) -> Bool {
   var is_heir = false
   for version in code.versions(heir) {
-    for ancestor in @lineage(version).order.filter(each => each.site == class) {
+    for ancestor in @runtime_lineage(version).order.filter(each => each.site == class) {
       original = @in_class(code, ancestor, name).versions
       if @in_class(code, version, name).versions.has_any(original) { return false }
       is_heir = true
@@ -111,16 +119,16 @@ fn Held.add(edit self, other: Held) {
 }
 
 // A name as it is just before a place, and then its attributes as they are at a later one.
-data Lookup { target: Target, place: Place = last_place, now: Place = last_place }
+data RuntimeLookup { target: Target, place: Place = last_place, now: Place = last_place }
 
 data Search {
-  done: Map<Lookup, Held> = Map(),
+  done: Map<RuntimeLookup, Held> = Map(),
   // The later attributes are left out, as circular imports can keep adding to them.
   active: Set<(Site, Place, Text?)> = Set(),
   without_lineage: Set<Version> = Set(),  // The classes on the way that haven't been added yet.
 }
 
-fn Bindings.follow(self, code: Codebase, edit search: Search, lookup: Lookup) -> Held {
+fn Bindings.follow(self, code: Codebase, edit search: Search, lookup: RuntimeLookup) -> Held {
   if search.done.get(lookup) is some(known) { return known }
   step = (lookup.target.site, lookup.place, lookup.target.attributes.first())
   if not search.active.add(step) { return Held {} }
@@ -131,7 +139,12 @@ fn Bindings.follow(self, code: Codebase, edit search: Search, lookup: Lookup) ->
 }
 
 // Goes back through what's bound to a name, apart from what has been replaced.
-fn Bindings.follow_bindings(self, code: Codebase, edit search: Search, lookup: Lookup) -> Held {
+fn Bindings.follow_bindings(
+  self,
+  code: Codebase,
+  edit search: Search,
+  lookup: RuntimeLookup,
+) -> Held {
   site = lookup.target.site
   place = lookup.place
   var bindings = bindings_at(code, site).map(binding => (binding, false)), start = 0
@@ -165,14 +178,14 @@ fn Bindings.follow_value(
   code: Codebase,
   edit search: Search,
   value: Value,
-  lookup: Lookup,
+  lookup: RuntimeLookup,
 ) -> Held {
   Target { site, attributes } = lookup.target
-  next: List<Lookup> = match value {
+  next: List<RuntimeLookup> = match value {
     :defined(number) =>
       return @follow_attributes(code, edit search, Version { site, number }, attributes, lookup.now)
     :imported(source) =>
-      code.next_names(site.file, source, attributes).map(target => Lookup { target })
+      code.runtime_names(site.file, source, attributes).map(target => RuntimeLookup { target })
     :assigned(reads) => reads.map(each => lookup_of(site.file, each, attributes, lookup.now))
     :listed(reads) if attributes.first() == "*" =>
       reads.map(each => lookup_of(site.file, each, attributes[1..], lookup.now))
@@ -194,9 +207,9 @@ fn Bindings.follow_value(
   held
 }
 
-fn lookup_of(file: Str, start: Read, attributes: [Text], now: Place) -> Lookup {
+fn lookup_of(file: Str, start: Read, attributes: [Text], now: Place) -> RuntimeLookup {
   site = Site { file, name: start.name }
-  Lookup {
+  RuntimeLookup {
     target: Target { site, attributes: start.attributes + attributes },
     place: start.place,
     now: if attributes.is_empty() { start.place } else { now },
@@ -225,7 +238,7 @@ fn Bindings.follow_attributes(
   }
 
   name = attributes.first() else return Held { versions: Set.of([version]) }
-  lineage = @lineage(version)
+  lineage = @runtime_lineage(version)
   var held = Held {}
   for holder in lineage.order.filter(each => code.has(each.site.member(name))) {
     target = Target { site: holder.site.member(name), attributes: copy attributes[1..] }
@@ -233,7 +246,7 @@ fn Bindings.follow_attributes(
     // Any other file has finished running. What follows a class's next version belongs to that one.
     here = if holder.site.file == version.site.file { now } else { last_place }
     end = code.at(holder.site).bodies.get(holder.number + 1)?.start else last_place
-    own = @follow(code, edit search, Lookup { target, place: min(here, end), now: here })
+    own = @follow(code, edit search, RuntimeLookup { target, place: min(here, end), now: here })
     held.add(own)
     if own.is_bound and lineage.certain.has(holder) { break }
   }
@@ -250,11 +263,11 @@ fn Bindings.follow_star(
 ) -> Held {
   Target { site, attributes } = target
   var held = Held {}
-  for name in code.next_names(site.file, source, [site.name] + attributes) {
+  for name in code.runtime_names(site.file, source, [site.name] + attributes) {
     // Any other name is inside a package's module.
     is_brought = if name.site.name == site.name { is_exported(code, name.site) } else { some(true) }
     if is_brought == false { continue }
-    found = @follow(code, edit search, Lookup { target: name })
+    found = @follow(code, edit search, RuntimeLookup { target: name })
     held.add(found)
     if found.is_bound and is_brought == true { held.is_bound = true }
   }

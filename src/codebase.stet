@@ -1,4 +1,6 @@
-// All of a project's definitions, and which of them a name leads to through the imports.
+// All of a project's definitions, and which of them a name leads to through the imports. A review
+// counts every candidate, which the `candidate` functions find. A run counts only what Python would
+// find, which the `runtime` ones follow.
 import graph
 import ./python { Body, Definition, Import, Outline, Place, Reference }
 
@@ -144,17 +146,17 @@ pub fn Codebase.logic(self, site: Site) -> Frozen<Text> {
 pub data Target { site: Site, attributes: List<Text> }
 
 // Attributes that are still to be looked up, starting in a module.
-data Lookup { module: Text, attributes: List<Text> }
+data ModuleLookup { module: Text, attributes: List<Text> }
 
 // Finds what a reference that begins with a name in `file` may mean, including each import on the
 // way. A module that's used as a value stands for all that's in it.
-pub fn Codebase.resolve(self, file: Str, reference: Reference) -> List<Target> {
+pub fn Codebase.candidate_targets(self, file: Str, reference: Reference) -> List<Target> {
   @reached_from(@first_lookups(file, reference))
 }
 
 // Finds each name of a module that a reference may pass through, even one that isn't defined there.
 // Here a module that's used as a value stands for nothing.
-pub fn Codebase.names_along(self, file: Str, reference: Reference) -> List<Target> {
+pub fn Codebase.candidate_names(self, file: Str, reference: Reference) -> List<Target> {
   var targets = List<Target>()
   for lookup in graph.reachable(@first_lookups(file, reference), each => {
     if each.attributes.is_empty() { [] } else { @next_lookups(each) }
@@ -169,8 +171,8 @@ pub fn Codebase.names_along(self, file: Str, reference: Reference) -> List<Targe
 }
 
 // Finds each name of a module that an import and these attributes may reach first. Unlike
-// `names_along`, it follows no further import, and prefers the module that Python would find.
-pub fn Codebase.next_names(self, file: Str, source: Import, attributes: [Text]) -> List<Target> {
+// `candidate_names`, it follows no further import, and prefers the module that Python would find.
+pub fn Codebase.runtime_names(self, file: Str, source: Import, attributes: [Text]) -> List<Target> {
   var lookups = @follow(file, source, attributes), names = List<Target>()
   if @nearest_module(file, source) is some(nearest) {
     lookups.retain(lookup => lookup.module == nearest)
@@ -205,10 +207,10 @@ fn Codebase.nearest_module(self, file: Str, source: Import) -> Text? {
   none
 }
 
-fn Codebase.first_lookups(self, file: Str, reference: Reference) -> List<Lookup> {
+fn Codebase.first_lookups(self, file: Str, reference: Reference) -> List<ModuleLookup> {
   match reference.origin {
     :top_level(name) => [
-      Lookup { module: module_of(file), attributes: [name] + reference.attributes },
+      ModuleLookup { module: module_of(file), attributes: [name] + reference.attributes },
     ]
     :imported(source) => @follow(file, source, reference.attributes)
     :parameter(_) | :own_class | :class_body | :base_class | :unknown => []
@@ -216,7 +218,7 @@ fn Codebase.first_lookups(self, file: Str, reference: Reference) -> List<Lookup>
 }
 
 // Finds what a target's imports lead to.
-pub fn Codebase.imported_by(self, target: Target) -> List<Target> {
+pub fn Codebase.candidates_imported_by(self, target: Target) -> List<Target> {
   @reached_from(@follow_imports(target))
 }
 
@@ -224,20 +226,21 @@ pub fn Codebase.imported_by(self, target: Target) -> List<Target> {
 pub fn Codebase.precedence_of(self, site: Site) -> Site? {
   precedence = Site { file: site.file, name: "{site.name} or *" }
   if not @has(precedence) { return none }
-  own = [site] + @imported_by(Target { site, attributes: [] }).map(target => target.site)
-  rivals = @imported_by(Target { site: Site { ..site, name: "*" }, attributes: [site.name] })
+  own = [site] + @candidates_imported_by(Target { site, attributes: [] }).map(target => target.site)
+  rivals =
+    @candidates_imported_by(Target { site: Site { ..site, name: "*" }, attributes: [site.name] })
   is_contested = rivals.any(rival => @at(rival.site).kind != :imported and not own.has(rival.site))
   if is_contested { precedence } else { none }
 }
 
-fn Codebase.reached_from(self, starts: [Lookup]) -> List<Target> {
+fn Codebase.reached_from(self, starts: [ModuleLookup]) -> List<Target> {
   graph
     .reachable(starts, lookup => @next_lookups(lookup))
     .keys()
     .flat_map(lookup => @targets(lookup))
 }
 
-fn Codebase.targets(self, lookup: Lookup) -> List<Target> {
+fn Codebase.targets(self, lookup: ModuleLookup) -> List<Target> {
   var targets = List<Target>()
   for file in files_of(lookup.module) {
     definitions = @files.get(file) else continue
@@ -262,24 +265,24 @@ fn Codebase.targets(self, lookup: Lookup) -> List<Target> {
   targets
 }
 
-fn Codebase.next_lookups(self, lookup: Lookup) -> List<Lookup> {
+fn Codebase.next_lookups(self, lookup: ModuleLookup) -> List<ModuleLookup> {
   var next = @targets(lookup).flat_map(target => @follow_imports(target))
   if lookup.attributes.first() is some(name) {
     submodule = inside(lookup.module, name)
-    next.push(Lookup { module: submodule, attributes: lookup.attributes[1..] })
+    next.push(ModuleLookup { module: submodule, attributes: lookup.attributes[1..] })
   }
 
   next
 }
 
-fn Codebase.follow_imports(self, target: Target) -> List<Lookup> {
+fn Codebase.follow_imports(self, target: Target) -> List<ModuleLookup> {
   @at(target.site).imports.flat_map(source => @follow(target.site.file, source, target.attributes))
 }
 
-fn Codebase.follow(self, file: Str, source: Import, attributes: [Text]) -> List<Lookup> {
+fn Codebase.follow(self, file: Str, source: Import, attributes: [Text]) -> List<ModuleLookup> {
   name: List<Text> = if source.name is some(imported) { [imported] } else { [] }
   wanted = name + attributes
-  lookups = @modules_named(file, source).map(module => Lookup { module, attributes: wanted })
+  lookups = @modules_named(file, source).map(module => ModuleLookup { module, attributes: wanted })
   may_begin_above = source.level == 0 and (lookups.is_empty() or @files.has("__init__.py"))
   if may_begin_above { lookups + @from_above(source.path, wanted) } else { lookups }
 }
@@ -294,16 +297,16 @@ fn Codebase.modules_named(self, file: Str, source: Import) -> List<Text> {
 // The project's folder may itself be a package, anywhere along a name such as `acme.pump.dose.MAX`.
 // Unless it has an __init__.py, both a module and a name in it have to match, so that a library's
 // `unittest.main` isn't taken for main.py.
-fn Codebase.from_above(self, path: [Text], attributes: [Text]) -> List<Lookup> {
-  var lookups = List<Lookup>()
+fn Codebase.from_above(self, path: [Text], attributes: [Text]) -> List<ModuleLookup> {
+  var lookups = List<ModuleLookup>()
   for start in 1..=path.size {
     if @files.has("__init__.py") or path.size - start + attributes.size >= 2 {
-      lookups.push(Lookup { module: path[start..].join("/"), attributes })
+      lookups.push(ModuleLookup { module: path[start..].join("/"), attributes })
     }
   }
 
   for start in 1..attributes.size - 1 {
-    lookups.push(Lookup { module: "", attributes: attributes[start..] })
+    lookups.push(ModuleLookup { module: "", attributes: attributes[start..] })
   }
 
   lookups

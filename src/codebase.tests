@@ -16,7 +16,8 @@ fn functions_used(source: Str, folder: Str = "src/pump/") -> List<Text> {
 
   codebase = Codebase(outlines)
   user = Site { file: "{folder}user.py", name: "f" }
-  targets = codebase.at(user).references.flat_map(each => codebase.resolve(user.file, each))
+  targets =
+    codebase.at(user).references.flat_map(each => codebase.candidate_targets(user.file, each))
   targets.filter(each => codebase.at(each.site).kind == :function).map(each => "{each.site}")
 }
 
@@ -66,7 +67,7 @@ test "an import leads to its module, wherever above it the project begins" (
     codebase = Codebase(samples.outlines(files))
     references = codebase.at(Site { file: user, name: "f" }).references
     expect references
-      .flat_map(each => codebase.resolve(user, each))
+      .flat_map(each => codebase.candidate_targets(user, each))
       .any(target => target.site == Site { file: dose, name: "limit" })
   }
 }
@@ -88,5 +89,5 @@ test "an import from outside the project leads nowhere" {
 test "a library's function isn't taken for the project's module of that name" {
   codebase = Codebase(samples.outlines([("a.py", "import unittest"), ("main.py", "x = 1")]))
   reference = Reference { origin: :top_level("unittest"), attributes: ["main"] }
-  expect codebase.resolve("a.py", reference).map(target => target.site.file) == ["a.py"]
+  expect codebase.candidate_targets("a.py", reference).map(target => target.site.file) == ["a.py"]
 }

@@ -42,7 +42,8 @@ pub fn Fixtures.files_with(self, code: Codebase, test: Site) -> List<Text> {
   for name in graph.reachable([test.name], known => @imported_as.get(known) else []) {
     for site in (@importers.get(name) else []) + (@importers.get("*") else []) {
       attributes: List<Text> = if site.name == "*" { [name] } else { [] }
-      if code.imported_by(Target { site, attributes }).any(target => target.site == test) {
+      if code.candidates_imported_by(Target { site, attributes })
+          .any(target => target.site == test) {
         files.push_unique(site.file)
       }
     }
@@ -90,8 +91,8 @@ fn Fixtures.in_modules(
   name: Str,
   is_wanted: fn(Pytest) -> Bool,
 ) -> List<Site> {
-  in_files = files_for(file).map(each => code.resolve(each, called(:top_level(name))))
-  in_plugins = @plugins.map(path => code.resolve(file, called(imported(path, name))))
+  in_files = files_for(file).map(each => code.candidate_targets(each, called(:top_level(name))))
+  in_plugins = @plugins.map(path => code.candidate_targets(file, called(imported(path, name))))
   (in_files + in_plugins)
     .filter(targets => targets.any(target => is_wanted(code.at(target.site).pytest)))
     .flat_map(targets => targets.map(target => target.site))

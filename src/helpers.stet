@@ -2,7 +2,7 @@
 import graph
 import ./codebase { Codebase, Site, Target }
 import ./fixtures { Fixtures }
-import ./overrides { Overrides }
+import ./patches { Patches }
 import ./python { Reference }
 import ./suite { Suite }
 import ./testing
@@ -26,7 +26,7 @@ pub type Finder {
   pub readonly test_files: Set<Text>,
   pub readonly suite: Suite,
   fixtures: Fixtures,
-  overrides: Overrides = Overrides(),
+  patches: Patches = Patches(),
   members_by_name: Map<Text, List<Site>> = Map(),
   special_names: Set<Text> = Set(),              // Those of them such as __getitem__.
   inner_methods: Map<Site, List<Site>> = Map(),  // Those of the classes inside each class.
@@ -63,7 +63,7 @@ pub fn Finder.new(take code: Codebase) -> Finder {
       }
 
       if definition.kind == :class {
-        lineage = lineage_of(finder.code, site)
+        lineage = candidate_lineage(finder.code, site)
         if lineage.any(each => is_made_by_function(finder.code, each)) {
           finder.with_unknown_bases.add(site)
         }
@@ -79,11 +79,11 @@ pub fn Finder.new(take code: Codebase) -> Finder {
 
   for site in finder.sites {
     if not finder.test_files.has(site.file) {
-      finder.overrides.add(finder.code, finder.ancestors, site)
+      finder.patches.add(finder.code, finder.ancestors, site)
     }
   }
 
-  for member, adding in finder.overrides.added_to_classes {
+  for member, adding in finder.patches.added_to_classes {
     if member.name.cut_last('.').1 is some(name) {
       finder.members_by_name.get_or_insert(name, []).extend(adding)
     }
@@ -117,11 +117,11 @@ fn Finder.bring_alike(self, one: Site, other: Site) -> Bool {
     and one.file == other.file
     and one.owner() == other.owner()
     and @code.at(one).references == @code.at(other).references
-    and @overrides.find(@code, one) == @overrides.find(@code, other)
+    and @patches.find(@code, one) == @patches.find(@code, other)
 }
 
 // Returns a class, its ancestors, and whatever else their bases are named through or made by.
-fn lineage_of(code: Codebase, class: Site) -> List<Site> {
+fn candidate_lineage(code: Codebase, class: Site) -> List<Site> {
   reached = graph.reachable([Target { site: class, attributes: [] }], target => {
     bases = bases_of(code, target.site)
     name = target.attributes.first() else return bases
@@ -138,7 +138,7 @@ fn lineage_of(code: Codebase, class: Site) -> List<Site> {
 }
 
 fn is_made_by_function(code: Codebase, site: Site) -> Bool {
-  code.at(site).makers.flat_map(maker => code.resolve(site.file, maker)).any(target => {
+  code.at(site).makers.flat_map(maker => code.candidate_targets(site.file, maker)).any(target => {
     match code.at(target.site).kind {
       :function => true
       :class | :variable => not target.attributes.is_empty()  // It's a method.
@@ -152,7 +152,7 @@ fn bases_of(code: Codebase, site: Site) -> List<Target> {
 
   // A base may be named through a variable.
   references = if definition.kind == :variable { definition.references } else { definition.bases }
-  var bases = references.flat_map(base => code.resolve(site.file, base))
+  var bases = references.flat_map(base => code.candidate_targets(site.file, base))
   outer = site.owner() else return bases
   for base in references {
     if base.origin is :top_level(name) and code.has(outer.member(name)) {
@@ -171,7 +171,7 @@ pub fn Finder.helpers_of(self, user: Site) -> Set<Site> {
   claim every site in @hooks_for(user) { result.has(site) }
   claim every site in @fixtures_for(user) { result.has(site) }
 
-  named = @named_by(user) + @overrides.find(@code, user)
+  named = @named_by(user) + @patches.find(@code, user)
   @with_all_they_bring([user] + named + @implied_for(user) + @hooks_for(user) + @fixtures_for(user))
 }
 
@@ -209,14 +209,14 @@ pub fn Finder.helpers_of_all(self, users: [Site]) -> Set<Site> {
 
 // A variable only names a value, so what a direct helper's value is made from counts as direct too.
 fn Finder.ingredients_of(self, site: Site) -> List<Site> {
-  if @is_variable(site) { return @named_by(site) + @overrides.find(@code, site) }
+  if @is_variable(site) { return @named_by(site) + @patches.find(@code, site) }
   if @code.at(site).kind == :imported { @constants_of(site) } else { [] }
 }
 
-// Anything that's covered brings its constants, its overrides, and its place among the `import *`s
+// Anything that's covered brings its constants, its patches, and its place among the `import *`s
 // that may replace it.
 fn Finder.brought_by(self, site: Site) -> List<Site> {
-  var sites = @constants_of(site) + @overrides.find(@code, site)
+  var sites = @constants_of(site) + @patches.find(@code, site)
   if @is_variable(site) {
     sites.append(@named_by(site).flat_map(each => @orders_in(each)))
   }
@@ -331,7 +331,7 @@ fn Finder.named_by(self, user: Site) -> List<Site> {
 fn Finder.constants_of(self, helper: Site) -> List<Site> {
   named = @code.at(helper).references.flat_map(reference => match reference.origin {
     :top_level(_) | :imported(_) => {
-      targets = @code.resolve(helper.file, reference)
+      targets = @code.candidate_targets(helper.file, reference)
       imports = targets.filter(target => @imports_constant(helper, target))
       orders = targets.flat_map(target => @base_orders(target.site, target.attributes))
       imports.map(target => target.site) + @constants_at(helper, targets) + orders
@@ -370,7 +370,7 @@ fn Finder.has_plain_base(self, class: Site) -> Bool {
 }
 
 fn Finder.imports_constant(self, helper: Site, target: Target) -> Bool {
-  not @constants_at(helper, @code.imported_by(target)).is_empty()
+  not @constants_at(helper, @code.candidates_imported_by(target)).is_empty()
 }
 
 fn Finder.constants_at(self, helper: Site, targets: [Target]) -> List<Site> {
@@ -385,7 +385,7 @@ fn Finder.meanings(self, user: Site, reference: Reference) -> List<Site> {
   attributes = reference.attributes
   match reference.origin {
     :top_level(_) | :imported(_) => {
-      @code.resolve(user.file, reference).flat_map(target => @expand(user, target))
+      @code.candidate_targets(user.file, reference).flat_map(target => @expand(user, target))
     }
     :own_class | :class_body | :base_class => {
       // A class that's inside a function has no definition of its own.
@@ -431,7 +431,7 @@ fn Finder.expand(self, user: Site, target: Target) -> List<Site> {
 fn Finder.members(self, user: Site, classes: [Site], attributes: [Text]) -> List<Site> {
   name = attributes.first() else return []
   members = classes.map(class => class.member(name))
-  added = members.flat_map(site => @overrides.added_to_classes.get(site) else [])
+  added = members.flat_map(site => @patches.added_to_classes.get(site) else [])
   members.filter(site => @code.has(site)) + added + @any_members(user, attributes[1..])
 }
 
@@ -468,7 +468,7 @@ fn Finder.namesakes(self, user: Site, name: Str) -> List<Site> {
 
 fn Finder.top_level(self, file: Str, name: Str) -> List<Site> {
   reference = Reference { origin: :top_level(name), attributes: [] }
-  @code.resolve(file, reference).map(target => target.site)
+  @code.candidate_targets(file, reference).map(target => target.site)
 }
 
 // Returns the fixtures that `user` asks for by name, in a parameter or a mark.

@@ -34,7 +34,7 @@ pub fn Suite.new(code: Codebase) -> Suite {
 
   for class in classes {
     suite.bindings.add(code, class)
-    suite.with_heirs.extend(suite.bindings.lineage(class).order[1..])
+    suite.with_heirs.extend(suite.bindings.runtime_lineage(class).order[1..])
   }
 
   // A file's only test may be one that it inherits.
@@ -118,7 +118,10 @@ fn Suite.routes_in(
   outer: [Version] = [],
 ) -> List<(Route, Version)> {
   var names = Set<Text>(), routes = List<(Route, Version)>()
-  for holder in @bindings.lineage(class).order { names.extend(@members.get(holder.site) else []) }
+  for holder in @bindings.runtime_lineage(class).order {
+    names.extend(@members.get(holder.site) else [])
+  }
+
   for name in names {
     for held in @bindings.in_class(code, class, name).versions {
       if code.body(held).is_class {
@@ -143,7 +146,8 @@ fn Suite.routes_in(
 // Whether pytest takes a class of this name for tests, unless it's told otherwise.
 fn Suite.is_collected(self, code: Codebase, name: Str, class: Version) -> Bool {
   name.starts_with("Test")
-    or @bindings.lineage(class).order.any(each => code.at(each.site).bases.any(is_test_case))
+    or @bindings.runtime_lineage(class).order
+      .any(each => code.at(each.site).bases.any(is_test_case))
 }
 
 fn is_test_case(base: Reference) -> Bool {
@@ -190,7 +194,7 @@ fn Suite.credit_along(self, code: Codebase, held: Held, route: [Text]) -> Credit
 
     // A class may stand for both of the tests that an `if` chooses between. But where it's a base
     // that's in doubt, the class has only one test, whichever that is.
-    lineage = @bindings.lineage(version)
+    lineage = @bindings.runtime_lineage(version)
     is_base_in_doubt = lineage.certain.size < lineage.order.size
     is_one_test = not credit.certain.is_empty() or (is_base_in_doubt and not inner.may_be_other)
 
@@ -224,7 +228,7 @@ fn any_one_of(choices: [Credit]) -> Credit? {
 fn Suite.credit_for_file(self, code: Codebase, file: Str) -> Credit {
   var names = Set.of(code.files[file].keys().filter(name => not name.has('.')))
   if names.has("*") {
-    brought = code.imported_by(Target { site: Site { file, name: "*" }, attributes: [] })
+    brought = code.candidates_imported_by(Target { site: Site { file, name: "*" }, attributes: [] })
     names.extend(brought.map(target => target.site.name))
   }
 

@@ -1,36 +1,34 @@
 // Finds the assignments that reach a constant through an import, such as `limits.MAX = 50`. Each is
-// in the copy of the imported name, such as ward.py::limits, which is called an override.
+// in the copy of the imported name, such as ward.py::limits, which is called a patch.
 import graph
 import ./codebase { Codebase, Site, Target }
 
-pub type Overrides {
+pub type Patches {
   by_site: Map<Site, List<Site>> = Map(),  // A class also has those of all that's inside it.
-  // An override may give a module or a class a constant that it doesn't define.
+  // A patch may give a module or a class a constant that it doesn't define.
   added_to_modules: Set<Site> = Set(),
   pub readonly added_to_classes: Map<Site, List<Site>> = Map(),
 }
 
 type Ancestors = Map<Site, List<Site>>
 
-pub fn Overrides.new() -> Overrides { Overrides {} }
+pub fn Patches.new() -> Patches { Patches {} }
 
 // Lists a definition under each constant that it assigns to.
-pub fn Overrides.add(edit self, code: Codebase, ancestors: Ancestors, override: Site) {
-  for assigned in code.at(override).assigned {
-    names = code.names_along(override.file, assigned)
+pub fn Patches.add(edit self, code: Codebase, ancestors: Ancestors, patch: Site) {
+  for assigned in code.at(patch).assigned {
+    names = code.candidate_names(patch.file, assigned)
     for target in graph.reachable(names, each => next_members(code, ancestors, each)) {
       site = target.site
       if code.has(site) {
         if not code.at(site).is_constant { continue }
       } else if site.owner() is not none {
-        @added_to_classes.get_or_insert(site, []).push_unique(override)
+        @added_to_classes.get_or_insert(site, []).push_unique(patch)
       } else if assigned.attributes.last() == site.name {
         @added_to_modules.add(site)
       }
 
-      for holder in site.owners() + [site] {
-        @by_site.get_or_insert(holder, []).push_unique(override)
-      }
+      for holder in site.owners() + [site] { @by_site.get_or_insert(holder, []).push_unique(patch) }
     }
   }
 }
@@ -44,12 +42,12 @@ fn next_members(code: Codebase, ancestors: Ancestors, target: Target) -> List<Ta
   members.map(site => Target { site, attributes: target.attributes[1..] })
 }
 
-// Returns the overrides of a definition, and those that add to a module a constant that it names.
-pub fn Overrides.find(self, code: Codebase, site: Site) -> List<Site> {
+// Returns the patches of a definition, and those that add to a module a constant that it names.
+pub fn Patches.find(self, code: Codebase, site: Site) -> List<Site> {
   var found: List<Site> = @by_site.get(site) else []
   if @added_to_modules.is_empty() { return found }  // Following every import again takes time.
   for reference in code.at(site).references {
-    for target in code.names_along(site.file, reference) {
+    for target in code.candidate_names(site.file, reference) {
       if @added_to_modules.has(target.site) { found.extend(@by_site[target.site]) }
     }
   }
