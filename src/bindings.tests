@@ -1,15 +1,12 @@
-import ./helpers { Finder }
 import ./samples
 
 // Lists what a name in the first file may hold, or an attribute of the class that it holds.
 fn held(path: Str, files: [(Str, Str)]) -> Text {
-  finder = Finder(Codebase(samples.outlines(files)))
+  (code, suite) = samples.code_and_suite(files)
   (name, member) = path.cut('.')
-  var found = finder.suite.bindings.in_file(finder.code, files[0].0, name).versions.keys()
+  var found = suite.bindings.in_file(code, files[0].0, name).versions.keys()
   if member is some(attribute) {
-    found = found.flat_map(
-      class => finder.suite.bindings.in_class(finder.code, class, attribute).versions.keys()
-    )
+    found = found.flat_map(class => suite.bindings.in_class(code, class, attribute).versions.keys())
   }
 
   found.map(version => "{version.site}").sorted().join(" ")

@@ -23,7 +23,6 @@ const implicit_members: List<Text> =
 
 pub type Finder {
   pub readonly code: Codebase,
-  pub readonly test_files: Set<Text>,
   pub readonly suite: Suite,
   fixtures: Fixtures,
   patches: Patches = Patches(),
@@ -42,16 +41,10 @@ pub type Finder {
 }
   claim every site, number in @numbers { @sites.get(number) == site }
 
-pub fn Finder.new(take code: Codebase) -> Finder {
-  claim identical(result.code, old code)
+pub fn Finder.new(take code: Codebase, take suite: Suite) -> Finder {
+  claim identical(result.code, old code) and identical(result.suite, old suite)
 
-  suite = Suite(code)
-  var finder = Finder {
-    fixtures: Fixtures(code, suite.files),
-    test_files: suite.files,
-    suite,
-    code,
-  }
+  var finder = Finder { fixtures: Fixtures(code, suite.files), suite, code }
 
   for file, definitions in finder.code.files {
     for name, definition in definitions {
@@ -78,7 +71,7 @@ pub fn Finder.new(take code: Codebase) -> Finder {
   }
 
   for site in finder.sites {
-    if not finder.test_files.has(site.file) {
+    if not finder.suite.files.has(site.file) {
       finder.patches.add(finder.code, finder.ancestors, site)
     }
   }
@@ -257,7 +250,7 @@ fn Finder.implied_for(self, user: Site) -> List<Site> {
   }
 
   // A test also has the marks of each class around it.
-  if @test_files.has(user.file) {
+  if @suite.files.has(user.file) {
     for class in user.owners().flat_map(owner => @ancestors[owner]) {
       sites.extend([class.member("<class>"), class.member("pytestmark")])
     }
@@ -282,7 +275,7 @@ fn Finder.special_methods_for(self, method: Site, class: Site) -> List<Site> {
 
 // Returns the setup and the teardown of a test, or of a class that has or inherits one.
 fn Finder.hooks_for(self, user: Site) -> List<Site> {
-  if not @test_files.has(user.file) { return [] }
+  if not @suite.files.has(user.file) { return [] }
   lineage: List<Site> = @ancestors.get(user) else [user]
   if not lineage.any(site => testing.is_test(@code.at(site), @code.files[site.file])) { return [] }
 
@@ -454,13 +447,13 @@ fn Finder.any_members(self, user: Site, attributes: [Text]) -> List<Site> {
 
 // Product code doesn't depend on the tests' fakes.
 fn Finder.can_see(self, user: Site, other: Site) -> Bool {
-  @test_files.has(user.file) or not @test_files.has(other.file)
+  @suite.files.has(user.file) or not @suite.files.has(other.file)
 }
 
 // Whatever has the name of a test's parameter, in its class, its file or a conftest.py above it,
 // counts as a fixture however it's declared.
 fn Finder.namesakes(self, user: Site, name: Str) -> List<Site> {
-  if not @test_files.has(user.file) { return [] }
+  if not @suite.files.has(user.file) { return [] }
   in_files = fixtures.files_for(user.file).flat_map(file => @top_level(file, name))
   class = @class_around(user) else return in_files
   in_files + @members(user, @ancestors[class], [name])
@@ -473,7 +466,7 @@ fn Finder.top_level(self, file: Str, name: Str) -> List<Site> {
 
 // Returns the fixtures that `user` asks for by name, in a parameter or a mark.
 fn Finder.fixtures_for(self, user: Site) -> List<Site> {
-  if not @test_files.has(user.file) { return [] }
+  if not @suite.files.has(user.file) { return [] }
   classes = @test_classes(user)
   files = @files_running(user)
 

@@ -3,7 +3,7 @@ import ./samples
 // Lists the names of the helpers of a definition in the first file.
 fn helpers(name: Str, files: [(Str, Str)]) -> Text {
   user = Site { file: files[0].0, name }
-  sites = Finder(Codebase(samples.outlines(files))).helpers_of(user).keys()
+  sites = samples.finder(files).helpers_of(user).keys()
   sites.filter(site => site != user).map(site => site.name).sorted().join(" ")
 }
 
@@ -158,16 +158,18 @@ test "helpers match a model, however functions and constants name one another" (
   pairs: List<(Number, Number)>,
   constants: Set<Number>,
 ) {
-  var outlines = Map<Text, python.Outline>()
+  var sources = Map<Text, Text>()
   for number in 0..8 {
     named = pairs.filter(pair => pair.0 == number and pair.1 != number).map(pair => pair.1)
     imports = named.map(other => "from m{other} import d{other}\n").join("")
     start: Text = if constants.has(number) { "d{number} =" } else { "def d{number}(): return" }
     value = named.map(other => "d{other}").join(", ")
-    outlines["m{number}.py"] = python.Python.outline("{imports}{start} [{value}]")
+    sources["m{number}.py"] = "{imports}{start} [{value}]"
   }
 
-  finder = Finder(Codebase(outlines))
+  var files = List<(Str, Str)>()
+  for file, source in sources { files.push((file, source)) }
+  finder = samples.finder(files)
   for tagged in 0..8 {
     // Only the tagged definition, and the chains of constants that it starts, bring functions.
     var covered = Set.of([tagged]), direct = Set.of([tagged])

@@ -1,9 +1,10 @@
 // Reads a run's JUnit XML files, and works out how each test did.
 import error
 import io
-import ./helpers { Finder }
+import ./codebase { Codebase }
 import ./outcomes { Outcome }
 import ./python { Case, Python }
+import ./suite { Suite }
 
 // The files are named by their paths below `root`.
 pub fn read_cases(root: Path, files: [Text]) -> List<Case> {
@@ -21,12 +22,12 @@ pub fn read_cases(root: Path, files: [Text]) -> List<Case> {
   cases
 }
 
-// Returns the outcome of each test that a case counts for, by its key, whether or not it's tagged.
-pub fn outcomes(cases: [Case], finder: Finder) -> Map<Text, Outcome> {
+// Returns the outcome of each test that a case counts for, whether or not it's tagged.
+pub fn outcomes_by_key(cases: [Case], code: Codebase, suite: Suite) -> Map<Text, Outcome> {
   var mentions = List<Mention>()
   for case in cases {
     outcome = outcome_of(case)
-    credit = finder.suite.credit_for(finder.code, case.classname, case.name)
+    credit = suite.credit_for(code, case.classname, case.name)
 
     // Where it's in doubt which test ran, none of them gets a pass, and none escapes a failure.
     for test in if outcome == :passed { credit.certain } else { credit.possible } {

@@ -1,10 +1,9 @@
-import ./codebase { Codebase }
 import ./samples
 
 // Lists the outcomes that a report gives to the tests in a.py.
 fn outcomes_in(xml: [u8], source: Str = "def test_a(): pass") -> Text {
-  finder = Finder(Codebase(samples.outlines([("a.py", source), ("b.py", "def test_b(): pass")])))
-  found = outcomes(Python.test_cases(xml), finder)
+  (code, suite) = samples.code_and_suite([("a.py", source), ("b.py", "def test_b(): pass")])
+  found = outcomes_by_key(Python.test_cases(xml), code, suite)
   found.map((test, outcome) => "{test.cut_last(':').1 else test} {outcome}").sorted().join(", ")
 }
 

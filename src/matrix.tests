@@ -1,12 +1,7 @@
 import csv as reader
 import ./project { Project }
-import ./requirements
 import ./reviews { Review }
 import ./samples
-
-fn project_of(document: Str, files: [(Str, Str)]) -> Project {
-  Project(requirements.parse(document), samples.outlines(files))
-}
 
 // Returns the lines below the heading.
 fn lines_of(project: Project, saved: Map<Text, Review> = Map()) -> List<Text> {
@@ -39,7 +34,7 @@ test "each tagged definition has one line, in order, and helpers have none" {
         class TestInner:
             def test_a(self): pass
     """
-  project = project_of("## R-1: r", [("z.py", code), ("test_a.py", tests), ("a.py", code)])
+  project = samples.project("## R-1: r", [("z.py", code), ("test_a.py", tests), ("a.py", code)])
   expect lines_of(project).map(line => line.trim_prefix("R-1,r,,incomplete,unreviewed,,,")) == [
     "code,a.py::Pump,",
     "code,a.py::Pump.start,",
@@ -54,8 +49,8 @@ test "each tagged definition has one line, in order, and helpers have none" {
 }
 
 test "a review is outdated once its only code has lost its tag" {
-  before = project_of("## R-1: r", [("a.py", "def f(): pass  # @req R-1")])
-  after = project_of("## R-1: r", [("a.py", "def f(): pass")])
+  before = samples.project("## R-1: r", [("a.py", "def f(): pass  # @req R-1")])
+  after = samples.project("## R-1: r", [("a.py", "def f(): pass")])
   expect lines_of(before, approval(before))
     == ["R-1,r,,incomplete,current,Ann,1970-01-01,code,a.py::f,"]
   expect lines_of(after, approval(before)) == ["R-1,r,,incomplete,outdated,Ann,1970-01-01,,,"]
@@ -69,7 +64,7 @@ test "the date is the approval's in UTC" {
     ("9999-12-31T00:00:00Z", "9999-12-31"),
   )
   at = time.parse(written) else panic("that's a time")
-  project = project_of("## R-1: r", [])
+  project = samples.project("## R-1: r", [])
   expect lines_of(project, approval(project, at: at)) == ["R-1,r,,incomplete,current,Ann,{date},,,"]
 }
 
@@ -92,7 +87,7 @@ test "a field is made safe, then marked, and then quoted" {
 }
 
 test "a title has the same control characters replaced as in status" {
-  project = project_of("## R-1: a\tb\u{1b}c\u{200f}d\u{202e}e\u{85}f", [])
+  project = samples.project("## R-1: a\tb\u{1b}c\u{200f}d\u{202e}e\u{85}f", [])
   title = "a\u{fffd}b\u{fffd}cd\u{fffd}e\u{fffd}f"
   expect render.status(Report(project, Map(), none)).contains("incomplete  {title}\n")
   expect lines_of(project) == ["R-1,{title},,incomplete,unreviewed,,,,,"]
@@ -114,7 +109,7 @@ table Piece | written: Str | read_back: Str {
 
 test "no reviewer's or file's name adds a line or a field, or is a formula" (pieces: List<Piece>) {
   name = pieces.map(piece => piece.written).join("")
-  project = project_of("## R-1: r", [("{name}a.py", "def f(): pass  # @req R-1")])
+  project = samples.project("## R-1: r", [("{name}a.py", "def f(): pass  # @req R-1")])
   var shown = pieces.map(piece => piece.read_back).join("")
   if ["=", "+", "-", "@"].any(sign => shown.starts_with(sign)) { shown = "'{shown}" }
   expect reader.rows(csv(Report(project, approval(project, name), none)), ',')[1..] == [

@@ -9,6 +9,7 @@ import ./outcomes { Outcome }
 import ./python { Case, Outline, Python }
 import ./requirements { Catalog, Requirement }
 import ./snapshots { Snapshot }
+import ./suite { Suite }
 import ./test_ids { TestId }
 
 pub type Project {
@@ -26,40 +27,47 @@ pub type Project {
     @snapshots.get(id) is some(now) and is_copy_of(now, id, requirement, @tags, @finder)
   }
   claim every id, _ in @catalog {
-    @snapshots.get(id) is some(now) and has_own_evidence(now, id, @tags, @finder)
+    @snapshots.get(id) is some(now)
+      and has_own_evidence(now, id, @tags, @finder.code, @finder.suite)
   }
   claim every id, _ in @catalog {
-    @snapshots.get(id) is some(now) and has_tagged_code(now, id, @tags, @finder)
+    @snapshots.get(id) is some(now) and has_tagged_code(now, id, @tags, @finder.suite)
   }
   claim every id, _ in @catalog {
-    @tests.get(id) is some(tests) and has_tagged_tests(tests, id, @tags, @finder)
+    @tests.get(id) is some(tests)
+      and has_tagged_tests(tests, id, @tags, @finder.code, @finder.suite)
   }
 
 // Whether a snapshot's tagged code is just the definitions of product code that have an id's tag.
-pub spec fn has_tagged_code(snapshot: Snapshot, id: Text, tags: [Tag], finder: Finder) -> Bool {
+pub spec fn has_tagged_code(snapshot: Snapshot, id: Text, tags: [Tag], suite: Suite) -> Bool {
   opaque
   every name: Text {
     snapshot.code.tagged.has(name) == any tag in tags {
       tag.id == id
         and tag.version() is some(version)
-        and snapshots.is_code_named(version.site, name, finder)
+        and snapshots.is_code_named(version.site, name, suite)
     }
   }
 }
 
 // Whether these are each test that a definition tagged with an id stands for, and nothing else.
-pub spec fn has_tagged_tests(tests: [TestId], id: Text, tags: [Tag], finder: Finder) -> Bool {
+pub spec fn has_tagged_tests(
+  tests: [TestId],
+  id: Text,
+  tags: [Tag],
+  code: Codebase,
+  suite: Suite,
+) -> Bool {
   every test: TestId {
     tests.has(test) == any tag in tags {
-      tag.id == id and tag.version() is some(version) and stands_for(version, test, finder)
+      tag.id == id and tag.version() is some(version) and stands_for(version, test, code, suite)
     }
   }
 }
 
-spec fn stands_for(version: Version, test: TestId, finder: Finder) -> Bool {
+spec fn stands_for(version: Version, test: TestId, code: Codebase, suite: Suite) -> Bool {
   opaque
-  finder.suite.tests_of(finder.code, version) returns _
-    and finder.suite.tests_of(finder.code, version).has(test)
+  suite.tests_of(code, version) returns _ and suite.tests_of(code, version).has(test)
 }
 
 // A requirement that has evidence of a test can't get by without a result.
@@ -67,24 +75,28 @@ pub proof fn evidence_has_a_test_to_run(project: Project, id: Text) {
   require project.catalog.has(id), not project.snapshots[id].tests.tagged.is_empty()
   claim not project.tests[id].is_empty()
 
+  spec code = project.finder.code
+  spec suite = project.finder.suite
   prove every version: Version {
-    if snapshots.is_test(version, project.finder) {
-      stands_for(
-        version,
-        project.finder.suite.tests_of(project.finder.code, version)[0],
-        project.finder,
-      )
+    if suite.is_test(code, version) {
+      stands_for(version, suite.tests_of(code, version)[0], code, suite)
     }
   }
 }
 
 // Whether a snapshot has evidence of code, and of a test, only if its own id is tagged on one.
-pub spec fn has_own_evidence(snapshot: Snapshot, id: Text, tags: [Tag], finder: Finder) -> Bool {
+pub spec fn has_own_evidence(
+  snapshot: Snapshot,
+  id: Text,
+  tags: [Tag],
+  code: Codebase,
+  suite: Suite,
+) -> Bool {
   (snapshot.code.tagged.is_empty() or any tag in tags {
-    tag.id == id and tag.version() is some(version) and not finder.test_files.has(version.site.file)
+    tag.id == id and tag.version() is some(version) and not suite.files.has(version.site.file)
   })
     and (snapshot.tests.tagged.is_empty() or any tag in tags {
-      tag.id == id and tag.version() is some(version) and snapshots.is_test(version, finder)
+      tag.id == id and tag.version() is some(version) and suite.is_test(code, version)
     })
 }
 
@@ -126,12 +138,14 @@ pub fn Project.new(
   claim result.unreadable.is_empty() == outlines.all((_, outline) => outline.error is none)
 
   tags = links.tags_in(outlines)
-  finder = Finder(Codebase(outlines))
-  copies = snapshots_of(catalog, tags, finder)
   unreadable = outlines.filter_map((file, outline) => Problem.unreadable(file, try outline.error))
-  tests = tests_of(catalog, tags, finder)
+  code = Codebase(outlines)
+  suite = Suite(code)
+  tests = tests_of(catalog, tags, code, suite)
   tagged = Set.of(tests.values().flat_map(own => own.map(test => test.key)))
-  outcomes = junit.outcomes(cases, finder).filter((key, _) => tagged.has(key))
+  outcomes = junit.outcomes_by_key(cases, code, suite).filter((key, _) => tagged.has(key))
+  finder = Finder(code, suite)
+  copies = snapshots_of(catalog, tags, finder)
   Project {
     catalog,
     snapshots: copies,
@@ -162,29 +176,37 @@ pub fn Project.counted_outcomes(self) -> List<Outcome> {
   counted
 }
 
-fn tests_of(catalog: Catalog, tags: [Tag], finder: Finder) -> Map<Text, List<TestId>> {
+fn tests_of(
+  catalog: Catalog,
+  tags: [Tag],
+  code: Codebase,
+  suite: Suite,
+) -> Map<Text, List<TestId>> {
   claim every id, _ in catalog {
-    result.get(id) is some(tests) and has_tagged_tests(tests, id, tags, finder)
+    result.get(id) is some(tests) and has_tagged_tests(tests, id, tags, code, suite)
   }
 
   tagged = links.tagged_versions(tags)
   var tests = Map<Text, List<TestId>>()
-  for id, _ in catalog { tests[id] = sorted_tests(tagged.get(id) else [], finder) }
+  for id, _ in catalog {
+    tests[id] = sorted_tests(tagged.get(id) else [], code, suite)
+  }
+
   tests
 }
 
-fn sorted_tests(versions: [Version], finder: Finder) -> List<TestId> {
+fn sorted_tests(versions: [Version], code: Codebase, suite: Suite) -> List<TestId> {
   claim every test: TestId {
-    result.has(test) == versions.any(version => stands_for(version, test, finder))
+    result.has(test) == versions.any(version => stands_for(version, test, code, suite))
   }
 
   var tests = Set<TestId>()
   for at, version in versions {
     invariant every test: TestId {
-      tests.has(test) == versions[..at].any(done => stands_for(done, test, finder))
+      tests.has(test) == versions[..at].any(done => stands_for(done, test, code, suite))
     }
 
-    tests.extend(finder.suite.tests_of(finder.code, version))
+    tests.extend(suite.tests_of(code, version))
   }
 
   tests.keys().sorted_by(test => test.key[..])
@@ -196,11 +218,11 @@ fn snapshots_of(catalog: Catalog, tags: [Tag], finder: Finder) -> Map<Text, Snap
   }
 
   claim every id, _ in catalog {
-    result.get(id) is some(now) and has_own_evidence(now, id, tags, finder)
+    result.get(id) is some(now) and has_own_evidence(now, id, tags, finder.code, finder.suite)
   }
 
   claim every id, _ in catalog {
-    result.get(id) is some(now) and has_tagged_code(now, id, tags, finder)
+    result.get(id) is some(now) and has_tagged_code(now, id, tags, finder.suite)
   }
 
   tagged = links.tagged_versions(tags)

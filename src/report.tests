@@ -1,4 +1,3 @@
-import ./requirements
 import ./samples
 
 const document = "## SYS-1: a\n## SW-1: b\nParent: SYS-1\n## SW-2: c\nParent: SYS-1"
@@ -6,7 +5,7 @@ const code = "def f(): return 1  # @req SW-1\ndef g(): return 2  # @req SW-2"
 
 fn project_of(text: Str, source: Str) -> Project {
   tests = "def test_all(): pass  # @req SW-1, SW-2"
-  Project(requirements.parse(text), samples.outlines([("a.py", source), ("test_a.py", tests)]))
+  samples.project(text, [("a.py", source), ("test_a.py", tests)])
 }
 
 // Reports on a project whose original version was all approved.
@@ -53,8 +52,7 @@ test "the queue has each unapproved requirement once, and before all its ancesto
   }
 
   source = "def test_f(): pass  # @req R-0 R-1 R-2 R-3 R-4 R-5"
-  outlines = samples.outlines([("a.py", source), ("test_a.py", source)])
-  drawn = Project(requirements.parse(text), outlines)
+  drawn = samples.project(text, [("a.py", source), ("test_a.py", source)])
   var saved = Map<Text, Review>()
   for number in approved {
     id = "R-{number}"

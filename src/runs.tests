@@ -1,5 +1,4 @@
 import ./python { Case, Element }
-import ./requirements
 import ./samples
 
 // In this run, test_a has these elements. It's tagged with both requirements.
@@ -7,9 +6,9 @@ fn project_after(limit: Int, elements: [Text]) -> Project {
   code = "def f(): return {limit}  # @req A-1\ndef g(): pass  # @req A-2"
   tests = "def test_a(): pass  # @req A-1, A-2"
   children = elements.map(name => Element { name, kind: "" })
-  Project(
-    requirements.parse("## A-1: a\n## A-2: b"),
-    samples.outlines([("a.py", code), ("test_a.py", tests)]),
+  samples.project(
+    "## A-1: a\n## A-2: b",
+    [("a.py", code), ("test_a.py", tests)],
     [Case { classname: "test_a", name: "test_a", children }],
   )
 }

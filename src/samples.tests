@@ -1,9 +1,29 @@
-// Helpers that several modules' tests share.
-import ./python { Outline, Python }
+// Builds the parts of the program from a few Python files, for any module's tests.
+import ./codebase { Codebase }
+import ./helpers { Finder }
+import ./project { Project }
+import ./python { Case, Outline, Python }
+import ./requirements
+import ./suite { Suite }
 
-// Takes each file's name and source.
+// Each of these takes each file's name and source.
 pub fn outlines(files: [(Str, Str)]) -> Map<Text, Outline> {
   var found = Map<Text, Outline>()
   for (name, source) in files { found[name] = Python.outline(source) }
   found
+}
+
+pub fn code_and_suite(files: [(Str, Str)]) -> (Codebase, Suite) {
+  code = Codebase(outlines(files))
+  suite = Suite(code)
+  (code, suite)
+}
+
+pub fn finder(files: [(Str, Str)]) -> Finder {
+  (code, suite) = code_and_suite(files)
+  Finder(code, suite)
+}
+
+pub fn project(document: Str, files: [(Str, Str)], cases: [Case] = []) -> Project {
+  Project(requirements.parse(document), outlines(files), cases)
 }

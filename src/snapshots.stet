@@ -3,6 +3,7 @@ import json { Json }
 import ./codebase { Files, Site, Version }
 import ./helpers { Finder }
 import ./requirements { Requirement }
+import ./suite { Suite }
 
 pub data Snapshot { wording: Text, children: List<Text>, code: Evidence, tests: Evidence }
 
@@ -34,7 +35,7 @@ spec fn Evidence.covers_with_helpers(self, site: Site, finder: Finder) -> Bool {
 }
 
 pub spec fn Snapshot.covers_with_helpers(self, site: Site, finder: Finder) -> Bool {
-  if finder.test_files.has(site.file) {
+  if finder.suite.files.has(site.file) {
     @tests.covers_with_helpers(site, finder)
   } else {
     @code.covers_with_helpers(site, finder)
@@ -80,18 +81,19 @@ pub fn Snapshot.of(requirement: Requirement, tagged: [Version], finder: Finder) 
   claim every each in tagged { result.covers_with_helpers(each.site, finder) }
 
   // Only tagged product code is evidence of code, and only a tagged test is evidence of a test.
-  claim result.code.tagged.is_empty() == tagged.all(each => finder.test_files.has(each.site.file))
-  claim result.tests.tagged.is_empty() == tagged.all(each => not is_test(each, finder))
+  claim result.code.tagged.is_empty() == tagged.all(each => finder.suite.files.has(each.site.file))
+  claim result.tests.tagged.is_empty()
+    == tagged.all(each => not finder.suite.is_test(finder.code, each))
 
   // Each piece of tagged code is there under its own name, even inside a tagged class.
   claim every name: Text {
-    result.code.tagged.has(name) == tagged.any(each => is_code_named(each.site, name, finder))
+    result.code.tagged.has(name) == tagged.any(each => is_code_named(each.site, name, finder.suite))
   }
 
   var code = List<Site>(), tests = List<Site>(), test_support = List<Site>()
   for at, version in tagged {
     invariant every done in tagged[..at] {
-      if finder.test_files.has(done.site.file) {
+      if finder.suite.files.has(done.site.file) {
         tests.has(done.site) or test_support.has(done.site)
       } else {
         code.has(done.site)
@@ -99,15 +101,16 @@ pub fn Snapshot.of(requirement: Requirement, tagged: [Version], finder: Finder) 
     }
 
     invariant every kept in code {
-      tagged.any(each => each.site == kept) and not finder.test_files.has(kept.file)
+      tagged.any(each => each.site == kept) and not finder.suite.files.has(kept.file)
     }
 
-    invariant tests.is_empty() == tagged[..at].all(done => not is_test(done, finder))
+    invariant tests.is_empty()
+      == tagged[..at].all(done => not finder.suite.is_test(finder.code, done))
 
     site = version.site
-    if not finder.test_files.has(site.file) {
+    if not finder.suite.files.has(site.file) {
       code.push(site)
-    } else if is_test(version, finder) {
+    } else if finder.suite.is_test(finder.code, version) {
       tests.push(site)
     } else {
       test_support.push(site)
@@ -122,13 +125,8 @@ pub fn Snapshot.of(requirement: Requirement, tagged: [Version], finder: Finder) 
   }
 }
 
-pub spec fn is_code_named(site: Site, name: Text, finder: Finder) -> Bool {
-  not finder.test_files.has(site.file) and "{site}" == name
-}
-
-pub fn is_test(version: Version, finder: Finder) -> Bool {
-  finder.test_files.has(version.site.file)
-    and not finder.suite.tests_of(finder.code, version).is_empty()
+pub spec fn is_code_named(site: Site, name: Text, suite: Suite) -> Bool {
+  not suite.files.has(site.file) and "{site}" == name
 }
 
 // What's in `support`, such as a tagged fixture, is reviewed, but isn't evidence by itself.

@@ -1,5 +1,4 @@
 import random
-import ./links
 import ./samples
 
 const code = "MAX = 5\n# @req A-1\ndef f(): return MAX"
@@ -19,13 +18,7 @@ fn snapshot(source: Str, document: Str = "## A-1: a") -> Snapshot {
 }
 
 fn snapshot_of(files: [(Str, Str)], document: Str = "## A-1: a") -> Snapshot {
-  outlines = samples.outlines(files)
-  tagged = links.tagged_versions(links.tags_in(outlines))
-  Snapshot.of(
-    requirements.parse(document)["A-1"],
-    tagged["A-1"],
-    Finder(codebase.Codebase(outlines)),
-  )
+  samples.project(document, files).snapshots["A-1"]
 }
 
 test "a snapshot has the tagged definitions and their helpers" {

@@ -105,6 +105,11 @@ pub fn Suite.tests_of(self, code: Codebase, version: Version) -> List<TestId> {
   ids.keys()
 }
 
+// Whether a definition is a test, or a class that has or inherits one.
+pub fn Suite.is_test(self, code: Codebase, version: Version) -> Bool {
+  @files.has(version.site.file) and not @tests_of(code, version).is_empty()
+}
+
 fn is_within(code: Codebase, inner: Version, outer: Version) -> Bool {
   inner == outer or (code.class_of(inner) is some(class) and is_within(code, class, outer))
 }

@@ -1,4 +1,3 @@
-import ./helpers { Finder }
 import ./samples
 
 const base = """
@@ -11,12 +10,12 @@ const base = """
       class Inner(Base): pass
   """
 
-fn finder_with(file: Str, source: Str) -> Finder {
-  Finder(Codebase(samples.outlines([
+fn suite_with(file: Str, source: Str) -> (Codebase, Suite) {
+  samples.code_and_suite([
     (file, "from base import *\nfrom pump import Pump\n{source}"),
     ("tests/base.py", base),
     ("pump.py", "class Pump:\n def test_battery(self): pass"),
-  ])))
+  ])
 }
 
 fn class_t(file: Str) -> Version { Version { site: Site { file, name: "T" }, number: 0 } }
@@ -39,15 +38,15 @@ table Holder | source: Str                                        | tests: Str {
 test "a class stands for each test that it has or inherits" {
   holder = each(Holder.all)
   file = each("tests/a.py", "test_a.py", "a_test.py")
-  finder = finder_with(file, holder.source)
-  tests = finder.suite.tests_of(finder.code, class_t(file))
+  (code, suite) = suite_with(file, holder.source)
+  tests = suite.tests_of(code, class_t(file))
   expect tests.map(key_in_file).sorted().join(" ") == holder.tests
-  expect finder.test_files.has(file) == (file == "tests/a.py" or not tests.is_empty())
+  expect suite.files.has(file) == (file == "tests/a.py" or not tests.is_empty())
 }
 
 test "product code has no tests, whatever it inherits" {
-  finder = finder_with("a.py", each(Holder.all).source)
-  expect finder.suite.tests_of(finder.code, class_t("a.py")) == []
+  (code, suite) = suite_with("a.py", each(Holder.all).source)
+  expect suite.tests_of(code, class_t("a.py")) == []
 }
 
 const shared = """
@@ -61,8 +60,8 @@ fn key_in_file(test: TestId) -> Text { testing.last_part(test.key, ':') }
 
 // Lists the keys of the tests that a case counts for, with a ? after each that's in doubt.
 fn credited(source: Str, classname: Str, name: Str, file: Str = "tests/test_a.py") -> Text {
-  finder = Finder(Codebase(samples.outlines([(file, source), ("tests/shared.py", shared)])))
-  credit = finder.suite.credit_for(finder.code, classname, name)
+  (code, suite) = samples.code_and_suite([(file, source), ("tests/shared.py", shared)])
+  credit = suite.credit_for(code, classname, name)
   expect credit.possible.has_all(credit.certain)
   names =
     credit.possible.map(test => key_in_file(test) + if credit.certain.has(test) { "" } else { "?" })
