@@ -1,6 +1,7 @@
 // Finds a definition's direct helpers. Where Python leaves one in doubt, every candidate counts.
 import graph
 import ./codebase { Codebase, Site, Target }
+import ./families { Families }
 import ./fixtures { Fixtures }
 import ./patches { Patches }
 import ./python { Reference }
@@ -25,14 +26,10 @@ pub type Finder {
   pub readonly code: Codebase,
   pub readonly suite: Suite,
   fixtures: Fixtures,
-  patches: Patches = Patches(),
+  families: Families,
+  patches: Patches,
   members_by_name: Map<Text, List<Site>> = Map(),
-  special_names: Set<Text> = Set(),              // Those of them such as __getitem__.
-  inner_methods: Map<Site, List<Site>> = Map(),  // Those of the classes inside each class.
-  // Each class counts among its own ancestors and descendants.
-  ancestors: Map<Site, List<Site>> = Map(),
-  descendants: Map<Site, List<Site>> = Map(),
-  with_unknown_bases: Set<Site> = Set(),  // The classes with an ancestor that a function makes.
+  special_names: Set<Text> = Set(),  // Those of them such as __getitem__.
   // What each site brings along, by its number. It's worked out once, as reviews share helpers.
   brings: graph.Graph = graph.Graph(),
   ingredients: graph.Graph = graph.Graph(),  // What else it brings as a direct helper.
@@ -44,35 +41,18 @@ pub type Finder {
 pub fn Finder.new(take code: Codebase, take suite: Suite) -> Finder {
   claim identical(result.code, old code) and identical(result.suite, old suite)
 
-  var finder = Finder { fixtures: Fixtures(code, suite.files), suite, code }
+  families = Families(code)
+  patches = Patches(code, suite.files, families)
+  var finder = Finder { fixtures: Fixtures(code, suite.files), families, patches, suite, code }
 
   for file, definitions in finder.code.files {
-    for name, definition in definitions {
+    for name, _ in definitions {
       site = Site { file, name }
       finder.numbers[site] = finder.sites.size
       finder.sites.push(site)
       if name.cut_last('.').1 is some(member) {
         finder.members_by_name.get_or_insert(member, []).push(site)
       }
-
-      if definition.kind == :class {
-        lineage = candidate_lineage(finder.code, site)
-        if lineage.any(each => is_made_by_function(finder.code, each)) {
-          finder.with_unknown_bases.add(site)
-        }
-
-        ancestors = lineage.filter(each => finder.code.at(each).kind == :class)
-        for ancestor in ancestors { finder.descendants.get_or_insert(ancestor, []).push(site) }
-        finder.ancestors[site] = ancestors
-      } else if definition.kind == :function and site.owner() is some(class) {
-        for outer in class.owners() { finder.inner_methods.get_or_insert(outer, []).push(site) }
-      }
-    }
-  }
-
-  for site in finder.sites {
-    if not finder.suite.files.has(site.file) {
-      finder.patches.add(finder.code, finder.ancestors, site)
     }
   }
 
@@ -111,49 +91,6 @@ fn Finder.bring_alike(self, one: Site, other: Site) -> Bool {
     and one.owner() == other.owner()
     and @code.at(one).references == @code.at(other).references
     and @patches.find(@code, one) == @patches.find(@code, other)
-}
-
-// Returns a class, its ancestors, and whatever else their bases are named through or made by.
-fn candidate_lineage(code: Codebase, class: Site) -> List<Site> {
-  reached = graph.reachable([Target { site: class, attributes: [] }], target => {
-    bases = bases_of(code, target.site)
-    name = target.attributes.first() else return bases
-
-    // The base `Pump.Motor` may be inside Pump, or inside one of Pump's own bases.
-    inner: List<Target> = [
-      Target { site: target.site.member(name), attributes: target.attributes[1..] },
-    ]
-    inherited = bases.map(base => Target { site: base.site, attributes: target.attributes })
-    bases + inherited + inner.filter(each => code.has(each.site))
-  })
-
-  Set.of(reached.map(target => target.site)).keys()
-}
-
-fn is_made_by_function(code: Codebase, site: Site) -> Bool {
-  code.at(site).makers.flat_map(maker => code.candidate_targets(site.file, maker)).any(target => {
-    match code.at(target.site).kind {
-      :function => true
-      :class | :variable => not target.attributes.is_empty()  // It's a method.
-      :header | :imported | :precedence => false
-    }
-  })
-}
-
-fn bases_of(code: Codebase, site: Site) -> List<Target> {
-  definition = code.at(site)
-
-  // A base may be named through a variable.
-  references = if definition.kind == :variable { definition.references } else { definition.bases }
-  var bases = references.flat_map(base => code.candidate_targets(site.file, base))
-  outer = site.owner() else return bases
-  for base in references {
-    if base.origin is :top_level(name) and code.has(outer.member(name)) {
-      bases.push(Target { site: outer.member(name), attributes: base.attributes })
-    }
-  }
-
-  bases
 }
 
 // Returns the definitions that `user` refers to, itself among them, and all that they bring along.
@@ -231,8 +168,8 @@ fn Finder.orders_in(self, site: Site) -> List<Site> {
     return if has_rivals { [site] } else { [] }
   }
 
-  ancestors = @ancestors.get(site) else return []
-  headers = @headers_with_choice(ancestors)
+  ancestors = @families.ancestors.get(site) else return []
+  headers = families.headers_with_choice(@code, ancestors)
   members = site.member("<members>")
   if not @code.has(members) { return headers }
   is_whole_class = @code.at(members).logic == definition.logic
@@ -243,7 +180,7 @@ fn Finder.implied_for(self, user: Site) -> List<Site> {
   var sites: List<Site> = [Site { file: user.file, name: "pytestmark" }]
   if user.owner() is some(class) {
     for name in implicit_members {
-      sites.append(@ancestors[class].map(each => each.member(name)))
+      sites.append(@families.ancestors[class].map(each => each.member(name)))
     }
 
     sites.append(@special_methods_for(user, class))
@@ -251,7 +188,7 @@ fn Finder.implied_for(self, user: Site) -> List<Site> {
 
   // A test also has the marks of each class around it.
   if @suite.files.has(user.file) {
-    for class in user.owners().flat_map(owner => @ancestors[owner]) {
+    for class in user.owners().flat_map(owner => @families.ancestors[owner]) {
       sites.extend([class.member("<class>"), class.member("pytestmark")])
     }
   }
@@ -276,11 +213,11 @@ fn Finder.special_methods_for(self, method: Site, class: Site) -> List<Site> {
 // Returns the setup and the teardown of a test, or of a class that has or inherits one.
 fn Finder.hooks_for(self, user: Site) -> List<Site> {
   if not @suite.files.has(user.file) { return [] }
-  lineage: List<Site> = @ancestors.get(user) else [user]
+  lineage: List<Site> = @families.ancestors.get(user) else [user]
   if not lineage.any(site => testing.is_test(@code.at(site), @code.files[site.file])) { return [] }
 
-  own = if user.owner() is some(class) { lineage + @ancestors[class] } else { lineage }
-  classes = own + @heirs_of_tests(user).keys().flat_map(heir => @ancestors[heir])
+  own = if user.owner() is some(class) { lineage + @families.ancestors[class] } else { lineage }
+  classes = own + @heirs_of_tests(user).keys().flat_map(heir => @families.ancestors[heir])
   var sites = (class_setup + class_teardown).flat_map(name => @members(user, classes, [name]))
 
   is_function = user.owner() is none and @code.at(user).kind == :function
@@ -303,7 +240,7 @@ fn Finder.heirs_of_tests(self, user: Site) -> Set<Site> {
   for member in Set.of(tests.flat_map(test => test.site.owners() + [test.site])) {
     class = member.owner() else continue
     name = testing.last_part(member.name, '.')
-    for heir in @descendants.get(class) else [] {
+    for heir in @families.descendants.get(class) else [] {
       if heir != class and not @suite.bindings.overrides(@code, heir, class, name) {
         heirs.add(heir)
       }
@@ -317,7 +254,7 @@ fn Finder.named_by(self, user: Site) -> List<Site> {
   named = @code.at(user).references.flat_map(reference => @meanings(user, reference))
 
   // A class comes with its bases, even if it was found as another's member.
-  named.flat_map(site => @ancestors.get(site) else [site])
+  named.flat_map(site => @families.ancestors.get(site) else [site])
 }
 
 // Returns the constants that a helper names, with the imports that lead to them.
@@ -339,27 +276,19 @@ fn Finder.constants_of(self, helper: Site) -> List<Site> {
   })
 
   // A class's copy has the classes inside it, where `self` means something else.
-  named + (@inner_methods.get(helper) else []).flat_map(method => @constants_of(method))
+  named + (@families.inner_methods.get(helper) else []).flat_map(method => @constants_of(method))
 }
 
 // Returns the headers that choose among a class's inherited constants, if several have one name.
 fn Finder.base_orders(self, class: Site, attributes: [Text]) -> List<Site> {
   name = attributes.first() else return []
-  ancestors = @ancestors.get(class) else return []
+  ancestors = @families.ancestors.get(class) else return []
   members = ancestors.map(each => each.member(name)).filter(site => @code.has(site))
-  if @only_constants(members).size < 2 { [] } else { @headers_with_choice(ancestors) }
-}
-
-// Returns the headers of a class's ancestors, unless they can only be inherited in one order.
-fn Finder.headers_with_choice(self, ancestors: [Site]) -> List<Site> {
-  if ancestors.all(each => @has_plain_base(each)) { return [] }
-  ancestors.map(each => each.member("<class>"))
-}
-
-// Whether a class has at most one base, which no variable chooses.
-fn Finder.has_plain_base(self, class: Site) -> Bool {
-  @code.at(class).bases.size <= 1
-    and bases_of(@code, class).all(base => not @code.at(base.site).is_constant)
+  if @only_constants(members).size < 2 {
+    []
+  } else {
+    families.headers_with_choice(@code, ancestors)
+  }
 }
 
 fn Finder.imports_constant(self, helper: Site, target: Target) -> Bool {
@@ -400,23 +329,28 @@ fn Finder.class_around(self, site: Site) -> Site? {
 
 // Returns the classes that an instance of this one may get its members from.
 fn Finder.family(self, class: Site) -> List<Site> {
-  @descendants[class].filter(heir => @can_see(class, heir)).flat_map(heir => @ancestors[heir])
+  @families.descendants[class]
+    .filter(heir => @can_see(class, heir))
+    .flat_map(heir => @families.ancestors[heir])
 }
 
 // In an heir that has several bases, `super()` may lead on to one of the others.
 fn Finder.super_members(self, user: Site, class: Site, attributes: [Text]) -> List<Site> {
   family = @family(class)
-  if family.any(each => @with_unknown_bases.has(each)) { return @any_members(user, attributes) }
-  others = family.filter(other => not @ancestors[other].has(class))
-  @members(user, @ancestors[class] + others, attributes)
+  if family.any(each => @families.with_unknown_bases.has(each)) {
+    return @any_members(user, attributes)
+  }
+
+  others = family.filter(other => not @families.ancestors[other].has(class))
+  @members(user, @families.ancestors[class] + others, attributes)
 }
 
 fn Finder.expand(self, user: Site, target: Target) -> List<Site> {
   match @code.at(target.site).kind {
     :imported | :precedence => [target.site]
     :function | :header | :variable => [target.site] + @any_members(user, target.attributes)
-    :class =>
-      @ancestors[target.site] + @attributes_of(user, @ancestors[target.site], target.attributes)
+    :class => @families.ancestors[target.site]
+      + @attributes_of(user, @families.ancestors[target.site], target.attributes)
   }
 }
 
@@ -431,8 +365,9 @@ fn Finder.members(self, user: Site, classes: [Site], attributes: [Text]) -> List
 // An unknown base may have any class's member of that name, unless the class's own hides it.
 fn Finder.attributes_of(self, user: Site, classes: [Site], attributes: [Text]) -> List<Site> {
   name = attributes.first() else return []
-  is_in_doubt =
-    classes.any(class => @with_unknown_bases.has(class) and not @code.has(class.member(name)))
+  is_in_doubt = classes.any(
+    class => @families.with_unknown_bases.has(class) and not @code.has(class.member(name))
+  )
   guessed = if is_in_doubt { @any_members(user, [name]) } else { List<Site>() }
   @members(user, classes, attributes) + guessed
 }
@@ -456,7 +391,7 @@ fn Finder.namesakes(self, user: Site, name: Str) -> List<Site> {
   if not @suite.files.has(user.file) { return [] }
   in_files = fixtures.files_for(user.file).flat_map(file => @top_level(file, name))
   class = @class_around(user) else return in_files
-  in_files + @members(user, @ancestors[class], [name])
+  in_files + @members(user, @families.ancestors[class], [name])
 }
 
 fn Finder.top_level(self, file: Str, name: Str) -> List<Site> {
@@ -471,7 +406,7 @@ fn Finder.fixtures_for(self, user: Site) -> List<Site> {
   files = @files_running(user)
 
   // A class runs the tests that it inherits.
-  askers: List<Site> = @ancestors.get(user) else [user]
+  askers: List<Site> = @families.ancestors.get(user) else [user]
   var names = Set<Text>()
   for asker in askers {
     for reference in @code.at(asker).references {
@@ -491,7 +426,7 @@ fn Finder.fixtures_for(self, user: Site) -> List<Site> {
 
 // A test has the fixtures of whichever file runs it, which may be one that inherits or imports it.
 fn Finder.files_running(self, user: Site) -> List<Text> {
-  holders = (user.owners() + [user]).flat_map(site => @descendants.get(site) else [site])
+  holders = (user.owners() + [user]).flat_map(site => @families.descendants.get(site) else [site])
   outermost = Set.of(holders.map(site => site.owners().first() else site)).keys()
   Set.of(outermost.flat_map(site => @fixtures.files_with(@code, site))).keys()
 }

@@ -2,6 +2,7 @@
 // in the copy of the imported name, such as ward.py::limits, which is called a patch.
 import graph
 import ./codebase { Codebase, Site, Target }
+import ./families { Families }
 
 pub type Patches {
   by_site: Map<Site, List<Site>> = Map(),  // A class also has those of all that's inside it.
@@ -10,15 +11,21 @@ pub type Patches {
   pub readonly added_to_classes: Map<Site, List<Site>> = Map(),
 }
 
-type Ancestors = Map<Site, List<Site>>
+pub fn Patches.new(code: Codebase, test_files: Set<Text>, families: Families) -> Patches {
+  var patches = Patches {}
+  for file, definitions in code.files {
+    if test_files.has(file) { continue }
+    for name, _ in definitions { patches.add(code, families, Site { file, name }) }
+  }
 
-pub fn Patches.new() -> Patches { Patches {} }
+  patches
+}
 
 // Lists a definition under each constant that it assigns to.
-pub fn Patches.add(edit self, code: Codebase, ancestors: Ancestors, patch: Site) {
+fn Patches.add(edit self, code: Codebase, families: Families, patch: Site) {
   for assigned in code.at(patch).assigned {
     names = code.candidate_names(patch.file, assigned)
-    for target in graph.reachable(names, each => next_members(code, ancestors, each)) {
+    for target in graph.reachable(names, each => next_members(code, families, each)) {
       site = target.site
       if code.has(site) {
         if not code.at(site).is_constant { continue }
@@ -34,8 +41,8 @@ pub fn Patches.add(edit self, code: Codebase, ancestors: Ancestors, patch: Site)
 }
 
 // Returns the members that a class's next attribute may be, or else where it would be added.
-fn next_members(code: Codebase, ancestors: Ancestors, target: Target) -> List<Target> {
-  classes = ancestors.get(target.site) else return []
+fn next_members(code: Codebase, families: Families, target: Target) -> List<Target> {
+  classes = families.ancestors.get(target.site) else return []
   name = target.attributes.first() else return []
   var members = classes.map(class => class.member(name)).filter(site => code.has(site))
   if members.is_empty() { members.push(target.site.member(name)) }
