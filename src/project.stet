@@ -28,14 +28,14 @@ pub type Project {
   }
   claim every id, _ in @catalog {
     @snapshots.get(id) is some(now)
-      and has_own_evidence(now, id, @tags, @finder.code, @finder.suite)
+      and has_own_evidence(now, id, @tags, @finder.code(), @finder.suite())
   }
   claim every id, _ in @catalog {
-    @snapshots.get(id) is some(now) and has_tagged_code(now, id, @tags, @finder.suite)
+    @snapshots.get(id) is some(now) and has_tagged_code(now, id, @tags, @finder.suite())
   }
   claim every id, _ in @catalog {
     @tests.get(id) is some(tests)
-      and has_tagged_tests(tests, id, @tags, @finder.code, @finder.suite)
+      and has_tagged_tests(tests, id, @tags, @finder.code(), @finder.suite())
   }
 
 // Whether a snapshot's tagged code is just the definitions of product code that have an id's tag.
@@ -75,8 +75,8 @@ pub proof fn evidence_has_a_test_to_run(project: Project, id: Text) {
   require project.catalog.has(id), not project.snapshots[id].tests.tagged.is_empty()
   claim not project.tests[id].is_empty()
 
-  spec code = project.finder.code
-  spec suite = project.finder.suite
+  spec code = project.finder.code()
+  spec suite = project.finder.suite()
   prove every version: Version {
     if suite.is_test(code, version) {
       stands_for(version, suite.tests_of(code, version)[0], code, suite)
@@ -128,7 +128,7 @@ pub fn Project.new(
   // It has every requirement, tag, definition and broken file that was found.
   claim identical(result.catalog, old catalog)
   claim links.has_tags_of(result.tags, outlines)
-  claim codebase.is_index_of(result.finder.code.files, outlines)
+  claim codebase.is_index_of(result.finder.code().files, outlines)
   claim every file, outline in outlines {
     if outline.error is some(reason) { result.unreadable.has(:unreadable(file, reason)) }
   }
@@ -218,11 +218,11 @@ fn snapshots_of(catalog: Catalog, tags: [Tag], finder: Finder) -> Map<Text, Snap
   }
 
   claim every id, _ in catalog {
-    result.get(id) is some(now) and has_own_evidence(now, id, tags, finder.code, finder.suite)
+    result.get(id) is some(now) and has_own_evidence(now, id, tags, finder.code(), finder.suite())
   }
 
   claim every id, _ in catalog {
-    result.get(id) is some(now) and has_tagged_code(now, id, tags, finder.suite)
+    result.get(id) is some(now) and has_tagged_code(now, id, tags, finder.suite())
   }
 
   tagged = links.tagged_versions(tags)

@@ -29,13 +29,13 @@ spec fn Evidence.covers(self, site: Site, files: Files) -> Bool {
 // Whether this covers a tagged definition, and all the helpers that are found for it.
 spec fn Evidence.covers_with_helpers(self, site: Site, finder: Finder) -> Bool {
   opaque
-  @covers(site, finder.code.files) and every helper: Site {
-    if finder.finds(site, helper) { @covers(helper, finder.code.files) }
+  @covers(site, finder.code().files) and every helper: Site {
+    if finder.finds(site, helper) { @covers(helper, finder.code().files) }
   }
 }
 
 pub spec fn Snapshot.covers_with_helpers(self, site: Site, finder: Finder) -> Bool {
-  if finder.suite.files.has(site.file) {
+  if finder.suite().files.has(site.file) {
     @tests.covers_with_helpers(site, finder)
   } else {
     @code.covers_with_helpers(site, finder)
@@ -53,17 +53,17 @@ pub proof fn equal_snapshots_cover_alike(
   claim saved.covers_with_helpers(site, finder)
 
   prove every each: Site {
-    saved.code.covers(each, finder.code.files) == now.code.covers(each, finder.code.files)
+    saved.code.covers(each, finder.code().files) == now.code.covers(each, finder.code().files)
   } by {
-    equal_evidence_covers_alike(now.code, saved.code, each, finder.code.files)
+    equal_evidence_covers_alike(now.code, saved.code, each, finder.code().files)
   }
 
   // The same goes for the tests.
   prove every each: Site {
-    saved.tests.covers(each, finder.code.files) == now.tests.covers(each, finder.code.files)
+    saved.tests.covers(each, finder.code().files) == now.tests.covers(each, finder.code().files)
   } by {
     // The lemma goes up through the classes around each definition.
-    equal_evidence_covers_alike(now.tests, saved.tests, each, finder.code.files)
+    equal_evidence_covers_alike(now.tests, saved.tests, each, finder.code().files)
   }
 }
 
@@ -81,19 +81,21 @@ pub fn Snapshot.of(requirement: Requirement, tagged: [Version], finder: Finder) 
   claim every each in tagged { result.covers_with_helpers(each.site, finder) }
 
   // Only tagged product code is evidence of code, and only a tagged test is evidence of a test.
-  claim result.code.tagged.is_empty() == tagged.all(each => finder.suite.files.has(each.site.file))
+  claim result.code.tagged.is_empty()
+    == tagged.all(each => finder.suite().files.has(each.site.file))
   claim result.tests.tagged.is_empty()
-    == tagged.all(each => not finder.suite.is_test(finder.code, each))
+    == tagged.all(each => not finder.suite().is_test(finder.code(), each))
 
   // Each piece of tagged code is there under its own name, even inside a tagged class.
   claim every name: Text {
-    result.code.tagged.has(name) == tagged.any(each => is_code_named(each.site, name, finder.suite))
+    result.code.tagged.has(name)
+      == tagged.any(each => is_code_named(each.site, name, finder.suite()))
   }
 
   var code = List<Site>(), tests = List<Site>(), test_support = List<Site>()
   for at, version in tagged {
     invariant every done in tagged[..at] {
-      if finder.suite.files.has(done.site.file) {
+      if finder.suite().files.has(done.site.file) {
         tests.has(done.site) or test_support.has(done.site)
       } else {
         code.has(done.site)
@@ -101,16 +103,16 @@ pub fn Snapshot.of(requirement: Requirement, tagged: [Version], finder: Finder) 
     }
 
     invariant every kept in code {
-      tagged.any(each => each.site == kept) and not finder.suite.files.has(kept.file)
+      tagged.any(each => each.site == kept) and not finder.suite().files.has(kept.file)
     }
 
     invariant tests.is_empty()
-      == tagged[..at].all(done => not finder.suite.is_test(finder.code, done))
+      == tagged[..at].all(done => not finder.suite().is_test(finder.code(), done))
 
     site = version.site
-    if not finder.suite.files.has(site.file) {
+    if not finder.suite().files.has(site.file) {
       code.push(site)
-    } else if finder.suite.is_test(finder.code, version) {
+    } else if finder.suite().is_test(finder.code(), version) {
       tests.push(site)
     } else {
       test_support.push(site)
@@ -145,8 +147,8 @@ fn Evidence.of(tagged: [Site], support: [Site], finder: Finder) -> Evidence {
 
   evidence = Evidence { tagged: copies(tagged, finder), helpers: copies(helpers, finder) }
 
-  prove every site in covered { evidence.covers(site, finder.code.files) } by {
-    outermost_class_is_copied(evidence, covered, site, finder.code.files)
+  prove every site in covered { evidence.covers(site, finder.code().files) } by {
+    outermost_class_is_copied(evidence, covered, site, finder.code().files)
   }
 
   evidence
@@ -178,7 +180,7 @@ proof fn outermost_class_is_copied(
 }
 
 fn copies(sites: [Site], finder: Finder) -> Map<Text, Frozen<Text>> {
-  claim every site in sites { has_copy(result, site, finder.code.files) }
+  claim every site in sites { has_copy(result, site, finder.code().files) }
   claim result.is_empty() == sites.is_empty()
   claim every name: Text { result.has(name) == sites.any(site => "{site}" == name) }
 
@@ -186,7 +188,7 @@ fn copies(sites: [Site], finder: Finder) -> Map<Text, Frozen<Text>> {
   var found = Map<Text, Frozen<Text>>()
   for at, site in sorted {
     invariant every done in sorted[..at] {
-      has_copy(found, done, finder.code.files) and not done.name.has(':')
+      has_copy(found, done, finder.code().files) and not done.name.has(':')
     }
 
     invariant found.is_empty() == (at == 0)
@@ -194,7 +196,7 @@ fn copies(sites: [Site], finder: Finder) -> Map<Text, Frozen<Text>> {
       found.has(name) == sorted[..at].any(done => "{done}" == name)
     }
 
-    found["{site}"] = finder.code.logic(site)
+    found["{site}"] = finder.code().logic(site)
     prove every done in sorted[..at] { done == site or "{done}" != "{site}" } by {
       codebase.sites_are_shown_apart(done, site)
     }
