@@ -5,24 +5,26 @@ import collections
 import copy
 import functools
 import importlib.util
-import io
 import itertools
-import re
 import sys
 import tokenize
 import warnings
 from typing import NamedTuple
 from xml.parsers import expat
 
-from stet import Binding, Body, Case, Comment, Definition, Element, Import, Kind, Malformed, Origin
-from stet import Outline, Owner, Pytest, Read, Reference, Value
+from stet import (
+    Binding, Body, Case, Definition, Element, Kind, Malformed, Origin, Outline, Pytest, Read,
+    Reference, Value,
+)
 
-FUNCTIONS = (ast.FunctionDef, ast.AsyncFunctionDef)
-DEFINITIONS = (*FUNCTIONS, ast.ClassDef)
-IMPORTS = (ast.Import, ast.ImportFrom)
-COMPREHENSIONS = (ast.ListComp, ast.SetComp, ast.DictComp, ast.GeneratorExp)
+from outliner.comments import comments_in, possible_comments
+from outliner.logic import logic_of, remove_formatting, sort_imports
+from outliner.nodes import (
+    COMPREHENSIONS, DEFINITIONS, FUNCTIONS, IMPORTS, assigned_values, callee_of, import_of,
+    is_stored, last_name, names_bound_by, nodes_in_scope, strings_among, unpacked,
+)
+
 MUTABLE_LITERALS = (ast.List, ast.Set, ast.Dict, *COMPREHENSIONS)
-BLOCKS = ("body", "orelse", "finalbody")
 HEADER = ".<class>"
 MEMBERS = ".<members>"
 
@@ -57,193 +59,6 @@ def describe(error):
     if isinstance(error, TOO_DEEP):
         return "the code is nested too deeply"
     return str(error)
-
-
-# Comments
-
-FIRST_LINE = re.compile(r"[#\s]*((async\s+)?def\s+\w+\s*[(\[]|class\s+\w+\s*[:(\[])")
-INNER_COMMENT = re.compile(r"(?<=\s)#")
-
-
-class Span(NamedTuple):
-    """Where a function or a class is, including its decorators."""
-
-    owner: Owner
-    lines: range
-    body_column: int
-    def_line: int | None  # A class has none.
-
-
-def spans_in(scope, prefix, counts):
-    """Yields each class before what's in it."""
-    for statement in scope.body:
-        for node in nodes_in_scope(statement):
-            if isinstance(node, DEFINITIONS):
-                first = min(part.lineno for part in [node, *node.decorator_list])
-                lines = range(first, node.end_lineno + 1)
-                def_line = node.lineno if isinstance(node, FUNCTIONS) else None
-                name = prefix + node.name
-                yield Span(Owner(name, counts[name]), lines, node.body[0].col_offset, def_line)
-                counts[name] += 1
-            if isinstance(node, ast.ClassDef):
-                yield from spans_in(node, f"{prefix}{node.name}.", counts)
-
-
-def comments_in(text, tree):
-    spans_at = {}
-    for span in spans_in(tree, "", collections.Counter()):
-        for line in span.lines:
-            spans_at.setdefault(line, []).append(span)
-
-    for token, before, after, first_lines in comment_tokens(text):
-        line, column = token.start
-        following = spans_at.get(after, [])
-        # A comment below a body's last statement still belongs to it, if it's indented as far.
-        ended = [
-            span
-            for span in spans_at.get(before, [])
-            if span not in following and column >= span.body_column
-        ]
-        span = (ended or following or [None])[-1]
-        size = len(token.string)
-        if span and is_comment_line(token) and not is_in_function(span, line, before, first_lines):
-            size = live_size(token, first_lines)
-        parts = (token.string[:size], span and span.owner), (token.string[size:], None)
-        yield from (Comment(line, part, owner) for part, owner in parts if "@" in part)
-
-
-def is_in_function(span, line, before, first_lines):
-    """Whether a comment that belongs to a span is inside a function, and not just near one."""
-    if span.def_line is None:
-        return False
-    if before is None or span.def_line < line < span.lines.stop:
-        return True
-    # Below its last statement, a commented-out definition ends it just as a live one would.
-    columns = [column for at, column in first_lines if at <= line]
-    return line > span.def_line and all(column >= span.body_column for column in columns)
-
-
-def live_size(comment, first_lines):
-    """Returns how much of a comment line comes before any part that's left from dead code."""
-    if first_lines and first_lines[-1] > comment.start:
-        return 0
-    inner = INNER_COMMENT.search(comment.string)
-    return inner.start() if inner else len(comment.string)
-
-
-def is_comment_line(token):
-    return not token.line[: token.start[1]].strip()
-
-
-def comment_tokens(text):
-    """Yields each comment that has an @, with the lines where the statements around it end.
-
-    For a comment in or beside a statement, the line before is None, and the line after is that
-    statement's. So rewrapping a statement can't give its comment to another definition.
-
-    Each also comes with the line and column of any commented-out first line of a definition that
-    no code separates it from.
-    """
-    layout = (tokenize.NL, tokenize.INDENT, tokenize.DEDENT)
-    waiting, before, first_lines = [], 0, []
-    for token in tokenize.generate_tokens(io.StringIO(text + "\n").readline):
-        if token.type == tokenize.COMMENT:
-            if "@" in token.string:
-                waiting.append((token, before, first_lines))
-            if is_comment_line(token) and FIRST_LINE.match(token.string):
-                first_lines.append(token.start)
-        elif token.type in (tokenize.NEWLINE, tokenize.ENDMARKER):
-            yield from ((each, line, token.start[0], near) for each, line, near in waiting)
-            waiting, before = [], token.start[0]
-        elif token.type not in layout:
-            before, first_lines = None, []
-
-
-def possible_comments(source):
-    """Finds what may be comments without parsing, so that even a broken file's tags are checked."""
-    for number, line in enumerate(source.splitlines(), 1):
-        _, mark, rest = line.partition(b"#")
-        if b"@" in rest:
-            yield Comment(number, (mark + rest).decode(errors="replace"), None)
-
-
-# Logic
-
-
-def remove_formatting(tree):
-    """Removes the few traces of layout that a syntax tree keeps, and that formatters change."""
-    for node in ast.walk(tree):
-        if isinstance(node, ast.Constant):
-            node.kind = None  # The u of u"text".
-        elif isinstance(node, ast.Delete):
-            node.targets = list(unpacked(node.targets))  # The brackets of del (a, b).
-        elif not isinstance(node, ast.expr):
-            for field in BLOCKS:
-                if block := getattr(node, field, None):
-                    block[:] = [each for each in block if not is_docstring(each)] or [ast.Pass()]
-
-
-def unpacked(targets):
-    for target in targets:
-        if isinstance(target, (ast.Tuple, ast.List)) and target.elts:
-            yield from unpacked(target.elts)
-        else:
-            yield target
-
-
-def is_docstring(statement):
-    match statement:
-        case ast.Expr(value=ast.Constant(value=str())):
-            return True
-    return False
-
-
-def sort_imports(node, is_under_try=False):
-    """Gives each run of imports one arrangement. Under a `try`, their order can matter."""
-    if isinstance(node, (ast.Try, ast.TryStar, *FUNCTIONS)):
-        is_under_try = not isinstance(node, FUNCTIONS)
-    for field in () if is_under_try else BLOCKS:
-        if block := getattr(node, field, None):
-            runs = itertools.groupby(block, key=lambda statement: isinstance(statement, IMPORTS))
-            runs = [arranged(list(run)) if is_import else list(run) for is_import, run in runs]
-            block[:] = itertools.chain(*runs)
-    for child in ast.iter_child_nodes(node):
-        if not isinstance(child, ast.expr):
-            sort_imports(child, is_under_try)
-
-
-def arranged(imports):
-    """Sorts and joins imports, unless two of them may give one name different meanings."""
-    meanings = {(name, ast.dump(one)) for each in imports for name, one in names_bound_by(each)}
-    names = {name for name, _ in meanings}
-    if "*" in names or len(names) < len(meanings):
-        return imports
-
-    by_source = {}
-    for each in imports:
-        source = (each.level, each.module or "") if isinstance(each, ast.ImportFrom) else ()
-        by_source.setdefault(source, set()).update((one.name, one.asname) for one in each.names)
-
-    statements = []
-    for source, pairs in sorted(by_source.items()):
-        aliases = [ast.alias(*pair) for pair in sorted(pairs, key=lambda it: (it[0], it[1] or ""))]
-        if source:
-            statements.append(ast.ImportFrom(source[1] or None, aliases, source[0]))
-        else:
-            statements += [ast.Import([alias]) for alias in aliases]
-    return [ast.copy_location(statement, imports[0]) for statement in statements]
-
-
-def logic_of(statement):
-    """Returns text that no other syntax tree has: readable code if that parses back, or a dump."""
-    exact = ast.dump(statement)
-    try:
-        code = ast.unparse(statement)
-        if [ast.dump(each) for each in ast.parse(code).body] == [exact]:
-            return code
-    except (SyntaxError, ValueError):
-        pass  # There are f-strings that unparse can't write.
-    return exact
 
 
 # Definitions
@@ -298,13 +113,6 @@ def bases_of(node):
     if not isinstance(node, ast.ClassDef):
         return []
     return node.bases + [keyword.value for keyword in node.keywords if keyword.arg == "metaclass"]
-
-
-def assigned_values(statement):
-    """Maps each node of the assignments in a statement to the expression that's assigned."""
-    nodes = nodes_in_scope(statement)
-    assignments = [each for each in nodes if isinstance(each, (ast.Assign, ast.AnnAssign))]
-    return {part: each.value for each in assignments if each.value for part in ast.walk(each)}
 
 
 def callees_in(expressions):
@@ -455,49 +263,6 @@ def without_imports(statement):
     if body or orelse or any(is_stored(node) for node in ast.walk(statement.test)):
         return ast.If(statement.test, body or [ast.Pass()], orelse)
     return None
-
-
-def nodes_in_scope(statement):
-    """Like ast.walk, but leaves out the parts that bind names in a scope of their own."""
-    pending = [statement]
-    while pending:
-        node = pending.pop()
-        yield node
-        if isinstance(node, ast.comprehension):
-            pending += [node.iter, *node.ifs]
-        elif isinstance(node, (*DEFINITIONS, ast.Lambda)):
-            pending += bound_around(node)
-        else:
-            pending += reversed(list(ast.iter_child_nodes(node)))
-
-
-def bound_around(definition):
-    """Yields the target of each `:=` in the decorators, defaults or bases, which run outside it."""
-    for child in ast.iter_child_nodes(definition):
-        if child is not definition.body and not isinstance(child, ast.stmt):
-            yield from (it.target for it in nodes_in_scope(child) if type(it) is ast.NamedExpr)
-
-
-def names_bound_by(node):
-    """Yields each name with its node. An import is split up, so that its names are independent."""
-    match node:
-        case ast.FunctionDef() | ast.AsyncFunctionDef() | ast.ClassDef():
-            yield node.name, node
-        case ast.Name(ctx=ast.Store() | ast.Del()):
-            yield node.id, node
-        case ast.MatchAs(name=str(name)) | ast.MatchStar(name=str(name)):
-            yield name, node
-        case ast.MatchMapping(rest=str(name)):
-            yield name, node
-        case ast.ImportFrom():
-            for alias in node.names:
-                single = ast.ImportFrom(node.module, [alias], node.level)
-                yield alias.asname or alias.name, ast.copy_location(single, node)
-        case ast.Import():
-            for alias in node.names:
-                module = alias.name if alias.asname else alias.name.partition(".")[0]
-                single = ast.Import([ast.alias(module, alias.asname)])
-                yield alias.asname or module, ast.copy_location(single, node)
 
 
 def names_changed_by(node, bindings, prefix):
@@ -921,10 +686,6 @@ def is_fixture(bindings, aliases):
     return any(last_name(each, aliases) == "fixture" for each in decorators)
 
 
-def callee_of(decorator):
-    return decorator.func if isinstance(decorator, ast.Call) else decorator
-
-
 def may_be_fixture(kind, bindings, nodes):
     if kind == Kind.variable:
         return any(isinstance(node, ast.Name) and not is_stored(node) for node in nodes)
@@ -942,19 +703,6 @@ def fixture_aliases(tree):
                 | ast.Assign(targets=[ast.Name(id=alias)], value=ast.Attribute(attr=name))
             ) if "fixture" in name:
                 yield alias, name
-
-
-def last_name(node, aliases):
-    match node:
-        case ast.Name(id=name) | ast.Attribute(attr=name):
-            return aliases.get(name, name)
-    return ""
-
-
-def strings_among(nodes):
-    values = [node.value for node in nodes if isinstance(node, ast.Constant)]
-    # Half of a surrogate pair can't be passed on as it is.
-    return [each.encode(errors="backslashreplace").decode() for each in values if type(each) is str]
 
 
 # References
@@ -1003,14 +751,6 @@ def parameter_names(function):
     return [parameter.arg for parameter in parameters if parameter]
 
 
-def import_of(node):
-    [alias] = node.names
-    if isinstance(node, ast.Import):
-        return Import(0, tuple(alias.name.split(".")), None)
-    path = tuple(node.module.split(".")) if node.module else ()
-    return Import(node.level, path, None if alias.name == "*" else alias.name)
-
-
 def references_in(nodes, in_class, reads_only=False):
     found = {}
     pending = [(node, Scope({}, in_class)) for node in nodes]
@@ -1023,10 +763,6 @@ def references_in(nodes, in_class, reads_only=False):
             found |= dict.fromkeys(references_at(node, attributes, scope))
         pending += children_with_scopes(node, scope)
     return [each for each in found if each.attributes or each.origin != Origin.unknown]
-
-
-def is_stored(node):
-    return isinstance(getattr(node, "ctx", None), ast.Store)
 
 
 def references_at(node, attributes, scope):
