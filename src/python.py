@@ -1,34 +1,31 @@
 """The Python side of python.stet. The source is only parsed, and never run."""
 import ast
 import bisect
-import collections
 import copy
 import functools
 import importlib.util
 import itertools
 import sys
-import tokenize
 import warnings
-from typing import NamedTuple
 from xml.parsers import expat
 
-from stet import (
-    Binding, Body, Case, Definition, Element, Kind, Malformed, Origin, Outline, Pytest, Read,
-    Reference, Value,
-)
+from stet import Case, Definition, Element, Kind, Malformed, Origin, Outline, Pytest, Reference
 
 from outliner.comments import comments_in, possible_comments
+from outliner.flow import Flow
 from outliner.logic import logic_of, remove_formatting, sort_imports
 from outliner.nodes import (
-    COMPREHENSIONS, DEFINITIONS, FUNCTIONS, IMPORTS, assigned_values, callee_of, import_of,
-    is_stored, last_name, names_bound_by, nodes_in_scope, strings_among, unpacked,
+    COMPREHENSIONS, DEFINITIONS, FUNCTIONS, IMPORTS, UNREADABLE, assigned_values, callee_of,
+    import_of, is_stored, last_name, names_bound_by, nodes_in_scope, strings_among,
 )
+from outliner.paths import path_to
+from outliner.pytest_facts import fixture_aliases, pytest_facts
+from outliner.references import references_in
 
 MUTABLE_LITERALS = (ast.List, ast.Set, ast.Dict, *COMPREHENSIONS)
 HEADER = ".<class>"
 MEMBERS = ".<members>"
 
-UNREADABLE = (SyntaxError, ValueError, LookupError, tokenize.TokenError)
 TOO_DEEP = (RecursionError, MemoryError)  # The parser raises MemoryError when its stack is full.
 
 # The parser warns of things such as unknown escapes, which are no concern of a review's.
@@ -322,18 +319,6 @@ def path_assigned_by(node):
     return [] if isinstance(node, ast.Expr) else path_changed_by(node)
 
 
-def path_to(target, attributes):
-    match target:
-        case ast.Name(id=name):
-            return [name, *attributes]
-        case ast.Attribute(value=whole, attr=name):
-            return path_to(whole, [name, *attributes])
-        # A method such as setdefault may return a part of its object.
-        case ast.Subscript(value=whole) | ast.Call(func=ast.Attribute(value=whole)):
-            return path_to(whole, [])
-    return []
-
-
 # Modules
 
 
@@ -503,322 +488,6 @@ def nodes_run_by(statement):
                 pass
             case _:
                 pending += ast.iter_child_nodes(node)
-
-
-# What each name holds
-
-
-class Block(NamedTuple):
-    """Statements that run one after another, such as a class's body or a branch of an `if`."""
-
-    prefix: str  # Such as "Pump." in a class.
-    scope_start: int
-    start: int
-
-
-class Flow:
-    """Lists what binds each dotted name in a module, in order, and what that's sure to replace."""
-
-    def __init__(self, tree):
-        self.bindings = collections.defaultdict(list)
-        self.bodies = collections.defaultdict(list)
-        self.places = itertools.count(1)
-        self.add_block(tree.body, Block("", 0, 0))
-
-    def add_block(self, statements, block):
-        """Returns the names that the statements are sure to bind."""
-        names = set()
-        for statement in statements:
-            add = self.add_if if isinstance(statement, ast.If) else self.add_statement
-            names.update(add(statement, block))
-        return names
-
-    def add_if(self, statement, block):
-        self.add_statement(statement.test, block)
-        start = next(self.places)
-        in_body = self.add_block(statement.body, block._replace(start=start))
-        in_else = self.add_block(statement.orelse, block._replace(start=next(self.places)))
-        in_both = (in_body & in_else) - {"*"}
-        for name in in_both:
-            place = next(self.places)
-            self.bindings[name].append(Binding(Value.nothing, place, block.start, start))
-        return in_both
-
-    def add_statement(self, statement, block):
-        """What's inside a `try`, a `with` or a loop may not run, and so replaces nothing."""
-        names, assigned = set(), assigned_values(statement)
-        targets, declared = set(targets_of(statement)), set()
-        for node in nodes_in_scope(statement):
-            if isinstance(node, ast.AnnAssign) and not node.value:
-                declared.add(node.target)
-            for name, binder in self.names_bound_by(node, block) if node not in declared else []:
-                values = self.values_of(name, binder, assigned.get(binder), block)
-                place, is_sure = next(self.places), node is statement or node in targets
-                start = block.start if is_sure else place
-                self.bindings[name] += [Binding(value, place, start, place) for value in values]
-                names.update([name] if is_sure else [])
-        return names
-
-    def names_bound_by(self, node, block):
-        """A class's member may also be bound from outside, as by `Pump.check = other`."""
-        yield from ((block.prefix + name, binder) for name, binder in names_bound_by(node))
-        if isinstance(node, ast.Attribute) and not isinstance(node.ctx, ast.Load):
-            if path := dotted_path(node):
-                yield ".".join([self.full_name(path[0], block), *path[1:]]), node
-
-    def values_of(self, name, binder, assigned, block):
-        if isinstance(binder, DEFINITIONS):
-            return [self.add_body(name, binder, block)]
-        if isinstance(binder, IMPORTS):
-            return [Value.imported(import_of(binder))]
-        if isinstance(getattr(binder, "ctx", None), ast.Del):
-            return [Value.deleted]
-        return self.choices_in(assigned, dotted_path(binder), block)
-
-    def choices_in(self, expression, own, block):
-        """Returns each value that an expression may give to the name whose path is `own`."""
-        match expression:
-            case ast.Constant():
-                return [Value.nothing]
-            case ast.IfExp(body=one, orelse=other):
-                return self.choices_in(one, own, block) + self.choices_in(other, own, block)
-            case ast.Tuple() | ast.List():
-                return [Value.listed(self.reads_of(items_in(expression), block))]
-            case ast.Starred(value=items):  # There may be none.
-                reads = self.reads_of(items_in(items), block)
-                return [*(Value.assigned([each]) for each in reads), Value.assigned([])]
-
-        # What's made from a name's last value in any way is taken to wrap that.
-        paths = list(paths_in(expression))
-        if own and expression and any(dotted_path(node) == own for node in ast.walk(expression)):
-            paths.append(own)
-        return [Value.assigned(self.reads_of(paths, block))]
-
-    def add_body(self, name, node, block):
-        is_class = isinstance(node, ast.ClassDef)
-        bases = node.bases if is_class else []
-        parents = [self.choices_in(base, [], block) for base in bases]
-        start = next(self.places)
-        self.bodies[name].append(Body(start, is_class, parents))
-        if is_class:
-            self.add_block(node.body, Block(name + ".", start, start))
-        return Value.defined(len(self.bodies[name]) - 1)
-
-    def reads_of(self, paths, block):
-        place = next(self.places)
-        return [Read(self.full_name(first, block), rest, place) for first, *rest in paths]
-
-    def full_name(self, name, block):
-        """What a class's body reads is its own, if it has bound that already."""
-        earlier = self.bindings[block.prefix + name]
-        return block.prefix + name if earlier and earlier[-1].place > block.scope_start else name
-
-
-def targets_of(statement):
-    match statement:
-        case ast.Assign(targets=targets) | ast.Delete(targets=targets):
-            return unpacked(targets)
-        case ast.AnnAssign(target=target, value=ast.expr()):
-            return [target]
-    return []
-
-
-def dotted_path(node):
-    """Returns ["a", "b"] for `a.b`, and nothing for any other kind of expression."""
-    match node:
-        case ast.Name(id=name):
-            return [name]
-        case ast.Attribute(value=whole, attr=name) if path := dotted_path(whole):
-            return [*path, name]
-    return []
-
-
-def paths_in(expression):
-    """Yields ["a", "b"] for `a.b`, `a.b[T]`, `wrap(a.b)` or `a.b if c else None`."""
-    match expression:
-        case ast.Name(id=name):
-            yield [name]
-        case ast.Attribute(value=whole, attr=name):
-            yield from ([*path, name] for path in paths_in(whole))
-        case ast.Subscript(value=generic):
-            yield from paths_in(generic)
-        case ast.Call(args=args, keywords=keywords):
-            arguments = args + [keyword.value for keyword in keywords]
-            yield from (path for each in arguments for path in paths_in(each))
-        case ast.IfExp(body=one, orelse=other):
-            yield from (*paths_in(one), *paths_in(other))
-        case ast.Starred(value=items):
-            yield from items_in(items)
-
-
-def items_in(expression):
-    """Like paths_in, but for what's in a list. One that's only named gets the attribute "*"."""
-    match expression:
-        case ast.Tuple(elts=items) | ast.List(elts=items):
-            return [path for each in items for path in paths_in(each)]
-        case ast.IfExp(body=one, orelse=other) | ast.BinOp(left=one, right=other):
-            return items_in(one) + items_in(other)
-    return [[*path, "*"] for path in paths_in(expression)]
-
-
-# Fixtures
-
-
-def pytest_facts(module, name, kind, logic, aliases):
-    bindings, declared, requested = module.bindings[name], [], []
-    if aliases or "fixture" in logic:  # Searching all the other definitions would be slow.
-        for call in (node for node in module.own_nodes(name) if isinstance(node, ast.Call)):
-            callee = last_name(call.func, aliases)
-            if callee in ("usefixtures", "getfixturevalue"):
-                requested += strings_among(ast.walk(call))
-            elif "fixture" in callee and kind != Kind.class_:
-                declared += strings_among(arg.value for arg in call.keywords if arg.arg == "name")
-
-    listed = strings_among(module.own_nodes(name)) if name == "pytest_plugins" else []
-    plugins = [path.split(".") for text in listed for path in text.split(",")]
-    may_be_unnamed = not declared and may_be_fixture(kind, bindings, module.own_nodes(name))
-    return Pytest(is_fixture(bindings, aliases), declared, may_be_unnamed, requested, plugins)
-
-
-def is_fixture(bindings, aliases):
-    functions = [binder for _, binder in bindings if isinstance(binder, FUNCTIONS)]
-    decorators = [callee_of(each) for function in functions for each in function.decorator_list]
-    return any(last_name(each, aliases) == "fixture" for each in decorators)
-
-
-def may_be_fixture(kind, bindings, nodes):
-    if kind == Kind.variable:
-        return any(isinstance(node, ast.Name) and not is_stored(node) for node in nodes)
-    return kind == Kind.function and any(
-        not isinstance(binder, FUNCTIONS) or binder.decorator_list for _, binder in bindings
-    )
-
-
-def fixture_aliases(tree):
-    """Yields pairs such as ("given", "fixture"), for `from pytest import fixture as given`."""
-    for node in nodes_in_scope(tree):
-        match node:
-            case (
-                ast.alias(asname=str(alias), name=name)
-                | ast.Assign(targets=[ast.Name(id=alias)], value=ast.Attribute(attr=name))
-            ) if "fixture" in name:
-                yield alias, name
-
-
-# References
-
-
-class Scope(NamedTuple):
-    locals: dict  # What each name of the surrounding functions may be, as a list of Origins.
-    in_class: bool
-
-    def origins(self, name):
-        return self.locals.get(name) or [Origin.top_level(name)]
-
-    def maybe_hiding(self, names):
-        """For a lambda or a comprehension, whose names hide the outer ones in only part of it."""
-        hidden = {name: [Origin.unknown, *self.origins(name)] for name in names}
-        return Scope(self.locals | hidden, self.in_class)
-
-    def inside(self, function):
-        parameters = parameter_names(function)
-        own = {name: [Origin.parameter(name)] for name in parameters}
-        decorators = [getattr(decorator, "id", None) for decorator in function.decorator_list]
-        if self.in_class and parameters and "staticmethod" not in decorators:
-            # A class that's inside a function has no definition of its own.
-            own[parameters[0]] = [Origin.unknown if self.locals else Origin.own_class]
-
-        nodes = [node for statement in function.body for node in nodes_in_scope(statement)]
-        for node in nodes:
-            for name, binder in names_bound_by(node):
-                is_import = isinstance(binder, IMPORTS)
-                origin = Origin.imported(import_of(binder)) if is_import else Origin.unknown
-                if origin not in own.setdefault(name, []):
-                    own[name].append(origin)
-        for node in nodes:
-            if isinstance(node, ast.Global):
-                for name in node.names:
-                    imports = [origin for origin in own.get(name, []) if origin != Origin.unknown]
-                    own[name] = [Origin.top_level(name), *imports]
-            elif isinstance(node, ast.Nonlocal):
-                own |= {name: self.origins(name) + own.get(name, []) for name in node.names}
-        return Scope(self.locals | own, in_class=False)
-
-
-def parameter_names(function):
-    args = function.args
-    parameters = [*args.posonlyargs, *args.args, args.vararg, *args.kwonlyargs, args.kwarg]
-    return [parameter.arg for parameter in parameters if parameter]
-
-
-def references_in(nodes, in_class, reads_only=False):
-    found = {}
-    pending = [(node, Scope({}, in_class)) for node in nodes]
-    while pending:
-        node, scope = pending.pop()
-        attributes = ()
-        while isinstance(node, ast.Attribute):
-            node, attributes = node.value, (node.attr, *attributes)
-        if not (reads_only and is_stored(node)):
-            found |= dict.fromkeys(references_at(node, attributes, scope))
-        pending += children_with_scopes(node, scope)
-    return [each for each in found if each.attributes or each.origin != Origin.unknown]
-
-
-def references_at(node, attributes, scope):
-    match node:
-        case ast.Name(id=name):
-            yield from (Reference(origin, attributes) for origin in scope.origins(name))
-            if scope.in_class:
-                yield Reference(Origin.class_body, (name, *attributes))
-        case ast.Import() | ast.ImportFrom() if scope.in_class:
-            for _, single in names_bound_by(node):
-                yield Reference(Origin.imported(import_of(single)), ())
-        case ast.arg(arg=name):  # A fixture runs even if the test's body never uses it.
-            yield Reference(Origin.parameter(name), ())
-        case ast.Call(func=ast.Name(id="super")):
-            yield Reference(Origin.base_class, attributes)
-        case _ if attributes:
-            yield Reference(Origin.unknown, attributes)
-
-
-def children_with_scopes(node, scope):
-    inner = scope
-    if isinstance(node, FUNCTIONS):
-        inner = scope.inside(node)
-    elif isinstance(node, ast.ClassDef):
-        inner = Scope(scope.locals, in_class=True)
-    elif isinstance(node, ast.Lambda):
-        scope = scope.maybe_hiding(parameter_names(node))
-    elif isinstance(node, COMPREHENSIONS):
-        targets = [part for each in node.generators for part in ast.walk(each.target)]
-        scope = scope.maybe_hiding(part.id for part in targets if isinstance(part, ast.Name))
-
-    # Only a definition's body is in its scope. Its decorators, defaults and bases are outside.
-    for child in ast.iter_child_nodes(node):
-        yield child, inner if isinstance(child, ast.stmt) else scope
-    if annotation := getattr(node, "annotation", None) or getattr(node, "returns", None):
-        yield from ((quoted, scope) for quoted in quoted_types_in(annotation))
-
-
-def quoted_types_in(annotation):
-    """Parses the strings that stand for types, such as the one in `list["Dose"]`."""
-    match annotation:
-        case ast.Constant(value=str(text)):
-            try:
-                parts = [ast.parse(text.strip(), mode="eval").body]
-            except UNREADABLE:
-                return  # An annotation may be prose.
-            yield from parts
-        case ast.Subscript(value=generic, slice=inner) if last_name(generic, {}) != "Literal":
-            has_remarks = last_name(generic, {}) == "Annotated" and isinstance(inner, ast.Tuple)
-            parts = inner.elts[:1] if has_remarks else [inner]
-        case ast.Tuple() | ast.List() | ast.BinOp():
-            parts = ast.iter_child_nodes(annotation)
-        case _:
-            return
-    for part in parts:
-        yield from quoted_types_in(part)
 
 
 # Test reports

@@ -1,5 +1,6 @@
 """Small questions about a syntax tree, which the other modules share."""
 import ast
+import tokenize
 
 from stet import Import
 
@@ -7,6 +8,8 @@ FUNCTIONS = (ast.FunctionDef, ast.AsyncFunctionDef)
 DEFINITIONS = (*FUNCTIONS, ast.ClassDef)
 IMPORTS = (ast.Import, ast.ImportFrom)
 COMPREHENSIONS = (ast.ListComp, ast.SetComp, ast.DictComp, ast.GeneratorExp)
+
+UNREADABLE = (SyntaxError, ValueError, LookupError, tokenize.TokenError)  # What parsing raises.
 
 
 def nodes_in_scope(statement):
