@@ -10,22 +10,23 @@ from .nodes import IMPORTS, import_of, strings_among
 from .pytest_facts import fixture_aliases, pytest_facts
 from .references import references_in
 from .writes import (
-    MEMBERS, bindings_in, callees_in, has_auto, is_constant, kind_of, with_only_constants_passed,
+    MEMBERS, callees_in, has_auto, is_constant, kind_of, statements_of, with_only_constants_passed,
+    writes_in,
 )
 
 
 def definitions_in(tree):
     """Yields the definitions of a module, and of the classes in it."""
     aliases = dict(fixture_aliases(tree))
-    module = Module(dict(with_only_constants_passed(bindings_in(tree, ""))))
+    module = Module(dict(with_only_constants_passed(writes_in(tree, ""))))
     flow = Flow(tree)
-    for name, bindings in module.bindings.items():
-        statements = dict.fromkeys(statement for statement, _ in bindings)
-        nodes = [node for _, node in bindings]
-        logic = module.logic_of(name, bindings)
+    for name, writes in module.writes.items():
+        statements = statements_of(writes)
+        nodes = [write.node for write in writes]
+        logic = module.copy_of(name, writes)
         bases = [base for node in nodes for base in bases_of(node)]
-        callees = callees_in([*bases, *module.values_in(bindings)])
-        kind = kind_of(name, nodes)
+        callees = callees_in([*bases, *module.values_in(writes)])
+        kind = kind_of(name, writes)
         # An import doesn't depend on a flag that's set beside it in a `try`.
         reads_only = kind == Kind.imported or name.endswith(MEMBERS)
         found = (module.references_in(each, "." in name, reads_only) for each in statements)
@@ -34,7 +35,7 @@ def definitions_in(tree):
         yield Definition(
             name,
             kind,
-            is_constant=is_constant(kind, bindings),
+            is_constant=is_constant(kind, writes),
             logic=logic,
             references=list(references),
             bases=references_in(bases, in_class=False),
@@ -44,7 +45,7 @@ def definitions_in(tree):
             pytest=pytest_facts(module, name, kind, logic, aliases),
             bindings=flow.bindings[name],
             bodies=flow.bodies[name],
-            exports=exports_in(list(statements)) if name == "__all__" else None,
+            exports=exports_in(statements) if name == "__all__" else None,
         )
     yield from module.precedences()
 

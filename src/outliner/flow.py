@@ -55,7 +55,7 @@ class Flow:
         for node in nodes_in_scope(statement):
             if isinstance(node, ast.AnnAssign) and not node.value:
                 declared.add(node.target)
-            for name, binder in self.names_bound_by(node, block) if node not in declared else []:
+            for name, binder in self.bound_by(node, block) if node not in declared else []:
                 values = self.values_of(name, binder, assigned.get(binder), block)
                 place, is_sure = next(self.places), node is statement or node in targets
                 start = block.start if is_sure else place
@@ -63,7 +63,7 @@ class Flow:
                 names.update([name] if is_sure else [])
         return names
 
-    def names_bound_by(self, node, block):
+    def bound_by(self, node, block):
         """A class's member may also be bound from outside, as by `Pump.check = other`."""
         yield from ((block.prefix + name, binder) for name, binder in names_bound_by(node))
         if isinstance(node, ast.Attribute) and not isinstance(node.ctx, ast.Load):

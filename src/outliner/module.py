@@ -16,62 +16,60 @@ from .writes import always_replaces, path_assigned_by
 class Module:
     """Describes a module's definitions, with as much of their order as matters."""
 
-    def __init__(self, bindings):
-        self.bindings = {name: without_repeats(each) for name, each in bindings.items()}
-        self.places = {name: places_of(each) for name, each in self.bindings.items()}
-        self.class_around = dict(nodes_in_classes(bindings))
+    def __init__(self, writes):
+        self.writes = {name: without_repeats(own) for name, own in writes.items()}
+        self.positions = {name: positions_of(own) for name, own in self.writes.items()}
+        self.class_around = dict(nodes_in_classes(writes))
         # Every name in a block has the same statement, so each of these is worked out once.
-        self.text_of = functools.cache(logic_of)
+        self.logic_of = functools.cache(logic_of)
         self.references_in = functools.cache(lambda node, *options: references_in([node], *options))
         self.assigned_values = functools.cache(assigned_values)
-        self.reads_of = functools.cache(lambda statement: set(self.find_reads(statement)))
+        self.names_read_by = functools.cache(lambda node: set(self.find_names_read_by(node)))
         self.nodes_in = functools.cache(lambda statement: list(nodes_in_scope(statement)))
         self.names_inside = functools.cache(names_inside)
 
     def own_nodes(self, name):
         """Yields the nodes that define a name, but none from the definitions beside them."""
-        for statement, node in self.bindings[name]:
+        for statement, node in self.writes[name]:
             yield from ast.walk(node) if isinstance(node, DEFINITIONS) else self.nodes_in(statement)
 
-    def values_in(self, bindings):
+    def values_in(self, writes):
         """Yields each expression that's assigned to the name."""
-        for statement, binder in bindings:
-            if isinstance(binder, ast.Name) and binder in self.assigned_values(statement):
-                yield self.assigned_values(statement)[binder]
+        for statement, node in writes:
+            if isinstance(node, ast.Name) and node in self.assigned_values(statement):
+                yield self.assigned_values(statement)[node]
 
     def members_read_for(self, name):
         """Where a class's body changes a name of the module's, it may read its own members."""
-        for statement, binder in self.bindings[name] if "." not in name else []:
-            if class_ := self.class_around.get(binder):
-                for each in self.references_in(statement, True, False):
+        for write in self.writes[name] if "." not in name else []:
+            if class_ := self.class_around.get(write.node):
+                for each in self.references_in(write.statement, True, False):
                     is_bare = each.origin == Origin.class_body and each.attributes[0] != name
-                    if is_bare and f"{class_}.{each.attributes[0]}" in self.bindings:
+                    if is_bare and f"{class_}.{each.attributes[0]}" in self.writes:
                         yield reference_to(*class_.split("."), *each.attributes)
 
     def assigned_through(self, name):
         """Yields a reference to each imported thing that's assigned to through this name."""
         own, sources = name.rpartition(".")[2], []
-        bindings = self.bindings[name] + self.bindings.get("*", [])
-        for statement, binder in sorted(bindings, key=lambda binding: place_of(binding[1])):
-            if always_replaces(own, statement, binder):
+        for write in in_order(self.writes[name] + self.writes.get("*", [])):
+            if always_replaces(own, write):
                 sources = []
-            if isinstance(binder, IMPORTS):
-                start = [own] if binder.names[0].name == "*" else []
-                sources.append((Origin.imported(import_of(binder)), start))
-            elif (path := path_assigned_by(binder)) and path[0] == own:
+            if isinstance(write.node, IMPORTS):
+                start = [own] if write.node.names[0].name == "*" else []
+                sources.append((Origin.imported(import_of(write.node)), start))
+            elif (path := path_assigned_by(write.node)) and path[0] == own:
                 yield from (Reference(origin, (*start, *path[1:])) for origin, start in sources)
 
     def precedences(self):
         """Yields a definition for each name that an `import *` further down may replace."""
-        stars = self.bindings.get("*", [])
-        for name, bindings in self.bindings.items() if stars else []:
-            if name.isidentifier() and place_of(bindings[0][1]) < self.places["*"][-1]:
-                in_order = sorted(bindings + stars, key=lambda binding: place_of(binding[1]))
+        stars = self.writes.get("*", [])
+        for name, own in self.writes.items() if stars else []:
+            if name.isidentifier() and position_of(own[0].node) < self.positions["*"][-1]:
                 yield Definition(
                     f"{name} or *",
                     Kind.precedence,
                     is_constant=False,
-                    logic=self.logic_of(name, in_order),
+                    logic=self.copy_of(name, in_order(own + stars)),
                     references=[],
                     bases=[],
                     makers=[],
@@ -83,12 +81,12 @@ class Module:
                     exports=None,
                 )
 
-    def logic_of(self, name, bindings):
+    def copy_of(self, name, writes):
         """A repeated import under an `if` adds nothing, so that its imports can be rearranged."""
         texts = []
-        for statement, binder in dict(bindings).items():
-            text = "\n".join([*self.notes_on(name, statement), self.text_of(statement)])
-            is_conditional_import = isinstance(statement, ast.If) and isinstance(binder, IMPORTS)
+        for statement, node in dict(writes).items():
+            text = "\n".join([*self.notes_on(name, statement), self.logic_of(statement)])
+            is_conditional_import = isinstance(statement, ast.If) and isinstance(node, IMPORTS)
             if not (is_conditional_import and texts[-1:] == [text]):
                 texts.append(text)
         return "\n".join(texts)
@@ -98,62 +96,68 @@ class Module:
         prefix = name[: name.rfind(".") + 1]
         own = {name, name.partition(".")[0]}  # Their copies have their statements in order.
         notes = set()
-        for read, place in self.reads_of(statement):
+        for read, position in self.names_read_by(statement):
             above = below = 0
-            for source in {read, prefix + read, "*"} & self.places.keys():
-                count = bisect.bisect(self.places[source], place)
+            for source in {read, prefix + read, "*"} & self.positions.keys():
+                count = bisect.bisect(self.positions[source], position)
                 above += count
-                below += 0 if source in own else len(self.places[source]) - count
+                below += 0 if source in own else len(self.positions[source]) - count
             if above and below:
                 notes.add(f"# Later statements that may change {read}: {below}")
         return sorted(notes)
 
-    def find_reads(self, statement):
+    def find_names_read_by(self, statement):
         """Yields each name that's read as a statement runs, even by what it calls, and where."""
         for node in nodes_run_by(statement):
             match node:
                 case ast.Name(id=name, ctx=ast.Load()) | ast.AugAssign(target=ast.Name(id=name)):
-                    yield name, place_of(node)
+                    yield name, position_of(node)
                 case ast.Call(func=callee) if path := path_to(callee, []):
-                    for _, binder in self.bindings.get(path[0], []):
-                        yield from ((name, place_of(node)) for name in self.names_inside(binder))
+                    for write in self.writes.get(path[0], []):
+                        inside = self.names_inside(write.node)
+                        yield from ((name, position_of(node)) for name in inside)
 
 
 def reference_to(outermost, *attributes):
     return Reference(Origin.top_level(outermost), attributes)
 
 
-def nodes_in_classes(bindings):
+def nodes_in_classes(writes):
     """Yields each node that runs in a class's body, with the name of that class."""
-    for name, found in bindings.items():
-        for _, binder in found:
-            for statement in binder.body if isinstance(binder, ast.ClassDef) else []:
+    for name, own in writes.items():
+        for write in own:
+            for statement in write.node.body if isinstance(write.node, ast.ClassDef) else []:
                 yield from ((node, name) for node in nodes_in_scope(statement))
 
 
-def without_repeats(bindings):
+def without_repeats(writes):
     """Both `import a.b` and `import a.c` just bind a, so the second adds nothing."""
-    pairs = itertools.pairwise(bindings)
-    return bindings[:1] + [each for last, each in pairs if not is_same_import(last[0], each[0])]
+    pairs = itertools.pairwise(writes)
+    later = [each for last, each in pairs if not is_same_import(last.statement, each.statement)]
+    return writes[:1] + later
 
 
 def is_same_import(one, other):
     return type(one) is type(other) is ast.Import and ast.dump(one) == ast.dump(other)
 
 
-def places_of(bindings):
+def in_order(writes):
+    return sorted(writes, key=lambda write: position_of(write.node))
+
+
+def positions_of(writes):
     """Returns where each statement first sets or changes a name. `del x` gives it no value."""
-    binders = dict(reversed(bindings)).values()
-    kept = [it for it in binders if type(it) is not ast.Name or type(it.ctx) is not ast.Del]
-    return sorted(map(place_of, kept))
+    first_nodes = dict(reversed(writes)).values()
+    kept = [it for it in first_nodes if type(it) is not ast.Name or type(it.ctx) is not ast.Del]
+    return sorted(map(position_of, kept))
 
 
-def place_of(node):
+def position_of(node):
     return node.lineno, node.col_offset
 
 
-def names_inside(binder):
-    nodes = ast.walk(binder) if isinstance(binder, DEFINITIONS) else []
+def names_inside(definition):
+    nodes = ast.walk(definition) if isinstance(definition, DEFINITIONS) else []
     return {node.id for node in nodes if isinstance(node, ast.Name)}
 
 

@@ -7,7 +7,7 @@ from .nodes import FUNCTIONS, callee_of, is_stored, last_name, nodes_in_scope, s
 
 
 def pytest_facts(module, name, kind, logic, aliases):
-    bindings, declared, requested = module.bindings[name], [], []
+    writes, declared, requested = module.writes[name], [], []
     if aliases or "fixture" in logic:  # Searching all the other definitions would be slow.
         for call in (node for node in module.own_nodes(name) if isinstance(node, ast.Call)):
             callee = last_name(call.func, aliases)
@@ -18,21 +18,21 @@ def pytest_facts(module, name, kind, logic, aliases):
 
     listed = strings_among(module.own_nodes(name)) if name == "pytest_plugins" else []
     plugins = [path.split(".") for text in listed for path in text.split(",")]
-    may_be_unnamed = not declared and may_be_fixture(kind, bindings, module.own_nodes(name))
-    return Pytest(is_fixture(bindings, aliases), declared, may_be_unnamed, requested, plugins)
+    may_be_unnamed = not declared and may_be_fixture(kind, writes, module.own_nodes(name))
+    return Pytest(is_fixture(writes, aliases), declared, may_be_unnamed, requested, plugins)
 
 
-def is_fixture(bindings, aliases):
-    functions = [binder for _, binder in bindings if isinstance(binder, FUNCTIONS)]
+def is_fixture(writes, aliases):
+    functions = [write.node for write in writes if isinstance(write.node, FUNCTIONS)]
     decorators = [callee_of(each) for function in functions for each in function.decorator_list]
     return any(last_name(each, aliases) == "fixture" for each in decorators)
 
 
-def may_be_fixture(kind, bindings, nodes):
+def may_be_fixture(kind, writes, nodes):
     if kind == Kind.variable:
         return any(isinstance(node, ast.Name) and not is_stored(node) for node in nodes)
     return kind == Kind.function and any(
-        not isinstance(binder, FUNCTIONS) or binder.decorator_list for _, binder in bindings
+        not isinstance(write.node, FUNCTIONS) or write.node.decorator_list for write in writes
     )
 
 

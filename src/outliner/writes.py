@@ -1,6 +1,7 @@
 """Finds the statements that set or change each name, which make up its copy in a review."""
 import ast
 import copy
+from typing import NamedTuple
 
 from stet import Kind
 
@@ -15,70 +16,83 @@ HEADER = ".<class>"
 MEMBERS = ".<members>"
 
 
-def bindings_in(scope, prefix):
-    """Maps each dotted name to the statements that bind it, each with the node in it that does so.
+class Write(NamedTuple):
+    """Something that sets or changes a name."""
+
+    statement: ast.stmt  # What the name's copy has for it.
+    node: ast.AST  # The part of the source that does so, such as a `def` or an assignment's target.
+
+
+def writes_in(scope, prefix):
+    """Maps each dotted name to its writes.
 
     An imported name gets just its own parts of a statement. Any other gets all of it but the
     imports. So either way, a definition under an `if` includes that condition.
     """
-    bindings = {}
+    writes = {}
     for statement in scope.body:
         parts = dict(parts_of(statement))
         imports = [part for part in parts if isinstance(part, IMPORTS)]
         imported = {name for part in imports for name, _ in names_bound_by(part)}
         rest = without_imports(statement)
         for part, node in ((part, node) for part in parts for node in nodes_in_scope(part)):
-            changed = [(name, node) for name in names_changed_by(node, bindings, prefix)]
-            for name, binder in [*names_bound_by(node), *changed, *names_passed_by(node)]:
+            changed = [(name, node) for name in names_changed_by(node, writes, prefix)]
+            for name, writer in [*names_bound_by(node), *changed, *names_passed_by(node)]:
                 copied = parts[part] if name in imported else rest
-                bindings.setdefault(prefix + name, []).append((copied, binder))
+                writes.setdefault(prefix + name, []).append(Write(copied, writer))
             if isinstance(node, ast.ClassDef):
-                for name, members in members_of(node, prefix).items():
-                    placed = {each: in_place_of(part, parts[part], each) for each, _ in members}
-                    for each, member, binder in with_outer_changes(name, members, bindings):
-                        bindings.setdefault(each, []).append((placed[member], binder))
-    return bindings
+                for member, own in members_of(node, prefix).items():
+                    placed = {it: in_place_of(part, parts[part], it) for it in statements_of(own)}
+                    for name, (inner, writer) in with_outer_changes(member, own, writes):
+                        writes.setdefault(name, []).append(Write(placed[inner], writer))
+    return writes
 
 
-def with_only_constants_passed(bindings):
+def statements_of(writes):
+    return list(dict.fromkeys(write.statement for write in writes))
+
+
+def with_only_constants_passed(writes):
     """A call that's given a function, a class or an import doesn't count as changing it."""
-    for name, found in bindings.items():
-        if others := [(statement, node) for statement, node in found if not is_passed(node)]:
-            kind = kind_of(name, [node for _, node in others])
-            if is_constant(kind, others):
-                copied = dict(others)  # A statement that also sets the name keeps its place.
-                yield name, [it for it in found if not (is_passed(it[1]) and it[0] in copied)]
+    for name, own in writes.items():
+        if others := [write for write in own if not is_passed(write.node)]:
+            if is_constant(kind_of(name, others), others):
+                # A statement that also sets the name keeps its position.
+                copied = set(statements_of(others))
+                yield name, [
+                    each for each in own if not (is_passed(each.node) and each.statement in copied)
+                ]
             else:
                 yield name, others
 
 
-def with_outer_changes(name, members, bindings):
-    """Yields a member's bindings, each under its name and any name of the module's that it changes.
+def with_outer_changes(member, own, outer_writes):
+    """Yields a member's writes, each under its name and any name of the module's that it changes.
 
     A class's body may do that by `RATES["a"] = 1`, or by `fill(RATES)` if it has no RATES itself.
     """
-    own, is_hidden = name.rpartition(".")[2], False
-    for member, binder in members:
+    bare_name, is_hidden = member.rpartition(".")[2], False
+    for write in own:
         outer = []
-        if is_passed(binder) and own in bindings and not is_hidden:
-            outer = [own]
-        elif (path := path_changed_by(binder)) and path[0] in bindings:
-            outer = list(names_changed_by(binder, bindings, ""))
-        yield from ((each, member, binder) for each in [name, *outer])
-        is_hidden = is_hidden or always_replaces(own, member, binder)
+        if is_passed(write.node) and bare_name in outer_writes and not is_hidden:
+            outer = [bare_name]
+        elif (path := path_changed_by(write.node)) and path[0] in outer_writes:
+            outer = list(names_changed_by(write.node, outer_writes, ""))
+        yield from ((name, write) for name in [member, *outer])
+        is_hidden = is_hidden or always_replaces(bare_name, write)
 
 
 def members_of(class_, prefix):
     header = copy.copy(class_)
     header.body = [ast.Pass()]
     name = prefix + class_.name
-    members = {name + HEADER: [(header, header)]}
+    members = {name + HEADER: [Write(header, header)]}
     variables = [each for each in class_.body if any(map(is_stored, nodes_in_scope(each)))]
     if has_auto(callees_in(variables)):
         numbered = copy.copy(class_)
         numbered.body = variables
-        members[name + MEMBERS] = [(numbered, header)]
-    return members | bindings_in(class_, name + ".")
+        members[name + MEMBERS] = [Write(numbered, header)]
+    return members | writes_in(class_, name + ".")
 
 
 def in_place_of(part, alone, member):
@@ -122,20 +136,20 @@ def without_imports(statement):
     return None
 
 
-def names_changed_by(node, bindings, prefix):
+def names_changed_by(node, writes, prefix):
     """Yields what a node changes, apart from the names that it binds."""
     if path := path_changed_by(node):
         # This is the x of a change to `x.a`, and x.a too if x is a class.
         name, *attributes = path
         yield name
-        while attributes and prefix + name + HEADER in bindings:
+        while attributes and prefix + name + HEADER in writes:
             name += "." + attributes.pop(0)
             yield name
-    elif isinstance(node, ast.Name) and is_stored(node) and prefix + node.id + HEADER in bindings:
+    elif isinstance(node, ast.Name) and is_stored(node) and prefix + node.id + HEADER in writes:
         yield node.id + HEADER  # `Pump = wrap(Pump)` does what a decorator would.
     elif isinstance(node, FUNCTIONS):
         for name in registered_with(node):
-            if any(isinstance(binder, FUNCTIONS) for _, binder in bindings.get(prefix + name, [])):
+            if any(isinstance(write.node, FUNCTIONS) for write in writes.get(prefix + name, [])):
                 yield name
 
 
@@ -147,9 +161,9 @@ def names_passed_by(node):
             yield from ((each.id, each) for each in arguments if isinstance(each, ast.Name))
 
 
-def is_passed(binder):
-    """Only names_passed_by gives a binder that reads its name."""
-    return isinstance(binder, ast.Name) and isinstance(binder.ctx, ast.Load)
+def is_passed(node):
+    """Only names_passed_by gives a write whose node reads its name."""
+    return isinstance(node, ast.Name) and isinstance(node.ctx, ast.Load)
 
 
 def registered_with(function):
@@ -179,37 +193,37 @@ def path_assigned_by(node):
     return [] if isinstance(node, ast.Expr) else path_changed_by(node)
 
 
-def always_replaces(name, statement, binder):
+def always_replaces(name, write):
     """Whether a name is sure to lose what it held, unlike in `T = T or {}` or under an `if`."""
-    match statement:
+    match write.statement:
         case ast.Assign(value=value) | ast.AnnAssign(value=ast.expr() as value):
             reads = {node.id for node in ast.walk(value) if isinstance(node, ast.Name)}
-            return isinstance(binder, ast.Name) and name not in reads
-    return any(bound == name for bound, _ in names_bound_by(statement))
+            return isinstance(write.node, ast.Name) and name not in reads
+    return any(bound == name for bound, _ in names_bound_by(write.statement))
 
 
-def kind_of(name, nodes):
+def kind_of(name, writes):
     if name.endswith((HEADER, MEMBERS)):
         return Kind.header
     for types, kind in (ast.ClassDef, Kind.class_), (FUNCTIONS, Kind.function):
-        if any(isinstance(node, types) for node in nodes):
+        if any(isinstance(write.node, types) for write in writes):
             return kind
     # In a class, an import makes a variable, which refers to what was imported.
-    is_import = "." not in name and all(isinstance(node, IMPORTS) for node in nodes)
+    is_import = "." not in name and all(isinstance(write.node, IMPORTS) for write in writes)
     return Kind.imported if is_import else Kind.variable
 
 
-def is_constant(kind, bindings):
-    assignments = [each for each, node in bindings if type(node) is ast.Name and is_stored(node)]
+def is_constant(kind, writes):
+    assignments = [it.statement for it in writes if type(it.node) is ast.Name and is_stored(it.node)]
     if kind == Kind.function:  # One that only has a fallback, as under `except`, is no constant.
         return any(isinstance(each, (ast.Assign, ast.AnnAssign)) for each in assignments)
     if kind == Kind.class_:
         return bool(assignments)
-    return kind == Kind.variable and not is_called_module(node for _, node in bindings)
+    return kind == Kind.variable and not is_called_module(writes)
 
 
-def is_called_module(nodes):
-    return {type(node) for node in nodes} == {ast.Import, ast.Expr}
+def is_called_module(writes):
+    return {type(write.node) for write in writes} == {ast.Import, ast.Expr}
 
 
 def callees_in(expressions):
