@@ -1,5 +1,5 @@
 // Describes one Python source file, using Python's own tokenize and ast, or one JUnit XML file,
-// using its expat. python.py answers the port.
+// using its expat. python.py answers the port, with the package in outliner/.
 
 // A class's header is its decorators and bases without its body, and is named as in "Pump.<class>".
 // An enum that uses `auto()` has a second one with just its variables, as in "Level.<members>".
@@ -9,25 +9,27 @@ pub type Kind = function | class | header | variable | imported | precedence
 // Such as "limit" or "Pump.start". With a colon, two definitions could share a key in a snapshot.
 pub type Name = Text where not it.has(':')
 
-// A name that a module or a class binds. What's nested in a function is part of that function.
+// A name that a module or a class binds. What's nested in a function is part of that function. A
+// precedence has only a name, a kind and its logic.
 pub data Definition {
   name: Name,
   kind: Kind,
-  // True of any variable but a module that's only imported and called, as by `logging.disable()`.
-  // It's also true of a class whose name is assigned to, and a function whose name always is.
-  is_constant: Bool,
   // Every statement that binds or changes the name, in a form that doesn't depend on layout.
   logic: Text,
-  references: List<Reference>,
-  bases: List<Reference>,
-  makers: List<Reference>,  // What's called to make a class's bases, or a variable's value.
-  imports: List<Import>,    // Where the name comes from. Every `import *` is under the name "*".
+  // True of any variable but a module that's only imported and called, as by `logging.disable()`.
+  // It's also true of a class whose name is assigned to, and a function whose name always is.
+  is_constant: Bool = false,
+  references: List<Reference> = [],
+  bases: List<Reference> = [],
+  makers: List<Reference> = [],  // What's called to make a class's bases, or a variable's value.
+  imports: List<Import> = [],  // Where the name comes from. Every `import *` is under the name "*".
   // What's assigned to through those imports, whole or in part, as by `limits.MAX = 50`.
-  assigned: List<Reference>,
-  pytest: Pytest,
-  bindings: List<Binding>,
-  bodies: List<Body>,    // There's more than one if the name is defined again.
-  exports: List<Text>?,  // The names in an `__all__` that's written out once, and never changed.
+  assigned: List<Reference> = [],
+  pytest: Pytest = Pytest {},
+  bindings: List<Binding> = [],
+  bodies: List<Body> = [],  // There's more than one if the name is defined again.
+  // The names in an `__all__` that's written out once, and never changed.
+  exports: List<Text>? = none,
 }
 
 // A `def` or a `class` statement.
@@ -59,12 +61,12 @@ pub type Place = Int  // It counts up from 0 through the file.
 
 // What a definition tells pytest, as far as that's written out in plain strings.
 pub data Pytest {
-  is_fixture: Bool,      // It's decorated with `fixture`, and so is never run as a test.
-  declared: List<Text>,  // The name in `fixture(name=...)`.
+  is_fixture: Bool = false,   // It's decorated with `fixture`, and so is never run as a test.
+  declared: List<Text> = [],  // The name in `fixture(name=...)`.
   // It has no such name, but is decorated or computed, so it may be a fixture under its own.
-  may_be_unnamed_fixture: Bool,
-  requested: List<Text>,      // The names in `usefixtures(...)` and `getfixturevalue(...)`.
-  plugins: List<List<Text>>,  // The path of each module that `pytest_plugins` lists.
+  may_be_unnamed_fixture: Bool = false,
+  requested: List<Text> = [],      // The names in `usefixtures(...)` and `getfixturevalue(...)`.
+  plugins: List<List<Text>> = [],  // The path of each module that `pytest_plugins` lists.
 }
 
 // For `from ..a.b import c`, the level is 2, the path is ["a", "b"] and the name is "c".

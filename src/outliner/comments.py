@@ -94,18 +94,24 @@ def comment_tokens(text):
     no code separates it from.
     """
     layout = (tokenize.NL, tokenize.INDENT, tokenize.DEDENT)
-    waiting, before, first_lines = [], 0, []
+    waiting, before = [], 0  # A comment waits for the end of the statement after it.
+    tagged, first_lines = [], []  # Those since the last code.
     for token in tokenize.generate_tokens(io.StringIO(text + "\n").readline):
         if token.type == tokenize.COMMENT:
             if "@" in token.string:
-                waiting.append((token, before, first_lines))
+                tagged.append(token)
             if is_comment_line(token) and FIRST_LINE.match(token.string):
                 first_lines.append(token.start)
-        elif token.type in (tokenize.NEWLINE, tokenize.ENDMARKER):
-            yield from ((each, line, token.start[0], near) for each, line, near in waiting)
-            waiting, before = [], token.start[0]
         elif token.type not in layout:
-            before, first_lines = None, []
+            if tagged:  # Only now are the first lines below them known too.
+                near = tuple(first_lines)
+                waiting += [(each, before, near) for each in tagged]
+                tagged = []
+            if token.type in (tokenize.NEWLINE, tokenize.ENDMARKER):
+                yield from ((each, line, token.start[0], near) for each, line, near in waiting)
+                waiting, before = [], token.start[0]
+            else:
+                before, first_lines = None, []
 
 
 def possible_comments(source):

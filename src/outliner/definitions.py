@@ -29,14 +29,17 @@ def definitions_in(tree):
         kind = kind_of(name, writes)
         # An import doesn't depend on a flag that's set beside it in a `try`.
         reads_only = kind == Kind.imported or name.endswith(MEMBERS)
-        found = (module.references_in(each, "." in name, reads_only) for each in statements)
+        found = (
+            module.references_in(each, in_class="." in name, reads_only=reads_only)
+            for each in statements
+        )
         implied = [*numbering_class(name, callees), *module.members_read_for(name)]
         references = dict.fromkeys(itertools.chain(*found, implied))
         yield Definition(
             name,
             kind,
+            logic,
             is_constant=is_constant(kind, writes),
-            logic=logic,
             references=list(references),
             bases=references_in(bases, in_class=False),
             makers=references_in(callees, in_class=False),
@@ -47,7 +50,8 @@ def definitions_in(tree):
             bodies=flow.bodies[name],
             exports=exports_in(statements) if name == "__all__" else None,
         )
-    yield from module.precedences()
+    for name, logic in module.precedences():
+        yield Definition(f"{name} or *", Kind.precedence, logic)
 
 
 def exports_in(statements):

@@ -9,7 +9,7 @@ from stet import Binding, Body, Read, Value
 from .nodes import (
     DEFINITIONS, IMPORTS, assigned_values, import_of, names_bound_by, nodes_in_scope, unpacked,
 )
-from .paths import dotted_path, items_in, paths_in
+from .paths import exact_path, item_paths, wrapped_paths
 
 
 class Block(NamedTuple):
@@ -67,7 +67,7 @@ class Flow:
         """A class's member may also be bound from outside, as by `Pump.check = other`."""
         yield from ((block.prefix + name, binder) for name, binder in names_bound_by(node))
         if isinstance(node, ast.Attribute) and not isinstance(node.ctx, ast.Load):
-            if path := dotted_path(node):
+            if path := exact_path(node):
                 yield ".".join([self.full_name(path[0], block), *path[1:]]), node
 
     def values_of(self, name, binder, assigned, block):
@@ -77,7 +77,7 @@ class Flow:
             return [Value.imported(import_of(binder))]
         if isinstance(getattr(binder, "ctx", None), ast.Del):
             return [Value.deleted]
-        return self.choices_in(assigned, dotted_path(binder), block)
+        return self.choices_in(assigned, exact_path(binder), block)
 
     def choices_in(self, expression, own, block):
         """Returns each value that an expression may give to the name whose path is `own`."""
@@ -87,14 +87,14 @@ class Flow:
             case ast.IfExp(body=one, orelse=other):
                 return self.choices_in(one, own, block) + self.choices_in(other, own, block)
             case ast.Tuple() | ast.List():
-                return [Value.listed(self.reads_of(items_in(expression), block))]
+                return [Value.listed(self.reads_of(item_paths(expression), block))]
             case ast.Starred(value=items):  # There may be none.
-                reads = self.reads_of(items_in(items), block)
+                reads = self.reads_of(item_paths(items), block)
                 return [*(Value.assigned([each]) for each in reads), Value.assigned([])]
 
         # What's made from a name's last value in any way is taken to wrap that.
-        paths = list(paths_in(expression))
-        if own and expression and any(dotted_path(node) == own for node in ast.walk(expression)):
+        paths = list(wrapped_paths(expression))
+        if own and expression and any(exact_path(node) == own for node in ast.walk(expression)):
             paths.append(own)
         return [Value.assigned(self.reads_of(paths, block))]
 

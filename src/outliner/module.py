@@ -4,11 +4,11 @@ import bisect
 import functools
 import itertools
 
-from stet import Definition, Kind, Origin, Pytest, Reference
+from stet import Origin, Reference
 
 from .logic import logic_of
 from .nodes import DEFINITIONS, IMPORTS, assigned_values, import_of, nodes_in_scope
-from .paths import path_to
+from .paths import container_path
 from .references import references_in
 from .writes import always_replaces, path_assigned_by
 
@@ -22,7 +22,7 @@ class Module:
         self.class_around = dict(nodes_in_classes(writes))
         # Every name in a block has the same statement, so each of these is worked out once.
         self.logic_of = functools.cache(logic_of)
-        self.references_in = functools.cache(lambda node, *options: references_in([node], *options))
+        self.references_in = functools.cache(lambda node, **how: references_in([node], **how))
         self.assigned_values = functools.cache(assigned_values)
         self.names_read_by = functools.cache(lambda node: set(self.find_names_read_by(node)))
         self.nodes_in = functools.cache(lambda statement: list(nodes_in_scope(statement)))
@@ -43,7 +43,7 @@ class Module:
         """Where a class's body changes a name of the module's, it may read its own members."""
         for write in self.writes[name] if "." not in name else []:
             if class_ := self.class_around.get(write.node):
-                for each in self.references_in(write.statement, True, False):
+                for each in self.references_in(write.statement, in_class=True, reads_only=False):
                     is_bare = each.origin == Origin.class_body and each.attributes[0] != name
                     if is_bare and f"{class_}.{each.attributes[0]}" in self.writes:
                         yield reference_to(*class_.split("."), *each.attributes)
@@ -61,25 +61,11 @@ class Module:
                 yield from (Reference(origin, (*start, *path[1:])) for origin, start in sources)
 
     def precedences(self):
-        """Yields a definition for each name that an `import *` further down may replace."""
+        """Yields each name that an `import *` further down may replace, with a copy of both."""
         stars = self.writes.get("*", [])
         for name, own in self.writes.items() if stars else []:
             if name.isidentifier() and position_of(own[0].node) < self.positions["*"][-1]:
-                yield Definition(
-                    f"{name} or *",
-                    Kind.precedence,
-                    is_constant=False,
-                    logic=self.copy_of(name, in_order(own + stars)),
-                    references=[],
-                    bases=[],
-                    makers=[],
-                    imports=[],
-                    assigned=[],
-                    pytest=Pytest(False, [], False, [], []),
-                    bindings=[],
-                    bodies=[],
-                    exports=None,
-                )
+                yield name, self.copy_of(name, in_order(own + stars))
 
     def copy_of(self, name, writes):
         """A repeated import under an `if` adds nothing, so that its imports can be rearranged."""
@@ -112,7 +98,7 @@ class Module:
             match node:
                 case ast.Name(id=name, ctx=ast.Load()) | ast.AugAssign(target=ast.Name(id=name)):
                     yield name, position_of(node)
-                case ast.Call(func=callee) if path := path_to(callee, []):
+                case ast.Call(func=callee) if path := container_path(callee):
                     for write in self.writes.get(path[0], []):
                         inside = self.names_inside(write.node)
                         yield from ((name, position_of(node)) for name in inside)

@@ -53,7 +53,8 @@ def parameter_names(function):
     return [parameter.arg for parameter in parameters if parameter]
 
 
-def references_in(nodes, in_class, reads_only=False):
+def references_in(nodes, *, in_class, reads_only=False):
+    """With `in_class`, the nodes are in a class's body. `reads_only` leaves out what they set."""
     found = {}
     pending = [(node, Scope({}, in_class)) for node in nodes]
     while pending:

@@ -9,7 +9,7 @@ from .nodes import (
     COMPREHENSIONS, FUNCTIONS, IMPORTS, callee_of, is_stored, last_name, names_bound_by,
     nodes_in_scope,
 )
-from .paths import path_to
+from .paths import container_path
 
 MUTABLE_LITERALS = (ast.List, ast.Set, ast.Dict, *COMPREHENSIONS)
 HEADER = ".<class>"
@@ -182,7 +182,7 @@ def path_changed_by(node):
             | ast.Subscript(value=target, ctx=ast.Store() | ast.Del())
             | ast.Expr(value=ast.Call(func=ast.Attribute(value=target)))
         ):
-            return path_to(target, [])
+            return container_path(target)
         case ast.AugAssign(target=ast.Name(id=name)) if isinstance(node.value, MUTABLE_LITERALS):
             return [name]  # `x += [1]` changes the list itself.
     return []
@@ -214,7 +214,7 @@ def kind_of(name, writes):
 
 
 def is_constant(kind, writes):
-    assignments = [it.statement for it in writes if type(it.node) is ast.Name and is_stored(it.node)]
+    assignments = [whole for whole, node in writes if type(node) is ast.Name and is_stored(node)]
     if kind == Kind.function:  # One that only has a fallback, as under `except`, is no constant.
         return any(isinstance(each, (ast.Assign, ast.AnnAssign)) for each in assignments)
     if kind == Kind.class_:
