@@ -2,7 +2,7 @@
 import graph
 import system
 import unicode
-import ./code_blocks
+import ./markdown { Line }
 
 pub data Requirement {
   id: Text,
@@ -60,93 +60,41 @@ pub fn parse(document: Str) -> Catalog {
   catalog
 }
 
-data Section { id: Str, title: Str, lines: List<Str> = [], parents: List<Text> = [] }
+// A requirement's heading, and the lines below it.
+data Section { id: Str, title: Str, body: List<Line> }
 
 fn Section.requirement(self) -> Requirement {
-  body = @lines.join("\n").trim_chars("\n")
-  Requirement { id: @id, title: @title, wording: "{@title}\n{body}", parents: @parents }
+  var parents = List<Text>()
+  for line in @body.filter(line => line.kind is :prose) {
+    for parent in parents_in(line.text) { parents.push_unique(parent) }
+  }
+
+  body = @body.map(line => line.text).join("\n").trim_chars("\n")
+  Requirement { id: @id, title: @title, wording: "{@title}\n{body}", parents }
 }
 
 fn sections(document: Str) -> List<Section> {
-  var found = List<Section>(), is_in_requirement = false, is_in_comment = false
-  var blocks = code_blocks.Reader()
-  lines = document.lines().map(line => line.trim_end())
+  lines = markdown.read_lines(document, text => id_and_title(text) is not none)
+  var found = List<Section>()
   for index, line in lines {
-    is_code = blocks.is_code(lines, index)
-    if is_code {
-      // No line there is a heading.
-    } else if heading(line) is some((level, text)) {
-      // A mistyped heading is refused, since its requirement would otherwise vanish unnoticed.
-      section = start_section(text)
-      if (level == 2) != (section is not none) { fail Mistake.bad_heading(index + 1) }
-      if section is some(started) { found.push(started) }
+    if line.kind is :unclosed_fence { fail Mistake.unclosed_fence(index + 1) }
 
-      // In a comment, a list item or a paragraph, a line that begins with # is just wording.
-      is_chapter = line.starts_with("# ") and not is_in_comment and stands_alone(lines, index)
-      is_in_comment = ends_in_comment(line, is_in_comment)
-      if level == 2 or is_chapter {
-        is_in_requirement = level == 2
-        continue
-      }
-    } else if looks_like_requirement(lines, index) {
-      fail Mistake.bad_heading(index + 1)
-    } else {
-      is_in_comment = ends_in_comment(line, is_in_comment)
-    }
+    // A mistyped heading is refused, since its requirement would otherwise vanish unnoticed.
+    if line.kind is :stray_heading { fail Mistake.bad_heading(index + 1) }
+    :heading(text) = line.kind else continue
+    (id, title) = id_and_title(text) else fail Mistake.bad_heading(index + 1)
 
-    if is_in_requirement {
-      edit current = found[found.size - 1]
-      current.lines.push(line)
-      if not is_code {
-        for parent in parents_in(line) { current.parents.push_unique(parent) }
-      }
-    }
+    below = lines[index + 1..]
+    end = below.find_where(each => each.kind is :heading(_) | :chapter) else below.size
+    found.push(Section { id, title, body: below[..end] })
   }
 
   found
 }
 
-// Whether a line has no text just above it, and none just below it but a requirement's heading.
-fn stands_alone(lines: [Str], index: Size) -> Bool {
-  above = lines.get(index - 1) else ""
-  below = lines.get(index + 1) else ""
-  above.is_empty() and (below.is_empty() or heading(below) is some((2, _)))
-}
-
-fn ends_in_comment(line: Str, starts_in_comment: Bool) -> Bool {
-  last = line.split_text("<!--").last() else line
-  (starts_in_comment or line.contains("<!--")) and not last.contains("-->")
-}
-
-// Returns a Markdown heading's level and text.
-fn heading(line: Str) -> (Int, Str)? {
-  if is_indented_code(line) { return none }
-  text = line.trim_start()
-  level = text.skip(0, "#")
-
-  // A line such as "#3 of the alarms" is prose.
-  if level == 0 or (level == 1 and not text.starts_with("# ")) { return none }
-  (level, text[level..].trim())
-}
-
-// Whether a line looks like a requirement's heading, even if `heading` doesn't take it.
-pub fn looks_like_requirement(lines: [Str], index: Size) -> Bool {
-  line = lines[index]
-  next = lines.get(index + 1) else ""
-  if is_indented_code(line) { return false }
-  text = unicode.trim(line.trim_prefix("\u{feff}"))
-  level = text.skip(0, "#")
-  is_underlined = not next.is_empty() and next.trim_chars(underline).is_empty()
-  (level > 0 or is_underlined) and start_section(text[level..].trim()) is not none
-}
-
-const underline = ascii_set("-=")
-
-fn is_indented_code(line: Str) -> Bool { line.starts_with("    ") or line.starts_with("\t") }
-
-fn start_section(heading_text: Str) -> Section? {
-  (id, title) = heading_text.cut(':')
-  if is_id(id) { Section { id, title: (try title).trim() } } else { none }
+fn id_and_title(heading: Str) -> (Str, Str)? {
+  (id, title) = heading.cut(':')
+  if is_id(id) { (id, (try title).trim()) } else { none }
 }
 
 fn is_id(word: Str) -> Bool {
