@@ -1,21 +1,17 @@
 // Keeps each requirement's last review, in the project's reviews.json.
-import error
 import io
 import json { Json }
 import ./project { Project }
 import ./report
 import ./reviews { Review }
+import ./saved_files
 
 pub type Ledger { pub readonly reviews: Map<Text, Review> }
 
 Ledger is Json { is_saved = true }
 
 pub fn load(root: Path) -> Ledger {
-  saved = io.read("{root}/reviews.json") catch io.Error { reason: :missing, .. } {
-    return decode(none)
-  }
-
-  decode(saved)
+  saved_files.load<Ledger>("{root}/reviews.json", "reviews.json") else Ledger { reviews: Map() }
 }
 
 // Approves all of these requirements, or none if it fails. Other runs wait for their turn.
@@ -39,50 +35,38 @@ fn with_approvals(
 ) -> List<u8> {
   // They can always be read back.
   claim if succeeds {
-    any ledger: Ledger { is_saved_in(ledger, result) }
+    any ledger: Ledger { saved_files.is_saved_in(ledger, result) }
   }
 
   // Each approval then closes its review, unless evidence is missing.
-  claim if succeeds and decode(result) returns after {
+  claim if succeeds and ledger_in(result) returns after {
     every id in ids {
       report.is_approved(project, after.reviews, id) == reviews.has_evidence(project.snapshots[id])
     }
   }
 
   // It's in the name and at the time that were given.
-  claim if succeeds and decode(result) returns after {
+  claim if succeeds and ledger_in(result) returns after {
     every id in ids {
       after.reviews.get(id) is some(review) and review.reviewer == reviewer and review.time == time
     }
   }
 
   // Every other review reads back as it did before.
-  claim if succeeds and decode(saved) returns before and decode(result) returns after {
+  claim if succeeds and ledger_in(saved) returns before and ledger_in(result) returns after {
     every other: Text {
       ids.has(other) or after.reviews.get(other) == before.reviews.get(other)
     }
   }
 
-  var ledger = decode(saved)
+  var ledger = ledger_in(saved)
   ledger.approve(project, ids, reviewer, time)
-  ledger.encode()
+  saved_files.encode(ledger)
 }
 
-// Whether `decode` accepts these contents, and finds this ledger in them.
-spec fn is_saved_in(ledger: Ledger, contents: [u8]) -> Bool {
-  is_utf8(json.unmarked(contents)) and json.means_as_saved(json.unmarked(contents), ledger)
-}
-
-fn Ledger.encode(self) -> List<u8> {
-  claim is_saved_in(self, result)
-  claim if decode(result) returns ledger { ledger.reviews == @reviews }
-
-  concat([json.pretty(json.encode(self)), "\n"])
-}
-
-fn decode(saved: [u8]?) -> Ledger {
+fn ledger_in(saved: [u8]?) -> Ledger {
   contents = saved else return Ledger { reviews: Map() }
-  json.decode_saved<Ledger>(contents) catch e { fail error.other("reviews.json is damaged: {e}") }
+  saved_files.decode<Ledger>(contents, "reviews.json")
 }
 
 fn Ledger.approve(edit self, project: Project, ids: [Text], reviewer: Str, time: Moment) {

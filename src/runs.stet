@@ -1,10 +1,10 @@
 // Keeps each requirement's results, in the project's runs.json.
-import error
 import io
 import json { Json }
 import ./outcomes { Outcome }
 import ./project { Project }
 import ./results { Result, Standing }
+import ./saved_files
 import ./test_ids { TestId }
 
 // The results are by their requirements' ids, and then by their tests' keys.
@@ -37,10 +37,7 @@ pub fn Runs.standings(
 }
 
 // Returns none if no run was ever recorded.
-pub fn load(root: Path) -> Runs? {
-  saved = io.read("{root}/runs.json") catch io.Error { reason: :missing, .. } { return none }
-  decode(saved)
-}
+pub fn load(root: Path) -> Runs? { saved_files.load<Runs>("{root}/runs.json", "runs.json") }
 
 // Saves all of the project's outcomes, or none if it fails. Other commands wait for their turn.
 pub fn save_run(root: Path, project: Project, files: [Text], time: Moment) {
@@ -57,18 +54,18 @@ pub fn save_run(root: Path, project: Project, files: [Text], time: Moment) {
 fn with_run(saved: [u8]?, project: Project, files: [Text], time: Moment) -> List<u8> {
   // They can always be read back.
   claim if succeeds {
-    any runs: Runs { is_saved_in(runs, result) }
+    any runs: Runs { saved_files.is_saved_in(runs, result) }
   }
 
-  claim if succeeds and decode(saved) returns before and decode(result) returns after {
+  claim if succeeds and runs_in(saved) returns before and runs_in(result) returns after {
     every id: Text, key: Text {
       after.result(id, key) == next_result(before.result(id, key), project, id, key, files, time)
     }
   }
 
-  var runs = decode(saved)
+  var runs = runs_in(saved)
   runs.record(project, files, time)
-  runs.encode()
+  saved_files.encode(runs)
 }
 
 // What a requirement's result under a key has to be, once the project's outcomes are recorded.
@@ -89,21 +86,9 @@ spec fn next_result(
   Result { outcome, time, files, fingerprint }
 }
 
-// Whether `decode` accepts these contents, and finds these results in them.
-spec fn is_saved_in(runs: Runs, contents: [u8]) -> Bool {
-  is_utf8(json.unmarked(contents)) and json.means_as_saved(json.unmarked(contents), runs)
-}
-
-fn Runs.encode(self) -> List<u8> {
-  claim is_saved_in(self, result)
-  claim if decode(result) returns runs { runs.results == @results }
-
-  concat([json.pretty(json.encode(self)), "\n"])
-}
-
-fn decode(saved: [u8]?) -> Runs {
+fn runs_in(saved: [u8]?) -> Runs {
   contents = saved else return Runs { results: Map() }
-  json.decode_saved<Runs>(contents) catch e { fail error.other("runs.json is damaged: {e}") }
+  saved_files.decode<Runs>(contents, "runs.json")
 }
 
 fn Runs.record(edit self, project: Project, files: [Text], time: Moment) {

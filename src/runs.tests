@@ -23,12 +23,12 @@ test "a result replaces the last, but a skip keeps a pass or a failure of the sa
   (first, second, limit) = (each(Ending.all), each(Ending.all), each(1, 2))
   saved = with_run(none, project_after(1, first.elements), ["first.xml"], Moment.epoch())
   later = Moment.epoch() + 1h
-  runs = decode(with_run(saved, project_after(limit, second.elements), ["second.xml"], later))
+  runs = runs_in(with_run(saved, project_after(limit, second.elements), ["second.xml"], later))
   for id in ["A-1", "A-2"] {
     found = runs.result(id, "test_a.py::test_a") else panic("it was recorded")
     is_same_code = limit == 1 or id == "A-2"
     if second == :skip and first != :skip and is_same_code {
-      expect found == decode(saved).result(id, "test_a.py::test_a")
+      expect found == runs_in(saved).result(id, "test_a.py::test_a")
     } else {
       expect found.outcome == second.outcome and found.time == later
       expect found.files == ["second.xml"]
