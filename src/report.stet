@@ -93,11 +93,6 @@ pub fn Report.new(project: Project, saved: Map<Text, Review>, recorded: Runs?) -
     }
   }
 
-  // Once a run is recorded, each of its tests has also passed, with the code that it has now.
-  claim every id, _ in project.catalog {
-    if result.is_complete(id) { has_passed(project, recorded, id) }
-  }
-
   // A parent is complete only when all its children are.
   claim every id, child in project.catalog {
     every parent in child.parents {
@@ -105,7 +100,8 @@ pub fn Report.new(project: Project, saved: Map<Text, Review>, recorded: Runs?) -
     }
   }
 
-  // An approval, those passes and complete children are also enough.
+  // It's complete exactly when it's approved, its children are complete and, once a run is
+  // recorded, each of its tests has passed with the code that it has now.
   claim every id, requirement in project.catalog {
     result.is_complete(id)
       == (is_done(project, saved, recorded, id)
