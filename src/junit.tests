@@ -7,10 +7,6 @@ fn outcomes_in(xml: [u8], source: Str = "def test_a(): pass") -> Text {
   found.map((test, outcome) => "{test.cut_last(':').1 else test} {outcome}").sorted().join(", ")
 }
 
-fn case_with(body: Str) -> Text {
-  `<testcase classname="a" name="test_a">` + body + "</testcase>"
-}
-
 table Body  | xml: Str                          | outcome: Outcome {
   empty     | ""                                | :passed
   output    | "<system-out>&lt;failure/> <![CDATA[<error/>]]></system-out>" | :passed
@@ -28,14 +24,19 @@ test "a test has the worst outcome of its cases, in any order" (first: Body, res
   bodies = [first] + rest
   found = bodies.map(body => body.outcome)
   expected = [Outcome.failed, :skipped, :passed].filter(outcome => found.has(outcome))[0]
-  cases = bodies.map(body => case_with(body.xml)).join("")
-  expect outcomes_in("<testsuite>{cases}<error/></testsuite>") == "test_a {expected}"
+  cases = bodies.map(body => samples.case("a", "test_a", body.xml))
+  expect outcomes_in(samples.report(cases + ["<error/>"])) == "test_a {expected}"
 }
 
-test "a case may be at any depth, and in a default namespace" {
+test "a case may be at any depth, in any element and in a default namespace" {
   depth = each(0, 1, 3, 20_000)
-  start = each("<testsuite>", `<testsuite xmlns="urn:junit">`, "<testsuite><testcase/>")
-  xml = start.repeat(depth) + case_with("<failure/>") + "</testsuite>".repeat(depth)
+  (start, end) = each(
+    ("<testsuite>", "</testsuite>"),
+    (`<testsuite xmlns="urn:junit">`, "</testsuite>"),
+    ("<testsuite><testcase/>", "</testsuite>"),
+    ("<a>", "</a>"),
+  )
+  xml = start.repeat(depth) + samples.case("a", "test_a", "<failure/>") + end.repeat(depth)
   expect outcomes_in(xml) == "test_a failed"
 }
 
@@ -61,6 +62,7 @@ test "a report that isn't well-formed is refused" {
 
 test "a case that may be either of two tests can fail them both, but passes neither" {
   source = "if A: from b import test_b as test_a\nelse:\n def test_a(): pass"
-  expect outcomes_in(case_with(""), source) == ""
-  expect outcomes_in(case_with("<error/>"), source) == "test_a#1 failed, test_b failed"
+  expect outcomes_in(samples.case("a", "test_a", ""), source) == ""
+  expect outcomes_in(samples.case("a", "test_a", "<error/>"), source)
+    == "test_a#1 failed, test_b failed"
 }

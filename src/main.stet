@@ -166,7 +166,7 @@ fn run(options: Options) -> u8 {
   }
 }
 
-fn main() -> u8 {
+pub fn main() -> u8 {
   options = cli.read<Options>("reqlink") catch e { return cli.report(e) }
   run(options) catch e { io.report(2, "reqlink: {e}") }
 }

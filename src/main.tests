@@ -1,32 +1,13 @@
 // These tests run the real main and the real Python on a simulated machine.
-import server/scenarios {
-  CommandResult, check_all_or_nothing, check_concurrent, read_file, run_command, write_file,
-}
 import time
-
-const document: [u8] = embed "../example/requirements.md"
-const code: [u8] = embed "../example/pump/safety.py"
-const tests: [u8] = embed "../example/tests/test_safety.py"
-
-// Runs a test's commands on a machine that has the example project in the folder p.
-fn with_example(scene: fn()) {
-  scenarios.run(
-    main,
-    autostart: false,
-    files: [
-      ("p/requirements.md", document),
-      ("p/pump/safety.py", code),
-      ("p/tests/test_safety.py", tests),
-    ],
-    scene,
-  )
+import server/scenarios {
+  check_all_or_nothing, check_concurrent, read_file, run_command, write_file,
 }
-
-fn change(file: Str, before: Str, after: Str) {
-  text = read_file("p/{file}") else panic("the example has no such file")
-  expect text.contains(before)
-  write_file("p/{file}", text.replace(before, after))
+import ./commands/machine {
+  approve_as_complete, change, complete_example, expect_matrix, expect_output, with_example,
+  with_project, write_report,
 }
+import ./samples { case }
 
 test "a new project has everything in the queue" with scenarios {
   expected = """
@@ -47,9 +28,7 @@ test "a new project has everything in the queue" with scenarios {
     0 of 3 complete, 0 problems.
 
     """
-  with_example(() => {
-    expect run_command("p status") == CommandResult { exit_code: 1, stdout: expected }
-  })
+  with_example(() => { expect_output("p status", 1, expected) })
 }
 
 test "an unknown requirement is reported, and can't control the terminal" with scenarios {
@@ -62,36 +41,23 @@ test "an unknown requirement is reported, and can't control the terminal" with s
 
 test "requirements that are missing or wrong stop the run" with scenarios {
   with_example(() => {
-    expect run_command("q status") == CommandResult {
-      exit_code: 2,
-      stderr: "reqlink: \"q/requirements.md\": no such file or folder\n",
-    }
+    expect_output("q status", 2, "", "reqlink: \"q/requirements.md\": no such file or folder\n")
 
     change("requirements.md", "## SW-2", "## SW-1")
-    expect run_command("p status") == CommandResult {
-      exit_code: 2,
-      stderr: "reqlink: requirements.md: \"SW-1\" is defined twice\n",
-    }
+    expect_output("p status", 2, "", "reqlink: requirements.md: \"SW-1\" is defined twice\n")
   })
-}
-
-// Gives the example its missing test, and approves all of it.
-fn complete_example() {
-  write_file("p/tests/test_alarm.py", "# @req SW-2\ndef test_alarm(): pass\n")
-  expect run_command("p approve SW-1 SW-2 SYS-1 --by Ann").exit_code == 0
-  expect run_command("p status").exit_code == 0
 }
 
 test "an approval can't make up for missing evidence" with scenarios {
   with_example(() => {
-    expect run_command("p approve SW-1 SW-2 SYS-1 --by Ann").stdout == """
+    expect_output("p approve SW-1 SW-2 SYS-1 --by Ann", 0, """
       Approved SW-1, which is complete.
       Approved SW-2, which is incomplete.
         missing: a tagged test
       Approved SYS-1, which is incomplete.
         waiting for: SW-2
 
-      """
+      """)
     expect run_command("p status").exit_code == 1
   })
 }
@@ -209,14 +175,6 @@ test "show prints the changes, and then all that the review covers" with scenari
   })
 }
 
-// Runs a test's commands on a machine that has these files in the folder p.
-fn with_project(files: [(Str, Str)], scene: fn()) {
-  scenarios.run(main, autostart: false, () => {
-    for (name, text) in files { write_file("p/{name}", text) }
-    scene()
-  })
-}
-
 test "a limit that a helper or a constructor names is reviewed" with scenarios {
   pump = """
     from limits import MAX_RATE, MG_PER_KG
@@ -283,12 +241,12 @@ test "a limit that a helper or a constructor names is reviewed" with scenarios {
     () => {
       expect run_command("p approve SW-1 SW-2 --by Ann").exit_code == 0
       write_file("p/limits.py", "MG_PER_KG = 20\nMAX_RATE = 5000\n")
-      expect run_command("p status") == CommandResult { exit_code: 1, stdout: outdated }
+      expect_output("p status", 1, outdated)
 
       // Only a helper calls `rounded`.
       write_file("p/limits.py", "MG_PER_KG = 2\nMAX_RATE = 500\n")
       change("pump.py", "round(mg, 1)", "round(mg, 2)")
-      expect run_command("p status") == CommandResult { exit_code: 0, stdout: complete }
+      expect_output("p status", 0, complete)
     },
   )
 }
@@ -354,7 +312,7 @@ test "a fixture that's renamed, in a plugin or asked for by a mark is reviewed" 
       change("conftest.py", "140", "0")
       change("conftest.py", "yes", "no")
       change("tests/patients.py", "70", "7")
-      expect run_command("p status") == CommandResult { exit_code: 1, stdout: outdated }
+      expect_output("p status", 1, outdated)
     },
   )
 }
@@ -409,11 +367,11 @@ test "an import under an `if` reopens a review only if its source changes" with 
         "units import Rate, Dose",
         "alarms import Alarm\n    from units import Dose, Rate",
       )
-      expect run_command("p status") == CommandResult { exit_code: 0, stdout: complete }
+      expect_output("p status", 0, complete)
 
       change("dose.py", "alarms import Alarm", "old_units import Dose")
       change("dose.py", "Dose, Rate", "Rate")
-      expect run_command("p status") == CommandResult { exit_code: 1, stdout: outdated }
+      expect_output("p status", 1, outdated)
     },
   )
 }
@@ -605,12 +563,8 @@ fn take_step(edit model: [Versions], step: Step) {
   }
 }
 
-fn record_run(edit model: [Versions], nodes: [Node], ending: Ending) {
-  cases = nodes.map(node => {
-    "<testcase classname='test_a' name='test_{Int(node)}'>{ending.element}</testcase>"
-  })
-
-  write_file("p/run.xml", "<testsuite>{cases.join("")}</testsuite>")
+fn take_run(edit model: [Versions], nodes: [Node], ending: Ending) {
+  write_report("run.xml", nodes.map(node => case("test_a", "test_{Int(node)}", ending.element)))
   reviews = read_file("p/reviews.json")
   expect run_command("p record run.xml").exit_code == if nodes.is_empty() { 2 } else { 0 }
   expect read_file("p/reviews.json") == reviews
@@ -633,12 +587,12 @@ test "status and matrix agree with a model, through any edits, approvals and run
     var model = List.filled(Node.all.size, Versions {})
     write_versions(model)
     for node in Node.all { take_step(edit model, :approve(node)) }
-    record_run(edit model, Node.all.filter(node => node != unrun), :passed)
+    take_run(edit model, Node.all.filter(node => node != unrun), :passed)
     expect_reports(model)
     for event in events {
       match event {
         :step(step) => take_step(edit model, step)
-        :record(nodes, ending) => record_run(edit model, nodes.keys(), ending)
+        :record(nodes, ending) => take_run(edit model, nodes.keys(), ending)
       }
 
       expect_reports(model)
@@ -714,11 +668,10 @@ test "a line that begins with # hides neither the wording nor the parent below i
       ("tests/test_pump.py", pump_tests),
     ],
     () => {
-      expect run_command("p approve SYS-1 SW-1 --by Ann")
-        == CommandResult { exit_code: 0, stdout: approved }
+      expect_output("p approve SYS-1 SW-1 --by Ann", 0, approved)
       change("requirements.md", "a draft", "final")
       change("requirements.md", "5 mg", "50 mg")
-      expect run_command("p status") == CommandResult { exit_code: 1, stdout: outdated }
+      expect_output("p status", 1, outdated)
     },
   )
 }
@@ -780,14 +733,9 @@ test "a limit that a call or another file sets is reviewed" with scenarios {
       change("ward.py", "50", "500")
       change("display.py", "30", "300")
       change("tests/small.py", "1", "10")
-      expect run_command("p status") == CommandResult { exit_code: 1, stdout: outdated }
+      expect_output("p status", 1, outdated)
     },
   )
-}
-
-fn approve_as_complete(ids: [Str]) {
-  stdout = ids.map(id => "Approved {id}, which is complete.\n").join("")
-  expect run_command("p approve {ids.join(" ")} --by Ann") == CommandResult { exit_code: 0, stdout }
 }
 
 test "a test's teardown, and its file's setup, are reviewed" with scenarios {
@@ -839,7 +787,7 @@ test "a test's teardown, and its file's setup, are reviewed" with scenarios {
       change("tests/base.py", "==", ">=")
       change("tests/test_pump.py", "power(12)", "power(24)")
       change("tests/test_pump.py", "prime(5)", "prime(0)")
-      expect run_command("p status") == CommandResult { exit_code: 1, stdout: outdated }
+      expect_output("p status", 1, outdated)
     },
   )
 }
@@ -898,7 +846,7 @@ test "a constant that only a helper names brings constants, but no function" wit
       approve_as_complete(["SW-1", "SW-2", "SW-3"])
       change("pump.py", "70", "80")
       change("pump.py", "BASE_RATE = 5", "BASE_RATE = 50")
-      expect run_command("p status") == CommandResult { exit_code: 1, stdout: outdated }
+      expect_output("p status", 1, outdated)
     },
   )
 }
@@ -911,15 +859,6 @@ test "a tagged class that only inherits tests counts as a test" with scenarios {
     approve_as_complete(["SW-2"])
     expect run_command("p show SW-2").stdout.contains("Now, test {file}::TestA:")
   })
-}
-
-// Writes a report with a case for each of these tests in tests/test_safety.py, and its elements.
-fn write_report(file: Str, cases: [(Str, Str)]) {
-  lines = cases.map(((name, body)) => {
-    "<testcase classname='tests.test_safety' name='{name}'>{body}</testcase>"
-  })
-
-  write_file("p/{file}", "<testsuite>{lines.join("\n")}</testsuite>")
 }
 
 test "record counts each tagged test once, and then prints any problems" with scenarios {
@@ -938,13 +877,17 @@ test "record counts each tagged test once, and then prints any problems" with sc
     """
   with_example(() => {
     write_file("p/tests/test_safety.py", source)
-    write_report("a.xml", [("test_a[1]", ""), ("test_a[2]", ""), ("test_b", "")])
-    write_report(".out/b.xml", [
-      ("test_b", "<skipped/>"),
-      ("test_untagged", ""),
-      ("test_unknown", ""),
+    write_report("a.xml", [
+      case("tests.test_safety", "test_a[1]"),
+      case("tests.test_safety", "test_a[2]"),
+      case("tests.test_safety", "test_b"),
     ])
-    expect run_command("p record ./a.xml .out/b.xml") == CommandResult { exit_code: 0, stdout }
+    write_report(".out/b.xml", [
+      case("tests.test_safety", "test_b", "<skipped/>"),
+      case("tests.test_safety", "test_untagged"),
+      case("tests.test_safety", "test_unknown"),
+    ])
+    expect_output("p record ./a.xml .out/b.xml", 0, stdout)
     expect read_file("p/reviews.json") is none
   })
 }
@@ -958,7 +901,7 @@ test "a refused run saves nothing" with scenarios {
   )
   has_run = each(false, true)
   with_example(() => {
-    write_report("first.xml", [("test_dose_limit", "")])
+    write_report("first.xml", [case("tests.test_safety", "test_dose_limit")])
     if has_run { expect run_command("p record first.xml").exit_code == 0 }
     before = read_file("p/runs.json")
     if file != "other.xml" { write_report("second.xml", []) }
@@ -971,8 +914,8 @@ test "a refused run saves nothing" with scenarios {
 
 test "a run has to be below the project, and to mention a tagged test" with scenarios {
   with_example(() => {
-    write_report("a.xml", [("test_dose_limit", "")])
-    write_report("b.xml", [("test_other", "")])
+    write_report("a.xml", [case("tests.test_safety", "test_dose_limit")])
+    write_report("b.xml", [case("tests.test_safety", "test_other")])
     expect run_command("p record {each("", "../p/a.xml", "tests", "b.xml")}").exit_code == 2
     expect read_file("p/runs.json") is none
   })
@@ -982,7 +925,7 @@ test "damaged results stop any command, and nothing is saved" with scenarios {
   command = each("status", "show SW-1", "matrix", "approve SW-1 --by Ann", "record a.xml")
   damage = each("", "\{}", "<<<<<<< HEAD")
   with_example(() => {
-    write_report("a.xml", [("test_dose_limit", "")])
+    write_report("a.xml", [case("tests.test_safety", "test_dose_limit")])
     write_file("p/runs.json", damage)
     result = run_command("p {command}")
     expect result.exit_code == 2 and result.stderr.contains("runs.json is damaged")
@@ -1077,6 +1020,7 @@ const log_tests = """
           assert pump.log_line("end") == "end;"
   """
 
+// These two are written out as pytest would write them.
 const ci_report = """
   <?xml version="1.0" encoding="utf-8"?>
   <testsuites>
@@ -1105,18 +1049,6 @@ const nightly_report = """
   </testsuites>
   """
 
-fn expect_output(command: Str, exit_code: u8, stdout: Str) {
-  result = run_command("p {command}")
-  expect result.stdout == stdout
-  expect result.exit_code == exit_code
-}
-
-// Takes each passing case's classname below tests, and its name.
-fn passes(cases: [(Str, Str)]) -> Text {
-  lines = cases.map(((class, name)) => "<testcase classname='tests.{class}' name='{name}'/>")
-  "<testsuite>{lines.join("")}</testsuite>"
-}
-
 test "a pump is complete only as far as its recorded tests have passed" with scenarios {
   with_project(
     [
@@ -1128,8 +1060,8 @@ test "a pump is complete only as far as its recorded tests have passed" with sce
       ("out/nightly.xml", nightly_report),
     ],
     () => {
-      expect_output("record out/ci.xml", 0, "Recorded 2 passed, 1 failed, 1 skipped.\n")
-      expect_output("approve SYS-1 SW-1 SW-2 SW-3 SW-4 --by Ann", 0, """
+      expect_output("p record out/ci.xml", 0, "Recorded 2 passed, 1 failed, 1 skipped.\n")
+      expect_output("p approve SYS-1 SW-1 SW-2 SW-3 SW-4 --by Ann", 0, """
         Approved SYS-1, which is incomplete.
           waiting for: SW-2
           waiting for: SW-3
@@ -1144,7 +1076,7 @@ test "a pump is complete only as far as its recorded tests have passed" with sce
 
         """)
 
-      expect_output("status", 1, """
+      expect_output("p status", 1, """
         ID     Parent  Wording  Code     Tests    Run      Children  Result      Title
         SYS-1  -       current  -        -        -        1/4       incomplete  Safe infusion
         SW-1   SYS-1   current  current  current  passed   -         complete    Dose limit
@@ -1164,27 +1096,27 @@ test "a pump is complete only as far as its recorded tests have passed" with sce
 
         """)
 
-      write_file("p/out/bench.xml", passes([
-        ("test_pump", "test_bench"),
-        ("test_pump.TestAdult", "test_stop"),
-      ]))
-      write_file("p/out/again.xml", passes([
-        ("test_pump.TestChild", "test_stop"),
-        ("test_log.TestLog", "test_end"),
-      ]))
+      write_report("out/bench.xml", [
+        case("tests.test_pump", "test_bench"),
+        case("tests.test_pump.TestAdult", "test_stop"),
+      ])
+      write_report("out/again.xml", [
+        case("tests.test_pump.TestChild", "test_stop"),
+        case("tests.test_log.TestLog", "test_end"),
+      ])
       expect_output(
-        "record out/bench.xml out/again.xml",
+        "p record out/bench.xml out/again.xml",
         0,
         "Recorded 3 passed, 0 failed, 0 skipped.\n",
       )
-      expect_output("record out/nightly.xml", 0, "Recorded 0 passed, 3 failed, 1 skipped.\n")
+      expect_output("p record out/nightly.xml", 0, "Recorded 0 passed, 3 failed, 1 skipped.\n")
 
       // Rewording and reformatting outdate no result, but an heir's setup does.
       change("requirements.md", "an alarm", "a loud alarm")
       change("pump.py", "mmhg >= 300", "(\n        mmhg>=300  # the bench's limit\n    )")
       change("pump.py", `";"`, "';'")
       change("tests/test_pump.py", "self.rate = 10\n", "self.rate = 0\n")
-      expect_output("status", 1, """
+      expect_output("p status", 1, """
         ID     Parent  Wording   Code     Tests     Run       Children  Result      Title
         SYS-1  -       current   -        -         -         0/4       incomplete  Safe infusion
         SW-1   SYS-1   current   current  current   failed    -         incomplete  Dose limit
@@ -1208,18 +1140,22 @@ test "a pump is complete only as far as its recorded tests have passed" with sce
 
         """)
 
-      write_file("p/out/log.xml", passes([
-        ("test_log.TestLog", "test_start"),
-        ("test_log.TestLog", "test_end"),
-      ]))
-      write_file("p/out/cut.xml", "<testsuites>" + passes([("test_pump", "test_bench")]))
-      expect_output("record out/log.xml out/cut.xml", 2, "")
+      write_report("out/log.xml", [
+        case("tests.test_log.TestLog", "test_start"),
+        case("tests.test_log.TestLog", "test_end"),
+      ])
+      write_file(
+        "p/out/cut.xml",
+        "<testsuites>" + samples.report([case("tests.test_pump", "test_bench")]),
+      )
+      refused = run_command("p record out/log.xml out/cut.xml")
+      expect refused.exit_code == 2 and refused.stdout == "" and refused.stderr.contains("cut.xml")
 
       // Undoing a change restores the result.
       write_file("p/requirements.md", pump_document)
       write_file("p/tests/test_pump.py", pump_tests_to_run)
       change("pump.py", "2 * kg", "3 * kg")
-      expect_output("status", 1, """
+      expect_output("p status", 1, """
         ID     Parent  Wording  Code      Tests    Run       Children  Result      Title
         SYS-1  -       current  -         -        -         2/4       incomplete  Safe infusion
         SW-1   SYS-1   current  outdated  current  outdated  -         incomplete  Dose limit
@@ -1243,10 +1179,10 @@ test "a pump is complete only as far as its recorded tests have passed" with sce
 }
 
 // Gives each of the example's two tests a report in which it fails.
-fn write_failures() {
+fn prepare_failing_runs() {
   write_file("p/tests/test_alarm.py", "def test_alarm(): pass  # @req SW-2")
-  write_file("p/alarm.xml", "<testcase classname='' name='tests.test_alarm'><error/></testcase>")
-  write_report("dose.xml", [("test_dose_limit", "<failure/>")])
+  write_report("alarm.xml", [case("", "tests.test_alarm", "<error/>")])
+  write_report("dose.xml", [case("tests.test_safety", "test_dose_limit", "<failure/>")])
 }
 
 test "a run that's recorded during another command acts as if it came before or after"
@@ -1259,15 +1195,15 @@ test "a run that's recorded during another command acts as if it came before or 
     ("record dose.xml", "matrix"),
   )
   with_example(() => {
-    write_failures()
+    prepare_failing_runs()
     check_concurrent("p {first}", "p {second}", reads: ["p status"])
   })
 }
 
 test "whatever fails, a run is saved whole or not at all" with scenarios {
   with_example(() => {
-    write_failures()
-    write_report("earlier.xml", [("test_dose_limit", "")])
+    prepare_failing_runs()
+    write_report("earlier.xml", [case("tests.test_safety", "test_dose_limit")])
     expect run_command("p record earlier.xml").exit_code == 0
     check_all_or_nothing("p record dose.xml alarm.xml", reads: ["p status"])
   })
@@ -1295,8 +1231,8 @@ test "show lists each test's result, time and files, once a run is recorded" wit
     write_file("p/tests/test_safety.py", lines.join("\n"))
     expect not run_command("p show SYS-1").stdout.contains("Test results")
 
-    write_report("a.xml", [("test_b", "<error/>")])
-    write_report("b.xml", [("test_c", "")])
+    write_report("a.xml", [case("tests.test_safety", "test_b", "<error/>")])
+    write_report("b.xml", [case("tests.test_safety", "test_c")])
     start = Clock.now()
     expect run_command("p record a.xml b.xml").exit_code == 0
     shown = run_command("p show SYS-1").stdout.cut_text("\nNow, ").0
@@ -1318,13 +1254,16 @@ test "the Run column has the first of failed, outdated, skipped, missing and pas
   with_example(() => {
     lines = present.map(state => "def test_{state}(): pass  # @req SW-1")
     write_file("p/tests/test_safety.py", lines.join("\n"))
-    write_report("old.xml", [("test_outdated", ""), ("test_passed", "")])
+    write_report("old.xml", [
+      case("tests.test_safety", "test_outdated"),
+      case("tests.test_safety", "test_passed"),
+    ])
     expect run_command("p record old.xml").exit_code == 0
     change("pump/safety.py", "2 *", "3 *")
     write_report("new.xml", [
-      ("test_failed", "<error/>"),
-      ("test_skipped", "<skipped/>"),
-      ("test_passed", ""),
+      case("tests.test_safety", "test_failed", "<error/>"),
+      case("tests.test_safety", "test_skipped", "<skipped/>"),
+      case("tests.test_safety", "test_passed"),
     ])
     expect run_command("p record new.xml").exit_code == 0
     expect run_command("p status").stdout.lines()[2].words().get(5) == states[first]
@@ -1449,26 +1388,12 @@ const audited_reviews = """
   }}
   """
 
-const audited_run = """
-  <testsuite>
-  <testcase classname="tests.test_pump" name="test_limit"/>
-  <testcase classname="tests.test_pump.TestStop" name="test_sound"><failure/></testcase>
-  </testsuite>
-  """
-
-// Takes the lines below the heading.
-fn expect_matrix(lines: Str, options: Str = "", stderr: Str = "") {
-  stdout = "ID,Title,Parent,Result,Review,Reviewer,Date,Kind,Evidence,Run\n{lines}\n"
-  expect run_command("{options} p matrix") == CommandResult { exit_code: 0, stdout, stderr }
-}
-
 test "the matrix follows a pump through approvals, a run and edits" with scenarios {
   with_project(
     [
       ("requirements.md", audited_document),
       ("pump.py", audited_code),
       ("tests/test_pump.py", audited_tests),
-      ("out/ci.xml", audited_run),
     ],
     () => {
       expect_matrix("""
@@ -1496,7 +1421,11 @@ test "the matrix follows a pump through approvals, a run and edits" with scenari
         SW-3,"'-20 C storage, ""cold""\",,incomplete,current,Ann Lee,2027-01-05,test,tests/test_pump.py::TestStop.test_stop,
         """)
 
-      expect_output("record out/ci.xml", 0, "Recorded 1 passed, 1 failed, 0 skipped.\n")
+      write_report("out/ci.xml", [
+        case("tests.test_pump", "test_limit"),
+        case("tests.test_pump.TestStop", "test_sound", "<failure/>"),
+      ])
+      expect_output("p record out/ci.xml", 0, "Recorded 1 passed, 1 failed, 0 skipped.\n")
       expect_matrix("""
         SYS-1,Safe infusion,,incomplete,current,Ann Lee,2027-01-06,,,
         SW-2,"Stop, then ""alarm""\","SYS-1,SYS-2",incomplete,current,"Diaz, Bo",2026-12-31,code,pump.py::Alarm.sound,
@@ -1604,10 +1533,16 @@ test "a test that never ran doesn't get the pass of another with its name" with 
     [
       ("requirements.md", three_requirements),
       ("tests/test_a.py", source),
-      ("r.xml", passes([("test_a", "test_limit"), ("test_a.TestAlarm", "test_tone")])),
+      (
+        "r.xml",
+        samples.report([
+          case("tests.test_a", "test_limit"),
+          case("tests.test_a.TestAlarm", "test_tone"),
+        ]),
+      ),
     ],
     () => {
-      expect_output("record r.xml", 0, "Recorded 1 passed, 0 failed, 0 skipped.\n")
+      expect_output("p record r.xml", 0, "Recorded 1 passed, 0 failed, 0 skipped.\n")
       expect_matrix("""
         SW-1,Dose,,incomplete,unreviewed,,,test,tests/test_a.py::test_limit,missing
         SW-2,Rate,,incomplete,unreviewed,,,test,tests/test_a.py::test_limit,passed
@@ -1643,8 +1578,8 @@ test "a case counts for just those tests of its name that it may have run" with 
   namesakes = each(Namesakes.all)
   has_failed = each(false, true)
   body = if has_failed { "<failure/>" } else { "" }
-  report = "<a><testcase classname='tests.b' name='test_b'/>"
-    + "<testcase classname='tests.a{namesakes.class}' name='test_a'>{body}</testcase></a>"
+  report =
+    samples.report([case("tests.b", "test_b"), case("tests.a{namesakes.class}", "test_a", body)])
   with_project(
     [
       ("requirements.md", three_requirements),
@@ -1670,13 +1605,13 @@ test "a pass doesn't follow its tag to a hidden test, and a namesake is no evide
       ("requirements.md", three_requirements),
       ("pump.py", "def run(): pass  # @req SW-1, SW-2"),
       ("tests/a.py", source),
-      ("r.xml", passes([("a", "test_a"), ("a.T", "test_b")])),
+      ("r.xml", samples.report([case("tests.a", "test_a"), case("tests.a.T", "test_b")])),
     ],
     () => {
-      expect_output("record r.xml", 0, "Recorded 1 passed, 0 failed, 0 skipped.\n")
+      expect_output("p record r.xml", 0, "Recorded 1 passed, 0 failed, 0 skipped.\n")
       approve_as_complete(["SW-1"])
       change("tests/a.py", "# old", "# @req SW-1")
-      expect_output("approve SW-1 SW-2 --by Ann", 0, """
+      expect_output("p approve SW-1 SW-2 --by Ann", 0, """
         Approved SW-1, which is incomplete.
           run missing: tests/a.py::test_a
         Approved SW-2, which is incomplete.
@@ -1718,19 +1653,17 @@ test "a class stands for an inherited test, unless it surely hides it" with scen
     class TestHorn(Base):
         test_limit = None
     """
-  report = """
-    <testsuite>
-      <testcase classname="tests.test_a.TestPump" name="test_start"></testcase>
-      <testcase classname="tests.test_a.TestPump" name="test_limit"><failure/></testcase>
-      <testcase classname="tests.test_a.TestValve" name="test_start"></testcase>
-      <testcase classname="tests.test_a.TestValve" name="test_limit"><failure/></testcase>
-      <testcase classname="tests.test_a.TestHorn" name="test_start"></testcase>
-    </testsuite>
-    """
+  report = samples.report([
+    case("tests.test_a.TestPump", "test_start"),
+    case("tests.test_a.TestPump", "test_limit", "<failure/>"),
+    case("tests.test_a.TestValve", "test_start"),
+    case("tests.test_a.TestValve", "test_limit", "<failure/>"),
+    case("tests.test_a.TestHorn", "test_start"),
+  ])
   with_project(
     [("requirements.md", three_requirements), ("tests/test_a.py", source), ("r.xml", report)],
     () => {
-      expect_output("record r.xml", 0, "Recorded 3 passed, 2 failed, 0 skipped.\n")
+      expect_output("p record r.xml", 0, "Recorded 3 passed, 2 failed, 0 skipped.\n")
       expect_matrix("""
         SW-1,Dose,,incomplete,unreviewed,,,test,tests/test_a.py::TestPump.test_limit,failed
         SW-1,Dose,,incomplete,unreviewed,,,test,tests/test_a.py::TestPump.test_start,passed
@@ -1766,7 +1699,7 @@ test "a commented-out test doesn't hand its tag to what's around it" with scenar
     """
   with_project(
     [("requirements.md", three_requirements.replace("Rate", "Label")), ("tests/test_a.py", source)],
-    () => expect_output("status", 1, """
+    () => expect_output("p status", 1, """
       ID    Parent  Wording     Code     Tests       Children  Result      Title
       SW-1  -       unreviewed  missing  missing     -         incomplete  Dose
       SW-2  -       unreviewed  missing  unreviewed  -         incomplete  Label
@@ -1822,7 +1755,7 @@ test "changing the special method behind self[drug] reopens the review" with sce
     () => {
       approve_as_complete(["SW-1", "SW-2"])
       change("pump.py", "return 2", "return 20")
-      expect_output("status", 1, """
+      expect_output("p status", 1, """
         ID    Parent  Wording  Code      Tests    Children  Result      Title
         SW-1  -       current  outdated  current  -         incomplete  Dose
         SW-2  -       current  current   current  -         complete    Label

@@ -1,4 +1,4 @@
-// Builds the parts of the program from a few Python files, for any module's tests.
+// Builds JUnit XML, and the parts of the program from a few Python files, for any module's tests.
 import ./codebase { Codebase }
 import ./helpers { Finder }
 import ./project { Project }
@@ -27,3 +27,10 @@ pub fn finder(files: [(Str, Str)]) -> Finder {
 pub fn project(document: Str, files: [(Str, Str)], cases: [Case] = []) -> Project {
   Project(requirements.parse(document), outlines(files), cases)
 }
+
+// A case in JUnit XML, which passes unless it's given an element such as "<failure/>".
+pub fn case(classname: Str, name: Str, elements: Str = "") -> Text {
+  "<testcase classname='{classname}' name='{name}'>{elements}</testcase>"
+}
+
+pub fn report(cases: [Text]) -> Text { "<testsuite>{cases.join("\n")}</testsuite>" }
