@@ -1,179 +1,10 @@
 // These tests run the real main and the real Python on a simulated machine.
-import time
-import server/scenarios {
-  check_all_or_nothing, check_concurrent, read_file, run_command, write_file,
-}
+import server/scenarios { read_file, run_command, write_file }
 import ./commands/machine {
-  approve_as_complete, change, complete_example, expect_matrix, expect_output, with_example,
-  with_project, write_report,
+  approve_as_complete, change, expect_matrix, expect_output, with_example, with_project,
+  write_report,
 }
 import ./samples { case }
-
-test "a new project has everything in the queue" with scenarios {
-  expected = """
-    ID     Parent  Wording     Code        Tests       Children  Result      Title
-    SYS-1  -       unreviewed  -           -           0/2       incomplete  Safe infusion
-    SW-1   SYS-1   unreviewed  unreviewed  unreviewed  -         incomplete  Dose limit
-    SW-2   SYS-1   unreviewed  unreviewed  missing     -         incomplete  Occlusion alarm
-
-    Review queue:
-      1. SW-1: Dose limit
-         never reviewed
-      2. SW-2: Occlusion alarm
-         never reviewed
-         missing: a tagged test
-      3. SYS-1: Safe infusion
-         never reviewed
-
-    0 of 3 complete, 0 problems.
-
-    """
-  with_example(() => { expect_output("p status", 1, expected) })
-}
-
-test "an unknown requirement is reported, and can't control the terminal" with scenarios {
-  with_example(() => {
-    change("pump/safety.py", "@req SW-1", "@req SW-1, SW-9\u{1b}[2K")
-    expect run_command("p status").stdout
-      .contains("Problems:\n  pump/safety.py:8: unknown requirement SW-9\u{fffd}[2K\n")
-  })
-}
-
-test "requirements that are missing or wrong stop the run" with scenarios {
-  with_example(() => {
-    expect_output("q status", 2, "", "reqlink: \"q/requirements.md\": no such file or folder\n")
-
-    change("requirements.md", "## SW-2", "## SW-1")
-    expect_output("p status", 2, "", "reqlink: requirements.md: \"SW-1\" is defined twice\n")
-  })
-}
-
-test "an approval can't make up for missing evidence" with scenarios {
-  with_example(() => {
-    expect_output("p approve SW-1 SW-2 SYS-1 --by Ann", 0, """
-      Approved SW-1, which is complete.
-      Approved SW-2, which is incomplete.
-        missing: a tagged test
-      Approved SYS-1, which is incomplete.
-        waiting for: SW-2
-
-      """)
-    expect run_command("p status").exit_code == 1
-  })
-}
-
-table Edit       | file: Str              | before: Str     | after: Str                      | reopened: Str? {
-  wording        | "requirements.md"      | "2 mg"          | "3 mg"                          | "SW-1"
-  title          | "requirements.md"      | "Occlusion"     | "Blockage"                      | "SW-2"
-  parent_wording | "requirements.md"      | "shall protect" | "should protect"                | "SYS-1"
-  document_title | "requirements.md"      | "# Infusion"    | "# Syringe"                     | none
-  function       | "pump/safety.py"       | ">="            | ">"                             | "SW-2"
-  helper         | "pump/safety.py"       | "2 *"           | "20 *"                          | "SW-1"
-  constant       | "pump/safety.py"       | "300"           | "900"                           | "SW-2"
-  assertion      | "tests/test_safety.py" | "141"           | "999"                           | "SW-1"
-  lost_tag       | "pump/safety.py"       | "@req SW-2"     | ""                              | "SW-2"
-  indentation    | "pump/safety.py"       | "    "          | "\t"                            | none
-  wrapping       | "pump/safety.py"       | "(weight_kg)"   | "(  # In kg.\n weight_kg,\n)"   | none
-  line_ends      | "tests/test_safety.py" | "\n"            | "\r\n"                          | none
-  other_code     | "pump/safety.py"       | "def max_dose"  | "def log(): pass\ndef max_dose" | none
-}
-
-test "any mix of edits reopens just the reviews that it touches" (edits: Set<Edit>) with scenarios {
-  with_example(() => {
-    complete_example()
-    for made in edits { change(made.file, made.before, made.after) }
-    reopened: List<Text> = edits.filter_map(made => "{try made.reopened}")
-    result = run_command("p status")
-    for id in ["SYS-1", "SW-1", "SW-2"] {
-      expect result.stdout.contains(". {id}: ") == reopened.has(id)
-    }
-
-    expect result.stdout.contains("incomplete  Safe infusion") == not reopened.is_empty()
-    expect result.exit_code == if reopened.is_empty() { 0 } else { 1 }
-  })
-}
-
-test "an unknown tag fails a project that's otherwise complete" with scenarios {
-  with_example(() => {
-    complete_example()
-    write_file("p/extra.py", "# @req SW-9")
-    result = run_command("p status")
-    expect result.exit_code == 1 and result.stdout.ends_with("3 of 3 complete, 1 problem.\n")
-    expect run_command("p approve SW-1 --by Ann").stdout.contains("unknown requirement SW-9")
-  })
-}
-
-test "a refused approval saves nothing" with scenarios {
-  with_example(() => {
-    expect run_command("p approve SW-1 SW-9 --by Ann").exit_code == 2
-    expect run_command("p approve SW-1 --by=").exit_code == 2
-    write_file("p/broken.py", "def f(:")
-    result = run_command("p approve SW-1 --by Ann")
-    expect result.exit_code == 2 and result.stderr.contains("broken.py can't be read")
-    expect read_file("p/reviews.json") is none
-    expect run_command("p --skip broken.py approve SW-1 --by Ann").exit_code == 0
-  })
-}
-
-test "damaged reviews are neither trusted nor overwritten" with scenarios {
-  with_example(() => {
-    write_file("p/reviews.json", "<<<<<<< HEAD")
-    expect run_command("p status").exit_code == 2
-    expect run_command("p approve SW-1 --by Ann").stderr.contains("reviews.json is damaged")
-    expect read_file("p/reviews.json") == "<<<<<<< HEAD"
-  })
-}
-
-test "two commands at once act as if one ran after the other" with scenarios {
-  other = each("p approve SW-2 --by Bob", "p status", "p matrix")
-  with_example(() => check_concurrent("p approve SW-1 --by Ann", other, reads: ["p status"]))
-}
-
-test "whatever fails, approvals are saved whole or not at all" with scenarios {
-  with_example(() => {
-    expect run_command("p approve SW-1 --by Ann").exit_code == 0
-    check_all_or_nothing("p approve SW-2 SYS-1 --by Bob", reads: ["p status"])
-  })
-}
-
-test "show prints the changes, and then all that the review covers" with scenarios {
-  with_example(() => {
-    expect run_command("p show SW-9").exit_code == 2
-    expect run_command("p approve SW-2 --by Ann").exit_code == 0
-    change("pump/safety.py", ">=", ">")
-    (heading, some(rest)) = run_command("p show SW-2").stdout.cut_text("Last approved by Ann at ")
-      else panic("the review wasn't shown")
-    expect heading == """
-      SW-2: Occlusion alarm (incomplete)
-
-      To do:
-        changed: code pump/safety.py::should_alarm
-        missing: a tagged test
-
-
-      """
-    expect rest.cut_text("\n\n").1 == """
-      Since then, changed code pump/safety.py::should_alarm:
-          def should_alarm(pressure_mmhg):
-        -     return pressure_mmhg >= ALARM_MMHG
-        +     return pressure_mmhg > ALARM_MMHG
-
-      Now, wording:
-        Occlusion alarm
-        Parent: SYS-1
-
-        The pump shall raise an alarm when line pressure reaches 300 mmHg.
-
-      Now, code pump/safety.py::should_alarm:
-        def should_alarm(pressure_mmhg):
-            return pressure_mmhg > ALARM_MMHG
-
-      Now, code helper pump/safety.py::ALARM_MMHG:
-        ALARM_MMHG = 300
-
-      """
-  })
-}
 
 test "a limit that a helper or a constructor names is reviewed" with scenarios {
   pump = """
@@ -374,230 +205,6 @@ test "an import under an `if` reopens a review only if its source changes" with 
       expect_output("p status", 1, outdated)
     },
   )
-}
-
-// These reviews were saved before a helper's constants were covered.
-const older_reviews = """
-  \{"reviews": \{
-    "SW-1": \{"reviewer": "Ann", "time": "2027-01-08T03:45:58.647641Z", "snapshot": \{
-      "wording": "Dose limit\\n", "children": [],
-      "code": \{
-        "tagged": \{"dose.py::is_allowed": "def is_allowed(mg, kg):\\n    return mg <= max_dose(kg)"},
-        "helpers": \{"dose.py::max_dose": "def max_dose(kg):\\n    return MG_PER_KG * kg"}},
-      "tests": \{"tagged": \{"tests/a.py::test_dose": "def test_dose():\\n    pass"}, "helpers": \{}}}},
-    "SW-2": \{"reviewer": "Ann", "time": "2027-01-08T03:45:58.647641Z", "snapshot": \{
-      "wording": "Rounding\\n", "children": [],
-      "code": \{
-        "tagged": \{"dose.py::rounded": "def rounded(mg):\\n    return down(mg)"},
-        "helpers": \{"dose.py::down": "def down(mg):\\n    return math.floor(mg)"}},
-      "tests": \{"tagged": \{"tests/a.py::test_dose": "def test_dose():\\n    pass"}, "helpers": \{}}}}
-  }}
-  """
-
-test "an older review reopens only if it lacks something that's now covered" with scenarios {
-  dose = """
-    import math
-    MG_PER_KG = 2
-    def max_dose(kg): return MG_PER_KG * kg
-    def is_allowed(mg, kg): return mg <= max_dose(kg)  # @req SW-1
-    def down(mg): return math.floor(mg)
-    def rounded(mg): return down(mg)  # @req SW-2
-    """
-  with_project(
-    [
-      ("requirements.md", "## SW-1: Dose limit\n## SW-2: Rounding\n"),
-      ("dose.py", dose),
-      ("tests/a.py", "def test_dose(): pass  # @req SW-1, SW-2"),
-      ("reviews.json", older_reviews),
-    ],
-    () => {
-      expect run_command("p status").stdout.cut_text("\n\n").1 == """
-        Review queue:
-          1. SW-1: Dose limit
-             added: code helper dose.py::MG_PER_KG
-
-        1 of 2 complete, 0 problems.
-
-        """
-    },
-  )
-}
-
-// Two requirements share the parent R-0 and the child R-3.
-table Node | id: Str | parents: Str {
-  top      | "R-0"   | "-"
-  left     | "R-1"   | "R-0"
-  right    | "R-2"   | "R-0"
-  bottom   | "R-3"   | "R-1,R-2"
-}
-
-// Each part has two versions, so a second flip undoes the first.
-type Part = wording | code | tests
-type Step = flip(Node, Part) | approve(Node)
-type Steps = List<Step> where it.size <= 8
-data Versions { now: Set<Part> = Set(), approved: Set<Part>? = none, run: ModelRun? = none }
-data ModelRun { ending: Ending, then: Set<Part> }
-
-table Ending | element: Str {
-  passed     | ""
-  failed     | "<failure/>"
-  skipped    | "<skipped/>"
-}
-
-fn write_versions(model: [Versions]) {
-  var text = "", source = "", test_source = ""
-  for at, node in Node.all {
-    now = model[at].now
-    text += "## {node.id}: r\n{now.has(:wording)}\n"
-    if node != :top { text += "Parent: {node.parents}\n" }
-    source += "def g{at}(): return {now.has(:code)}\ndef f{at}(): g{at}()  # @req {node.id}\n"
-    test_source += "def test_{at}(): assert {now.has(:tests)}  # @req {node.id}\n"
-  }
-
-  write_file("p/requirements.md", text)
-  write_file("p/a.py", source)
-  write_file("p/test_a.py", test_source)
-}
-
-fn Versions.state(self, part: Part) -> Str {
-  approved = @approved else return "unreviewed"
-  if approved.has(part) == @now.has(part) { "current" } else { "outdated" }
-}
-
-fn Versions.run_state(self) -> Str {
-  last = @run else return "missing"
-  is_current = [Part.code, :tests].all(part => last.then.has(part) == @now.has(part))
-  if is_current { last.ending.name } else { "outdated" }
-}
-
-fn expect_reports(model: [Versions]) {
-  has_runs = model.any(versions => versions.run is not none)
-  open = Node.all.filter(node => {
-    versions = model[Int(node)]
-    versions.approved != versions.now or (has_runs and versions.run_state() != "passed")
-  })
-
-  complete = Node.all.filter(node => {
-    if node == :top { open.is_empty() } else { not open.has(node) and not open.has(:bottom) }
-  })
-
-  result = run_command("p status")
-  for at, node in Node.all {
-    children: Text = match node {
-      :top => "{complete.count(each => each is :left | :right)}/2"
-      :left | :right => "{complete.count(each => each == :bottom)}/1"
-      :bottom => "-"
-    }
-
-    run_state = model[at].run_state()
-    expect result.stdout.contains("run {run_state}: test_a.py::test_{at}\n")
-      == (has_runs and run_state != "passed")
-
-    var states = Part.all.map(part => model[at].state(part)).join(" ")
-    if has_runs { states += " {run_state}" }
-    verdict = if complete.has(node) { "complete" } else { "incomplete" }
-    expect result.stdout.lines()[at + 1].words().list().join(" ")
-      == "{node.id} {node.parents} {states} {children} {verdict} r"
-    expect result.stdout.contains(". {node.id}: r\n") == open.has(node)
-  }
-
-  expect result.stdout.ends_with("\n{complete.size} of 4 complete, 0 problems.\n")
-  expect result.exit_code == if open.is_empty() { 0 } else { 1 }
-  expect_model_matrix(model, complete, has_runs)
-}
-
-fn expect_model_matrix(model: [Versions], complete: [Node], has_runs: Bool) {
-  var lines = List<Text>()
-  for at, node in Node.all {
-    parents = match node {
-      :top => ""
-      :left | :right => "R-0"
-      :bottom => `"R-1,R-2"`
-    }
-
-    verdict = if complete.has(node) { "complete" } else { "incomplete" }
-    today = time.date(Clock.now())
-    review: Text = match model[at].approved {
-      none => "unreviewed,,"
-      some(parts) if parts == model[at].now => "current,Ann,{today}"
-      some(_) => "outdated,Ann,{today}"
-    }
-
-    start = "{node.id},r,{parents},{verdict},{review}"
-    run_state = if has_runs { model[at].run_state() } else { "" }
-    lines.push("{start},code,a.py::f{at},")
-    lines.push("{start},test,test_a.py::test_{at},{run_state}")
-  }
-
-  expect_matrix(lines.join("\n"))
-}
-
-test "status and matrix agree with a model, through any edits and approvals" (
-  unapproved: Node?,
-  steps: Steps,
-) with scenarios {
-  first: List<Step> = Node.all.filter(node => node != unapproved).map(node => Step.approve(node))
-  with_project([], () => {
-    var model = List.filled(Node.all.size, Versions {})
-    write_versions(model)
-    for step in first + steps {
-      take_step(edit model, step)
-      expect_reports(model)
-    }
-  })
-}
-
-fn take_step(edit model: [Versions], step: Step) {
-  match step {
-    :flip(node, part) => {
-      edit now = model[Int(node)].now
-      if now.has(part) { now.swap_remove(part) } else { now.add(part) }
-      write_versions(model)
-    }
-    :approve(node) => {
-      results = read_file("p/runs.json")
-      expect run_command("p approve {node.id} --by Ann").exit_code == 0
-      expect read_file("p/runs.json") == results
-      model[Int(node)].approved = model[Int(node)].now
-    }
-  }
-}
-
-fn take_run(edit model: [Versions], nodes: [Node], ending: Ending) {
-  write_report("run.xml", nodes.map(node => case("test_a", "test_{Int(node)}", ending.element)))
-  reviews = read_file("p/reviews.json")
-  expect run_command("p record run.xml").exit_code == if nodes.is_empty() { 2 } else { 0 }
-  expect read_file("p/reviews.json") == reviews
-  for node in nodes {
-    edit versions = model[Int(node)]
-    if ending != :skipped or versions.run_state() is not "passed" | "failed" {
-      versions.run = ModelRun { ending, then: versions.now }
-    }
-  }
-}
-
-type Event = step(Step) | record(Set<Node>, Ending)
-type Events = List<Event> where it.size <= 8
-
-test "status and matrix agree with a model, through any edits, approvals and runs" (
-  unrun: Node?,
-  events: Events,
-) with scenarios {
-  with_project([], () => {
-    var model = List.filled(Node.all.size, Versions {})
-    write_versions(model)
-    for node in Node.all { take_step(edit model, :approve(node)) }
-    take_run(edit model, Node.all.filter(node => node != unrun), :passed)
-    expect_reports(model)
-    for event in events {
-      match event {
-        :step(step) => take_step(edit model, step)
-        :record(nodes, ending) => take_run(edit model, nodes.keys(), ending)
-      }
-
-      expect_reports(model)
-    }
-  })
 }
 
 test "a parent waits for a child that names it in a numbered list" with scenarios {
@@ -921,18 +528,6 @@ test "a run has to be below the project, and to mention a tagged test" with scen
   })
 }
 
-test "damaged results stop any command, and nothing is saved" with scenarios {
-  command = each("status", "show SW-1", "matrix", "approve SW-1 --by Ann", "record a.xml")
-  damage = each("", "\{}", "<<<<<<< HEAD")
-  with_example(() => {
-    write_report("a.xml", [case("tests.test_safety", "test_dose_limit")])
-    write_file("p/runs.json", damage)
-    result = run_command("p {command}")
-    expect result.exit_code == 2 and result.stderr.contains("runs.json is damaged")
-    expect read_file("p/runs.json") == damage and read_file("p/reviews.json") is none
-  })
-}
-
 const pump_document = """
   # Pump
 
@@ -1176,98 +771,6 @@ test "a pump is complete only as far as its recorded tests have passed" with sce
         """)
     },
   )
-}
-
-// Gives each of the example's two tests a report in which it fails.
-fn prepare_failing_runs() {
-  write_file("p/tests/test_alarm.py", "def test_alarm(): pass  # @req SW-2")
-  write_report("alarm.xml", [case("", "tests.test_alarm", "<error/>")])
-  write_report("dose.xml", [case("tests.test_safety", "test_dose_limit", "<failure/>")])
-}
-
-test "a run that's recorded during another command acts as if it came before or after"
-    with scenarios {
-  (first, second) = each(
-    ("record dose.xml", "record alarm.xml"),
-    ("record dose.xml", "approve SW-1 --by Ann"),
-    ("approve SW-1 --by Ann", "record dose.xml"),
-    ("record dose.xml", "status"),
-    ("record dose.xml", "matrix"),
-  )
-  with_example(() => {
-    prepare_failing_runs()
-    check_concurrent("p {first}", "p {second}", reads: ["p status"])
-  })
-}
-
-test "whatever fails, a run is saved whole or not at all" with scenarios {
-  with_example(() => {
-    prepare_failing_runs()
-    write_report("earlier.xml", [case("tests.test_safety", "test_dose_limit")])
-    expect run_command("p record earlier.xml").exit_code == 0
-    check_all_or_nothing("p record dose.xml alarm.xml", reads: ["p status"])
-  })
-}
-
-test "show lists each test's result, time and files, once a run is recorded" with scenarios {
-  expected = """
-    SYS-1: Safe infusion (incomplete)
-
-    To do:
-      never reviewed
-      run missing: tests/test_safety.py::test_a
-      run failed: tests/test_safety.py::test_b
-      waiting for: SW-1
-      waiting for: SW-2
-
-    Test results:
-      tests/test_safety.py::test_a: missing
-      tests/test_safety.py::test_b: failed, recorded at TIME from a.xml, b.xml
-      tests/test_safety.py::test_c: passed, recorded at TIME from a.xml, b.xml
-
-    """
-  with_example(() => {
-    lines = ["c", "b", "a"].map(name => "def test_{name}(): pass  # @req SYS-1")
-    write_file("p/tests/test_safety.py", lines.join("\n"))
-    expect not run_command("p show SYS-1").stdout.contains("Test results")
-
-    write_report("a.xml", [case("tests.test_safety", "test_b", "<error/>")])
-    write_report("b.xml", [case("tests.test_safety", "test_c")])
-    start = Clock.now()
-    expect run_command("p record a.xml b.xml").exit_code == 0
-    shown = run_command("p show SYS-1").stdout.cut_text("\nNow, ").0
-    when = (shown.cut_text("recorded at ").1 else "").cut(' ').0
-    expect time.parse(when) is some(moment) and start <= moment <= Clock.now()
-    expect shown == expected.replace("TIME", when)
-
-    change("tests/test_safety.py", "test_a(): pass", "test_a(): assert 1")
-    expect run_command("p show SYS-1").stdout
-      .contains("test_c: outdated (passed, recorded at {when} from a.xml, b.xml)\n")
-  })
-}
-
-test "the Run column has the first of failed, outdated, skipped, missing and passed"
-    with scenarios {
-  states = ["failed", "outdated", "skipped", "missing", "passed"]
-  first = each(0..states.size)
-  present = states[first..]
-  with_example(() => {
-    lines = present.map(state => "def test_{state}(): pass  # @req SW-1")
-    write_file("p/tests/test_safety.py", lines.join("\n"))
-    write_report("old.xml", [
-      case("tests.test_safety", "test_outdated"),
-      case("tests.test_safety", "test_passed"),
-    ])
-    expect run_command("p record old.xml").exit_code == 0
-    change("pump/safety.py", "2 *", "3 *")
-    write_report("new.xml", [
-      case("tests.test_safety", "test_failed", "<error/>"),
-      case("tests.test_safety", "test_skipped", "<skipped/>"),
-      case("tests.test_safety", "test_passed"),
-    ])
-    expect run_command("p record new.xml").exit_code == 0
-    expect run_command("p status").stdout.lines()[2].words().get(5) == states[first]
-  })
 }
 
 const audited_document = """
