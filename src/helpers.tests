@@ -1,11 +1,4 @@
-import ./samples
-
-// Lists the names of the helpers of a definition in the first file.
-fn helpers(name: Str, files: [(Str, Str)]) -> Text {
-  user = Site { file: files[0].0, name }
-  sites = samples.finder(files).helpers_of(user).keys()
-  sites.filter(site => site != user).map(site => site.name).sorted().join(" ")
-}
+import ./samples { helper_names }
 
 test "a helper's own helpers don't count, but a constant's ingredients do" {
   source = """
@@ -15,7 +8,7 @@ test "a helper's own helpers don't count, but a constant's ingredients do" {
     def near(): far()
     def f(): near(LIMIT); f()
     """
-  expect helpers("f", [("a.py", source)]) == "BASE LIMIT near"
+  expect helper_names("f", [("a.py", source)]) == "BASE LIMIT near"
 }
 
 const classes = """
@@ -37,7 +30,9 @@ const classes = """
 
 const fakes = "from a import Pump\nclass Fake(Pump):\n def check(self): pass"
 
-fn class_helpers(name: Str) -> Text { helpers(name, [("a.py", classes), ("tests/b.py", fakes)]) }
+fn class_helpers(name: Str) -> Text {
+  helper_names(name, [("a.py", classes), ("tests/b.py", fakes)])
+}
 
 test "a method has its class's setup, and the methods that its calls may reach" {
   expect class_helpers("Pump.run")
@@ -53,11 +48,11 @@ test "a method of an unknown object may be any in the product with that name" {
 
 test "a library's function isn't taken for a method" {
   source = "import os\nclass Line:\n def join(self): pass\ndef f(): os.path.join()"
-  expect helpers("f", [("a.py", source)]) == "os"
+  expect helper_names("f", [("a.py", source)]) == "os"
 }
 
 test "a test has its fixtures and marks" {
-  expect helpers("test_a", [
+  expect helper_names("test_a", [
     ("tests/unit/a.py", "pytestmark = 1\ndef dose(): pass\ndef test_a(dose, pump, door): pass"),
     ("tests/conftest.py", "def pump(): pass"),
     ("tests/other/conftest.py", "def door(): pass"),
@@ -66,11 +61,11 @@ test "a test has its fixtures and marks" {
 
 test "circular definitions end" {
   source = "class A(B): pass\nclass B(A): pass\nx = y\ny = x, A\ndef f(): x"
-  expect helpers("f", [("a.py", source)]) == "A B x y"
+  expect helper_names("f", [("a.py", source)]) == "A B x y"
 }
 
 test "a helper's constant comes with just the imports that lead to it" {
-  expect helpers("f", [
+  expect helper_names("f", [
     ("a.py", "from b import TOP, Limits, far, pi\ndef g(): far(pi, TOP, Limits.LOW)\ndef f(): g()"),
     ("b.py", "from math import *\nfrom c import Limits, MAX as TOP\ndef far(): pass"),
     ("c.py", "MAX = 5\nclass Limits: LOW = 1"),
@@ -79,7 +74,7 @@ test "a helper's constant comes with just the imports that lead to it" {
 
 test "a helper may import a constant for itself, or hide one" {
   source = "n = m = 1\ndef g(n):\n from b import MAX\n m = MAX + n\ndef f(): g()"
-  expect helpers("f", [("tests/a.py", source), ("b.py", "MAX = 5")]) == "MAX g"
+  expect helper_names("f", [("tests/a.py", source), ("b.py", "MAX = 5")]) == "MAX g"
 }
 
 test "a class inside a helper class has the constants that it inherits" {
@@ -90,12 +85,12 @@ test "a class inside a helper class has the constants that it inherits" {
             def top(self): return self.MAX
     def f(): Pump()
     """
-  expect helpers("f", [("a.py", source)]) == "Base.MAX Pump"
+  expect helper_names("f", [("a.py", source)]) == "Base.MAX Pump"
 }
 
 test "an import doesn't bring the flag that says whether it worked" {
   source = "try:\n import fast\n OK = True\nexcept ImportError:\n OK = False\ndef f(): fast.go()"
-  expect helpers("f", [("a.py", source)]) == "fast"
+  expect helper_names("f", [("a.py", source)]) == "fast"
 }
 
 test "a fixture may be in any class that the test runs in" {
@@ -112,12 +107,12 @@ test "a fixture may be in any class that the test runs in" {
         @fixture(name="pump")
         def other(self): pass
     """
-  expect helpers("TestA.test_a", [("tests/a.py", source)])
+  expect helper_names("TestA.test_a", [("tests/a.py", source)])
     == "Base.<class> Base.inherited TestA.<class> TestSyringe.pump"
 }
 
 test "a fixture keeps its declared name when it's imported as another" {
-  expect helpers("test_a", [
+  expect helper_names("test_a", [
     ("tests/a.py", "from kit import make as other\ndef test_a(pump): pass"),
     ("kit.py", "@fixture(name='pump')\ndef make(): pass"),
   ]) == "make other"
@@ -132,7 +127,7 @@ test "what a plugin has under a fixture's name doesn't count, if it can't be a f
     "@command(name='pump')\ndef run(): pass",
     "@fixture(name='door')\ndef pump(): pass",
   )
-  expect helpers("test_a", [
+  expect helper_names("test_a", [
     ("tests/a.py", "pytest_plugins = ['kit']\ndef test_a(pump): pass"),
     ("kit.py", plugin),
     ("pump.py", "@cache\ndef rate(): pass"),
@@ -148,7 +143,8 @@ test "a mark applies only to the tests below it" {
         def check(self): pass
     def test_b(): pass
     """
-  expect not helpers(each("TestA.check", "test_b"), [("tests/a.py", source)]).contains("primed")
+  expect not helper_names(each("TestA.check", "test_b"), [("tests/a.py", source)])
+    .contains("primed")
 }
 
 type Number = Int where 0 <= it < 8

@@ -1,5 +1,5 @@
 import random
-import ./samples
+import ./samples { reopened_by, reopened_by_changing_111, snapshot_of }
 
 const code = "MAX = 5\n# @req A-1\ndef f(): return MAX"
 
@@ -15,10 +15,6 @@ const tests = """
 
 fn snapshot(source: Str, document: Str = "## A-1: a") -> Snapshot {
   snapshot_of([("a.py", source), ("test_a.py", tests)], document)
-}
-
-fn snapshot_of(files: [(Str, Str)], document: Str = "## A-1: a") -> Snapshot {
-  samples.project(document, files).snapshots["A-1"]
 }
 
 test "a snapshot has the tagged definitions and their helpers" {
@@ -49,15 +45,6 @@ test "each difference is named" {
     Change { kind: :removed, label: "code helper a.py::MAX", before: "MAX = 5" },
     Change { kind: :removed, label: "test helper a.py::MAX", before: "MAX = 5" },
   ]
-}
-
-// Lists what reopens A-1's review when some text is replaced in all of these files.
-fn reopened_by(files: [(Str, Str)], before: Str, after: Str) -> List<Text> {
-  expect files.any(((_, source)) => source.contains(before))
-  sources = files.map(((_, source)) => source.replace(before, after))
-  var edited = List<(Str, Str)>()
-  for index, file in files { edited.push((file.0, sources[index])) }
-  changes(snapshot_of(files), snapshot_of(edited)).map(change => "{change.kind}: {change.label}")
 }
 
 // Each way for a review to cover some code, which is written as USE.
@@ -119,11 +106,11 @@ test "changing a constant that any covered code names reopens the review" {
   spelling = each(Spelling.all)
   file = if route is :fixture | :teardown { "tests/a.py" } else { each("a.py", "tests/a.py") }
   source = "{spelling.setup}\n{route.source.replace("USE", spelling.use)}"
-  found = reopened_by(
-    [(file, source), ("limits.py", limits), ("api.py", "from limits import *")],
-    "111",
-    "999",
-  )
+  found = reopened_by_changing_111([
+    (file, source),
+    ("limits.py", limits),
+    ("api.py", "from limits import *"),
+  ])
 
   // Every other constant changed too, and isn't covered. Nor is a function behind a helper's.
   if spelling == :computed and route is not :tagged | :condition {
@@ -214,13 +201,13 @@ test "changing a fixture that a tagged test asks for by name reopens the review"
     ("lib/listing.py", if home == :plugins_plugin { "pytest_plugins = ['lib.kit']" } else { "" }),
     ("tests/other/conftest.py", kit),  // This one is out of the test's reach.
   ]
-  expect reopened_by(files, "111", "999") == ["changed: test helper lib/kit.py::{declaration.name}"]
+  expect reopened_by_changing_111(files) == ["changed: test helper lib/kit.py::{declaration.name}"]
 }
 
 test "changing a mark that applies to a tagged test reopens the review, wherever the mark is" {
   marked = Request.all.filter(request => request.source.contains("MARK"))
   source = each(marked).source.replace("MARK", "pytest.mark.skipif(VERSION > 111)")
-  expect not reopened_by([("tests/a.py", source)], "111", "999").is_empty()
+  expect not reopened_by_changing_111([("tests/a.py", source)]).is_empty()
 }
 
 test "a fixture brings its constants, but not its own fixtures" {
@@ -234,7 +221,7 @@ test "a fixture brings its constants, but not its own fixtures" {
     def make(line): return MAX
     """
   source = each(Request.all).code()
-  expect reopened_by([("tests/a.py", source), ("conftest.py", conftest)], "111", "999")
+  expect reopened_by_changing_111([("tests/a.py", source), ("conftest.py", conftest)])
     == ["changed: test helper conftest.py::MAX"]
 }
 
@@ -332,7 +319,7 @@ fn each_member() -> Str { each("it = 111", "def it(self): return 111") }
 test "changing a member that's inherited in any way reopens the review" {
   source = each(Inheritance.all).source.replace("MEMBER", each_member())
   unrelated = "class Other:\n it = 111"
-  found = reopened_by([("a.py", source), ("b.py", unrelated)], "111", "999")
+  found = reopened_by_changing_111([("a.py", source), ("b.py", unrelated)])
   expect found.size == 1 and found[0].starts_with("changed: code helper a.py::")
 }
 
@@ -349,7 +336,7 @@ test "a base that a function makes may have any class's members" {
     class B({base}):
         def f(self): {use}  # @req A-1
     """
-  expect reopened_by([("a.py", source)], "111", "999") == ["changed: code helper a.py::A.it"]
+  expect reopened_by_changing_111([("a.py", source)]) == ["changed: code helper a.py::A.it"]
 }
 
 test "a class's own member hides its made base's, except from super()" {
@@ -361,7 +348,7 @@ test "a class's own member hides its made base's, except from super()" {
     class B(make()):
         def it(self): {use}  # @req A-1
     """
-  expect reopened_by([("a.py", source)], "111", "999").size == count
+  expect reopened_by_changing_111([("a.py", source)]).size == count
 }
 
 test "a base that's only named beside a function isn't in doubt" {
@@ -375,7 +362,7 @@ test "a base that's only named beside a function isn't in doubt" {
     class B(Base):
         def f(self): self.it  # @req A-1
     """
-  expect reopened_by([("a.py", source)], "111", "999") == []
+  expect reopened_by_changing_111([("a.py", source)]) == []
 }
 
 // Each way to reach b.py's `it` from a scope that's neither a module's nor a plain function's.
@@ -389,7 +376,7 @@ table Scope       | source: Str {
 
 test "changing what's imported in any scope reopens the review" {
   other = each("it = 111", "def it(): return 111")
-  expect reopened_by([("a.py", each(Scope.all).source), ("b.py", other)], "111", "999")
+  expect reopened_by_changing_111([("a.py", each(Scope.all).source), ("b.py", other)])
     == ["changed: code helper b.py::it"]
 }
 
@@ -402,7 +389,7 @@ test "a class inside a method isn't taken for that method's class" {
             class Local(base):
                 def g(self): self.it
     """
-  expect reopened_by([("a.py", source)], "111", "999") == ["changed: code helper a.py::A.it"]
+  expect reopened_by_changing_111([("a.py", source)]) == ["changed: code helper a.py::A.it"]
 }
 
 // Each way for code outside a class to decide what one of its members is.
@@ -416,7 +403,7 @@ table Outside | source: Str {
 }
 
 test "changing what rebinds a member, or the condition above its class, reopens the review" {
-  found = reopened_by([("a.py", each(Outside.all).source)], "111", "999")
+  found = reopened_by_changing_111([("a.py", each(Outside.all).source)])
   expect not found.is_empty() and found.all(reason => reason.starts_with("changed: code "))
 }
 
@@ -481,18 +468,14 @@ table Further | source: Str {
 }
 
 test "changing a further statement that defines a covered name reopens the review" {
-  expect not reopened_by([("a.py", each(Further.all).source)], "111", "999").is_empty()
+  expect not reopened_by_changing_111([("a.py", each(Further.all).source)]).is_empty()
 }
 
 test "a shared test has the fixture of the file that inherits it" {
-  expect reopened_by(
-    [
-      ("tests/shared.py", "class B:\n def test_f(self, pump): pass  # @req A-1"),
-      ("tests/test_a.py", "import shared\n@fixture\ndef pump(): 111\nclass T(shared.B): pass"),
-    ],
-    "111",
-    "999",
-  ) == ["changed: test helper tests/test_a.py::pump"]
+  expect reopened_by_changing_111([
+    ("tests/shared.py", "class B:\n def test_f(self, pump): pass  # @req A-1"),
+    ("tests/test_a.py", "import shared\n@fixture\ndef pump(): 111\nclass T(shared.B): pass"),
+  ]) == ["changed: test helper tests/test_a.py::pump"]
 }
 
 // Each way for tests/test_a.py to run the tests in test/shared.py, which are named NAME.
@@ -530,7 +513,7 @@ test "a test has the fixtures of every file that runs it, and of no other" {
     ("tests/other/test_b.py", "import shared\nfrom lib.listing import *"),
     ("tests/other/conftest.py", kit),
   ]
-  expect reopened_by(files, "111", "999") == ["changed: test helper lib/kit.py::pump"]
+  expect reopened_by_changing_111(files) == ["changed: test helper lib/kit.py::pump"]
 }
 
 test "changing the cases in a class's pytestmark reopens its tests' reviews" {
@@ -539,17 +522,16 @@ test "changing the cases in a class's pytestmark reopens its tests' reviews" {
         pytestmark = parametrize("dose", [111])
         def test_f(self, dose): pass  # @req A-1
     """
-  expect reopened_by([("tests/a.py", source)], "111", "999")
+  expect reopened_by_changing_111([("tests/a.py", source)])
     == ["changed: test helper tests/a.py::T.pytestmark"]
 }
 
 test "a type that's named in quotes is reviewed" {
   source = "if TYPE_CHECKING: from units import Dose\ndef f(dose: 'Dose'): pass  # @req A-1"
-  expect reopened_by(
-    [("a.py", source), ("units.py", "Dose = Annotated[int, Le(111)]")],
-    "111",
-    "999",
-  ) == ["changed: code helper units.py::Dose"]
+  expect reopened_by_changing_111([
+    ("a.py", source),
+    ("units.py", "Dose = Annotated[int, Le(111)]"),
+  ]) == ["changed: code helper units.py::Dose"]
 }
 
 test "sorting the imports inside a tagged function reopens nothing" {
@@ -564,7 +546,7 @@ test "tidying away a name that a constant was made from leaves the constant's co
 
 test "changing a call that fills a constant reopens the review" {
   source = "LIMITS = \{}\nregister(LIMITS, 'morphine', 111)\ndef f(): LIMITS  # @req A-1"
-  expect reopened_by([("a.py", source)], "111", "999") == ["changed: code helper a.py::LIMITS"]
+  expect reopened_by_changing_111([("a.py", source)]) == ["changed: code helper a.py::LIMITS"]
 }
 
 const settings = """
@@ -623,7 +605,7 @@ fn reopened_by_ward(reader: Str, ward: Str, file: Str = "ward.py") -> List<Text>
     ("other.py", "MAX = 1"),
     (file, ward),
   ]
-  reopened_by(files, "111", "999")
+  reopened_by_changing_111(files)
 }
 
 test "any assignment to a covered constant reopens the review, unless it's in another test file" (
@@ -726,11 +708,11 @@ test "a test has all that unittest and pytest call around it in its class" {
   tagged = each(Tagged.all)
   (source, hook) = ("from base import B\n{tagged.source}", each_hook().replace("HOOK", name))
   base = "class A:\n {hook.replace("\n", "\n ")}\nclass B(A): pass"
-  found = reopened_by(
-    [("tests/a.py", source), ("base.py", base), ("kit.py", "def verify(it): 111")],
-    "111",
-    "999",
-  )
+  found = reopened_by_changing_111([
+    ("tests/a.py", source),
+    ("base.py", base),
+    ("kit.py", "def verify(it): 111"),
+  ])
 
   // Any method has its class's setup, as it has its constructor.
   is_setup = name.lower_ascii().contains("setup")
@@ -754,7 +736,7 @@ test "a test has the setup and teardown of each class that inherits it" {
   hook = "def {each_class_hook()}(it): 111"
   other = "from a import *\n{relative.source.replace("HOOK", hook)}"
   source = "class B: pass\n{tagged.source}"
-  found = reopened_by([("tests/a.py", source), ("other.py", other)], "111", "999")
+  found = reopened_by_changing_111([("tests/a.py", source), ("other.py", other)])
   expect found.size == if tagged.is_test and relative.inherits { 1 } else { 0 }
 }
 
@@ -775,11 +757,11 @@ test "a test has all that unittest and pytest call around it in each file that r
     ("tests/other.py", "import a"),
   )
   source = "{start}\n{hook}"
-  found = reopened_by(
-    [("tests/a.py", tagged.source), (file, source), ("kit.py", "def verify(it): 111")],
-    "111",
-    "999",
-  )
+  found = reopened_by_changing_111([
+    ("tests/a.py", tagged.source),
+    (file, source),
+    ("kit.py", "def verify(it): 111"),
+  ])
   is_run = if name.ends_with("_function") { tagged == :function } else { tagged.is_test }
   expect found.size == if is_run and file != "tests/other.py" { 1 } else { 0 }
 }
@@ -797,7 +779,7 @@ test "an `import *` is reviewed with a test only if it brings a setup or a teard
 test "product code has no teardown" {
   source =
     "def setup_module(): 111\nclass C:\n def tearDown(s): 111\n def test(s): pass  # @req A-1"
-  expect reopened_by([("a.py", source)], "111", "999") == []
+  expect reopened_by_changing_111([("a.py", source)]) == []
 }
 
 // Each way for the constant CAP to be made from a function or a class.
@@ -832,7 +814,7 @@ test "a constant brings functions and classes only if it's reached without a hel
     ("settings.py", "MAX = 1"),
     ("ward.py", "import settings\ndef h(): 111\nsettings.MAX = h()"),
   ]
-  expect reopened_by(files, "111", "999").size == if is_direct { 1 } else { 0 }
+  expect reopened_by_changing_111(files).size == if is_direct { 1 } else { 0 }
 }
 
 test "a helper's `auto()` member has its enum's variables in order, and none of its methods" {
@@ -871,11 +853,9 @@ table Holder | source: Str                                         | is_reached:
 
 fn reopened_in(holder: Holder, name: Str, use: Str) -> List<Text> {
   tagged = "def f(self):  # @req A-1\n  {use}"
-  reopened_by(
-    [("a.py", holder.source.replace("TAGGED", tagged).replace("NAME", name))],
-    "111",
-    "999",
-  )
+  reopened_by_changing_111([
+    ("a.py", holder.source.replace("TAGGED", tagged).replace("NAME", name)),
+  ])
 }
 
 test "a special method that self may reach is reviewed as if it were called by name" {
@@ -888,7 +868,7 @@ test "a special method that self may reach is reviewed as if it were called by n
 
 test "an heir's made base doesn't bring other classes' special methods" {
   source = "class C:\n def f(self): self[1]  # @req A-1\ndef base(): pass\nclass H(C, base()): pass"
-  expect reopened_by([("a.py", "{source}\nclass Other:\n def __len__(s): 111")], "111", "999") == []
+  expect reopened_by_changing_111([("a.py", "{source}\nclass Other:\n def __len__(s): 111")]) == []
 }
 
 test "only a tagged method's bare self brings special methods, and it brings no others" {
