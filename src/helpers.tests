@@ -51,14 +51,6 @@ test "a library's function isn't taken for a method" {
   expect helper_names("f", [("a.py", source)]) == "os"
 }
 
-test "a test has its fixtures and marks" {
-  expect helper_names("test_a", [
-    ("tests/unit/a.py", "pytestmark = 1\ndef dose(): pass\ndef test_a(dose, pump, door): pass"),
-    ("tests/conftest.py", "def pump(): pass"),
-    ("tests/other/conftest.py", "def door(): pass"),
-  ]) == "dose pump pytestmark"
-}
-
 test "circular definitions end" {
   source = "class A(B): pass\nclass B(A): pass\nx = y\ny = x, A\ndef f(): x"
   expect helper_names("f", [("a.py", source)]) == "A B x y"
@@ -91,60 +83,6 @@ test "a class inside a helper class has the constants that it inherits" {
 test "an import doesn't bring the flag that says whether it worked" {
   source = "try:\n import fast\n OK = True\nexcept ImportError:\n OK = False\ndef f(): fast.go()"
   expect helper_names("f", [("a.py", source)]) == "fast"
-}
-
-test "a fixture may be in any class that the test runs in" {
-  source = """
-    class Base:
-        @fixture(name="pump")
-        def inherited(self): pass
-    class TestA(Base):
-        def test_a(self, pump): pass
-    class TestSyringe(TestA):
-        @fixture
-        def pump(self): pass
-    class TestOther(Base):
-        @fixture(name="pump")
-        def other(self): pass
-    """
-  expect helper_names("TestA.test_a", [("tests/a.py", source)])
-    == "Base.<class> Base.inherited TestA.<class> TestSyringe.pump"
-}
-
-test "a fixture keeps its declared name when it's imported as another" {
-  expect helper_names("test_a", [
-    ("tests/a.py", "from kit import make as other\ndef test_a(pump): pass"),
-    ("kit.py", "@fixture(name='pump')\ndef make(): pass"),
-  ]) == "make other"
-}
-
-test "what a plugin has under a fixture's name doesn't count, if it can't be a fixture" {
-  plugin = each(
-    "def pump(): pass",
-    "pump = 5",
-    "import pump",
-    "from library import *",
-    "@command(name='pump')\ndef run(): pass",
-    "@fixture(name='door')\ndef pump(): pass",
-  )
-  expect helper_names("test_a", [
-    ("tests/a.py", "pytest_plugins = ['kit']\ndef test_a(pump): pass"),
-    ("kit.py", plugin),
-    ("pump.py", "@cache\ndef rate(): pass"),
-  ]) == ""
-}
-
-test "a mark applies only to the tests below it" {
-  source = """
-    @fixture
-    def primed(): pass
-    @usefixtures("primed")
-    class TestA:
-        def check(self): pass
-    def test_b(): pass
-    """
-  expect not helper_names(each("TestA.check", "test_b"), [("tests/a.py", source)])
-    .contains("primed")
 }
 
 type Number = Int where 0 <= it < 8

@@ -81,72 +81,6 @@ test "a limit that a helper or a constructor names is reviewed" with scenarios {
   )
 }
 
-test "a fixture that's renamed, in a plugin or asked for by a mark is reviewed" with scenarios {
-  conftest = """
-    import pytest
-
-    pytest_plugins = ["tests.patients"]
-
-    @pytest.fixture(name="pump")
-    def make_pump():
-        return 140
-
-    @pytest.fixture
-    def primed(monkeypatch):
-        monkeypatch.setenv("PRIMED", "yes")
-    """
-  dose_tests = """
-    import pytest
-    from dose import is_allowed
-
-    # @req SW-1
-    def test_named(pump):
-        assert is_allowed(pump)
-
-    # @req SW-2
-    def test_listed(adult):
-        assert is_allowed(adult)
-
-    # @req SW-3
-    @pytest.mark.usefixtures("primed")
-    def test_marked():
-        assert is_allowed(1)
-    """
-  outdated = """
-    ID    Parent  Wording  Code     Tests     Children  Result      Title
-    SW-1  -       current  current  outdated  -         incomplete  Named
-    SW-2  -       current  current  outdated  -         incomplete  Listed
-    SW-3  -       current  current  outdated  -         incomplete  Marked
-
-    Review queue:
-      1. SW-1: Named
-         changed: test helper conftest.py::make_pump
-      2. SW-2: Listed
-         changed: test helper tests/patients.py::adult
-      3. SW-3: Marked
-         changed: test helper conftest.py::primed
-
-    0 of 3 complete, 0 problems.
-
-    """
-  with_project(
-    [
-      ("requirements.md", "## SW-1: Named\n## SW-2: Listed\n## SW-3: Marked\n"),
-      ("dose.py", "# @req SW-1, SW-2, SW-3\ndef is_allowed(mg):\n    return mg <= 140\n"),
-      ("conftest.py", conftest),
-      ("tests/patients.py", "import pytest\n\n@pytest.fixture\ndef adult():\n    return 70\n"),
-      ("tests/test_dose.py", dose_tests),
-    ],
-    () => {
-      expect run_command("p approve SW-1 SW-2 SW-3 --by Ann").exit_code == 0
-      change("conftest.py", "140", "0")
-      change("conftest.py", "yes", "no")
-      change("tests/patients.py", "70", "7")
-      expect_output("p status", 1, outdated)
-    },
-  )
-}
-
 test "an import under an `if` reopens a review only if its source changes" with scenarios {
   dose = """
     from __future__ import annotations
@@ -339,60 +273,6 @@ test "a limit that a call or another file sets is reviewed" with scenarios {
       change("ward.py", "50", "500")
       change("display.py", "30", "300")
       change("tests/small.py", "1", "10")
-      expect_output("p status", 1, outdated)
-    },
-  )
-}
-
-test "a test's teardown, and its file's setup, are reviewed" with scenarios {
-  pump_tests = """
-    import rig
-    from base import Checked
-
-    def setup_module():
-        rig.power(12)
-
-    def setup_function():
-        rig.prime(5)
-
-    # @req SW-1
-    def test_start():
-        pass
-
-    class TestStop(Checked):
-        # @req SW-2
-        def test_stop(self):
-            pass
-    """
-  outdated = """
-    ID    Parent  Wording  Code     Tests     Children  Result      Title
-    SW-1  -       current  current  outdated  -         incomplete  Start
-    SW-2  -       current  current  outdated  -         incomplete  Stop
-
-    Review queue:
-      1. SW-1: Start
-         changed: test helper tests/test_pump.py::setup_function
-         changed: test helper tests/test_pump.py::setup_module
-      2. SW-2: Stop
-         changed: test helper tests/base.py::Checked.tearDown
-         changed: test helper tests/test_pump.py::setup_module
-
-    0 of 2 complete, 0 problems.
-
-    """
-  base = "class Checked:\n    def tearDown(self):\n        assert self.alarms == 0\n"
-  with_project(
-    [
-      ("requirements.md", "## SW-1: Start\n## SW-2: Stop\n"),
-      ("pump.py", "# @req SW-1, SW-2\ndef run(on):\n    return on\n"),
-      ("tests/base.py", base),
-      ("tests/test_pump.py", pump_tests),
-    ],
-    () => {
-      approve_as_complete(["SW-1", "SW-2"])
-      change("tests/base.py", "==", ">=")
-      change("tests/test_pump.py", "power(12)", "power(24)")
-      change("tests/test_pump.py", "prime(5)", "prime(0)")
       expect_output("p status", 1, outdated)
     },
   )

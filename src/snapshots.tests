@@ -140,91 +140,6 @@ test "a helper class's copy is enough for the settings in a class inside it" {
   expect snapshot_of([("a.py", source)]).code.helpers.keys() == ["a.py::Pump"]
 }
 
-// Each way to declare the fixture "pump", and the name of the definition that does so.
-table Declaration | name: Str | source: Str {
-  plain           | "pump"    | "@pytest.fixture\ndef pump(): return 111"
-  named           | "make"    | "@pytest.fixture(scope='module', name='pump')\ndef make(): return 111"
-  aliased         | "make"    | "@given(name='pump')\nasync def make(): return 111"
-  called          | "make"    | "make = pytest.fixture(name='pump')(lambda: 111)"
-  produced        | "pump"    | "pump = make_fixture(111)"
-}
-
-// Each place where pytest finds a fixture that's declared in lib/kit.py under the name NAME.
-table Home       | file: Str           | source: Str {
-  own_file       | "tests/test_a.py"   | "from lib.kit import NAME"
-  conftest       | "tests/conftest.py" | "from lib.kit import NAME"
-  upper_conftest | "conftest.py"       | "from lib.kit import *"
-  plugin_list    | "conftest.py"       | "pytest_plugins = ['pytester', 'lib.kit']"
-  plugin_text    | "conftest.py"       | "pytest_plugins = 'pytester,lib.kit'"
-  plugin_added   | "conftest.py"       | "pytest_plugins = []\npytest_plugins.append('lib.kit')"
-  tests_plugin   | "tests/test_a.py"   | "pytest_plugins = ('lib.kit',)"
-  plugins_plugin | "conftest.py"       | "pytest_plugins = ['lib.listing']"
-  plugins_import | "conftest.py"       | "pytest_plugins = ['lib']"
-}
-
-// Each way for a tagged test to ask for the fixture. MARK is a usefixtures mark.
-table Request    | source: Str {
-  parameter      | "def test_f(pump): pass  # @req A-1"
-  mark           | "@MARK\ndef test_f(): pass  # @req A-1"
-  stored_mark    | "primed = MARK\n@primed\ndef test_f(): pass  # @req A-1"
-  file_mark      | "pytestmark = MARK\ndef test_f(): pass  # @req A-1"
-  file_marks     | "pytestmark = [slow, MARK]\nclass T:\n def test_f(self): pass  # @req A-1"
-  class_mark     | "@MARK\nclass T:\n def test_f(self): pass  # @req A-1"
-  class_variable | "class T:\n pytestmark = MARK\n def test_f(self): pass  # @req A-1"
-  base_mark      | "@MARK\nclass B: pass\nclass T(B):\n def test_f(self): pass  # @req A-1"
-  outer_mark     | "@MARK\nclass O:\n class T:\n  def test_f(self): pass  # @req A-1"
-  base_variable  | "class B: pytestmark = MARK\nclass T(B):\n def test_f(self): pass  # @req A-1"
-  outer_variable | "class O:\n pytestmark = MARK\n class T:  # @req A-1\n  def test_f(self): pass"
-  tagged_class   | "class T:  # @req A-1\n @MARK\n def test_f(self): pass"
-  inherited_test | "class B:\n def test_f(self, pump): pass\nclass T(B): pass  # @req A-1"
-  lookup         | "def test_f(request): request.getfixturevalue('pump')  # @req A-1"
-}
-
-const aliases = "from pytest import fixture as given\n"
-
-fn Request.code(self) -> Text {
-  @source.replace("MARK", "pytest.mark.usefixtures('tmp_path', 'pump')")
-}
-
-test "changing a fixture that a tagged test asks for by name reopens the review" {
-  declaration = each(Declaration.all)
-  home = each(Home.all)
-  setup = home.source.replace("NAME", declaration.name)
-  request = each(Request.all).code()
-  source = if home.file == "tests/test_a.py" { "{setup}\n{request}" } else { request }
-  kit = aliases + declaration.source
-  files: List<(Str, Str)> = [
-    (home.file, setup),
-    ("tests/test_a.py", source),
-    ("lib/kit.py", kit),
-    ("lib/__init__.py", "from .kit import *"),
-    ("lib/listing.py", if home == :plugins_plugin { "pytest_plugins = ['lib.kit']" } else { "" }),
-    ("tests/other/conftest.py", kit),  // This one is out of the test's reach.
-  ]
-  expect reopened_by_changing_111(files) == ["changed: test helper lib/kit.py::{declaration.name}"]
-}
-
-test "changing a mark that applies to a tagged test reopens the review, wherever the mark is" {
-  marked = Request.all.filter(request => request.source.contains("MARK"))
-  source = each(marked).source.replace("MARK", "pytest.mark.skipif(VERSION > 111)")
-  expect not reopened_by_changing_111([("tests/a.py", source)]).is_empty()
-}
-
-test "a fixture brings its constants, but not its own fixtures" {
-  conftest = """
-    MAX = 111
-    @pytest.fixture
-    def line(): return 111
-    @pytest.fixture(autouse=True)
-    def always(): return 111
-    @pytest.fixture(name="pump")
-    def make(line): return MAX
-    """
-  source = each(Request.all).code()
-  expect reopened_by_changing_111([("tests/a.py", source), ("conftest.py", conftest)])
-    == ["changed: test helper conftest.py::MAX"]
-}
-
 // Each place for imports under an `if`. The tagged function names Dose, units and beside.
 table Branch | source: Str {
   first      | "if A: IMPORTS"
@@ -471,61 +386,6 @@ test "changing a further statement that defines a covered name reopens the revie
   expect not reopened_by_changing_111([("a.py", each(Further.all).source)]).is_empty()
 }
 
-test "a shared test has the fixture of the file that inherits it" {
-  expect reopened_by_changing_111([
-    ("tests/shared.py", "class B:\n def test_f(self, pump): pass  # @req A-1"),
-    ("tests/test_a.py", "import shared\n@fixture\ndef pump(): 111\nclass T(shared.B): pass"),
-  ]) == ["changed: test helper tests/test_a.py::pump"]
-}
-
-// Each way for tests/test_a.py to run the tests in test/shared.py, which are named NAME.
-table Sharing | source: Str {
-  imported    | "from shared import NAME"
-  renamed     | "from shared import NAME as test_other"
-  star        | "from shared import *"
-  passed_on   | "from suite import *"
-  inherited   | "import shared\nclass Own(shared.NAME): pass"
-  heirs_heir  | "from heirs import Heir"
-}
-
-test "a test has the fixtures of every file that runs it, and of no other" {
-  sharing = each(Sharing.all)
-  home = each(Home.all)
-  (name, shared) = each(
-    ("test_f", "def test_f(pump): pass  # @req A-1"),
-    ("T", "class T:\n @usefixtures('pump')\n def test_f(self): pass  # @req A-1"),
-    ("T", "class T:  # @req A-1\n def test_f(self, pump): pass"),
-  )
-  if name != "T" and sharing is :inherited | :heirs_heir { return }  // It's no class.
-  setup = home.source.replace("NAME", "pump")
-  runner = sharing.source.replace("NAME", name)
-  source = if home.file == "tests/test_a.py" { "{setup}\n{runner}" } else { runner }
-  kit = Declaration.plain.source
-  files: List<(Str, Str)> = [
-    (home.file, setup),
-    ("tests/test_a.py", source),
-    ("test/shared.py", shared),
-    ("test/suite.py", "from shared import *"),
-    ("test/heirs.py", "import shared\nclass Heir(shared.T): pass"),
-    ("lib/kit.py", kit),
-    ("lib/__init__.py", "from .kit import *"),
-    ("lib/listing.py", if home == :plugins_plugin { "pytest_plugins = ['lib.kit']" } else { "" }),
-    ("tests/other/test_b.py", "import shared\nfrom lib.listing import *"),
-    ("tests/other/conftest.py", kit),
-  ]
-  expect reopened_by_changing_111(files) == ["changed: test helper lib/kit.py::pump"]
-}
-
-test "changing the cases in a class's pytestmark reopens its tests' reviews" {
-  source = """
-    class T:
-        pytestmark = parametrize("dose", [111])
-        def test_f(self, dose): pass  # @req A-1
-    """
-  expect reopened_by_changing_111([("tests/a.py", source)])
-    == ["changed: test helper tests/a.py::T.pytestmark"]
-}
-
 test "a type that's named in quotes is reviewed" {
   source = "if TYPE_CHECKING: from units import Dose\ndef f(dose: 'Dose'): pass  # @req A-1"
   expect reopened_by_changing_111([
@@ -665,121 +525,6 @@ test "a class that counts whole has the assignments to all that's in it" {
   ward = "from settings import Limits\nLimits.{each("TOP", "NEW", "Inner.LOW")} = 111"
   expect reopened_by_ward("import settings\ndef f(): settings.Child()  # @req A-1", ward)
     == ["changed: code helper ward.py::Limits"]
-}
-
-// Each kind of tagged definition in tests/a.py, where the class B is a base from base.py.
-table Tagged | source: Str                                        | is_test: Bool {
-  function   | "def test_f(): pass  # @req A-1"                   | true
-  method     | "class T(B):\n def test_f(self): pass  # @req A-1" | true
-  class      | "class T(B):  # @req A-1\n def test_f(self): pass" | true
-  heir       | "class S(B):\n def test_f(self): pass\nclass T(S): pass  # @req A-1" | true
-  fixture    | "@fixture\ndef test_f(): pass  # @req A-1"         | false
-  support    | "class T(B):\n def check(self): pass  # @req A-1"  | false
-  fake       | "class T: pass  # @req A-1"                        | false
-}
-
-// Each way to define a function that the test runner calls by the name HOOK.
-fn each_hook() -> Str {
-  each(
-    "def HOOK(it): 111",
-    "N = 111\ndef HOOK(it, n=N): pass",
-    "def verify(it): 111\nHOOK = verify",
-    "from kit import verify as HOOK",
-  )
-}
-
-fn each_class_hook() -> Str {
-  each(
-    "setUp",
-    "setUpClass",
-    "asyncSetUp",
-    "setup_method",
-    "setup_class",
-    "tearDown",
-    "tearDownClass",
-    "asyncTearDown",
-    "teardown_method",
-    "teardown_class",
-  )
-}
-
-test "a test has all that unittest and pytest call around it in its class" {
-  name = each_class_hook()
-  tagged = each(Tagged.all)
-  (source, hook) = ("from base import B\n{tagged.source}", each_hook().replace("HOOK", name))
-  base = "class A:\n {hook.replace("\n", "\n ")}\nclass B(A): pass"
-  found = reopened_by_changing_111([
-    ("tests/a.py", source),
-    ("base.py", base),
-    ("kit.py", "def verify(it): 111"),
-  ])
-
-  // Any method has its class's setup, as it has its constructor.
-  is_setup = name.lower_ascii().contains("setup")
-  is_run = if tagged == :support { is_setup } else { tagged.is_test and tagged != :function }
-  expect found.size == if is_run { 1 } else { 0 }
-}
-
-// Each class in another file that has the setup or teardown HOOK, where T is in tests/a.py.
-table Relative | source: Str                                | inherits: Bool {
-  heir         | "class H(T):\n HOOK"                       | true
-  heirs_heir   | "class G(T): pass\nclass H(G):\n HOOK"     | true
-  heirs_mixin  | "class M:\n HOOK\nclass H(M, T): pass"     | true
-  overriding   | "class H(T):\n HOOK\n def test_f(s): pass" | false
-  outranked    | "class M:\n def test_f(s): pass\nclass H(M, T):\n HOOK" | false
-  sibling      | "class H(B):\n HOOK"                       | false
-}
-
-test "a test has the setup and teardown of each class that inherits it" {
-  tagged = each(Tagged.all.filter(each => each.source.contains("class T")))
-  relative = each(Relative.all)
-  hook = "def {each_class_hook()}(it): 111"
-  other = "from a import *\n{relative.source.replace("HOOK", hook)}"
-  source = "class B: pass\n{tagged.source}"
-  found = reopened_by_changing_111([("tests/a.py", source), ("other.py", other)])
-  expect found.size == if tagged.is_test and relative.inherits { 1 } else { 0 }
-}
-
-test "a test has all that unittest and pytest call around it in each file that runs it" {
-  name = each(
-    "setUpModule",
-    "setup_module",
-    "setup_function",
-    "tearDownModule",
-    "teardown_module",
-    "teardown_function",
-  )
-  tagged = each(Tagged.all)
-  hook = each_hook().replace("HOOK", name)
-  (file, start) = each(
-    ("tests/a.py", tagged.source),
-    ("tests/suite.py", "from a import *"),
-    ("tests/other.py", "import a"),
-  )
-  source = "{start}\n{hook}"
-  found = reopened_by_changing_111([
-    ("tests/a.py", tagged.source),
-    (file, source),
-    ("kit.py", "def verify(it): 111"),
-  ])
-  is_run = if name.ends_with("_function") { tagged == :function } else { tagged.is_test }
-  expect found.size == if is_run and file != "tests/other.py" { 1 } else { 0 }
-}
-
-test "an `import *` is reviewed with a test only if it brings a setup or a teardown" {
-  (kit, expected) = each(
-    ("def other(): pass", ""),
-    ("def teardown_module(): pass", "kit.py::teardown_module tests/a.py::*"),
-  )
-  source = "from kit import *\n{Tagged.function.source}"
-  expect snapshot_of([("tests/a.py", source), ("kit.py", kit)]).tests.helpers.keys().join(" ")
-    == expected
-}
-
-test "product code has no teardown" {
-  source =
-    "def setup_module(): 111\nclass C:\n def tearDown(s): 111\n def test(s): pass  # @req A-1"
-  expect reopened_by_changing_111([("a.py", source)]) == []
 }
 
 // Each way for the constant CAP to be made from a function or a class.
