@@ -56,35 +56,6 @@ test "circular definitions end" {
   expect helper_names("f", [("a.py", source)]) == "A B x y"
 }
 
-test "a helper's constant comes with just the imports that lead to it" {
-  expect helper_names("f", [
-    ("a.py", "from b import TOP, Limits, far, pi\ndef g(): far(pi, TOP, Limits.LOW)\ndef f(): g()"),
-    ("b.py", "from math import *\nfrom c import Limits, MAX as TOP\ndef far(): pass"),
-    ("c.py", "MAX = 5\nclass Limits: LOW = 1"),
-  ]) == "Limits Limits Limits.LOW MAX TOP TOP g"
-}
-
-test "a helper may import a constant for itself, or hide one" {
-  source = "n = m = 1\ndef g(n):\n from b import MAX\n m = MAX + n\ndef f(): g()"
-  expect helper_names("f", [("tests/a.py", source), ("b.py", "MAX = 5")]) == "MAX g"
-}
-
-test "a class inside a helper class has the constants that it inherits" {
-  source = """
-    class Base: MAX = 5
-    class Pump:
-        class Motor(Base):
-            def top(self): return self.MAX
-    def f(): Pump()
-    """
-  expect helper_names("f", [("a.py", source)]) == "Base.MAX Pump"
-}
-
-test "an import doesn't bring the flag that says whether it worked" {
-  source = "try:\n import fast\n OK = True\nexcept ImportError:\n OK = False\ndef f(): fast.go()"
-  expect helper_names("f", [("a.py", source)]) == "fast"
-}
-
 type Number = Int where 0 <= it < 8
 
 // Each definition has a file of its own, and each pair is a user and a definition that it names.

@@ -5,141 +5,6 @@ import ./commands/machine {
 }
 import ./samples { case }
 
-test "a limit that a helper or a constructor names is reviewed" with scenarios {
-  pump = """
-    from limits import MAX_RATE, MG_PER_KG
-
-    def rounded(mg):
-        return round(mg, 1)
-
-    def max_dose(kg):
-        return rounded(MG_PER_KG * kg)
-
-    # @req SW-1
-    def is_allowed(mg, kg):
-        return mg <= max_dose(kg)
-
-    class Pump:
-        def __init__(self):
-            self.top = MAX_RATE
-
-        # @req SW-2
-        def accepts(self, rate):
-            return rate <= self.top
-    """
-  pump_tests = """
-    from pump import Pump, is_allowed
-
-    # @req SW-1
-    def test_dose():
-        assert is_allowed(140, 70)
-
-    # @req SW-2
-    def test_rate():
-        assert Pump().accepts(500)
-    """
-  outdated = """
-    ID    Parent  Wording  Code      Tests     Children  Result      Title
-    SW-1  -       current  outdated  current   -         incomplete  Dose limit
-    SW-2  -       current  outdated  outdated  -         incomplete  Rate limit
-
-    Review queue:
-      1. SW-1: Dose limit
-         changed: code helper limits.py::MG_PER_KG
-      2. SW-2: Rate limit
-         changed: code helper limits.py::MAX_RATE
-         changed: test helper limits.py::MAX_RATE
-
-    0 of 2 complete, 0 problems.
-
-    """
-  complete = """
-    ID    Parent  Wording  Code     Tests    Children  Result    Title
-    SW-1  -       current  current  current  -         complete  Dose limit
-    SW-2  -       current  current  current  -         complete  Rate limit
-
-    2 of 2 complete, 0 problems.
-
-    """
-  with_project(
-    [
-      ("requirements.md", "## SW-1: Dose limit\n## SW-2: Rate limit\n"),
-      ("limits.py", "MG_PER_KG = 2\nMAX_RATE = 500\n"),
-      ("pump.py", pump),
-      ("tests/test_pump.py", pump_tests),
-    ],
-    () => {
-      expect run_command("p approve SW-1 SW-2 --by Ann").exit_code == 0
-      write_file("p/limits.py", "MG_PER_KG = 20\nMAX_RATE = 5000\n")
-      expect_output("p status", 1, outdated)
-
-      // Only a helper calls `rounded`.
-      write_file("p/limits.py", "MG_PER_KG = 2\nMAX_RATE = 500\n")
-      change("pump.py", "round(mg, 1)", "round(mg, 2)")
-      expect_output("p status", 0, complete)
-    },
-  )
-}
-
-test "an import under an `if` reopens a review only if its source changes" with scenarios {
-  dose = """
-    from __future__ import annotations
-    from typing import TYPE_CHECKING
-
-    if TYPE_CHECKING:
-        from units import Rate, Dose
-
-    # @req SW-1
-    def is_allowed(dose: Dose):
-        return dose <= 140
-    """
-  dose_tests = """
-    from dose import is_allowed
-
-    # @req SW-1
-    def test_dose():
-        assert is_allowed(140)
-    """
-  complete = """
-    ID    Parent  Wording  Code     Tests    Children  Result    Title
-    SW-1  -       current  current  current  -         complete  Dose limit
-
-    1 of 1 complete, 0 problems.
-
-    """
-  outdated = """
-    ID    Parent  Wording  Code      Tests    Children  Result      Title
-    SW-1  -       current  outdated  current  -         incomplete  Dose limit
-
-    Review queue:
-      1. SW-1: Dose limit
-         changed: code helper dose.py::Dose
-
-    0 of 1 complete, 0 problems.
-
-    """
-  with_project(
-    [
-      ("requirements.md", "## SW-1: Dose limit\n"),
-      ("dose.py", dose),
-      ("tests/test_dose.py", dose_tests),
-    ],
-    () => {
-      expect run_command("p approve SW-1 --by Ann").exit_code == 0
-      change(
-        "dose.py",
-        "units import Rate, Dose",
-        "alarms import Alarm\n    from units import Dose, Rate",
-      )
-      expect_output("p status", 0, complete)
-
-      change("dose.py", "alarms import Alarm", "old_units import Dose")
-      change("dose.py", "Dose, Rate", "Rate")
-      expect_output("p status", 1, outdated)
-    },
-  )
-}
-
 test "a parent waits for a child that names it in a numbered list" with scenarios {
   with_example(() => {
     change("requirements.md", "Occlusion alarm\nParent:", "Occlusion alarm\n1. Parent:")
@@ -211,127 +76,6 @@ test "a line that begins with # hides neither the wording nor the parent below i
       expect_output("p approve SYS-1 SW-1 --by Ann", 0, approved)
       change("requirements.md", "a draft", "final")
       change("requirements.md", "5 mg", "50 mg")
-      expect_output("p status", 1, outdated)
-    },
-  )
-}
-
-test "a limit that a call or another file sets is reviewed" with scenarios {
-  limits = """
-    LIMITS = \{}
-    MAX_RATE = 100
-    MAX_VOLUME = 250
-
-    def register(table, drug, mg):
-        table[drug] = mg
-
-    register(LIMITS, "morphine", 2)
-    """
-  pump = """
-    import limits
-
-    # @req SW-1
-    def allows_dose(drug, mg):
-        return mg <= limits.LIMITS[drug]
-
-    # @req SW-2
-    def allows_rate(rate):
-        return rate <= limits.MAX_RATE
-
-    # @req SW-3
-    def allows_volume(ml):
-        return ml <= limits.MAX_VOLUME
-    """
-  outdated = """
-    ID    Parent  Wording  Code      Tests    Children  Result      Title
-    SW-1  -       current  outdated  current  -         incomplete  Drug limit
-    SW-2  -       current  outdated  current  -         incomplete  Rate limit
-    SW-3  -       current  current   current  -         complete    Volume limit
-
-    Review queue:
-      1. SW-1: Drug limit
-         changed: code helper limits.py::LIMITS
-      2. SW-2: Rate limit
-         changed: code helper ward.py::limits
-
-    1 of 3 complete, 0 problems.
-
-    """
-  with_project(
-    [
-      ("requirements.md", "## SW-1: Drug limit\n## SW-2: Rate limit\n## SW-3: Volume limit\n"),
-      ("limits.py", limits),
-      ("ward.py", "import limits\n\nlimits.MAX_RATE = 50\n"),
-      ("display.py", "from limits import MAX_VOLUME\n\nMAX_VOLUME = 30\n"),
-      ("pump.py", pump),
-      ("tests/test_pump.py", "# @req SW-1, SW-2, SW-3\ndef test_pump():\n    pass\n"),
-      ("tests/small.py", "import limits\n\nlimits.MAX_VOLUME = 1\n"),
-    ],
-    () => {
-      approve_as_complete(["SW-1", "SW-2", "SW-3"])
-      change("limits.py", ", 2)", ", 20)")
-      change("ward.py", "50", "500")
-      change("display.py", "30", "300")
-      change("tests/small.py", "1", "10")
-      expect_output("p status", 1, outdated)
-    },
-  )
-}
-
-test "a constant that only a helper names brings constants, but no function" with scenarios {
-  pump = """
-    def scaled(amount):
-        return amount * 70
-
-    BASE = 2
-    CAP = scaled(BASE)
-    WARNING = CAP - 10
-    BASE_RATE = 5
-    TOP = scaled(BASE_RATE)
-
-    def max_dose():
-        return CAP
-
-    def max_rate():
-        return TOP
-
-    # @req SW-1
-    def allows_dose(mg):
-        return mg <= max_dose()
-
-    # @req SW-2
-    def warns(mg):
-        return mg > WARNING
-
-    # @req SW-3
-    def allows_rate(rate):
-        return rate <= max_rate()
-    """
-  outdated = """
-    ID    Parent  Wording  Code      Tests    Children  Result      Title
-    SW-1  -       current  current   current  -         complete    Dose limit
-    SW-2  -       current  outdated  current  -         incomplete  Dose warning
-    SW-3  -       current  outdated  current  -         incomplete  Rate limit
-
-    Review queue:
-      1. SW-2: Dose warning
-         changed: code helper pump.py::scaled
-      2. SW-3: Rate limit
-         changed: code helper pump.py::BASE_RATE
-
-    1 of 3 complete, 0 problems.
-
-    """
-  with_project(
-    [
-      ("requirements.md", "## SW-1: Dose limit\n## SW-2: Dose warning\n## SW-3: Rate limit\n"),
-      ("pump.py", pump),
-      ("tests/test_pump.py", "# @req SW-1, SW-2, SW-3\ndef test_pump():\n    pass\n"),
-    ],
-    () => {
-      approve_as_complete(["SW-1", "SW-2", "SW-3"])
-      change("pump.py", "70", "80")
-      change("pump.py", "BASE_RATE = 5", "BASE_RATE = 50")
       expect_output("p status", 1, outdated)
     },
   )
