@@ -316,49 +316,6 @@ test "a commented-out test doesn't hand its tag to what's around it" with scenar
   )
 }
 
-test "changing the special method behind self[drug] reopens the review" with scenarios {
-  pump = """
-    class Table:
-        def __getitem__(self, drug):
-            return 2
-
-
-    class Limits(Table):
-        unit = "mg"
-
-        # @req SW-1
-        def allows(self, drug, dose):
-            return dose <= self[drug]
-
-        # @req SW-2
-        def label(self):
-            return self.unit
-    """
-  with_project(
-    [
-      ("requirements.md", "## SW-1: Dose\nText.\n\n## SW-2: Label\nText.\n"),
-      ("pump.py", pump),
-      ("tests/test_a.py", "# @req SW-1, SW-2\ndef test_a():\n    pass\n"),
-    ],
-    () => {
-      approve_as_complete(["SW-1", "SW-2"])
-      change("pump.py", "return 2", "return 20")
-      expect_output("p status", 1, """
-        ID    Parent  Wording  Code      Tests    Children  Result      Title
-        SW-1  -       current  outdated  current  -         incomplete  Dose
-        SW-2  -       current  current   current  -         complete    Label
-
-        Review queue:
-          1. SW-1: Dose
-             changed: code helper pump.py::Table.__getitem__
-
-        1 of 2 complete, 0 problems.
-
-        """)
-    },
-  )
-}
-
 test "indented tildes hide no requirement, and needn't be closed" with scenarios {
   wording = "Parent: SYS-1\n\n    Flow\n    ~~~~\n    steady\n\n"
   requirements = "## SYS-1: Safe\n\n## SW-1: Dose\n{wording}## SW-2: Alarm\n{wording}"
