@@ -1,3 +1,5 @@
+import server/scenarios
+import ./commands/machine { expect_output, three_requirements, with_project }
 import ./samples
 
 const source = """
@@ -119,4 +121,57 @@ test "commenting definitions out leaves their tags on nothing, and moves no othe
     expect tag.id == "A-{number}"
     expect tag.owner?.name == if drawn[number].1 == :live { some(name) } else { none }
   }
+}
+
+test "a commented-out test doesn't hand its tag to what's around it" with scenarios {
+  tests = """
+    # def test_limit():
+    #     # @req SW-1
+    #     assert not is_allowed(50)
+
+
+    ## @req SW-2
+    # Checks the label (see def 3).
+
+    def test_version():
+        assert True
+
+
+    class TestAlarm:
+        def test_tone(self):
+            assert True
+
+        # @req SW-3
+        # def test_volume(self):
+        #     assert True
+    """
+  with_project(
+    [("requirements.md", three_requirements.replace("Rate", "Label")), ("tests/test_a.py", tests)],
+    () => expect_output("p status", 1, """
+      ID    Parent  Wording     Code     Tests       Children  Result      Title
+      SW-1  -       unreviewed  missing  missing     -         incomplete  Dose
+      SW-2  -       unreviewed  missing  unreviewed  -         incomplete  Label
+      SW-3  -       unreviewed  missing  missing     -         incomplete  Alarm
+
+      Review queue:
+        1. SW-1: Dose
+           never reviewed
+           missing: tagged code
+           missing: a tagged test
+        2. SW-2: Label
+           never reviewed
+           missing: tagged code
+        3. SW-3: Alarm
+           never reviewed
+           missing: tagged code
+           missing: a tagged test
+
+      Problems:
+        tests/test_a.py:2: the tag for SW-1 isn't on a function or class
+        tests/test_a.py:17: the tag for SW-3 isn't on a function or class
+
+      0 of 3 complete, 2 problems.
+
+      """),
+  )
 }

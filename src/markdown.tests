@@ -1,4 +1,6 @@
 // Code blocks, comments and chapters, as they decide what's in each requirement.
+import server/scenarios
+import ./commands/machine { change, expect_matrix, expect_output, with_project }
 import ./requirements { LineEnd, Requirement, parse }
 
 test "a code block is wording, whatever is in it" {
@@ -120,4 +122,78 @@ test "a tab after two spaces makes marks plain wording, but leaves a heading" {
 test "of two mistakes, the upper one is reported" {
   expect parse("## A-1: a\n### B-1: b\n~~~") fails :bad_heading(2)
   expect parse("## A-1: a\n~~~\n### B-1: b") fails :unclosed_fence(2)
+}
+
+test "a line that begins with # hides neither the wording nor the parent below it" with scenarios {
+  requirements = """
+    # Pump
+
+    ## SYS-1: Safe infusion
+    The pump shall protect the patient.
+
+    # Software
+
+    This chapter is a draft.
+
+    ## SW-1: Bolus limit
+    Parent: SYS-1
+
+    # of boluses: 2
+    Each is at most 5 mg.
+
+    ## SW-2: Daily limit
+    Limits:
+    # of doses: 4
+    Parent: SYS-1
+
+    """
+  approved = """
+    Approved SYS-1, which is incomplete.
+      waiting for: SW-2
+    Approved SW-1, which is complete.
+
+    """
+  outdated = """
+    ID     Parent  Wording     Code     Tests    Children  Result      Title
+    SYS-1  -       current     -        -        0/2       incomplete  Safe infusion
+    SW-1   SYS-1   outdated    current  current  -         incomplete  Bolus limit
+    SW-2   SYS-1   unreviewed  missing  missing  -         incomplete  Daily limit
+
+    Review queue:
+      1. SW-1: Bolus limit
+         changed: wording
+      2. SW-2: Daily limit
+         never reviewed
+         missing: tagged code
+         missing: a tagged test
+
+    0 of 3 complete, 0 problems.
+
+    """
+  pump_tests = "from pump import allows\n\n# @req SW-1\ndef test_bolus():\n    assert allows(2)\n"
+  with_project(
+    [
+      ("requirements.md", requirements),
+      ("pump.py", "# @req SW-1\ndef allows(boluses):\n    return boluses <= 2\n"),
+      ("tests/test_pump.py", pump_tests),
+    ],
+    () => {
+      expect_output("p approve SYS-1 SW-1 --by Ann", 0, approved)
+      change("requirements.md", "a draft", "final")
+      change("requirements.md", "5 mg", "50 mg")
+      expect_output("p status", 1, outdated)
+    },
+  )
+}
+
+test "indented tildes hide no requirement, and needn't be closed" with scenarios {
+  wording = "Parent: SYS-1\n\n    Flow\n    ~~~~\n    steady\n\n"
+  requirements = "## SYS-1: Safe\n\n## SW-1: Dose\n{wording}## SW-2: Alarm\n{wording}"
+    + "## SW-3: Rate\n{wording}~~~\n## SW-9: Only an example\n~~~\n"
+  with_project([("requirements.md", requirements)], () => expect_matrix("""
+    SYS-1,Safe,,incomplete,unreviewed,,,,,
+    SW-1,Dose,SYS-1,incomplete,unreviewed,,,,,
+    SW-2,Alarm,SYS-1,incomplete,unreviewed,,,,,
+    SW-3,Rate,SYS-1,incomplete,unreviewed,,,,,
+    """))
 }

@@ -1,3 +1,6 @@
+import server/scenarios { run_command }
+import ./commands/machine { change, with_example }
+
 const document = """
   # Infusion pump
   An introduction.
@@ -129,4 +132,11 @@ test "a damaged document is read or refused, and never panics" (position: u16, i
   var damaged = copy document
   damaged.insert(Int(position) % document.size, inserted)
   _ = parse(damaged) catch _ {}
+}
+
+test "a parent waits for a child that names it in a numbered list" with scenarios {
+  with_example(() => {
+    change("requirements.md", "Occlusion alarm\nParent:", "Occlusion alarm\n1. Parent:")
+    expect run_command("p approve SW-1 SYS-1 --by Ann").stdout.contains("waiting for: SW-2")
+  })
 }

@@ -1,4 +1,8 @@
-import ./samples
+import server/scenarios { run_command, write_file }
+import ./commands/machine {
+  approve_as_complete, expect_matrix, expect_output, three_requirements, with_example, with_project,
+}
+import ./samples { case }
 
 const base = """
   class Base:
@@ -151,4 +155,67 @@ test "a file's case counts for all that it brings in, and for nothing that it on
   ) == "Mixin.test_m TestOther.test_m test_a test_f"
   source = each("import shared", "from shared import Mixin, test_f as f, TestOther as Other")
   expect credited(source, "", "tests.test_a") == ""
+}
+
+test "a tagged class that only inherits tests counts as a test" with scenarios {
+  file = each("tests/test_alarm.py", "test_alarm.py")
+  with_example(() => {
+    write_file("p/tests/base.py", "class Contract:\n def test_alarm(self): pass")
+    write_file("p/{file}", "from tests.base import *\nclass TestA(Contract): pass  # @req SW-2")
+    approve_as_complete(["SW-2"])
+    expect run_command("p show SW-2").stdout.contains("Now, test {file}::TestA:")
+  })
+}
+
+test "a class stands for an inherited test, unless it surely hides it" with scenarios {
+  source = """
+    import sys
+
+
+    class Base:
+        def test_start(self):
+            pass
+
+        def test_limit(self):
+            assert False
+
+
+    # @req SW-1
+    class TestPump(Base):
+        if sys.platform == "win32":
+            test_limit = None
+
+
+    # @req SW-2
+    class TestValve(Base):
+        pass
+
+
+    TestValve.test_limit.slow = True
+
+
+    # @req SW-3
+    class TestHorn(Base):
+        test_limit = None
+    """
+  report = samples.report([
+    case("tests.test_a.TestPump", "test_start"),
+    case("tests.test_a.TestPump", "test_limit", "<failure/>"),
+    case("tests.test_a.TestValve", "test_start"),
+    case("tests.test_a.TestValve", "test_limit", "<failure/>"),
+    case("tests.test_a.TestHorn", "test_start"),
+  ])
+  with_project(
+    [("requirements.md", three_requirements), ("tests/test_a.py", source), ("r.xml", report)],
+    () => {
+      expect_output("p record r.xml", 0, "Recorded 3 passed, 2 failed, 0 skipped.\n")
+      expect_matrix("""
+        SW-1,Dose,,incomplete,unreviewed,,,test,tests/test_a.py::TestPump.test_limit,failed
+        SW-1,Dose,,incomplete,unreviewed,,,test,tests/test_a.py::TestPump.test_start,passed
+        SW-2,Rate,,incomplete,unreviewed,,,test,tests/test_a.py::TestValve.test_limit,failed
+        SW-2,Rate,,incomplete,unreviewed,,,test,tests/test_a.py::TestValve.test_start,passed
+        SW-3,Alarm,,incomplete,unreviewed,,,test,tests/test_a.py::TestHorn.test_start,passed
+        """)
+    },
+  )
 }

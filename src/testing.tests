@@ -1,3 +1,6 @@
+import server/scenarios { run_command, write_file }
+import ./commands/machine { with_example }
+
 fn defined(source: Str) -> Map<Text, Definition> {
   Map.of(python.Python.outline(source).definitions, each => (each.name, each))
 }
@@ -38,4 +41,11 @@ test "a function is a test just when no decorator makes it a fixture" (above: Li
 
   // Its file isn't product code either way.
   expect is_test_file("test_support.py", all)
+}
+
+test "a fixture called test_line doesn't complete a requirement that has no test" with scenarios {
+  with_example(() => {
+    write_file("p/conftest.py", "# @req SW-2\n@pytest.fixture\ndef test_line(): return 300")
+    expect run_command("p approve SW-2 --by Ann").stdout.contains("missing: a tagged test")
+  })
 }

@@ -7,6 +7,9 @@ const document: [u8] = embed "../../example/requirements.md"
 const code: [u8] = embed "../../example/pump/safety.py"
 const tests: [u8] = embed "../../example/tests/test_safety.py"
 
+pub const three_requirements =
+  "## SW-1: Dose\nText.\n\n## SW-2: Rate\nText.\n\n## SW-3: Alarm\nText.\n"
+
 // Runs a test's commands on a machine that has the example project in the folder p.
 pub fn with_example(scene: fn()) {
   scenarios.run(
