@@ -13,25 +13,16 @@ import dis
 import functools
 import io
 import json
-import os
 import re
-import subprocess
 import sys
 import tokenize
 import types
-from pathlib import Path
 
 from live_names import ASSIGNMENTS, LIBRARY, Library, definitions_in
+from program import PROJECT, reqlink
 
 PACKAGES = sys.argv[1:] or ["json", "logging", "http", "tomllib"]
-PROJECT = Path("project")
 ROUNDS = 4
-
-
-def reqlink(*arguments):
-    run = subprocess.run([os.environ["PROGRAM"], PROJECT, *arguments], capture_output=True)
-    assert not run.stderr, run.stderr
-    return run.stdout.decode()
 
 
 def write(sources):

@@ -8,9 +8,10 @@ import importlib
 import os
 import random
 import re
-import subprocess
 import sys
 from pathlib import Path
+
+from program import PROJECT, reqlink
 
 CASES_PER_SHAPE = 150
 LIBRARY = {"__init__.py": "", "site.py": "A = 20\nB = 30\n", "child.py": "A = 40\nB = 50\n"}
@@ -159,12 +160,6 @@ def write(folder, files):
         Path(folder, name).write_text(text)
 
 
-def reqlink(*arguments):
-    run = subprocess.run([os.environ["PROGRAM"], "project", *arguments], capture_output=True)
-    assert not run.stderr, run.stderr
-    return run.stdout.decode()
-
-
 def main():
     write("library", LIBRARY)
     sys.path.insert(0, os.getcwd())
@@ -174,12 +169,12 @@ def main():
     names = [name for name in SHAPES for _ in range(CASES_PER_SHAPE)]
     cases = [draw_case(SHAPES[name], number, rng) for number, name in enumerate(names)]
     ids = [f"R-{number}" for number in range(len(cases))]
-    write("project", LIBRARY | {"requirements.md": "".join(f"## {id}: A value\n" for id in ids)})
-    write("project", {f"m{number}.py": before for number, (before, _) in enumerate(cases)})
+    write(PROJECT, LIBRARY | {"requirements.md": "".join(f"## {id}: A value\n" for id in ids)})
+    write(PROJECT, {f"m{number}.py": before for number, (before, _) in enumerate(cases)})
     reqlink("approve", *ids, "--by", "Ann")
     assert re.findall(r"(?m)^(R-\d+) +- +current +current ", reqlink("status")) == ids
 
-    write("project", {f"m{number}.py": after for number, (_, after) in enumerate(cases)})
+    write(PROJECT, {f"m{number}.py": after for number, (_, after) in enumerate(cases)})
     outdated = set(re.findall(r"(?m)^(R-\d+) +- +current +outdated ", reqlink("status")))
     missed = {}
     for id, name, case in zip(ids, names, cases):

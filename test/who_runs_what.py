@@ -12,18 +12,16 @@ must never lose a test or a failure, nor pass a test that didn't run.
 To draw more projects, give their number as an argument.
 """
 import csv
-import os
 import random
 import shutil
-import subprocess
 import sys
 import textwrap
 import types
-from pathlib import Path
+
+from program import PROJECT, reqlink
 
 PROJECTS = int(sys.argv[1]) if sys.argv[1:] else 12
 SUITES, ROUNDS = 10, 2
-PROJECT = Path("project")
 FUNCTIONS = ["test_a", "test_b", "test_c"]
 CLASSES = ["TestA", "TestB", "TestC", "_TestD"]
 ELEMENTS = {"passed": "", "skipped": "<skipped/>", "failed": "<failure/>"}
@@ -175,12 +173,6 @@ def cases_in(module):
             holders = [each for each in class_.__mro__ if (name, function) in tests_in(each)]
             tests = {function, *((each.number, name) for each in holders)}
             yield f"{module.__name__}.{class_name}", name, tests
-
-
-def reqlink(*arguments):
-    run = subprocess.run([os.environ["PROGRAM"], PROJECT, *arguments], capture_output=True)
-    assert not run.stderr, run.stderr
-    return run.stdout.decode()
 
 
 def worst(states):
