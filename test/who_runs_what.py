@@ -9,7 +9,8 @@ the tests that they run.
 Some suites also have `if`s, whose conditions the program can't know. There it may be in doubt, but
 must never lose a test or a failure, nor pass a test that didn't run.
 
-To draw more projects, give their number as an argument.
+Its arguments are the number of suites without `if`s, the number with them, and the runs of each.
+slow/more_suites.sh gives larger ones.
 """
 import csv
 import random
@@ -20,8 +21,8 @@ import types
 
 from program import PROJECT, reqlink
 
-PROJECTS = int(sys.argv[1]) if sys.argv[1:] else 12
-SUITES, ROUNDS = 10, 2
+EXACT_SUITES, SUITES_WITH_IFS, RUNS = map(int, sys.argv[1:] or [60, 60, 2])
+SUITES_PER_PROJECT = 10
 FUNCTIONS = ["test_a", "test_b", "test_c"]
 CLASSES = ["TestA", "TestB", "TestC", "_TestD"]
 ELEMENTS = {"passed": "", "skipped": "<skipped/>", "failed": "<failure/>"}
@@ -207,7 +208,7 @@ def check_run(drawing, cases):
 def check_project(has_ifs):
     PROJECT.mkdir()
     drawing, cases = Drawing(has_ifs), []
-    for suite in range(SUITES):
+    for suite in range(SUITES_PER_PROJECT):
         names = [f"test_{suite}_{number}" for number in range(4)]
         for number, name in enumerate(names):
             own = list(cases_in(drawing.module(name, names[:number])))
@@ -217,11 +218,14 @@ def check_project(has_ifs):
 
     ids = [f"R-{number}" for number in [0, *drawing.written]]
     (PROJECT / "requirements.md").write_text("".join(f"## {id}: A test\n" for id in ids))
-    for _ in range(ROUNDS):
+    for _ in range(RUNS):
         check_run(drawing, draw.sample(cases, len(cases) // 6))
     shutil.rmtree(PROJECT)
 
 
 if __name__ == "__main__":
-    for number in range(PROJECTS):
-        check_project(has_ifs=number % 2 == 1)
+    for drawn in range(0, max(EXACT_SUITES, SUITES_WITH_IFS), SUITES_PER_PROJECT):
+        if drawn < EXACT_SUITES:
+            check_project(has_ifs=False)
+        if drawn < SUITES_WITH_IFS:
+            check_project(has_ifs=True)
