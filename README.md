@@ -150,7 +150,7 @@ These jobs have tests, but no proof.
 
 test/real_code.py tries the built program on four packages in Python's own library, and asks Python itself what each function names. Reformatting has to reopen nothing. A changed function has to reopen its own review and its callers', and a review has to have the constants that its code reads, in any file. slow/more_real_code.sh does the same on twelve more packages, and is run by hand.
 
-test/run_and_compare.py draws small modules, reorders or edits them, and runs them before and after. Whenever the tagged function's result changes, within the limits above, its review has to reopen.
+test/run_and_compare.py draws small modules, reorders or edits them, and runs them before and after. Whenever the tagged function's result changes, within the limits below, its review has to reopen.
 
 test/who_runs_what.py draws suites that import, inherit, override, rename, wrap and redefine tests, and asks Python itself which test each case runs. The matrix has to agree. Where an `if` leaves a doubt, it may lose no test or failure, and pass no test that didn't run. It has 60 suites of each kind, with two runs each. slow/more_suites.sh, which is run by hand, has 120 without an `if` and 60 with, and four runs each.
 
@@ -158,13 +158,47 @@ test/readme_example.py runs the example above. test/large_run.sh records 100,000
 
 ## Limits
 
+### Known faults
+
+These are bugs that haven't been fixed. Each breaks a rule that still stands, so where a rule in [NOTES.md](NOTES.md) allows for the limits, it doesn't allow for these.
+
+In these cases a requirement can be complete when it shouldn't be:
+
+- Changing an imported `pytestmark`, as after `from marks import pytestmark` or `import *`, should reopen the review and outdate the result, but does neither.
+- Changing a fixture should reopen a tagged class's review. It doesn't if the test that asks for it is inherited by an inner class, or borrowed as in `test_a = Base.test_a`.
+- Changing a tagged test's setup or fixture should reopen its review. It doesn't if that's in a class or a file that borrows the test by an assignment, such as `test_b = m.test_a`, or in a base that a function returns.
+- In a file that's indented with tabs, a tag that's indented with spaces should go to the method below it, but goes to the one above. The wrong method is then reviewed, and turning the tabs into spaces reopens the review.
+- A parent's label should be read in any markup, but it's missed in HTML such as `<b>Parent:</b>` or `Parent&nbsp;ID:`, in a link, and after `- [x]`. The parent then doesn't wait for that child.
+- Replacing a tagged method's class by an import further down its own file, such as `from fast import Pump`, should reopen the review, but doesn't.
+- Changing a constant should reopen the review. It doesn't if the project's folder is a package with no `__init__.py`, the code imports by that package's name, and a folder such as tests/pump/ has the same name.
+
+These only cost time:
+
+- Splitting an import under a `try` is reformatting, but reopens the review.
+- A command should take seconds on a small project. It takes minutes if one constant is filled by 12,000 calls such as `DRUGS.append(...)`, or if 300 modules and their package `import *` from one another.
+- It also takes minutes if 500 test files have `from pump import *`, and that package gathers 50 modules by `import *`.
+
+### The gaps to check first
+
+These aren't faults, but each can leave a requirement complete on evidence that's stale or isn't what it seems.
+
+- **A parent's own test keeps its pass when a child's code changes,** unless the test names that code. Once the child is approved and tested again, the parent is complete on a system test of the old code.
+- **A limit that a constructor sets isn't reviewed with a function outside the class** that reads it, as in `pump.limit`.
+- **A device's own self_test.py is a test file** once it has a function or a method such as `test_battery`. A tag on that counts as a test, and the file's other tagged code is left out of the matrix, with no problem reported. A change to one of its methods that's called as `checks.passed()` reopens nothing.
+
 ### What a review doesn't see
 
 Each of these can change without reopening a review. Tag a function or a class to have it covered.
 
 - Text below a `#` heading that stands alone, up to the next requirement. It stands alone if the line above is blank, and below is a blank line, a `##` heading or the document's end.
-- A function, a class or a fixture that only a helper names.
+- A footnote or a link's target that's written outside the requirement that uses it.
+- A function, a class or a fixture that only a helper names. An inherited test is a helper if the tag is on the heir, so the functions that it calls aren't covered.
+- An object's attribute that's set in an heir's constructor, in a method such as `reset`, or by `settings.limit = 11` where the code gets the object as a parameter.
+- A function or a constant of a module that's reached as a value, as in `self.rules.check()`, as `cfg.MAX` on a parameter, or from a fixture.
+- A rule that's found through `@RULES.register` or `Rule.__subclasses__()`, and a limit that's set by `setattr`, a class's decorator or `__init_subclass__`.
+- An enum's value that a helper reads as `Limit[drug].value`, and a helper's import from a library, such as `from decimal import ROUND_DOWN as ROUNDING`.
 - The special method behind an operator on any value but a tagged method's `self`, as in `self.limits[drug]` or `dose > limit`, unless the tagged code names that value's class.
+- The `__getattr__` or `__setattr__` behind `self.limit`, and the order of a dataclass's fields where one of its methods is tagged.
 - A function or a class behind a helper's constant. If only a helper function or class names `CAP = scaled(BASE)`, then CAP and BASE are covered, but not `scaled`, its import or the constants inside it.
 - Reordering behind a helper's constant, apart from the imports, bases and `auto()` members of what it names. If only a helper names `CAP = scaled(2)` or `SPAN = Span(1, 9)`, two statements that set a constant inside `scaled` can swap, and so can two of Span's fields.
 - A change to a constant through another name (`x = LIMITS; x.clear()`), inside a function that the review doesn't cover, as through `global`, or by a call whose result is used (`last = LIMITS.pop()`).
@@ -176,13 +210,30 @@ Each of these can change without reopening a review. Tag a function or a class t
 - An `if` inside a `try` around a class.
 - Mangled names, such as `pump._Pump__limit`.
 - Autouse fixtures, and any name in `fixture(name=...)`, `usefixtures`, `getfixturevalue` or `pytest_plugins` that isn't written out as a plain string.
-- Installed libraries, and names in other strings than annotations.
+- A fixture that only pytest's `-p` would load, and the order of `pytest_plugins`.
+- `pytest_generate_tests`, `pytest_runtest_setup`, a package's `setup_module`, an outer class's `setup_class`, a method named `setup`, and Django's `setUpTestData`.
+- A module that's imported under the name that the build gives it, as when lib/limits.py is installed as `pump.limits`.
+- Data files such as JSON, installed libraries and their settings, as in `getcontext().prec = 11`, and names in other strings than annotations.
 - A change between `show` and `approve`, which saves the files as they are.
+
+### What's misread or passed over
+
+- `### SW-2 - Alarm` and `### **SW-2:** Alarm` are only wording, so there's no SW-2. A code block that's left open takes in every requirement up to the end of the next block. Neither is reported.
+- No parent is named by `Risk: high, Parent: SYS-1`, `| Parent | SYS-1 |`, `a. Parent: SYS-1` or `Parent requirement ID: SYS-1`, or with a full-width colon.
+- There's no tag, and so no report of an unknown id, after `@reqs` or `@requirement`, in a docstring, or in a file whose name doesn't end in `.py`. But `# TODO: test @req SW-1` is a tag like any other.
+- The tags of another project inside this one's folder count as this one's. A tagged fake counts as code if it isn't in a test file, as in testing/fakes.py, Tests/helpers.py or a test_utils.py with no test.
+- Nothing says what `--skip` left out, so a requirement can be complete without a skipped file's failing test. The matrix can also say `complete` without the code of a file that can't be read, which only standard error tells.
+- A symbolic link that leads to itself stops a command, whatever its name.
 
 ### Limits of results
 
-- `record` trusts that the run was of the present code.
-- A case that's left out of a run isn't noticed. If only one of a test's parameters or heirs is run again and passes, the test has passed.
+- `record` trusts that the run was of the present code, so an old report that's recorded again gives changed code a pass.
+- If runs.json is deleted, or is a link to nothing, a requirement whose test failed is complete again.
+- A case that's left out of a run isn't noticed. If only one of a test's parameters or heirs is run again and passes, the test has passed. A passing case for a whole file, as a linter might write, also clears a failure.
+- A failure that matches no test is dropped without a word, and earlier passes stand. That happens to a case that's named for `setUpClass`, a class or a folder, and to a test such as `test_big = make(9)`.
+- A case with `status="notrun"`, or with only a `flakyFailure`, is a pass.
+- `test_b = make_stub(test_a)` gives test_a the pass of test_b, whatever `make_stub` does. An installed library's class that overrides a tagged test gives it a pass too.
+- A test stays `missing` if its cases have names such as `test_a_0` or `test_a@group`. So does a property such as `test_client` in a tagged class, which is taken for a test.
 - What a review doesn't see, as listed above, outdates no result.
 - Tests are found without running anything. So a case is ignored if a function makes its test or its class's base, unless the test or the base is an argument, as in `wrap(Base)`.
 - A test is taken to be unchanged by `setattr`, by a function or a decorator that changes its class, by an assignment through another name for its class or in another file, and by a base or an `import *` from an installed library.
