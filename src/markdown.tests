@@ -197,3 +197,44 @@ test "indented tildes hide no requirement, and needn't be closed" with scenarios
     SW-3,Rate,SYS-1,incomplete,unreviewed,,,,,
     """))
 }
+
+test "a parent counts below a comment or a <pre>, but not in a block or below a chapter"
+    with scenarios {
+  text = """
+    ## SYS-1: Safe
+
+    ## SW-1: Dose
+    At most 2 mg. <!-- a draft had:
+
+    # Old limits
+
+    -->
+    Parent: SYS-1
+
+    ## SW-2: Alarm
+    - Tones:
+      ```
+      Parent: SYS-9
+
+    ## SW-3: Rate
+    <pre>
+    ~~~
+    </pre>
+    Parent: SYS-1
+
+    ## SW-4: Log
+    Text.
+
+    # Appendix
+
+    Parent: SYS-1
+    """
+  lines = """
+    SYS-1,Safe,,incomplete,unreviewed,,,,,
+    SW-1,Dose,SYS-1,incomplete,unreviewed,,,,,
+    SW-2,Alarm,,incomplete,unreviewed,,,,,
+    SW-3,Rate,SYS-1,incomplete,unreviewed,,,,,
+    SW-4,Log,,incomplete,unreviewed,,,,,
+    """
+  with_project([("requirements.md", text)], () => { expect_matrix(lines) })
+}

@@ -104,3 +104,46 @@ test "changing the special method behind self[drug] reopens the review" with sce
     },
   )
 }
+
+test "an heir's special method reopens the review, and another class's doesn't" with scenarios {
+  pump = """
+    class Checked:
+        # @req SW-1
+        def allows(self, drug, dose):
+            return dose <= self[drug]
+
+
+    class Adult(Checked):
+        def __getitem__(self, drug):
+            return 2
+
+
+    class Log:
+        def __getitem__(self, at):
+            return 0
+    """
+  outdated = """
+    ID    Parent  Wording  Code      Tests    Children  Result      Title
+    SW-1  -       current  outdated  current  -         incomplete  Dose
+
+    Review queue:
+      1. SW-1: Dose
+         changed: code helper pump.py::Adult.__getitem__
+
+    0 of 1 complete, 0 problems.
+
+    """
+  with_project(
+    [
+      ("requirements.md", "## SW-1: Dose\nText.\n"),
+      ("pump.py", pump),
+      ("tests/test_a.py", "# @req SW-1\ndef test_a():\n    pass\n"),
+    ],
+    () => {
+      approve_as_complete(["SW-1"])
+      change("pump.py", "return 2", "return 20")
+      change("pump.py", "return 0", "return 1")
+      expect_output("p status", 1, outdated)
+    },
+  )
+}

@@ -1,6 +1,7 @@
 import server/scenarios { run_command }
 import ./commands/machine {
   approve_as_complete, change, expect_matrix, expect_output, three_requirements, with_project,
+  write_report,
 }
 import ./samples { case }
 
@@ -132,6 +133,54 @@ test "a pass doesn't follow its tag to a hidden test, and a namesake is no evide
           missing: a tagged test
 
         """)
+    },
+  )
+}
+
+test "tests of one name share a line and are counted once, with the worse result" with scenarios {
+  source = """
+    import os
+
+
+    # @req SW-1
+    class TestPump:
+        def test_limit(self):
+            assert False
+
+        def test_limit(self):
+            assert True
+
+        def test_start(self):
+            assert True
+
+
+    if os.environ.get("BENCH"):
+        # @req SW-2
+        def test_tone():
+            assert True
+    else:
+        # @req SW-2
+        def test_tone():
+            assert False
+    """
+  lines = """
+    SW-1,Dose,,incomplete,unreviewed,,,test,tests/test_a.py::TestPump.test_limit,missing
+    SW-1,Dose,,incomplete,unreviewed,,,test,tests/test_a.py::TestPump.test_start,passed
+    SW-2,Alarm,,incomplete,unreviewed,,,test,tests/test_a.py::test_tone,failed
+    """
+  with_project(
+    [
+      ("requirements.md", "## SW-1: Dose\nText.\n\n## SW-2: Alarm\nText.\n"),
+      ("tests/test_a.py", source),
+    ],
+    () => {
+      write_report("r.xml", [
+        case("tests.test_a.TestPump", "test_limit"),
+        case("tests.test_a.TestPump", "test_start"),
+        case("tests.test_a", "test_tone", "<failure/>"),
+      ])
+      expect_output("p record r.xml", 0, "Recorded 2 passed, 1 failed, 0 skipped.\n")
+      expect_matrix(lines)
     },
   )
 }

@@ -3,7 +3,7 @@ import server/scenarios {
   check_all_or_nothing, check_concurrent, read_file, run_command, write_file,
 }
 import ../samples { case }
-import ./machine { with_example, with_project, write_report }
+import ./machine { expect_output, with_example, with_project, write_report }
 
 test "damaged reviews are neither trusted nor overwritten" with scenarios {
   with_example(() => {
@@ -114,4 +114,55 @@ test "whatever fails, a run is saved whole or not at all" with scenarios {
     expect run_command("p record earlier.xml").exit_code == 0
     check_all_or_nothing("p record dose.xml alarm.xml", reads: ["p status"])
   })
+}
+
+test "an older result under a numbered key still counts, and is shown by its name" with scenarios {
+  source = """
+    if BENCH:
+        # @req SW-1
+        def test_limit():
+            assert False
+    else:
+        def test_limit():
+            assert True
+    """
+  older_runs = """
+    \{"results": \{"SW-1": \{"tests/test_a.py::test_limit#1": \{
+      "outcome": "failed", "time": "2027-01-05T09:30:00.250Z", "files": ["out/ci.xml"],
+      "fingerprint": "8d3dea650edde882fba788a3896d618b1f4cae239efa1772b2b59b924e8a970a"}}}}
+    """
+  expected = """
+    SW-1: Dose (incomplete)
+
+    To do:
+      never reviewed
+      missing: tagged code
+      run failed: tests/test_a.py::test_limit
+
+    Test results:
+      tests/test_a.py::test_limit: failed, recorded at 2027-01-05T09:30:00.250Z from out/ci.xml
+
+    Now, wording:
+      Dose
+      Text.
+
+    Now, test tests/test_a.py::test_limit:
+      if BENCH:
+
+          def test_limit():
+              assert False
+      else:
+
+          def test_limit():
+              assert True
+
+    """
+  with_project(
+    [
+      ("requirements.md", "## SW-1: Dose\nText.\n"),
+      ("tests/test_a.py", source),
+      ("runs.json", older_runs),
+    ],
+    () => { expect_output("p show SW-1", 0, expected) },
+  )
 }

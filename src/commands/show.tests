@@ -2,7 +2,7 @@
 import time
 import server/scenarios { run_command, write_file }
 import ../samples { case }
-import ./machine { change, with_example, write_report }
+import ./machine { change, expect_output, with_example, with_project, write_report }
 
 test "show prints the changes, and then all that the review covers" with scenarios {
   with_example(() => {
@@ -78,4 +78,74 @@ test "show lists each test's result, time and files, once a run is recorded" wit
     expect run_command("p show SYS-1").stdout
       .contains("test_c: outdated (passed, recorded at {when} from a.xml, b.xml)\n")
   })
+}
+
+test "show labels each helper of the code and of the test, and ends with any problems"
+    with scenarios {
+  pump = """
+    PER_KG = 2
+
+
+    def limit(kg):
+        \"""In mg.\"""
+        return PER_KG*kg
+
+
+    # @req SW-1, SW-7
+    def allows(mg, kg):
+        return mg <= limit(kg)  # Inclusive.
+    """
+  expected = """
+    SW-1: Dose (incomplete)
+
+    To do:
+      never reviewed
+
+    Now, wording:
+      Dose
+      At most 2 mg for each kg.
+
+    Now, code pump.py::allows:
+      def allows(mg, kg):
+          return mg <= limit(kg)
+
+    Now, code helper pump.py::PER_KG:
+      PER_KG = 2
+
+    Now, code helper pump.py::limit:
+      def limit(kg):
+          return PER_KG * kg
+
+    Now, test tests/test_a.py::test_dose:
+      def test_dose(adult):
+          assert allows(140, adult)
+
+    Now, test helper conftest.py::adult:
+      @pytest.fixture
+      def adult():
+          return 70
+
+    Now, test helper pump.py::allows:
+      def allows(mg, kg):
+          return mg <= limit(kg)
+
+    Now, test helper tests/test_a.py::allows:
+      from pump import allows
+
+    Problems:
+      pump.py:9: unknown requirement SW-7
+
+    """
+  with_project(
+    [
+      ("requirements.md", "## SW-1: Dose\nAt most 2 mg for each kg.\n"),
+      ("pump.py", pump),
+      ("conftest.py", "import pytest\n\n\n@pytest.fixture\ndef adult():\n    return 70\n"),
+      (
+        "tests/test_a.py",
+        "from pump import allows\n\n\n# @req SW-1\ndef test_dose(adult):\n    assert allows(140, adult)\n",
+      ),
+    ],
+    () => { expect_output("p show SW-1", 0, expected) },
+  )
 }
