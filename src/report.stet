@@ -57,6 +57,7 @@ pub spec fn is_done(project: Project, saved: Map<Text, Review>, recorded: Runs?,
 pub spec fn is_row_of(row: Row, id: Text, project: Project, saved: Map<Text, Review>) -> Bool {
   identical(row.now, project.snapshots[id])
     and identical(row.last, saved.get(id))
+    and row.test_names == test_ids.by_name(project.tests[id]).keys()
     and every name: Text {
       row.test_names.has(name) == project.tests[id].any(test => test.name() == name)
     }
@@ -171,11 +172,16 @@ fn row_of(project: Project, saved: Map<Text, Review>, recorded: Runs?, id: Text)
     standings = runs.standings(id, lines, results.fingerprint(now))
   }
 
+  assessment = reviews.assess(now, saved.get(id))
+
+  prove assessment.is_settled() == is_approved(project, saved, id)
+  prove standings.all((_, line) => line.state == :passed) == has_passed(project, recorded, id)
+
   Row {
     requirement: project.catalog[id],
     now,
     last: saved.get(id),
-    assessment: reviews.assess(now, saved.get(id)),
+    assessment,
     test_names: lines.keys(),
     standings,
   }
